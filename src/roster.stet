@@ -1,0 +1,123 @@
+// The user's list: the people to look for, and the kinds of identifiers.
+//
+//     person: Maria Elena Alvarez; Mari; Maria Ortiz
+//     find: email, phone
+import unicode
+import ./words
+
+// A kind's name is its word in the list, and `label` begins its stand-ins.
+pub table Kind | label: Str | description: Str {
+  email        | "Email"    | "email address"
+  phone        | "Phone"    | "phone number"
+  ssn          | "SSN"      | "Social Security number"
+  date         | "Date"     | "date"
+  address      | "Address"  | "street address"
+  account      | "Account"  | "account number"
+}
+
+// Only a `main` part names someone by itself. A `minor` one is an initial or a word like "van".
+pub type Role = main | minor | suffix
+pub data Part { key: Text, role: Role }
+pub data Name { text: Text, parts: List<Part> } where parts.size > 0
+
+// The first name is the one that the person is announced by.
+pub data Person { names: List<Name> } where names.size > 0
+
+// A person is known everywhere by their position in `people`.
+pub data Roster { people: List<Person> = [], kinds: List<Kind> = [] }
+
+pub table Problem | message: Str {
+  unknown_line    | "begin each line with person: or find:"
+  unknown_kind    | "the kinds are email, phone, ssn, date, address and account"
+  no_name         | "a name is missing, or is too short to look for"
+  comma_in_name   | "write the first name first, and put a semicolon between one person's names"
+  digit_in_name   | "a name can't have digits in it"
+}
+
+pub data InvalidLine { line_number: Size, problem: Problem }
+
+const titles: List<Text> = ["mr", "mrs", "ms", "miss", "mx", "dr", "prof", "rev", "hon", "sir"]
+const suffixes: List<Text> = ["jr", "sr", "ii", "iii", "iv", "esq"]
+
+const particles: List<Text> = [
+  "al", "bin", "da", "de", "del", "della", "den", "der", "di", "dos", "du", "el", "la", "le", "of",
+  "the", "van", "von",
+]
+
+pub fn is_title(key: Str) -> Bool { titles.any(title => title == key) }
+
+pub fn Person.display_name(self) -> Str { @names[0].text }
+
+// Returns the position of the last part, not counting a suffix such as "Jr".
+pub fn Name.surname_position(self) -> Size {
+  @parts.find_last_where(part => part.role != :suffix) else 0
+}
+
+// Like `words.split`, but keeps "O'Brien" in one piece.
+fn written_parts(name: Str) -> List<Text> {
+  var parts = List<Text>(), end = 0
+  for word in words.split(name) {
+    written = name[word.span.start..word.span.end]
+    goes_on = words.gap_of(name[end..word.span.start]) is some(gap) and gap.may_be_inside_word()
+    if goes_on and parts.size > 0 {
+      parts[parts.size - 1].add(written)
+    } else {
+      parts.push(written)
+    }
+
+    end = word.span.end
+  }
+
+  parts
+}
+
+// "Van" and "Le" are names too, so a particle has to be in lower case and inside the name.
+fn role_of(written: Str, is_first: Bool, is_last: Bool) -> Role {
+  key = words.key_of(written)
+  is_initial = written.char_count() == 1 and unicode.upper(written) != unicode.lower(written)
+  is_particle = not is_first and not is_last and particles.any(particle => particle == written)
+  if is_last and not is_first and suffixes.has(key) { return :suffix }
+  if is_initial or is_particle or key.is_empty() { :minor } else { :main }
+}
+
+fn parse_name(text: Str) -> Name {
+  if text.char_list().any(unicode.is_digit) { fail Problem.digit_in_name }
+
+  // A title is dropped, or "Mr Alvarez" would seem to settle which Alvarez is meant.
+  var written = written_parts(text)
+  while written.size > 0 and is_title(words.key_of(written[0])) { _ = written.remove(0) }
+
+  parts = List.filled_by(written.size, at => Part {
+    key: words.key_of(written[at]),
+    role: role_of(written[at], at == 0, at == written.size - 1),
+  })
+
+  if parts.size < 2 and not parts.any(part => part.role == :main) { fail Problem.no_name }
+  if text.cut(',') is (_, some(rest)) {
+    only_suffix = written_parts(rest).size == 1 and parts[parts.size - 1].role == :suffix
+    if not only_suffix { fail Problem.comma_in_name }
+  }
+
+  Name { text: words.on_one_line(text), parts }
+}
+
+fn Roster.add_line(edit self, line: Str) {
+  (heading, some(rest)) = line.cut(':') else fail Problem.unknown_line
+  match heading.trim().lower_ascii() {
+    "person" => @people.push(Person { names: rest.split(';').list().map(parse_name) })
+    "find" => for word in rest.split(',') {
+      @kinds.push_unique(Kind.from_name(word.trim().lower_ascii()) else fail Problem.unknown_kind)
+    }
+    else => fail Problem.unknown_line
+  }
+}
+
+pub fn parse(text: Str) -> Roster {
+  var roster = Roster {}
+  for index, line in text.trim_prefix("\u{feff}").lines() {
+    if line.is_blank() or line.trim().starts_with("#") { continue }
+    roster.add_line(line) catch problem { fail InvalidLine { line_number: index + 1, problem } }
+  }
+
+  roster
+}

@@ -1,0 +1,37 @@
+fn parts_of(name: Str) -> Text {
+  parse_name(name).parts.map(part => "{part.key}/{part.role.name}").join(" ")
+}
+
+test "a list has people, their other names, and kinds" {
+  roster =
+    parse("\u{feff}# Clients\r\nPerson: Maria  Alvarez; Mari\n\nperson:Tom\nfind: SSN, email")
+  expect roster.people.map(person => person.names.map(name => name.text).join("|"))
+    == ["Maria Alvarez|Mari", "Tom"]
+  expect roster.kinds == [:ssn, :email]
+}
+
+test "a name is split into parts" {
+  expect parts_of("Dr. Mary-Jane O'Brien") == "mary/main jane/main obrien/main"
+  expect parts_of("Jan P. van Dijk, Jr.") == "jan/main p/minor van/minor dijk/main jr/suffix"
+  expect parts_of("van le") == "van/main le/main"
+  expect parts_of("王 伟") == "王/main 伟/main"
+}
+
+test "a line that could be misread is refused, with its number" {
+  expect parse("\nMaria Alvarez") fails InvalidLine { line_number: 2, problem: :unknown_line }
+  expect parse("find: emial") fails InvalidLine { problem: :unknown_kind, .. }
+  expect parse("person: Agent 47") fails InvalidLine { problem: :digit_in_name, .. }
+  expect parse(each("person:", "person: J", "person: Ann;", "person: Mr")) fails InvalidLine {
+    problem: :no_name,
+    ..,
+  }
+
+  expect parse(each("person: Alvarez, Maria", "person: Ann Lee, Tom Lee Jr")) fails InvalidLine {
+    problem: :comma_in_name,
+    ..,
+  }
+}
+
+test "any name is read or refused" (name: Text) {
+  _ = parse("person: {name}") catch _ { return }
+}
