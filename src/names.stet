@@ -1,0 +1,280 @@
+// Finds the places where a listed person is named.
+//
+// A mention is some of a name's parts, in order, each spelled out or cut to its initial. The
+// longest one at each place wins, and everyone whose name fits all of it is a candidate.
+import ./roster { Name, Roster }
+import ./span { Span }
+import ./words { Word }
+
+pub table Form        | description: Str {
+  full_name           | "full name"
+  single_name         | "name"
+  first_name          | "first name"
+  surname             | "surname"
+  part_of_name        | "part of a name"
+  initial_and_surname | "initial and surname"
+  name_and_initial    | "name and initial"
+  initials            | "initials"
+}
+
+// `people` has the position in the list of everyone who may be meant, in order.
+pub data Mention { span: Span, form: Form, people: List<Size> }
+
+data Entry { person: Size, name: Name }
+
+// The list, arranged for searching. The maps hold positions in `entries`.
+pub type Index {
+  entries: List<Entry> = [],
+  by_part: Map<Text, List<Size>> = Map(),
+  by_initial: Map<Char, List<Size>> = Map(),
+  part_prefixes: Set<List<u8>> = Set(),
+}
+
+fn first_char(key: Str) -> Char? { key.decode_char(0).map(((char, _)) => char) }
+
+pub fn Index.new(list: Roster) -> Index {
+  var index = Index {}
+  for person, listed in list.people {
+    for name in listed.names {
+      entry = index.entries.size
+      index.entries.push(Entry { person, name })
+      for part in name.parts {
+        initial = first_char(part.key) else continue
+        index.by_part.get_or_insert(part.key, []).push_unique(entry)
+        index.by_initial.get_or_insert(initial, []).push_unique(entry)
+        for size in 1..=part.key.size { _ = index.part_prefixes.add(part.key.bytes[..size]) }
+      }
+    }
+  }
+
+  index
+}
+
+type Search { index: read Index, text: Str, words: List<Word> }
+
+// One way to read the text at a word, which may run on into later words.
+data Reading { key: Text, next_word: Size }
+
+// How much of one name has been matched so far.
+data Trail {
+  next_word: Size,
+  next_part: Size = 0,
+  spelled_parts: Size = 0,
+  initials: Size = 0,
+  begins_at_first_part: Bool = false,
+  has_first_name: Bool = false,
+  has_surname: Bool = false,
+  last_step: Step = :start,
+}
+
+type Step = start | initial | particle | lower_case | capitalized
+
+// The longest mention that starts at some word.
+data Match { trail: Trail, form: Form, entries: List<Size> }
+
+fn Search.written(self, at: Size) -> Str { @text[@words[at].span.start..@words[at].span.end] }
+
+fn Search.after(self, at: Size) -> Str { @text[@words[at].span.end..] }
+
+fn Search.gap_before(self, at: Size) -> words.Gap? {
+  if at == 0 or at >= @words.size { return none }
+  words.gap_of(@text[@words[at - 1].span.end..@words[at].span.start])
+}
+
+// Returns the readings that begin a listed part, longest first.
+fn Search.readings(self, at: Size) -> List<Reading> {
+  var readings = List<Reading>(), key = copy @words[at].key, next_word = at + 1
+  while @index.part_prefixes.has(key.bytes) {
+    readings.insert(0, Reading { key, next_word })
+    gap = @gap_before(next_word) else break
+
+    // "Robert's" isn't "Roberts".
+    if not gap.may_be_inside_word() or is_possessive(@after(next_word - 1)) { break }
+    key.add(@words[next_word].key)
+    next_word += 1
+  }
+
+  readings
+}
+
+// Returns whether the text that follows a name begins with 's.
+pub fn is_possessive(after: Str) -> Bool {
+  (mark, size) = after.decode_char(0) else return false
+  words.is_apostrophe(mark)
+    and after.get(size) is some('s' | 'S')
+    and not (after.decode_char(size + 1) is some((next, _)) and words.is_letter(next))
+}
+
+fn Search.may_be_initials(self, at: Size) -> Bool {
+  written = @written(at)
+  if not words.is_all_capitals(written) { return false }
+  if written is "A" | "I" and not @after(at).starts_with(".") { return false }
+
+  // The O of "O'Neil" isn't an initial, and nor is the M of "9 A.M.".
+  if @gap_before(at + 1) is some(gap) and gap.mark == :apostrophe and not gap.has_space {
+    return is_possessive(@after(at))
+  }
+
+  not (at > 0 and @text[@words[at - 1].span.start..@words[at].span.end] is "A.M" | "P.M" | "U.S")
+}
+
+fn Search.step_by_spelling(self, name: Name, trail: Trail) -> Trail? {
+  is_capitalized = words.is_capitalized(@written(trail.next_word))
+  for reading in @readings(trail.next_word) {
+    skipped =
+      name.parts[trail.next_part..].find_where(part => part.key == reading.key) else continue
+    position = trail.next_part + skipped
+    role = name.parts[position].role
+    if role == :minor and is_capitalized and reading.key.char_count() == 1 { continue }
+    return Trail {
+      ..trail,
+      next_word: reading.next_word,
+      next_part: position + 1,
+      spelled_parts: trail.spelled_parts + if role == :main { 1 } else { 0 },
+      has_first_name: trail.has_first_name or position == 0,
+      has_surname: trail.has_surname or position == name.surname_position(),
+      last_step: if role == :minor {
+        :particle
+      } else if is_capitalized {
+        :capitalized
+      } else {
+        :lower_case
+      },
+    }
+  }
+
+  none
+}
+
+// Initials that are run together, as in "JK Rowling", have to begin with the first part's.
+fn Search.step_by_initials(self, name: Name, trail: Trail) -> Trail? {
+  if not @may_be_initials(trail.next_word) { return none }
+  letters = @words[trail.next_word].key.char_list()
+  var next = Trail { ..trail, next_word: trail.next_word + 1, last_step: :initial }
+  for letter in letters {
+    skipped = try name.parts[next.next_part..].find_where(part => {
+      part.role != :suffix and first_char(part.key) == letter
+    })
+
+    if next.next_part + skipped == 0 { next.begins_at_first_part = true }
+    next.next_part += skipped + 1
+    next.initials += 1
+  }
+
+  if letters.size == 1 or (trail.last_step == :start and next.begins_at_first_part) {
+    next
+  } else {
+    none
+  }
+}
+
+fn Search.may_go_on(self, name: Name, trail: Trail) -> Bool {
+  gap = @gap_before(trail.next_word) else return false
+
+  // In "will Smith come?", nobody is called Will.
+  if trail.last_step == :lower_case and words.is_capitalized(@written(trail.next_word)) {
+    return false
+  }
+
+  match gap.mark {
+    :blank | :hyphen => true
+    :period => trail.last_step == :initial
+    :comma =>
+      name.parts.any(part => part.role == :suffix and part.key == @words[trail.next_word].key)
+    :apostrophe => false
+  }
+}
+
+// Follows a name for as long as the text does, and returns the longest trail that's accepted.
+fn Search.follow(self, name: Name, start: Trail, accept: fn(Trail) -> Bool) -> Trail? {
+  var trail = start, longest: Trail? = none
+  while trail.next_word < @words.size and (trail.last_step == :start or @may_go_on(name, trail)) {
+    trail = (@step_by_spelling(name, trail) else @step_by_initials(name, trail)) else break
+    if accept(trail) { longest = trail }
+  }
+
+  longest
+}
+
+fn Trail.names_someone(self) -> Bool {
+  @last_step != :particle and (@spelled_parts > 0 or (@initials > 1 and @begins_at_first_part))
+}
+
+fn Trail.form(self, name: Name) -> Form {
+  if @spelled_parts == 0 { return :initials }
+  if @has_first_name and @has_surname {
+    return if name.parts.size == 1 { :single_name } else { :full_name }
+  }
+
+  if @initials > 0 {
+    return if @has_surname { :initial_and_surname } else { :name_and_initial }
+  }
+
+  if @has_first_name { :first_name } else if @has_surname { :surname } else { :part_of_name }
+}
+
+// Returns the entries whose names might begin at this word, in order.
+fn Search.entries_at(self, at: Size) -> List<Size> {
+  var entries = List<Size>()
+  for reading in @readings(at) {
+    entries.extend(@index.by_part.get(reading.key) else continue)
+  }
+
+  if @may_be_initials(at) and first_char(@words[at].key) is some(initial) {
+    if @index.by_initial.get(initial) is some(found) { entries.extend(found) }
+  }
+
+  entries.sort()
+  entries.dedup()
+  entries
+}
+
+fn Search.longest_match(self, at: Size) -> Match? {
+  var longest: Match? = none
+  for entry in @entries_at(at) {
+    name = @index.entries[entry].name
+    trail = @follow(name, Trail { next_word: at }, trail => trail.names_someone()) else continue
+    if edit longest is some(best) and best.trail.next_word >= trail.next_word {
+      if best.trail.next_word > trail.next_word { continue }
+      best.entries.push(entry)
+      if best.form != trail.form(name) { best.form = :part_of_name }
+    } else {
+      longest = Match { trail, form: trail.form(name), entries: [entry] }
+    }
+  }
+
+  longest
+}
+
+fn Index.people_of(self, entries: [Size]) -> List<Size> {
+  var people = entries.map(entry => @entries[entry].person)
+  people.dedup()
+  people
+}
+
+// The period after a last initial is part of the mention.
+fn Search.span_of(self, at: Size, trail: Trail) -> Span {
+  last = trail.next_word - 1
+  has_period = trail.last_step == :initial
+    and @words[last].key.char_count() == 1
+    and @after(last).starts_with(".")
+  Span { start: @words[at].span.start, end: @words[last].span.end + if has_period { 1 } else { 0 } }
+}
+
+// Returns the mentions in order. They don't overlap.
+pub fn Index.find(self, text: Str) -> List<Mention> {
+  search = Search { index: self, text, words: words.split(text) }
+  var mentions = List<Mention>(), at = 0
+  while at < search.words.size {
+    found = search.longest_match(at) else {
+      at += 1
+      continue
+    }
+
+    span = search.span_of(at, found.trail)
+    mentions.push(Mention { span, form: found.form, people: @people_of(found.entries) })
+    at = found.trail.next_word
+  }
+
+  mentions
+}

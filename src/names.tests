@@ -1,0 +1,92 @@
+const family = """
+  person: Maria Elena Alvarez; Mari
+  person: Mr Tom Alvarez
+  person: Sean O'Brien
+  person: Jan van Dijk
+  """
+
+// Writes each mention as <phrase|form|people>, where people count from 1.
+fn marked(text: Str, list: Str = family) -> Text {
+  var output = "", end = 0
+  for mention in Index.new(roster.parse(list)).find(text) {
+    people = mention.people.map(person => "{person + 1}").join(",")
+    phrase = text[mention.span.start..mention.span.end]
+    output.add("{text[end..mention.span.start]}<{phrase}|{mention.form.name}|{people}>")
+    end = mention.span.end
+  }
+
+  output + text[end..]
+}
+
+test "full names, in any case and with any accents" {
+  name = each(
+    "Maria Elena Alvarez",
+    "Maria Alvarez",
+    "MARÍA ÁLVAREZ",
+    "maria_alvarez",
+    "Maria E. Alvarez",
+  )
+  expect marked("To {name}.") == "To <{name}|full_name|1>."
+}
+
+test "one part of a name, or another name" {
+  expect marked("Maria, Elena and Mari")
+    == "<Maria|first_name|1>, <Elena|part_of_name|1> and <Mari|single_name|1>"
+  expect marked("O'Brien or OBrien") == "<O'Brien|surname|3> or <OBrien|surname|3>"
+  expect marked("a van for van Dijk") == "a van for <van Dijk|surname|4>"
+  expect marked("Tomorrow, Marian") == "Tomorrow, Marian"
+}
+
+test "initials" {
+  initials = each("M.A.", "M. E. A.", "MEA", "MA")
+  expect marked("by {initials} today") == "by <{initials}|initials|1> today"
+  short = each("M. Alvarez", "M.E. Alvarez", "ME Alvarez", "M Alvarez")
+  expect marked(short) == "<{short}|initial_and_surname|1>"
+  expect marked("Tom A. left") == "<Tom A.|name_and_initial|2> left"
+}
+
+test "ordinary capitals aren't initials" {
+  text = each("Plan M. is out", "E.A.", "ma and me", "A MAN")
+  expect marked(text) == text
+  expect marked("Tom A dog") == "<Tom|first_name|2> A dog"
+  expect marked("Sean O'Neil") == "<Sean|first_name|3> O'Neil"
+}
+
+test "a possessive keeps its ending" {
+  expect marked("O'Brien's, M.A.'s, MA’S")
+    == "<O'Brien|surname|3>'s, <M.A.|initials|1>'s, <MA|initials|1>’S"
+  expect marked("Robert's", "person: Robert\nperson: Roberts") == "<Robert|single_name|1>'s"
+}
+
+test "a name broken across lines" {
+  name = each(
+    "Tom\nAlvarez",
+    "Tom\r\n> Alvarez",
+    "Tom\n12  Alvarez",
+    "Tom Al-\n  varez",
+    "T\nom Alva\nrez",
+  )
+  expect marked(name) == "<{name}|full_name|2>"
+  expect marked("Tom\n\nAlvarez") == "<Tom|first_name|2>\n\n<Alvarez|surname|1,2>"
+}
+
+test "a shared surname has every candidate" {
+  before = each("", "Mr ", "Mr. ", "Ms ", "R. ", "at 9 A.M. ")
+  expect marked("{before}Alvarez") == "{before}<Alvarez|surname|1,2>"
+  expect marked("I met Tom. Alvarez left.")
+    == "I met <Tom|first_name|2>. <Alvarez|surname|1,2> left."
+  expect marked("will Smith go", "person: Will Smith\nperson: Jo Smith")
+    == "<will|first_name|1> <Smith|surname|1,2> go"
+}
+
+test "an initial or a name that fits two people has both" {
+  expect marked("J. Lee", "person: Jo Lee\nperson: Al Lee\nperson: Jim Lee")
+    == "<J. Lee|initial_and_surname|1,3>"
+  expect marked("Martin", "person: Jo Martin\nperson: Martin Shaw") == "<Martin|part_of_name|1,2>"
+  expect marked("Jo Lee and Jo Lee, Jr.", "person: Jo Lee\nperson: Jo Lee Jr")
+    == "<Jo Lee|full_name|1,2> and <Jo Lee, Jr|full_name|2>."
+}
+
+test "a name in a script with no spaces" {
+  expect marked("请王小明来", "person: 王 小明") == "请<王小明|full_name|1>来"
+}
