@@ -15,6 +15,8 @@ pub table Form        | description: Str {
   initial_and_surname | "initial and surname"
   name_and_initial    | "name and initial"
   initials            | "initials"
+  surname_first       | "surname-first name"
+  with_middle_name    | "name with an unlisted middle name"
 }
 
 // `people` has the position in the list of everyone who may be meant, in order.
@@ -168,6 +170,10 @@ fn Search.step_by_initials(self, name: Name, trail: Trail) -> Trail? {
   }
 }
 
+fn Search.step(self, name: Name, trail: Trail) -> Trail? {
+  @step_by_spelling(name, trail) else @step_by_initials(name, trail)
+}
+
 fn Search.may_go_on(self, name: Name, trail: Trail) -> Bool {
   gap = @gap_before(trail.next_word) else return false
 
@@ -189,7 +195,7 @@ fn Search.may_go_on(self, name: Name, trail: Trail) -> Bool {
 fn Search.follow(self, name: Name, start: Trail, accept: fn(Trail) -> Bool) -> Trail? {
   var trail = start, longest: Trail? = none
   while trail.next_word < @words.size and (trail.last_step == :start or @may_go_on(name, trail)) {
-    trail = (@step_by_spelling(name, trail) else @step_by_initials(name, trail)) else break
+    trail = @step(name, trail) else break
     if accept(trail) { longest = trail }
   }
 
@@ -246,6 +252,65 @@ fn Search.longest_match(self, at: Size) -> Match? {
   longest
 }
 
+fn Search.may_be_middle_name(self, at: Size) -> Bool {
+  key = @words[at].key
+  written = @written(at)
+  if key.char_count() == 1 { return @may_be_initials(at) }
+  words.is_capitalized(written)
+    and not words.is_all_capitals(written)
+    and not roster.is_title(key)
+    and not @index.by_part.has(key)
+}
+
+// Matches "Tom J. Alvarez" when the list has only Tom Alvarez. That's a guess, as "Tom V. Alvarez"
+// shows, so everyone with the surname stays a candidate.
+fn Search.match_with_middle_name(self, at: Size) -> Match? {
+  for entry in @entries_at(at) {
+    name = @index.entries[entry].name
+    first = @step(name, Trail { next_word: at }) else continue
+    middle = first.next_word
+    if first.next_part != 1 or not @may_go_on(name, first) or not @may_be_middle_name(middle) {
+      continue
+    }
+
+    last_step: Step = if @words[middle].key.char_count() == 1 { :initial } else { :capitalized }
+    skipped = Trail { ..first, next_word: middle + 1, last_step }
+    trail = @follow(name, skipped, trail => trail.has_surname) else continue
+    surname = name.parts[name.surname_position()].key
+    entries = @index.by_part.get(surname) else panic("every part is in the index")
+    return Match { trail, form: :with_middle_name, entries }
+  }
+
+  none
+}
+
+// Extends "Alvarez" to "Alvarez, Maria" or "Alvarez, M.". The comma may just end a clause, so what
+// follows it never settles a shared surname.
+fn Search.match_with_surname_first(self, surname: Match) -> Match? {
+  at = surname.trail.next_word
+  if surname.form != :surname or @gap_before(at)?.mark != :comma { return none }
+  is_shared = @index.people_of(surname.entries).size > 1
+  for entry in surname.entries {
+    name = @index.entries[entry].name
+    trail = @follow(name, Trail { next_word: at }, trail => {
+      trail.has_first_name or trail.begins_at_first_part
+    }) else continue
+
+    if trail.has_surname or (is_shared and trail.spelled_parts > 0) { continue }
+    if @longest_match(at) is some(other) and other.trail.next_word > trail.next_word { continue }
+    return Match { trail, form: :surname_first, entries: surname.entries }
+  }
+
+  none
+}
+
+fn Search.match_at(self, at: Size) -> Match? {
+  guess = @match_with_middle_name(at)
+  plain = @longest_match(at) else return guess
+  if guess is some(longer) and longer.trail.next_word > plain.trail.next_word { return guess }
+  @match_with_surname_first(plain) else plain
+}
+
 fn Index.people_of(self, entries: [Size]) -> List<Size> {
   var people = entries.map(entry => @entries[entry].person)
   people.dedup()
@@ -266,7 +331,7 @@ pub fn Index.find(self, text: Str) -> List<Mention> {
   search = Search { index: self, text, words: words.split(text) }
   var mentions = List<Mention>(), at = 0
   while at < search.words.size {
-    found = search.longest_match(at) else {
+    found = search.match_at(at) else {
       at += 1
       continue
     }

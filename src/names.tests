@@ -90,3 +90,75 @@ test "an initial or a name that fits two people has both" {
 test "a name in a script with no spaces" {
   expect marked("请王小明来", "person: 王 小明") == "请<王小明|full_name|1>来"
 }
+
+test "a middle name that isn't listed" {
+  name = each("Sean P. O'Brien", "Sean Patrick O'Brien", "S. P. O'Brien", "Sean O. O'Brien")
+  expect marked(name) == "<{name}|with_middle_name|3>"
+  expect marked("Tom V. Alvarez") == "<Tom V. Alvarez|with_middle_name|1,2>"
+  between = each("told", "TOLD", "Mr", "v.")
+  expect marked("Sean {between} O'Brien") == "<Sean|first_name|3> {between} <O'Brien|surname|3>"
+}
+
+test "the surname first" {
+  name = each("O'Brien, Sean", "O'BRIEN, S.")
+  expect marked(name) == "<{name}|surname_first|3>"
+  expect marked("Alvarez, M.") == "<Alvarez, M.|surname_first|1,2>"
+  expect marked("Ask Alvarez, Maria said") == "Ask <Alvarez|surname|1,2>, <Maria|first_name|1> said"
+  expect marked("Lee, Jo Kim", "person: Jo Lee\nperson: Jo Kim")
+    == "<Lee|surname|1>, <Jo Kim|full_name|2>"
+}
+
+table Piece | text: Str {
+  maria     | "Maria"
+  tom       | "Tom"
+  alvarez   | "Alvarez"
+  broken    | "ALVA-\nREZ"
+  obrien    | "O'Brien"
+  m         | "M."
+  t         | "T"
+  title     | "Mr"
+  other     | "Judge"
+  plain     | "said"
+}
+
+table Separator | text: Str {
+  space         | " "
+  comma         | ", "
+  period        | ". "
+  line          | "\n"
+  paragraph     | "\n\n"
+  possessive    | "'s "
+}
+
+test "every listed word is found, and only a first name or an initial settles a shared surname" (
+  pieces: List<(Piece, Separator)>,
+) {
+  text = pieces.map(((piece, separator)) => "{piece.text}{separator.text}").join("")
+  mentions = Index.new(roster.parse(family)).find(text)
+  var at = 0
+  for (piece, separator) in pieces {
+    end = at + piece.text.size
+    around = mentions.filter(mention => mention.span.start <= at and end <= mention.span.end)
+    if piece is :maria | :tom | :alvarez | :broken | :obrien { expect around.size == 1 }
+    if piece is :alvarez | :broken and around[0].people != [0, 1] {
+      before = text[around[0].span.start..at]
+      expect around[0].people == [0] or around[0].people == [1]
+      expect before.starts_with(if around[0].people == [0] { "M" } else { "T" })
+      expect not before.starts_with("Mr")
+    }
+
+    at = end + separator.text.size
+  }
+}
+
+test "mentions in any text are in order, apart, and on character boundaries" (a: Text, b: Text) {
+  text = "{a}Tom{b} Alvarez {a}"
+  var end = 0
+  for mention in Index.new(roster.parse(family)).find(text) {
+    expect end <= mention.span.start
+      and text.slice(mention.span.start, mention.span.end) is not none
+    end = mention.span.end
+  }
+
+  expect end > 0
+}
