@@ -5,12 +5,13 @@
 import unicode
 import ./words
 
-// A kind's name is its word in the list, and `label` begins its stand-ins.
+// A kind's name is its word in the list, and `label` begins its stand-ins. A phrase that fits two
+// kinds is taken as the earlier one.
 pub table Kind | label: Str | description: Str {
   email        | "Email"    | "email address"
-  phone        | "Phone"    | "phone number"
   ssn          | "SSN"      | "Social Security number"
   date         | "Date"     | "date"
+  phone        | "Phone"    | "phone number"
   address      | "Address"  | "street address"
   account      | "Account"  | "account number"
 }

@@ -1,0 +1,235 @@
+// Finds email addresses, phone numbers and the other kinds of identifiers.
+//
+// Each `…_end` function is given a position, and returns where its match from there ends.
+import unicode
+import ./roster { Kind }
+import ./span { Span }
+import ./words
+
+// Two identifiers of one kind are the same if they have the same `key`.
+pub data Identifier { span: Span, kind: Kind, key: Text }
+
+// In a shape, 9 is a digit and a dash is a separator.
+const ssn_shapes: List<Text> = ["999-99-9999", "999999999"]
+
+const phone_shapes: List<Text> = [
+  "9-999-999-9999", "999-999-9999", "999-9999999", "99999999999", "9999999999", "999-9999",
+]
+
+const card_shapes: List<Text> = ["9999-9999-9999-9999", "9999-999999-99999"]
+
+// ITU-T E.164 allows 15 digits.
+const min_phone_digits = 8
+const max_phone_digits = 15
+const min_account_digits = 6
+
+// Twice the longest email address. Without a limit, a long run of hex would take quadratic time.
+const max_identifier_bytes = 512
+
+fn char_at(text: Str, at: Size) -> Char? { text.decode_char(at).map(((char, _)) => char) }
+
+fn is_alphanumeric(char: Char) -> Bool { char.is_digit() or words.is_letter(char) }
+
+fn is_digit_at(text: Str, at: Size) -> Bool { text.get(at) is some('0'..='9') }
+
+fn run_end(text: Str, start: Size, belongs: fn(Char) -> Bool) -> Size {
+  var at = start
+  while text.decode_char(at) is some((char, size)) and belongs(char) { at += size }
+  at
+}
+
+fn is_blank(char: Char) -> Bool { char.is_space() and not words.is_line_break(char) }
+
+// Matches one line break, with the blanks around it and any quote marks after it.
+fn line_break_end(text: Str, start: Size) -> Size? {
+  at = run_end(text, start, is_blank)
+  (char, size) = try text.decode_char(at)
+  if not words.is_line_break(char) { return none }
+  next_line = at + if text[at..].starts_with("\r\n") { 2 } else { size }
+  run_end(text, next_line, next => is_blank(next) or next == '>')
+}
+
+// Matches what may stand between two groups of digits, such as ") " or a dash and a line break.
+fn separator_end(text: Str, start: Size) -> Size? {
+  var at = start
+  for _ in 0..3 {
+    if line_break_end(text, at) is some(end) { return end }
+    (char, size) = text.decode_char(at) else break
+    if not (is_blank(char) or words.is_hyphen(char) or char is '.' | '(' | ')' | '/') { break }
+    at += size
+  }
+
+  if at > start { at } else { none }
+}
+
+// A line may break once inside a group of digits, but a column of numbers isn't a match.
+fn shape_end(text: Str, start: Size, shape: Str) -> Size? {
+  var at = start, is_broken = false
+  for symbol in shape.bytes {
+    if symbol == '-' {
+      at = try separator_end(text, at)
+      continue
+    }
+
+    if at > start and not is_broken and not is_digit_at(text, at) {
+      at = try line_break_end(text, if text.get(at) == '-' { at + 1 } else { at })
+      is_broken = true
+    }
+
+    if not is_digit_at(text, at) { return none }
+    at += 1
+  }
+
+  if is_digit_at(text, at) { none } else { at }
+}
+
+fn any_shape_end(text: Str, start: Size, shapes: [Text]) -> Size? {
+  shapes.filter_map(shape => shape_end(text, start, shape)).max()
+}
+
+// Numbers that begin with + or 0 are grouped in too many ways to list.
+fn grouped_phone_end(text: Str, start: Size) -> Size? {
+  var at = start, digits = 0, end: Size? = none
+  while is_digit_at(text, at) {
+    group_end = run_end(text, at, char => char.is_digit())
+    digits += group_end - at
+    if digits > max_phone_digits { break }
+    if digits >= min_phone_digits { end = group_end }
+    at = separator_end(text, group_end) else break
+
+    // Once it's as long as most numbers, the next line or sentence isn't part of it.
+    between = text[group_end..at]
+    if digits >= 10 and (between.contains(". ") or between.char_list().any(words.is_line_break)) {
+      break
+    }
+  }
+
+  end
+}
+
+fn phone_end(text: Str, start: Size) -> Size? {
+  if text[start] == '+' { return grouped_phone_end(text, start + 1) }
+  if text[start] == '(' and is_digit_at(text, start + 1) {
+    end = try phone_end(text, start + 1)
+    return if text[start..end].has(')') { end } else { none }
+  }
+
+  // The shapes would stop at the 020 7946 of 020 7946 0958.
+  grouped = if text[start] == '0' { grouped_phone_end(text, start) } else { none }
+  grouped else any_shape_end(text, start, phone_shapes)
+}
+
+// Matches a card's number, or letters, digits and dashes with enough digits among them.
+fn account_end(text: Str, start: Size) -> Size? {
+  if any_shape_end(text, start, card_shapes) is some(end) { return end }
+  var end = run_end(text, start, is_alphanumeric)
+  if end == start { return none }
+  while text.get(end) == '-' {
+    next = line_break_end(text, end + 1) else (end + 1)
+    next_end = run_end(text, next, is_alphanumeric)
+    if next_end == next { break }
+    end = next_end
+  }
+
+  if digits_of(text[start..end]).size >= min_account_digits { end } else { none }
+}
+
+fn is_mailbox_char(char: Char) -> Bool {
+  is_alphanumeric(char) or words.is_attached(char) or char is '.' | '_' | '-' | '+' | '%' | '\''
+}
+
+fn is_domain_char(char: Char) -> Bool {
+  is_alphanumeric(char) or words.is_attached(char) or char is '.' | '-'
+}
+
+fn is_whole_domain(domain: Str) -> Bool {
+  domain.trim_chars(".").cut_last('.') is (_, some(ending))
+    and ending.size >= 2
+    and not ending.ends_with("-")
+}
+
+// A line may break wherever it's plain that the address hasn't ended.
+fn email_end(text: Str, start: Size) -> Size? {
+  var at = run_end(text, start, is_mailbox_char)
+  if at == start or not is_alphanumeric(try char_at(text, start)) { return none }
+  if line_break_end(text, at) is some(next) {
+    at = if text[at - 1] is '-' | '_' { run_end(text, next, is_mailbox_char) } else { next }
+  }
+
+  if text.get(at) != '@' { return none }
+  var end = run_end(text, at + 1, is_domain_char)
+  if not is_whole_domain(text[at + 1..end]) {
+    end = run_end(text, try line_break_end(text, end), is_domain_char)
+  }
+
+  while text[end - 1] is '.' | '-' { end -= 1 }
+  if is_whole_domain(text[at + 1..end].trim()) { end } else { none }
+}
+
+pub fn digits_of(text: Str) -> Text {
+  var digits = ""
+  for char in text.chars {
+    if char.is_digit() { digits.push_char(char) }
+  }
+
+  digits
+}
+
+pub fn key_of(kind: Kind, phrase: Str) -> Text {
+  lower = unicode.lower(phrase)
+  pieces = unicode
+    .split_where(lower, char => not is_alphanumeric(char))
+    .filter(piece => not piece.is_empty())
+  match kind {
+    :email => unicode.words(lower.replace(">", "")).join("")
+    :phone => {
+      // +1 555 010 0199 is 555 010 0199.
+      digits = digits_of(phrase)
+      if digits.size == 11 { digits.trim_prefix("1") } else { digits }
+    }
+    :ssn | :account => pieces.join("")
+    :date | :address => pieces.join(" ")
+  }
+}
+
+fn match_end(kind: Kind, text: Str, start: Size) -> Size? {
+  match kind {
+    :email => email_end(text, start)
+    :phone => phone_end(text, start)
+    :ssn => any_shape_end(text, start, ssn_shapes)
+    :account => account_end(text, start)
+    :date | :address => none
+  }
+}
+
+// The longest match wins, and then the first kind.
+fn identifier_at(text: Str, start: Size, kinds: [Kind]) -> Identifier? {
+  ahead = text[start..].first_bytes(max_identifier_bytes)
+  var size = 0, longest: Kind? = none
+  for kind in kinds {
+    if match_end(kind, ahead, 0) is some(end) and end > size { (size, longest) = (end, kind) }
+  }
+
+  kind = try longest
+  Identifier { span: Span { start, end: start + size }, kind, key: key_of(kind, ahead[..size]) }
+}
+
+// Returns the identifiers in order. They don't overlap.
+pub fn find(text: Str, kinds: [Kind]) -> List<Identifier> {
+  in_order = Kind.all.filter(kind => kinds.has(kind))
+  var found = List<Identifier>(), at = 0
+  while text.decode_char(at) is some((char, size)) {
+    if not (is_alphanumeric(char) or char is '+' | '(') {
+      at += size
+    } else if identifier_at(text, at, in_order) is some(identifier) {
+      at = identifier.span.end
+      found.push(identifier)
+    } else if char.is_digit() {
+      at = run_end(text, at, next => next.is_digit())
+    } else {
+      at = max(run_end(text, at, words.is_letter), at + size)
+    }
+  }
+
+  found
+}
