@@ -18,6 +18,20 @@ const phone_shapes: List<Text> = [
 
 const card_shapes: List<Text> = ["9999-9999-9999-9999", "9999-999999-99999"]
 
+const months: List<Text> = [
+  "january", "february", "march", "april", "may", "june", "july", "august", "september", "october",
+  "november", "december",
+]
+
+const street_types: List<Text> = [
+  "street", "st", "avenue", "ave", "road", "rd", "boulevard", "blvd", "lane", "ln", "drive", "dr",
+  "court", "ct", "place", "pl", "way", "terrace", "circle", "square", "parkway", "highway", "close",
+  "crescent", "trail",
+]
+
+const unit_types: List<Text> = ["apartment", "apt", "suite", "ste", "unit", "flat"]
+const max_street_name_words = 4
+
 // ITU-T E.164 allows 15 digits.
 const min_phone_digits = 8
 const max_phone_digits = 15
@@ -115,7 +129,8 @@ fn phone_end(text: Str, start: Size) -> Size? {
   }
 
   // The shapes would stop at the 020 7946 of 020 7946 0958.
-  grouped = if text[start] == '0' { grouped_phone_end(text, start) } else { none }
+  is_grouped = text[start] == '0' and numeric_date_end(text, start) is none
+  grouped = if is_grouped { grouped_phone_end(text, start) } else { none }
   grouped else any_shape_end(text, start, phone_shapes)
 }
 
@@ -166,6 +181,101 @@ fn email_end(text: Str, start: Size) -> Size? {
   if is_whole_domain(text[at + 1..end].trim()) { end } else { none }
 }
 
+fn digits_end(text: Str, start: Size, fewest: Size, most: Size) -> Size? {
+  end = run_end(text, start, char => char.is_digit())
+  if fewest <= end - start <= most { end } else { none }
+}
+
+// Matches the space between two words, with a period or a comma before it.
+fn space_end(text: Str, start: Size) -> Size? {
+  at = run_end(text, start, char => char is '.' | ',')
+  end = line_break_end(text, at) else run_end(text, at, is_blank)
+  if end > at { end } else { none }
+}
+
+fn listed_word_end(text: Str, start: Size, listed: [Text]) -> Size? {
+  end = run_end(text, start, words.is_letter)
+  if listed.any(word => word.equals_no_case_ascii(text[start..end])) { end } else { none }
+}
+
+// Matches 3/4/19, 03.04.2019 or 2019-04-03, but not the start of 06.12.34.56.78.
+fn numeric_date_end(text: Str, start: Size) -> Size? {
+  first_end = try digits_end(text, start, 1, 4)
+  separator = try text.get(first_end)
+  if separator is not '/' | '.' | '-' { return none }
+  second_end = try digits_end(text, line_break_end(text, first_end + 1) else (first_end + 1), 1, 2)
+  if text.get(second_end) != separator { return none }
+  third = line_break_end(text, second_end + 1) else (second_end + 1)
+  end = try digits_end(text, third, 1, 4)
+  if text.get(end) == separator and is_digit_at(text, end + 1) { return none }
+  if (first_end - start, end - third) is (4, 1 | 2) | (1 | 2, 2 | 4) { end } else { none }
+}
+
+fn month_end(text: Str, start: Size) -> Size? {
+  end = run_end(text, start, words.is_letter)
+  if not 3 <= end - start <= "september".size { return none }
+  word = text[start..end].lower_ascii()
+  if months.any(month => month.starts_with(word)) { end } else { none }
+}
+
+fn day_end(text: Str, start: Size) -> Size? {
+  end = try digits_end(text, start, 1, 2)
+  listed_word_end(text, end, ["st", "nd", "rd", "th"]) else end
+}
+
+// Matches "March 3, 2019", "3-Mar-2019" or "3rd day of March 2019". Without the year, "May 3" may
+// well be a person and a number.
+fn date_end(text: Str, start: Size) -> Size? {
+  if numeric_date_end(text, start) is some(end) { return end }
+  var at = start
+  if month_end(text, start) is some(end) {
+    at = try day_end(text, try space_end(text, end))
+  } else {
+    at = try separator_end(text, try day_end(text, start))
+    while listed_word_end(text, at, ["day", "of"]) is some(end) { at = try space_end(text, end) }
+    at = try month_end(text, at)
+  }
+
+  digits_end(text, try (space_end(text, at) else separator_end(text, at)), 4, 4)
+}
+
+// Matches ", Apt. 4B" or " #12" after a street.
+fn unit_end(text: Str, start: Size) -> Size? {
+  var at = try space_end(text, start)
+  if listed_word_end(text, at, unit_types) is some(end) {
+    at = try space_end(text, end)
+  } else if text.get(at) != '#' {
+    return none
+  }
+
+  if text.get(at) == '#' { at += 1 }
+  end = run_end(text, at, is_alphanumeric)
+  if end - at == 1 or not digits_of(text[at..end]).is_empty() { end } else { none }
+}
+
+// Matches a house number, a few capitalized words, and a word such as Street.
+fn address_end(text: Str, start: Size) -> Size? {
+  var at = try digits_end(text, start, 1, 6), end: Size? = none
+  if text.get(at) is some('A'..='Z' | 'a'..='z') { at += 1 }
+  if text.get(at) is some('.' | ',') { return none }
+  for count in 0..=max_street_name_words {
+    word = space_end(text, at) else break
+    at = run_end(
+      text,
+      word,
+      char => is_alphanumeric(char) or words.is_apostrophe(char) or char == '-',
+    )
+    if count > 0 and listed_word_end(text, word, street_types) is some(type_end) { end = type_end }
+    if not (words.is_capitalized(text[word..at]) or is_digit_at(text, word)) { break }
+
+    // The period of "N. Main" or "St. James" doesn't end the address.
+    if text.get(at) is some('.' | ',') and (end is not none or at - word > 2) { break }
+  }
+
+  street_end = try end
+  unit_end(text, street_end) else street_end
+}
+
 pub fn digits_of(text: Str) -> Text {
   var digits = ""
   for char in text.chars {
@@ -198,7 +308,8 @@ fn match_end(kind: Kind, text: Str, start: Size) -> Size? {
     :phone => phone_end(text, start)
     :ssn => any_shape_end(text, start, ssn_shapes)
     :account => account_end(text, start)
-    :date | :address => none
+    :date => date_end(text, start)
+    :address => address_end(text, start)
   }
 }
 

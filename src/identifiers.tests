@@ -60,6 +60,38 @@ test "account numbers" {
   expect marked("No. {account}.") == "No. <{account}|account>."
 }
 
+test "dates" {
+  date = each(
+    "3/4/19",
+    "03.04.2019",
+    "2019-04-03",
+    "03-04-\n2019",
+    "March 3, 2019",
+    "Sept. 3rd 2019",
+    "3 MARCH\n2019",
+    "3rd day of March, 2019",
+    "3-Mar-2019",
+  )
+  expect marked("On {date} 10 came.") == "On <{date}|date> 10 came."
+  expect marked("06.12.34.56.78") == "<06.12.34.56.78|phone>"
+  expect key_of(:date, "1/11/2020") != key_of(:date, "11/1/2020")
+}
+
+test "street addresses" {
+  address = each(
+    "12 Elm Street",
+    "221B Baker St",
+    "4 N. 5th Ave",
+    "9 St. James Place",
+    "12 Old\nMill Road, Apt. 4B",
+    "1 O'Hare Way #12",
+    "7 Court Street",
+    "12 Elm street",
+  )
+  expect marked("At {address}. The Court agreed.") == "At <{address}|address>. The Court agreed."
+  expect marked("Theresa May 3 times. 12 of the Court") == "Theresa May 3 times. 12 of the Court"
+}
+
 test "ordinary numbers and signs aren't identifiers" {
   text = each(
     "In 2019 she paid $12,500.00",
