@@ -1,0 +1,90 @@
+// Turns what's found in the documents into cases, each with the labels that it could be given.
+import ./identifiers
+import ./names
+import ./roster { Kind, Roster }
+import ./span { Span }
+import ./words
+
+pub data Document { name: Text, text: Text }
+
+// A person's label depends only on their position in the list, so it's the same in every file.
+// Identifiers are numbered from 0 within their kind, as they're first seen.
+pub type Label = person(Size) | identifier(Kind, Size)
+
+// A case with several choices could mean any of those people.
+pub type Choices = List<Label> where it.size > 0
+
+pub data Finding { span: Span, description: Text, choices: Choices }
+
+// `phrase` is the text at `span`, on one line.
+pub data Case { document: Size, span: Span, phrase: Text, description: Text, choices: Choices }
+
+pub fn Label.name(self) -> Text {
+  match self {
+    :person(position) => "Person {position + 1}"
+    :identifier(kind, number) => "{kind.label} {number + 1}"
+  }
+}
+
+pub fn Label.stand_in(self) -> Text { "[{@name()}]" }
+
+pub fn Case.is_ambiguous(self) -> Bool { @choices.size > 1 }
+
+pub fn Case.new(document: Size, text: Str, finding: Finding) -> Case {
+  Case {
+    document,
+    span: finding.span,
+    phrase: words.on_one_line(text[finding.span.start..finding.span.end]),
+    description: finding.description,
+    choices: finding.choices,
+  }
+}
+
+pub type Finder {
+  pub readonly list: Roster,
+  index: names.Index,
+  numbers: Map<Kind, Map<Text, Size>> = Map(),
+}
+
+pub fn Finder.new(list: Roster) -> Finder { Finder { list, index: names.Index.new(list) } }
+
+fn Finder.label_for(edit self, identifier: identifiers.Identifier) -> Label {
+  edit numbers = @numbers.get_or_insert(identifier.kind, Map())
+  next = numbers.size
+  :identifier(identifier.kind, numbers.get_or_insert(identifier.key, next))
+}
+
+fn Finder.names_in(self, text: Str, start: Size, end: Size) -> List<Finding> {
+  @index.find(text[start..end]).map(mention => Finding {
+    span: mention.span.moved_by(start),
+    description: mention.form.description,
+    choices: mention.people.map(person => Label.person(person)),
+  })
+}
+
+// Returns the findings in order. A name inside an identifier is left to that identifier's case.
+pub fn Finder.find(edit self, text: Str) -> List<Finding> {
+  var findings = List<Finding>(), end = 0
+  for identifier in identifiers.find(text, @list.kinds) {
+    findings.append(@names_in(text, end, identifier.span.start))
+    label = @label_for(identifier)
+    findings.push(Finding {
+      span: identifier.span,
+      description: identifier.kind.description,
+      choices: [label],
+    })
+
+    end = identifier.span.end
+  }
+
+  findings + @names_in(text, end, text.size)
+}
+
+pub fn Finder.cases_in(edit self, documents: [Document]) -> List<Case> {
+  var cases = List<Case>()
+  for number, document in documents {
+    for finding in @find(document.text) { cases.push(Case.new(number, document.text, finding)) }
+  }
+
+  cases
+}

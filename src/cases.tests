@@ -1,0 +1,36 @@
+const list = "person: Maria Alvarez; Mari\nperson: Tom Alvarez\nfind: email, phone"
+
+fn summary(texts: [Str]) -> List<Text> {
+  var finder = Finder.new(roster.parse(list))
+  finder.cases_in(texts.map(text => Document { name: "", text })).map(case => {
+    labels = case.choices.map(label => label.stand_in()).join("")
+    "{case.document} {case.phrase} {labels}"
+  })
+}
+
+test "a person has one label in every file, whatever they're called and whoever comes first" {
+  expect summary(["Tom met M.\nAlvarez.", "Mari, T.A. and Alvarez"]) == [
+    "0 Tom [Person 2]",
+    "0 M. Alvarez [Person 1]",
+    "1 Mari [Person 1]",
+    "1 T.A. [Person 2]",
+    "1 Alvarez [Person 1][Person 2]",
+  ]
+}
+
+test "an identifier has one label in every file" {
+  expect summary(["555-010-0199 a@b.org", "555-010-0100 or (555) 010 0199"]) == [
+    "0 555-010-0199 [Phone 1]",
+    "0 a@b.org [Email 1]",
+    "1 555-010-0100 [Phone 2]",
+    "1 (555) 010 0199 [Phone 1]",
+  ]
+}
+
+test "a name stops where an identifier begins" {
+  expect summary(["Tom Alvarez@b.org"]) == ["0 Tom [Person 2]", "0 Alvarez@b.org [Email 1]"]
+}
+
+test "different labels have different stand-ins" (first: Label, second: Label) {
+  expect (first.stand_in() == second.stand_in()) == (first == second)
+}
