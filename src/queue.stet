@@ -1,0 +1,140 @@
+// The cases and what the user has decided about each. Only this module can change a decision.
+import ./cases { Case, Label }
+import ./redaction { Redaction }
+
+pub type Decision = undecided | kept | hidden(Label)
+
+// What one case's decision was before a step changed it.
+data Change { position: Size, before: Decision, begins_step: Bool }
+
+// `cases` is frozen since the screen's loop copies the queue at every key.
+pub type Queue {
+  pub readonly cases: Frozen<List<Case>>,
+  pub readonly decisions: List<Decision>,
+  history: List<Change> = [],
+}
+  claim @decisions.size == @cases.value.size
+
+  // A case is only ever hidden under the label of someone or something that it could mean.
+  claim every at in 0..@decisions.size { fits(@cases.value[at], @decisions[at]) }
+  claim every change in @history {
+    change.position < @decisions.size and fits(@cases.value[change.position], change.before)
+  }
+
+pub fn fits(case: Case, decision: Decision) -> Bool {
+  if decision is :hidden(label) { case.choices.has(label) } else { true }
+}
+
+pub fn Queue.new(take found: List<Case>) -> Queue {
+  claim result.cases.value == old found
+  claim every decision in result.decisions { decision == :undecided }
+
+  decisions = List.filled(found.size, Decision.undecided)
+  Queue { cases: Frozen.of(found), decisions }
+}
+
+pub fn Queue.size(self) -> Size { @decisions.size }
+
+pub fn Queue.case(self, at: Size) -> read Case { @cases.value[at] }
+
+pub fn Queue.undecided_count(self) -> Size { @decisions.count(decision => decision == :undecided) }
+
+// Looks from `start` to the end, and then from the beginning.
+pub fn Queue.next_undecided(self, start: Size) -> Size? {
+  later = @decisions[start..].find(:undecided) else return @decisions.find(:undecided)
+  start + later
+}
+
+pub fn Queue.decide(edit self, at: Size, decision: Decision) {
+  require at < @size() and fits(@case(at), decision)
+  claim @cases == old @cases and @decisions[at] == decision
+  claim every other in 0..@size() { other == at or @decisions[other] == (old @decisions)[other] }
+
+  @history.push(Change { position: at, before: @decisions[at], begins_step: true })
+  @decisions[at] = decision
+}
+
+fn are_alike(first: Case, second: Case) -> Bool {
+  not first.is_ambiguous() and first.choices == second.choices and first.phrase == second.phrase
+}
+
+// Returns how many cases `decide_alike` would settle.
+pub fn Queue.alike_count(self, model: Size) -> Size {
+  var count = 0
+  for at, decision in @decisions {
+    if decision == :undecided and are_alike(@case(model), @case(at)) { count += 1 }
+  }
+
+  count
+}
+
+// Gives the decision about `model` to every undecided case with the same wording, as one step.
+pub fn Queue.decide_alike(edit self, model: Size) {
+  require model < @size()
+  claim @cases == old @cases
+
+  // It never settles a case that could mean two people, and never overrules the user.
+  claim every at in 0..@size() {
+    if @cases.value[at].choices.size > 1 or (old @decisions)[at] != :undecided {
+      @decisions[at] == (old @decisions)[at]
+    }
+  }
+
+  decision = @decisions[model]
+  var begins_step = true
+  for at in 0..@decisions.size {
+    if @decisions[at] != :undecided or not are_alike(@cases.value[model], @cases.value[at]) {
+      continue
+    }
+
+    @history.push(Change { position: at, before: :undecided, begins_step })
+    @decisions[at] = decision
+    begins_step = false
+  }
+}
+
+// Takes back the last step, and returns the first case that it had changed.
+pub fn Queue.undo(edit self) -> Size? {
+  claim @cases == old @cases
+
+  while @history.pop() is some(change) {
+    @decisions[change.position] = change.before
+    if change.begins_step { return change.position }
+  }
+
+  none
+}
+
+spec fn hides(case: Case, decision: Decision, document: Size, at: Int) -> Bool {
+  case.document == document and decision is :hidden(_) and case.span.start <= at < case.span.end
+}
+
+// Returns what to hide in one document, or none while any case is undecided.
+pub fn Queue.redactions(self, document: Size) -> List<Redaction>? {
+  claim (result is none) == @decisions.has(:undecided)
+
+  // A byte is hidden exactly when it's in a case that the user hid.
+  claim if result is some(list) {
+    every at: Int {
+      redaction.is_hidden(list, at) == any position in 0..@decisions.size {
+        hides(@cases.value[position], @decisions[position], document, at)
+      }
+    }
+  }
+
+  if @decisions.has(:undecided) { return none }
+  var list = List<Redaction>()
+  for position, case in @cases.value {
+    invariant every at: Int {
+      redaction.is_hidden(list, at) == any earlier in 0..position {
+        hides(@cases.value[earlier], @decisions[earlier], document, at)
+      }
+    }
+
+    if case.document == document and @decisions[position] is :hidden(label) {
+      list.push(Redaction { span: case.span, label: label.stand_in() })
+    }
+  }
+
+  list
+}
