@@ -1,0 +1,158 @@
+// The review in progress, and what each command does to it. This module knows nothing of the
+// screen.
+import ./cases { Case, Document, Finder }
+import ./queue { Decision, Queue }
+import ./roster { Roster }
+import ./wording
+
+// A position among the choices on offer.
+pub type Choice = Size where it < wording.choices_at_once
+
+pub type Command =
+  | hide
+  | keep
+  | choose(Choice)
+  | more_choices
+  | decide_alike
+  | undo
+  | next
+  | previous
+  | help
+  | quit
+  | confirm_quit
+  | unknown
+
+// `status` is the short reply to the last command, and `detail` is a longer one, or empty.
+pub type Review {
+  pub readonly documents: Frozen<List<Document>>,
+  pub readonly finder: Frozen<Finder>,
+  pub readonly queue: Queue,
+  pub readonly current: Size = 0,
+  pub readonly first_choice: Size = 0,
+  pub readonly status: Text,
+  pub readonly detail: Text = "",
+  pub readonly has_quit: Bool = false,
+  last_command: Command = :unknown,
+  last_decided: Size? = none,
+}
+
+pub fn Review.new(list: Roster, take documents: List<Document>) -> Review {
+  var finder = Finder.new(list)
+  found = Queue.new(finder.cases_in(documents))
+  status = "{found.size().with_noun("case", "cases")} in {documents.size.with_noun("file", "files")}. Question mark lists the keys."
+  Review { documents: Frozen.of(documents), finder: Frozen.of(finder), queue: found, status }
+}
+
+pub fn Review.case(self) -> read Case? { @queue.cases.value.get(@current) }
+
+pub fn Review.document(self, case: Case) -> read Document { @documents.value[case.document] }
+
+fn Review.go_to(edit self, position: Size) { (@current, @first_choice) = (position, 0) }
+
+fn Review.go_to_undecided(edit self) {
+  if @queue.next_undecided(@current) is some(position) { return @go_to(position) }
+  @status.add(" All decided.")
+}
+
+fn Review.decide(edit self, decision: Decision) {
+  @queue.decide(@current, decision)
+  @last_decided = @current
+  @status = "{wording.decision(decision)}."
+  alike = @queue.alike_count(@current)
+  if alike > 0 { @status.add(" A does the same for {alike} more.") }
+  @go_to_undecided()
+}
+
+fn Review.ask_who(edit self, case: Case) {
+  @status = "Not hidden yet. Who is meant?"
+  @detail = "{wording.choices(@finder.list, case, @first_choice)}."
+}
+
+fn Review.hide(edit self, case: Case) {
+  if case.is_ambiguous() { @ask_who(case) } else { @decide(:hidden(case.choices[0])) }
+}
+
+fn Review.choose(edit self, case: Case, choice: Size) {
+  label = case.choices.get(@first_choice + choice) else {
+    @status = "There is no choice {choice + 1}."
+    return
+  }
+
+  @decide(:hidden(label))
+}
+
+fn Review.offer_more_choices(edit self, case: Case) {
+  next = @first_choice + wording.choices_at_once
+  @first_choice = if next < case.choices.size { next } else { 0 }
+  @ask_who(case)
+}
+
+fn Review.decide_alike(edit self) {
+  model = @last_decided else {
+    @status = "Decide a case first. A then does the same for others like it."
+    return
+  }
+
+  count = @queue.alike_count(model)
+  case = @queue.case(model)
+  if case.is_ambiguous() {
+    @status = "{case.phrase} is shared, so each one needs its own decision."
+  } else if count == 0 {
+    @status = "No other {case.phrase} is undecided."
+  } else {
+    @status = "{wording.decision(@queue.decisions[model])}: {count} more of {case.phrase}."
+    @queue.decide_alike(model)
+    @go_to_undecided()
+  }
+}
+
+fn Review.undo(edit self) {
+  position = @queue.undo() else {
+    @status = "There is nothing to undo."
+    return
+  }
+
+  @last_decided = none
+  @status = "Undone. {@queue.undecided_count()} undecided."
+  @go_to(position)
+}
+
+fn Review.move_by(edit self, step: Int) {
+  if not 0 <= @current + step < @queue.size() {
+    @status = if step > 0 { "This is the last case." } else { "This is the first case." }
+    return
+  }
+
+  @last_decided = none
+  @status = "{@queue.undecided_count()} undecided."
+  @go_to(@current + step)
+}
+
+fn Review.with_case(edit self, act: fn(edit Review, Case)) {
+  case = copy (@case() else {
+    @status = "There are no cases."
+    return
+  })
+
+  act(edit self, case)
+}
+
+pub fn Review.perform(edit self, command: Command) {
+  @detail.clear()
+  match command {
+    :hide => @with_case((edit review, case) => review.hide(case))
+    :keep => @with_case((edit review, _) => review.decide(:kept))
+    :choose(choice) => @with_case((edit review, case) => review.choose(case, choice))
+    :more_choices => @with_case((edit review, case) => review.offer_more_choices(case))
+    :decide_alike => @decide_alike()
+    :undo => @undo()
+    :next => @with_case((edit review, _) => review.move_by(1))
+    :previous => @with_case((edit review, _) => review.move_by(-1))
+    :help => @detail = wording.help
+    :quit => @status = "Decisions aren't saved. Y quits, any other key goes on."
+    :confirm_quit if @last_command == :quit => @has_quit = true
+    :confirm_quit | :unknown => @status = "That key does nothing. Question mark lists the keys."
+  }
+
+  @last_command = command
+}

@@ -1,0 +1,54 @@
+import ./fixtures { review_of }
+
+// Returns the status after the last command.
+fn Review.after(edit self, commands: [Command]) -> Text {
+  for command in commands { @perform(command) }
+  @status
+}
+
+test "a decision moves on to the next undecided case" {
+  var review = review_of(["Maria; Tom; Mari"])
+  expect review.after([:next, :hide]) == "Hidden as Person 2." and review.current == 2
+  expect review.after([:keep]) == "Kept." and review.current == 0
+  expect review.after([:hide]) == "Hidden as Person 1. All decided."
+  expect review.after([:undo]) == "Undone. 1 undecided."
+  expect review.after([:previous]) == "This is the first case."
+}
+
+test "a shared surname isn't hidden until the user says who is meant" {
+  var review = review_of(["Alvarez; Alvarez"])
+  expect review.after([:hide]) == "Not hidden yet. Who is meant?"
+  expect review.detail == "Press 1 for Maria Alvarez, 2 for Tom Alvarez."
+  expect review.after([:choose(2)]) == "There is no choice 3."
+  expect review.after([:choose(1)]) == "Hidden as Person 2."
+  expect review.after([:decide_alike]) == "Alvarez is shared, so each one needs its own decision."
+  expect review.queue.decisions == [:hidden(:person(1)), :undecided]
+}
+
+test "more than nine people may share a name, or have the same one" {
+  var review = review_of(["Lee"], "person: Jo Lee\n".repeat(11))
+  _ = review.after([:more_choices])
+  expect review.detail == "Press 1 for Jo Lee as Person 10, 2 for Jo Lee as Person 11, 0 for more."
+  expect review.after([:choose(1)]) == "Hidden as Person 11. All decided."
+}
+
+test "a decision can be repeated for the same wording" {
+  var review = review_of(["Tom; Tom", "Tom; Maria"])
+  expect review.after([:hide]) == "Hidden as Person 2. A does the same for 2 more."
+  expect review.after([:decide_alike]) == "Hidden as Person 2: 2 more of Tom."
+    and review.current == 3
+  expect review.after([:decide_alike]) == "No other Tom is undecided."
+}
+
+test "quitting has to be confirmed at once" {
+  var review = review_of(["Tom"])
+  _ = review.after([:confirm_quit, :quit, :quit, :next, :confirm_quit])
+  expect not review.has_quit
+  _ = review.after([:quit, :confirm_quit])
+  expect review.has_quit
+}
+
+test "every command works when nothing was found" (commands: List<Command>) {
+  var review = review_of(["Nothing here."])
+  expect not review.after(commands).is_empty()
+}

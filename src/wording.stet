@@ -1,0 +1,71 @@
+// Says in words what a case is, and what can be done with it.
+import ./cases { Case, Label }
+import ./names
+import ./queue { Decision }
+import ./roster { Roster }
+
+// The keys 1 to 9.
+pub const choices_at_once = 9
+
+pub const help = """
+  H hides the phrase, and K keeps it.
+  1 to 9 hide it as one of the people offered. 0 offers more, if there are any.
+  A repeats your last decision for the same wording, but never for a shared name.
+  U undoes the last decision.
+  N or Right goes to the next case, and P or Left to the previous one.
+  Q quits.
+  """
+
+pub fn who(list: Roster, label: Label) -> Text {
+  match label {
+    :person(position) => list.people[position].display_name()
+    :identifier(_, _) => label.name()
+  }
+}
+
+pub fn decision(made: Decision) -> Text {
+  match made {
+    :undecided => "Undecided"
+    :kept => "Kept"
+    :hidden(label) => "Hidden as {label.name()}"
+  }
+}
+
+// Two people with the same name are told apart by their labels.
+pub fn choices(list: Roster, case: Case, first: Size) -> Text {
+  var offers = List<Text>()
+  for at, label in case.choices[first..].first_items(choices_at_once) {
+    name = who(list, label)
+    has_namesake = case.choices.count(other => who(list, other) == name) > 1
+    offers.push("{at + 1} for {name}" + if has_namesake { " as {label.name()}" } else { "" })
+  }
+
+  if case.choices.size > choices_at_once { offers.push("0 for more") }
+  "Press {offers.join(", ")}"
+}
+
+// `occurrence` is which of the same phrases in the sentence this is, and how many there are.
+pub fn finding(list: Roster, case: Case, text: Str, occurrence: (Size, Size)) -> Text {
+  var said = copy case.phrase
+  if occurrence.1 > 1 { said.add(", occurrence {occurrence.0} of {occurrence.1}") }
+  said.add(", {case.description}")
+  if case.is_ambiguous() {
+    said.add(", shared by {case.choices.size} people")
+  } else if case.choices[0] is :person(_) {
+    said.add(", for {who(list, case.choices[0])}")
+  }
+
+  if names.is_possessive(text[case.span.end..]) { said.add(", possessive") }
+  if text[case.span.start..case.span.end].has('\n') { said.add(", across lines") }
+  "{said}."
+}
+
+pub fn state(list: Roster, case: Case, made: Decision, first_choice: Size) -> Text {
+  match made {
+    :undecided if case.is_ambiguous() => "needed. {choices(list, case, first_choice)}, K to keep."
+    :undecided => "needed. H hides it as {case.choices[0].name()}, K keeps it."
+    :kept => "kept."
+    :hidden(label) if label is :person(_) => "hidden as {label.name()}, {who(list, label)}."
+    :hidden(label) => "hidden as {label.name()}."
+  }
+}
