@@ -27,7 +27,7 @@ pub data Person { names: List<Name> } where names.size > 0
 // A person is known everywhere by their position in `people`.
 pub data Roster { people: List<Person> = [], kinds: List<Kind> = [] }
 
-pub table Problem | message: Str {
+pub table Problem | message: LogLine {
   unknown_line    | "begin each line with person: or find:"
   unknown_kind    | "the kinds are email, phone, ssn, date, address and account"
   no_name         | "a name is missing, or is too short to look for"

@@ -13,6 +13,7 @@ pub const help = """
   A repeats your last decision for the same wording, but never for a shared name.
   U undoes the last decision.
   N or Right goes to the next case, and P or Left to the previous one.
+  R reads the whole case again. Space turns the page of a long answer.
   Q quits.
   """
 
@@ -52,11 +53,11 @@ pub fn finding(list: Roster, case: Case, text: Str, occurrence: (Size, Size)) ->
   if case.is_ambiguous() {
     said.add(", shared by {case.choices.size} people")
   } else if case.choices[0] is :person(_) {
-    said.add(", for {who(list, case.choices[0])}")
+    said.add(" of {who(list, case.choices[0])}")
   }
 
   if names.is_possessive(text[case.span.end..]) { said.add(", possessive") }
-  if text[case.span.start..case.span.end].has('\n') { said.add(", across lines") }
+  if text[case.span.start..case.span.end].has('\n') { said.add(", line break") }
   "{said}."
 }
 

@@ -1,0 +1,41 @@
+"""Runs the built program, $PROGRAM, on a pseudo-terminal."""
+import fcntl
+import os
+import pty
+import select
+import struct
+import subprocess
+import termios
+
+
+class Session:
+    def __init__(self, *arguments):
+        self.keyboard, terminal = pty.openpty()
+        fcntl.ioctl(terminal, termios.TIOCSWINSZ, struct.pack("4H", 24, 80, 0, 0))
+        self.program = subprocess.Popen(
+            [os.environ["PROGRAM"], *arguments], stdin=terminal, stdout=terminal, stderr=terminal
+        )
+        os.close(terminal)
+
+    def read(self):
+        ready, _, _ = select.select([self.keyboard], [], [], 120)
+        assert ready, "the program said nothing"
+        try:
+            return os.read(self.keyboard, 65536)
+        except OSError:
+            return b""  # On Linux, this is how a read says that the program has ended.
+
+    def press(self, keys, expected):
+        """Types the keys, and waits for the program to write the text."""
+        os.write(self.keyboard, keys.encode())
+        output = b""
+        while expected not in output.decode(errors="replace").replace("\xa0", " "):
+            more = self.read()
+            assert more, (expected, output)
+            output += more
+
+    def quit(self, keys):
+        os.write(self.keyboard, keys.encode())
+        while self.read():
+            pass
+        return self.program.wait()
