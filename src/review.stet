@@ -1,8 +1,10 @@
 // The review in progress, and what each command does to it. This module knows nothing of the
 // screen.
 import ./cases { Case, Document, Finder }
+import ./excerpt
 import ./queue { Decision, Queue }
 import ./roster { Roster }
+import ./spelling
 import ./wording
 
 // A position among the choices on offer.
@@ -17,6 +19,8 @@ pub type Command =
   | undo
   | next
   | previous
+  | context
+  | spell
   | help
   | quit
   | confirm_quit
@@ -33,6 +37,7 @@ pub type Review {
   pub readonly detail: Text = "",
   pub readonly has_quit: Bool = false,
   last_command: Command = :unknown,
+  repeats: Size = 0,  // how many times in a row the last command had come before
   last_decided: Size? = none,
 }
 
@@ -128,6 +133,15 @@ fn Review.move_by(edit self, step: Int) {
   @go_to(@current + step)
 }
 
+fn Review.show_context(edit self, case: Case) {
+  @detail = excerpt.around(@document(case).text, case.span, @repeats + 1).text()
+}
+
+fn Review.spell(edit self, case: Case) {
+  phrase = @document(case).text[case.span.start..case.span.end]
+  @detail = spelling.spell(phrase, is_phonetic: @repeats % 2 == 1)
+}
+
 fn Review.with_case(edit self, act: fn(edit Review, Case)) {
   case = copy (@case() else {
     @status = "There are no cases."
@@ -139,6 +153,7 @@ fn Review.with_case(edit self, act: fn(edit Review, Case)) {
 
 pub fn Review.perform(edit self, command: Command) {
   @detail.clear()
+  @repeats = if command == @last_command { @repeats + 1 } else { 0 }
   match command {
     :hide => @with_case((edit review, case) => review.hide(case))
     :keep => @with_case((edit review, _) => review.decide(:kept))
@@ -148,6 +163,8 @@ pub fn Review.perform(edit self, command: Command) {
     :undo => @undo()
     :next => @with_case((edit review, _) => review.move_by(1))
     :previous => @with_case((edit review, _) => review.move_by(-1))
+    :context => @with_case((edit review, case) => review.show_context(case))
+    :spell => @with_case((edit review, case) => review.spell(case))
     :help => @detail = wording.help
     :quit => @status = "Decisions aren't saved. Y quits, any other key goes on."
     :confirm_quit if @last_command == :quit => @has_quit = true

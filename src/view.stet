@@ -28,6 +28,8 @@ fn command_for(key: Key) -> Command {
       'u' => :undo
       'n' => :next
       'p' => :previous
+      'c' => :context
+      's' => :spell
       '?' => :help
       'q' => :quit
       'y' => :confirm_quit

@@ -70,3 +70,11 @@ test "after any keys, every row has its name and nothing has a style" (presses: 
 test "any size of terminal can be drawn on" (columns: u8, rows: u8) {
   _ = frame_after(each("", "? ", "r"), size: (columns, rows))
 }
+
+test "C widens the context, and S spells the phrase in two ways" {
+  text = "One. Two. See Tom. Four. Five."
+  expect rows_after(each("c", "ccsc"), text)[detail_row] == "Detail: Two. See [Tom]. Four."
+  expect rows_after("cc", text)[detail_row] == "Detail: One. Two. See [Tom]. Four. Five."
+  expect rows_after("s", text)[detail_row] == "Detail: capital T, O, M"
+  expect rows_after("ss", text)[detail_row] == "Detail: capital Tango, Oscar, Mike"
+}

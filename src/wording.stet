@@ -9,6 +9,8 @@ pub const choices_at_once = 9
 
 pub const help = """
   H hides the phrase, and K keeps it.
+  C gives more context, and more again each time.
+  S spells the phrase, and a second S spells it as Alfa, Bravo.
   1 to 9 hide it as one of the people offered. 0 offers more, if there are any.
   A repeats your last decision for the same wording, but never for a shared name.
   U undoes the last decision.
