@@ -21,6 +21,7 @@ pub type Command =
   | previous
   | context
   | spell
+  | list_people
   | help
   | quit
   | confirm_quit
@@ -165,6 +166,7 @@ pub fn Review.perform(edit self, command: Command) {
     :previous => @with_case((edit review, _) => review.move_by(-1))
     :context => @with_case((edit review, case) => review.show_context(case))
     :spell => @with_case((edit review, case) => review.spell(case))
+    :list_people => @detail = wording.people(@finder.list, @queue)
     :help => @detail = wording.help
     :quit => @status = "Decisions aren't saved. Y quits, any other key goes on."
     :confirm_quit if @last_command == :quit => @has_quit = true

@@ -52,3 +52,14 @@ test "every command works when nothing was found" (commands: List<Command>) {
   var review = review_of(["Nothing here."])
   expect not review.after(commands).is_empty()
 }
+
+test "the ways that each person is named are tracked across files" {
+  list = "person: Maria Alvarez\nperson: Tom Alvarez\nperson: Jo Lee"
+  var review = review_of(["Alvarez; tom; M.\nAlvarez", "M. Alvarez; Alvarez"], list)
+  _ = review.after([:choose(0), :keep, :list_people])
+  expect review.detail.lines() == [
+    "Person 1 is Maria Alvarez: Alvarez, 1 time; M. Alvarez, 2 times; Alvarez (perhaps), 1 time.",
+    "Person 2 is Tom Alvarez: tom (kept), 1 time; Alvarez (perhaps), 1 time.",
+    "Person 3 is Jo Lee: never found.",
+  ]
+}

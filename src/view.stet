@@ -30,6 +30,7 @@ fn command_for(key: Key) -> Command {
       'p' => :previous
       'c' => :context
       's' => :spell
+      'l' => :list_people
       '?' => :help
       'q' => :quit
       'y' => :confirm_quit

@@ -1,7 +1,7 @@
 // Says in words what a case is, and what can be done with it.
 import ./cases { Case, Label }
 import ./names
-import ./queue { Decision }
+import ./queue { Decision, Queue }
 import ./roster { Roster }
 
 // The keys 1 to 9.
@@ -15,6 +15,7 @@ pub const help = """
   A repeats your last decision for the same wording, but never for a shared name.
   U undoes the last decision.
   N or Right goes to the next case, and P or Left to the previous one.
+  L lists the people, and the ways that each is named.
   R reads the whole case again. Space turns the page of a long answer.
   Q quits.
   """
@@ -71,4 +72,34 @@ pub fn state(list: Roster, case: Case, made: Decision, first_choice: Size) -> Te
     :hidden(label) if label is :person(_) => "hidden as {label.name()}, {who(list, label)}."
     :hidden(label) => "hidden as {label.name()}."
   }
+}
+
+// Gives a line for each person, with every wording that stands for them and how often it does.
+pub fn people(list: Roster, decided: Queue) -> Text {
+  if list.people.is_empty() { return "No people are listed." }
+  var ways = List.filled(list.people.size, Map<Text, Int>())
+  for at, case in decided.cases.value {
+    made = decided.decisions[at]
+    for label in case.choices {
+      :person(position) = label else continue
+      if made is :hidden(chosen) and chosen != label { continue }
+      note = if made == :kept {
+        " (kept)"
+      } else if made == :undecided and case.is_ambiguous() {
+        " (perhaps)"
+      } else {
+        ""
+      }
+
+      ways[position].increment(case.phrase + note)
+    }
+  }
+
+  List
+    .filled_by(ways.size, position => {
+      counts = ways[position].map((phrase, count) => "{phrase}, {count.with_noun("time", "times")}")
+      named = if counts.is_empty() { "never found" } else { counts.join("; ") }
+      "{Label.person(position).name()} is {list.people[position].display_name()}: {named}."
+    })
+    .join("\n")
 }
