@@ -1,9 +1,11 @@
 // These tests run the real main on a simulated machine.
 import extra/tui
-import server/scenarios { HostProcess, becomes_true, run_command, start_command, write_file }
+import server/scenarios {
+  HostProcess, becomes_true, main_host, read_file, run_command, start_command, write_file,
+}
 import ./fixtures
 
-const arguments = "--list list.txt letter.txt memo.txt"
+const arguments = "--list list.txt --out out letter.txt memo.txt"
 const letter = "Maria Alvarez wrote to Tom.\n"
 const memo = "Alvarez has 555-010-0199.\n"
 
@@ -72,5 +74,59 @@ test "input that can't be searched is refused" with scenarios {
     expect_refusal(arguments, "list.txt, line 2: begin each line with person: or find:")
     write_file("list.txt", "")
     expect_refusal(arguments, "lists nothing to look for")
+  })
+}
+
+fn expect_exit(process: HostProcess, keys: Str, code: Int, message: Str) {
+  process.type_text(keys)
+  expect process.wait_for_exit(10s) == code and process.terminal_output().contains(message)
+}
+
+test "the copies have the labels, and the originals are untouched" with scenarios {
+  with_files(() => {
+    process = start()
+    press(process, "hk2hw", "3 hidden, and 1 kept by your choice.")
+    expect_exit(process, "q", 0, "document-2.txt is the copy of memo.txt.")
+    expect read_file("out/document-1.txt") == "[Person 1] wrote to Tom.\n"
+    expect read_file("out/document-2.txt") == "[Person 2] has [Phone 1].\n"
+    expect read_file("letter.txt") == letter and read_file("memo.txt") == memo
+  })
+}
+
+test "nothing is written while a shared surname is undecided" with scenarios {
+  with_files(() => {
+    process = start()
+    press(process, "hhnhw", "Not written. 1 case needs a decision.")
+    expect_exit(process, "qy", 1, "No copies were written.")
+    expect read_file("out/document-1.txt") is none
+  })
+}
+
+test "copies aren't ready once a decision has changed" with scenarios {
+  with_files(() => {
+    process = start()
+    press(process, "hh1kw", "Copies written")
+    press(process, "hq", "The copies aren't ready.")
+    expect_exit(process, "y", 1, "Don't share the copies in out.")
+  })
+}
+
+test "a full disk loses no decisions" with scenarios {
+  with_files(() => {
+    process = start()
+    main_host().edit_disk(disk => disk.free_bytes = 0)
+    press(process, "hh1hw", "Writing failed")
+    press(process, "q", "The copies aren't ready.")
+    main_host().edit_disk(disk => disk.free_bytes = 1 << 20)
+    press(process, "w", "Copies written")
+    expect_exit(process, "q", 0, "are ready")
+  })
+}
+
+test "a folder that has files, or that another run has, is refused" with scenarios {
+  with_files(() => {
+    expect_refusal("--list list.txt --out . letter.txt", "isn't empty")
+    _ = start()
+    expect_refusal(arguments, "another run is using out")
   })
 }

@@ -3,6 +3,7 @@
 import ./cases { Case, Document, Finder }
 import ./excerpt
 import ./queue { Decision, Queue }
+import ./redaction
 import ./roster { Roster }
 import ./spelling
 import ./wording
@@ -22,10 +23,14 @@ pub type Command =
   | context
   | spell
   | list_people
+  | write
   | help
   | quit
   | confirm_quit
   | unknown
+
+// What the output folder holds. `finished` has the decisions that the copies were made from.
+pub type Copies = not_written | unfinished | finished(List<Decision>)
 
 // `status` is the short reply to the last command, and `detail` is a longer one, or empty.
 pub type Review {
@@ -37,6 +42,7 @@ pub type Review {
   pub readonly status: Text,
   pub readonly detail: Text = "",
   pub readonly has_quit: Bool = false,
+  pub readonly copies: Copies = :not_written,
   last_command: Command = :unknown,
   repeats: Size = 0,  // how many times in a row the last command had come before
   last_decided: Size? = none,
@@ -57,7 +63,7 @@ fn Review.go_to(edit self, position: Size) { (@current, @first_choice) = (positi
 
 fn Review.go_to_undecided(edit self) {
   if @queue.next_undecided(@current) is some(position) { return @go_to(position) }
-  @status.add(" All decided.")
+  @status.add(" All decided. W writes the copies.")
 }
 
 fn Review.decide(edit self, decision: Decision) {
@@ -143,6 +149,38 @@ fn Review.spell(edit self, case: Case) {
   @detail = spelling.spell(phrase, is_phonetic: @repeats % 2 == 1)
 }
 
+pub fn Review.may_write(self) -> Bool { not @queue.decisions.has(:undecided) }
+
+pub fn Review.is_ready(self) -> Bool {
+  @copies is :finished(decisions) and decisions == @queue.decisions
+}
+
+fn Review.refuse_to_write(edit self) {
+  @status =
+    "Not written. {@queue.undecided_count().with_noun("case needs", "cases need")} a decision."
+  @go_to_undecided()
+}
+
+// Returns what a document's copy should hold, or none while any case is undecided.
+pub fn Review.copy_of(self, document: Size) -> List<u8>? {
+  claim (result is none) == @queue.decisions.has(:undecided)
+
+  redaction.redact(@documents.value[document].text, try @queue.redactions(document))
+}
+
+pub fn Review.begin_writing(edit self) { @copies = :unfinished }
+
+pub fn Review.report_failure(edit self, reason: Str) {
+  @status = "Writing failed, so don't share the copies. W tries again."
+  @detail = reason
+}
+
+pub fn Review.finish_writing(edit self) {
+  @copies = :finished(@queue.decisions)
+  @status = "Copies written. Q quits."
+  @detail = wording.summary(@documents.value, @queue)
+}
+
 fn Review.with_case(edit self, act: fn(edit Review, Case)) {
   case = copy (@case() else {
     @status = "There are no cases."
@@ -167,8 +205,10 @@ pub fn Review.perform(edit self, command: Command) {
     :context => @with_case((edit review, case) => review.show_context(case))
     :spell => @with_case((edit review, case) => review.spell(case))
     :list_people => @detail = wording.people(@finder.list, @queue)
+    :write => if not @may_write() { @refuse_to_write() }
     :help => @detail = wording.help
-    :quit => @status = "Decisions aren't saved. Y quits, any other key goes on."
+    :quit if @is_ready() => @has_quit = true
+    :quit => @status = "The copies aren't ready. Y quits and loses your decisions."
     :confirm_quit if @last_command == :quit => @has_quit = true
     :confirm_quit | :unknown => @status = "That key does nothing. Question mark lists the keys."
   }

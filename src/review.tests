@@ -10,7 +10,7 @@ test "a decision moves on to the next undecided case" {
   var review = review_of(["Maria; Tom; Mari"])
   expect review.after([:next, :hide]) == "Hidden as Person 2." and review.current == 2
   expect review.after([:keep]) == "Kept." and review.current == 0
-  expect review.after([:hide]) == "Hidden as Person 1. All decided."
+  expect review.after([:hide]) == "Hidden as Person 1. All decided. W writes the copies."
   expect review.after([:undo]) == "Undone. 1 undecided."
   expect review.after([:previous]) == "This is the first case."
 }
@@ -29,7 +29,7 @@ test "more than nine people may share a name, or have the same one" {
   var review = review_of(["Lee"], "person: Jo Lee\n".repeat(11))
   _ = review.after([:more_choices])
   expect review.detail == "Press 1 for Jo Lee as Person 10, 2 for Jo Lee as Person 11, 0 for more."
-  expect review.after([:choose(1)]) == "Hidden as Person 11. All decided."
+  expect review.after([:choose(1)]) == "Hidden as Person 11. All decided. W writes the copies."
 }
 
 test "a decision can be repeated for the same wording" {

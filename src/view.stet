@@ -31,6 +31,7 @@ fn command_for(key: Key) -> Command {
       'c' => :context
       's' => :spell
       'l' => :list_people
+      'w' => :write
       '?' => :help
       'q' => :quit
       'y' => :confirm_quit
@@ -126,7 +127,7 @@ fn draw(screen: Screen, edit frame: Frame) {
   )
 }
 
-fn press(edit screen: Screen, key: Key) {
+fn press(edit screen: Screen, key: Key, write_copies: fn(edit Review)) {
   if key is :char(' ') {
     screen.page += 1
     return
@@ -136,7 +137,11 @@ fn press(edit screen: Screen, key: Key) {
   reply_before = screen.reply()
   screen.page = 0
   screen.reads_in_full = key is :char('r' | 'R')
-  if not screen.reads_in_full { screen.review.perform(command_for(key)) }
+  if not screen.reads_in_full {
+    command = command_for(key)
+    screen.review.perform(command)
+    if command == :write and screen.review.may_write() { write_copies(edit screen.review) }
+  }
 
   // What isn't written isn't spoken. So a new case is sent in full, even the rows that it has in
   // common with the last one, and so is a reply that's the same as before.
@@ -144,10 +149,10 @@ fn press(edit screen: Screen, key: Key) {
   if screen.review.has_quit { ui.quit() }
 }
 
-pub fn show(edit screen: Screen) {
+pub fn show(edit screen: Screen, write_copies: fn(edit Review)) {
   ui.intercept_keys(event => {
     :key(key, :plain | :shift) = event else return false
-    press(edit screen, key)
+    press(edit screen, key, write_copies)
     true
   })
 

@@ -5,7 +5,9 @@ const letter = "Dear Sir,\n\nIt rained. We met M.\nAlvarez's son. Alvarez thanke
 fn frame_after(keys: Str, text: Str = letter, size: (Int, Int) = (80, 24)) -> Frame {
   var screen = Screen { review: review_of([text]) }, session = ui.Session.new(size)
   session.send_keys(keys)
-  session.render((edit provider) => with ui.View = edit provider { show(edit screen) })
+  session.render((edit provider) => with ui.View = edit provider {
+    show(edit screen, (edit _) => {})
+  })
 }
 
 fn rows_after(keys: Str, text: Str = letter, size: (Int, Int) = (80, 24)) -> List<Text> {

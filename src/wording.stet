@@ -1,5 +1,5 @@
 // Says in words what a case is, and what can be done with it.
-import ./cases { Case, Label }
+import ./cases { Case, Document, Label }
 import ./names
 import ./queue { Decision, Queue }
 import ./roster { Roster }
@@ -17,6 +17,7 @@ pub const help = """
   N or Right goes to the next case, and P or Left to the previous one.
   L lists the people, and the ways that each is named.
   R reads the whole case again. Space turns the page of a long answer.
+  W writes the copies.
   Q quits.
   """
 
@@ -102,4 +103,17 @@ pub fn people(list: Roster, decided: Queue) -> Text {
       "{Label.person(position).name()} is {list.people[position].display_name()}: {named}."
     })
     .join("\n")
+}
+
+// A copy isn't named after its original, since that name may give someone away.
+pub fn copy_name(document: Size) -> Text { "document-{document + 1}.txt" }
+
+pub fn summary(documents: [Document], decided: Queue) -> Text {
+  kept = decided.decisions.count(made => made == :kept)
+  var said = "{decided.size() - kept} hidden, and {kept} kept by your choice."
+  for at, document in documents {
+    said.add("\n{copy_name(at)} is the copy of {document.name}.")
+  }
+
+  said
 }

@@ -1,0 +1,42 @@
+// Writes the copies. This is the only module that changes files.
+import io
+import ./inputs { Refusal }
+import ./review { Review }
+import ./wording
+
+// The folder has to start empty, so that no original can be replaced and no old copy is shared by
+// mistake. The lock keeps another run out of it.
+pub fn reserve_folder(folder: Path) -> io.Lock {
+  (lock, names) = {
+    io.make_folders(folder)
+    (io.lock("{folder}/", 0s), io.list_names(folder))
+  } catch e {
+    if e.reason is :busy {
+      fail Refusal { message: "another run is using {folder.display()}" }
+    }
+
+    fail Refusal { message: "can't use the folder for the copies: {e}" }
+  }
+
+  if not names.is_empty() {
+    fail Refusal { message: "{folder.display()} isn't empty. Choose a new folder for the copies" }
+  }
+
+  lock
+}
+
+fn save_all(folder: Path, state: Review) {
+  claim if state.queue.decisions.has(:undecided) { io.save never called }
+
+  for document in 0..state.documents.value.size {
+    contents = state.copy_of(document) else panic("a case is undecided")
+    io.save("{folder}/{wording.copy_name(document)}", contents)
+  }
+}
+
+// Call this once every case is decided.
+pub fn write(folder: Path, edit state: Review) {
+  state.begin_writing()
+  save_all(folder, state) catch e { return state.report_failure("{e}") }
+  state.finish_writing()
+}
