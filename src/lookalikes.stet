@@ -1,0 +1,190 @@
+// A looser search than the first, for what that one can't see: a name that's inside a longer word,
+// misspelled or split up, and a hidden number that's written some other way.
+import ./cases { Finding, Label }
+import ./identifiers
+import ./roster { Roster }
+import ./span { Span }
+import ./words { Word }
+
+// Shorter names are inside, or one letter away from, too many ordinary words.
+const min_inner_bytes = 4
+const min_misspelled_letters = 5
+const min_number_digits = 7
+
+// How far apart the pieces of one name or number may be.
+const max_gap_bytes = 4
+
+// Everyone whose name a word holds, and everyone whose name it's one slip away from.
+data Resemblance { holds: List<Size>, misspells: List<Size> }
+
+pub type Lookalikes {
+  people_by_key: Map<Text, List<Size>> = Map(),
+  key_prefixes: Set<List<u8>> = Set(),
+  labels_by_digits: Map<Text, Label> = Map(),
+  digit_counts: List<Size> = [],
+  known_words: Map<Text, Resemblance> = Map(),
+}
+
+fn Lookalikes.add_key(edit self, key: Str, person: Size) {
+  @people_by_key.get_or_insert(key, []).push_unique(person)
+  for size in 1..=key.size { _ = @key_prefixes.add(key.bytes[..size]) }
+}
+
+pub fn Lookalikes.new(list: Roster) -> Lookalikes {
+  var search = Lookalikes {}
+  for person, listed in list.people {
+    for name in listed.names {
+      for part in name.parts {
+        if part.role == :main { search.add_key(part.key, person) }
+      }
+
+      // This finds "jolee", whose parts are too short to look for inside a word.
+      surname = name.surname_position()
+      if surname > 0 {
+        search.add_key(name.parts[0].key + name.parts[surname].key, person)
+      }
+    }
+  }
+
+  search
+}
+
+// Adds the digits of a hidden identifier to what's looked for.
+pub fn Lookalikes.add_number(edit self, phrase: Str, label: Label) {
+  :identifier(kind, _) = label else return
+  digits = identifiers.digits_of(identifiers.key_of(kind, phrase))
+  if kind is :email | :date | :address or digits.size < min_number_digits { return }
+  @digit_counts.push_unique(digits.size)
+  @digit_counts.sort()
+  @labels_by_digits[digits] = label
+}
+
+// Returns whether one letter was added, dropped or changed, or two were swapped.
+fn is_one_slip_apart(first: [Char], second: [Char]) -> Bool {
+  var same = 0
+  while same < first.size and same < second.size and first[same] == second[same] { same += 1 }
+  left = first[same..]
+  right = second[same..]
+  if left.size == right.size + 1 { return left[1..] == right }
+  if right.size == left.size + 1 { return right[1..] == left }
+  if left.size != right.size or left.is_empty() { return false }
+  left[1..] == right[1..]
+    or (left[0] == right[1] and left[1] == right[0] and left[2..] == right[2..])
+}
+
+fn Lookalikes.resemblance(self, word: Str) -> Resemblance {
+  var found = Resemblance { holds: [], misspells: [] }
+  letters = word.char_list()
+  for key, people in @people_by_key {
+    is_plural = word.strip_prefix(key) is some("s" | "es") and key.size > 2
+    if is_plural or (key.size >= min_inner_bytes and word.contains(key)) {
+      found.holds.extend(people)
+    } else if key.char_count() >= min_misspelled_letters
+        and is_one_slip_apart(letters, key.char_list()) {
+      found.misspells.extend(people)
+    }
+  }
+
+  found
+}
+
+fn finding_for(span: Span, description: Str, people: [Size]) -> Finding {
+  var choices = people.sorted()
+  choices.dedup()
+  Finding { span, description, choices: choices.map(person => Label.person(person)) }
+}
+
+fn Lookalikes.check_word(edit self, text: Str, word: Word) -> Finding? {
+  if not @known_words.has(word.key) {
+    resemblance = @resemblance(word.key)
+    @known_words[word.key] = resemblance
+  }
+
+  found = @known_words.get(word.key) else panic("it was just added")
+  if not found.holds.is_empty() {
+    return finding_for(word.span, "word holding the name", found.holds)
+  }
+
+  if found.misspells.is_empty() or not words.is_capitalized(text[word.span.start..]) { return none }
+  finding_for(word.span, "near spelling of the name", found.misspells)
+}
+
+// Finds a name in several pieces at the start of `ahead`, such as "Al varez" or "L-E-E".
+fn Lookalikes.check_pieces(self, ahead: [Word]) -> Finding? {
+  var joined = copy ahead[0].key, longest: Finding? = none
+  for at in 1..ahead.size {
+    if not @key_prefixes.has(joined.bytes)
+        or ahead[at].span.start - ahead[at - 1].span.end > max_gap_bytes {
+      break
+    }
+
+    joined.add(ahead[at].key)
+    is_letter_by_letter = joined.size == at + 1
+    if @people_by_key.get(joined) is some(people)
+        and (joined.size >= min_inner_bytes or is_letter_by_letter) {
+      longest = finding_for(
+        Span { start: ahead[0].span.start, end: ahead[at].span.end },
+        "split-up name",
+        people,
+      )
+    }
+  }
+
+  longest
+}
+
+// Joins the first two words if a hyphen at the end of a line is between them.
+fn hyphenated(text: Str, ahead: [Word]) -> Word? {
+  [first, second, ..] = ahead else return none
+  gap = try words.gap_of(text[first.span.end..second.span.start])
+  if gap.mark != :hyphen or not gap.has_line_break { return none }
+  Word { span: Span { start: first.span.start, end: second.span.end }, key: first.key + second.key }
+}
+
+fn Lookalikes.find_names(edit self, text: Str) -> List<Finding> {
+  var findings = List<Finding>()
+  all = words.split(text)
+  for at, word in all {
+    if @check_pieces(all[at..]) is some(finding) { findings.push(finding) }
+    if hyphenated(text, all[at..]) is some(whole) and @check_word(text, whole) is some(finding) {
+      findings.push(finding)
+    }
+
+    if @check_word(text, word) is some(finding) { findings.push(finding) }
+  }
+
+  findings
+}
+
+// `places` has the position of each digit in one run of them.
+fn Lookalikes.check_digits(self, text: Str, places: [Size], edit findings: List<Finding>) {
+  digits = places.map(place => text[place]).into_text() else panic("digits are ASCII")
+  for first in 0..digits.size {
+    for count in reverse @digit_counts {
+      label = @labels_by_digits.get(digits.slice(first, first + count) else continue) else continue
+      span = Span { start: places[first], end: places[first + count - 1] + 1 }
+      findings.push(Finding { span, description: "digits of a hidden number", choices: [label] })
+    }
+  }
+}
+
+fn Lookalikes.find_numbers(self, text: Str) -> List<Finding> {
+  var findings = List<Finding>(), places = List<Size>()
+  for at, byte in text.bytes {
+    if not byte.is_digit() { continue }
+    if places.last() is some(last) and at - last - 1 > max_gap_bytes {
+      @check_digits(text, places, edit findings)
+      places.clear()
+    }
+
+    places.push(at)
+  }
+
+  @check_digits(text, places, edit findings)
+  findings
+}
+
+// The findings may overlap, and then the earlier one is the better.
+pub fn Lookalikes.find(edit self, text: Str) -> List<Finding> {
+  @find_numbers(text) + @find_names(text)
+}

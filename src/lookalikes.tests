@@ -1,0 +1,36 @@
+// Returns the best finding, as its phrase, description and labels.
+fn best_in(text: Str) -> Text? {
+  var search =
+    Lookalikes.new(roster.parse("person: Maria Alvarez\nperson: Tom Alvarez\nperson: Jo Lee"))
+  search.add_number("+1 (555) 010-0199", :identifier(:phone, 0))
+  findings = search.find(text)
+  best = try findings.first()
+  labels = best.choices.map(label => label.stand_in()).join("")
+  "{text[best.span.start..best.span.end]}: {best.description} {labels}"
+}
+
+test "a name inside a longer word" {
+  shared = each("Alvarezes", "malvarez", "Alva-\nrezes")
+  expect best_in("the {shared} came") == "{shared}: word holding the name [Person 1][Person 2]"
+  short = each("Lees", "jolee")
+  expect best_in(short) == "{short}: word holding the name [Person 3]"
+}
+
+test "a name with one slip in it" {
+  slip = each("Alvares", "Alvrez", "Alvarrez", "Alvaerz", "Alvarze")
+  expect best_in(slip) == "{slip}: near spelling of the name [Person 1][Person 2]"
+}
+
+test "a name in pieces" {
+  pieces = each("A-L-V-A-R-E-Z", "Al varez", "Alva\r\n\r\nrez")
+  expect best_in("It is {pieces}.") == "{pieces}: split-up name [Person 1][Person 2]"
+  expect best_in("L E E") == "L E E: split-up name [Person 3]"
+}
+
+test "a hidden number, grouped another way" {
+  expect best_in("ref 9 55 50 10 01 99.") == "55 50 10 01 99: digits of a hidden number [Phone 1]"
+}
+
+test "ordinary words and other numbers are left alone" {
+  expect best_in("Tomorrow I sleep in a marina. Tim told Leo to m 555-010-0198") is none
+}
