@@ -62,6 +62,9 @@ fn Finder.names_in(self, text: Str, start: Size, end: Size) -> List<Finding> {
   })
 }
 
+// Finds names even inside identifiers.
+pub fn Finder.find_names(self, text: Str) -> List<Finding> { @names_in(text, 0, text.size) }
+
 // Returns the findings in order. A name inside an identifier is left to that identifier's case.
 pub fn Finder.find(edit self, text: Str) -> List<Finding> {
   var findings = List<Finding>(), end = 0

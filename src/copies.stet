@@ -25,18 +25,26 @@ pub fn reserve_folder(folder: Path) -> io.Lock {
   lock
 }
 
-fn save_all(folder: Path, state: Review) {
+// Returns what each copy holds on the disk.
+fn save_all(folder: Path, state: Review) -> List<Text> {
   claim if state.queue.decisions.has(:undecided) { io.save never called }
 
+  var written = List<Text>()
   for document in 0..state.documents.value.size {
     contents = state.copy_of(document) else panic("a case is undecided")
-    io.save("{folder}/{wording.copy_name(document)}", contents)
+    path: Path = "{folder}/{wording.copy_name(document)}"
+    io.save(path, contents)
+    read_back = io.read_text(path)
+    if read_back.bytes != contents { fail io.error(path, :changed) }
+    written.push(read_back)
   }
+
+  written
 }
 
-// Call this once every case is decided.
+// Writes the copies and then searches them. Call this once every case is decided.
 pub fn write(folder: Path, edit state: Review) {
   state.begin_writing()
-  save_all(folder, state) catch e { return state.report_failure("{e}") }
-  state.finish_writing()
+  written = save_all(folder, state) catch e { return state.report_failure("{e}") }
+  state.search_copies(written)
 }

@@ -133,12 +133,23 @@ fn Lookalikes.check_pieces(self, ahead: [Word]) -> Finding? {
   longest
 }
 
-// Joins the first two words if a hyphen at the end of a line is between them.
-fn hyphenated(text: Str, ahead: [Word]) -> Word? {
+// Checks the first two words as one, if a line breaks between them. With no hyphen they're likely
+// to be two words, so then a name has to be spelled exactly, and be in neither alone.
+fn Lookalikes.check_broken_word(edit self, text: Str, ahead: [Word]) -> Finding? {
   [first, second, ..] = ahead else return none
   gap = try words.gap_of(text[first.span.end..second.span.start])
-  if gap.mark != :hyphen or not gap.has_line_break { return none }
-  Word { span: Span { start: first.span.start, end: second.span.end }, key: first.key + second.key }
+  if not (gap.has_line_break and gap.may_be_inside_word()) { return none }
+  whole = Word {
+    span: Span { start: first.span.start, end: second.span.end },
+    key: first.key + second.key,
+  }
+
+  if gap.mark != :hyphen {
+    is_in_one = @check_word(text, first) is not none or @check_word(text, second) is not none
+    if is_in_one or @resemblance(whole.key).holds.is_empty() { return none }
+  }
+
+  @check_word(text, whole)
 }
 
 fn Lookalikes.find_names(edit self, text: Str) -> List<Finding> {
@@ -146,10 +157,7 @@ fn Lookalikes.find_names(edit self, text: Str) -> List<Finding> {
   all = words.split(text)
   for at, word in all {
     if @check_pieces(all[at..]) is some(finding) { findings.push(finding) }
-    if hyphenated(text, all[at..]) is some(whole) and @check_word(text, whole) is some(finding) {
-      findings.push(finding)
-    }
-
+    if @check_broken_word(text, all[at..]) is some(finding) { findings.push(finding) }
     if @check_word(text, word) is some(finding) { findings.push(finding) }
   }
 

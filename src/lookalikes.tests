@@ -10,7 +10,7 @@ fn best_in(text: Str) -> Text? {
 }
 
 test "a name inside a longer word" {
-  shared = each("Alvarezes", "malvarez", "Alva-\nrezes")
+  shared = each("Alvarezes", "malvarez", "Alva-\nrezes", "Alva\nrezTom")
   expect best_in("the {shared} came") == "{shared}: word holding the name [Person 1][Person 2]"
   short = each("Lees", "jolee")
   expect best_in(short) == "{short}: word holding the name [Person 3]"

@@ -130,3 +130,15 @@ test "a folder that has files, or that another run has, is refused" with scenari
     expect_refusal(arguments, "another run is using out")
   })
 }
+
+test "copies that still hold a name aren't ready" with scenarios {
+  with_files(() => {
+    write_file("memo.txt", "Alvarez of the Alvarezes has 555-010-0199.\n")
+    process = start()
+    press(process, "hh1hw", "Searching them found 1 more case.")
+    press(process, "q", "The copies aren't ready.")
+    press(process, "2w", "Nothing more was found.")
+    expect_exit(process, "q", 0, "are ready")
+    expect read_file("out/document-2.txt") == "[Person 1] of the [Person 2] has [Phone 1].\n"
+  })
+}

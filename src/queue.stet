@@ -33,6 +33,16 @@ pub fn Queue.new(take found: List<Case>) -> Queue {
   Queue { cases: Frozen.of(found), decisions }
 }
 
+pub fn Queue.add(edit self, more: [Case]) {
+  claim @cases.value == (old @cases).value + more
+  claim every at in 0..@decisions.size {
+    @decisions[at] == if at < (old @decisions).size { (old @decisions)[at] } else { :undecided }
+  }
+
+  @cases.edit_value(list => list.extend(more))
+  @decisions.grow_by(more.size, :undecided)
+}
+
 pub fn Queue.size(self) -> Size { @decisions.size }
 
 pub fn Queue.case(self, at: Size) -> read Case { @cases.value[at] }

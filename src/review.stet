@@ -3,6 +3,7 @@
 import ./cases { Case, Document, Finder }
 import ./excerpt
 import ./queue { Decision, Queue }
+import ./recheck
 import ./redaction
 import ./roster { Roster }
 import ./spelling
@@ -29,7 +30,8 @@ pub type Command =
   | confirm_quit
   | unknown
 
-// What the output folder holds. `finished` has the decisions that the copies were made from.
+// What the output folder holds. `finished` copies have been searched and nothing new was found. It
+// has the decisions that they were made from.
 pub type Copies = not_written | unfinished | finished(List<Decision>)
 
 // `status` is the short reply to the last command, and `detail` is a longer one, or empty.
@@ -175,10 +177,21 @@ pub fn Review.report_failure(edit self, reason: Str) {
   @detail = reason
 }
 
-pub fn Review.finish_writing(edit self) {
-  @copies = :finished(@queue.decisions)
-  @status = "Copies written. Q quits."
-  @detail = wording.summary(@documents.value, @queue)
+// `written` is what was read back from each copy.
+pub fn Review.search_copies(edit self, written: [Text]) {
+  var finder = copy @finder.value
+  missed = recheck.missed_cases(edit finder, @documents.value, @queue, written)
+  @finder = Frozen.of(finder)
+  @last_decided = none
+  if missed.is_empty() {
+    @copies = :finished(@queue.decisions)
+    @status = "Copies written and searched. Nothing more was found. Q quits."
+    @detail = wording.summary(@documents.value, @queue)
+  } else {
+    @status = "Don't share the copies yet. Searching them found {missed.size.with_noun("more case", "more cases")}."
+    @go_to(@queue.size())
+    @queue.add(missed)
+  }
 }
 
 fn Review.with_case(edit self, act: fn(edit Review, Case)) {

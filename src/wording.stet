@@ -17,7 +17,7 @@ pub const help = """
   N or Right goes to the next case, and P or Left to the previous one.
   L lists the people, and the ways that each is named.
   R reads the whole case again. Space turns the page of a long answer.
-  W writes the copies.
+  W writes the copies, and searches them for anything missed.
   Q quits.
   """
 

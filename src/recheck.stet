@@ -1,0 +1,86 @@
+// Searches the written copies for anything that was missed.
+import ./cases { Case, Document, Finder, Finding, Label }
+import ./lookalikes { Lookalikes }
+import ./queue { Queue }
+import ./redaction { Redaction }
+import ./span { Span }
+
+// The text between two labels: where it is in the copy, and where it began in the original.
+data Stretch { in_copy: Span, original_start: Size }
+
+fn stretches(original_size: Size, redactions: [Redaction]) -> List<Stretch> {
+  var found = List<Stretch>(), original_at = 0, copy_at = 0
+  for next in redactions.sorted_by(item => item.span.start) {
+    if next.span.start > original_at {
+      end = copy_at + next.span.start - original_at
+      found.push(Stretch { in_copy: Span { start: copy_at, end }, original_start: original_at })
+      copy_at = end
+    }
+
+    copy_at += next.label.size
+    original_at = max(original_at, next.span.end)
+  }
+
+  if original_at < original_size {
+    end = copy_at + original_size - original_at
+    found.push(Stretch { in_copy: Span { start: copy_at, end }, original_start: original_at })
+  }
+
+  found
+}
+
+// Which bytes of an original the user chose to keep. Keeping an email address doesn't excuse a name
+// inside it, so names and identifiers are marked apart.
+type Kept { as_name: List<Bool>, as_identifier: List<Bool> }
+
+fn Kept.new(decided: Queue, document: Size, size: Size) -> Kept {
+  var kept = Kept { as_name: List.filled(size, false), as_identifier: List.filled(size, false) }
+  for at, case in decided.cases.value {
+    if case.document != document or decided.decisions[at] != :kept { continue }
+    edit marks = if case.choices[0] is :person(_) { kept.as_name } else { kept.as_identifier }
+    marks[case.span.start..case.span.end].fill(true)
+  }
+
+  kept
+}
+
+fn Kept.excuses(self, span: Span, label: Label) -> Bool {
+  marks = if label is :person(_) { @as_name[..] } else { @as_identifier[..] }
+  not marks[span.start..span.end].has(false)
+}
+
+// Returns new cases, at their places in the originals, for whatever the copies still hold that the
+// user didn't choose to keep. Every case has to be decided, and the copies made from that.
+pub fn missed_cases(
+  edit finder: Finder,
+  documents: [Document],
+  decided: Queue,
+  copies: [Text],
+) -> List<Case> {
+  var loose = Lookalikes.new(finder.list), missed = List<Case>()
+  for at, case in decided.cases.value {
+    if decided.decisions[at] is :hidden(label) { loose.add_number(case.phrase, label) }
+  }
+
+  for number, document in documents {
+    redactions = decided.redactions(number) else panic("a case is undecided")
+    kept = Kept.new(decided, number, document.text.size)
+    var is_reported = List.filled(document.text.size, false), found = List<Case>()
+    for stretch in stretches(document.text.size, redactions) {
+      text = copies[number][stretch.in_copy.start..stretch.in_copy.end]
+      for finding in finder.find(text) + finder.find_names(text) + loose.find(text) {
+        span = finding.span.moved_by(stretch.original_start)
+        if kept.excuses(span, finding.choices[0]) or is_reported[span.start..span.end].has(true) {
+          continue
+        }
+
+        is_reported[span.start..span.end].fill(true)
+        found.push(Case.new(number, document.text, Finding { ..finding, span }))
+      }
+    }
+
+    missed.append(found.sorted_by(case => case.span.start))
+  }
+
+  missed
+}

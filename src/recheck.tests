@@ -1,0 +1,76 @@
+import ./fixtures { review_of }
+import ./review { Command, Review }
+
+// Decides every undecided case by one command, and then makes and searches the only copy.
+fn copy_after(edit state: Review, command: Command) -> Text {
+  while not state.may_write() { state.perform(command) }
+  written = (state.copy_of(0) else panic("all is decided")).utf8_lossy()
+  state.search_copies([written])
+  written
+}
+
+fn undecided_phrases(state: Review) -> List<Text> {
+  state.queue.cases.value.last_items(state.queue.undecided_count()).map(case => case.phrase)
+}
+
+test "what the first search missed is asked about, and then hidden in the right place" {
+  var state =
+    review_of(["Tóm (555-010-0199) met the Alvarezes. Mari saw Alvares dial 55 50 10 01 99"])
+  _ = copy_after(edit state, :hide)
+  expect not state.is_ready() and state.current == 3
+  expect undecided_phrases(state) == ["Alvarezes", "Alvares", "55 50 10 01 99"]
+  expect copy_after(edit state, :choose(0))
+    == "[Person 2] ([Phone 1]) met the [Person 1]. [Person 1] saw [Person 1] dial [Phone 1]"
+  expect state.is_ready()
+}
+
+test "what the user kept isn't raised again" {
+  var state = review_of(["Maria Alvarez's, Al-\nvarez, 555-010-0199"])
+  _ = copy_after(edit state, :keep)
+  expect state.is_ready()
+}
+
+test "a shared surname inside a kept address still needs a decision" {
+  var state = review_of(["alvarez@b.org"])
+  _ = copy_after(edit state, :keep)
+  expect undecided_phrases(state) == ["alvarez"]
+    and state.case()?.choices == [:person(0), :person(1)]
+  expect copy_after(edit state, :choose(1)) == "[Person 2]@b.org" and state.is_ready()
+}
+
+test "a label isn't mistaken for a name" {
+  var state = review_of(["Ann Person"], "person: Ann Person")
+  expect copy_after(edit state, :hide) == "[Person 1]" and state.is_ready()
+}
+
+const pieces: List<Text> = [
+  "Maria", "Tom", "Alvarez", "Alva", "rez", "M.", "é", "es", " ", "\n", "-\n", ", ", "'s", "@b.org",
+  "555-010-0199", "7",
+]
+
+fn text_from(picks: [u8]) -> Text {
+  picks.first_items(60).map(pick => pieces[pick % pieces.size]).join("")
+}
+
+test "if everything is hidden, no ready copy holds a listed name or a hidden number" (
+  picks: List<u8>,
+) {
+  var state = review_of([text_from(picks) + " 555-010-0199"]), written = ""
+  while not state.is_ready() { written = copy_after(edit state, :choose(0)) }
+  expect not ["Maria", "Alvarez", "Alva\nrez", "Alva-\nrez", "555-010-0199"].any(
+    secret => written.contains(secret)
+  )
+}
+
+test "whatever is kept or hidden, the searches come to an end" (picks: List<u8>, keeps: u16) {
+  var state = review_of([text_from(picks)]), rounds = 0
+  while not state.is_ready() {
+    while not state.may_write() {
+      state.perform(if (keeps >> (state.current % 16)) % 2 == 1 { :keep } else { :choose(0) })
+    }
+
+    _ = copy_after(edit state, :keep)
+    rounds += 1
+    expect rounds <= picks.size + 1
+  }
+}
