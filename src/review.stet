@@ -114,7 +114,7 @@ fn Review.decide_alike(edit self) {
   } else if count == 0 {
     @status = "No other {case.phrase} is undecided."
   } else {
-    @status = "{wording.decision(@queue.decisions[model])}: {count} more of {case.phrase}."
+    @status = "{wording.decision(@queue.decisions[model])}: {count} more."
     @queue.decide_alike(model)
     @go_to_undecided()
   }
