@@ -94,13 +94,18 @@ fn finding_for(span: Span, description: Str, people: [Size]) -> Finding {
   Finding { span, description, choices: choices.map(person => Label.person(person)) }
 }
 
-fn Lookalikes.check_word(edit self, text: Str, word: Word) -> Finding? {
-  if not @known_words.has(word.key) {
-    resemblance = @resemblance(word.key)
-    @known_words[word.key] = resemblance
+// Each different word is compared with the list only once.
+fn Lookalikes.remembered(edit self, word: Str) -> Resemblance {
+  if not @known_words.has(word) {
+    resemblance = @resemblance(word)
+    @known_words[word] = resemblance
   }
 
-  found = @known_words.get(word.key) else panic("it was just added")
+  @known_words.get(word) else panic("it was just added")
+}
+
+fn Lookalikes.check_word(edit self, text: Str, word: Word) -> Finding? {
+  found = @remembered(word.key)
   if not found.holds.is_empty() {
     return finding_for(word.span, "word holding the name", found.holds)
   }
@@ -146,7 +151,7 @@ fn Lookalikes.check_broken_word(edit self, text: Str, ahead: [Word]) -> Finding?
 
   if gap.mark != :hyphen {
     is_in_one = @check_word(text, first) is not none or @check_word(text, second) is not none
-    if is_in_one or @resemblance(whole.key).holds.is_empty() { return none }
+    if is_in_one or @remembered(whole.key).holds.is_empty() { return none }
   }
 
   @check_word(text, whole)

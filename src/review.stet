@@ -69,6 +69,7 @@ fn Review.go_to_undecided(edit self) {
 }
 
 fn Review.decide(edit self, decision: Decision) {
+  // allow(slow-guard): it only looks through one case's choices.
   @queue.decide(@current, decision)
   @last_decided = @current
   @status = "{wording.decision(decision)}."

@@ -35,8 +35,7 @@ test "more than nine people may share a name, or have the same one" {
 test "a decision can be repeated for the same wording" {
   var review = review_of(["Tom; Tom", "Tom; Maria"])
   expect review.after([:hide]) == "Hidden as Person 2. A does the same for 2 more."
-  expect review.after([:decide_alike]) == "Hidden as Person 2: 2 more."
-    and review.current == 3
+  expect review.after([:decide_alike]) == "Hidden as Person 2: 2 more." and review.current == 3
   expect review.after([:decide_alike]) == "No other Tom is undecided."
 }
 
