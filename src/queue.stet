@@ -119,6 +119,10 @@ spec fn hides(case: Case, decision: Decision, document: Size, at: Int) -> Bool {
   case.document == document and decision is :hidden(_) and case.span.start <= at < case.span.end
 }
 
+spec fn stands_for(item: Redaction, case: Case, decision: Decision) -> Bool {
+  item.span == case.span and decision is :hidden(label) and item.label == label.stand_in()
+}
+
 // Returns what to hide in one document, or none while any case is undecided.
 pub fn Queue.redactions(self, document: Size) -> List<Redaction>? {
   claim (result is none) == @decisions.has(:undecided)
@@ -128,6 +132,15 @@ pub fn Queue.redactions(self, document: Size) -> List<Redaction>? {
     every at: Int {
       redaction.is_hidden(list, at) == any position in 0..@decisions.size {
         hides(@cases.value[position], @decisions[position], document, at)
+      }
+    }
+  }
+
+  // Each label is the one that the user chose for the case at that place.
+  claim if result is some(list) {
+    every item in list {
+      any position in 0..@decisions.size {
+        stands_for(item, @cases.value[position], @decisions[position])
       }
     }
   }

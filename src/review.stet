@@ -167,6 +167,11 @@ fn Review.refuse_to_write(edit self) {
 // Returns what a document's copy should hold, or none while any case is undecided.
 pub fn Review.copy_of(self, document: Size) -> List<u8>? {
   claim (result is none) == @queue.decisions.has(:undecided)
+  claim if result is some(contents) {
+    text = @documents.value[document].text
+    @queue.redactions(document) is some(list)
+      and contents == redaction.copy_of(text, list, text.size)
+  }
 
   redaction.redact(@documents.value[document].text, try @queue.redactions(document))
 }
@@ -205,6 +210,17 @@ fn Review.with_case(edit self, act: fn(edit Review, Case)) {
 }
 
 pub fn Review.perform(edit self, command: Command) {
+  claim @queue.cases == (old self).queue.cases
+
+  // Apart from undo, only keeping it or choosing a person, with that very case on the screen,
+  // changes the decision about a name that could mean several people.
+  claim every at in 0..@queue.decisions.size {
+    if @queue.cases.value[at].choices.size > 1
+        and @queue.decisions[at] != (old self).queue.decisions[at] {
+      command is :undo or (command is :keep | :choose(_) and at == (old self).current)
+    }
+  }
+
   @detail.clear()
   @repeats = if command == @last_command { @repeats + 1 } else { 0 }
   match command {
