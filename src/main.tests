@@ -142,3 +142,24 @@ test "copies that still hold a name aren't ready" with scenarios {
     expect read_file("out/document-2.txt") == "[Person 1] of the [Person 2] has [Phone 1].\n"
   })
 }
+
+test "whichever disk operation fails, copies that are called ready are right" with scenarios {
+  with_files(() => {
+    process = start()
+    press(process, "hh1h", "All decided.")
+    failing = each(0..12)
+    main_host().edit_disk(disk => disk.failing_changes = [failing])
+    process.type_text("wqy")
+    code = process.wait_for_exit(10s)
+    first = "[Person 1] wrote to [Person 2].\n"
+    second = "[Person 1] has [Phone 1].\n"
+    if code == 0 {
+      expect read_file("out/document-1.txt") == first and read_file("out/document-2.txt") == second
+    } else {
+      expect code == 1 and process.terminal_output().contains("Don't share the copies in out.")
+    }
+
+    if failing == 0 { expect code == 1 }
+    expect read_file("letter.txt") == letter and read_file("memo.txt") == memo
+  })
+}
