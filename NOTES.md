@@ -16,3 +16,24 @@
    they hold my latest decisions and have been searched.
 5. My originals are never changed.
 6. Everything is said in words, and never by color or position alone.
+
+## Other rules
+- People are numbered by their order in the list, so the same list gives the same labels in a later
+  run. Identifiers are numbered as they're first seen in a run, kept ones included.
+- A label replaces the whole phrase, with any line break, quote marks or transcript line number
+  inside it. A title and a possessive's ending stay, as in "Mr. [Person 1]'s".
+- Any name or initials that fit two people are treated like a shared surname.
+- With a middle name that isn't listed, or with the surname first, everyone who has that surname is
+  offered, since "Tom V. Alvarez" and "Alvarez, M." may not be one name.
+- Names are found in lower case too, so a listed Will raises every "will". A keeps them all, and
+  leaves "Will" alone.
+- Initials have to be capitals. One initial alone isn't a case.
+- The search of the copies looks inside words for names of 4 letters or more, and for misspellings of
+  those with 5 or more. A misspelling has to begin with a capital.
+- A date needs a day, a month and a year, and months are in English. One date written in two formats
+  gets two labels.
+- An address is a house number, a street and any apartment. The town and postal code stay.
+- A phone number is in a North American form, or begins with + or 0. An account number is a card's
+  number, or any run of letters, digits and dashes with at least 6 digits.
+- Copies in which the search found more stay in the folder, called not ready, until W replaces them.
+- Q asks for a Y unless the copies are ready. Ctrl-C doesn't ask, and exits with 130.
