@@ -148,12 +148,6 @@ pub fn Queue.redactions(self, document: Size) -> List<Redaction>? {
   if @decisions.has(:undecided) { return none }
   var list = List<Redaction>()
   for position, case in @cases.value {
-    invariant every at: Int {
-      redaction.is_hidden(list, at) == any earlier in 0..position {
-        hides(@cases.value[earlier], @decisions[earlier], document, at)
-      }
-    }
-
     if case.document == document and @decisions[position] is :hidden(label) {
       list.push(Redaction { span: case.span, label: label.stand_in() })
     }

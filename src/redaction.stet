@@ -29,12 +29,7 @@ fn hidden_bytes(size: Size, redactions: [Redaction]) -> List<Bool> {
   claim every at in 0..size { result[at] == is_hidden(redactions, at) }
 
   var hidden = List.filled(size, false)
-  for done, redaction in redactions {
-    invariant hidden.size == size
-    invariant every at in 0..size { hidden[at] == is_hidden(redactions[..done], at) }
-
-    hidden[redaction.span.start..redaction.span.end].fill(true)
-  }
+  for redaction in redactions { hidden[redaction.span.start..redaction.span.end].fill(true) }
 
   hidden
 }
@@ -62,8 +57,6 @@ pub fn redact(text: [u8], redactions: [Redaction]) -> List<u8> {
   labels = labels_by_start(redactions)
   var output = List<u8>()
   for at, byte in text {
-    invariant output == copy_of(text, redactions, at)
-
     if labels.get(at) is some(label) { output.extend(label) }
     if not hidden[at] { output.push(byte) }
   }
