@@ -28,6 +28,7 @@ pub fn reserve_folder(folder: Path) -> io.Lock {
 // Returns what each copy holds on the disk.
 fn save_all(folder: Path, state: Review) -> List<Text> {
   claim if state.queue.decisions.has(:undecided) { io.save never called }
+  claim before io.save(_, saved) { last Review.copy_of returned some(made) and saved == made }
 
   var written = List<Text>()
   for document in 0..state.documents.value.size {

@@ -140,7 +140,19 @@ pub fn Queue.redactions(self, document: Size) -> List<Redaction>? {
   claim if result is some(list) {
     every item in list {
       any position in 0..@decisions.size {
-        stands_for(item, @cases.value[position], @decisions[position])
+        @cases.value[position].document == document
+          and stands_for(item, @cases.value[position], @decisions[position])
+      }
+    }
+  }
+
+  // And no hidden case goes without its label.
+  claim if result is some(list) {
+    every position in 0..@decisions.size {
+      if @cases.value[position].document == document and @decisions[position] is :hidden(_) {
+        any item in list {
+          stands_for(item, @cases.value[position], @decisions[position])
+        }
       }
     }
   }
