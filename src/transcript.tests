@@ -52,3 +52,84 @@ test "digits that an identifier needs aren't a line number" {
   expect ready_copy("Visits:\n3 March 2019\n4 March 2019\nat\n12 Elm Street\n")
     == "Visits:\n[Date 1]\n[Date 2]\nat\n[Address 1]\n"
 }
+
+// A line may break at each bar.
+const samples: List<(Text, Text)> = [
+  ("Email", "k_|jones|@|example.|com"),
+  ("SSN", "12|3-|45-|67|89"),
+  ("SSN", "078 |05 |1120"),
+  ("Date", "March |3, |1984"),
+  ("Date", "9 |June |1990"),
+  ("Date", "3rd |day |of |March, |2019"),
+  ("Date", "03/|04/|2019"),
+  ("Phone", "(555) |010-|01|99"),
+  ("Phone", "1 |555 |010 |0199"),
+  ("Phone", "+44 |20 |7946 |0958"),
+  ("Phone", "020 |7946 |0958"),
+  ("Address", "4410 |Maple |Avenue, |Apt. |4B"),
+  ("Address", "12 |Old |Mill |Road"),
+  ("Account", "4111 |1111 |1111 |1111"),
+  ("Account", "AB-|123456-|7"),
+]
+
+type Few = Size where it <= 3
+type LineNumber = Size where 1 <= it <= 99
+type Ending = lf | crlf | padded
+
+// All that stands between the words of one numbered line and those of the next.
+data Margin {
+  ending: Ending,
+  blank_lines: Few,
+  indent: Few,
+  number: LineNumber,
+  has_zero: Bool,
+  spaces: Few,  // with none, there's a tab
+}
+
+fn Margin.text(self) -> Text {
+  ending = match @ending {
+    :lf => "\n"
+    :crlf => "\r\n"
+    :padded => "  \n"
+  }
+
+  ending.repeat(@blank_lines + 1)
+    + " ".repeat(@indent)
+    + @number.zero_pad(if @has_zero { 2 } else { 1 })
+    + if @spaces == 0 { "\t" } else { " ".repeat(@spaces) }
+}
+
+// Returns the sample unbroken, and then broken at each of its bars in turn.
+fn ways_to_break(sample: Str, margin: Str) -> List<Text> {
+  parts = sample.split('|').list()
+  List.filled_by(parts.size, at => {
+    if at == 0 { return parts.join("") }
+    "{parts[..at].join("").trim_end()}{margin}{parts[at..].join("")}"
+  })
+}
+
+test "wherever a numbered line breaks an identifier, it has its one-line label" (
+  before: Margin,
+  inside: Margin,
+  after: Margin,
+  pick: u8,
+) {
+  (label, sample) = samples[pick % samples.size]
+  for broken in ways_to_break(sample, inside.text()) {
+    for (lead, tail) in [("", ""), ("it is ", ", yes"), ("", ".")] {
+      start = "{before.text()}{lead}"
+      end = "{tail}{after.text()}yes; "
+      expect ready_copy("{start}{broken}{end}{sample.replace("|", "")}")
+        == "{start}[{label} 1]{end}[{label} 1]"
+    }
+  }
+}
+
+test "the search of the copies finds a hidden number regrouped on two numbered lines" (
+  margin: Margin,
+) {
+  for broken in ways_to_break("1|2 |34 |56 |7-|8 |9", margin.text()) {
+    expect ready_copy(" 1  it is 123-45-6789, or {broken}, yes")
+      == " 1  it is [SSN 1], or [SSN 1], yes"
+  }
+}
