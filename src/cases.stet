@@ -3,6 +3,7 @@ import ./identifiers
 import ./names
 import ./roster { Kind, Roster }
 import ./span { Span }
+import ./transcript { Passage, Transcript }
 import ./words
 
 pub data Document { name: Text, text: Text }
@@ -66,10 +67,11 @@ fn Finder.names_in(self, text: Str, start: Size, end: Size) -> List<Finding> {
 pub fn Finder.find_names(self, text: Str) -> List<Finding> { @names_in(text, 0, text.size) }
 
 // Returns the findings in order. A name inside an identifier is left to that identifier's case.
-pub fn Finder.find(edit self, text: Str) -> List<Finding> {
+pub fn Finder.find(edit self, passage: Passage) -> List<Finding> {
+  text = passage.text
   var findings = List<Finding>(), end = 0
-  for identifier in identifiers.find(text, @list.kinds) {
-    findings.append(@names_in(text, end, identifier.span.start))
+  for identifier in identifiers.find(passage, @list.kinds) {
+    if end < identifier.span.start { findings.append(@names_in(text, end, identifier.span.start)) }
     label = @label_for(identifier)
     findings.push(Finding {
       span: identifier.span,
@@ -86,7 +88,8 @@ pub fn Finder.find(edit self, text: Str) -> List<Finding> {
 pub fn Finder.cases_in(edit self, documents: [Document]) -> List<Case> {
   var cases = List<Case>()
   for number, document in documents {
-    for finding in @find(document.text) { cases.push(Case.new(number, document.text, finding)) }
+    source = Transcript.new(document.text)
+    for finding in @find(source.whole()) { cases.push(Case.new(number, document.text, finding)) }
   }
 
   cases

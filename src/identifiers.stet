@@ -4,6 +4,7 @@
 import unicode
 import ./roster { Kind }
 import ./span { Span }
+import ./transcript { Passage }
 import ./words
 
 // Two identifiers of one kind are the same if they have the same `key`.
@@ -313,9 +314,10 @@ fn match_end(kind: Kind, text: Str, start: Size) -> Size? {
   }
 }
 
-// The longest match wins, and then the first kind.
-fn identifier_at(text: Str, start: Size, kinds: [Kind]) -> Identifier? {
-  ahead = text[start..].first_bytes(max_identifier_bytes)
+// Matches at the start of `rest`, which is at `start`. The longest match wins, and then the first
+// kind.
+fn identifier_at(rest: Str, start: Size, kinds: [Kind]) -> Identifier? {
+  ahead = rest.first_bytes(max_identifier_bytes)
   var size = 0, longest: Kind? = none
   for kind in kinds {
     if match_end(kind, ahead, 0) is some(end) and end > size { (size, longest) = (end, kind) }
@@ -325,14 +327,13 @@ fn identifier_at(text: Str, start: Size, kinds: [Kind]) -> Identifier? {
   Identifier { span: Span { start, end: start + size }, kind, key: key_of(kind, ahead[..size]) }
 }
 
-// Returns the identifiers in order. They don't overlap.
-pub fn find(text: Str, kinds: [Kind]) -> List<Identifier> {
-  in_order = Kind.all.filter(kind => kinds.has(kind))
-  var found = List<Identifier>(), at = 0
+// Tries `match_at` wherever an identifier could begin. The matches are in order, and don't overlap.
+fn scan(text: Str, start: Size, match_at: fn(Size) -> Identifier?) -> List<Identifier> {
+  var found = List<Identifier>(), at = start
   while text.decode_char(at) is some((char, size)) {
     if not (is_alphanumeric(char) or char is '+' | '(') {
       at += size
-    } else if identifier_at(text, at, in_order) is some(identifier) {
+    } else if match_at(at) is some(identifier) {
       at = identifier.span.end
       found.push(identifier)
     } else if char.is_digit() {
@@ -343,4 +344,92 @@ pub fn find(text: Str, kinds: [Kind]) -> List<Identifier> {
   }
 
   found
+}
+
+// Reads all digits as ordinary text.
+fn find_as_written(text: Str, kinds: [Kind]) -> List<Identifier> {
+  scan(text, 0, at => identifier_at(text[at..], at, kinds))
+}
+
+fn is_only_margin(passage: Passage, start: Size, end: Size) -> Bool {
+  not passage.unnumbered[start..end].char_list().any(is_alphanumeric)
+}
+
+// Returns whether `outer` begins before `inner` only by mistaking a line number for its own digits.
+fn begins_too_early(passage: Passage, outer: Identifier, inner: Identifier) -> Bool {
+  (start, end) = (outer.span.start, inner.span.start)
+  if not passage.is_in_line_number(start) { return false }
+  if is_only_margin(passage, start, end) { return true }
+
+  // "2 At 4410 Maple Avenue" looks like one address. In "2 Elm Street 4410 Maple Avenue" or
+  // "2 May 1984 Maple Avenue", the words in between have something to hide.
+  outer.kind == :address
+    and inner.kind == :address
+    and address_end(passage.text[..end], start) is none
+    and date_end(passage.text, start) is none
+}
+
+// Matches what can't do without the digits that stand first on a line, such as "12 Elm Street".
+fn identifier_at_line_number(passage: Passage, start: Size, kinds: [Kind]) -> Identifier? {
+  end = run_end(passage.text, start, char => char.is_digit())
+  rest = passage.text[start..end] + passage.unnumbered[end..].first_bytes(max_identifier_bytes)
+  outer = try identifier_at(rest, start, kinds)
+  later = scan(passage.unnumbered[..outer.span.end], end, at => {
+    identifier_at(passage.unnumbered[at..], at, kinds)
+  })
+
+  if later.any(inner => begins_too_early(passage, outer, inner)) { none } else { outer }
+}
+
+fn find_skipping_line_numbers(passage: Passage, kinds: [Kind]) -> List<Identifier> {
+  scan(passage.text, 0, at => if passage.is_in_line_number(at) {
+    identifier_at_line_number(passage, at, kinds)
+  } else {
+    identifier_at(passage.unnumbered[at..], at, kinds)
+  })
+}
+
+// Returns whether `skipping` has all that matters of `written`, which read line numbers as text.
+fn replaces(passage: Passage, skipping: Identifier, written: Identifier) -> Bool {
+  span = skipping.span
+  has_start = span.start <= written.span.start or begins_too_early(passage, written, skipping)
+
+  // The 78 after "06 12 34 56" and a line break may well be the number's end, outside a transcript.
+  has_end = written.span.end <= span.end
+    or (is_only_margin(passage, span.end, written.span.end)
+      and passage.is_on_numbered_line(span.end - 1, span))
+  has_start and has_end
+}
+
+// `found` has to be in order, and without overlaps.
+fn overlapping(found: [Identifier], span: Span) -> [Identifier] {
+  rest = found[found.partition_point(other => other.span.end <= span.start)..]
+  rest[..rest.partition_point(other => other.span.start < span.end)]
+}
+
+// In a list of "12 Elm Street" and "14 Oak Street", skipping the 14 would leave one long address.
+fn runs_list_together(passage: Passage, skipping: Identifier, as_written: [Identifier]) -> Bool {
+  skipping.kind == :address
+    and overlapping(as_written, skipping.span).size > 1
+    and not passage.is_on_numbered_line(skipping.span.start, skipping.span)
+}
+
+// Returns the identifiers in order. The text is read with its line numbers skipped, and also as
+// it's written, so that taking digits for a line number never loses an identifier. Two overlap only
+// where each reading finds something that the other leaves out.
+pub fn find(passage: Passage, kinds: [Kind]) -> List<Identifier> {
+  in_order = Kind.all.filter(kind => kinds.has(kind))
+  var as_written = find_as_written(passage.text, in_order)
+  if passage.unnumbered == passage.text { return as_written }
+  var skipping = find_skipping_line_numbers(passage, in_order)
+  skipping.retain(found => not runs_list_together(passage, found, as_written))
+  as_written.retain(written => {
+    not overlapping(skipping, written.span).any(found => replaces(passage, found, written))
+  })
+
+  skipping.retain(found => {
+    not overlapping(as_written, found.span).any(written => written.span.holds(found.span))
+  })
+
+  (skipping + as_written).sorted_by(found => found.span.start)
 }

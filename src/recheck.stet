@@ -4,6 +4,7 @@ import ./lookalikes { Lookalikes }
 import ./queue { Queue }
 import ./redaction { Redaction }
 import ./span { Span }
+import ./transcript { Transcript }
 
 // The text between two labels: where it is in the copy, and where it began in the original.
 data Stretch { in_copy: Span, original_start: Size }
@@ -66,9 +67,11 @@ pub fn missed_cases(
     redactions = decided.redactions(number) else panic("a case is undecided")
     kept = Kept.new(decided, number, document.text.size)
     var is_reported = List.filled(document.text.size, false), found = List<Case>()
+    written = Transcript.new(copies[number])
     for stretch in stretches(document.text.size, redactions) {
-      text = copies[number][stretch.in_copy.start..stretch.in_copy.end]
-      for finding in finder.find(text) + finder.find_names(text) + loose.find(text) {
+      passage = written.passage(stretch.in_copy.start, stretch.in_copy.end)
+      text = passage.text
+      for finding in finder.find(passage) + finder.find_names(text) + loose.find(text) {
         span = finding.span.moved_by(stretch.original_start)
         if kept.excuses(span, finding.choices[0]) or is_reported[span.start..span.end].has(true) {
           continue

@@ -12,7 +12,7 @@ pub type Mark = blank | hyphen | period | comma | apostrophe
 pub data Gap { mark: Mark = :blank, has_space: Bool = false, has_line_break: Bool = false }
 
 // A transcript numbers each page's lines from 1 to about 25.
-const max_line_number_digits = 2
+pub const max_line_number_digits = 2
 
 pub fn is_line_break(char: Char) -> Bool {
   char is '\n' | '\r' | '\u{b}' | '\u{c}' | '\u{85}' | '\u{2028}' | '\u{2029}'

@@ -1,0 +1,83 @@
+// Tells what a transcript prints in its margin from what was said. Any text can be read this way.
+import unicode
+import ./span { Span }
+import ./words
+
+const digits = ascii_set_where(byte => byte is '0'..='9')
+
+// `unnumbered` is the text with spaces over whatever may be a line number, and over the blank lines
+// just before one, so a position is the same in both. Each of `numbered_lines` starts at its
+// number.
+pub type Transcript { text: Str, unnumbered: Text, numbered_lines: List<Span> }
+
+// A part of a transcript that's searched by itself. Positions in it count from `start`.
+pub type Passage {
+  pub readonly start: Size,
+  pub readonly text: Str,
+  pub readonly unnumbered: Str,
+  numbered_lines: [Span],
+}
+
+// Visits each line, with its line break. CR LF counts as two breaks around an empty line.
+fn each_line(text: Str, visit: fn(Span)) {
+  var start = 0, at = 0
+  while text.decode_char(at) is some((char, size)) {
+    at += size
+    if words.is_line_break(char) or at == text.size {
+      visit(Span { start, end: at })
+      start = at
+    }
+  }
+}
+
+// A byte-order mark comes before the first line.
+fn text_start(text: Str, line: Span) -> Size {
+  line.end - text[line.start..line.end].trim_prefix("\u{feff}").size
+}
+
+fn line_number_in(text: Str, line: Span) -> Span? {
+  start = text.bytes.skip(text_start(text, line), " ")
+  end = text.bytes.skip(start, digits)
+  is_number = 1 <= end - start <= words.max_line_number_digits and text.get(end) is some(' ' | '\t')
+  if is_number { Span { start, end } } else { none }
+}
+
+pub fn Transcript.new(text: Str) -> Transcript {
+  var bytes = copy text.bytes, numbered_lines = List<Span>(), margin_start = 0
+  each_line(text, line => {
+    var words_start = line.start
+    if line_number_in(text, line) is some(number) {
+      bytes[margin_start..number.end].fill(' ')
+      numbered_lines.push(Span { start: number.start, end: line.end })
+      (margin_start, words_start) = (number.end, number.end)
+    }
+
+    if not unicode.trim(text[words_start..line.end]).is_empty() { margin_start = line.end }
+  })
+
+  unnumbered = bytes.into_text() else panic("only whole characters were replaced")
+  Transcript { text, unnumbered, numbered_lines }
+}
+
+pub fn Transcript.passage(self, start: Size, end: Size) -> Passage {
+  Passage {
+    start,
+    text: @text[start..end],
+    unnumbered: @unnumbered[start..end],
+    numbered_lines: @numbered_lines[..],
+  }
+}
+
+pub fn Transcript.whole(self) -> Passage { @passage(0, @text.size) }
+
+pub fn Passage.is_in_line_number(self, at: Size) -> Bool {
+  @text[at].is_digit() and @unnumbered[at] == ' '
+}
+
+// Returns whether the line that holds `at` has a number, other than the digits that start `phrase`.
+pub fn Passage.is_on_numbered_line(self, at: Size, phrase: Span) -> Bool {
+  next = @numbered_lines.partition_point(line => line.end <= @start + at)
+  @numbered_lines.get(next) is some(line)
+    and line.start <= @start + at
+    and line.start != @start + phrase.start
+}
