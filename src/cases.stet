@@ -55,6 +55,12 @@ fn Finder.label_for(edit self, identifier: identifiers.Identifier) -> Label {
   :identifier(identifier.kind, numbers.get_or_insert(identifier.key, next))
 }
 
+// Returns the key of the identifier that has this label, or none for a person's.
+pub fn Finder.key_for(self, label: Label) -> Str? {
+  :identifier(kind, number) = label else return none
+  @numbers[kind].key_at(number)
+}
+
 fn Finder.names_in(self, text: Str, start: Size, end: Size) -> List<Finding> {
   @index.find(text[start..end]).map(mention => Finding {
     span: mention.span.moved_by(start),

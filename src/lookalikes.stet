@@ -4,6 +4,7 @@ import ./cases { Finding, Label }
 import ./identifiers
 import ./roster { Roster }
 import ./span { Span }
+import ./transcript { Passage }
 import ./words { Word }
 
 // Shorter names are inside, or one letter away from, too many ordinary words.
@@ -49,10 +50,10 @@ pub fn Lookalikes.new(list: Roster) -> Lookalikes {
   search
 }
 
-// Adds the digits of a hidden identifier to what's looked for.
-pub fn Lookalikes.add_number(edit self, phrase: Str, label: Label) {
+// Adds the digits in a hidden identifier's key to what's looked for.
+pub fn Lookalikes.add_number(edit self, key: Str, label: Label) {
   :identifier(kind, _) = label else return
-  digits = identifiers.digits_of(identifiers.key_of(kind, phrase))
+  digits = identifiers.digits_of(key)
   if kind is :email | :date | :address or digits.size < min_number_digits { return }
   @digit_counts.push_unique(digits.size)
   @digit_counts.sort()
@@ -181,11 +182,22 @@ fn Lookalikes.check_digits(self, text: Str, places: [Size], edit findings: List<
   }
 }
 
-fn Lookalikes.find_numbers(self, text: Str) -> List<Finding> {
+// White space doesn't count in a gap that has a line number, since a margin may be any width.
+fn gap_size(passage: Passage, start: Size, end: Size) -> Size {
+  gap = passage.unnumbered[start..end]
+  if gap == passage.text[start..end] {
+    gap.size
+  } else {
+    gap.bytes.count(byte => not byte.is_space())
+  }
+}
+
+// `text` is the passage's, with or without its line numbers.
+fn Lookalikes.find_numbers(self, passage: Passage, text: Str) -> List<Finding> {
   var findings = List<Finding>(), places = List<Size>()
   for at, byte in text.bytes {
     if not byte.is_digit() { continue }
-    if places.last() is some(last) and at - last - 1 > max_gap_bytes {
+    if places.last() is some(last) and gap_size(passage, last + 1, at) > max_gap_bytes {
       @check_digits(text, places, edit findings)
       places.clear()
     }
@@ -198,6 +210,8 @@ fn Lookalikes.find_numbers(self, text: Str) -> List<Finding> {
 }
 
 // The findings may overlap, and then the earlier one is the better.
-pub fn Lookalikes.find(edit self, text: Str) -> List<Finding> {
-  @find_numbers(text) + @find_names(text)
+pub fn Lookalikes.find(edit self, passage: Passage) -> List<Finding> {
+  @find_numbers(passage, passage.unnumbered)
+    + @find_numbers(passage, passage.text)
+    + @find_names(passage.text)
 }

@@ -1,9 +1,12 @@
+import ./transcript { Transcript }
+
 // Returns the best finding, as its phrase, description and labels.
 fn best_in(text: Str) -> Text? {
   var search =
     Lookalikes.new(roster.parse("person: Maria Alvarez\nperson: Tom Alvarez\nperson: Jo Lee"))
-  search.add_number("+1 (555) 010-0199", :identifier(:phone, 0))
-  findings = search.find(text)
+  search.add_number(identifiers.key_of(:phone, "+1 (555) 010-0199"), :identifier(:phone, 0))
+  source = Transcript.new(text)
+  findings = search.find(source.whole())
   best = try findings.first()
   labels = best.choices.map(label => label.stand_in()).join("")
   "{text[best.span.start..best.span.end]}: {best.description} {labels}"
@@ -29,6 +32,10 @@ test "a name in pieces" {
 
 test "a hidden number, grouped another way" {
   expect best_in("ref 9 55 50 10 01 99.") == "55 50 10 01 99: digits of a hidden number [Phone 1]"
+}
+
+test "a hidden number's own digits may stand first on a line" {
+  expect best_in("55 50\n10 01 99") == "55 50\n10 01 99: digits of a hidden number [Phone 1]"
 }
 
 test "ordinary words and other numbers are left alone" {

@@ -59,8 +59,10 @@ pub fn missed_cases(
   copies: [Text],
 ) -> List<Case> {
   var loose = Lookalikes.new(finder.list), missed = List<Case>()
-  for at, case in decided.cases.value {
-    if decided.decisions[at] is :hidden(label) { loose.add_number(case.phrase, label) }
+  for decision in decided.decisions {
+    if decision is :hidden(label) and finder.key_for(label) is some(key) {
+      loose.add_number(key, label)
+    }
   }
 
   for number, document in documents {
@@ -70,8 +72,7 @@ pub fn missed_cases(
     written = Transcript.new(copies[number])
     for stretch in stretches(document.text.size, redactions) {
       passage = written.passage(stretch.in_copy.start, stretch.in_copy.end)
-      text = passage.text
-      for finding in finder.find(passage) + finder.find_names(text) + loose.find(text) {
+      for finding in finder.find(passage) + finder.find_names(passage.text) + loose.find(passage) {
         span = finding.span.moved_by(stretch.original_start)
         if kept.excuses(span, finding.choices[0]) or is_reported[span.start..span.end].has(true) {
           continue

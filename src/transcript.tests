@@ -128,8 +128,13 @@ test "wherever a numbered line breaks an identifier, it has its one-line label" 
 test "the search of the copies finds a hidden number regrouped on two numbered lines" (
   margin: Margin,
 ) {
-  for broken in ways_to_break("1|2 |34 |56 |7-|8 |9", margin.text()) {
+  for broken in ways_to_break("1|2, |34 |56, |7-|8 |9", margin.text()) {
     expect ready_copy(" 1  it is 123-45-6789, or {broken}, yes")
       == " 1  it is [SSN 1], or [SSN 1], yes"
   }
+}
+
+test "a number that was hidden with a line number inside is looked for without it" {
+  expect ready_copy(" 9  it is 123-45-\n10  6789, or 12 34 56 78 9")
+    == " 9  it is [SSN 1], or [SSN 1]"
 }
