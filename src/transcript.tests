@@ -138,3 +138,19 @@ test "a number that was hidden with a line number inside is looked for without i
   expect ready_copy(" 9  it is 123-45-\n10  6789, or 12 34 56 78 9")
     == " 9  it is [SSN 1], or [SSN 1]"
 }
+
+test "the A. that marks an answer doesn't settle a shared surname" {
+  text = " 1   Q.  Who drove?\n 2   A.  Alvarez.\n 3   Q.  Who paid?\n 4   A.  Alvarez, not A. Alvarez.\n"
+  var state = review_of([text], list)
+  expect state.queue.cases.value.map(case => case.choices)
+    == [[:person(0), :person(1)], [:person(0), :person(1)], [:person(0)]]
+  state.perform(:choose(1))
+  state.perform(:decide_alike)
+  expect state.queue.decisions == [:hidden(:person(1)), :undecided, :undecided]
+  expect ready_copy(text)
+    == " 1   Q.  Who drove?\n 2   A.  [Person 2].\n 3   Q.  Who paid?\n 4   A.  [Person 2], not [Person 1].\n"
+}
+
+test "A. is an initial in a file with no questions" {
+  expect ready_copy("Yours,\nA. Alvarez\n") == "Yours,\n[Person 1]\n"
+}
