@@ -154,3 +154,61 @@ test "the A. that marks an answer doesn't settle a shared surname" {
 test "A. is an initial in a file with no questions" {
   expect ready_copy("Yours,\nA. Alvarez\n") == "Yours,\n[Person 1]\n"
 }
+
+// Each of these could run on from a speaker's mark, or into the next one.
+table Speech          | text: Str {
+  surname             | "Alvarez"
+  surname_and_comma   | "Alvarez,"
+  first_name          | "Tom"
+  initial             | "T."
+  end_of_surname      | "lvarez"
+  start_of_first_name | "Ann"
+  house_number        | "at 4410"
+  street              | "Elm Street"
+  mailbox             | "kjones@"
+  account             | "no. 123456-"
+  start_of_number     | "is 12, 34"
+  end_of_number       | "56, 78, 9"
+  nothing             | ""
+}
+
+table Speaker | mark: Str {
+  question    | "Q."
+  answer      | "A."
+}
+
+data Turn { margin: Margin?, speaker: Speaker, has_tab: Bool, speech: Speech, is_kept: Bool }
+
+test "a speaker's mark is in no case, and a surname after one could be anyone's" (
+  turns: List<Turn>,
+) {
+  var text = "Q. Yours?\nA. 123-45-6789.", marks = List<Size>(), surnames = List<Size>()
+  for turn in turns {
+    text.add(turn.margin.map(margin => margin.text()) else "\n")
+    marks.push(text.size)
+    text.add(turn.speaker.mark + if turn.has_tab { "\t" } else { " " })
+    if turn.speech is :surname | :surname_and_comma { surnames.push(text.size) }
+    text.add(turn.speech.text)
+  }
+
+  // Both searches are tried, on copies with some of the cases kept.
+  var state = review_of([text], list + "\nperson: Quinn Alvarez")
+  while not state.is_ready() {
+    while not state.may_write() {
+      is_kept = state.current > 0 and turns[state.current % turns.size].is_kept
+      state.perform(if is_kept { :keep } else { :choose(0) })
+    }
+
+    state.search_copies([(state.copy_of(0) else panic("all is decided")).utf8_lossy()])
+  }
+
+  cases = state.queue.cases.value
+  for mark in marks {
+    expect cases.all(case => case.span.end <= mark or mark + 2 <= case.span.start)
+  }
+
+  for at in surnames {
+    expect cases.filter(case => case.span.start <= at < case.span.end).map(case => case.choices)
+      == [[:person(0), :person(1), :person(2)]]
+  }
+}
