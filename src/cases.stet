@@ -95,7 +95,12 @@ pub fn Finder.cases_in(edit self, documents: [Document]) -> List<Case> {
   var cases = List<Case>()
   for number, document in documents {
     source = Transcript.new(document.text)
-    for finding in @find(source.whole()) { cases.push(Case.new(number, document.text, finding)) }
+    for speech in source.speeches() {
+      for finding in @find(speech) {
+        span = finding.span.moved_by(speech.start)
+        cases.push(Case.new(number, document.text, Finding { ..finding, span }))
+      }
+    }
   }
 
   cases

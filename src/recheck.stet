@@ -6,7 +6,8 @@ import ./redaction { Redaction }
 import ./span { Span }
 import ./transcript { Transcript }
 
-// The text between two labels: where it is in the copy, and where it began in the original.
+// The text between two labels or speakers' marks: where it is in the copy, and where it began in
+// the original.
 data Stretch { in_copy: Span, original_start: Size }
 
 fn stretches(original_size: Size, redactions: [Redaction]) -> List<Stretch> {
@@ -28,6 +29,13 @@ fn stretches(original_size: Size, redactions: [Redaction]) -> List<Stretch> {
   }
 
   found
+}
+
+// A mark stays in the copy as if it were its own label. The marks are the original's, since a label
+// that replaces a line break can leave one in the middle of a line.
+fn marks_as_labels(original: Str) -> List<Redaction> {
+  transcript.speaker_marks(original)
+    .map(span => Redaction { span, label: original[span.start..span.end] })
 }
 
 // Which bytes of an original the user chose to keep. Keeping an email address doesn't excuse a name
@@ -70,7 +78,7 @@ pub fn missed_cases(
     kept = Kept.new(decided, number, document.text.size)
     var is_reported = List.filled(document.text.size, false), found = List<Case>()
     written = Transcript.new(copies[number])
-    for stretch in stretches(document.text.size, redactions) {
+    for stretch in stretches(document.text.size, redactions + marks_as_labels(document.text)) {
       passage = written.passage(stretch.in_copy.start, stretch.in_copy.end)
       for finding in finder.find(passage) + finder.find_names(passage.text) + loose.find(passage) {
         span = finding.span.moved_by(stretch.original_start)

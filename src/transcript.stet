@@ -4,6 +4,7 @@ import ./span { Span }
 import ./words
 
 const digits = ascii_set_where(byte => byte is '0'..='9')
+const blanks = ascii_set(" \t")
 
 // `unnumbered` is the text with spaces over whatever may be a line number, and over the blank lines
 // just before one, so a position is the same in both. Each of `numbered_lines` starts at its
@@ -80,4 +81,31 @@ pub fn Passage.is_on_numbered_line(self, at: Size, phrase: Span) -> Bool {
   @numbered_lines.get(next) is some(line)
     and line.start <= @start + at
     and line.start != @start + phrase.start
+}
+
+// Returns the places of Q. and A. at the starts of lines, in order, if the text has both.
+pub fn speaker_marks(text: Str) -> List<Span> {
+  var marks = List<Span>()
+  each_line(text, line => {
+    start = text.bytes.skip(line_number_in(text, line)?.end else text_start(text, line), blanks)
+    if text.slice(start, start + 3) is some("Q. " | "Q.\t" | "A. " | "A.\t") {
+      marks.push(Span { start, end: start + 2 })
+    }
+  })
+
+  has_both =
+    marks.any(mark => text[mark.start] == 'Q') and marks.any(mark => text[mark.start] == 'A')
+  if has_both { marks } else { [] }
+}
+
+// Returns the text between the speakers' marks, so that no search can see a mark or cross one.
+pub fn Transcript.speeches(self) -> List<Passage> {
+  var speeches = List<Passage>(), start = 0
+  for mark in speaker_marks(@text) {
+    speeches.push(@passage(start, mark.start))
+    start = mark.end
+  }
+
+  speeches.push(@passage(start, @text.size))
+  speeches
 }

@@ -212,3 +212,22 @@ test "a speaker's mark is in no case, and a surname after one could be anyone's"
       == [[:person(0), :person(1), :person(2)]]
   }
 }
+
+test "a speaker's mark stands first on its line, in a file that has both marks" {
+  before = each("", "  ", "\t", "7 ", " 12\t")
+  expect ready_copy("\u{feff}{before}Q. Who?\r\n{before}A.\tAlvarez")
+    == "\u{feff}{before}Q. Who?\r\n{before}A.\t[Person 2]"
+  for other in ["Q.Who?\n", "So Q. Who?\n", "123 Q. Who?\n", "Q. Who? ", "Q. Who?\nA. It was "] {
+    expect ready_copy("{other}A. Alvarez") == "{other}[Person 1]"
+  }
+
+  expect ready_copy("Q. Who?\nA. A. Alvarez") == "Q. Who?\nA. [Person 1]"
+}
+
+test "a mark is still one when the line number before it was hidden" {
+  var state = review_of(["Q. Is it 123-45-\n10 A. Alvarez"], list)
+  state.perform(:hide)
+  state.perform(:keep)
+  state.search_copies(["Q. Is it [Phone 1] A. Alvarez"])
+  expect state.is_ready()
+}
