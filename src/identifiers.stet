@@ -99,6 +99,7 @@ fn shape_end(text: Str, start: Size, shape: Str) -> Size? {
 }
 
 fn any_shape_end(text: Str, start: Size, shapes: [Text]) -> Size? {
+  if not is_digit_at(text, start) { return none }
   shapes.filter_map(shape => shape_end(text, start, shape)).max()
 }
 
@@ -147,7 +148,11 @@ fn account_end(text: Str, start: Size) -> Size? {
     end = next_end
   }
 
-  if digits_of(text[start..end]).size >= min_account_digits { end } else { none }
+  if text.bytes[start..end].count(byte => byte.is_digit()) >= min_account_digits {
+    end
+  } else {
+    none
+  }
 }
 
 fn is_mailbox_char(char: Char) -> Bool {
@@ -327,12 +332,25 @@ fn identifier_at(rest: Str, start: Size, kinds: [Kind]) -> Identifier? {
   Identifier { span: Span { start, end: start + size }, kind, key: key_of(kind, ahead[..size]) }
 }
 
+// Matches a word that has a space and another word after it. That's most of any text, and no
+// identifier begins that way, so it saves trying every kind.
+fn plain_word_end(text: Str, start: Size) -> Size? {
+  end = run_end(text, start, words.is_letter)
+  is_plain = end > start
+    and text.get(end) == ' '
+    and char_at(text, end + 1) is some(next)
+    and words.is_letter(next)
+  if is_plain { end } else { none }
+}
+
 // Tries `match_at` wherever an identifier could begin. The matches are in order, and don't overlap.
 fn scan(text: Str, start: Size, match_at: fn(Size) -> Identifier?) -> List<Identifier> {
   var found = List<Identifier>(), at = start
   while text.decode_char(at) is some((char, size)) {
     if not (is_alphanumeric(char) or char is '+' | '(') {
       at += size
+    } else if plain_word_end(text, at) is some(end) {
+      at = end
     } else if match_at(at) is some(identifier) {
       at = identifier.span.end
       found.push(identifier)

@@ -191,3 +191,13 @@ test "skipping line numbers loses nothing that's found without doing so" (picks:
     }
   }
 }
+
+test "no identifier begins at a word that the search passes over" (picks: List<u8>, other: Text) {
+  text = picks.map(pick => fragments[pick % fragments.size]).join("") + other
+  for word in words.split(text) {
+    at = word.span.start
+    if plain_word_end(text, at) is not none {
+      expect identifier_at(text[at..], at, Kind.all) is none
+    }
+  }
+}
