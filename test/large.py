@@ -1,11 +1,21 @@
 #!/usr/bin/env python3
-"""Reviews a 10 MB transcript with 100 listed people, and files of awkward shapes."""
+"""Reviews 10 MB transcripts with 100 listed people, and files of awkward shapes."""
 import itertools
 import random
+import re
 import time
 from pathlib import Path
 
 from session import Session
+
+
+def press_all(session, steps):
+    for keys, expected in steps:
+        start = time.monotonic()
+        session.press(keys, expected)
+        print(f"{time.monotonic() - start:.2f} s until: {expected}")
+    assert session.quit("q") == 0
+
 
 rng = random.Random(1)
 syllables = ["ka", "zu", "vo", "ri", "mek", "dal", "pho", "xi"]
@@ -32,18 +42,37 @@ for name, text in files.items():
     Path(name).write_text(text)
 
 session = Session("--list", "list.txt", "--out", "out", *files)
-for keys, expected in [
+press_all(session, [
     ("", "50,001 cases"),
     ("h", "A does the same for 50000 more."),
     ("n" * 100 + "h", "Case: 103 of"),
     ("a", "All decided."),
     ("w", "Nothing more was found."),
-]:
-    start = time.monotonic()
-    session.press(keys, expected)
-    print(f"{time.monotonic() - start:.2f} s until: {expected}")
-assert session.quit("q") == 0
+])
 
 for number, text in enumerate(files.values(), 1):
     written = Path(f"out/document-{number}.txt").read_text()
     assert written == text.replace("Maria Alvarez", "[Person 1]"), number
+
+# A double-spaced deposition of 10 MB. Its 5 wordings of one number differ by the line number inside.
+turns = ["Q.  {}?", "A.  {}.", "Q.  And {}?", "A.  {} as 123-45-", "6789, {}."]
+said = " ".join(filler[:11])
+page = "".join(f"{n + 1:2}   {turns[n % 5].format(said)}\n\n" for n in range(25))
+files = {
+    "deposition.txt": page * 6_500,
+    "numbers.txt": "1 \n" * 200_000,
+    "blank-lines.txt": "\n" * 500_000 + "1 x",
+    "marks.txt": "Q. \nA. \n" * 100_000,
+}
+for name, text in files.items():
+    Path(name).write_text(text)
+
+session = Session("--list", "list.txt", "--out", "depositions", *files)
+press_all(session, [
+    ("", "32,500 cases"),
+    ("ha" * 5, "All decided."),
+    ("w", "Nothing more was found."),
+])
+for number, text in enumerate(files.values(), 1):
+    written = Path(f"depositions/document-{number}.txt").read_text()
+    assert written == re.sub(r"123-45-\s+\d+\s+6789", "[SSN 1]", text), number
