@@ -1,11 +1,11 @@
 # Notes
 
 ## Open questions
-- Does a first name or an initial settle a shared surname? For now it does: with Maria and Tom
-  Alvarez listed, "M. Alvarez" is offered as Maria's, while "Alvarez" and "Mr Alvarez" ask who is
-  meant. A title never settles it.
-- Should a copy keep its original's file name? For now it doesn't, since a name such as
-  alvarez-statement.txt would give the person away.
+- Where skipping a line number would lose an identifier that's found without skipping, which wins?
+  For now nothing is lost, in the ways that README.md lists under "Line numbers". So two cases can
+  overlap, and the 78 under "06 12 34 56" is hidden unless the line above has a number too.
+- Does an indented "Q." or "A." with no line number begin its line? For now it does, since that asks
+  who is meant and doesn't guess.
 
 ## Rules that must always hold
 1. No character of a phrase that I hid survives at that place in the copy, and nothing else in the
@@ -16,12 +16,18 @@
    they hold my latest decisions and have been searched.
 5. My originals are never changed.
 6. Everything is said in words, and never by color or position alone.
+7. An identifier broken across two numbered lines is offered whole, with the label that it has on
+   one line.
+8. Taking digits for a line number never leaves an identifier unoffered.
+9. A speaker's mark is in no case, and a shared surname after one needs its own decision, with
+   everyone who has it on offer.
 
 ## Other rules
 - People are numbered by their order in the list, so the same list gives the same labels in a later
   run. Identifiers are numbered as they're first seen in a run, kept ones included.
 - A label replaces the whole phrase, with any line break, quote marks or transcript line number
   inside it. A title and a possessive's ending stay, as in "Mr. [Person 1]'s".
+- A first name or a real initial settles a shared surname, as in "M. Alvarez". A title never does.
 - Any name or initials that fit two people are treated like a shared surname.
 - With a middle name that isn't listed, or with the surname first, everyone who has that surname is
   offered, since "Tom V. Alvarez" and "Alvarez, M." may not be one name.

@@ -49,6 +49,46 @@ word or a kept identifier, misspelled by one letter, or spelled out, and the dig
 number in another grouping. Neither finds a name that isn't listed, or a description such as "her
 brother".
 
+### Line numbers
+
+One or two digits that stand first on a line, after any spaces and before a space or tab, may be a
+line number. An identifier of any kind that's whole when they're skipped is found that way, in both
+searches, with the kind and label that it has on one line. Blank lines just before the number don't
+end it. A line number inside it is replaced with it, and one before it stays. Otherwise the digits
+are ordinary text, so "12 Elm Street" at the start of a line is an address.
+
+Skipping never loses an identifier:
+
+- If the text holds one identifier with the digits skipped and another without, and each reaches
+  beyond the other, you're asked about both. If one is inside the other, you get the longer.
+- Digits that could end the identifier above them, as 78 could "06 12 34 56", are part of it unless
+  that line has a number too.
+- On a line with no number, an address doesn't run on into the next one of a list.
+
+Where the rule stops:
+
+- Three digits, "12.", a number alone on its line, or one after a tab or ">" isn't a line number.
+- An identifier that a page's heading interrupts isn't found, and nor is one that's spread over more
+  than 512 bytes.
+- A line has to break where it could with no numbers. An email address isn't followed once it looks
+  complete, or a number that begins with + or 0 once it has ten digits.
+- Digits that only look like a line number stay, such as the 1 of "1 555-010-0199" at a line's start.
+
+### Speakers' marks
+
+In a file where some line begins with "Q." and some line begins with "A.", each after any line number
+or indent and followed by a space or tab, a "Q." or "A." in that place is a speaker's mark. It's never
+an initial or any part of a case, and it stays in the copy. So the answer "A.  Alvarez." asks which
+Alvarez is meant.
+
+Where the rule stops:
+
+- Anywhere else on a line, and in a file without both marks, "A." is an initial. Marks such as "A:"
+  or a bare "A" aren't known.
+- In a file with both, a real initial that begins a line is taken for a mark, and stays in the copy.
+- No name or identifier runs across a mark, so a street that's an answer by itself, with no house
+  number, isn't found.
+
 ## What's proved
 
 - A copy is its original with exactly the hidden phrases left out, and with the labels that you chose
@@ -60,10 +100,10 @@ brother".
 
 ## What's only tested
 
-Finding names and identifiers, the search of the copies, that each person keeps one label of their
-own, when the copies are called ready, and the screen. The tests check what's written to the
-terminal, but no real screen reader has been tried. A 10 MB transcript with 100 listed people takes
-about 2 seconds to open and 3 to write.
+Finding names and identifiers, line numbers and speakers' marks, the search of the copies, that each
+person keeps one label of their own, when the copies are called ready, and the screen. The tests
+check what's written to the terminal, but no real screen reader has been tried. A 10 MB transcript
+with 100 listed people takes about 2 seconds to open and 3 to write.
 
 On every run, each copy is read back and compared with what was meant, and the program may only
 write inside the folder for the copies.
