@@ -73,6 +73,7 @@ Where the rule stops:
 - A line has to break where it could with no numbers. An email address isn't followed once it looks
   complete, or a number that begins with + or 0 once it has ten digits.
 - Digits that only look like a line number stay, such as the 1 of "1 555-010-0199" at a line's start.
+  So do any words between them and a house number, such as the "12 Route" of "12 Route 9 Access Road".
 
 ### Speakers' marks
 

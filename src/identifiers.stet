@@ -379,10 +379,11 @@ fn begins_too_early(passage: Passage, outer: Identifier, inner: Identifier) -> B
   if not passage.is_in_line_number(start) { return false }
   if is_only_margin(passage, start, end) { return true }
 
-  // "2 At 4410 Maple Avenue" looks like one address. In "2 Elm Street 4410 Maple Avenue" or
-  // "2 May 1984 Maple Avenue", the words in between have something to hide.
+  // "2 At 4410 Maple Avenue" looks like one address. In "2 Elm Street 4410 Maple Avenue",
+  // "2 May 1984 Maple Avenue" or "2 4-B 10 Maple Avenue", what's in between has to be hidden too.
   outer.kind == :address
     and inner.kind == :address
+    and digits_of(passage.unnumbered[start..end]).is_empty()
     and address_end(passage.text[..end], start) is none
     and date_end(passage.text, start) is none
 }

@@ -147,6 +147,7 @@ test "digits that stand first on a line are part of an identifier that needs the
     ("12 Elm Street, Apt.\n4", "address"),
     ("12 Elm Street, Apt. 123456", "address"),
     ("12 Elm Street 14 Oak Street", "address"),
+    ("3 555-3 3 Street", "address"),
     ("4 March 2019\n12 Elm Street", "address"),
   )
   expect marked("{phrase} is it") == "<{phrase}|{kind}> is it"
