@@ -16,8 +16,8 @@
    they hold my latest decisions and have been searched.
 5. My originals are never changed.
 6. Everything is said in words, and never by color or position alone.
-7. An identifier broken across two numbered lines is offered whole, with the label that it has on
-   one line.
+7. A name or an identifier broken across two numbered lines is offered whole, with the label that it
+   has on one line.
 8. Taking digits for a line number never leaves an identifier unoffered.
 9. A speaker's mark is in no case, and a shared surname after one needs its own decision, with
    everyone who has it on offer.
@@ -36,6 +36,8 @@
 - Initials have to be capitals. One initial alone isn't a case.
 - The search of the copies looks inside words for names of 4 letters or more, and for misspellings of
   those with 5 or more. A misspelling has to begin with a capital.
+- The pieces of a spelled-out name or a regrouped number may be 4 bytes apart. Where a line breaks,
+  white space and a line number don't count toward that.
 - A date needs a day, a month and a year, and months are in English. One date written in two formats
   gets two labels.
 - An address is a house number, a street and any apartment. The town and postal code stay.

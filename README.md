@@ -52,7 +52,7 @@ brother".
 ### Line numbers
 
 One or two digits that stand first on a line, after any spaces and before a space or tab, may be a
-line number. An identifier of any kind that's whole when they're skipped is found that way, in both
+line number. A name or identifier that's whole when they're skipped is found that way, in both
 searches, with the kind and label that it has on one line. Blank lines just before the number don't
 end it. A line number inside it is replaced with it, and one before it stays. Otherwise the digits
 are ordinary text, so "12 Elm Street" at the start of a line is an address.
@@ -68,8 +68,8 @@ Skipping never loses an identifier:
 Where the rule stops:
 
 - Three digits, "12.", a number alone on its line, or one after a tab or ">" isn't a line number.
-- An identifier that a page's heading interrupts isn't found, and nor is one that's spread over more
-  than 512 bytes.
+- Nothing is followed across a page's heading. An identifier that's spread over more than 512 bytes
+  isn't found.
 - A line has to break where it could with no numbers. An email address isn't followed once it looks
   complete, or a number that begins with + or 0 once it has ten digits.
 - Digits that only look like a line number stay, such as the 1 of "1 555-010-0199" at a line's start.

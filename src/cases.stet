@@ -61,8 +61,8 @@ pub fn Finder.key_for(self, label: Label) -> Str? {
   @numbers[kind].key_at(number)
 }
 
-fn Finder.names_in(self, text: Str, start: Size, end: Size) -> List<Finding> {
-  @index.find(text[start..end]).map(mention => Finding {
+fn Finder.names_in(self, passage: Passage, start: Size, end: Size) -> List<Finding> {
+  @index.find(passage.part(start, end)).map(mention => Finding {
     span: mention.span.moved_by(start),
     description: mention.form.description,
     choices: mention.people.map(person => Label.person(person)),
@@ -70,14 +70,18 @@ fn Finder.names_in(self, text: Str, start: Size, end: Size) -> List<Finding> {
 }
 
 // Finds names even inside identifiers.
-pub fn Finder.find_names(self, text: Str) -> List<Finding> { @names_in(text, 0, text.size) }
+pub fn Finder.find_names(self, passage: Passage) -> List<Finding> {
+  @names_in(passage, 0, passage.text.size)
+}
 
 // Returns the findings in order. A name inside an identifier is left to that identifier's case.
 pub fn Finder.find(edit self, passage: Passage) -> List<Finding> {
-  text = passage.text
   var findings = List<Finding>(), end = 0
   for identifier in identifiers.find(passage, @list.kinds) {
-    if end < identifier.span.start { findings.append(@names_in(text, end, identifier.span.start)) }
+    if end < identifier.span.start {
+      findings.append(@names_in(passage, end, identifier.span.start))
+    }
+
     label = @label_for(identifier)
     findings.push(Finding {
       span: identifier.span,
@@ -88,7 +92,7 @@ pub fn Finder.find(edit self, passage: Passage) -> List<Finding> {
     end = identifier.span.end
   }
 
-  findings + @names_in(text, end, text.size)
+  findings + @names_in(passage, end, passage.text.size)
 }
 
 pub fn Finder.cases_in(edit self, documents: [Document]) -> List<Case> {

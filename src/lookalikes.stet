@@ -115,12 +115,26 @@ fn Lookalikes.check_word(edit self, text: Str, word: Word) -> Finding? {
   finding_for(word.span, "near spelling of the name", found.misspells)
 }
 
+// Returns whether two pieces of one name or number could have this gap between them. Where a line
+// breaks, white space and a line number don't count, since a margin may be any width.
+fn is_small_gap(passage: Passage, start: Size, end: Size) -> Bool {
+  if end - start <= max_gap_bytes { return true }
+  var size = 0, has_line_break = false
+  for char in passage.unnumbered[start..end].chars {
+    if not char.is_space() { size += char.utf8_size() }
+    if size > max_gap_bytes { return false }
+    if words.is_line_break(char) { has_line_break = true }
+  }
+
+  has_line_break or passage.unnumbered[start..end] != passage.text[start..end]
+}
+
 // Finds a name in several pieces at the start of `ahead`, such as "Al varez" or "L-E-E".
-fn Lookalikes.check_pieces(self, ahead: [Word]) -> Finding? {
+fn Lookalikes.check_pieces(self, passage: Passage, ahead: [Word]) -> Finding? {
   var joined = copy ahead[0].key, longest: Finding? = none
   for at in 1..ahead.size {
     if not @key_prefixes.has(joined.bytes)
-        or ahead[at].span.start - ahead[at - 1].span.end > max_gap_bytes {
+        or not is_small_gap(passage, ahead[at - 1].span.end, ahead[at].span.start) {
       break
     }
 
@@ -141,9 +155,10 @@ fn Lookalikes.check_pieces(self, ahead: [Word]) -> Finding? {
 
 // Checks the first two words as one, if a line breaks between them. With no hyphen they're likely
 // to be two words, so then a name has to be spelled exactly, and be in neither alone.
-fn Lookalikes.check_broken_word(edit self, text: Str, ahead: [Word]) -> Finding? {
+fn Lookalikes.check_broken_word(edit self, passage: Passage, ahead: [Word]) -> Finding? {
+  text = passage.text
   [first, second, ..] = ahead else return none
-  gap = try words.gap_of(text[first.span.end..second.span.start])
+  gap = try passage.gap(first.span.end, second.span.start)
   if not (gap.has_line_break and gap.may_be_inside_word()) { return none }
   whole = Word {
     span: Span { start: first.span.start, end: second.span.end },
@@ -158,13 +173,13 @@ fn Lookalikes.check_broken_word(edit self, text: Str, ahead: [Word]) -> Finding?
   @check_word(text, whole)
 }
 
-fn Lookalikes.find_names(edit self, text: Str) -> List<Finding> {
+fn Lookalikes.find_names(edit self, passage: Passage) -> List<Finding> {
   var findings = List<Finding>()
-  all = words.split(text)
+  all = words.split(passage.text)
   for at, word in all {
-    if @check_pieces(all[at..]) is some(finding) { findings.push(finding) }
-    if @check_broken_word(text, all[at..]) is some(finding) { findings.push(finding) }
-    if @check_word(text, word) is some(finding) { findings.push(finding) }
+    if @check_pieces(passage, all[at..]) is some(finding) { findings.push(finding) }
+    if @check_broken_word(passage, all[at..]) is some(finding) { findings.push(finding) }
+    if @check_word(passage.text, word) is some(finding) { findings.push(finding) }
   }
 
   findings
@@ -182,22 +197,12 @@ fn Lookalikes.check_digits(self, text: Str, places: [Size], edit findings: List<
   }
 }
 
-// White space doesn't count in a gap that has a line number, since a margin may be any width.
-fn gap_size(passage: Passage, start: Size, end: Size) -> Size {
-  gap = passage.unnumbered[start..end]
-  if gap == passage.text[start..end] {
-    gap.size
-  } else {
-    gap.bytes.count(byte => not byte.is_space())
-  }
-}
-
 // `text` is the passage's, with or without its line numbers.
 fn Lookalikes.find_numbers(self, passage: Passage, text: Str) -> List<Finding> {
   var findings = List<Finding>(), places = List<Size>()
   for at, byte in text.bytes {
     if not byte.is_digit() { continue }
-    if places.last() is some(last) and gap_size(passage, last + 1, at) > max_gap_bytes {
+    if places.last() is some(last) and not is_small_gap(passage, last + 1, at) {
       @check_digits(text, places, edit findings)
       places.clear()
     }
@@ -213,5 +218,5 @@ fn Lookalikes.find_numbers(self, passage: Passage, text: Str) -> List<Finding> {
 pub fn Lookalikes.find(edit self, passage: Passage) -> List<Finding> {
   @find_numbers(passage, passage.unnumbered)
     + @find_numbers(passage, passage.text)
-    + @find_names(passage.text)
+    + @find_names(passage)
 }

@@ -34,6 +34,15 @@ test "a hidden number, grouped another way" {
   expect best_in("ref 9 55 50 10 01 99.") == "55 50 10 01 99: digits of a hidden number [Phone 1]"
 }
 
+test "pieces may be any distance apart across a line's margin, but not along a line" {
+  margin = each("\n        ", "  \r\n> > ", "\n\n\u{a0}\u{a0}\u{a0}")
+  expect best_in("L-E-{margin}E") == "L-E-{margin}E: split-up name [Person 3]"
+  expect best_in("555 01{margin}001 99")
+    == "555 01{margin}001 99: digits of a hidden number [Phone 1]"
+  apart = each("     ", "\n----- ")
+  expect best_in("L-E{apart}E, 555 01{apart}001 99") is none
+}
+
 test "a hidden number's own digits may stand first on a line" {
   expect best_in("55 50\n10 01 99") == "55 50\n10 01 99: digits of a hidden number [Phone 1]"
 }

@@ -4,6 +4,7 @@
 // longest one at each place wins, and everyone whose name fits all of it is a candidate.
 import ./roster { Name, Roster }
 import ./span { Span }
+import ./transcript { Passage }
 import ./words { Word }
 
 pub table Form        | description: Str {
@@ -52,7 +53,7 @@ pub fn Index.new(list: Roster) -> Index {
   index
 }
 
-type Search { index: read Index, text: Str, words: List<Word> }
+type Search { index: read Index, passage: Passage, words: List<Word> }
 
 // One way to read the text at a word, which may run on into later words.
 data Reading { key: Text, next_word: Size }
@@ -74,13 +75,15 @@ type Step = start | initial | particle | lower_case | capitalized
 // The longest mention that starts at some word.
 data Match { trail: Trail, form: Form, entries: List<Size> }
 
-fn Search.written(self, at: Size) -> Str { @text[@words[at].span.start..@words[at].span.end] }
+fn Search.written(self, at: Size) -> Str {
+  @passage.text[@words[at].span.start..@words[at].span.end]
+}
 
-fn Search.after(self, at: Size) -> Str { @text[@words[at].span.end..] }
+fn Search.after(self, at: Size) -> Str { @passage.text[@words[at].span.end..] }
 
 fn Search.gap_before(self, at: Size) -> words.Gap? {
   if at == 0 or at >= @words.size { return none }
-  words.gap_of(@text[@words[at - 1].span.end..@words[at].span.start])
+  @passage.gap(@words[at - 1].span.end, @words[at].span.start)
 }
 
 // Returns the readings that begin a listed part, longest first.
@@ -117,7 +120,8 @@ fn Search.may_be_initials(self, at: Size) -> Bool {
     return is_possessive(@after(at))
   }
 
-  not (at > 0 and @text[@words[at - 1].span.start..@words[at].span.end] is "A.M" | "P.M" | "U.S")
+  not (at > 0
+    and @passage.text[@words[at - 1].span.start..@words[at].span.end] is "A.M" | "P.M" | "U.S")
 }
 
 fn Search.step_by_spelling(self, name: Name, trail: Trail) -> Trail? {
@@ -327,8 +331,8 @@ fn Search.span_of(self, at: Size, trail: Trail) -> Span {
 }
 
 // Returns the mentions in order. They don't overlap.
-pub fn Index.find(self, text: Str) -> List<Mention> {
-  search = Search { index: self, text, words: words.split(text) }
+pub fn Index.find(self, passage: Passage) -> List<Mention> {
+  search = Search { index: self, passage, words: words.split(passage.text) }
   var mentions = List<Mention>(), at = 0
   while at < search.words.size {
     found = search.match_at(at) else {

@@ -1,3 +1,5 @@
+import ./transcript { Transcript }
+
 const family = """
   person: Maria Elena Alvarez; Mari
   person: Mr Tom Alvarez
@@ -5,10 +7,15 @@ const family = """
   person: Jan van Dijk
   """
 
+fn mentions_in(text: Str, list: Str = family) -> List<Mention> {
+  source = Transcript.new(text)
+  Index.new(roster.parse(list)).find(source.whole())
+}
+
 // Writes each mention as <phrase|form|people>, where people count from 1.
 fn marked(text: Str, list: Str = family) -> Text {
   var output = "", end = 0
-  for mention in Index.new(roster.parse(list)).find(text) {
+  for mention in mentions_in(text, list) {
     people = mention.people.map(person => "{person + 1}").join(",")
     phrase = text[mention.span.start..mention.span.end]
     output.add("{text[end..mention.span.start]}<{phrase}|{mention.form.name}|{people}>")
@@ -134,7 +141,7 @@ test "every listed word is found, and only a first name or an initial settles a 
   pieces: List<(Piece, Separator)>,
 ) {
   text = pieces.map(((piece, separator)) => "{piece.text}{separator.text}").join("")
-  mentions = Index.new(roster.parse(family)).find(text)
+  mentions = mentions_in(text)
   var at = 0
   for (piece, separator) in pieces {
     end = at + piece.text.size
@@ -154,7 +161,7 @@ test "every listed word is found, and only a first name or an initial settles a 
 test "mentions in any text are in order, apart, and on character boundaries" (a: Text, b: Text) {
   text = "{a}Tom{b} Alvarez {a}"
   var end = 0
-  for mention in Index.new(roster.parse(family)).find(text) {
+  for mention in mentions_in(text) {
     expect end <= mention.span.start
       and text.slice(mention.span.start, mention.span.end) is not none
     end = mention.span.end

@@ -80,7 +80,7 @@ pub fn missed_cases(
     written = Transcript.new(copies[number])
     for stretch in stretches(document.text.size, redactions + marks_as_labels(document.text)) {
       passage = written.passage(stretch.in_copy.start, stretch.in_copy.end)
-      for finding in finder.find(passage) + finder.find_names(passage.text) + loose.find(passage) {
+      for finding in finder.find(passage) + finder.find_names(passage) + loose.find(passage) {
         span = finding.span.moved_by(stretch.original_start)
         if kept.excuses(span, finding.choices[0]) or is_reported[span.start..span.end].has(true) {
           continue

@@ -71,6 +71,25 @@ pub fn Transcript.passage(self, start: Size, end: Size) -> Passage {
 
 pub fn Transcript.whole(self) -> Passage { @passage(0, @text.size) }
 
+pub fn Passage.part(self, start: Size, end: Size) -> Passage {
+  Passage {
+    start: @start + start,
+    text: @text[start..end],
+    unnumbered: @unnumbered[start..end],
+    numbered_lines: @numbered_lines,
+  }
+}
+
+// Reads the text between two words. Returns none if one name couldn't run across it, whether or not
+// a line number and the blank lines before it are skipped.
+pub fn Passage.gap(self, start: Size, end: Size) -> words.Gap? {
+  if words.gap_of(@text[start..end]) is some(gap) { return gap }
+
+  // Digits that follow a line number were said, and mustn't be taken for a second one.
+  skipped = @unnumbered[start..end]
+  if skipped.bytes.any(byte => byte.is_digit()) { none } else { words.gap_of(skipped) }
+}
+
 pub fn Passage.is_in_line_number(self, at: Size) -> Bool {
   @text[at].is_digit() and @unnumbered[at] == ' '
 }

@@ -125,6 +125,51 @@ test "wherever a numbered line breaks an identifier, it has its one-line label" 
   }
 }
 
+test "a name that's spelled out on two numbered lines" {
+  expect ready_copy(" 2   It is A-L-V-\n 3   A-R-E-Z.") == " 2   It is [Person 2]."
+}
+
+// The last six are left to the search of the copies.
+const name_samples: List<(Text, Text)> = [
+  ("Person 1", "An|na |Al|varez"),
+  ("Person 1", "A. |Alvarez"),
+  ("Person 2", "Tom |V. |Alvarez"),
+  ("Person 2", "Alvarez, |T."),
+  ("Person 2", "T.|A."),
+  ("Person 2", "A|l|v|a|r|e|z"),
+  ("Person 1", "A-|N-|N-|A"),
+  ("Person 2", "A |L |V |A |R |E |Z"),
+  ("Person 2", "A, |L, |V, |A, |R, |E, |Z"),
+  ("Person 2", "A -- |L -- |V -- |A -- |R -- |E -- |Z"),
+  ("Person 2", "Al |va |rez"),
+  ("Person 2", "mal|var|ezes"),
+]
+
+test "wherever a numbered line breaks a name, it has its one-line label" (
+  before: Margin,
+  inside: Margin,
+  after: Margin,
+) {
+  for (label, sample) in name_samples {
+    for broken in ways_to_break(sample, inside.text()) {
+      (start, end) = ("{before.text()}it is ", "; yes{after.text()}yes")
+      expect ready_copy("{start}{broken}{end}") == "{start}[{label}]{end}"
+    }
+  }
+}
+
+test "a name that a numbered line hyphenates is hidden whole, even if it's misspelled" (
+  margin: Margin,
+) {
+  expect ready_copy(" 1  it is Anna Alva-{margin.text()}rez, yes") == " 1  it is [Person 1], yes"
+  expect ready_copy(" 1  it is Alva-{margin.text()}res, yes") == " 1  it is [Person 2], yes"
+}
+
+test "a name doesn't run across digits that follow a line number, or a blank line with none" {
+  gap = each("\n13  5 ", "\n\n 3  5 ", "\n\n")
+  expect ready_copy("Anna{gap}Alvarez") == "[Person 1]{gap}[Person 2]"
+}
+
 test "the search of the copies finds a hidden number regrouped on two numbered lines" (
   margin: Margin,
 ) {
