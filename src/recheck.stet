@@ -2,41 +2,9 @@
 import ./cases { Case, Document, Finder, Finding, Label }
 import ./lookalikes { Lookalikes }
 import ./queue { Queue }
-import ./redaction { Redaction }
+import ./redaction
 import ./span { Span }
 import ./transcript { Transcript }
-
-// The text between two labels or speakers' marks: where it is in the copy, and where it began in
-// the original.
-data Stretch { in_copy: Span, original_start: Size }
-
-fn stretches(original_size: Size, redactions: [Redaction]) -> List<Stretch> {
-  var found = List<Stretch>(), original_at = 0, copy_at = 0
-  for next in redactions.sorted_by(item => item.span.start) {
-    if next.span.start > original_at {
-      end = copy_at + next.span.start - original_at
-      found.push(Stretch { in_copy: Span { start: copy_at, end }, original_start: original_at })
-      copy_at = end
-    }
-
-    copy_at += next.label.size
-    original_at = max(original_at, next.span.end)
-  }
-
-  if original_at < original_size {
-    end = copy_at + original_size - original_at
-    found.push(Stretch { in_copy: Span { start: copy_at, end }, original_start: original_at })
-  }
-
-  found
-}
-
-// A mark stays in the copy as if it were its own label. The marks are the original's, since a label
-// that replaces a line break can leave one in the middle of a line.
-fn marks_as_labels(original: Str) -> List<Redaction> {
-  transcript.speaker_marks(original)
-    .map(span => Redaction { span, label: original[span.start..span.end] })
-}
 
 // Which bytes of an original the user chose to keep. Keeping an email address doesn't excuse a name
 // inside it, so names and identifiers are marked apart.
@@ -78,10 +46,14 @@ pub fn missed_cases(
     kept = Kept.new(decided, number, document.text.size)
     var is_reported = List.filled(document.text.size, false), found = List<Case>()
     written = Transcript.new(copies[number])
-    for stretch in stretches(document.text.size, redactions + marks_as_labels(document.text)) {
-      passage = written.passage(stretch.in_copy.start, stretch.in_copy.end)
+
+    // The marks are the original's, since a label that replaces a line break can leave one in the
+    // middle of a line.
+    marks = transcript.speaker_marks(document.text)
+    for stretch in redaction.stretches(document.text, redactions, marks) {
+      passage = written.passage(stretch.copy_start, stretch.copy_start + stretch.span.size())
       for finding in finder.find(passage) + finder.find_names(passage) + loose.find(passage) {
-        span = finding.span.moved_by(stretch.original_start)
+        span = finding.span.moved_by(stretch.span.start)
         if kept.excuses(span, finding.choices[0]) or is_reported[span.start..span.end].has(true) {
           continue
         }

@@ -5,3 +5,5 @@ pub data Span { start: Size, end: Size } where start < end
 pub fn Span.holds(self, other: Span) -> Bool { @start <= other.start and other.end <= @end }
 
 pub fn Span.moved_by(self, bytes: Int) -> Span { Span { start: @start + bytes, end: @end + bytes } }
+
+pub fn Span.size(self) -> Size { @end - @start }
