@@ -1,6 +1,7 @@
 // Writes the copies. This is the only module that changes files.
 import io
 import ./inputs { Refusal }
+import ./recheck
 import ./review { Review }
 import ./wording
 
@@ -29,6 +30,9 @@ pub fn reserve_folder(folder: Path) -> io.Lock {
 fn save_all(folder: Path, state: Review) -> List<Text> {
   claim if state.queue.decisions.has(:undecided) { io.save never called }
   claim before io.save(_, saved) { last Review.copy_of returned some(made) and saved == made }
+  claim if succeeds {
+    recheck.are_copies(result, state.documents.value, state.queue)
+  }
 
   var written = List<Text>()
   for document in 0..state.documents.value.size {

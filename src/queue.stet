@@ -167,3 +167,8 @@ pub fn Queue.redactions(self, document: Size) -> List<Redaction>? {
 
   list
 }
+
+// Whether every case is decided, and `contents` is what that makes of this document's text.
+pub spec fn Queue.is_copy(self, contents: [u8], document: Size, text: [u8]) -> Bool {
+  @redactions(document) is some(list) and contents == redaction.copy_of(text, list, text.size)
+}

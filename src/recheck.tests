@@ -43,6 +43,24 @@ test "a label isn't mistaken for a name" {
   expect copy_after(edit state, :hide) == "[Person 1]" and state.is_ready()
 }
 
+test "what's missed after two hidden cases that overlap is hidden in the right place" {
+  var state = review_of(
+    [" 1 Q. room 555\n\n 2 4111 1111 1111 1111?\n 3 A. The Alvarezes, yes."],
+    "person: Tom Alvarez\nfind: phone, account",
+  )
+  _ = copy_after(edit state, :hide)
+  expect undecided_phrases(state) == ["Alvarezes"]
+  expect copy_after(edit state, :hide)
+    == " 1 Q. room [Phone 1][Account 1]?\n 3 A. The [Person 1], yes."
+}
+
+test "what's kept in one file excuses nothing at the same place in another" {
+  var state = review_of(["Maria Alvarez", "Alvarezes"])
+  state.perform(:keep)
+  state.search_copies(["Maria Alvarez", "Alvarezes"])
+  expect undecided_phrases(state) == ["Alvarezes"] and state.case()?.document == 1
+}
+
 const pieces: List<Text> = [
   "Maria", "Tom", "Alvarez", "Alva", "rez", "M.", "é", "es", " ", "\n", "-\n", ", ", "'s", "@b.org",
   "555-010-0199", "7",

@@ -88,7 +88,7 @@ spec fn is_in_any(spans: [Span], at: Int) -> Bool {
   any span in spans { span.start <= at < span.end }
 }
 
-spec fn is_searched(redactions: [Redaction], skipped: [Span], at: Int) -> Bool {
+pub spec fn is_searched(redactions: [Redaction], skipped: [Span], at: Int) -> Bool {
   not is_hidden(redactions, at) and not is_in_any(skipped, at)
 }
 

@@ -168,9 +168,7 @@ fn Review.refuse_to_write(edit self) {
 pub fn Review.copy_of(self, document: Size) -> List<u8>? {
   claim (result is none) == @queue.decisions.has(:undecided)
   claim if result is some(contents) {
-    text = @documents.value[document].text
-    @queue.redactions(document) is some(list)
-      and contents == redaction.copy_of(text, list, text.size)
+    @queue.is_copy(contents, document, @documents.value[document].text)
   }
 
   redaction.redact(@documents.value[document].text, try @queue.redactions(document))
@@ -185,6 +183,8 @@ pub fn Review.report_failure(edit self, reason: Str) {
 
 // `written` is what was read back from each copy.
 pub fn Review.search_copies(edit self, written: [Text]) {
+  proved require recheck.are_copies(written, @documents.value, @queue)
+
   var finder = copy @finder.value
   missed = recheck.missed_cases(edit finder, @documents.value, @queue, written)
   @finder = Frozen.of(finder)
