@@ -44,4 +44,6 @@
 - A phone number is in a North American form, or begins with + or 0. An account number is a card's
   number, or any run of letters, digits and dashes with at least 6 digits.
 - Copies in which the search found more stay in the folder, called not ready, until W replaces them.
+- Any decision or undo after W means that the copies aren't ready until the next W, even if it puts
+  back what was written.
 - Q asks for a Y unless the copies are ready. Ctrl-C doesn't ask, and exits with 130.

@@ -9,3 +9,15 @@ pub fn review_of(texts: [Str], list: Str = family) -> Review {
   documents = List.filled_by(texts.size, at => Document { name: "{at + 1}.txt", text: texts[at] })
   Review.new(roster.parse(list), documents)
 }
+
+// Does what W does, with no disk, and returns the copies.
+pub fn make_and_search(edit state: Review) -> List<Text> {
+  require state.may_write()
+
+  written = List.filled_by(state.documents.value.size, at => {
+    (state.copy_of(at) else panic("all is decided")).utf8_lossy()
+  })
+
+  state.search_copies(written)
+  written
+}

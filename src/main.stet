@@ -25,6 +25,10 @@ Options is cli.Cli {
   list as "--list LIST", out as "--out FOLDER", files as "FILE"
 }
 
+// Nothing but `copies.write` saves a copy, or can make the copies ready.
+claim never uses io.save except [copies.write]
+claim never uses Review.search_copies except [copies.write]
+
 // How long the program has to finish after a signal such as SIGTERM.
 const time_to_stop = 5s
 
@@ -59,16 +63,22 @@ fn say_goodbye(state: Review, folder: cli.File) {
   }
 }
 
+fn exit_code(ending: ui.Ending, state: Review) -> u8 {
+  claim (result == 0) == (ending == :quit and state.is_ready())
+
+  match ending {
+    :quit => if state.is_ready() { 0 } else { 1 }
+    :interrupted => 130  // as a shell reports Ctrl-C
+  }
+}
+
 fn run(options: Options) -> u8 {
   list = inputs.read_roster(options.list)
   var screen = Screen { review: Review.new(list, inputs.read_documents(options.files)) }
   _lock = copies.reserve_folder(options.out.path())
   ending = run_on_terminal(edit screen, options.out.path())
   say_goodbye(screen.review, options.out)
-  match ending {
-    :quit => if screen.review.is_ready() { 0 } else { 1 }
-    :interrupted => 130  // as a shell reports Ctrl-C
-  }
+  exit_code(ending, screen.review)
 }
 
 fn main() -> u8 {

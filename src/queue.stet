@@ -103,9 +103,12 @@ pub fn Queue.decide_alike(edit self, model: Size) {
   }
 }
 
+pub fn Queue.can_undo(self) -> Bool { not @history.is_empty() }
+
 // Takes back the last step, and returns the first case that it had changed.
 pub fn Queue.undo(edit self) -> Size? {
   claim @cases == old @cases
+  claim (old self).can_undo() or identical(self, old self)
 
   while @history.pop() is some(change) {
     @decisions[change.position] = change.before

@@ -1,12 +1,10 @@
-import ./fixtures { review_of }
+import ./fixtures { make_and_search, review_of }
 import ./review { Command, Review }
 
 // Decides every undecided case by one command, and then makes and searches the only copy.
 fn copy_after(edit state: Review, command: Command) -> Text {
   while not state.may_write() { state.perform(command) }
-  written = (state.copy_of(0) else panic("all is decided")).utf8_lossy()
-  state.search_copies([written])
-  written
+  make_and_search(edit state)[0]
 }
 
 fn undecided_phrases(state: Review) -> List<Text> {

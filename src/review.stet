@@ -30,9 +30,9 @@ pub type Command =
   | confirm_quit
   | unknown
 
-// What the output folder holds. `finished` copies have been searched and nothing new was found. It
-// has the decisions that they were made from.
-pub type Copies = not_written | unfinished | finished(List<Decision>)
+// What the output folder holds. `finished` copies have the latest decisions, and have been searched
+// with nothing new found.
+pub type Copies = not_written | unfinished | finished
 
 // `status` is the short reply to the last command, and `detail` is a longer one, or empty.
 pub type Review {
@@ -49,8 +49,20 @@ pub type Review {
   repeats: Size = 0,  // how many times in a row the last command had come before
   last_decided: Size? = none,
 }
+  claim @copies != :finished or not @queue.decisions.has(:undecided)
+
+  // Only a search makes the copies ready, and they stay so only while no decision changes.
+  claim every method except [search_copies, with_case] {
+    if @copies == :finished {
+      (old self).copies == :finished and identical(@queue, (old self).queue)
+    }
+  }
+
+  claim every method except [with_case] { identical(@documents, (old self).documents) }
 
 pub fn Review.new(list: Roster, take documents: List<Document>) -> Review {
+  claim not result.is_ready()
+
   var finder = Finder.new(list)
   found = Queue.new(finder.cases_in(documents))
   status = "{found.size().with_noun("case", "cases")} in {documents.size.with_noun("file", "files")}. Question mark lists the keys."
@@ -68,7 +80,15 @@ fn Review.go_to_undecided(edit self) {
   @status.add(" All decided. W writes the copies.")
 }
 
+// An undo doesn't take this back. If a later W panics, the screen forgets that it began, though it
+// may have replaced the copies.
+fn Review.outdate_copies(edit self) {
+  if @copies == :finished { @copies = :unfinished }
+}
+
 fn Review.decide(edit self, decision: Decision) {
+  @outdate_copies()
+
   // allow(slow-guard): it only looks through one case's choices.
   @queue.decide(@current, decision)
   @last_decided = @current
@@ -122,6 +142,7 @@ fn Review.decide_alike(edit self) {
 }
 
 fn Review.undo(edit self) {
+  if @queue.can_undo() { @outdate_copies() }
   position = @queue.undo() else {
     @status = "There is nothing to undo."
     return
@@ -154,9 +175,7 @@ fn Review.spell(edit self, case: Case) {
 
 pub fn Review.may_write(self) -> Bool { not @queue.decisions.has(:undecided) }
 
-pub fn Review.is_ready(self) -> Bool {
-  @copies is :finished(decisions) and decisions == @queue.decisions
-}
+pub fn Review.is_ready(self) -> Bool { @copies == :finished }
 
 fn Review.refuse_to_write(edit self) {
   @status =
@@ -184,17 +203,30 @@ pub fn Review.report_failure(edit self, reason: Str) {
 // `written` is what was read back from each copy.
 pub fn Review.search_copies(edit self, written: [Text]) {
   proved require recheck.are_copies(written, @documents.value, @queue)
+  proved require @may_write()
+  claim if @is_ready() {
+    identical(@queue, (old self).queue)
+      and last recheck.missed_cases returned found
+      and found.is_empty()
+  }
+
+  claim before recheck.missed_cases(_, documents, decided, searched) {
+    identical(documents, (old self).documents.value)
+      and identical(decided, (old self).queue)
+      and searched == written
+  }
 
   var finder = copy @finder.value
   missed = recheck.missed_cases(edit finder, @documents.value, @queue, written)
   @finder = Frozen.of(finder)
   @last_decided = none
   if missed.is_empty() {
-    @copies = :finished(@queue.decisions)
+    @copies = :finished
     @status = "Copies written and searched. Nothing more was found. Q quits."
     @detail = wording.summary(@documents.value, @queue)
   } else {
     @status = "Don't share the copies yet. Searching them found {missed.size.with_noun("more case", "more cases")}."
+    @copies = :unfinished
     @go_to(@queue.size())
     @queue.add(missed)
   }

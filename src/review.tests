@@ -62,3 +62,14 @@ test "the ways that each person is named are tracked across files" {
     "Person 3 is Jo Lee: never found.",
   ]
 }
+
+// After a panic the screen goes back to the review as it was before the key, but the disk doesn't.
+// So if W panicked between K and U here, the copy could have Tom in it.
+test "once a decision has changed, undoing it doesn't make the copies ready again" {
+  var review = review_of(["Tom"])
+  review.perform(:hide)
+  review.search_copies(["[Person 2]"])
+  _ = review.after([:next, :context, :decide_alike, :help])
+  expect review.is_ready()
+  expect review.after([:keep, :undo, :quit]).starts_with("The copies aren't ready.")
+}

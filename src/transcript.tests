@@ -1,5 +1,5 @@
 // Whole reviews of depositions, from the first search to the copy that's called ready.
-import ./fixtures { review_of }
+import ./fixtures { make_and_search, review_of }
 
 const list = """
   person: Anna Alvarez
@@ -15,8 +15,7 @@ fn ready_copy(text: Str) -> Text {
       state.perform(if state.queue.case(state.current).is_ambiguous() { :choose(1) } else { :hide })
     }
 
-    written = (state.copy_of(0) else panic("all is decided")).utf8_lossy()
-    state.search_copies([written])
+    written = make_and_search(edit state)[0]
   }
 
   written
@@ -244,7 +243,7 @@ test "a speaker's mark is in no case, and a surname after one could be anyone's"
       state.perform(if is_kept { :keep } else { :choose(0) })
     }
 
-    state.search_copies([(state.copy_of(0) else panic("all is decided")).utf8_lossy()])
+    _ = make_and_search(edit state)
   }
 
   cases = state.queue.cases.value

@@ -108,6 +108,12 @@ pub fn people(list: Roster, decided: Queue) -> Text {
 // A copy isn't named after its original, since that name may give someone away.
 pub fn copy_name(document: Size) -> Text { "document-{document + 1}.txt" }
 
+pub proof fn no_copy_replaces_another(first: Size, second: Size) {
+  claim (copy_name(first) == copy_name(second)) == (first == second)
+
+  distinct_ints_print_differently(first + 1, second + 1)
+}
+
 pub fn summary(documents: [Document], decided: Queue) -> Text {
   kept = decided.decisions.count(made => made == :kept)
   var said = "{decided.size() - kept} hidden, and {kept} kept by your choice."
