@@ -29,6 +29,19 @@ pub fn Label.name(self) -> Text {
 
 pub fn Label.stand_in(self) -> Text { "[{@name()}]" }
 
+// No two people or identifiers look the same in a copy.
+pub proof fn stand_ins_differ(first: Label, second: Label) {
+  claim (first.stand_in() == second.stand_in()) == (first == second)
+
+  distinct_ints_print_differently(first.number() + 1, second.number() + 1)
+}
+
+spec fn Label.number(self) -> Int {
+  match self {
+    :person(number) | :identifier(_, number) => number
+  }
+}
+
 pub fn Case.is_ambiguous(self) -> Bool { @choices.size > 1 }
 
 pub fn Case.new(document: Size, text: Str, finding: Finding) -> Case {
@@ -46,10 +59,32 @@ pub type Finder {
   index: names.Index,
   numbers: Map<Kind, Map<Text, Size>> = Map(),
 }
+  // An identifier's number is its position among its kind, so no two have the same one.
+  claim every _, numbers in @numbers {
+    every position, entry in numbers.entry_list() { entry.value == position }
+  }
+
+  // The list never changes, and nor does an identifier's number.
+  claim every method { identical(@list, old @list) and @keeps_numbers_of(old self) }
+
+spec fn Finder.number_of(self, kind: Kind, key: Text) -> Size? {
+  numbers = @numbers.get(kind) else return none
+  numbers.get(key)
+}
+
+pub spec fn Finder.keeps_numbers_of(self, earlier: Finder) -> Bool {
+  every kind, numbers in earlier.numbers {
+    every key, number in numbers { @number_of(kind, key) == number }
+  }
+}
 
 pub fn Finder.new(list: Roster) -> Finder { Finder { list, index: names.Index.new(list) } }
 
 fn Finder.label_for(edit self, identifier: identifiers.Identifier) -> Label {
+  claim result is :identifier(kind, number)
+    and kind == identifier.kind
+    and @number_of(kind, identifier.key) == number
+
   edit numbers = @numbers.get_or_insert(identifier.kind, Map())
   next = numbers.size
   :identifier(identifier.kind, numbers.get_or_insert(identifier.key, next))

@@ -59,6 +59,13 @@ test "what's kept in one file excuses nothing at the same place in another" {
   expect undecided_phrases(state) == ["Alvarezes"] and state.case()?.document == 1
 }
 
+test "an identifier has the same label in every round of searching" {
+  var state = review_of(["555-010-0100, 555-010-0199, 55 50 10 01 99"])
+  state.perform(:keep)
+  _ = copy_after(edit state, :hide)
+  expect copy_after(edit state, :hide) == "555-010-0100, [Phone 2], [Phone 2]" and state.is_ready()
+}
+
 const pieces: List<Text> = [
   "Maria", "Tom", "Alvarez", "Alva", "rez", "M.", "é", "es", " ", "\n", "-\n", ", ", "'s", "@b.org",
   "555-010-0199", "7",

@@ -58,7 +58,10 @@ pub type Review {
     }
   }
 
-  claim every method except [with_case] { identical(@documents, (old self).documents) }
+  // The originals and the list never change, so a person's label means them throughout.
+  claim every method except [with_case] {
+    identical(@documents, (old self).documents) and identical(@finder.list, (old self).finder.list)
+  }
 
 pub fn Review.new(list: Roster, take documents: List<Document>) -> Review {
   claim not result.is_ready()
@@ -251,6 +254,13 @@ pub fn Review.perform(edit self, command: Command) {
         and @queue.decisions[at] != (old self).queue.decisions[at] {
       command is :undo or (command is :keep | :choose(_) and at == (old self).current)
     }
+  }
+
+  // A number hides the current case under the label that has that place among those on offer.
+  claim if command is :choose(choice)
+      and (old self).case() is some(case)
+      and case.choices.get((old self).first_choice + choice) is some(label) {
+    @queue.decisions[(old self).current] == :hidden(label)
   }
 
   @detail.clear()

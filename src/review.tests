@@ -73,3 +73,17 @@ test "once a decision has changed, undoing it doesn't make the copies ready agai
   expect review.is_ready()
   expect review.after([:keep, :undo, :quit]).starts_with("The copies aren't ready.")
 }
+
+type Crowd = Size where 2 <= it <= 26
+
+test "a number hides a case as the person who was announced with it" (crowd: Crowd, pick: u8) {
+  first_names = List.filled_by(crowd, at => "{Char(u8('A' + at))}ndy")
+  list = "person: Jo Kim\n" + first_names.map(name => "person: {name} Lee\n").join("")
+  meant = pick % crowd
+  var review = review_of(["Lee", "{first_names[meant]} Lee"], list)
+  review.perform(:hide)
+  for _ in 0..meant / 9 { review.perform(:more_choices) }
+  expect review.detail.contains(" {meant % 9 + 1} for {first_names[meant]} Lee")
+  _ = review.after([:choose(meant % 9), :hide])
+  expect fixtures.make_and_search(edit review) == ["[Person {meant + 2}]", "[Person {meant + 2}]"]
+}
