@@ -27,7 +27,8 @@
   run. Identifiers are numbered as they're first seen in a run, kept ones included.
 - A label replaces the whole phrase, with any line break, quote marks or transcript line number
   inside it. A title and a possessive's ending stay, as in "Mr. [Person 1]'s".
-- A first name or a real initial settles a shared surname, as in "M. Alvarez". A title never does.
+- A first or listed middle name, or a real initial, settles a shared surname, as in "M. Alvarez". A
+  title never does, and nor does a particle or a suffix alone, as in "de la Cruz" or "Cruz, Esq.".
 - Any name or initials that fit two people are treated like a shared surname.
 - With a middle name that isn't listed, or with the surname first, everyone who has that surname is
   offered, since "Tom V. Alvarez" and "Alvarez, M." may not be one name.

@@ -53,6 +53,11 @@ pub fn Index.new(list: Roster) -> Index {
   index
 }
 
+fn Index.entries_called(self, key: Str) -> List<Size> {
+  entries = @by_part.get(key) else return []
+  entries.filter(entry => @entries[entry].name.is_called(key))
+}
+
 type Search { index: read Index, passage: Passage, words: List<Word> }
 
 // One way to read the text at a word, which may run on into later words.
@@ -210,6 +215,9 @@ fn Trail.names_someone(self) -> Bool {
   @last_step != :particle and (@spelled_parts > 0 or (@initials > 1 and @begins_at_first_part))
 }
 
+// A particle or a suffix doesn't count, since "Ms Cruz, Esq." may be either of two lawyers.
+fn Trail.is_surname_alone(self) -> Bool { @has_surname and @spelled_parts == 1 and @initials == 0 }
+
 fn Trail.form(self, name: Name) -> Form {
   if @spelled_parts == 0 { return :initials }
   if @has_first_name and @has_surname {
@@ -240,7 +248,7 @@ fn Search.entries_at(self, at: Size) -> List<Size> {
 }
 
 fn Search.longest_match(self, at: Size) -> Match? {
-  var longest: Match? = none
+  var longest: Match? = none, lone_surnames = List<Text>()
   for entry in @entries_at(at) {
     name = @index.entries[entry].name
     trail = @follow(name, Trail { next_word: at }, trail => trail.names_someone()) else continue
@@ -250,10 +258,17 @@ fn Search.longest_match(self, at: Size) -> Match? {
       if best.form != trail.form(name) { best.form = :part_of_name }
     } else {
       longest = Match { trail, form: trail.form(name), entries: [entry] }
+      lone_surnames.clear()
     }
+
+    if trail.is_surname_alone() { lone_surnames.push_unique(name.surname()) }
   }
 
-  longest
+  var found = try longest
+  for surname in lone_surnames { found.entries.append(@index.entries_called(surname)) }
+  found.entries.sort()
+  found.entries.dedup()
+  found
 }
 
 fn Search.may_be_middle_name(self, at: Size) -> Bool {
@@ -280,8 +295,7 @@ fn Search.match_with_middle_name(self, at: Size) -> Match? {
     last_step: Step = if @words[middle].key.char_count() == 1 { :initial } else { :capitalized }
     skipped = Trail { ..first, next_word: middle + 1, last_step }
     trail = @follow(name, skipped, trail => trail.has_surname) else continue
-    surname = name.parts[name.surname_position()].key
-    entries = @index.by_part.get(surname) else panic("every part is in the index")
+    entries = @index.by_part.get(name.surname()) else panic("every part is in the index")
     return Match { trail, form: :with_middle_name, entries }
   }
 

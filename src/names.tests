@@ -86,6 +86,18 @@ test "a shared surname has every candidate" {
     == "<will|first_name|1> <Smith|surname|1,2> go"
 }
 
+test "a particle or a suffix doesn't settle a shared surname" {
+  list = "person: Ana de la Cruz Esq\nperson: Jo Cruz"
+  name = each("de la Cruz", "LA CRUZ", "Cruz, Esq", "de la Cruz Esq")
+  expect marked("Ms {name}.", list) == "Ms <{name}|surname|1,2>."
+  expect marked("Ana de la Cruz, Esq.", list) == "<Ana de la Cruz, Esq|full_name|1>."
+}
+
+test "someone's particle isn't another's surname" {
+  expect marked("Mr Le; le Roux", "person: Kim Le\nperson: Jan le Roux")
+    == "Mr <Le|surname|1>; <le Roux|surname|2>"
+}
+
 test "an initial or a name that fits two people has both" {
   expect marked("J. Lee", "person: Jo Lee\nperson: Al Lee\nperson: Jim Lee")
     == "<J. Lee|initial_and_surname|1,3>"

@@ -54,6 +54,13 @@ pub fn Name.surname_position(self) -> Size {
   @parts.find_last_where(part => part.role != :suffix) else 0
 }
 
+pub fn Name.surname(self) -> Str { @parts[@surname_position()].key }
+
+// Returns whether this word is enough to name them.
+pub fn Name.is_called(self, key: Str) -> Bool {
+  @parts.any(part => part.role == :main and part.key == key)
+}
+
 // Like `words.split`, but keeps "O'Brien" in one piece.
 fn written_parts(name: Str) -> List<Text> {
   var parts = List<Text>(), end = 0
