@@ -32,28 +32,90 @@ pub type Index {
   by_initial: Map<Char, List<Size>> = Map(),
   part_prefixes: Set<List<u8>> = Set(),
 }
+  // Each name can be looked up by any of its parts, and by their initials.
+  claim every entry in 0..@entries.size {
+    every part in @entries[entry].name.parts { is_filed(@by_part, @by_initial, part.key, entry) }
+  }
+
+spec fn is_filed(
+  by_part: Map<Text, List<Size>>,
+  by_initial: Map<Char, List<Size>>,
+  key: Text,
+  entry: Size,
+) -> Bool {
+  (by_part.get(key) else []).has(entry)
+    and if first_char(key) is some(initial) { (by_initial.get(initial) else []).has(entry) }
+}
+
+// Whether every name of everyone in the list is here, under that person's position.
+pub spec fn Index.covers(self, list: Roster) -> Bool {
+  every person, listed in list.people {
+    every name in listed.names {
+      any entry in @entries { entry.person == person and entry.name == name }
+    }
+  }
+}
 
 fn first_char(key: Str) -> Char? { key.decode_char(0).map(((char, _)) => char) }
 
+fn Index.add(edit self, person: Size, name: Name) {
+  claim @entries == old @entries + [Entry { person, name }]
+
+  entry = @entries.size
+  for done, part in name.parts {
+    invariant every earlier in 0..entry {
+      every filed in @entries[earlier].name.parts {
+        is_filed(@by_part, @by_initial, filed.key, earlier)
+      }
+    }
+
+    invariant every filed in name.parts[..done] {
+      is_filed(@by_part, @by_initial, filed.key, entry)
+    }
+
+    @by_part.get_or_insert(part.key, []).push_unique(entry)
+    if first_char(part.key) is some(initial) {
+      @by_initial.get_or_insert(initial, []).push_unique(entry)
+    }
+
+    for size in 1..=part.key.size { _ = @part_prefixes.add(part.key.bytes[..size]) }
+  }
+
+  @entries.push(Entry { person, name })
+}
+
 pub fn Index.new(list: Roster) -> Index {
+  claim result.covers(list)
+
   var index = Index {}
   for person, listed in list.people {
-    for name in listed.names {
-      entry = index.entries.size
-      index.entries.push(Entry { person, name })
-      for part in name.parts {
-        initial = first_char(part.key) else continue
-        index.by_part.get_or_insert(part.key, []).push_unique(entry)
-        index.by_initial.get_or_insert(initial, []).push_unique(entry)
-        for size in 1..=part.key.size { _ = index.part_prefixes.add(part.key.bytes[..size]) }
+    invariant every earlier in 0..person {
+      every name in list.people[earlier].names {
+        any entry in index.entries { entry.person == earlier and entry.name == name }
       }
+    }
+
+    for done, name in listed.names {
+      invariant every earlier in 0..person {
+        every added in list.people[earlier].names {
+          any entry in index.entries { entry.person == earlier and entry.name == added }
+        }
+      }
+
+      invariant every added in listed.names[..done] {
+        any entry in index.entries { entry.person == person and entry.name == added }
+      }
+
+      index.add(person, name)
     }
   }
 
   index
 }
 
-fn Index.entries_called(self, key: Str) -> List<Size> {
+fn Index.entries_called(self, key: Text) -> List<Size> {
+  claim every entry in 0..@entries.size { result.has(entry) == @entries[entry].name.is_called(key) }
+
   entries = @by_part.get(key) else return []
   entries.filter(entry => @entries[entry].name.is_called(key))
 }
@@ -93,6 +155,8 @@ fn Search.gap_before(self, at: Size) -> words.Gap? {
 
 // Returns the readings that begin a listed part, longest first.
 fn Search.readings(self, at: Size) -> List<Reading> {
+  claim every reading in result { reading.next_word > at }
+
   var readings = List<Reading>(), key = copy @words[at].key, next_word = at + 1
   while @index.part_prefixes.has(key.bytes) {
     readings.insert(0, Reading { key, next_word })
@@ -129,7 +193,24 @@ fn Search.may_be_initials(self, at: Size) -> Bool {
     and @passage.text[@words[at - 1].span.start..@words[at].span.end] is "A.M" | "P.M" | "U.S")
 }
 
+fn Search.first_initial(self, at: Size) -> Char? {
+  if @may_be_initials(at) { @words[at].key.char_list().first() } else { none }
+}
+
+spec fn Search.is_spelled_at(self, name: Name, at: Size) -> Bool {
+  @readings(at) returns _ and any reading in @readings(at) {
+    any part in name.parts { part.key == reading.key }
+  }
+}
+
+spec fn Search.is_initialed_at(self, name: Name, at: Size) -> Bool {
+  @first_initial(at) is some(initial) and any part in name.parts { first_char(part.key) == initial }
+}
+
 fn Search.step_by_spelling(self, name: Name, trail: Trail) -> Trail? {
+  claim if result is not none { @is_spelled_at(name, trail.next_word) }
+  claim if result is some(next) { next.next_word > trail.next_word }
+
   is_capitalized = words.is_capitalized(@written(trail.next_word))
   for reading in @readings(trail.next_word) {
     skipped =
@@ -159,10 +240,23 @@ fn Search.step_by_spelling(self, name: Name, trail: Trail) -> Trail? {
 
 // Initials that are run together, as in "JK Rowling", have to begin with the first part's.
 fn Search.step_by_initials(self, name: Name, trail: Trail) -> Trail? {
-  if not @may_be_initials(trail.next_word) { return none }
+  claim if result is not none and not trail.begins_at_first_part {
+    @is_initialed_at(name, trail.next_word)
+  }
+
+  claim if result is some(next) { next.next_word > trail.next_word }
+
+  if @first_initial(trail.next_word) is none { return none }
   letters = @words[trail.next_word].key.char_list()
   var next = Trail { ..trail, next_word: trail.next_word + 1, last_step: :initial }
-  for letter in letters {
+  for done, letter in letters {
+    invariant next.next_word == trail.next_word + 1
+    invariant if done == 0 {
+      next.begins_at_first_part == trail.begins_at_first_part
+    } else {
+      any part in name.parts { first_char(part.key) == letters[0] }
+    }
+
     skipped = try name.parts[next.next_part..].find_where(part => {
       part.role != :suffix and first_char(part.key) == letter
     })
@@ -202,8 +296,20 @@ fn Search.may_go_on(self, name: Name, trail: Trail) -> Bool {
 
 // Follows a name for as long as the text does, and returns the longest trail that's accepted.
 fn Search.follow(self, name: Name, start: Trail, accept: fn(Trail) -> Bool) -> Trail? {
+  claim if result is some(trail) { trail.next_word > start.next_word }
+  claim if result is not none and not start.begins_at_first_part {
+    @is_spelled_at(name, start.next_word) or @is_initialed_at(name, start.next_word)
+  }
+
   var trail = start, longest: Trail? = none
   while trail.next_word < @words.size and (trail.last_step == :start or @may_go_on(name, trail)) {
+    invariant trail.next_word >= start.next_word
+      and if longest is some(best) { best.next_word > start.next_word }
+    invariant (trail == start and longest is none)
+      or start.begins_at_first_part
+      or @is_spelled_at(name, start.next_word)
+      or @is_initialed_at(name, start.next_word)
+
     trail = @step(name, trail) else break
     if accept(trail) { longest = trail }
   }
@@ -231,15 +337,77 @@ fn Trail.form(self, name: Name) -> Form {
   if @has_first_name { :first_name } else if @has_surname { :surname } else { :part_of_name }
 }
 
+// Returns how far the text from this word on fits the name.
+fn Search.fit(self, name: Name, at: Size) -> Trail? {
+  claim if result is not none { @is_spelled_at(name, at) or @is_initialed_at(name, at) }
+
+  @follow(name, Trail { next_word: at }, trail => trail.names_someone())
+}
+
 // Returns the entries whose names might begin at this word, in order.
 fn Search.entries_at(self, at: Size) -> List<Size> {
+  claim every position, entry in @index.entries {
+    if @is_spelled_at(entry.name, at) or @is_initialed_at(entry.name, at) { result.has(position) }
+  }
+
   var entries = List<Size>()
-  for reading in @readings(at) {
+  readings = @readings(at)
+  for done, reading in readings {
+    invariant every earlier in readings[..done] {
+      every entry in (@index.by_part.get(earlier.key) else []) { entries.has(entry) }
+    }
+
     entries.extend(@index.by_part.get(reading.key) else continue)
   }
 
-  if @may_be_initials(at) and first_char(@words[at].key) is some(initial) {
-    if @index.by_initial.get(initial) is some(found) { entries.extend(found) }
+  prove every position, entry in @index.entries {
+    if @is_spelled_at(entry.name, at) { entries.has(position) }
+  }
+
+  if @first_initial(at) is some(initial) and @index.by_initial.get(initial) is some(found) {
+    entries.extend(found)
+  }
+
+  prove every position, entry in @index.entries {
+    if @is_spelled_at(entry.name, at) { entries.has(position) }
+  }
+
+  prove every position, entry in @index.entries {
+    if @is_initialed_at(entry.name, at) { entries.has(position) }
+  }
+
+  entries.sort()
+  entries.dedup()
+  entries
+}
+
+// Whether a match leaves nobody out, given that this entry's name fits as far as `trail`. Unless
+// the match is longer, it has that entry, and if only the surname fits, everyone else who's called
+// that.
+spec fn Index.allows_for(self, found: Match, entry: Size, trail: Trail) -> Bool {
+  trail.next_word < found.trail.next_word
+    or (trail.next_word == found.trail.next_word
+      and found.entries.has(entry)
+      and if trail.is_surname_alone() {
+        @has_all_called(found.entries, @entries[entry].name.surname())
+      })
+}
+
+spec fn Index.has_all_called(self, entries: [Size], key: Str) -> Bool {
+  every entry in 0..@entries.size {
+    if @entries[entry].name.is_called(key) { entries.has(entry) }
+  }
+}
+
+fn Index.with_all_called(self, take entries: List<Size>, keys: [Text]) -> List<Size> {
+  claim every entry in old entries { result.has(entry) }
+  claim every key in keys { @has_all_called(result, key) }
+
+  for done, key in keys {
+    invariant every entry in old entries { entries.has(entry) }
+    invariant every earlier in keys[..done] { @has_all_called(entries, earlier) }
+
+    entries.append(@entries_called(key))
   }
 
   entries.sort()
@@ -248,10 +416,30 @@ fn Search.entries_at(self, at: Size) -> List<Size> {
 }
 
 fn Search.longest_match(self, at: Size) -> Match? {
+  claim every entry in 0..@index.entries.size {
+    if @fit(@index.entries[entry].name, at) is some(trail) {
+      result is some(found) and @index.allows_for(found, entry, trail)
+    }
+  }
+
   var longest: Match? = none, lone_surnames = List<Text>()
-  for entry in @entries_at(at) {
+  candidates = @entries_at(at)
+  for done, entry in candidates {
+    invariant every earlier in candidates[..done] {
+      if earlier < @index.entries.size and @fit(@index.entries[earlier].name, at) is some(trail) {
+        longest is some(best)
+          and trail.next_word <= best.trail.next_word
+          and if trail.next_word == best.trail.next_word {
+            best.entries.has(earlier)
+              and if trail.is_surname_alone() {
+                lone_surnames.has(@index.entries[earlier].name.surname())
+              }
+          }
+      }
+    }
+
     name = @index.entries[entry].name
-    trail = @follow(name, Trail { next_word: at }, trail => trail.names_someone()) else continue
+    trail = @fit(name, at) else continue
     if edit longest is some(best) and best.trail.next_word >= trail.next_word {
       if best.trail.next_word > trail.next_word { continue }
       best.entries.push(entry)
@@ -264,11 +452,8 @@ fn Search.longest_match(self, at: Size) -> Match? {
     if trail.is_surname_alone() { lone_surnames.push_unique(name.surname()) }
   }
 
-  var found = try longest
-  for surname in lone_surnames { found.entries.append(@index.entries_called(surname)) }
-  found.entries.sort()
-  found.entries.dedup()
-  found
+  found = try longest
+  Match { ..found, entries: @index.with_all_called(found.entries, lone_surnames) }
 }
 
 fn Search.may_be_middle_name(self, at: Size) -> Bool {
@@ -284,6 +469,13 @@ fn Search.may_be_middle_name(self, at: Size) -> Bool {
 // Matches "Tom J. Alvarez" when the list has only Tom Alvarez. That's a guess, as "Tom V. Alvarez"
 // shows, so everyone with the surname stays a candidate.
 fn Search.match_with_middle_name(self, at: Size) -> Match? {
+  claim if result is some(found) {
+    any entry in found.entries {
+      entry < @index.entries.size
+        and @index.has_all_called(found.entries, @index.entries[entry].name.surname())
+    }
+  }
+
   for entry in @entries_at(at) {
     name = @index.entries[entry].name
     first = @step(name, Trail { next_word: at }) else continue
@@ -305,6 +497,10 @@ fn Search.match_with_middle_name(self, at: Size) -> Match? {
 // Extends "Alvarez" to "Alvarez, Maria" or "Alvarez, M.". The comma may just end a clause, so what
 // follows it never settles a shared surname.
 fn Search.match_with_surname_first(self, surname: Match) -> Match? {
+  claim if result is some(found) {
+    found.entries == surname.entries and found.trail.next_word > surname.trail.next_word
+  }
+
   at = surname.trail.next_word
   if surname.form != :surname or @gap_before(at)?.mark != :comma { return none }
   is_shared = @index.people_of(surname.entries).size > 1
@@ -323,6 +519,12 @@ fn Search.match_with_surname_first(self, surname: Match) -> Match? {
 }
 
 fn Search.match_at(self, at: Size) -> Match? {
+  claim every entry in 0..@index.entries.size {
+    if @fit(@index.entries[entry].name, at) is some(trail) {
+      result is some(found) and @index.allows_for(found, entry, trail)
+    }
+  }
+
   guess = @match_with_middle_name(at)
   plain = @longest_match(at) else return guess
   if guess is some(longer) and longer.trail.next_word > plain.trail.next_word { return guess }
@@ -330,7 +532,10 @@ fn Search.match_at(self, at: Size) -> Match? {
 }
 
 fn Index.people_of(self, entries: [Size]) -> List<Size> {
+  claim every entry in entries { result.has(@entries[entry].person) }
+
   var people = entries.map(entry => @entries[entry].person)
+  people.sort()
   people.dedup()
   people
 }
