@@ -29,7 +29,8 @@
   inside it. A title and a possessive's ending stay, as in "Mr. [Person 1]'s".
 - A first or listed middle name, or a real initial, settles a shared surname, as in "M. Alvarez". A
   title never does, and nor does a particle or a suffix alone, as in "de la Cruz" or "Cruz, Esq.".
-- Any name or initials that fit two people are treated like a shared surname.
+- Any name or initials that fit two people are treated like a shared surname. So is a name whose
+  letters spell someone else's, as "Van Dijk" does Vandijk, or "M.A." does Ma.
 - With a middle name that isn't listed, or with the surname first, everyone who has that surname is
   offered, since "Tom V. Alvarez" and "Alvarez, M." may not be one name.
 - Names are found in lower case too, so a listed Will raises every "will". A keeps them all, and

@@ -44,13 +44,12 @@ spec fn Label.number(self) -> Int {
 
 pub fn Case.is_ambiguous(self) -> Bool { @choices.size > 1 }
 
-pub fn Case.new(document: Size, text: Str, finding: Finding) -> Case {
-  Case {
-    document,
-    span: finding.span,
-    phrase: words.on_one_line(text[finding.span.start..finding.span.end]),
-    description: finding.description,
-    choices: finding.choices,
+// Whether a case that's about a name offers everyone whose name its letters spell.
+pub spec fn Case.leaves_nobody_out(self, list: Roster) -> Bool {
+  if @choices[0] is :person(_) and words.letters_of(@phrase) returns key {
+    every person, listed in list.people {
+      if listed.is_called(key) { @choices.has(:person(person)) }
+    }
   }
 }
 
@@ -59,6 +58,8 @@ pub type Finder {
   index: names.Index,
   numbers: Map<Kind, Map<Text, Size>> = Map(),
 }
+  claim @index.covers(@list)
+
   // An identifier's number is its position among its kind, so no two have the same one.
   claim every _, numbers in @numbers {
     every position, entry in numbers.entry_list() { entry.value == position }
@@ -78,7 +79,11 @@ pub spec fn Finder.keeps_numbers_of(self, earlier: Finder) -> Bool {
   }
 }
 
-pub fn Finder.new(list: Roster) -> Finder { Finder { list, index: names.Index.new(list) } }
+pub fn Finder.new(list: Roster) -> Finder {
+  claim identical(result.list, list)
+
+  Finder { list, index: names.Index.new(list) }
+}
 
 fn Finder.label_for(edit self, identifier: identifiers.Identifier) -> Label {
   claim result is :identifier(kind, number)
@@ -130,14 +135,34 @@ pub fn Finder.find(edit self, passage: Passage) -> List<Finding> {
   findings + @names_in(passage, end, passage.text.size)
 }
 
+// Every case is made here, so that whichever search found a name, and whoever that took it for,
+// nobody who is called that is left out. "Van Dijk" may be the Vandijk in the list.
+pub fn Finder.case_for(self, document: Size, text: Str, finding: Finding) -> Case {
+  claim result.document == document and result.span == finding.span
+  claim every label in finding.choices { result.choices.has(label) }
+  claim result.leaves_nobody_out(@list)
+
+  phrase = words.on_one_line(text[finding.span.start..finding.span.end])
+  var choices = copy finding.choices
+  if choices[0] is :person(_) {
+    for person in @index.people_called(words.letters_of(phrase)) {
+      choices.push_unique(:person(person))
+    }
+  }
+
+  Case { document, span: finding.span, phrase, description: finding.description, choices }
+}
+
 pub fn Finder.cases_in(edit self, documents: [Document]) -> List<Case> {
+  claim every case in result { case.leaves_nobody_out(@list) }
+
   var cases = List<Case>()
   for number, document in documents {
     source = Transcript.new(document.text)
     for speech in source.speeches() {
       for finding in @find(speech) {
         span = finding.span.moved_by(speech.start)
-        cases.push(Case.new(number, document.text, Finding { ..finding, span }))
+        cases.push(@case_for(number, document.text, Finding { ..finding, span }))
       }
     }
   }

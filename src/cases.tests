@@ -1,7 +1,7 @@
 const list = "person: Maria Alvarez; Mari\nperson: Tom Alvarez\nfind: email, phone"
 
-fn summary(texts: [Str]) -> List<Text> {
-  var finder = Finder.new(roster.parse(list))
+fn summary(texts: [Str], people: Str = list) -> List<Text> {
+  var finder = Finder.new(roster.parse(people))
   finder.cases_in(texts.map(text => Document { name: "", text })).map(case => {
     labels = case.choices.map(label => label.stand_in()).join("")
     "{case.document} {case.phrase} {labels}"
@@ -33,4 +33,13 @@ test "a name stops where an identifier begins" {
 
 test "different labels have different stand-ins" (first: Label, second: Label) {
   expect (first.stand_in() == second.stand_in()) == (first == second)
+}
+
+test "words that together spell someone else's name could be that person too" {
+  expect summary(["Van Dijk; Vandijk; Jan Van Dijk"], "person: Jan Van Dijk\nperson: Els Vandijk")
+    == ["0 Van Dijk [Person 1][Person 2]", "0 Vandijk [Person 2]", "0 Jan Van Dijk [Person 1]"]
+}
+
+test "an identifier isn't offered as the person whom its letters spell" {
+  expect summary(["3 May 2019"], "person: Jo May\nfind: date") == ["0 3 May 2019 [Date 1]"]
 }

@@ -113,7 +113,7 @@ pub fn Index.new(list: Roster) -> Index {
   index
 }
 
-fn Index.entries_called(self, key: Text) -> List<Size> {
+fn Index.entries_called(self, key: Str) -> List<Size> {
   claim every entry in 0..@entries.size { result.has(entry) == @entries[entry].name.is_called(key) }
 
   entries = @by_part.get(key) else return []
@@ -538,6 +538,19 @@ fn Index.people_of(self, entries: [Size]) -> List<Size> {
   people.sort()
   people.dedup()
   people
+}
+
+// Returns everyone who has this word in a name.
+pub fn Index.people_called(self, key: Str) -> List<Size> {
+  claim every list: Roster {
+    if @covers(list) {
+      every person, listed in list.people {
+        if listed.is_called(key) { result.has(person) }
+      }
+    }
+  }
+
+  @people_of(@entries_called(key))
 }
 
 // The period after a last initial is part of the mention.

@@ -163,6 +163,7 @@ pub fn missed_cases(
   copies: [Text],
 ) -> List<Case> {
   proved require are_copies(copies, documents, decided)
+  claim every case in result { case.leaves_nobody_out(finder.list) }
 
   // Nothing is missed only if every copy was searched, and all that was found there had been kept.
   claim if result.is_empty() {
@@ -186,7 +187,7 @@ pub fn missed_cases(
     findings = search_copy(edit finder, edit loose, document.text, redactions, copies[number])
     found = unexcused(findings, decided, number, document.text.size)
     for finding in found.sorted_by(finding => finding.span.start) {
-      missed.push(Case.new(number, document.text, finding))
+      missed.push(finder.case_for(number, document.text, finding))
     }
   }
 

@@ -8,6 +8,7 @@ import ./redaction
 import ./roster { Roster }
 import ./spelling
 import ./wording
+import ./words
 
 // A position among the choices on offer.
 pub type Choice = Size where it < wording.choices_at_once
@@ -49,6 +50,7 @@ pub type Review {
   repeats: Size = 0,  // how many times in a row the last command had come before
   last_decided: Size? = none,
 }
+  claim every case in @queue.cases.value { case.leaves_nobody_out(@finder.list) }
   claim @copies != :finished or not @queue.decisions.has(:undecided)
 
   // Only a search makes the copies ready, and they stay so only while no decision changes.
@@ -64,7 +66,8 @@ pub type Review {
   }
 
 pub fn Review.new(list: Roster, take documents: List<Document>) -> Review {
-  claim not result.is_ready()
+  claim identical(result.finder.list, list) and not result.is_ready()
+  claim every decision in result.queue.decisions { decision == :undecided }
 
   var finder = Finder.new(list)
   found = Queue.new(finder.cases_in(documents))
@@ -213,6 +216,11 @@ pub fn Review.search_copies(edit self, written: [Text]) {
       and found.is_empty()
   }
 
+  // It decides nothing for the user.
+  claim every at in 0..@queue.decisions.size {
+    @queue.decisions[at] == ((old self).queue.decisions.get(at) else :undecided)
+  }
+
   claim before recheck.missed_cases(_, documents, decided, searched) {
     identical(documents, (old self).documents.value)
       and identical(decided, (old self).queue)
@@ -244,6 +252,15 @@ fn Review.with_case(edit self, act: fn(edit Review, Case)) {
   act(edit self, case)
 }
 
+spec fn is_shared(case: Case, list: Roster) -> Bool {
+  case.choices[0] is :person(_)
+    and words.letters_of(case.phrase) returns _
+    and any second in 0..list.people.size {
+      list.people[second].is_called(words.letters_of(case.phrase))
+        and any first in 0..second { list.people[first].is_called(words.letters_of(case.phrase)) }
+    }
+}
+
 pub fn Review.perform(edit self, command: Command) {
   claim @queue.cases == (old self).queue.cases
 
@@ -251,6 +268,14 @@ pub fn Review.perform(edit self, command: Command) {
   // changes the decision about a name that could mean several people.
   claim every at in 0..@queue.decisions.size {
     if @queue.cases.value[at].choices.size > 1
+        and @queue.decisions[at] != (old self).queue.decisions[at] {
+      command is :undo or (command is :keep | :choose(_) and at == (old self).current)
+    }
+  }
+
+  // So the same goes for any name that two people in the list are called, whoever is on offer.
+  claim every at in 0..@queue.decisions.size {
+    if is_shared(@queue.cases.value[at], @finder.list)
         and @queue.decisions[at] != (old self).queue.decisions[at] {
       command is :undo or (command is :keep | :choose(_) and at == (old self).current)
     }

@@ -58,7 +58,13 @@ pub fn Name.surname(self) -> Str { @parts[@surname_position()].key }
 
 // Returns whether this word is enough to name them.
 pub fn Name.is_called(self, key: Str) -> Bool {
+  claim result == any part in @parts { part.role == :main and part.key == key }
+
   @parts.any(part => part.role == :main and part.key == key)
+}
+
+pub spec fn Person.is_called(self, key: Str) -> Bool {
+  any name in @names { name.is_called(key) }
 }
 
 // Like `words.split`, but keeps "O'Brien" in one piece.

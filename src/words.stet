@@ -73,6 +73,9 @@ pub fn split(text: Str) -> List<Word> {
   words
 }
 
+// Returns the key of the word that a phrase's letters spell, whatever stands between them.
+pub fn letters_of(phrase: Str) -> Text { split(phrase).map(word => word.key).join("") }
+
 fn mark_of(char: Char) -> Mark? {
   match char {
     '.' => :period
