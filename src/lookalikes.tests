@@ -50,3 +50,10 @@ test "a hidden number's own digits may stand first on a line" {
 test "ordinary words and other numbers are left alone" {
   expect best_in("Tomorrow I sleep in a marina. Tim told Leo to m 555-010-0198") is none
 }
+
+test "a word that's near two people's names could be either's, and again when it's remembered" {
+  var search = Lookalikes.new(roster.parse("person: Jo Hansen\nperson: Al Kim\nperson: Di Hanson"))
+  source = Transcript.new("Hansin, Hansin")
+  expect search.find(source.whole()).map(finding => finding.choices)
+    == [[:person(0), :person(2)], [:person(0), :person(2)]]
+}

@@ -106,6 +106,17 @@ test "an initial or a name that fits two people has both" {
     == "<Jo Lee|full_name|1,2> and <Jo Lee, Jr|full_name|2>."
 }
 
+test "the longest fit wins, wherever it is in the list" {
+  expect marked("Jo Lee", "person: Jo Lee\nperson: Jo Kim") == "<Jo Lee|full_name|1>"
+  expect marked("Jo Lee", "person: Jo Kim\nperson: Jo Lee") == "<Jo Lee|full_name|2>"
+}
+
+test "a listed initial fits, but capitals from the middle of a name don't" {
+  expect marked("Jo P. Lee; P. Lee", "person: Jo P. Lee\nperson: Al Lee")
+    == "<Jo P. Lee|full_name|1>; <P. Lee|initial_and_surname|1>"
+  expect marked("Maria EA") == "<Maria|first_name|1> EA"
+}
+
 test "a name in a script with no spaces" {
   expect marked("请王小明来", "person: 王 小明") == "请<王小明|full_name|1>来"
 }

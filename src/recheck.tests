@@ -97,3 +97,78 @@ test "whatever is kept or hidden, the searches come to an end" (picks: List<u8>,
     expect rounds <= picks.size + 1
   }
 }
+
+type Surname = alvarez | obrien | cruz
+type Style = plain | titled | with_suffix | with_particle | hyphenated | as_other_name
+data Relative { surname: Surname, style: Style }
+type Relatives = List<Relative> where 1 <= it.size <= 11
+
+fn Surname.text(self) -> Text {
+  match self {
+    :alvarez => "Álvarez"
+    :obrien => "O'Brien"
+    :cruz => "Cruz"
+  }
+}
+
+fn Relative.line(self, first_name: Str) -> Text {
+  surname = @surname.text()
+  names = match @style {
+    :plain => "{first_name} {surname}"
+    :titled => "Dr. {first_name} {surname}"
+    :with_suffix => "{first_name} {surname}, Jr."
+    :with_particle => "{first_name} de {surname}"
+    :hyphenated => "{first_name} {surname}-Kowalski"
+    :as_other_name => "{first_name} Kowalski; {first_name} {surname}"
+  }
+
+  "person: {names}\n"
+}
+
+// None of these says which person is meant. The last five are left to the search of the copies.
+fn unsettled_ways(surname: Surname) -> List<Text> {
+  name = surname.text()
+  plain = surname.name
+  (head, tail) = (plain[..2], plain[2..])
+  [
+    name,
+    "{name}'s",
+    plain,
+    plain.upper_ascii(),
+    "Dr. {name}",
+    "de {name}",
+    "{name}, Jr.",
+    "{name}, B.",
+    "Bndy Z. {name}",
+    "{head}-\n\n 7  {tail}",
+    "{plain}es",
+    "x{plain}",
+    "{head} {tail}",
+    plain.char_list().map(letter => "{letter}").join("-"),
+    "x{head}-\n\n 7  {tail}x",
+  ]
+}
+
+test "however a surname is listed and written, everyone who has it is offered" (
+  relatives: Relatives,
+) {
+  list =
+    List.filled_by(relatives.size, at => relatives[at].line("{Char(u8('B' + at))}ndy")).join("")
+  surname = relatives[0].surname
+  for way in unsettled_ways(surname) {
+    var state = review_of(["so {way}; yes"], list)
+    while not state.is_ready() { _ = copy_after(edit state, :keep) }
+    expect state.queue.cases.value.any(case => {
+      List
+        .filled_by(relatives.size, at => at)
+        .all(at => relatives[at].surname != surname or case.choices.has(:person(at)))
+    })
+  }
+}
+
+test "a name that a line number makes an address of is asked about once that's kept" {
+  var state = review_of(["12  Lois Lane said so."], "person: Lois Lane\nfind: address")
+  expect undecided_phrases(state) == ["12 Lois Lane"]
+  _ = copy_after(edit state, :keep)
+  expect copy_after(edit state, :hide) == "12  [Person 1] said so." and state.is_ready()
+}
