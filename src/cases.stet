@@ -32,14 +32,6 @@ pub fn Label.stand_in(self) -> Text { "[{@name()}]" }
 // No two people or identifiers look the same in a copy.
 pub proof fn stand_ins_differ(first: Label, second: Label) {
   claim (first.stand_in() == second.stand_in()) == (first == second)
-
-  distinct_ints_print_differently(first.number() + 1, second.number() + 1)
-}
-
-spec fn Label.number(self) -> Int {
-  match self {
-    :person(number) | :identifier(_, number) => number
-  }
 }
 
 pub fn Case.is_ambiguous(self) -> Bool { @choices.size > 1 }

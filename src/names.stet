@@ -89,19 +89,7 @@ pub fn Index.new(list: Roster) -> Index {
 
   var index = Index {}
   for person, listed in list.people {
-    invariant every earlier in 0..person {
-      every name in list.people[earlier].names {
-        any entry in index.entries { entry.person == earlier and entry.name == name }
-      }
-    }
-
     for done, name in listed.names {
-      invariant every earlier in 0..person {
-        every added in list.people[earlier].names {
-          any entry in index.entries { entry.person == earlier and entry.name == added }
-        }
-      }
-
       invariant every added in listed.names[..done] {
         any entry in index.entries { entry.person == person and entry.name == added }
       }
@@ -250,7 +238,6 @@ fn Search.step_by_initials(self, name: Name, trail: Trail) -> Trail? {
   letters = @words[trail.next_word].key.char_list()
   var next = Trail { ..trail, next_word: trail.next_word + 1, last_step: :initial }
   for done, letter in letters {
-    invariant next.next_word == trail.next_word + 1
     invariant if done == 0 {
       next.begins_at_first_part == trail.begins_at_first_part
     } else {
@@ -305,10 +292,6 @@ fn Search.follow(self, name: Name, start: Trail, accept: fn(Trail) -> Bool) -> T
   while trail.next_word < @words.size and (trail.last_step == :start or @may_go_on(name, trail)) {
     invariant trail.next_word >= start.next_word
       and if longest is some(best) { best.next_word > start.next_word }
-    invariant (trail == start and longest is none)
-      or start.begins_at_first_part
-      or @is_spelled_at(name, start.next_word)
-      or @is_initialed_at(name, start.next_word)
 
     trail = @step(name, trail) else break
     if accept(trail) { longest = trail }
@@ -352,11 +335,7 @@ fn Search.entries_at(self, at: Size) -> List<Size> {
 
   var entries = List<Size>()
   readings = @readings(at)
-  for done, reading in readings {
-    invariant every earlier in readings[..done] {
-      every entry in (@index.by_part.get(earlier.key) else []) { entries.has(entry) }
-    }
-
+  for reading in readings {
     entries.extend(@index.by_part.get(reading.key) else continue)
   }
 
@@ -403,9 +382,8 @@ fn Index.with_all_called(self, take entries: List<Size>, keys: [Text]) -> List<S
   claim every entry in old entries { result.has(entry) }
   claim every key in keys { @has_all_called(result, key) }
 
-  for done, key in keys {
+  for key in keys {
     invariant every entry in old entries { entries.has(entry) }
-    invariant every earlier in keys[..done] { @has_all_called(entries, earlier) }
 
     entries.append(@entries_called(key))
   }

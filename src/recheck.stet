@@ -122,16 +122,12 @@ fn unexcused(findings: [Finding], decided: Queue, document: Size, size: Size) ->
   as_identifier = kept_bytes(decided, document, false, size)
   var is_reported = List.filled(size, false), found = List<Finding>()
   for done, finding in findings {
-    invariant is_reported.size == size
     invariant if found.is_empty() {
       every at in 0..size { not is_reported[at] }
     }
 
     invariant found.is_empty()
       == every earlier in findings[..done] { is_excused(earlier, decided, document) }
-    invariant every earlier in found {
-      findings.has(earlier) and not is_excused(earlier, decided, document)
-    }
 
     Span { start, end } = finding.span
     kept = if finding.choices[0] is :person(_) { as_name[..] } else { as_identifier[..] }

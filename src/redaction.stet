@@ -119,7 +119,6 @@ pub fn stretches(text: [u8], redactions: [Redaction], skipped: [Span]) -> List<S
     invariant done == if count == 0 { 0 } else { runs[count - 1].end }
     invariant copy_size == copy_of(text, redactions, done).size
     invariant found.size == count and every index in 0..count { found[index].span == runs[index] }
-    invariant every stretch in found { is_placed(text, redactions, stretch) }
 
     for at in done..span.start {
       invariant copy_size == copy_of(text, redactions, at).size
@@ -162,24 +161,10 @@ fn unmarked_runs(marks: [Bool]) -> List<Span> {
 
   var runs = List<Span>(), start = 0
   while start < marks.size {
-    invariant 0 <= start
-    invariant every run in runs {
-      run.end <= start and (run.end == marks.size or (run.end < marks.size and marks[run.end]))
-    }
-
-    invariant every run in runs {
-      every at in run.start..run.end { not marks[at] }
-    }
-
     invariant every at in 0..min(start, marks.size) { marks[at] or is_in_any(runs, at) }
-    invariant every index in 1..runs.size { runs[index - 1].end <= runs[index].start }
 
     var end = start
-    while end < marks.size and not marks[end] {
-      invariant start <= end <= marks.size and every at in start..end { not marks[at] }
-
-      end += 1
-    }
+    while end < marks.size and not marks[end] { end += 1 }
 
     if start < end { runs.push(Span { start, end }) }
     start = end + 1

@@ -110,8 +110,6 @@ pub fn copy_name(document: Size) -> Text { "document-{document + 1}.txt" }
 
 pub proof fn no_copy_replaces_another(first: Size, second: Size) {
   claim (copy_name(first) == copy_name(second)) == (first == second)
-
-  distinct_ints_print_differently(first + 1, second + 1)
 }
 
 pub fn summary(documents: [Document], decided: Queue) -> Text {
