@@ -29,6 +29,7 @@ fn search_passage(
   claim any Finder.find(_, _) returned found { has_moved(result, found, place.start) }
   claim any Finder.find_names(_, _) returned found { has_moved(result, found, place.start) }
   claim any Lookalikes.find(_, _) returned found { has_moved(result, found, place.start) }
+  claim finder.keeps_numbers_of(old finder)
 
   (finder.find(passage) + finder.find_names(passage) + loose.find(passage)).map(finding => Finding {
     ..finding,
@@ -56,6 +57,8 @@ fn search_copy(
     every finding in found { result.has(finding) }
   }
 
+  claim finder.keeps_numbers_of(old finder)
+
   // The marks are the original's, since a label that replaces a line break can leave one in the
   // middle of a line.
   marks = transcript.speaker_marks(original)
@@ -63,6 +66,7 @@ fn search_copy(
   var findings = List<Finding>()
   stretches = redaction.stretches(original, redactions, marks)
   for done, stretch in stretches {
+    invariant finder.keeps_numbers_of(old finder)
     invariant every earlier in stretches[..done] {
       any search_passage(_, _, _, _, place) returned _ { place == earlier.span }
     }
@@ -160,6 +164,7 @@ pub fn missed_cases(
 ) -> List<Case> {
   proved require are_copies(copies, documents, decided)
   claim every case in result { case.leaves_nobody_out(finder.list) }
+  claim finder.keeps_numbers_of(old finder)
 
   // Nothing is missed only if every copy was searched, and all that was found there had been kept.
   claim if result.is_empty() {
@@ -179,6 +184,8 @@ pub fn missed_cases(
   }
 
   for number, document in documents {
+    invariant finder.keeps_numbers_of(old finder)
+
     redactions = decided.redactions(number) else panic("a case is undecided")
     findings = search_copy(edit finder, edit loose, document.text, redactions, copies[number])
     found = unexcused(findings, decided, number, document.text.size)

@@ -65,6 +65,8 @@ pub type Review {
     identical(@documents, (old self).documents) and identical(@finder.list, (old self).finder.list)
   }
 
+  claim every method except [with_case] { @finder.value.keeps_numbers_of((old self).finder.value) }
+
 pub fn Review.new(list: Roster, take documents: List<Document>) -> Review {
   claim identical(result.finder.list, list) and not result.is_ready()
   claim every decision in result.queue.decisions { decision == :undecided }
