@@ -6,6 +6,8 @@
   overlap, and the 78 under "06 12 34 56" is hidden unless the line above has a number too.
 - Does an indented "Q." or "A." with no line number begin its line? For now it does, since that asks
   who is meant and doesn't guess.
+- Is "12  Lois Lane" at the start of a line an address, or a line number and a listed person? For now
+  rule 8 wins, so H hides it as an address. She gets her own label there only if that case is kept.
 
 ## Rules that must always hold
 1. No character of a phrase that I hid survives at that place in the copy, and nothing else in the

@@ -74,6 +74,8 @@ Where the rule stops:
   complete, or a number that begins with + or 0 once it has ten digits.
 - Digits that only look like a line number stay, such as the 1 of "1 555-010-0199" at a line's start.
   So do any words between them and a house number, such as the "12 Route" of "12 Route 9 Access Road".
+- If you look for addresses, a line number and a name such as Lois Lane are offered as one. Keep it,
+  and the search of the copies asks about the name.
 
 ### Speakers' marks
 
@@ -92,19 +94,53 @@ Where the rule stops:
 
 ## What's proved
 
+These hold for any list, files and commands. They say nothing about a step that ends in a panic.
+
+**The copies**
+
 - A copy is its original with exactly the hidden phrases left out, and with the labels that you chose
   in their places. It would be the same whatever those phrases had said.
 - No copy is saved while any case is undecided.
-- A case that could mean several people changes only when you keep it or choose a person while it's
-  the current case, or when you undo. Finding who it could mean is only tested.
-- A case is only hidden under one of the labels offered for it.
+
+**Who is meant**
+
+- If a name's case spells a first name, middle name or surname in the list, everyone who has it is
+  offered, whichever search found it. Reading the list, and reducing a phrase to its letters, are
+  only tested.
+- If that's two people or more, or the case offers several for any other reason, its decision changes
+  only when you keep it or choose a person while it's the current case, or when you undo.
+- At each place, the first search's match has everyone whose name fits all of it. If only a surname
+  fits, it has everyone who is called that. How far a name fits the text, and turning the match into
+  a case, are only tested. So is who a longer word or a misspelling could mean.
+
+**Labels**
+
+- No two people or identifiers have labels that read the same.
+- A person's label depends only on their place in the list, which never changes during a run.
+- An identifier's number never changes as more are found, and no other of its kind has it. Telling
+  that two phrases are the same identifier is only tested.
+- A case is only hidden under one of the labels offered for it, and a number picks the one in that
+  place. Reading the key, and announcing the right name for each number, are only tested.
+
+**Ready to share**
+
+- The copies become ready only when W has just saved every one from your latest decisions, and the
+  search of them has raised nothing. They stay ready only while no decision changes. What the screen
+  says about that is only tested, and a later change to the folder by something else isn't noticed.
+- That search is given all the text of each copy, apart from the labels and speakers' marks. Each
+  piece is the original's text at the place where its cases are raised.
+- It raises nothing only if all that it found lies in cases that you kept. What it finds in a piece
+  is only tested.
 
 ## What's only tested
 
-Finding names and identifiers, line numbers and speakers' marks, the search of the copies, that each
-person keeps one label of their own, when the copies are called ready, and the screen. The tests
-check what's written to the terminal, but no real screen reader has been tried. A 10 MB transcript
-with 100 listed people takes about 2 seconds to open and 3 to write.
+Besides the parts named above: finding names and identifiers, line numbers and speakers' marks, that
+A and U do all that they should, and the screen. Drawn tests break sample names and identifiers at
+each place under any line numbers, list a surname in many ways, and write with a failing disk. The
+tests check what's written to the terminal, but no real screen reader has been tried. A 10 MB
+transcript with 100 listed people takes about 2 seconds to open and 3 to write.
 
-On every run, each copy is read back and compared with what was meant, and the program may only
-write inside the folder for the copies.
+## What's checked on every run
+
+Each copy is read back and compared with what was meant. The program may only write inside the folder
+for the copies, and refuses one that isn't empty, which is what keeps your originals as they are.
