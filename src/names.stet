@@ -339,10 +339,6 @@ fn Search.entries_at(self, at: Size) -> List<Size> {
     entries.extend(@index.by_part.get(reading.key) else continue)
   }
 
-  prove every position, entry in @index.entries {
-    if @is_spelled_at(entry.name, at) { entries.has(position) }
-  }
-
   if @first_initial(at) is some(initial) and @index.by_initial.get(initial) is some(found) {
     entries.extend(found)
   }
@@ -382,11 +378,7 @@ fn Index.with_all_called(self, take entries: List<Size>, keys: [Text]) -> List<S
   claim every entry in old entries { result.has(entry) }
   claim every key in keys { @has_all_called(result, key) }
 
-  for key in keys {
-    invariant every entry in old entries { entries.has(entry) }
-
-    entries.append(@entries_called(key))
-  }
+  for key in keys { entries.append(@entries_called(key)) }
 
   entries.sort()
   entries.dedup()

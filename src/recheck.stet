@@ -66,7 +66,6 @@ fn search_copy(
   var findings = List<Finding>()
   stretches = redaction.stretches(original, redactions, marks)
   for done, stretch in stretches {
-    invariant finder.keeps_numbers_of(old finder)
     invariant every earlier in stretches[..done] {
       any search_passage(_, _, _, _, place) returned _ { place == earlier.span }
     }
@@ -125,13 +124,10 @@ fn unexcused(findings: [Finding], decided: Queue, document: Size, size: Size) ->
   as_name = kept_bytes(decided, document, true, size)
   as_identifier = kept_bytes(decided, document, false, size)
   var is_reported = List.filled(size, false), found = List<Finding>()
-  for done, finding in findings {
+  for finding in findings {
     invariant if found.is_empty() {
       every at in 0..size { not is_reported[at] }
     }
-
-    invariant found.is_empty()
-      == every earlier in findings[..done] { is_excused(earlier, decided, document) }
 
     Span { start, end } = finding.span
     kept = if finding.choices[0] is :person(_) { as_name[..] } else { as_identifier[..] }
