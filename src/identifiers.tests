@@ -202,3 +202,16 @@ test "no identifier begins at a word that the search passes over" (picks: List<u
     }
   }
 }
+
+// Returns the phrases that are offered, which may overlap.
+fn phrases_in(text: Str) -> List<Text> {
+  source = Transcript.new(text)
+  find(source.whole(), Kind.all).map(found => Text(text[found.span.start..found.span.end]))
+}
+
+test "an identifier is offered even if the digits before it make another with its start" {
+  expect phrases_in("Boston, MA 02134-1234\n617-555-0199")
+    == ["02134-1234\n617-555", "617-555-0199"]
+  expect phrases_in("Row 123 4111 1111 1111 1111") == ["123 4111", "4111 1111 1111 1111"]
+  expect phrases_in("Room 101 1984-03-03") == ["101 1984", "1984-03-03"]
+}
