@@ -215,3 +215,41 @@ test "an identifier is offered even if the digits before it make another with it
   expect phrases_in("Row 123 4111 1111 1111 1111") == ["123 4111", "4111 1111 1111 1111"]
   expect phrases_in("Room 101 1984-03-03") == ["101 1984", "1984-03-03"]
 }
+
+const neighbors: List<Text> = [
+  "4", "05", "101", "007", "2019", "02134", "02134-1234", "+1", "March 3", "Apt.", "617-555-0100",
+  "020 7946 0900", "987-65-4321", "3/4/19", "9 Oak Road", "it is",
+]
+
+const whole_samples: List<Text> = [
+  "617-555-0199",
+  "(617) 555 0199",
+  "+44 20 7946 0958",
+  "020 7946 0958",
+  "123-45-6789",
+  "078 05 1120",
+  "4111 1111 1111 1111",
+  "123-4567-AB",
+  "1984-03-03",
+  "3 March 1984",
+  "412 Elm Street",
+  "555.jo@example.com",
+]
+
+test "whatever stands before an identifier, all of it is offered" (before: List<(u8, Bool)>) {
+  lead = before.first_items(4).map(((pick, ends_line)) => {
+    neighbors[pick % neighbors.size] + if ends_line { "\n" } else { " " }
+  })
+
+  start = "so {lead.join("")}"
+  for sample in whole_samples {
+    text = "{start}{sample}; yes"
+    source = Transcript.new(text)
+    offered = find(source.whole(), Kind.all)
+    for at in start.size..start.size + sample.size {
+      if text[at].is_digit() or text[at].is_letter() {
+        expect offered.any(found => found.span.start <= at < found.span.end)
+      }
+    }
+  }
+}
