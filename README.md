@@ -49,6 +49,9 @@ word or a kept identifier, misspelled by one letter, or spelled out, and the dig
 number in another grouping. Neither finds a name that isn't listed, or a description such as "her
 brother".
 
+If other digits and the start of an identifier look like one, as "101 1984" does in "Room 101
+1984-03-03", you're asked about both. Keep the false one, and hide the other.
+
 ### Line numbers
 
 One or two digits that stand first on a line, after any spaces and before a space or tab, may be a

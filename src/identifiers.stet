@@ -433,14 +433,12 @@ fn runs_list_together(passage: Passage, skipping: Identifier, as_written: [Ident
     and not passage.is_on_numbered_line(skipping.span.start, skipping.span)
 }
 
-// Returns the identifiers in order. The text is read with its line numbers skipped, and also as
-// it's written, so that taking digits for a line number never loses an identifier. Two overlap only
-// where each reading finds something that the other leaves out.
-pub fn find(passage: Passage, kinds: [Kind]) -> List<Identifier> {
-  in_order = Kind.all.filter(kind => kinds.has(kind))
-  var as_written = find_as_written(passage.text, in_order)
+// Reads the text with its line numbers skipped, and also as it's written, so that taking digits for
+// a line number never loses an identifier.
+fn find_both_ways(passage: Passage, kinds: [Kind]) -> List<Identifier> {
+  var as_written = find_as_written(passage.text, kinds)
   if passage.unnumbered == passage.text { return as_written }
-  var skipping = find_skipping_line_numbers(passage, in_order)
+  var skipping = find_skipping_line_numbers(passage, kinds)
   skipping.retain(found => not runs_list_together(passage, found, as_written))
   as_written.retain(written => {
     not overlapping(skipping, written.span).any(found => replaces(passage, found, written))
@@ -450,5 +448,54 @@ pub fn find(passage: Passage, kinds: [Kind]) -> List<Identifier> {
     not overlapping(as_written, found.span).any(written => written.span.holds(found.span))
   })
 
-  (skipping + as_written).sorted_by(found => found.span.start)
+  skipping + as_written
+}
+
+// Returns the identifiers that begin after white space inside `outer`.
+fn starting_inside(text: Str, outer: Identifier, kinds: [Kind]) -> List<Identifier> {
+  var inside = List<Identifier>(), at = outer.span.start
+  within = text[..outer.span.end]
+  loop {
+    word_end = run_end(within, at, char => not char.is_space())
+    at = run_end(within, word_end, char => char.is_space())
+    if at == within.size { return inside }
+    inner = identifier_at(text[at..], at, kinds) else continue
+
+    // The year in "March 3, 2019 District Court" is no house number.
+    if not (outer.kind == :date and inner.kind == :address) { inside.push(inner) }
+  }
+}
+
+// Returns what else has to be offered, because one of `found` took its start and left its end. The
+// "101 1984" of "Room 101 1984-03-03" looks like a phone number.
+fn cut_off_by(found: [Identifier], text: Str, kinds: [Kind]) -> List<Identifier> {
+  var is_offered = List.filled(text.size, false), cut_off = List<Identifier>()
+  for outer in found { is_offered[outer.span.start..outer.span.end].fill(true) }
+
+  for outer in found {
+    for inner in starting_inside(text, outer, kinds) {
+      Span { start, end } = inner.span
+      leaves_some = unicode.char_indices(text[start..end])
+        .any(((at, char)) => is_alphanumeric(char) and not is_offered[start + at])
+      if not leaves_some { continue }
+      is_offered[start..end].fill(true)
+      cut_off.push(inner)
+    }
+  }
+
+  cut_off
+}
+
+// Returns the identifiers in order. Two overlap only where each reaches beyond the other.
+pub fn find(passage: Passage, kinds: [Kind]) -> List<Identifier> {
+  in_order = Kind.all.filter(kind => kinds.has(kind))
+  found = find_both_ways(passage, in_order)
+  var all = found + cut_off_by(found, passage.unnumbered, in_order), longest = List<Identifier>()
+  all.sort_by(identifier => (identifier.span.start, -identifier.span.end))
+  for identifier in take all {
+    if longest.last() is some(last) and last.span.holds(identifier.span) { continue }
+    longest.push(identifier)
+  }
+
+  longest
 }

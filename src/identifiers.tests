@@ -115,13 +115,17 @@ test "one identifier has one key, however it's written" {
   expect key_of(:email, each("Ann@Example.com", "ann@\n> example.com")) == "ann@example.com"
 }
 
-test "identifiers in any text are in order, apart, and on character boundaries" (a: Text, b: Text) {
+test "identifiers in any text are in order, never nested, and on character boundaries" (
+  a: Text,
+  b: Text,
+) {
   text = "{a}555-010{b}-0199{a}@{b}.org{a}"
-  var end = 0
+  var start = -1, end = 0
   source = Transcript.new(text)
   for found in find(source.whole(), Kind.all) {
-    expect end <= found.span.start and text.slice(found.span.start, found.span.end) is not none
-    end = found.span.end
+    expect start < found.span.start and end < found.span.end
+    expect text.slice(found.span.start, found.span.end) is not none
+    (start, end) = (found.span.start, found.span.end)
   }
 }
 
@@ -252,4 +256,11 @@ test "whatever stands before an identifier, all of it is offered" (before: List<
       }
     }
   }
+}
+
+test "what begins inside an identifier is only offered if it adds something" {
+  expect phrases_in("555 010 0199 555 010 0198") == ["555 010 0199", "555 010 0198"]
+  expect phrases_in("On March 3, 2019 District Court sat") == ["March 3, 2019"]
+  expect phrases_in("On 03/04/2019 10 came") == ["03/04/2019"]
+  expect phrases_in("a5\n555-010-0199a5") == ["5\n555-010-0199", "555-010-0199a5"]
 }
