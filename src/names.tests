@@ -192,3 +192,14 @@ test "mentions in any text are in order, apart, and on character boundaries" (a:
 
   expect end > 0
 }
+
+test "a title or the end of a contraction isn't an initial" {
+  expect marked("MS. SMITH: No.", "person: Mary Sue Smith\nperson: Jo Smith")
+    == "MS. <SMITH|surname|1,2>: No."
+  expect marked("DIDN'T ALVAREZ GO?") == "DIDN'T <ALVAREZ|surname|1,2> GO?"
+}
+
+test "a capital that may end something else doesn't settle a shared surname" {
+  before = each("Exhibit ", "AT&", "Apt. 4", "9 A. ")
+  expect marked("{before}T. Alvarez left") == "{before}<T. Alvarez|initial_and_surname|1,2> left"
+}
