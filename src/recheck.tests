@@ -172,3 +172,28 @@ test "a name that a line number makes an address of is asked about once that's k
   _ = copy_after(edit state, :keep)
   expect copy_after(edit state, :hide) == "12  [Person 1] said so." and state.is_ready()
 }
+
+// Each ends in capitals that aren't anybody's initials.
+const false_initials: List<Text> = [
+  "MR", "MS", "DR", "MRS", "DIDN'T", "IT’S", "I'M", "THEY'RE", "Exhibit B", "see exhibit C",
+  "Schedule K", "AT&T", "Apt. 4B", "Form 10-K", "9 AM", "5 P.M", "5 P. M",
+]
+
+test "whoever is listed, capitals that aren't initials leave everyone with the surname on offer" (
+  pick: u8,
+  has_period: Bool,
+  ends_line: Bool,
+  is_shouted: Bool,
+) {
+  before = false_initials[pick % false_initials.size]
+  gap = (if has_period { "." } else { "" }) + if ends_line { "\n" } else { " " }
+  text = "so {before}{gap}{if is_shouted { "CRUZ" } else { "Cruz" }} left"
+
+  // Someone is listed for each run of its last capitals, with those as their initials.
+  capitals = before.char_list().filter(char => char is 'A'..='Z')
+  for count in 1..=min(capitals.size, 3) {
+    given = capitals.last_items(count).map(letter => "{letter}ndy").join(" ")
+    state = review_of([text], "person: {given} Cruz\nperson: Zed Cruz")
+    expect state.queue.cases.value.last()?.choices == [:person(0), :person(1)]
+  }
+}
