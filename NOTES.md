@@ -31,6 +31,10 @@
   inside it. A title and a possessive's ending stay, as in "Mr. [Person 1]'s".
 - A first or listed middle name, or a real initial, settles a shared surname, as in "M. Alvarez". A
   title never does, and nor does a particle or a suffix alone, as in "de la Cruz" or "Cruz, Esq.".
+- Capitals that may be something else are hidden with the surname after them, but don't settle it.
+  Those are a letter after a number, another initial or a word such as Exhibit, one that's joined to
+  the word before, as in "D.C.", and several run together before a surname in capitals. The title in
+  "MS. SMITH" and the T of "DIDN'T" aren't initials at all.
 - Any name or initials that fit two people are treated like a shared surname. So is a name whose
   letters spell someone else's, as "Van Dijk" does Vandijk, or "M.A." does Ma.
 - With a middle name that isn't listed, or with the surname first, everyone who has that surname is

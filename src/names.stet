@@ -20,6 +20,16 @@ pub table Form        | description: Str {
   with_middle_name    | "name with an unlisted middle name"
 }
 
+// What follows the apostrophe in a word such as DIDN'T.
+const contraction_endings: List<Text> = ["d", "ll", "m", "re", "s", "t", "ve"]
+
+// Things that are known by a letter, as in "Exhibit A".
+const lettered_things: List<Text> = [
+  "addendum", "annex", "apartment", "appendix", "apt", "attachment", "building", "class", "count",
+  "ex", "exh", "exhibit", "form", "part", "plan", "room", "schedule", "section", "suite", "tab",
+  "unit",
+]
+
 // `people` has the position in the list of everyone who may be meant, in order.
 pub data Mention { span: Span, form: Form, people: List<Size> }
 
@@ -167,10 +177,23 @@ pub fn is_possessive(after: Str) -> Bool {
     and not (after.decode_char(size + 1) is some((next, _)) and words.is_letter(next))
 }
 
+fn Search.ends_contraction(self, at: Size) -> Bool {
+  @gap_before(at) == words.Gap { mark: :apostrophe } and contraction_endings.has(@words[at].key)
+}
+
+// "MS. SMITH" and "MS SMITH" have a title, but "MS Smith" may have initials.
+fn Search.is_title_of_name(self, at: Size) -> Bool {
+  roster.is_title(@words[at].key)
+    and @gap_before(at + 1) is some(gap)
+    and (gap.mark == :period or (gap.mark == :blank and words.is_all_capitals(@written(at + 1))))
+    and @readings(at + 1).any(reading => @index.by_part.has(reading.key))
+}
+
 fn Search.may_be_initials(self, at: Size) -> Bool {
   written = @written(at)
   if not words.is_all_capitals(written) { return false }
   if written is "A" | "I" and not @after(at).starts_with(".") { return false }
+  if @ends_contraction(at) or @is_title_of_name(at) { return false }
 
   // The O of "O'Neil" isn't an initial, and nor is the M of "9 A.M.".
   if @gap_before(at + 1) is some(gap) and gap.mark == :apostrophe and not gap.has_space {
@@ -532,6 +555,42 @@ fn Search.span_of(self, at: Size, trail: Trail) -> Span {
   Span { start: @words[at].span.start, end: @words[last].span.end + if has_period { 1 } else { 0 } }
 }
 
+// Returns whether these capitals may belong to what's before them, as in "4B", "D.C." and
+// "Exhibit A".
+fn Search.may_end_something(self, at: Size) -> Bool {
+  start = if at == 0 { 0 } else { @words[at - 1].span.end }
+  between = @passage.unnumbered[start..@words[at].span.start]
+  if between.trim_chars(ascii_set(" -")).bytes.last() is some('0'..='9') { return true }
+  if at == 0 { return false }
+  if not between.char_list().any(char => char.is_space()) { return true }
+  previous = @words[at - 1].key
+  @gap_before(at)?.mark is some(:blank | :period)
+    and (lettered_things.has(previous) or (previous.char_count() == 1 and @may_be_initials(at - 1)))
+}
+
+// Returns whether a word that was taken for initials may well be something else. Among capitals,
+// the ME of "CALL ME ALVAREZ" is likelier to be a word.
+fn Search.is_doubtful_initial(self, at: Size) -> Bool {
+  key = @words[at].key
+  if key.char_count() > 1 {
+    if @index.by_part.has(key) { return false }
+    if roster.is_title(key) or words.is_all_capitals(@written(at + 1)) { return true }
+  }
+
+  @may_end_something(at)
+}
+
+// Returns the entries that would fit if a match's doubtful initials weren't part of the name.
+fn Search.entries_without_initials(self, at: Size, trail: Trail) -> List<Size> {
+  var entries = List<Size>(), next = at + 1
+  while trail.initials > 0 and next < trail.next_word and @is_doubtful_initial(next - 1) {
+    if @match_at(next) is some(rest) { entries.extend(rest.entries) }
+    next += 1
+  }
+
+  entries
+}
+
 // Returns the mentions in order. They don't overlap.
 pub fn Index.find(self, passage: Passage) -> List<Mention> {
   search = Search { index: self, passage, words: words.split(passage.text) }
@@ -543,7 +602,8 @@ pub fn Index.find(self, passage: Passage) -> List<Mention> {
     }
 
     span = search.span_of(at, found.trail)
-    mentions.push(Mention { span, form: found.form, people: @people_of(found.entries) })
+    people = @people_of(found.entries + search.entries_without_initials(at, found.trail))
+    mentions.push(Mention { span, form: found.form, people })
     at = found.trail.next_word
   }
 

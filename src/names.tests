@@ -200,6 +200,15 @@ test "a title or the end of a contraction isn't an initial" {
 }
 
 test "a capital that may end something else doesn't settle a shared surname" {
-  before = each("Exhibit ", "AT&", "Apt. 4", "9 A. ")
+  before = each("Exhibit ", "AT&", "Apt. 4", "9 A. ", "in R.")
   expect marked("{before}T. Alvarez left") == "{before}<T. Alvarez|initial_and_surname|1,2> left"
+}
+
+test "real initials still settle a shared surname, and a title with no name after it may be some" {
+  before = each("", "Officer ", "12  ", "In 2019, ", "said '", "the exhibit, ")
+  expect marked("{before}T. Alvarez") == "{before}<T. Alvarez|initial_and_surname|2>"
+  expect marked("BY TOM E. ALVAREZ, M.E. ALVAREZ AND MARIA E. ALVAREZ")
+    == "BY <TOM E. ALVAREZ|with_middle_name|1,2>, <M.E. ALVAREZ|initial_and_surname|1> AND <MARIA E. ALVAREZ|full_name|1>"
+  expect marked("Signed MS. Then", "person: Mary Smith") == "Signed <MS|initials|1>. Then"
+  expect marked("CALL ME ALVAREZ") == "CALL <ME ALVAREZ|initial_and_surname|1,2>"
 }
