@@ -212,3 +212,13 @@ test "real initials still settle a shared surname, and a title with no name afte
   expect marked("Signed MS. Then", "person: Mary Smith") == "Signed <MS|initials|1>. Then"
   expect marked("CALL ME ALVAREZ") == "CALL <ME ALVAREZ|initial_and_surname|1,2>"
 }
+
+test "a name at the end of a line may not run on into the next word" {
+  expect marked("I gave Paul\na book", "person: Paul Reed\nperson: Paula Kim")
+    == "I gave <Paul\na|first_name|1,2> book"
+}
+
+test "a surname after a comma isn't taken for the first name of the person before it" {
+  expect marked("I asked Lee, Martin left", "person: Martin Lee\nperson: Jo Martin")
+    == "I asked <Lee|surname|1>, <Martin|part_of_name|1,2> left"
+}
