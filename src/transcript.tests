@@ -275,3 +275,26 @@ test "a mark is still one when the line number before it was hidden" {
   state.search_copies(["Q. Is it [Phone 1] A. Alvarez"])
   expect state.is_ready()
 }
+
+// Each pair of words is also one person's name, when it's run together or turned around.
+const word_pairs: List<(Text, Text)> = [
+  ("Paul", "a"),
+  ("John", "son"),
+  ("Jo", "Ann"),
+  ("Mac", "Donald"),
+  ("Lee", "Martin"),
+]
+
+test "a surname that's a word of its own is offered as theirs, whatever it makes with the next" (
+  pick: u8,
+  margin: Margin,
+) {
+  (first, second) = word_pairs[pick % word_pairs.size]
+  people = "person: Zed {first}\nperson: Zoe {second}\n"
+    + "person: {first}{second} Kim\nperson: {second} {first}"
+  for gap in ["\n", "\r\n> ", margin.text(), ", ", ",{margin.text()}"] {
+    cases = review_of(["so {first}{gap}{second} left"], people).queue.cases.value
+    expect cases.first()?.choices.has(:person(0)) == true
+    if second.size > 1 { expect cases.last()?.choices.has(:person(1)) == true }
+  }
+}
