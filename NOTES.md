@@ -36,7 +36,8 @@
   the word before, as in "D.C.", and several run together before a surname in capitals. The title in
   "MS. SMITH" and the T of "DIDN'T" aren't initials at all.
 - Any name or initials that fit two people are treated like a shared surname. So is a name whose
-  letters spell someone else's, as "Van Dijk" does Vandijk, or "M.A." does Ma.
+  letters spell someone else's, as "Van Dijk" does Vandijk, or "M.A." does Ma, and one that a line
+  breaks into someone else's with no hyphen, as "Paul" and "a" do Paula. Hiding that hides both pieces.
 - With a middle name that isn't listed, or with the surname first, everyone who has that surname is
   offered, since "Tom V. Alvarez" and "Alvarez, M." may not be one name.
 - Names are found in lower case too, so a listed Will raises every "will". A keeps them all, and

@@ -118,6 +118,13 @@ fn Index.entries_called(self, key: Str) -> List<Size> {
   entries.filter(entry => @entries[entry].name.is_called(key))
 }
 
+fn Index.is_surname(self, key: Str) -> Bool {
+  @entries_called(key).any(entry => {
+    name = @entries[entry].name
+    name.surname_position() > 0 and name.surname() == key
+  })
+}
+
 type Search { index: read Index, passage: Passage, words: List<Word> }
 
 // One way to read the text at a word, which may run on into later words.
@@ -488,7 +495,7 @@ fn Search.match_with_middle_name(self, at: Size) -> Match? {
 }
 
 // Extends "Alvarez" to "Alvarez, Maria" or "Alvarez, M.". The comma may just end a clause, so what
-// follows it never settles a shared surname.
+// follows it never settles a shared surname, and is left alone if it's a surname itself.
 fn Search.match_with_surname_first(self, surname: Match) -> Match? {
   claim if result is some(found) {
     found.entries == surname.entries and found.trail.next_word > surname.trail.next_word
@@ -496,6 +503,7 @@ fn Search.match_with_surname_first(self, surname: Match) -> Match? {
 
   at = surname.trail.next_word
   if surname.form != :surname or @gap_before(at)?.mark != :comma { return none }
+  if @index.is_surname(@words[at].key) { return none }
   is_shared = @index.people_of(surname.entries).size > 1
   for entry in surname.entries {
     name = @index.entries[entry].name
@@ -591,6 +599,22 @@ fn Search.entries_without_initials(self, at: Size, trail: Trail) -> List<Size> {
   entries
 }
 
+// With no hyphen, "Paul" and an "a" on the next line may be Paula, or Paul and the next word.
+// Returns the entries that such a piece of a match names by itself.
+fn Search.entries_of_pieces(self, at: Size, found: Match) -> List<Size> {
+  var entries = List<Size>()
+  for second in at + 1..found.trail.next_word {
+    gap = @gap_before(second) else continue
+    if not (gap.has_line_break and gap.mark == :blank) { continue }
+    for piece in @words[second - 1..=second] {
+      called = @index.entries_called(piece.key)
+      if not called.any(entry => found.entries.has(entry)) { entries.append(called) }
+    }
+  }
+
+  entries
+}
+
 // Returns the mentions in order. They don't overlap.
 pub fn Index.find(self, passage: Passage) -> List<Mention> {
   search = Search { index: self, passage, words: words.split(passage.text) }
@@ -602,8 +626,8 @@ pub fn Index.find(self, passage: Passage) -> List<Mention> {
     }
 
     span = search.span_of(at, found.trail)
-    people = @people_of(found.entries + search.entries_without_initials(at, found.trail))
-    mentions.push(Mention { span, form: found.form, people })
+    others = search.entries_without_initials(at, found.trail) + search.entries_of_pieces(at, found)
+    mentions.push(Mention { span, form: found.form, people: @people_of(found.entries + others) })
     at = found.trail.next_word
   }
 
