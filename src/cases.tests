@@ -43,3 +43,9 @@ test "words that together spell someone else's name could be that person too" {
 test "an identifier isn't offered as the person whom its letters spell" {
   expect summary(["3 May 2019"], "person: Jo May\nfind: date") == ["0 3 May 2019 [Date 1]"]
 }
+
+test "a person whose surname is a kind of street isn't an address" {
+  people = "person: Lois Lane\nperson: Sam Lane\nfind: address"
+  expect summary(["11  BY MS. LANE:\n12  Lois Lane moved.\nIn 2019 Sam Lane did."], people)
+    == ["0 LANE [Person 1][Person 2]", "0 Lois Lane [Person 1]", "0 Sam Lane [Person 2]"]
+}
