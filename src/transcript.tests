@@ -298,3 +298,24 @@ test "a surname that's a word of its own is offered as theirs, whatever it makes
     if second.size > 1 { expect cases.last()?.choices.has(:person(1)) == true }
   }
 }
+
+const street_surnames: List<Text> = ["Lane", "Street", "Close", "Court", "Way", "Place"]
+
+test "looking for identifiers doesn't change the label of a person who is named after a number" (
+  pick: u8,
+  before: Margin,
+  inside: Margin,
+  is_shouted: Bool,
+) {
+  surname = street_surnames[pick % street_surnames.size]
+  people = "person: Sam {surname}\nperson: Lois {surname}\n"
+  for lead in [before.text(), "{before.text()}By ", "in 2019 "] {
+    for way in ["Lois |{surname}", "Ms. |{surname}", "L. |{surname}", "Lois |J. |{surname}"] {
+      for broken in ways_to_break(way, inside.text()) {
+        text = "{lead}{if is_shouted { broken.upper_ascii() } else { broken }}: yes"
+        expect review_of([text], "{people}find: address, date, account").queue.cases
+          == review_of([text], people).queue.cases
+      }
+    }
+  }
+}
