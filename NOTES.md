@@ -6,8 +6,9 @@
   overlap, and the 78 under "06 12 34 56" is hidden unless the line above has a number too.
 - Does an indented "Q." or "A." with no line number begin its line? For now it does, since that asks
   who is meant and doesn't guess.
-- Is "12  Lois Lane" at the start of a line an address, or a line number and a listed person? For now
-  rule 8 wins, so H hides it as an address. She gets her own label there only if that case is kept.
+- With Lois Lane listed, is "12  Then Lane" an address, or a line number and her surname? For now it's
+  an address, like "12 Elm Lane", and she gets her own label there only if that case is kept. "12 Lois
+  Lane" and "12 Ms. Lane" are the person, so if there's such a street, its house number stays.
 
 ## Rules that must always hold
 1. No character of a phrase that I hid survives at that place in the copy, and nothing else in the

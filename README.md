@@ -77,8 +77,9 @@ Where the rule stops:
   complete, or a number that begins with + or 0 once it has ten digits.
 - Digits that only look like a line number stay, such as the 1 of "1 555-010-0199" at a line's start.
   So do any words between them and a house number, such as the "12 Route" of "12 Route 9 Access Road".
-- If you look for addresses, a line number and a name such as Lois Lane are offered as one. Keep it,
-  and the search of the copies asks about the name.
+- If you look for addresses, a line number and words such as "THE COURT" or "Then Lane" are offered as
+  one. Keep it, and the search of the copies asks about any name in it. A listed Lane with a first
+  name, an initial or a title is offered as the person.
 
 ### Speakers' marks
 

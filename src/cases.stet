@@ -106,10 +106,40 @@ pub fn Finder.find_names(self, passage: Passage) -> List<Finding> {
   @names_in(passage, 0, passage.text.size)
 }
 
+// Returns whether an address is only a number and a person, as in "12  BY MS. LANE". The surname
+// alone isn't enough, since Elm Lane is a street.
+fn Finder.is_person(self, passage: Passage, address: Span, mentions: [names.Mention]) -> Bool {
+  [.., previous, street_type] =
+    words.split(passage.text[address.start..address.end]) else return false
+
+  surname = street_type.span.moved_by(address.start)
+  mention = mentions.get(mentions.partition_point(other => other.span.end <= surname.start))
+    else return false
+
+  has_given_name = mention.span.start < surname.start
+    and mention.form is :full_name | :initial_and_surname | :with_middle_name
+  before = passage.part(address.start, max(mention.span.start, address.start))
+  mention.span.holds(surname)
+    and (has_given_name or roster.is_title(previous.key))
+    and identifiers.find(before, @list.kinds).is_empty()
+}
+
+fn Finder.identifiers_in(self, passage: Passage) -> List<identifiers.Identifier> {
+  var found = identifiers.find(passage, @list.kinds)
+  if found.any(identifier => identifier.kind == :address) {
+    mentions = @index.find(passage)
+    found.retain(identifier => {
+      identifier.kind != :address or not @is_person(passage, identifier.span, mentions)
+    })
+  }
+
+  found
+}
+
 // Returns the findings in order. A name inside an identifier is left to that identifier's case.
 pub fn Finder.find(edit self, passage: Passage) -> List<Finding> {
   var findings = List<Finding>(), end = 0
-  for identifier in identifiers.find(passage, @list.kinds) {
+  for identifier in @identifiers_in(passage) {
     if end < identifier.span.start {
       findings.append(@names_in(passage, end, identifier.span.start))
     }

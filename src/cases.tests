@@ -49,3 +49,15 @@ test "a person whose surname is a kind of street isn't an address" {
   expect summary(["11  BY MS. LANE:\n12  Lois Lane moved.\nIn 2019 Sam Lane did."], people)
     == ["0 LANE [Person 1][Person 2]", "0 Lois Lane [Person 1]", "0 Sam Lane [Person 2]"]
 }
+
+test "an address that only has a listed name in it is still an address" {
+  address = each(
+    "12 Elm Lane",
+    "12 Rose Lane",
+    "12 Lois Lane, Apt. 4",
+    "12 Elm Street Lois Lane",
+    "12 No 123-45-6789 Ms. Lane",
+  )
+  expect summary(["at {address}"], "person: Lois Rose Lane\nfind: address, ssn")
+    == ["0 {address} [Address 1]"]
+}

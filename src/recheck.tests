@@ -167,10 +167,10 @@ test "however a surname is listed and written, everyone who has it is offered" (
 }
 
 test "a name that a line number makes an address of is asked about once that's kept" {
-  var state = review_of(["12  Lois Lane said so."], "person: Lois Lane\nfind: address")
-  expect undecided_phrases(state) == ["12 Lois Lane"]
+  var state = review_of(["12  Then Lane said so."], "person: Lois Lane\nfind: address")
+  expect undecided_phrases(state) == ["12 Then Lane"]
   _ = copy_after(edit state, :keep)
-  expect copy_after(edit state, :hide) == "12  [Person 1] said so." and state.is_ready()
+  expect copy_after(edit state, :hide) == "12  Then [Person 1] said so." and state.is_ready()
 }
 
 // Each ends in capitals that aren't anybody's initials.
