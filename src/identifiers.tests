@@ -264,3 +264,13 @@ test "what begins inside an identifier is only offered if it adds something" {
   expect phrases_in("On 03/04/2019 10 came") == ["03/04/2019"]
   expect phrases_in("a5\n555-010-0199a5") == ["5\n555-010-0199", "555-010-0199a5"]
 }
+
+test "a word processor's hyphens and apostrophes, and accents that are stored apart" {
+  (phrase, kind) = each(
+    ("1234\u{2011}5678", "account"),
+    ("03\u{2011}04\u{2011}2019", "date"),
+    ("john.o\u{2019}brien@example.com", "email"),
+    ("12 Pen\u{303}a Street", "address"),
+  )
+  expect marked("See {phrase}.") == "See <{phrase}|{kind}>."
+}
