@@ -274,3 +274,40 @@ test "a word processor's hyphens and apostrophes, and accents that are stored ap
   )
   expect marked("See {phrase}.") == "See <{phrase}|{kind}>."
 }
+
+const plain_samples: List<Text> = [
+  "mary-jo.o'neil@law-firm.example.com",
+  "jo@law-\nfirm.com",
+  "mary-\njo@example.com",
+  "josé@peña.es",
+  "123-45-6789",
+  "123-45-67-\n89",
+  "03-04-2019",
+  "2019-04-\n03",
+  "3-Mar-2019",
+  "617-555-0199",
+  "+44-20-7946-0958",
+  "12 Wilkes-Barre Road",
+  "1 O'Hare Way",
+  "9 Peña Street",
+  "4111-1111-1111-1111",
+  "1234-5678",
+  "AB-12-\n3456",
+]
+
+// An en dash is left out, since it also joins the two ends of a range.
+type Dash = u32 where 0x2010 <= it <= 0x2012
+
+test "an identifier is the same one, however its punctuation and accents are stored" (
+  pick: u8,
+  dash: Dash,
+  ending: Bool,
+) {
+  plain = "so {plain_samples[pick % plain_samples.size]}{if ending { "-" } else { "." }} Yes"
+  hyphen = Char.of(dash) else panic("it's a dash")
+  typeset = unicode.nfd(plain).replace("-", "{hyphen}").replace("'", "\u{2019}")
+  (plain_source, typeset_source) = (Transcript.new(plain), Transcript.new(typeset))
+  [wanted] = find(plain_source.whole(), Kind.all) else panic("each sample is one identifier")
+  expect find(typeset_source.whole(), Kind.all).map(found => (found.kind, found.key))
+    == [(wanted.kind, wanted.key)]
+}
