@@ -52,7 +52,7 @@
   gets two labels.
 - An address is a house number, a street and any apartment. The town and postal code stay.
 - A phone number is in a North American form, or begins with + or 0. An account number is a card's
-  number, or any run of letters, digits and dashes with at least 6 digits.
+  number, or any run of letters, digits and hyphens with at least 6 digits. An en dash ends the run.
 - Copies in which the search found more stay in the folder, called not ready, until W replaces them.
 - Any decision or undo after W means that the copies aren't ready until the next W, even if it puts
   back what was written.

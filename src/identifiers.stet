@@ -43,7 +43,22 @@ const max_identifier_bytes = 512
 
 fn char_at(text: Str, at: Size) -> Char? { text.decode_char(at).map(((char, _)) => char) }
 
+fn char_before(text: Str, at: Size) -> Char? { text[..at].last_bytes(4).char_list().last() }
+
 fn is_alphanumeric(char: Char) -> Bool { char.is_digit() or words.is_letter(char) }
+
+// An en dash doesn't count, since it stands between the two ends of a range.
+fn is_joining_hyphen(char: Char) -> Bool { words.is_hyphen(char) and char != '\u{2013}' }
+
+fn hyphen_end(text: Str, start: Size) -> Size? {
+  (char, size) = try text.decode_char(start)
+  if is_joining_hyphen(char) { start + size } else { none }
+}
+
+// What a street's name and both halves of an email address are made of.
+fn is_word_char(char: Char) -> Bool {
+  is_alphanumeric(char) or is_joining_hyphen(char) or words.is_attached(char)
+}
 
 fn is_digit_at(text: Str, at: Size) -> Bool { text.get(at) is some('0'..='9') }
 
@@ -87,7 +102,7 @@ fn shape_end(text: Str, start: Size, shape: Str) -> Size? {
     }
 
     if at > start and not is_broken and not is_digit_at(text, at) {
-      at = try line_break_end(text, if text.get(at) == '-' { at + 1 } else { at })
+      at = try line_break_end(text, hyphen_end(text, at) else at)
       is_broken = true
     }
 
@@ -141,8 +156,8 @@ fn account_end(text: Str, start: Size) -> Size? {
   if any_shape_end(text, start, card_shapes) is some(end) { return end }
   var end = run_end(text, start, is_alphanumeric)
   if end == start { return none }
-  while text.get(end) == '-' {
-    next = line_break_end(text, end + 1) else (end + 1)
+  while hyphen_end(text, end) is some(after) {
+    next = line_break_end(text, after) else after
     next_end = run_end(text, next, is_alphanumeric)
     if next_end == next { break }
     end = next_end
@@ -156,17 +171,15 @@ fn account_end(text: Str, start: Size) -> Size? {
 }
 
 fn is_mailbox_char(char: Char) -> Bool {
-  is_alphanumeric(char) or words.is_attached(char) or char is '.' | '_' | '-' | '+' | '%' | '\''
+  is_word_char(char) or words.is_apostrophe(char) or char is '.' | '_' | '+' | '%'
 }
 
-fn is_domain_char(char: Char) -> Bool {
-  is_alphanumeric(char) or words.is_attached(char) or char is '.' | '-'
-}
+fn is_domain_char(char: Char) -> Bool { is_word_char(char) or char == '.' }
 
 fn is_whole_domain(domain: Str) -> Bool {
   domain.trim_chars(".").cut_last('.') is (_, some(ending))
     and ending.size >= 2
-    and not ending.ends_with("-")
+    and not (char_before(ending, ending.size) is some(last) and is_joining_hyphen(last))
 }
 
 // A line may break wherever it's plain that the address hasn't ended.
@@ -174,7 +187,8 @@ fn email_end(text: Str, start: Size) -> Size? {
   var at = run_end(text, start, is_mailbox_char)
   if at == start or not is_alphanumeric(try char_at(text, start)) { return none }
   if line_break_end(text, at) is some(next) {
-    at = if text[at - 1] is '-' | '_' { run_end(text, next, is_mailbox_char) } else { next }
+    goes_on = char_before(text, at) is some(last) and (is_joining_hyphen(last) or last == '_')
+    at = if goes_on { run_end(text, next, is_mailbox_char) } else { next }
   }
 
   if text.get(at) != '@' { return none }
@@ -183,7 +197,10 @@ fn email_end(text: Str, start: Size) -> Size? {
     end = run_end(text, try line_break_end(text, end), is_domain_char)
   }
 
-  while text[end - 1] is '.' | '-' { end -= 1 }
+  while char_before(text, end) is some(last) and (is_joining_hyphen(last) or last == '.') {
+    end -= last.utf8_size()
+  }
+
   if is_whole_domain(text[at + 1..end].trim()) { end } else { none }
 }
 
@@ -207,13 +224,14 @@ fn listed_word_end(text: Str, start: Size, listed: [Text]) -> Size? {
 // Matches 3/4/19, 03.04.2019 or 2019-04-03, but not the start of 06.12.34.56.78.
 fn numeric_date_end(text: Str, start: Size) -> Size? {
   first_end = try digits_end(text, start, 1, 4)
-  separator = try text.get(first_end)
-  if separator is not '/' | '.' | '-' { return none }
-  second_end = try digits_end(text, line_break_end(text, first_end + 1) else (first_end + 1), 1, 2)
-  if text.get(second_end) != separator { return none }
-  third = line_break_end(text, second_end + 1) else (second_end + 1)
+  (separator, size) = try text.decode_char(first_end)
+  if not (separator is '/' | '.' or words.is_hyphen(separator)) { return none }
+  second = line_break_end(text, first_end + size) else (first_end + size)
+  second_end = try digits_end(text, second, 1, 2)
+  if char_at(text, second_end) != separator { return none }
+  third = line_break_end(text, second_end + size) else (second_end + size)
   end = try digits_end(text, third, 1, 4)
-  if text.get(end) == separator and is_digit_at(text, end + 1) { return none }
+  if char_at(text, end) == separator and is_digit_at(text, end + size) { return none }
   if (first_end - start, end - third) is (4, 1 | 2) | (1 | 2, 2 | 4) { end } else { none }
 }
 
@@ -266,11 +284,7 @@ fn address_end(text: Str, start: Size) -> Size? {
   if text.get(at) is some('.' | ',') { return none }
   for count in 0..=max_street_name_words {
     word = space_end(text, at) else break
-    at = run_end(
-      text,
-      word,
-      char => is_alphanumeric(char) or words.is_apostrophe(char) or char == '-',
-    )
+    at = run_end(text, word, char => is_word_char(char) or words.is_apostrophe(char))
     if count > 0 and listed_word_end(text, word, street_types) is some(type_end) { end = type_end }
     if not (words.is_capitalized(text[word..at]) or is_digit_at(text, word)) { break }
 
@@ -291,13 +305,24 @@ pub fn digits_of(text: Str) -> Text {
   digits
 }
 
+fn with_plain_marks(text: Str) -> Text {
+  var plain = ""
+  for char in text.chars {
+    plain.push_char(
+      if words.is_hyphen(char) { '-' } else if words.is_apostrophe(char) { '\'' } else { char }
+    )
+  }
+
+  plain
+}
+
 pub fn key_of(kind: Kind, phrase: Str) -> Text {
-  lower = unicode.lower(phrase)
+  lower = unicode.lower(unicode.nfc(phrase))
   pieces = unicode
     .split_where(lower, char => not is_alphanumeric(char))
     .filter(piece => not piece.is_empty())
   match kind {
-    :email => unicode.words(lower.replace(">", "")).join("")
+    :email => unicode.words(with_plain_marks(lower).replace(">", "")).join("")
     :phone => {
       // +1 555 010 0199 is 555 010 0199.
       digits = digits_of(phrase)

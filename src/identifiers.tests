@@ -311,3 +311,8 @@ test "an identifier is the same one, however its punctuation and accents are sto
   expect find(typeset_source.whole(), Kind.all).map(found => (found.kind, found.key))
     == [(wanted.kind, wanted.key)]
 }
+
+test "an en dash between two identifiers doesn't join them" {
+  expect phrases_in("2019-04-03\u{2013}2019-05-01, at 1234\u{2013}35")
+    == ["2019-04-03", "2019-05-01"]
+}
