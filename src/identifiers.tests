@@ -316,3 +316,7 @@ test "an en dash between two identifiers doesn't join them" {
   expect phrases_in("2019-04-03\u{2013}2019-05-01, at 1234\u{2013}35")
     == ["2019-04-03", "2019-05-01"]
 }
+
+test "an email address with a dash after it" {
+  expect marked("It is jo@example.com-- no") == "It is <jo@example.com|email>-- no"
+}
