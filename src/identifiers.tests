@@ -320,3 +320,9 @@ test "an en dash between two identifiers doesn't join them" {
 test "an email address with a dash after it" {
   expect marked("It is jo@example.com-- no") == "It is <jo@example.com|email>-- no"
 }
+
+test "whatever punctuation follows an identifier, it's found whole" (marks: List<u8>) {
+  signs = "-.,;:!?)'\"/_ \n"
+  after = marks.first_items(4).map(pick => Text(signs[pick % signs.size..][..1])).join("")
+  for sample in whole_samples { expect phrases_in("so {sample}{after}") == [sample] }
+}
