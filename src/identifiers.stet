@@ -182,6 +182,16 @@ fn is_whole_domain(domain: Str) -> Bool {
     and not (char_before(ending, ending.size) is some(last) and is_joining_hyphen(last))
 }
 
+// Matches all up to `limit`, but for any periods and dashes at its end.
+fn domain_end(text: Str, start: Size, limit: Size) -> Size? {
+  var end = limit
+  while char_before(text, end) is some(last) and (is_joining_hyphen(last) or last == '.') {
+    end -= last.utf8_size()
+  }
+
+  if is_whole_domain(text[start..end].trim()) { end } else { none }
+}
+
 // A line may break wherever it's plain that the address hasn't ended.
 fn email_end(text: Str, start: Size) -> Size? {
   var at = run_end(text, start, is_mailbox_char)
@@ -192,16 +202,14 @@ fn email_end(text: Str, start: Size) -> Size? {
   }
 
   if text.get(at) != '@' { return none }
-  var end = run_end(text, at + 1, is_domain_char)
-  if not is_whole_domain(text[at + 1..end]) {
-    end = run_end(text, try line_break_end(text, end), is_domain_char)
+  line_end = run_end(text, at + 1, is_domain_char)
+  if not is_whole_domain(text[at + 1..line_end])
+      and line_break_end(text, line_end) is some(next)
+      and domain_end(text, at + 1, run_end(text, next, is_domain_char)) is some(end) {
+    return end
   }
 
-  while char_before(text, end) is some(last) and (is_joining_hyphen(last) or last == '.') {
-    end -= last.utf8_size()
-  }
-
-  if is_whole_domain(text[at + 1..end].trim()) { end } else { none }
+  domain_end(text, at + 1, line_end)
 }
 
 fn digits_end(text: Str, start: Size, fewest: Size, most: Size) -> Size? {

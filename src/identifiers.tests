@@ -22,6 +22,7 @@ test "email addresses" {
     "maria\n@example.com",
     "maria@exam-\r\n> ple.com",
     "maria@example.\ncom",
+    "maria@example\n.com",
     "maria_\nalvarez@example.com",
   )
   expect marked("Write to {email}.\nThanks") == "Write to <{email}|email>.\nThanks"
