@@ -327,3 +327,8 @@ test "whatever punctuation follows an identifier, it's found whole" (marks: List
   after = marks.first_items(4).map(pick => Text(signs[pick % signs.size..][..1])).join("")
   for sample in whole_samples { expect phrases_in("so {sample}{after}") == [sample] }
 }
+
+test "an address has all of its house number and its apartment" {
+  address = each("123-45 Queens Boulevard", "12 Elm Street, Unit B-12", "9 K Street NW, Suite 200")
+  expect marked("At {address}.") == "At <{address}|address>."
+}
