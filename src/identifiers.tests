@@ -332,3 +332,24 @@ test "an address has all of its house number and its apartment" {
   address = each("123-45 Queens Boulevard", "12 Elm Street, Unit B-12", "9 K Street NW, Suite 200")
   expect marked("At {address}.") == "At <{address}|address>."
 }
+
+const house_numbers: List<Text> = ["7", "221B", "12-14", "123-45", "12-B", "12½", "12 1/2"]
+const streets: List<Text> = ["Elm Street", "N. 5th Ave", "Old Mill Rd"]
+const directions: List<Text> = ["", " NW", ", N.W.", " S", " West"]
+
+const units: List<Text> = [
+  ", Apt. 4", " Apt 4-B", ", Unit B-12", " #3-101", ",\nSuite 200", " Flat C",
+]
+
+test "an address is found whole, whatever form each of its parts has" (
+  house: u8,
+  street: u8,
+  direction: u8,
+  unit: u8,
+) {
+  address = house_numbers[house % house_numbers.size]
+    + " {streets[street % streets.size]}"
+    + directions[direction % directions.size]
+    + units[unit % units.size]
+  expect phrases_in("It is at {address}, in town.") == [address]
+}
