@@ -50,7 +50,8 @@
   white space and a line number don't count toward that.
 - A date needs a day, a month and a year, and months are in English. One date written in two formats
   gets two labels.
-- An address is a house number, a street and any apartment. The town and postal code stay.
+- An address is a house number, a street and any apartment. The town and postal code stay, and so
+  does a direction such as NW with no apartment after it.
 - A phone number is in a North American form, or begins with + or 0. An account number is a card's
   number, or any run of letters, digits and hyphens with at least 6 digits. An en dash ends the run.
 - Copies in which the search found more stay in the folder, called not ready, until W replaces them.

@@ -30,6 +30,11 @@ const street_types: List<Text> = [
   "crescent", "trail",
 ]
 
+const directions: List<Text> = [
+  "n", "s", "e", "w", "ne", "nw", "se", "sw", "north", "south", "east", "west", "northeast",
+  "northwest", "southeast", "southwest",
+]
+
 const unit_types: List<Text> = ["apartment", "apt", "suite", "ste", "unit", "flat"]
 const max_street_name_words = 4
 
@@ -271,6 +276,17 @@ fn date_end(text: Str, start: Size) -> Size? {
   digits_end(text, try (space_end(text, at) else separator_end(text, at)), 4, 4)
 }
 
+// Matches "4B", "C" or "B-12".
+fn door_number_end(text: Str, start: Size) -> Size? {
+  var at = start, end: Size? = none
+  loop {
+    piece_end = run_end(text, at, is_alphanumeric)
+    if piece_end - at != 1 and digits_of(text[at..piece_end]).is_empty() { return end }
+    end = piece_end
+    at = hyphen_end(text, piece_end) else return end
+  }
+}
+
 // Matches ", Apt. 4B" or " #12" after a street.
 fn unit_end(text: Str, start: Size) -> Size? {
   var at = try space_end(text, start)
@@ -281,14 +297,32 @@ fn unit_end(text: Str, start: Size) -> Size? {
   }
 
   if text.get(at) == '#' { at += 1 }
-  end = run_end(text, at, is_alphanumeric)
-  if end - at == 1 or not digits_of(text[at..end]).is_empty() { end } else { none }
+  door_number_end(text, at)
+}
+
+// Matches " NW" or ", N.W." after a street.
+fn direction_end(text: Str, start: Size) -> Size? {
+  at = try space_end(text, start)
+  end = run_end(text, at, char => words.is_letter(char) or char == '.')
+  if directions.has(words.letters_of(text[at..end])) { end } else { none }
+}
+
+// Matches "221B", "123-45" or "12 1/2".
+fn house_number_end(text: Str, start: Size) -> Size? {
+  var at = try digits_end(text, start, 1, 6)
+  if text.get(at) is some('A'..='Z' | 'a'..='z') { at += 1 }
+  if hyphen_end(text, at) is some(next) {
+    is_letter = text.get(next) is some('A'..='Z')
+    at = if is_letter { next + 1 } else { try digits_end(text, next, 1, 4) }
+  }
+
+  half = ["½", " ½", " 1/2"].first_where(written => text[at..].starts_with(written)) else ""
+  at + half.size
 }
 
 // Matches a house number, a few capitalized words, and a word such as Street.
 fn address_end(text: Str, start: Size) -> Size? {
-  var at = try digits_end(text, start, 1, 6), end: Size? = none
-  if text.get(at) is some('A'..='Z' | 'a'..='z') { at += 1 }
+  var at = try house_number_end(text, start), end: Size? = none
   if text.get(at) is some('.' | ',') { return none }
   for count in 0..=max_street_name_words {
     word = space_end(text, at) else break
@@ -300,8 +334,9 @@ fn address_end(text: Str, start: Size) -> Size? {
     if text.get(at) is some('.' | ',') and (end is not none or at - word > 2) { break }
   }
 
+  // With no apartment after it, the N. of "12 Elm Street, N. Lee" isn't taken for a direction.
   street_end = try end
-  unit_end(text, street_end) else street_end
+  unit_end(text, direction_end(text, street_end) else street_end) else street_end
 }
 
 pub fn digits_of(text: Str) -> Text {
@@ -413,7 +448,7 @@ fn begins_too_early(passage: Passage, outer: Identifier, inner: Identifier) -> B
   if is_only_margin(passage, start, end) { return true }
 
   // "2 At 4410 Maple Avenue" looks like one address. In "2 Elm Street 4410 Maple Avenue",
-  // "2 May 1984 Maple Avenue" or "2 4-B 10 Maple Avenue", what's in between has to be hidden too.
+  // "2 May 1984 Maple Avenue" or "2 4th 10 Maple Avenue", what's in between has to be hidden too.
   outer.kind == :address
     and inner.kind == :address
     and digits_of(passage.unnumbered[start..end]).is_empty()

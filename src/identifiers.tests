@@ -141,6 +141,7 @@ test "a line number before an identifier stays" {
   expect marked("1 555-010-0199") == "1 <555-010-0199|phone>"
   expect marked("\u{feff}5 12 Elm Street") == "\u{feff}5 <12 Elm Street|address>"
   expect marked("5 Near 12 Elm Street") == "5 Near <12 Elm Street|address>"
+  expect marked("3 555-3 3 Street") == "3 <555-3 3 Street|address>"
 }
 
 test "digits that stand first on a line are part of an identifier that needs them" {
@@ -152,7 +153,7 @@ test "digits that stand first on a line are part of an identifier that needs the
     ("12 Elm Street, Apt.\n4", "address"),
     ("12 Elm Street, Apt. 123456", "address"),
     ("12 Elm Street 14 Oak Street", "address"),
-    ("3 555-3 3 Street", "address"),
+    ("3 555-3-3 3 Street", "address"),
     ("4 March 2019\n12 Elm Street", "address"),
   )
   expect marked("{phrase} is it") == "<{phrase}|{kind}> is it"
@@ -335,7 +336,7 @@ test "an address has all of its house number and its apartment" {
 
 const house_numbers: List<Text> = ["7", "221B", "12-14", "123-45", "12-B", "12½", "12 1/2"]
 const streets: List<Text> = ["Elm Street", "N. 5th Ave", "Old Mill Rd"]
-const directions: List<Text> = ["", " NW", ", N.W.", " S", " West"]
+const compass_points: List<Text> = ["", " NW", ", N.W.", " S", " West"]
 
 const units: List<Text> = [
   ", Apt. 4", " Apt 4-B", ", Unit B-12", " #3-101", ",\nSuite 200", " Flat C",
@@ -349,7 +350,13 @@ test "an address is found whole, whatever form each of its parts has" (
 ) {
   address = house_numbers[house % house_numbers.size]
     + " {streets[street % streets.size]}"
-    + directions[direction % directions.size]
+    + compass_points[direction % compass_points.size]
     + units[unit % units.size]
   expect phrases_in("It is at {address}, in town.") == [address]
+}
+
+test "an address doesn't take the words after it" {
+  expect phrases_in(each("At 12 Elm Street, N. Lee said", "At 12 Elm Street west of here"))
+    == ["12 Elm Street"]
+  expect phrases_in("At 12 Elm Street, Apt. 4-and more") == ["12 Elm Street, Apt. 4"]
 }
