@@ -360,3 +360,8 @@ test "an address doesn't take the words after it" {
     == ["12 Elm Street"]
   expect phrases_in("At 12 Elm Street, Apt. 4-and more") == ["12 Elm Street, Apt. 4"]
 }
+
+test "a date as a witness says it, or as a form prints it" {
+  date = each("March the 3rd, 1984", "March 3rd of 1984", "March 3,1984", "3-Mar-84")
+  expect marked("Born {date}.") == "Born <{date}|date>."
+}
