@@ -365,3 +365,17 @@ test "a date as a witness says it, or as a form prints it" {
   date = each("March the 3rd, 1984", "March 3rd of 1984", "March 3,1984", "3-Mar-84")
   expect marked("Born {date}.") == "Born <{date}|date>."
 }
+
+test "a date is found with any of the usual words and marks between its parts" {
+  (day, month) = each(("3", "March"), ("23rd", "SEPT"))
+  start = each(
+    "{month} {day}",
+    "{month} the {day}",
+    "{month}-{day}",
+    "{day} {month}",
+    "{day} of {month}",
+    "{day}/{month}",
+  )
+  date = start + each(" ", ", ", ",", " of ", ", of\n", "-") + each("1984", "'84", "\u{2019}84")
+  expect marked("born on {date} here", [:date]) == "born on <{date}|date> here"
+}
