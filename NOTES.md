@@ -48,7 +48,8 @@
   those with 5 or more. A misspelling has to begin with a capital.
 - The pieces of a spelled-out name or a regrouped number may be 4 bytes apart. Where a line breaks,
   white space and a line number don't count toward that.
-- A date needs a day, a month and a year, and months are in English. One date written in two formats
+- A date needs a day, a month and a year, and months are in English. Beside a month's name, a year of
+  two digits needs an apostrophe or a hyphen, as in "3-Mar-84". One date written in two formats
   gets two labels.
 - An address is a house number, a street and any apartment. The town and postal code stay, and so
   does a direction such as NW with no apartment after it.

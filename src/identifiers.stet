@@ -260,20 +260,35 @@ fn day_end(text: Str, start: Size) -> Size? {
   listed_word_end(text, end, ["st", "nd", "rd", "th"]) else end
 }
 
-// Matches "March 3, 2019", "3-Mar-2019" or "3rd day of March 2019". Without the year, "May 3" may
+// Matches what stands between two parts of a date, which may be nothing or have some of `fillers`.
+fn date_gap_end(text: Str, start: Size, fillers: [Text]) -> Size? {
+  bare = if text.get(start) == ',' { start + 1 } else { start }
+  var at = space_end(text, start) else separator_end(text, start) else bare
+  while listed_word_end(text, at, fillers) is some(end) { at = try space_end(text, end) }
+  at
+}
+
+// Matches 1984 or '84, with the gap before it.
+fn year_end(text: Str, start: Size) -> Size? {
+  at = try date_gap_end(text, start, ["of"])
+  (first, size) = try text.decode_char(at)
+  if words.is_apostrophe(first) {
+    digits_end(text, at + size, 2, 2)
+  } else {
+    digits_end(text, at, 4, 4)
+  }
+}
+
+// Matches "March 3, 2019", "3-Mar-19" or "3rd day of March 2019". Without the year, "May 3" may
 // well be a person and a number.
 fn date_end(text: Str, start: Size) -> Size? {
   if numeric_date_end(text, start) is some(end) { return end }
-  var at = start
   if month_end(text, start) is some(end) {
-    at = try day_end(text, try space_end(text, end))
-  } else {
-    at = try separator_end(text, try day_end(text, start))
-    while listed_word_end(text, at, ["day", "of"]) is some(end) { at = try space_end(text, end) }
-    at = try month_end(text, at)
+    return year_end(text, try day_end(text, try date_gap_end(text, end, ["the"])))
   }
 
-  digits_end(text, try (space_end(text, at) else separator_end(text, at)), 4, 4)
+  at = try month_end(text, try date_gap_end(text, try day_end(text, start), ["day", "of"]))
+  year_end(text, at) else digits_end(text, try hyphen_end(text, at), 2, 2)
 }
 
 // Matches "4B", "C" or "B-12".
@@ -401,13 +416,14 @@ fn identifier_at(rest: Str, start: Size, kinds: [Kind]) -> Identifier? {
 }
 
 // Matches a word that has a space and another word after it. That's most of any text, and no
-// identifier begins that way, so it saves trying every kind.
+// identifier but "March the 3rd" begins that way, so it saves trying every kind.
 fn plain_word_end(text: Str, start: Size) -> Size? {
   end = run_end(text, start, words.is_letter)
   is_plain = end > start
     and text.get(end) == ' '
     and char_at(text, end + 1) is some(next)
     and words.is_letter(next)
+    and not (next is 't' | 'T' and month_end(text, start) is not none)
   if is_plain { end } else { none }
 }
 

@@ -75,6 +75,7 @@ test "dates" {
     "3 MARCH\n2019",
     "3rd day of March, 2019",
     "3-Mar-2019",
+    "03MAR2019",
   )
   expect marked("On {date} 10 came.") == "On <{date}|date> 10 came."
   expect marked("06.12.34.56.78") == "<06.12.34.56.78|phone>"
@@ -103,6 +104,8 @@ test "ordinary numbers and signs aren't identifiers" {
     "meet @ noon",
     "a@b",
     "page 12-14",
+    "March 3-15",
+    "in March of 1984",
   )
   expect marked(text) == text
 }
@@ -174,7 +177,7 @@ test "where the two readings disagree, both are offered" {
 
 const fragments: List<Text> = [
   "3 ", "12 ", "05 ", "555 ", "555-", "0199 ", "1984 ", "4111 1111 ", "123-45-", "3/4/", "March ",
-  "Elm ", "Street ", "Apt. ", "a@", "b.org ", "is ", "\n", "\n", "\n 7 ", "\n\n12 ",
+  "Elm ", "Street ", "Apt. ", "a@", "b.org ", "is ", "the ", "\n", "\n", "\n 7 ", "\n\n12 ",
 ]
 
 test "skipping line numbers loses nothing that's found without doing so" (picks: List<u8>) {
