@@ -35,3 +35,7 @@ test "a line that could be misread is refused, with its number" {
 test "any name is read or refused" (name: Text) {
   _ = parse("person: {name}") catch _ { return }
 }
+
+test "two people on lines that end in CR alone are two people" {
+  expect parse("person: Maria Alvarez\rperson: Tom Lee\r").people.size == 2
+}
