@@ -39,3 +39,10 @@ test "any name is read or refused" (name: Text) {
 test "two people on lines that end in CR alone are two people" {
   expect parse("person: Maria Alvarez\rperson: Tom Lee\r").people.size == 2
 }
+
+test "a list is read the same whatever ends its lines" {
+  ending = each("\r\n", "\r", "\u{b}", "\u{c}", "\u{85}", "\u{2028}", "\u{2029}")
+  list = "# Clients\nperson: Maria Alvarez\n\nperson: Tom Lee\nfind: email\n"
+  expect parse(list.replace("\n", ending)) == parse(list)
+  expect parse("{list}Jo".replace("\n", ending)) fails InvalidLine { line_number: 6, .. }
+}
