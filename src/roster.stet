@@ -128,7 +128,8 @@ fn Roster.add_line(edit self, line: Str) {
 
 pub fn parse(text: Str) -> Roster {
   var roster = Roster {}
-  for index, line in text.trim_prefix("\u{feff}").lines() {
+  lines = text.trim_prefix("\u{feff}").replace("\r\n", "\n")
+  for index, line in unicode.split_where(lines, words.is_line_break) {
     if line.is_blank() or line.trim().starts_with("#") { continue }
     roster.add_line(line) catch problem { fail InvalidLine { line_number: index + 1, problem } }
   }

@@ -50,7 +50,8 @@ fn fixed_rows(state: Review, columns: Size?) -> List<Text> {
   case = state.case() else return [status, "Case: none."]
   document = state.document(case)
   list = state.finder.list
-  line = document.text[..case.span.start].count("\n") + 1
+  above = document.text[..case.span.start]
+  line = above.count("\n") + above.count("\r") - above.count("\r\n") + 1
   whole = excerpt.around(document.text, case.span)
   sentence = if columns is some(width) {
     whole.fitted(width - sentence_heading.size)

@@ -80,3 +80,8 @@ test "C widens the context, and S spells the phrase in two ways" {
   expect rows_after("s", text)[detail_row] == "Detail: capital T, O, M"
   expect rows_after("ss", text)[detail_row] == "Detail: capital Tango, Oscar, Mike"
 }
+
+test "a case is announced the same whatever ends the lines" {
+  rows = rows_after("", letter.replace("\n", each("\r\n", "\r")))
+  expect rows[1] == rows_after("")[1] and rows[3] == rows_after("")[3]
+}

@@ -3,6 +3,7 @@ import ./cases { Case, Document, Label }
 import ./names
 import ./queue { Decision, Queue }
 import ./roster { Roster }
+import ./words
 
 // The keys 1 to 9.
 pub const choices_at_once = 9
@@ -61,7 +62,10 @@ pub fn finding(list: Roster, case: Case, text: Str, occurrence: (Size, Size)) ->
   }
 
   if names.is_possessive(text[case.span.end..]) { said.add(", possessive") }
-  if text[case.span.start..case.span.end].has('\n') { said.add(", line break") }
+  if text[case.span.start..case.span.end].char_list().any(words.is_line_break) {
+    said.add(", line break")
+  }
+
   "{said}."
 }
 
