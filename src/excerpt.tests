@@ -38,3 +38,7 @@ test "any excerpt fits its row, and keeps its phrase" (before: Text, after: Text
   shown = excerpt_of("{left}|Tom|{right}").fitted(30).text()
   expect unicode.display_width(shown) <= 30 and shown.contains("[Tom]")
 }
+
+test "another date in the same month isn't an occurrence of this one" {
+  expect excerpt_of("From March 3, 1984 to |March 5, 1984|.").occurrence() == (1, 1)
+}
