@@ -42,3 +42,25 @@ test "any excerpt fits its row, and keeps its phrase" (before: Text, after: Text
 test "another date in the same month isn't an occurrence of this one" {
   expect excerpt_of("From March 3, 1984 to |March 5, 1984|.").occurrence() == (1, 1)
 }
+
+type Houses = List<u8> where 1 <= it.size <= 6
+
+test "a phrase's occurrences are the ones with all its words and numbers" (
+  houses: Houses,
+  pick: u8,
+) {
+  street = each("", " Elm Street")
+  phrases = houses.map(house => "{[1, 11, 12][house % 3]}{street}")
+  at = pick % phrases.size
+  shown = Excerpt {
+    before: phrases[..at].map(phrase => "{phrase} or ").join(""),
+    phrase: phrases[at],
+    after: phrases[at + 1..].map(phrase => " or {phrase}").join(""),
+  }
+
+  expect shown.occurrence()
+    == (
+      phrases[..=at].count(other => other == phrases[at]),
+      phrases.count(other => other == phrases[at]),
+    )
+}
