@@ -103,10 +103,27 @@ pub fn Excerpt.fitted(self, columns: Int) -> Excerpt {
   }
 }
 
+fn numbers_in(text: Str) -> List<Text> {
+  unicode
+    .split_where(text, char => not char.is_digit())
+    .filter(run => not run.is_empty())
+    .map(run => Text(run))
+}
+
+// Returns what a text is compared by, which is its words and its numbers, in order.
+fn keys_of(text: Str) -> List<Text> {
+  var keys = List<Text>(), end = 0
+  for word in words.split(text) {
+    keys.append(numbers_in(text[end..word.span.start]))
+    keys.push(word.key)
+    end = word.span.end
+  }
+
+  keys + numbers_in(text[end..])
+}
+
 fn whole_word_count(text: Str, phrase: Str) -> Size {
-  keys = words.split(text).map(word => word.key)
-  wanted = words.split(phrase).map(word => word.key)
-  if wanted.is_empty() { return text.count(phrase) }
+  (keys, wanted) = (keys_of(text), keys_of(phrase))
   List.filled_by(keys.size, at => at).count(at => keys[at..].first_items(wanted.size) == wanted)
 }
 
