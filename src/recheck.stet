@@ -26,9 +26,20 @@ fn search_passage(
 ) -> List<Finding> {
   proved require place.end <= original.size
     and passage.text.bytes == original.bytes[place.start..place.end]
-  claim any Finder.find(_, _) returned found { has_moved(result, found, place.start) }
-  claim any Finder.find_names(_, _) returned found { has_moved(result, found, place.start) }
-  claim any Lookalikes.find(_, _) returned found { has_moved(result, found, place.start) }
+
+  // Each search is given the whole passage, and all that it finds is returned.
+  claim any Finder.find(_, searched) returned found {
+    searched.text == passage.text and has_moved(result, found, place.start)
+  }
+
+  claim any Finder.find_names(_, searched) returned found {
+    searched.text == passage.text and has_moved(result, found, place.start)
+  }
+
+  claim any Lookalikes.find(_, searched) returned found {
+    searched.text == passage.text and has_moved(result, found, place.start)
+  }
+
   claim finder.keeps_numbers_of(old finder)
 
   (finder.find(passage) + finder.find_names(passage) + loose.find(passage)).map(finding => Finding {
