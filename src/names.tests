@@ -222,3 +222,7 @@ test "a surname after a comma isn't taken for the first name of the person befor
   expect marked("I asked Lee, Martin left", "person: Martin Lee\nperson: Jo Martin")
     == "I asked <Lee|surname|1>, <Martin|part_of_name|1,2> left"
 }
+
+test "a word at the end of a line doesn't take the initial that begins the next" {
+  expect marked("wrote to\nM. Alvarez") == "wrote to\n<M. Alvarez|initial_and_surname|1>"
+}
