@@ -226,3 +226,11 @@ test "a surname after a comma isn't taken for the first name of the person befor
 test "a word at the end of a line doesn't take the initial that begins the next" {
   expect marked("wrote to\nM. Alvarez") == "wrote to\n<M. Alvarez|initial_and_surname|1>"
 }
+
+test "a name that begins a line is found the same after any word in lower case" {
+  word = each("to", "an", "the", "me")
+  name = each("M. Alvarez", "M.A.", "Maria", "O'Brien")
+  start = words.split(name)[0].key
+  list = "{family}\nperson: {word}{start} Kim"
+  expect marked("{word}\n{name}", list) == "{word}\n{marked(name, list)}"
+}
