@@ -169,6 +169,15 @@ fn Search.readings(self, at: Size) -> List<Reading> {
 
     // "Robert's" isn't "Roberts".
     if not gap.may_be_inside_word() or is_possessive(@after(next_word - 1)) { break }
+
+    // Nor is "to", with the M of "M. Lee" on the next line, a "Tom".
+    if gap.mark == :blank
+        and gap.has_line_break
+        and not words.is_capitalized(@written(at))
+        and words.is_capitalized(@written(next_word)) {
+      break
+    }
+
     key.add(@words[next_word].key)
     next_word += 1
   }
