@@ -9,6 +9,14 @@
 - With Lois Lane listed, is "12  Then Lane" an address, or a line number and her surname? For now it's
   an address, like "12 Elm Lane", and she gets her own label there only if that case is kept. "12 Lois
   Lane" and "12 Ms. Lane" are the person, so if there's such a street, its house number stays.
+- Should an identifier be followed across a page's heading, or a line number of three digits? For now
+  it isn't, so part of a number that's broken there can stay in a ready copy.
+- Which other forms should be found? README.md lists some that aren't, such as an IBAN in groups.
+- Should the "john." at the end of a line be hidden with "smith@example.com" on the next? For now it
+  stays, since it may end a sentence.
+- Should a file that already has labels, from an earlier run, be refused? For now they stay, so its
+  [Person 1] may not be this run's.
+- Is the Hon of a listed "Hon Lee" a title or a first name? For now it's a title, and isn't looked for.
 
 ## Rules that must always hold
 1. No character of a phrase that I hid survives at that place in the copy, and nothing else in the
@@ -28,14 +36,17 @@
 ## Other rules
 - People are numbered by their order in the list, so the same list gives the same labels in a later
   run. Identifiers are numbered as they're first seen in a run, kept ones included.
+- Digits just before a phone number may be taken as part of it, as in "02134 555-010-0199". It then
+  gets a label of its own.
 - A label replaces the whole phrase, with any line break, quote marks or transcript line number
   inside it. A title and a possessive's ending stay, as in "Mr. [Person 1]'s".
 - A first or listed middle name, or a real initial, settles a shared surname, as in "M. Alvarez". A
   title never does, and nor does a particle or a suffix alone, as in "de la Cruz" or "Cruz, Esq.".
+  A particle has to be in lower case in the list, and is otherwise a middle name.
 - Capitals that may be something else are hidden with the surname after them, but don't settle it.
-  Those are a letter after a number, another initial or a word such as Exhibit, one that's joined to
-  the word before, as in "D.C.", and several run together before a surname in capitals. The title in
-  "MS. SMITH" and the T of "DIDN'T" aren't initials at all.
+  That goes for a letter after a number, a stray capital or a word such as Exhibit, for one that's
+  joined to the word before, as in "AT&T", and for several run together before a surname in capitals.
+  The title in "MS. SMITH" and the T of "DIDN'T" aren't initials at all.
 - Any name or initials that fit two people are treated like a shared surname. So is a name whose
   letters spell someone else's, as "Van Dijk" does Vandijk, or "M.A." does Ma, and one that a line
   breaks into someone else's with no hyphen, as "Paul" and "a" do Paula. Hiding that hides both pieces.

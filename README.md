@@ -52,6 +52,12 @@ brother".
 If other digits and the start of an identifier look like one, as "101 1984" does in "Room 101
 1984-03-03", you're asked about both. Keep the false one, and hide the other.
 
+These aren't found, so listen for them yourself:
+
+- An IBAN or a bank account number with spaces in it, and the last four digits of a number alone.
+- A date that's all in words, has a range of days, or is written "1984 March 3".
+- An address with no word such as Street or Road at its end, as with Broadway or a P.O. box.
+
 ### Line numbers
 
 One or two digits that stand first on a line, after any spaces and before a space or tab, may be a
@@ -110,12 +116,13 @@ These hold for any list, files and commands. They say nothing about a step that 
 
 - If a name's case spells a first name, middle name or surname in the list, everyone who has it is
   offered, whichever search found it. Reading the list, and reducing a phrase to its letters, are
-  only tested.
+  only tested. A name inside an identifier that you hide goes with it, and isn't asked about.
 - If that's two people or more, or the case offers several for any other reason, its decision changes
   only when you keep it or choose a person while it's the current case, or when you undo.
 - At each place, the first search's match has everyone whose name fits all of it. If only a surname
-  fits, it has everyone who is called that. How far a name fits the text, and turning the match into
-  a case, are only tested. So is who a longer word or a misspelling could mean.
+  fits, it has everyone who is called that. How far a name fits the text, which capitals are
+  initials, and turning the match into a case are only tested. So is who a longer word or a
+  misspelling could mean.
 
 **Labels**
 
@@ -142,7 +149,7 @@ Besides the parts named above: finding names and identifiers, line numbers and s
 A and U do all that they should, and the screen. Drawn tests break sample names and identifiers at
 each place under any line numbers, list a surname in many ways, and write with a failing disk. The
 tests check what's written to the terminal, but no real screen reader has been tried. A 10 MB
-transcript with 100 listed people takes about 2 seconds to open and 3 to write.
+transcript with 100 listed people takes 1 to 4 seconds to open, and as long to write.
 
 ## What's checked on every run
 
