@@ -319,3 +319,24 @@ test "looking for identifiers doesn't change the label of a person who is named 
     }
   }
 }
+
+test "a Social Security number that runs onto the next page" {
+  text = "25   A.  It is 123-45-\n\n          Page 13\n\n 1   6789, yes, 123-45-6789.\n"
+  expect review_of([text], list).queue.size() == 3
+  expect ready_copy(text)
+    == "25   A.  It is [SSN 1]\n\n          Page 13\n\n 1   [SSN 1], yes, [SSN 1].\n"
+}
+
+test "a date that runs past a heading with a phone number and a name in it" {
+  expect ready_copy(
+    "25   A.  I was born March 3,\n     Acme Reporting, 555-010-0142\n\u{c}     Page 13, Tom Alvarez\n 1   1984, in town.\n"
+  )
+    == "25   A.  I was born [Date 1]\n     Acme Reporting, [Phone 1]\n\u{c}     Page 13, [Person 2]\n 1   [Date 1], in town.\n"
+}
+
+test "an address that runs onto the next page, and a phone number that doesn't" {
+  expect ready_copy(
+    "25   A.  I live at 42 Elm\r\n\r\n     Page 13\r\n\r\n 1   Street. Call 555-010-0199\r\n     Page 14\r\n 1   any time.\r\n"
+  )
+    == "25   A.  I live at [Address 1]\r\n\r\n     Page 13\r\n\r\n 1   [Address 1]. Call [Phone 1]\r\n     Page 14\r\n 1   any time.\r\n"
+}

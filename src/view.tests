@@ -85,3 +85,10 @@ test "a case is announced the same whatever ends the lines" {
   rows = rows_after("", letter.replace("\n", each("\r\n", "\r")))
   expect rows[1] == rows_after("")[1] and rows[3] == rows_after("")[3]
 }
+
+test "each part of an identifier that runs onto the next page says so" {
+  text = "25  Call (555)\n\n  Page 13\n\n 1  010-0199. It is 555-010-0199."
+  expect rows_after("", text)[3] == "Found: (555), phone number, page break."
+  expect rows_after("n", text)[3] == "Found: 010-0199, phone number, page break."
+  expect rows_after("nn", text)[3] == "Found: 555-010-0199, phone number."
+}
