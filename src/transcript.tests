@@ -340,3 +340,57 @@ test "an address that runs onto the next page, and a phone number that doesn't" 
   )
     == "25   A.  I live at [Address 1]\r\n\r\n     Page 13\r\n\r\n 1   [Address 1]. Call [Phone 1]\r\n     Page 14\r\n 1   any time.\r\n"
 }
+
+table HeadingLine | text: Str {
+  page            | "Page 13"
+  number_alone    | "13"
+  form_feed       | "\u{c}Deposition, Volume 2"
+  name            | "Tom Alvarez \u{2014} Direct"
+  speakers_mark   | "A. Alvarez, cross"
+  phone           | "Acme Reporting, 555-010-0142"
+  date            | "June 1, 2020"
+}
+
+type HeadingLines = List<HeadingLine> where 1 <= it.size <= 8
+
+// All that stands between the words of one page and those of the next.
+data PageBreak { lines: HeadingLines, is_wide: Bool, margin: Margin }
+
+fn PageBreak.text(self, next_line: LineNumber = 1) -> Text {
+  ending = (if @margin.ending == :crlf { "\r\n" } else { "\n" }).repeat(@margin.blank_lines + 1)
+  indent = " ".repeat(if @is_wide { 600 } else { 5 })
+  @lines.map(line => "{ending}{indent}{line.text}").join("")
+    + Margin { ..@margin, number: next_line }.text()
+}
+
+test "wherever a heading breaks an identifier, each part is a case with its one-line label" (
+  page_break: PageBreak,
+  pick: u8,
+) {
+  (_, sample) = samples[pick % samples.size]
+  start = "24  Q. Is it {sample.replace("|", "")}?\n25  A. It is "
+  for broken in ways_to_break(sample, "|")[1..] {
+    (head, some(tail)) = broken.cut('|') else panic("it's broken")
+    text = "{start}{head}{page_break.text()}{tail}"
+    cases = review_of(["{text}\n 2  as I said."], list).queue.cases.value
+    parts = cases[1..].filter(case => case.choices == cases[0].choices)
+    expect parts.map(part => (part.span.start, part.span.end))
+      == [(start.size, start.size + head.size), (text.size - tail.size, text.size)]
+    expect parts.all(part => part.description == "{cases[0].description}, page break")
+  }
+}
+
+test "skipping a heading loses nothing that's found without doing so" (
+  page_break: PageBreak,
+  pick: u8,
+) {
+  all = samples + name_samples + [("Email", "T. Alvarez|@|example.com")]
+  for broken in ways_to_break(all[pick % all.size].1, "|")[1..] {
+    // Before a line 2, the same lines aren't a heading.
+    text = "24  Q. Yours?\n25  A. It is {broken}, yes"
+    offered = review_of([text.replace("|", page_break.text())], list).queue.cases.value
+    for plain in review_of([text.replace("|", page_break.text(2))], list).queue.cases.value {
+      expect offered.any(case => case.span.holds(plain.span))
+    }
+  }
+}
