@@ -1,22 +1,12 @@
 # Notes
 
 ## Open questions
-- Where skipping a line number would lose an identifier that's found without skipping, which wins?
-  For now nothing is lost, in the ways that README.md lists under "Line numbers". So two cases can
-  overlap, and the 78 under "06 12 34 56" is hidden unless the line above has a number too.
-- Does an indented "Q." or "A." with no line number begin its line? For now it does, since that asks
-  who is meant and doesn't guess.
-- With Lois Lane listed, is "12  Then Lane" an address, or a line number and her surname? For now it's
-  an address, like "12 Elm Lane", and she gets her own label there only if that case is kept. "12 Lois
-  Lane" and "12 Ms. Lane" are the person, so if there's such a street, its house number stays.
-- Should an identifier be followed across a page's heading, or a line number of three digits? For now
-  it isn't, so part of a number that's broken there can stay in a ready copy.
-- Which other forms should be found? README.md lists some that aren't, such as an IBAN in groups.
-- Should the "john." at the end of a line be hidden with "smith@example.com" on the next? For now it
-  stays, since it may end a sentence.
-- Should a file that already has labels, from an earlier run, be refused? For now they stay, so its
-  [Person 1] may not be this run's.
-- Is the Hon of a listed "Hon Lee" a title or a first name? For now it's a title, and isn't looked for.
+- Should a heading be allowed a line such as "13  Smith v. Jones", or a "13" with a space after it? By
+  the rule that's a numbered line, so part of an identifier that's broken there can stay in a ready copy.
+- Are blank lines alone, before a line 1, a page's heading? For now they aren't, so an identifier
+  there is one case, as rule 7 says, and the 1 is replaced with it.
+- With "42" at the end of a page and "1  Elm Street" on the next, should "1 Elm Street" be offered as
+  well as the two parts? For now it is, by rule 8, so the line number stays only if that case is kept.
 
 ## Rules that must always hold
 1. No character of a phrase that I hid survives at that place in the copy, and nothing else in the
@@ -28,8 +18,8 @@
 5. My originals are never changed.
 6. Everything is said in words, and never by color or position alone.
 7. A name or an identifier broken across two numbered lines is offered whole, with the label that it
-   has on one line.
-8. Taking digits for a line number never leaves an identifier unoffered.
+   has on one line. An identifier broken by a page's heading is offered on both pages, with that label.
+8. Taking digits for a line number, or lines for a heading, never leaves an identifier unoffered.
 9. A speaker's mark is in no case, and a shared surname after one needs its own decision, with
    everyone who has it on offer.
 

@@ -77,8 +77,7 @@ Skipping never loses an identifier:
 Where the rule stops:
 
 - Three digits, "12.", a number alone on its line, or one after a tab or ">" isn't a line number.
-- Nothing is followed across a page's heading. An identifier that's spread over more than 512 bytes
-  isn't found.
+- An identifier that's spread over more than 512 bytes, apart from any heading, isn't found.
 - A line has to break where it could with no numbers. An email address isn't followed once it looks
   complete, or a number that begins with + or 0 once it has ten digits.
 - Digits that only look like a line number stay, such as the 1 of "1 555-010-0199" at a line's start.
@@ -86,6 +85,29 @@ Where the rule stops:
 - If you look for addresses, a line number and words such as "THE COURT" or "Then Lane" are offered as
   one. Keep it, and the search of the copies asks about any name in it. A listed Lane with a first
   name, an initial or a title is offered as the person.
+
+### Pages' headings
+
+A page's heading is what stands between a numbered line and the next numbered line, if that one is
+numbered 1, and at most eight lines between them aren't blank. An identifier that's whole when the
+heading and the 1 are skipped is found that way, however wide the heading is.
+
+Its part on each page is a case, with the kind and label that the whole has on one line, and the Found
+row says "page break". Hiding the parts leaves the heading and the line number in place. Names and
+identifiers in a heading are cases too.
+
+If the text also reads as another identifier without skipping, you're asked about both, unless that one
+is all inside a part. So "42" on one page and "1  Elm Street" on the next also raise "1 Elm Street".
+Keep the false one, and hide the parts.
+
+Where the rule stops:
+
+- A name is found part by part, so one that's hyphenated across a heading may be missed.
+- Pages without line numbers have no headings, and nor has one whose first line isn't numbered 1.
+- A line such as "13  Smith v. Jones", or a "13" with a space after it, is a numbered line. Nothing is
+  followed past it from above the heading.
+- Blank lines alone aren't a heading. An identifier runs across them as it does between any two
+  numbered lines, in one case.
 
 ### Speakers' marks
 

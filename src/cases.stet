@@ -1,9 +1,9 @@
 // Turns what's found in the documents into cases, each with the labels that it could be given.
-import ./identifiers
+import ./identifiers { Identifier }
 import ./names
 import ./roster { Kind, Roster }
 import ./span { Span }
-import ./transcript { Passage, Transcript }
+import ./transcript { Passage, Splice, Transcript }
 import ./words
 
 pub data Document { name: Text, text: Text }
@@ -77,7 +77,7 @@ pub fn Finder.new(list: Roster) -> Finder {
   Finder { list, index: names.Index.new(list) }
 }
 
-fn Finder.label_for(edit self, identifier: identifiers.Identifier) -> Label {
+fn Finder.label_for(edit self, identifier: Identifier) -> Label {
   claim result is :identifier(kind, number)
     and kind == identifier.kind
     and @number_of(kind, identifier.key) == number
@@ -124,7 +124,7 @@ fn Finder.is_person(self, passage: Passage, address: Span, mentions: [names.Ment
     and identifiers.find(before, @list.kinds).is_empty()
 }
 
-fn Finder.identifiers_in(self, passage: Passage) -> List<identifiers.Identifier> {
+fn Finder.identifiers_in(self, passage: Passage) -> List<Identifier> {
   var found = identifiers.find(passage, @list.kinds)
   if found.any(identifier => identifier.kind == :address) {
     mentions = @index.find(passage)
@@ -136,25 +136,62 @@ fn Finder.identifiers_in(self, passage: Passage) -> List<identifiers.Identifier>
   found
 }
 
-// Returns the findings in order. A name inside an identifier is left to that identifier's case.
-pub fn Finder.find(edit self, passage: Passage) -> List<Finding> {
+// Returns the parts of the identifiers that run from one page to the next, in order, at their
+// places in the transcript. Each has the kind and key of the whole.
+fn Finder.parts_in(self, splices: [Splice]) -> List<Identifier> {
+  var parts = List<Identifier>()
+  for splice in splices {
+    for whole in @identifiers_in(splice.whole()) {
+      for span in splice.parts_of(whole.span) { parts.push(Identifier { ..whole, span }) }
+    }
+  }
+
+  parts.sorted_by(part => part.span.start)
+}
+
+pub fn at_page_break(description: Str) -> Text { "{description}, page break" }
+
+// A name inside an identifier is left to that identifier's case.
+fn Finder.names_between(self, passage: Passage, found: [Identifier]) -> List<Finding> {
   var findings = List<Finding>(), end = 0
-  for identifier in @identifiers_in(passage) {
+  for identifier in found {
     if end < identifier.span.start {
       findings.append(@names_in(passage, end, identifier.span.start))
     }
-
-    label = @label_for(identifier)
-    findings.push(Finding {
-      span: identifier.span,
-      description: identifier.kind.description,
-      choices: [label],
-    })
 
     end = identifier.span.end
   }
 
   findings + @names_in(passage, end, passage.text.size)
+}
+
+// Returns the findings in order. They include those of `parts`, from `parts_in`, that lie in the
+// passage, and anything inside one of those is left to its case.
+pub fn Finder.find(edit self, passage: Passage, parts: [Identifier] = []) -> List<Finding> {
+  var offered = List<(Identifier, Text)>()
+  var is_in_part = List.filled(passage.text.size, false)
+  for part in parts[parts.partition_point(other => other.span.start < passage.start)..] {
+    if part.span.start >= passage.end() { break }
+    span = part.span.moved_by(-passage.start)
+    is_in_part[span.start..span.end].fill(true)
+    offered.push((Identifier { ..part, span }, at_page_break(part.kind.description)))
+  }
+
+  unbroken = @identifiers_in(passage)
+  for identifier in unbroken {
+    if is_in_part[identifier.span.start..identifier.span.end].has(false) {
+      offered.push((identifier, identifier.kind.description))
+    }
+  }
+
+  var findings = @names_between(passage, unbroken)
+  findings.retain(name => is_in_part[name.span.start..name.span.end].has(false))
+  for (identifier, description) in offered.sorted_by(((found, _)) => found.span.start) {
+    findings.push(Finding { span: identifier.span, description, choices: [@label_for(identifier)] })
+  }
+
+  findings.sort_by(finding => finding.span.start)
+  findings
 }
 
 // Every case is made here, so that whichever search found a name, and whoever that took it for,
@@ -181,8 +218,10 @@ pub fn Finder.cases_in(edit self, documents: [Document]) -> List<Case> {
   var cases = List<Case>()
   for number, document in documents {
     source = Transcript.new(document.text)
-    for speech in source.speeches() {
-      for finding in @find(speech) {
+    speeches = source.speeches()
+    parts = @parts_in(source.splices(speeches))
+    for speech in speeches {
+      for finding in @find(speech, parts) {
         span = finding.span.moved_by(speech.start)
         cases.push(@case_for(number, document.text, Finding { ..finding, span }))
       }

@@ -28,7 +28,7 @@ fn search_passage(
     and passage.text.bytes == original.bytes[place.start..place.end]
 
   // Each search is given the whole passage, and all that it finds is returned.
-  claim any Finder.find(_, searched) returned found {
+  claim any Finder.find(_, searched, _) returned found {
     searched.text == passage.text and has_moved(result, found, place.start)
   }
 

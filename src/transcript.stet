@@ -6,10 +6,19 @@ import ./words
 const digits = ascii_set_where(byte => byte is '0'..='9')
 const blanks = ascii_set(" \t")
 
+// Blank lines don't count.
+const max_heading_lines = 8
+
 // `unnumbered` is the text with spaces over whatever may be a line number, and over the blank lines
 // just before one, so a position is the same in both. Each of `numbered_lines` starts at its
-// number.
-pub type Transcript { text: Str, unnumbered: Text, numbered_lines: List<Span> }
+// number. Each of `headings` runs from the end of a page through the number of the next one's
+// line 1.
+pub type Transcript {
+  text: Str,
+  unnumbered: Text,
+  numbered_lines: List<Span>,
+  headings: List<Span>,
+}
 
 // A part of a transcript that's searched by itself. Positions in it count from `start`.
 pub type Passage {
@@ -18,6 +27,17 @@ pub type Passage {
   pub readonly unnumbered: Str,
   numbered_lines: [Span],
 }
+
+// Text that runs from page to page, with the headings cut out. Positions count from its own start.
+pub type Splice {
+  text: Text = "",
+  unnumbered: Text = "",
+  numbered_lines: List<Span> = [],
+  pages: List<Page> = [],
+}
+
+// One page's share of a splice, which is `offset` bytes further on in the transcript.
+data Page { span: Span, offset: Size }
 
 // Visits each line, with its line break. CR LF counts as two breaks around an empty line.
 fn each_line(text: Str, visit: fn(Span)) {
@@ -45,19 +65,32 @@ fn line_number_in(text: Str, line: Span) -> Span? {
 
 pub fn Transcript.new(text: Str) -> Transcript {
   var bytes = copy text.bytes, numbered_lines = List<Span>(), margin_start = 0
+  var headings = List<Span>(), page_end: Size? = none, lines_between = 0
   each_line(text, line => {
-    var words_start = line.start
-    if line_number_in(text, line) is some(number) {
+    line_number = line_number_in(text, line)
+    has_words = not unicode.trim(text[(line_number?.end else line.start)..line.end]).is_empty()
+    if line_number is some(number) {
+      if page_end is some(start)
+          and 1 <= lines_between <= max_heading_lines
+          and text[number.start..number.end].to_int() == 1 {
+        headings.push(Span { start, end: number.end })
+      }
+
       bytes[margin_start..number.end].fill(' ')
       numbered_lines.push(Span { start: number.start, end: line.end })
-      (margin_start, words_start) = (number.end, number.end)
+      (margin_start, lines_between) = (number.end, 0)
+
+      // An empty last line's break goes with the heading, or it would end an identifier.
+      page_end = if has_words { line.end } else { number.end + 1 }
+    } else if has_words {
+      lines_between += 1
     }
 
-    if not unicode.trim(text[words_start..line.end]).is_empty() { margin_start = line.end }
+    if has_words { margin_start = line.end }
   })
 
   unnumbered = bytes.into_text() else panic("only whole characters were replaced")
-  Transcript { text, unnumbered, numbered_lines }
+  Transcript { text, unnumbered, numbered_lines, headings }
 }
 
 pub fn Transcript.passage(self, start: Size, end: Size) -> Passage {
@@ -127,4 +160,76 @@ pub fn Transcript.speeches(self) -> List<Passage> {
 
   speeches.push(@passage(start, @text.size))
   speeches
+}
+
+pub fn Passage.end(self) -> Size { @start + @text.size }
+
+fn passage_holding(passages: [Passage], at: Size) -> read Passage? {
+  passage = try passages.get(passages.partition_point(other => other.end() <= at))
+  if passage.start <= at { passage } else { none }
+}
+
+fn Splice.add(edit self, page: Passage) {
+  offset = page.start - @text.size
+  place = Span { start: page.start, end: page.end() }
+  first_line = page.numbered_lines.partition_point(line => line.end <= place.start)
+  for line in page.numbered_lines[first_line..] {
+    on_page = line.within(place) else break
+    @numbered_lines.push(on_page.moved_by(-offset))
+  }
+
+  @pages.push(Page { span: place.moved_by(-offset), offset })
+  @text.add(page.text)
+  @unnumbered.add(page.unnumbered)
+}
+
+// Joins the text on the two sides of each heading, as far as `passages` reach, which have to be in
+// order. It doesn't matter if a speaker's mark or a label parts them inside the heading.
+pub fn Transcript.splices(self, passages: [Passage]) -> List<Splice> {
+  var splices = List<Splice>(), spliced_to = 0
+  for at, heading in @headings {
+    above = passage_holding(passages, heading.start - 1) else continue
+    below = passage_holding(passages, heading.end) else continue
+    if spliced_to != heading.start {
+      page_start = @headings.get(at - 1)?.end else 0
+      splices.push(Splice {})
+      splices[splices.size - 1].add(@passage(max(above.start, page_start), heading.start))
+    }
+
+    spliced_to = min(below.end(), @headings.get(at + 1)?.start else @text.size)
+    splices[splices.size - 1].add(@passage(heading.end, spliced_to))
+  }
+
+  splices
+}
+
+pub fn Splice.whole(self) -> Passage {
+  Passage {
+    start: 0,
+    text: @text[..],
+    unnumbered: @unnumbered[..],
+    numbered_lines: @numbered_lines[..],
+  }
+}
+
+fn trimmed(text: Str, span: Span) -> Span? {
+  rest = unicode.trim(text[span.start..span.end])
+  if rest.is_empty() { return none }
+  start = span.start + (text[span.start..].find_bytes(rest) else panic("it was cut from there"))
+  Span { start, end: start + rest.size }
+}
+
+// Returns the places in the transcript of a phrase's part on each page, without the white space and
+// line numbers where the pages meet. A phrase that's all on one page has no parts.
+pub fn Splice.parts_of(self, phrase: Span) -> List<Span> {
+  var parts = List<Span>()
+  for page in @pages[@pages.partition_point(other => other.span.end <= phrase.start)..] {
+    part = phrase.within(page.span) else break
+    said = trimmed(@unnumbered, part) else continue
+    start = if part.start == phrase.start { part.start } else { said.start }
+    end = if part.end == phrase.end { part.end } else { said.end }
+    parts.push(Span { start, end }.moved_by(page.offset))
+  }
+
+  if parts.size > 1 { parts } else { [] }
 }

@@ -359,7 +359,11 @@ data PageBreak { lines: HeadingLines, is_wide: Bool, margin: Margin }
 fn PageBreak.text(self, next_line: LineNumber = 1) -> Text {
   ending = (if @margin.ending == :crlf { "\r\n" } else { "\n" }).repeat(@margin.blank_lines + 1)
   indent = " ".repeat(if @is_wide { 600 } else { 5 })
+
+  // With spaces after it, a page's number would be a numbered line.
+  last_ending = if @margin.ending == :padded and @lines.last() == :number_alone { "\n" } else { "" }
   @lines.map(line => "{ending}{indent}{line.text}").join("")
+    + last_ending
     + Margin { ..@margin, number: next_line }.text()
 }
 
@@ -393,4 +397,42 @@ test "skipping a heading loses nothing that's found without doing so" (
       expect offered.any(case => case.span.holds(plain.span))
     }
   }
+}
+
+test "a heading is up to eight lines between a numbered line and a line 1" {
+  heading = each(
+    "\nPage".repeat(8) + "\n 1 ",
+    "\n".repeat(20) + "Page\n01\t",
+    "\rPage\r1 ",
+    "\n24 \n25 \r\nPage\n 1 \n 2 ",
+  )
+  expect ready_copy("23 on March 3,{heading}1984") == "23 on [Date 1]{heading}[Date 1]"
+  for other in [
+    "23 on March 3,{"\nPage".repeat(9)}\n 1 1984",
+    "23 on March 3,\nPage\n 2 1984",
+    "23 on March 3,\nPage\n11 1984",
+    "23 on March 3,\nPage\n13 \n 1    1984",
+    "on March 3,\nPage\n 1 1984",
+  ] {
+    expect ready_copy(other) == other
+  }
+}
+
+test "an identifier may run over three pages, and stops at the next line's number" {
+  expect ready_copy("25 at 06 12\nPage\n 1 34\nPage\n 1 56\n 2 yes")
+    == "25 at [Phone 1]\nPage\n 1 [Phone 1]\nPage\n 1 [Phone 1]\n 2 yes"
+}
+
+test "another reading at a page's edge is offered too, unless it's inside a part" {
+  state = review_of(["25 at 42\n\nPage\n 1 Elm Street,\nPage\n 1 or 555-010-\nPage\n 1 0199"], list)
+  expect state.queue.cases.value.map(case => case.phrase)
+    == ["42", "1 Elm Street", "Elm Street", "555-010-", "555-010- Page", "0199"]
+  expect ready_copy("25 at (555)\nPage\n 1 010-0199 or 555-0100")
+    == "25 at [Phone 1]\nPage\n 1 [Phone 1] or [Phone 2]"
+}
+
+test "a name that runs onto the next page is found part by part, and isn't an address" {
+  expect ready_copy("25 so Anna\nPage 2\n 1 Alvarez") == "25 so [Person 1]\nPage 2\n 1 [Person 2]"
+  state = review_of(["25 Lois\n\nPage\n 1 Lane"], "person: Lois Lane\nfind: address")
+  expect state.queue.cases.value.map(case => case.choices) == [[:person(0)], [:person(0)]]
 }
