@@ -436,3 +436,14 @@ test "a name that runs onto the next page is found part by part, and isn't an ad
   state = review_of(["25 Lois\n\nPage\n 1 Lane"], "person: Lois Lane\nfind: address")
   expect state.queue.cases.value.map(case => case.choices) == [[:person(0)], [:person(0)]]
 }
+
+test "the search of the copies finds a hidden number regrouped on two pages" (
+  page_break: PageBreak,
+) {
+  start = "24  Q. Is it 123-45-6789?\n25  A. It is "
+  heading = page_break.text()
+  wanted = ready_copy("{start}|{heading}|; yes").replace("|", "[SSN 1]")
+  for broken in ways_to_break("1|2;3 |4;5|6;7 |8;9", heading)[1..] {
+    expect ready_copy("{start}{broken}; yes") == wanted
+  }
+}
