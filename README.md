@@ -94,7 +94,8 @@ heading and the 1 are skipped is found that way, however wide the heading is.
 
 Its part on each page is a case, with the kind and label that the whole has on one line, and the Found
 row says "page break". Hiding the parts leaves the heading and the line number in place. Names and
-identifiers in a heading are cases too.
+identifiers in a heading are cases too. The search of the copies follows the digits of a hidden number
+across a heading in the same way.
 
 If the text also reads as another identifier without skipping, you're asked about both, unless that one
 is all inside a part. So "42" on one page and "1  Elm Street" on the next also raise "1 Elm Street".

@@ -198,7 +198,7 @@ fn Lookalikes.check_digits(self, text: Str, places: [Size], edit findings: List<
 }
 
 // `text` is the passage's, with or without its line numbers.
-fn Lookalikes.find_numbers(self, passage: Passage, text: Str) -> List<Finding> {
+fn Lookalikes.numbers_in(self, passage: Passage, text: Str) -> List<Finding> {
   var findings = List<Finding>(), places = List<Size>()
   for at, byte in text.bytes {
     if not byte.is_digit() { continue }
@@ -214,9 +214,11 @@ fn Lookalikes.find_numbers(self, passage: Passage, text: Str) -> List<Finding> {
   findings
 }
 
+pub fn Lookalikes.find_numbers(self, passage: Passage) -> List<Finding> {
+  @numbers_in(passage, passage.unnumbered) + @numbers_in(passage, passage.text)
+}
+
 // The findings may overlap, and then the earlier one is the better.
 pub fn Lookalikes.find(edit self, passage: Passage) -> List<Finding> {
-  @find_numbers(passage, passage.unnumbered)
-    + @find_numbers(passage, passage.text)
-    + @find_names(passage)
+  @find_numbers(passage) + @find_names(passage)
 }

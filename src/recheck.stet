@@ -2,7 +2,7 @@
 import ./cases { Case, Document, Finder, Finding, Label }
 import ./lookalikes { Lookalikes }
 import ./queue { Decision, Queue }
-import ./redaction { Redaction }
+import ./redaction { Redaction, Stretch }
 import ./span { Span }
 import ./transcript { Passage, Transcript }
 
@@ -48,6 +48,23 @@ fn search_passage(
   })
 }
 
+// Returns the parts of hidden numbers that run from one page to the next, which may be in different
+// stretches if the heading has a label. Each stretch reads the same in the original as in the copy.
+fn search_page_breaks(loose: Lookalikes, original: Str, stretches: [Stretch]) -> List<Finding> {
+  source = Transcript.new(original)
+  passages = stretches.map(stretch => source.passage(stretch.span.start, stretch.span.end))
+  var parts = List<Finding>()
+  for splice in source.splices(passages) {
+    for whole in loose.find_numbers(splice.whole()) {
+      for span in splice.parts_of(whole.span) {
+        parts.push(Finding { ..whole, span, description: cases.at_page_break(whole.description) })
+      }
+    }
+  }
+
+  parts
+}
+
 fn search_copy(
   edit finder: Finder,
   edit loose: Lookalikes,
@@ -74,8 +91,10 @@ fn search_copy(
   // middle of a line.
   marks = transcript.speaker_marks(original)
   source = Transcript.new(written)
-  var findings = List<Finding>()
   stretches = redaction.stretches(original, redactions, marks)
+
+  // These come first, since a part that waited until the other was hidden wouldn't be found again.
+  var findings = search_page_breaks(loose, original, stretches)
   for done, stretch in stretches {
     invariant every earlier in stretches[..done] {
       any search_passage(_, _, _, _, place) returned _ { place == earlier.span }
