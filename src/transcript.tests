@@ -447,3 +447,15 @@ test "the search of the copies finds a hidden number regrouped on two pages" (
     expect ready_copy("{start}{broken}; yes") == wanted
   }
 }
+
+test "IBANs and an account in groups" {
+  text = "Pay GB29 NWBK 6016 1331 9268 19 or DE89 3704 0044 0532 0130 00, from No. 1234 5678 9012, that is, 123456789012, in 2019 2020, by card 4111 1111 1111 1111 12/27.\n"
+  expect review_of([text], list).queue.size() == 5
+  expect ready_copy(text)
+    == "Pay [Account 1] or [Account 2], from No. [Account 3], that is, [Account 3], in 2019 2020, by card [Account 4] 12/27.\n"
+}
+
+test "post office boxes" {
+  expect ready_copy("Write to P.O. Box 1234, PO BOX 1234 or Post Office\nBox 77, and see Box 12.\n")
+    == "Write to [Address 1], [Address 1] or [Address 2], and see Box 12.\n"
+}
