@@ -61,3 +61,8 @@ test "an address that only has a listed name in it is still an address" {
   expect summary(["at {address}"], "person: Lois Rose Lane\nfind: address, ssn")
     == ["0 {address} [Address 1]"]
 }
+
+test "a post office box isn't taken for a person called Box" {
+  expect summary(["P.O. Box 12"], "person: Pat Oren Box\nfind: address")
+    == ["0 P.O. Box 12 [Address 1]"]
+}

@@ -178,6 +178,7 @@ test "where the two readings disagree, both are offered" {
 const fragments: List<Text> = [
   "3 ", "12 ", "05 ", "555 ", "555-", "0199 ", "1984 ", "4111 1111 ", "123-45-", "3/4/", "March ",
   "Elm ", "Street ", "Apt. ", "a@", "b.org ", "is ", "the ", "\n", "\n", "\n 7 ", "\n\n12 ",
+  "GB29 ", "PO Box ", "post office box ",
 ]
 
 test "skipping line numbers loses nothing that's found without doing so" (picks: List<u8>) {
@@ -227,7 +228,8 @@ test "an identifier is offered even if the digits before it make another with it
 
 const neighbors: List<Text> = [
   "4", "05", "101", "007", "2019", "02134", "02134-1234", "+1", "March 3", "Apt.", "617-555-0100",
-  "020 7946 0900", "987-65-4321", "3/4/19", "9 Oak Road", "it is",
+  "020 7946 0900", "987-65-4321", "3/4/19", "9 Oak Road", "it is", "2345 6789", "2345 6789 0123",
+  "BE68 5390 0754", "P.O. Box",
 ]
 
 const whole_samples: List<Text> = [
@@ -243,6 +245,9 @@ const whole_samples: List<Text> = [
   "3 March 1984",
   "412 Elm Street",
   "555.jo@example.com",
+  "1234 5678 9012",
+  "GB29 NWBK 6016 1331 9268 19",
+  "PO Box 1234",
 ]
 
 test "whatever stands before an identifier, all of it is offered" (before: List<(u8, Bool)>) {
@@ -381,4 +386,88 @@ test "a date is found with any of the usual words and marks between its parts" {
   )
   date = start + each(" ", ", ", ",", " of ", ", of\n", "-") + each("1984", "'84", "\u{2019}84")
   expect marked("born on {date} here", [:date]) == "born on <{date}|date> here"
+}
+
+fn kinds_and_keys(text: Str, kinds: [Kind] = Kind.all) -> List<(Kind, Text)> {
+  source = Transcript.new(text)
+  find(source.whole(), kinds).map(found => (found.kind, found.key))
+}
+
+const gaps: List<Text> = [" ", " ", "\u{a0}", "\n", " \r\n> "]
+
+fn spaced(pieces: [Text], picks: [u8; 9]) -> Text {
+  var text = copy pieces[0]
+  for at, piece in pieces[1..] { text.add(gaps[picks[at] % gaps.size] + piece) }
+  text
+}
+
+type Group = Size where it <= 9999
+type GroupSize = Size where 1 <= it <= 4
+
+test "any account in groups is found whole, and is the same one without its spaces" (
+  numbers: [Group; 4],
+  has_four: Bool,
+  last_size: GroupSize,
+  picks: [u8; 9],
+) {
+  groups = numbers[..if has_four { 3 } else { 2 }].map(number => number.zero_pad(4))
+    + [Text(numbers[3].zero_pad(4)[..last_size])]
+  expect kinds_and_keys("No. {spaced(groups, picks)}, yes", [:account])
+    == [(:account, groups.join(""))]
+}
+
+type IbanGroups = List<u8> where 2 <= it.size <= 7
+
+test "any IBAN is found whole, and is the same one without its spaces" (
+  middle: IbanGroups,
+  last: u8,
+  picks: [u8; 9],
+) {
+  (full, lasts) =
+    (["NWBK", "6016", "0044", "3M02", "0130"], ["7", "00", "A1", "606", "7034", "0T12"])
+  groups = [Text("GB29")]
+    + middle.map(pick => Text(full[pick % full.size]))
+    + [Text(lasts[last % lasts.size])]
+  expect kinds_and_keys("PAY {spaced(groups, picks)} FROM IT") == kinds_and_keys(groups.join(""))
+}
+
+test "a post office box is the same one however it's written" (number: u16, picks: [u8; 9]) {
+  for way in ["P.O. Box", "P. O. Box", "PO Box", "Post Office Box"] {
+    written = spaced("{way} {number}".words().map(word => Text(word)), picks)
+    for box in [written, written.upper_ascii(), written.lower_ascii()] {
+      expect phrases_in("to {box}, yes") == [box]
+      expect kinds_and_keys(box) == kinds_and_keys("PO Box #{number}", [:address])
+      expect kinds_and_keys(box) != kinds_and_keys("PO Box {number}1")
+    }
+  }
+}
+
+test "a phone number stays one, though it has groups of four digits" {
+  phone = each("0123 4567 8901", "0123 4567 8901 234", "+49 3012 3456 789", "06 1234 5678 90")
+  expect marked("{phone}, yes") == "<{phone}|phone>, yes"
+  expect marked("0123 4567 8901\n234") == "<0123 4567 8901|phone>\n234"
+}
+
+test "a card's number doesn't take the short group after it" {
+  card = each("4111 1111 1111 1111", "4111\n1111 1111 1111", "4111 1111\n 8  1111 1111")
+  expect phrases_in(" 7  by {card} {each("12/27", "123")}") == [card]
+}
+
+test "what only looks like an account or a box isn't one" {
+  text = each(
+    "1234 5678",
+    "1234  5678  9012",
+    "1234\t5678\t9012",
+    "1234 56 7890",
+    "1234 5678 90123",
+    "2019 2020 3rd",
+    "GB29 NWBK 6016",
+    "AB12 THEN THEY LEFT",
+    "gb29 nwbk 6016 13",
+    "Box 12",
+    "tempo box 12",
+    "a P.O. box. 12 came",
+    "a PO Box I rent",
+  )
+  expect marked(text) == text
 }

@@ -69,7 +69,14 @@ const samples: List<(Text, Text)> = [
   ("Address", "12 |Old |Mill |Road"),
   ("Account", "4111 |1111 |1111 |1111"),
   ("Account", "AB-|123456-|7"),
+  ("Account", "GB29 |NWBK |6016 |13|31 |9268 |19"),
+  ("Account", "BE68 |5390 |0754 |7034"),
+  ("Address", "P.|O. |Box |1234"),
+  ("Address", "post |office |box |7"),
 ]
+
+// This isn't among the others, since after a line number such as 07 it's a phone number.
+const grouped_sample = "1234 |56|78 |9012 |34"
 
 type Few = Size where it <= 3
 type LineNumber = Size where 1 <= it <= 99
@@ -371,7 +378,8 @@ test "wherever a heading breaks an identifier, each part is a case with its one-
   page_break: PageBreak,
   pick: u8,
 ) {
-  (_, sample) = samples[pick % samples.size]
+  all = samples + [("Account", grouped_sample)]
+  (_, sample) = all[pick % all.size]
   start = "24  Q. Is it {sample.replace("|", "")}?\n25  A. It is "
   for broken in ways_to_break(sample, "|")[1..] {
     (head, some(tail)) = broken.cut('|') else panic("it's broken")
@@ -458,4 +466,14 @@ test "IBANs and an account in groups" {
 test "post office boxes" {
   expect ready_copy("Write to P.O. Box 1234, PO BOX 1234 or Post Office\nBox 77, and see Box 12.\n")
     == "Write to [Address 1], [Address 1] or [Address 2], and see Box 12.\n"
+}
+
+test "wherever a line breaks an account in groups, it has the label that it has with no spaces" (
+  inside: Margin,
+  after: Margin,
+) {
+  for broken in ways_to_break(grouped_sample, inside.text()) {
+    expect ready_copy(" 7  it is {broken}{after.text()}or 12345678901234")
+      == " 7  it is [Account 1]{after.text()}or [Account 1]"
+  }
 }
