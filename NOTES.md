@@ -3,6 +3,10 @@
 ## Open questions
 - Should a heading be allowed a line such as "13  Smith v. Jones", or a "13" with a space after it? By
   the rule that's a numbered line, so part of an identifier that's broken there can stay in a ready copy.
+- Is "1234 5678 9012 3456 78" a card's number and a 78, or one account? For now any four full groups
+  are a card's number, which ends there, so the 78 stays in a ready copy.
+- Is "07 1234 5678 9012", at the start of a line, a line number and an account? For now it's a phone
+  number, so it's hidden with the 07, under a label of its own.
 - Are blank lines alone, before a line 1, a page's heading? For now they aren't, so an identifier
   there is one case, as rule 7 says, and the 1 is replaced with it.
 - With "42" at the end of a page and "1  Elm Street" on the next, should "1 Elm Street" be offered as
@@ -54,8 +58,9 @@
   gets two labels.
 - An address is a house number, a street and any apartment. The town and postal code stay, and so
   does a direction such as NW with no apartment after it.
-- A phone number is in a North American form, or begins with + or 0. An account number is a card's
-  number, or any run of letters, digits and hyphens with at least 6 digits. An en dash ends the run.
+- A phone number is in a North American form, or begins with + or 0. Besides those in groups, an
+  account number is any run of letters, digits and hyphens with at least 6 digits. An en dash ends the
+  run.
 - Copies in which the search found more stay in the folder, called not ready, until W replaces them.
 - Any decision or undo after W means that the copies aren't ready until the next W, even if it puts
   back what was written.

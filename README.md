@@ -54,9 +54,32 @@ If other digits and the start of an identifier look like one, as "101 1984" does
 
 These aren't found, so listen for them yourself:
 
-- An IBAN or a bank account number with spaces in it, and the last four digits of a number alone.
+- An account number that has spaces but isn't in groups of four, and the last four digits of a number
+  alone.
 - A date that's all in words, has a range of days, or is written "1984 March 3".
-- An address with no word such as Street or Road at its end, as with Broadway or a P.O. box.
+- A street with no word such as Street or Road at its end, as with Broadway.
+
+### Accounts in groups, and post office boxes
+
+These are found across line breaks too:
+
+- Three or more groups of four digits, one space apart, are an account. The last may be shorter.
+- So is an IBAN: two capitals and two digits, then three or more groups of four capitals or digits.
+  The last may be shorter, and has a digit in it.
+- "P.O. Box", "PO Box" or "Post Office Box", in any case, and a number are an address.
+
+An account has the same label with or without its spaces, and a box has one however it's written.
+
+Where the rules stop:
+
+- What reads as a phone number is one, if you look for those. That goes for "0123 4567 8901", and for
+  groups straight after a line number such as 07. Nine to eleven digits with no spaces are a Social
+  Security or phone number, so they don't share a label with the same digits in groups.
+- Any four groups of four digits are a card's number, which ends there, even if they're on two lines
+  of a list. A fifth full group is offered in a second case, but a shorter one stays, as the 12 of
+  "12/27" does.
+- Two groups, groups that are two spaces apart, "Box 12" and "P.O. Box No. 12" aren't found. Nor are
+  the letters of an IBAN in lower case.
 
 ### Line numbers
 

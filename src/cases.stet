@@ -109,6 +109,8 @@ pub fn Finder.find_names(self, passage: Passage) -> List<Finding> {
 // Returns whether an address is only a number and a person, as in "12  BY MS. LANE". The surname
 // alone isn't enough, since Elm Lane is a street.
 fn Finder.is_person(self, passage: Passage, address: Span, mentions: [names.Mention]) -> Bool {
+  // A post office box has its number last, and is nobody.
+  if not passage.text[address.start].is_digit() { return false }
   [.., previous, street_type] =
     words.split(passage.text[address.start..address.end]) else return false
 

@@ -7,8 +7,9 @@ import ./span { Span }
 import ./transcript { Passage }
 import ./words
 
-// Two identifiers of one kind are the same if they have the same `key`.
-pub data Identifier { span: Span, kind: Kind, key: Text }
+// Two identifiers of one kind are the same if they have the same `key`. An account that
+// `is_only_groups` of digits gives way to a phone's or a card's number.
+pub data Identifier { span: Span, kind: Kind, key: Text, is_only_groups: Bool = false }
 
 // In a shape, 9 is a digit and a dash is a separator.
 const ssn_shapes: List<Text> = ["999-99-9999", "999999999"]
@@ -42,6 +43,8 @@ const max_street_name_words = 4
 const min_phone_digits = 8
 const max_phone_digits = 15
 const min_account_digits = 6
+const min_account_groups = 3
+const group_size = 4
 
 // Twice the longest email address. Without a limit, a long run of hex would take quadratic time.
 const max_identifier_bytes = 512
@@ -156,9 +159,52 @@ fn phone_end(text: Str, start: Size) -> Size? {
   grouped else any_shape_end(text, start, phone_shapes)
 }
 
-// Matches a card's number, or letters, digits and dashes with enough digits among them.
+// Matches one space or one line break.
+fn group_gap_end(text: Str, start: Size) -> Size? {
+  if line_break_end(text, start) is some(end) { return end }
+  (char, size) = try text.decode_char(start)
+  if is_blank(char) and char != '\t' { start + size } else { none }
+}
+
+// Matches an account's groups of four. The last may be shorter, and has a digit in it.
+fn groups_end(text: Str, start: Size, belongs: fn(Char) -> Bool) -> Size? {
+  var at = start, groups = 0, end: Size? = none
+  loop {
+    var group_end = run_end(text, at, belongs), size = group_end - at
+
+    // Only the first line break may be inside a group, or a column of numbers would be a match.
+    if shape_end(text, at, "9999") is some(whole_end)
+        and not text[start..at].char_list().any(words.is_line_break) {
+      (group_end, size) = (whole_end, group_size)
+    }
+
+    // The 3 of "3rd" isn't a group.
+    begins_word = size < group_size and text.get(group_end) is some('A'..='Z' | 'a'..='z')
+    if size > group_size or begins_word { return end }
+    groups += 1
+    if groups >= min_account_groups and text.bytes[at..group_end].any(byte => byte.is_digit()) {
+      end = group_end
+    }
+
+    if size < group_size { return end }
+    at = group_gap_end(text, group_end) else return end
+  }
+}
+
+// Matches "GB29 NWBK 6016 1331 9268 19".
+fn iban_end(text: Str, start: Size) -> Size? {
+  if text.bytes[start..] is not ['A'..='Z', 'A'..='Z', '0'..='9', '0'..='9', ..] { return none }
+  groups_end(
+    text,
+    try group_gap_end(text, start + group_size),
+    char => char is 'A'..='Z' | '0'..='9',
+  )
+}
+
+// Matches a card's number, an IBAN, or letters, digits and dashes with enough digits among them.
 fn account_end(text: Str, start: Size) -> Size? {
   if any_shape_end(text, start, card_shapes) is some(end) { return end }
+  if iban_end(text, start) is some(end) { return end }
   var end = run_end(text, start, is_alphanumeric)
   if end == start { return none }
   while hyphen_end(text, end) is some(after) {
@@ -354,6 +400,31 @@ fn address_end(text: Str, start: Size) -> Size? {
   unit_end(text, direction_end(text, street_end) else street_end) else street_end
 }
 
+// Matches `word`, in any case, with any blanks or line break after it.
+fn box_word_end(text: Str, start: Size, word: Str) -> Size? {
+  end = start + word.size
+  if not word.equals_no_case_ascii(try text.slice(start, end)) { return none }
+  line_break_end(text, end) else run_end(text, end, is_blank)
+}
+
+fn initial_end(text: Str, start: Size, letter: Str) -> Size? {
+  end = try box_word_end(text, start, letter)
+  box_word_end(text, end, ".") else end
+}
+
+// Matches "P.O. Box 12", "PO Box #12" or "Post Office Box 12-B".
+fn box_end(text: Str, start: Size) -> Size? {
+  office_end = if box_word_end(text, start, "post") is some(end) {
+    box_word_end(text, end, "office")
+  } else {
+    initial_end(text, try initial_end(text, start, "p"), "o")
+  }
+
+  at = try box_word_end(text, try office_end, "box")
+  number = box_word_end(text, at, "#") else at
+  if is_digit_at(text, number) { door_number_end(text, number) } else { none }
+}
+
 pub fn digits_of(text: Str) -> Text {
   var digits = ""
   for char in text.chars {
@@ -387,6 +458,8 @@ pub fn key_of(kind: Kind, phrase: Str) -> Text {
       if digits.size == 11 { digits.trim_prefix("1") } else { digits }
     }
     :ssn | :account => pieces.join("")
+    :address if lower.starts_with("p") and pieces.join("").cut_text("box") is (_, some(number)) =>
+      "box {number}"
     :date | :address => pieces.join(" ")
   }
 }
@@ -398,12 +471,12 @@ fn match_end(kind: Kind, text: Str, start: Size) -> Size? {
     :ssn => any_shape_end(text, start, ssn_shapes)
     :account => account_end(text, start)
     :date => date_end(text, start)
-    :address => address_end(text, start)
+    :address => address_end(text, start) else box_end(text, start)
   }
 }
 
 // Matches at the start of `rest`, which is at `start`. The longest match wins, and then the first
-// kind.
+// kind. Groups of digits are an account only if they begin nothing else.
 fn identifier_at(rest: Str, start: Size, kinds: [Kind]) -> Identifier? {
   ahead = rest.first_bytes(max_identifier_bytes)
   var size = 0, longest: Kind? = none
@@ -411,12 +484,19 @@ fn identifier_at(rest: Str, start: Size, kinds: [Kind]) -> Identifier? {
     if match_end(kind, ahead, 0) is some(end) and end > size { (size, longest) = (end, kind) }
   }
 
+  is_only_groups = longest is none and kinds.has(:account)
+  if is_only_groups {
+    (size, longest) = (try groups_end(ahead, 0, char => char.is_digit()), :account)
+  }
+
   kind = try longest
-  Identifier { span: Span { start, end: start + size }, kind, key: key_of(kind, ahead[..size]) }
+  key = key_of(kind, ahead[..size])
+  Identifier { span: Span { start, end: start + size }, kind, key, is_only_groups }
 }
 
 // Matches a word that has a space and another word after it. That's most of any text, and no
-// identifier but "March the 3rd" begins that way, so it saves trying every kind.
+// identifier but "March the 3rd" or a post office box begins that way, so it saves trying every
+// kind.
 fn plain_word_end(text: Str, start: Size) -> Size? {
   end = run_end(text, start, words.is_letter)
   is_plain = end > start
@@ -424,6 +504,7 @@ fn plain_word_end(text: Str, start: Size) -> Size? {
     and char_at(text, end + 1) is some(next)
     and words.is_letter(next)
     and not (next is 't' | 'T' and month_end(text, start) is not none)
+    and not (next is 'b' | 'B' | 'o' | 'O' and text[start] is 'p' | 'P')
   if is_plain { end } else { none }
 }
 
@@ -461,6 +542,7 @@ fn is_only_margin(passage: Passage, start: Size, end: Size) -> Bool {
 fn begins_too_early(passage: Passage, outer: Identifier, inner: Identifier) -> Bool {
   (start, end) = (outer.span.start, inner.span.start)
   if not passage.is_in_line_number(start) { return false }
+  if outer.kind == :phone and inner.is_only_groups { return false }
   if is_only_margin(passage, start, end) { return true }
 
   // "2 At 4410 Maple Avenue" looks like one address. In "2 Elm Street 4410 Maple Avenue",
@@ -492,8 +574,18 @@ fn find_skipping_line_numbers(passage: Passage, kinds: [Kind]) -> List<Identifie
   })
 }
 
+// Returns whether `later` is only the end of a card's number and a short group, such as the 12 of
+// "12/27".
+fn only_lengthens_card(text: Str, card: Identifier, later: Identifier) -> Bool {
+  later.is_only_groups
+    and card.span.start < later.span.start < card.span.end < later.span.end
+    and any_shape_end(text, card.span.start, card_shapes) == card.span.end
+    and digits_of(text[card.span.end..later.span.end]).size < group_size
+}
+
 // Returns whether `skipping` has all that matters of `written`, which read line numbers as text.
 fn replaces(passage: Passage, skipping: Identifier, written: Identifier) -> Bool {
+  if only_lengthens_card(passage.unnumbered, skipping, written) { return true }
   span = skipping.span
   has_start = span.start <= written.span.start or begins_too_early(passage, written, skipping)
 
@@ -544,6 +636,7 @@ fn starting_inside(text: Str, outer: Identifier, kinds: [Kind]) -> List<Identifi
     at = run_end(within, word_end, char => char.is_space())
     if at == within.size { return inside }
     inner = identifier_at(text[at..], at, kinds) else continue
+    if only_lengthens_card(text, outer, inner) { continue }
 
     // The year in "March 3, 2019 District Court" is no house number.
     if not (outer.kind == :date and inner.kind == :address) { inside.push(inner) }
@@ -554,7 +647,11 @@ fn starting_inside(text: Str, outer: Identifier, kinds: [Kind]) -> List<Identifi
 // "101 1984" of "Room 101 1984-03-03" looks like a phone number.
 fn cut_off_by(found: [Identifier], text: Str, kinds: [Kind]) -> List<Identifier> {
   var is_offered = List.filled(text.size, false), cut_off = List<Identifier>()
-  for outer in found { is_offered[outer.span.start..outer.span.end].fill(true) }
+
+  // Groups may be what's left of a card's number, which still has to be offered whole.
+  for outer in found {
+    if not outer.is_only_groups { is_offered[outer.span.start..outer.span.end].fill(true) }
+  }
 
   for outer in found {
     for inner in starting_inside(text, outer, kinds) {
@@ -562,7 +659,7 @@ fn cut_off_by(found: [Identifier], text: Str, kinds: [Kind]) -> List<Identifier>
       leaves_some = unicode.char_indices(text[start..end])
         .any(((at, char)) => is_alphanumeric(char) and not is_offered[start + at])
       if not leaves_some { continue }
-      is_offered[start..end].fill(true)
+      if not inner.is_only_groups { is_offered[start..end].fill(true) }
       cut_off.push(inner)
     }
   }

@@ -189,7 +189,17 @@ test "skipping line numbers loses nothing that's found without doing so" (picks:
   for plain in find_as_written(text, Kind.all) {
     // An address may give up the words between a line number and its real house number.
     may_lose_words = plain.kind == :address and passage.is_in_line_number(plain.span.start)
-    for at in plain.span.start..plain.span.end {
+
+    // An account in groups gives up a short last one that turns out to follow a card's number.
+    card = offered.first_where(found => {
+      plain.is_only_groups
+        and found.kind == :account
+        and found.key.size == 16
+        and plain.span.start < found.span.end < plain.span.end
+        and digits_of(passage.unnumbered[found.span.end..plain.span.end]).size < 4
+    })
+
+    for at in plain.span.start..(card?.span.end else plain.span.end) {
       is_needed = if text[at].is_digit() {
         not passage.is_in_line_number(at)
       } else {
@@ -428,7 +438,8 @@ test "any IBAN is found whole, and is the same one without its spaces" (
   groups = [Text("GB29")]
     + middle.map(pick => Text(full[pick % full.size]))
     + [Text(lasts[last % lasts.size])]
-  expect kinds_and_keys("PAY {spaced(groups, picks)} FROM IT") == kinds_and_keys(groups.join(""))
+  expect kinds_and_keys("PAY {spaced(groups, picks)} FROM IT")
+    == [(:account, key_of(:account, groups.join("")))]
 }
 
 test "a post office box is the same one however it's written" (number: u16, picks: [u8; 9]) {
@@ -445,7 +456,8 @@ test "a post office box is the same one however it's written" (number: u16, pick
 test "a phone number stays one, though it has groups of four digits" {
   phone = each("0123 4567 8901", "0123 4567 8901 234", "+49 3012 3456 789", "06 1234 5678 90")
   expect marked("{phone}, yes") == "<{phone}|phone>, yes"
-  expect marked("0123 4567 8901\n234") == "<0123 4567 8901|phone>\n234"
+  expect kinds_and_keys("0123 4567 8901\n234")
+    == [(:phone, "012345678901"), (:account, "45678901234")]
 }
 
 test "a card's number doesn't take the short group after it" {
