@@ -163,3 +163,27 @@ test "whichever disk operation fails, copies that are called ready are right" wi
     expect read_file("letter.txt") == letter and read_file("memo.txt") == memo
   })
 }
+
+test "a file that already has a label is refused, and nothing is written" with scenarios {
+  with_files(() => {
+    ending = each("\n", "\r\n", "\r")
+    write_file("memo.txt", "Dear all,{ending}I rang [Phone 2] for [Person 1].{ending}")
+    process = start_command(arguments, has_terminal: true)
+    expect process.wait_for_exit(10s) == 2
+    for part in ["memo.txt, line 2", "[Phone 2]", "Start from the original"] {
+      expect process.terminal_output().contains(part)
+    }
+
+    expect read_file("out/document-1.txt") is none and read_file("out/document-2.txt") is none
+  })
+}
+
+test "a file with other words in brackets isn't refused" with scenarios {
+  with_files(() => {
+    write_file("memo.txt", "[Exhibit 1], [Date] and Person 1 met Tom Alvarez.\n")
+    process = start_command("--list list.txt --out out memo.txt", has_terminal: true)
+    press(process, "", "Case: 1 of 1")
+    press(process, "hw", "Nothing more was found.")
+    expect read_file("out/document-1.txt") == "[Exhibit 1], [Date] and Person 1 met [Person 2].\n"
+  })
+}
