@@ -3,6 +3,7 @@ import extra/tui
 import server/scenarios {
   HostProcess, becomes_true, main_host, read_file, run_command, start_command, write_file,
 }
+import ./cases { Label }
 import ./fixtures
 
 const arguments = "--list list.txt --out out letter.txt memo.txt"
@@ -185,5 +186,23 @@ test "a file with other words in brackets isn't refused" with scenarios {
     press(process, "", "Case: 1 of 1")
     press(process, "hw", "Nothing more was found.")
     expect read_file("out/document-1.txt") == "[Exhibit 1], [Date] and Person 1 met [Person 2].\n"
+  })
+}
+
+const near_labels: List<Text> = [
+  "[", "] ", "[Person ", "[Person 1", "[Person ]", "[Person 1a]", "[Person  1]", "[Person -1]",
+  "[person 1]", "[Persons 1]", "[Exhibit 1]", "é", "\n",
+]
+
+test "any label that could be written is refused, whatever stands around it" (
+  label: Label,
+  picks: List<u8>,
+) with scenarios {
+  around = picks.map(pick => near_labels[pick % near_labels.size]).join("x")
+  with_files(() => {
+    write_file("memo.txt", "{around}{label.stand_in()}{around}[Date 7]")
+    result = run_command(arguments)
+    expect result.exit_code == 2 and result.stderr.contains(label.stand_in())
+    expect result.stderr.contains("memo.txt, line {around.count("\n") + 1}:")
   })
 }
