@@ -16,7 +16,7 @@
 1. No character of a phrase that I hid survives at that place in the copy, and nothing else in the
    file changes.
 2. A surname that two listed people share is never hidden or kept until I decide that very case.
-3. Each person has one label in all the files, and no two people have the same one.
+3. Each person has one label in all the files, and no two people have the same one in a copy.
 4. No copy is written while a case is undecided, and I'm never told that the copies are ready unless
    they hold my latest decisions and have been searched.
 5. My originals are never changed.

@@ -41,6 +41,11 @@ Each case fills the same five rows, and longer answers follow in a row named Det
 The copies are named document-1.txt, document-2.txt and so on. The exit code is 0 if they're ready
 to share, 1 if you quit before that, and 2 if the program couldn't start.
 
+A file that already has a label is refused, since its [Person 1] may not be this run's. You're told the
+file, the line and the first label, and nothing is written. Start from the original. A label is Person,
+Email, SSN, Date, Phone, Address or Account, a space and a number, in square brackets. One that has been
+changed, as in "[person 1]", or broken across lines, isn't noticed.
+
 ## What it finds
 
 The first search finds full names, their parts, initials, possessives and names broken across lines,

@@ -6,6 +6,9 @@ import ./span { Span }
 import ./transcript { Passage, Splice, Transcript }
 import ./words
 
+const letters = ascii_set_where(byte => byte is 'A'..='Z' | 'a'..='z')
+const digits = ascii_set_where(byte => byte is '0'..='9')
+
 pub data Document { name: Text, text: Text }
 
 // A person's label depends only on their position in the list, so it's the same in every file.
@@ -20,6 +23,12 @@ pub data Finding { span: Span, description: Text, choices: Choices }
 // `phrase` is the text at `span`, on one line.
 pub data Case { document: Size, span: Span, phrase: Text, description: Text, choices: Choices }
 
+// Lines count from 1.
+pub fn Document.line_at(self, at: Size) -> Int {
+  above = @text[..at]
+  above.count("\n") + above.count("\r") - above.count("\r\n") + 1
+}
+
 pub fn Label.name(self) -> Text {
   match self {
     :person(position) => "Person {position + 1}"
@@ -32,6 +41,25 @@ pub fn Label.stand_in(self) -> Text { "[{@name()}]" }
 // No two people or identifiers look the same in a copy.
 pub proof fn stand_ins_differ(first: Label, second: Label) {
   claim (first.stand_in() == second.stand_in()) == (first == second)
+}
+
+fn stand_in_end(text: Str, start: Size) -> Size? {
+  if text[start] != '[' { return none }
+  space = text.bytes.skip(start + 1, letters)
+  word = text[start + 1..space]
+  is_label_word = word == "Person" or Kind.all.any(kind => kind.label == word)
+  if not is_label_word or text.get(space) != ' ' { return none }
+  end = text.bytes.skip(space + 1, digits)
+  if end > space + 1 and text.get(end) == ']' { end + 1 } else { none }
+}
+
+// Returns the first place that reads as a stand-in, whatever its number.
+pub fn Document.first_stand_in(self) -> Span? {
+  for start in 0..@text.size {
+    if stand_in_end(@text, start) is some(end) { return Span { start, end } }
+  }
+
+  none
 }
 
 pub fn Case.is_ambiguous(self) -> Bool { @choices.size > 1 }

@@ -3,6 +3,7 @@ import cli
 import io
 import ./cases { Document }
 import ./roster { Roster }
+import ./span { Span }
 
 pub data Refusal { message: LogLine }
 
@@ -26,6 +27,14 @@ pub fn read_roster(file: cli.File) -> Roster {
   list
 }
 
-pub fn read_documents(files: [cli.File]) -> List<Document> {
-  files.map(file => Document { name: file.text(), text: read_plain_text(file) })
+// A label from an earlier run may be the one that this run gives to someone else.
+fn read_document(file: cli.File) -> Document {
+  document = Document { name: file.text(), text: read_plain_text(file) }
+  Span { start, end } = document.first_stand_in() else return document
+  (line, label) = (document.line_at(start), document.text[start..end])
+  fail Refusal {
+    message: "{file}, line {line}: it already has the label {label}. Start from the original",
+  }
 }
+
+pub fn read_documents(files: [cli.File]) -> List<Document> { files.map(read_document) }

@@ -50,8 +50,7 @@ fn fixed_rows(state: Review, columns: Size?) -> List<Text> {
   case = state.case() else return [status, "Case: none."]
   document = state.document(case)
   list = state.finder.list
-  above = document.text[..case.span.start]
-  line = above.count("\n") + above.count("\r") - above.count("\r\n") + 1
+  line = document.line_at(case.span.start)
   whole = excerpt.around(document.text, case.span)
   sentence = if columns is some(width) {
     whole.fitted(width - sentence_heading.size)
