@@ -477,3 +477,11 @@ test "wherever a line breaks an account in groups, it has the label that it has 
       == " 7  it is [Account 1]{after.text()}or [Account 1]"
   }
 }
+
+test "the judge isn't a street" {
+  text =
+    " 4   THE COURT:  Where?\n 5   THE WITNESS:  At\n 6   12 Elm Court.\n 7   The Court knows it.\n"
+  expect review_of([text], list).queue.size() == 1
+  expect ready_copy(text)
+    == " 4   THE COURT:  Where?\n 5   THE WITNESS:  At\n 6   [Address 1].\n 7   The Court knows it.\n"
+}
