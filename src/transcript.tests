@@ -485,3 +485,24 @@ test "the judge isn't a street" {
   expect ready_copy(text)
     == " 4   THE COURT:  Where?\n 5   THE WITNESS:  At\n 6   [Address 1].\n 7   The Court knows it.\n"
 }
+
+test "no address ends in The Court, whatever comes before it or breaks it" (margin: Margin) {
+  for court in ways_to_break(
+    each("The |Court", "THE |COURT", "The |court", "the |Court"),
+    margin.text(),
+  ) {
+    for lead in [margin.text(), "{margin.text()}I ASK ", "in 2019 ", "{margin.text()}By "] {
+      for tail in [":", "'s view", ""] {
+        expect ready_copy("{lead}{court}{tail}") == "{lead}{court}{tail}"
+      }
+    }
+
+    expect ready_copy(" 3  at 12 Elm Court{margin.text()}{court}: is it 12 Elm Court?")
+      == " 3  at [Address 1]{margin.text()}{court}: is it [Address 1]?"
+  }
+}
+
+test "an address that only has The Court in it is still one" {
+  address = each("12 The Court Road", "4 The Court, Apt. 3", "4 The Old Court", "4 Blythe Court")
+  expect ready_copy("at {address}.") == "at [Address 1]."
+}
