@@ -63,6 +63,8 @@ These aren't found, so listen for them yourself:
   alone.
 - A date that's all in words, has a range of days, or is written "1984 March 3".
 - A street with no word such as Street or Road at its end, as with Broadway.
+- An address that ends in the words "The Court", in any case, since that's the judge. A real "4 The
+  Court" is found only with an apartment after it.
 
 ### Accounts in groups, and post office boxes
 
@@ -110,8 +112,8 @@ Where the rule stops:
   complete, or a number that begins with + or 0 once it has ten digits.
 - Digits that only look like a line number stay, such as the 1 of "1 555-010-0199" at a line's start.
   So do any words between them and a house number, such as the "12 Route" of "12 Route 9 Access Road".
-- If you look for addresses, a line number and words such as "THE COURT" or "Then Lane" are offered as
-  one. Keep it, and the search of the copies asks about any name in it. A listed Lane with a first
+- If you look for addresses, a line number and words such as "Then Lane" or "This Court" are offered
+  as one. Keep it, and the search of the copies asks about any name in it. A listed Lane with a first
   name, an initial or a title is offered as the person.
 
 ### Pages' headings

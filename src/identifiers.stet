@@ -381,23 +381,36 @@ fn house_number_end(text: Str, start: Size) -> Size? {
   at + half.size
 }
 
+// A line number may stand between the two words.
+fn ends_in_the_court(phrase: Str) -> Bool {
+  words.split(phrase) is [.., first, second] and first.key == "the" and second.key == "court"
+}
+
 // Matches a house number, a few capitalized words, and a word such as Street.
 fn address_end(text: Str, start: Size) -> Size? {
-  var at = try house_number_end(text, start), end: Size? = none
+  var at = try house_number_end(text, start), end: Size? = none, has_street_type = false
   if text.get(at) is some('.' | ',') { return none }
   for count in 0..=max_street_name_words {
     word = space_end(text, at) else break
     at = run_end(text, word, char => is_word_char(char) or words.is_apostrophe(char))
-    if count > 0 and listed_word_end(text, word, street_types) is some(type_end) { end = type_end }
+    if count > 0 and listed_word_end(text, word, street_types) is some(type_end) {
+      has_street_type = true
+
+      // With no apartment after it, the N. of "12 Elm Street, N. Lee" isn't taken for a direction.
+      if unit_end(text, direction_end(text, type_end) else type_end) is some(door_end) {
+        end = door_end
+      } else if not ends_in_the_court(text[start..type_end]) {
+        end = type_end
+      }
+    }
+
     if not (words.is_capitalized(text[word..at]) or is_digit_at(text, word)) { break }
 
     // The period of "N. Main" or "St. James" doesn't end the address.
-    if text.get(at) is some('.' | ',') and (end is not none or at - word > 2) { break }
+    if text.get(at) is some('.' | ',') and (has_street_type or at - word > 2) { break }
   }
 
-  // With no apartment after it, the N. of "12 Elm Street, N. Lee" isn't taken for a direction.
-  street_end = try end
-  unit_end(text, direction_end(text, street_end) else street_end) else street_end
+  end
 }
 
 // Matches `word`, in any case, with any blanks or line break after it.
