@@ -197,3 +197,13 @@ test "whoever is listed, capitals that aren't initials leave everyone with the s
     expect state.queue.cases.value.last()?.choices == [:person(0), :person(1)]
   }
 }
+
+test "a listed Hon is a first name, unless a period follows it" {
+  list = "person: Hon Lee\nperson: Hon. Ruth Lee"
+  var state = review_of(["Hon Lee came. Hon spoke.\n"], list)
+  expect not state.queue.cases.value.any(case => case.is_ambiguous())
+  expect copy_after(edit state, :hide) == "[Person 1] came. [Person 1] spoke.\n"
+  expect state.is_ready()
+  asked = review_of(["Ask Hon. Lee.\n"], list).queue.cases.value.filter(case => case.is_ambiguous())
+  expect asked.map(case => case.phrase) == ["Lee"] and asked[0].choices == [:person(0), :person(1)]
+}
