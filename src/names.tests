@@ -234,3 +234,34 @@ test "a name that begins a line is found the same after any word in lower case" 
   list = "{family}\nperson: {word}{start} Kim"
   expect marked("{word}\n{name}", list) == "{word}\n{marked(name, list)}"
 }
+
+// The bar stands for a first name.
+const hon_listings: List<Text> = [
+  "| Lee", "Dr. | Lee", "Hon. | Lee", "|-Ming Lee", "| Lee Jr", "Jo Lee; |",
+]
+
+const hon_ways: List<Text> = [
+  "|", "|'s", "| Lee", "|\nLee", "H. Lee", "H.L.", "| L.", "Lee, H.", "| V. Lee", "|. Lee",
+  "Mr | Lee",
+]
+
+test "someone called Hon is found wherever they would be with another first name" {
+  hon = each("Hon", "HON", "hon", "Hón")
+  other = hon.replace("n", "b").replace("N", "B")
+  for listing in hon_listings {
+    for way in hon_ways {
+      [found, wanted] = [Text(hon), other].map(name => {
+        list = "person: {listing.replace("|", name)}\nperson: Hon. Ruth Lee"
+        mentions_in(way.replace("|", name), list).map(mention => (mention.span, mention.people))
+      }) else panic("there are two names")
+
+      expect found == wanted
+    }
+  }
+}
+
+test "if a listed Hon with no period was meant as a title, the name is still found" {
+  list = "person: Hon {each("", "Dr. ")}Ruth Lee\nperson: Jo Lee"
+  expect marked("R.L.; Dr Lee; Hon. Lee; Lee, R.", list).replace("<Hon|first_name|1>", "Hon")
+    == "<R.L.|initials|1>; Dr <Lee|surname|1,2>; Hon. <Lee|surname|1,2>; <Lee, R.|surname_first|1,2>"
+}
