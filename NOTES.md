@@ -46,6 +46,7 @@
   breaks into someone else's with no hyphen, as "Paul" and "a" do Paula. Hiding that hides both pieces.
 - With a middle name that isn't listed, or with the surname first, everyone who has that surname is
   offered, since "Tom V. Alvarez" and "Alvarez, M." may not be one name.
+- A listed "Hon Ruth Lee", with no period, is also looked for as Ruth Lee, so "R.L." is a case.
 - Names are found in lower case too, so a listed Will raises every "will". A keeps them all, and
   leaves "Will" alone.
 - Initials have to be capitals. One initial alone isn't a case.

@@ -16,6 +16,10 @@ list looks like this, with the first name first, and a person's other names afte
     person: Tom Alvarez
     find: email, phone, ssn, date, address, account
 
+A title such as Dr is left out of a listed name. Hon is a title only when it has a period after it, and
+is otherwise a name. In a file, "Hon." before a shared surname doesn't settle it. If someone is called
+Hon, that word is offered as them even there, since it may end a sentence, so keep it if it's the title.
+
 Each case fills the same five rows, and longer answers follow in a row named Detail:
 
     Status: Hidden as Phone 1.

@@ -40,6 +40,9 @@ pub data InvalidLine { line_number: Size, problem: Problem }
 const titles: List<Text> = ["mr", "mrs", "ms", "miss", "mx", "dr", "prof", "rev", "hon", "sir"]
 const suffixes: List<Text> = ["jr", "sr", "ii", "iii", "iv", "esq"]
 
+// In the list, this is a title only with a period after it.
+const title_or_name = "hon"
+
 const particles: List<Text> = [
   "al", "bin", "da", "de", "del", "della", "den", "der", "di", "dos", "du", "el", "la", "le", "of",
   "the", "van", "von",
@@ -67,19 +70,18 @@ pub spec fn Person.is_called(self, key: Str) -> Bool {
   any name in @names { name.is_called(key) }
 }
 
-// Like `words.split`, but keeps "O'Brien" in one piece.
-fn written_parts(name: Str) -> List<Text> {
-  var parts = List<Text>(), end = 0
-  for word in words.split(name) {
-    written = name[word.span.start..word.span.end]
-    goes_on = words.gap_of(name[end..word.span.start]) is some(gap) and gap.may_be_inside_word()
-    if goes_on and parts.size > 0 {
-      parts[parts.size - 1].add(written)
-    } else {
-      parts.push(written)
-    }
+data WrittenPart { text: Text, has_period: Bool = false }
 
+// Like `words.split`, but keeps "O'Brien" in one piece.
+fn written_parts(name: Str) -> List<WrittenPart> {
+  var parts = List<WrittenPart>(), end = 0
+  for word in words.split(name) {
+    goes_on = words.gap_of(name[end..word.span.start]) is some(gap) and gap.may_be_inside_word()
+    if not goes_on or parts.is_empty() { parts.push(WrittenPart { text: "" }) }
     end = word.span.end
+    edit part = parts[parts.size - 1]
+    part.text.add(name[word.span.start..end])
+    part.has_period = name[end..].starts_with(".")
   }
 
   parts
@@ -98,8 +100,14 @@ fn parse_name(text: Str) -> Name {
   if text.char_list().any(unicode.is_digit) { fail Problem.digit_in_name }
 
   // A title is dropped, or "Mr Alvarez" would seem to settle which Alvarez is meant.
-  var written = written_parts(text)
-  while written.size > 0 and is_title(words.key_of(written[0])) { _ = written.remove(0) }
+  var written = List<Text>(), is_among_titles = true
+  for part in written_parts(text) {
+    key = words.key_of(part.text)
+    if not is_title(key) { is_among_titles = false }
+    if not is_among_titles or (key == title_or_name and not part.has_period) {
+      written.push(part.text)
+    }
+  }
 
   parts = List.filled_by(written.size, at => Part {
     key: words.key_of(written[at]),
@@ -115,10 +123,24 @@ fn parse_name(text: Str) -> Name {
   Name { text: words.on_one_line(text), parts }
 }
 
+// "Hon Ruth Lee" may still be a judge, whose initials are R.L., so the rest is a name of its own.
+fn parse_person(text: Str) -> Person {
+  var names = List<Name>()
+  for listed in text.split(';') {
+    name = parse_name(listed)
+    names.push(name)
+    if name.parts[0].key == title_or_name and name.surname_position() > 1 {
+      names.push(Name { ..name, parts: name.parts[1..] })
+    }
+  }
+
+  Person { names }
+}
+
 fn Roster.add_line(edit self, line: Str) {
   (heading, some(rest)) = line.cut(':') else fail Problem.unknown_line
   match heading.trim().lower_ascii() {
-    "person" => @people.push(Person { names: rest.split(';').list().map(parse_name) })
+    "person" => @people.push(parse_person(rest))
     "find" => for word in rest.split(',') {
       @kinds.push_unique(Kind.from_name(word.trim().lower_ascii()) else fail Problem.unknown_kind)
     }
