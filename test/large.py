@@ -76,3 +76,26 @@ press_all(session, [
 for number, text in enumerate(files.values(), 1):
     written = Path(f"depositions/document-{number}.txt").read_text()
     assert written == re.sub(r"123-45-\s+\d+\s+6789", "[SSN 1]", text), number
+
+# 10 MB of pages with headings, each of which breaks a number, with speakers' marks and without.
+body = "".join(f"{n:2}   {'QA'[n % 2]}.  {said}.\n" for n in range(2, 25))
+page = f"{body}25   It is 123-45-\n\f{'Page 13':>70}\n\n 1   6789, {said}.\n"
+files = {
+    "pages.txt": page * 3_000,
+    "no-marks.txt": page.replace("Q.", "So") * 3_000,
+    "short-pages.txt": "1 x\nPage\n" * 100_000,
+    "groups.txt": "AB12 " + "THEN " * 100_000,
+    "brackets.txt": "[Person " * 100_000,
+}
+for name, text in files.items():
+    Path(name).write_text(text)
+
+session = Session("--list", "list.txt", "--out", "pages", *files)
+press_all(session, [
+    ("", "12,000 cases"),
+    ("haha", "All decided."),
+    ("w", "Nothing more was found."),
+])
+for number, text in enumerate(files.values(), 1):
+    written = Path(f"pages/document-{number}.txt").read_text()
+    assert written == re.sub("123-45-|6789", "[SSN 1]", text), number
