@@ -483,3 +483,19 @@ test "what only looks like an account or a box isn't one" {
   )
   expect marked(text) == text
 }
+
+test "a box or an account in groups doesn't leave the end of an identifier that it runs into" (
+  picks: List<u8>,
+) {
+  drawn = picks.map(pick => fragments[pick % fragments.size]).join("")
+  for rest in [Text("555-3/4/1984"), "123-45-\n05 ", "\n13\n1 1234", drawn] {
+    for (lead, other) in [("PO Box ", "an old "), ("GB29 NWBK ABCD ", "it is not that ")] {
+      (text, plain) = (lead + rest, other + rest)
+      (source, plain_source) = (Transcript.new(text), Transcript.new(plain))
+      offered = find(source.whole(), Kind.all)
+      for wanted in find(plain_source.whole(), Kind.all) {
+        expect offered.any(found => found.span.holds(wanted.span))
+      }
+    }
+  }
+}
