@@ -7,6 +7,8 @@
   are a card's number, which ends there, so the 78 stays in a ready copy.
 - Is "07 1234 5678 9012", at the start of a line, a line number and an account? For now it's a phone
   number, so it's hidden with the 07, under a label of its own.
+- On a numbered line, is "1234 5678 9012 34" a card's number with the 10 of the next line? For now it's
+  an account, with the label that it has on one line, and the 10 is in no case.
 - Are blank lines alone, before a line 1, a page's heading? For now they aren't, so an identifier
   there is one case, as rule 7 says, and the 1 is replaced with it.
 - With "42" at the end of a page and "1  Elm Street" on the next, should "1 Elm Street" be offered as

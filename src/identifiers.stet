@@ -7,9 +7,8 @@ import ./span { Span }
 import ./transcript { Passage }
 import ./words
 
-// Two identifiers of one kind are the same if they have the same `key`. An account that
-// `is_only_groups` of digits gives way to a phone's or a card's number.
-pub data Identifier { span: Span, kind: Kind, key: Text, is_only_groups: Bool = false }
+// Two identifiers of one kind are the same if they have the same `key`.
+pub data Identifier { span: Span, kind: Kind, key: Text }
 
 // In a shape, 9 is a digit and a dash is a separator.
 const ssn_shapes: List<Text> = ["999-99-9999", "999999999"]
@@ -191,6 +190,12 @@ fn groups_end(text: Str, start: Size, belongs: fn(Char) -> Bool) -> Size? {
   }
 }
 
+// Matches "1234 5678 9012", but doesn't lengthen a card's number.
+fn digit_groups_end(text: Str, start: Size) -> Size? {
+  end = try groups_end(text, start, char => char.is_digit())
+  if any_shape_end(text, start, card_shapes) is none { end } else { none }
+}
+
 // Matches "GB29 NWBK 6016 1331 9268 19".
 fn iban_end(text: Str, start: Size) -> Size? {
   if text.bytes[start..] is not ['A'..='Z', 'A'..='Z', '0'..='9', '0'..='9', ..] { return none }
@@ -201,10 +206,9 @@ fn iban_end(text: Str, start: Size) -> Size? {
   )
 }
 
-// Matches a card's number, an IBAN, or letters, digits and dashes with enough digits among them.
+// Matches a card's number, or letters, digits and dashes with enough digits among them.
 fn account_end(text: Str, start: Size) -> Size? {
   if any_shape_end(text, start, card_shapes) is some(end) { return end }
-  if iban_end(text, start) is some(end) { return end }
   var end = run_end(text, start, is_alphanumeric)
   if end == start { return none }
   while hyphen_end(text, end) is some(after) {
@@ -383,7 +387,10 @@ fn house_number_end(text: Str, start: Size) -> Size? {
 
 // A line number may stand between the two words.
 fn ends_in_the_court(phrase: Str) -> Bool {
-  words.split(phrase) is [.., first, second] and first.key == "the" and second.key == "court"
+  words.split(phrase) is [.., first, second]
+    and first.key == "the"
+    and second.key == "court"
+    and words.gap_of(phrase[first.span.end..second.span.start]) is not none
 }
 
 // Matches a house number, a few capitalized words, and a word such as Street.
@@ -484,12 +491,12 @@ fn match_end(kind: Kind, text: Str, start: Size) -> Size? {
     :ssn => any_shape_end(text, start, ssn_shapes)
     :account => account_end(text, start)
     :date => date_end(text, start)
-    :address => address_end(text, start) else box_end(text, start)
+    :address => address_end(text, start)
   }
 }
 
 // Matches at the start of `rest`, which is at `start`. The longest match wins, and then the first
-// kind. Groups of digits are an account only if they begin nothing else.
+// kind.
 fn identifier_at(rest: Str, start: Size, kinds: [Kind]) -> Identifier? {
   ahead = rest.first_bytes(max_identifier_bytes)
   var size = 0, longest: Kind? = none
@@ -497,19 +504,12 @@ fn identifier_at(rest: Str, start: Size, kinds: [Kind]) -> Identifier? {
     if match_end(kind, ahead, 0) is some(end) and end > size { (size, longest) = (end, kind) }
   }
 
-  is_only_groups = longest is none and kinds.has(:account)
-  if is_only_groups {
-    (size, longest) = (try groups_end(ahead, 0, char => char.is_digit()), :account)
-  }
-
   kind = try longest
-  key = key_of(kind, ahead[..size])
-  Identifier { span: Span { start, end: start + size }, kind, key, is_only_groups }
+  Identifier { span: Span { start, end: start + size }, kind, key: key_of(kind, ahead[..size]) }
 }
 
 // Matches a word that has a space and another word after it. That's most of any text, and no
-// identifier but "March the 3rd" or a post office box begins that way, so it saves trying every
-// kind.
+// identifier but "March the 3rd" begins that way, so it saves trying every kind.
 fn plain_word_end(text: Str, start: Size) -> Size? {
   end = run_end(text, start, words.is_letter)
   is_plain = end > start
@@ -517,7 +517,6 @@ fn plain_word_end(text: Str, start: Size) -> Size? {
     and char_at(text, end + 1) is some(next)
     and words.is_letter(next)
     and not (next is 't' | 'T' and month_end(text, start) is not none)
-    and not (next is 'b' | 'B' | 'o' | 'O' and text[start] is 'p' | 'P')
   if is_plain { end } else { none }
 }
 
@@ -555,7 +554,6 @@ fn is_only_margin(passage: Passage, start: Size, end: Size) -> Bool {
 fn begins_too_early(passage: Passage, outer: Identifier, inner: Identifier) -> Bool {
   (start, end) = (outer.span.start, inner.span.start)
   if not passage.is_in_line_number(start) { return false }
-  if outer.kind == :phone and inner.is_only_groups { return false }
   if is_only_margin(passage, start, end) { return true }
 
   // "2 At 4410 Maple Avenue" looks like one address. In "2 Elm Street 4410 Maple Avenue",
@@ -587,18 +585,8 @@ fn find_skipping_line_numbers(passage: Passage, kinds: [Kind]) -> List<Identifie
   })
 }
 
-// Returns whether `later` is only the end of a card's number and a short group, such as the 12 of
-// "12/27".
-fn only_lengthens_card(text: Str, card: Identifier, later: Identifier) -> Bool {
-  later.is_only_groups
-    and card.span.start < later.span.start < card.span.end < later.span.end
-    and any_shape_end(text, card.span.start, card_shapes) == card.span.end
-    and digits_of(text[card.span.end..later.span.end]).size < group_size
-}
-
 // Returns whether `skipping` has all that matters of `written`, which read line numbers as text.
 fn replaces(passage: Passage, skipping: Identifier, written: Identifier) -> Bool {
-  if only_lengthens_card(passage.unnumbered, skipping, written) { return true }
   span = skipping.span
   has_start = span.start <= written.span.start or begins_too_early(passage, written, skipping)
 
@@ -609,7 +597,7 @@ fn replaces(passage: Passage, skipping: Identifier, written: Identifier) -> Bool
   has_start and has_end
 }
 
-// `found` has to be in order, and without overlaps.
+// `found` has to be in order, with none inside another.
 fn overlapping(found: [Identifier], span: Span) -> [Identifier] {
   rest = found[found.partition_point(other => other.span.end <= span.start)..]
   rest[..rest.partition_point(other => other.span.start < span.end)]
@@ -649,30 +637,34 @@ fn starting_inside(text: Str, outer: Identifier, kinds: [Kind]) -> List<Identifi
     at = run_end(within, word_end, char => char.is_space())
     if at == within.size { return inside }
     inner = identifier_at(text[at..], at, kinds) else continue
-    if only_lengthens_card(text, outer, inner) { continue }
 
     // The year in "March 3, 2019 District Court" is no house number.
     if not (outer.kind == :date and inner.kind == :address) { inside.push(inner) }
   }
 }
 
+fn offered_bytes(found: [Identifier], size: Size) -> List<Bool> {
+  var is_offered = List.filled(size, false)
+  for identifier in found {
+    is_offered[identifier.span.start..identifier.span.end].fill(true)
+  }
+
+  is_offered
+}
+
+fn adds_something(text: Str, span: Span, is_offered: [Bool]) -> Bool {
+  unicode.char_indices(text[span.start..span.end])
+    .any(((at, char)) => is_alphanumeric(char) and not is_offered[span.start + at])
+}
+
 // Returns what else has to be offered, because one of `found` took its start and left its end. The
 // "101 1984" of "Room 101 1984-03-03" looks like a phone number.
 fn cut_off_by(found: [Identifier], text: Str, kinds: [Kind]) -> List<Identifier> {
-  var is_offered = List.filled(text.size, false), cut_off = List<Identifier>()
-
-  // Groups may be what's left of a card's number, which still has to be offered whole.
-  for outer in found {
-    if not outer.is_only_groups { is_offered[outer.span.start..outer.span.end].fill(true) }
-  }
-
+  var is_offered = offered_bytes(found, text.size), cut_off = List<Identifier>()
   for outer in found {
     for inner in starting_inside(text, outer, kinds) {
-      Span { start, end } = inner.span
-      leaves_some = unicode.char_indices(text[start..end])
-        .any(((at, char)) => is_alphanumeric(char) and not is_offered[start + at])
-      if not leaves_some { continue }
-      if not inner.is_only_groups { is_offered[start..end].fill(true) }
+      if not adds_something(text, inner.span, is_offered) { continue }
+      is_offered[inner.span.start..inner.span.end].fill(true)
       cut_off.push(inner)
     }
   }
@@ -680,16 +672,100 @@ fn cut_off_by(found: [Identifier], text: Str, kinds: [Kind]) -> List<Identifier>
   cut_off
 }
 
-// Returns the identifiers in order. Two overlap only where each reaches beyond the other.
-pub fn find(passage: Passage, kinds: [Kind]) -> List<Identifier> {
-  in_order = Kind.all.filter(kind => kinds.has(kind))
-  found = find_both_ways(passage, in_order)
-  var all = found + cut_off_by(found, passage.unnumbered, in_order), longest = List<Identifier>()
-  all.sort_by(identifier => (identifier.span.start, -identifier.span.end))
-  for identifier in take all {
+// Puts them in order, and leaves out any that's inside another.
+fn outermost(take found: List<Identifier>) -> List<Identifier> {
+  var longest = List<Identifier>()
+  found.sort_by(identifier => (identifier.span.start, -identifier.span.end))
+  for identifier in take found {
     if longest.last() is some(last) and last.span.holds(identifier.span) { continue }
     longest.push(identifier)
   }
 
   longest
+}
+
+// Matches an account in groups or a post office box, if a number or a word begins at `start`.
+fn open_ended_at(text: Str, start: Size) -> Identifier? {
+  if text[start] is not '0'..='9' | 'A'..='Z' | 'p' { return none }
+  is_number = text[start].is_digit()
+  if text.get(start - 1) is some(last)
+      and if is_number { last.is_digit() } else { last.is_letter() } {
+    return none
+  }
+
+  ahead = text[start..].first_bytes(max_identifier_bytes)
+  (kind, size) = if is_number {
+    (Kind.account, try digit_groups_end(ahead, 0))
+  } else if iban_end(ahead, 0) is some(end) {
+    (Kind.account, end)
+  } else {
+    (Kind.address, try box_end(ahead, 0))
+  }
+
+  Identifier { span: Span { start, end: start + size }, kind, key: key_of(kind, ahead[..size]) }
+}
+
+// Returns whether `later` is only the end of a card's number and a short group, such as the 12 of
+// "12/27".
+fn only_lengthens_card(text: Str, card: Span, later: Span) -> Bool {
+  card.start <= later.start < card.end < later.end
+    and any_shape_end(text, card.start, card_shapes) == card.end
+    and digits_of(text[card.end..later.end]).size < group_size
+}
+
+// `text` is the passage's, with or without its line numbers. Returns what adds something to
+// `found`.
+fn find_open_ended(
+  passage: Passage,
+  text: Str,
+  kinds: [Kind],
+  found: [Identifier],
+) -> List<Identifier> {
+  is_offered = offered_bytes(found, text.size)
+  var added = List<Identifier>()
+  for at in 0..text.size {
+    candidate = open_ended_at(text, at) else continue
+
+    // It may begin inside another after white space, but not at the 0199 of "555-0199".
+    may_begin = not is_offered[at] or (is_offered.get(at - 1) == true and text[at - 1].is_space())
+    lengthens_card = overlapping(found, candidate.span)
+      .any(other => only_lengthens_card(passage.unnumbered, other.span, candidate.span))
+    if kinds.has(candidate.kind)
+        and may_begin
+        and not lengthens_card
+        and adds_something(passage.unnumbered, candidate.span, is_offered) {
+      added.push(candidate)
+    }
+  }
+
+  outermost(added)
+}
+
+// An account in groups or a box ends with whatever number comes next, which may be the start of
+// another identifier. So they're looked for after the others are `found`, and take nothing from
+// those but a line number, such as the 10 that makes a card's number of "1234 5678 9012 34" above
+// it.
+fn with_open_ended(passage: Passage, kinds: [Kind], found: [Identifier]) -> List<Identifier> {
+  firm = found.filter(
+    other => other.kind != :account or not passage.is_in_line_number(other.span.end - 1)
+  )
+  skipping = find_open_ended(passage, passage.unnumbered, kinds, firm)
+  var others = found + find_open_ended(passage, passage.text, kinds, found)
+  others.retain(other => {
+    not overlapping(skipping, other.span)
+      .any(added => added.span.start <= other.span.start and replaces(passage, added, other))
+  })
+
+  outermost(others + skipping)
+}
+
+// Returns the identifiers in order. Two overlap only where each reaches beyond the other.
+pub fn find(passage: Passage, kinds: [Kind]) -> List<Identifier> {
+  in_order = Kind.all.filter(kind => kinds.has(kind))
+  found = find_both_ways(passage, in_order)
+  with_open_ended(
+    passage,
+    kinds,
+    outermost(found + cut_off_by(found, passage.unnumbered, in_order)),
+  )
 }

@@ -189,17 +189,7 @@ test "skipping line numbers loses nothing that's found without doing so" (picks:
   for plain in find_as_written(text, Kind.all) {
     // An address may give up the words between a line number and its real house number.
     may_lose_words = plain.kind == :address and passage.is_in_line_number(plain.span.start)
-
-    // An account in groups gives up a short last one that turns out to follow a card's number.
-    card = offered.first_where(found => {
-      plain.is_only_groups
-        and found.kind == :account
-        and found.key.size == 16
-        and plain.span.start < found.span.end < plain.span.end
-        and digits_of(passage.unnumbered[found.span.end..plain.span.end]).size < 4
-    })
-
-    for at in plain.span.start..(card?.span.end else plain.span.end) {
+    for at in plain.span.start..plain.span.end {
       is_needed = if text[at].is_digit() {
         not passage.is_in_line_number(at)
       } else {

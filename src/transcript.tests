@@ -503,6 +503,18 @@ test "no address ends in The Court, whatever comes before it or breaks it" (marg
 }
 
 test "an address that only has The Court in it is still one" {
-  address = each("12 The Court Road", "4 The Court, Apt. 3", "4 The Old Court", "4 Blythe Court")
+  address = each(
+    "12 The Court Road",
+    "4 The Court, Apt. 3",
+    "4 The Old Court",
+    "4 Blythe Court",
+    "4 The 9 Court",
+  )
   expect ready_copy("at {address}.") == "at [Address 1]."
+}
+
+test "the next line's number doesn't fill up an account's short last group" {
+  account = each("1234 5678 9012 34", "GB29 NWBK 6016 1331 9268 19", "DE89 3704 0044 0532 0130 00")
+  expect ready_copy(" 9  it is {account}\n10  or {account.replace(" ", "")}")
+    == " 9  it is [Account 1]\n10  or [Account 1]"
 }
