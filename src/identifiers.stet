@@ -167,13 +167,12 @@ fn group_gap_end(text: Str, start: Size) -> Size? {
 
 // Matches an account's groups of four. The last may be shorter, and has a digit in it.
 fn groups_end(text: Str, start: Size, belongs: fn(Char) -> Bool) -> Size? {
-  var at = start, groups = 0, end: Size? = none
+  var at = start, groups = 0, is_broken = false, end: Size? = none
   loop {
     var group_end = run_end(text, at, belongs), size = group_end - at
 
     // Only the first line break may be inside a group, or a column of numbers would be a match.
-    if shape_end(text, at, "9999") is some(whole_end)
-        and not text[start..at].char_list().any(words.is_line_break) {
+    if not is_broken and shape_end(text, at, "9999") is some(whole_end) {
       (group_end, size) = (whole_end, group_size)
     }
 
@@ -186,14 +185,16 @@ fn groups_end(text: Str, start: Size, belongs: fn(Char) -> Bool) -> Size? {
     }
 
     if size < group_size { return end }
-    at = group_gap_end(text, group_end) else return end
+    next = group_gap_end(text, group_end) else return end
+    if run_end(text[..next], at, char => not words.is_line_break(char)) < next { is_broken = true }
+    at = next
   }
 }
 
 // Matches "1234 5678 9012", but doesn't lengthen a card's number.
 fn digit_groups_end(text: Str, start: Size) -> Size? {
-  end = try groups_end(text, start, char => char.is_digit())
-  if any_shape_end(text, start, card_shapes) is none { end } else { none }
+  if any_shape_end(text, start, card_shapes) is not none { return none }
+  groups_end(text, start, char => char.is_digit())
 }
 
 // Matches "GB29 NWBK 6016 1331 9268 19".
