@@ -518,3 +518,8 @@ test "the next line's number doesn't fill up an account's short last group" {
   expect ready_copy(" 9  it is {account}\n10  or {account.replace(" ", "")}")
     == " 9  it is [Account 1]\n10  or [Account 1]"
 }
+
+test "a part at the end of line 1 makes no other identifier with the next line's number" {
+  expect ready_copy("25  it is 1234\n\n  Page 13\n\n 1  5678 9012\n 2  as I said")
+    == "25  it is [Account 1]\n\n  Page 13\n\n 1  [Account 1]\n 2  as I said"
+}
