@@ -132,8 +132,8 @@ identifiers in a heading are cases too. The search of the copies follows the dig
 across a heading in the same way.
 
 If the text also reads as another identifier without skipping, you're asked about both, unless that one
-is all inside a part. So "42" on one page and "1  Elm Street" on the next also raise "1 Elm Street".
-Keep the false one, and hide the parts.
+is inside a part, or adds only the next line's number to it. So "42" on one page and "1  Elm Street" on
+the next also raise "1 Elm Street". Keep the false one, and hide the parts.
 
 Where the rule stops:
 

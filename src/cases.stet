@@ -209,7 +209,8 @@ pub fn Finder.find(edit self, passage: Passage, parts: [Identifier] = []) -> Lis
 
   unbroken = @identifiers_in(passage)
   for identifier in unbroken {
-    if is_in_part[identifier.span.start..identifier.span.end].has(false) {
+    if not is_in_part[identifier.span.start]
+        or identifiers.adds_something(passage.unnumbered, identifier.span, is_in_part) {
       offered.push((identifier, identifier.kind.description))
     }
   }

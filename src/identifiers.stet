@@ -653,7 +653,8 @@ fn offered_bytes(found: [Identifier], size: Size) -> List<Bool> {
   is_offered
 }
 
-fn adds_something(text: Str, span: Span, is_offered: [Bool]) -> Bool {
+// Returns whether the phrase has a letter or digit that isn't offered yet.
+pub fn adds_something(text: Str, span: Span, is_offered: [Bool]) -> Bool {
   unicode.char_indices(text[span.start..span.end])
     .any(((at, char)) => is_alphanumeric(char) and not is_offered[span.start + at])
 }
