@@ -183,7 +183,8 @@ These hold for any list, files and commands. They say nothing about a step that 
 
 **Labels**
 
-- No two people or identifiers have labels that read the same.
+- No two people or identifiers are given labels that read the same. Refusing a file with a label from
+  an earlier run is only tested.
 - A person's label depends only on their place in the list, which never changes during a run.
 - An identifier's number never changes as more are found, and no other of its kind has it. Telling
   that two phrases are the same identifier is only tested.
@@ -198,13 +199,14 @@ These hold for any list, files and commands. They say nothing about a step that 
 - That search is given all the text of each copy, apart from the labels and speakers' marks. Each
   piece is the original's text at the place where its cases are raised.
 - It raises nothing only if all that it found lies in cases that you kept. What it finds in a piece
-  is only tested.
+  is only tested, and so is following a hidden number across a page's heading.
 
 ## What's only tested
 
-Besides the parts named above: finding names and identifiers, line numbers and speakers' marks, that
-A and U do all that they should, and the screen. Drawn tests break sample names and identifiers at
-each place under any line numbers, list a surname in many ways, and write with a failing disk. The
+Besides the parts named above: finding names and identifiers, line numbers, pages' headings and
+speakers' marks, refusing a file that has a label, that A and U do all that they should, and the
+screen. Drawn tests break sample names and identifiers at each place under any line numbers, break the
+identifiers by headings too, list a surname in many ways, and write with a failing disk. The
 tests check what's written to the terminal, but no real screen reader has been tried. A 10 MB
 transcript with 100 listed people takes 1 to 4 seconds to open, and as long to write.
 
