@@ -1,18 +1,10 @@
 # Notes
 
 ## Open questions
-- Should a heading be allowed a line such as "13  Smith v. Jones", or a "13" with a space after it? By
-  the rule that's a numbered line, so part of an identifier that's broken there can stay in a ready copy.
-- Is "1234 5678 9012 3456 78" a card's number and a 78, or one account? For now any four full groups
-  are a card's number, which ends there, so the 78 stays in a ready copy.
-- Is "07 1234 5678 9012", at the start of a line, a line number and an account? For now it's a phone
-  number, so it's hidden with the 07, under a label of its own.
-- On a numbered line, is "1234 5678 9012 34" a card's number with the 10 of the next line? For now it's
-  an account, with the label that it has on one line, and the 10 is in no case.
-- Are blank lines alone, before a line 1, a page's heading? For now they aren't, so an identifier
-  there is one case, as rule 7 says, and the 1 is replaced with it.
-- With "42" at the end of a page and "1  Elm Street" on the next, should "1 Elm Street" be offered as
-  well as the two parts? For now it is, by rule 8, so the line number stays only if that case is kept.
+- Should a line break join a possible name, as it does a listed one? For now only one space does, so
+  "Linda" and a "Chavez" on the next line are two possible names, and H on both makes two people.
+- If I pass over "Linda Chavez" and then add Chavez, should "Linda Chavez" be asked again? For now it
+  isn't. Its Chavez becomes a case, and the Linda stays in the copy.
 
 ## Rules that must always hold
 1. No character of a phrase that I hid survives at that place in the copy, and nothing else in the
@@ -28,10 +20,14 @@
 8. Taking digits for a line number, or lines for a heading, never leaves an identifier unoffered.
 9. A speaker's mark is in no case, and a shared surname after one needs its own decision, with
    everyone who has it on offer.
+10. After I add someone, no earlier decision stands on a name that could now mean them.
+11. Adding never changes a label, loses an unaffected decision, or silently uncovers what I hid.
+12. The list's file is never changed, and no `person:` line is written in the copies' folder.
 
 ## Other rules
 - People are numbered by their order in the list, so the same list gives the same labels in a later
-  run. Identifiers are numbered as they're first seen in a run, kept ones included.
+  run. Someone who is added has the next number. Identifiers are numbered as they're first seen in a
+  run, kept ones included, so an addition that ends an address's case leaves a gap in the numbers.
 - Digits just before a phone number may be taken as part of it, as in "02134 555-010-0199". It then
   gets a label of its own.
 - A label replaces the whole phrase, with any line break, quote marks or transcript line number
@@ -64,7 +60,21 @@
 - A phone number is in a North American form, or begins with + or 0. Besides those in groups, an
   account number is any run of letters, digits and hyphens with at least 6 digits. An en dash ends the
   run.
+- On a numbered line, "1234 5678 9012 34" is an account, with the label that it has on one line. The
+  10 of the next line is in no case.
+- For possible names, "I'm and its like" are I'm, I'd, I'll and I've. "Don't" is a word like any other.
+  An initial is one capital, though A and I need a period. A word follows a title or an initial if
+  there's only a period, white space, a line number or an email's quote marks between them.
+- A possible name's count is of the places where that whole wording would be asked about, so the
+  Chavez of "Linda Chavez" doesn't count toward Chavez.
+- A possible name counts as a case in the Case row and among the undecided, but not among those kept.
+- After O, a number that's nobody's leaves the offer open. A key that cancels does nothing else.
+- A refusal closes the Add row. Two whole names are the same whatever their capitals, accents or titles.
+- A decision on a case from the search of the copies stands after an addition, unless someone else
+  could now be meant, or a new case overlaps it.
+- If an addition leaves a letter or a digit that I hid in no case, its old case is asked again, whole,
+  after the others. If I hide both that and a new case inside it, the copy has both labels.
 - Copies in which the search found more stay in the folder, called not ready, until W replaces them.
-- Any decision or undo after W means that the copies aren't ready until the next W, even if it puts
-  back what was written.
+- Any decision, addition or undo after W means that the copies aren't ready until the next W, even
+  if it puts back what was written.
 - Q asks for a Y unless the copies are ready. Ctrl-C doesn't ask, and exits with 130.
