@@ -40,7 +40,7 @@ pub data InvalidLine { line_number: Size, problem: Problem }
 const titles: List<Text> = ["mr", "mrs", "ms", "miss", "mx", "dr", "prof", "rev", "hon", "sir"]
 const suffixes: List<Text> = ["jr", "sr", "ii", "iii", "iv", "esq"]
 
-// In the list, this is a title only with a period after it.
+// This is a title only with a period after it.
 const title_or_name = "hon"
 
 const particles: List<Text> = [
@@ -49,6 +49,10 @@ const particles: List<Text> = [
 ]
 
 pub fn is_title(key: Str) -> Bool { titles.any(title => title == key) }
+
+pub fn is_written_title(key: Str, has_period: Bool) -> Bool {
+  is_title(key) and (has_period or key != title_or_name)
+}
 
 pub fn Person.display_name(self) -> Str { @names[0].text }
 
@@ -104,9 +108,7 @@ fn parse_name(text: Str) -> Name {
   for part in written_parts(text) {
     key = words.key_of(part.text)
     if not is_title(key) { is_among_titles = false }
-    if not is_among_titles or (key == title_or_name and not part.has_period) {
-      written.push(part.text)
-    }
+    if not (is_among_titles and is_written_title(key, part.has_period)) { written.push(part.text) }
   }
 
   parts = List.filled_by(written.size, at => Part {
