@@ -20,8 +20,9 @@ pub type Choices = List<Label> where it.size > 0
 
 pub data Finding { span: Span, description: Text, choices: Choices }
 
-// `phrase` is the text at `span`, on one line.
-pub data Case { document: Size, span: Span, phrase: Text, description: Text, choices: Choices }
+// `phrase` is the text at `span`, on one line. A possible name has no choices, so it can't be
+// hidden.
+pub data Case { document: Size, span: Span, phrase: Text, description: Text, choices: List<Label> }
 
 // Lines count from 1.
 pub fn Document.line_at(self, at: Size) -> Int {
@@ -64,9 +65,15 @@ pub fn Document.first_stand_in(self) -> Span? {
 
 pub fn Case.is_ambiguous(self) -> Bool { @choices.size > 1 }
 
+pub fn Case.is_possible_name(self) -> Bool { @choices.is_empty() }
+
+pub fn Case.is_name(self) -> Bool { @choices.size > 0 and @choices[0] is :person(_) }
+
+pub fn Case.is_identifier(self) -> Bool { @choices.size > 0 and not @is_name() }
+
 // Whether a case that's about a name offers everyone whose name its letters spell.
 pub spec fn Case.leaves_nobody_out(self, list: Roster) -> Bool {
-  if @choices[0] is :person(_) and words.letters_of(@phrase) returns key {
+  if @is_name() and words.letters_of(@phrase) returns key {
     every person, listed in list.people {
       if listed.is_called(key) { @choices.has(:person(person)) }
     }

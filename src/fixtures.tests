@@ -4,6 +4,8 @@ import ./roster
 
 pub const family = "person: Maria Alvarez; Mari\nperson: Tom Alvarez\nfind: email, phone"
 
+pub const finding_names = "person: Anna Alvarez\nperson: Tom Alvarez\nfind: names, phone, address"
+
 // The files are called 1.txt, 2.txt and so on.
 pub fn review_of(texts: [Str], list: Str = family) -> Review {
   documents = List.filled_by(texts.size, at => Document { name: "{at + 1}.txt", text: texts[at] })

@@ -20,7 +20,7 @@ pub fn read_roster(file: cli.File) -> Roster {
     fail Refusal { message: "{file}, line {e.line_number}: {e.problem.message}" }
   }
 
-  if list.people.is_empty() and list.kinds.is_empty() {
+  if list.people.is_empty() and list.kinds.is_empty() and not list.finds_names {
     fail Refusal { message: "{file} lists nothing to look for" }
   }
 

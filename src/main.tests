@@ -206,3 +206,18 @@ test "any label that could be written is refused, whatever stands around it" (
     expect result.stderr.contains("memo.txt, line {around.count("\n") + 1}:")
   })
 }
+
+test "a list may ask for possible names alone, and each fills the usual rows" with scenarios {
+  with_files(() => {
+    write_file("list.txt", "find: Names")
+    write_file("letter.txt", "to Dr. Okafor\n")
+    write_file("memo.txt", "MS. OKAFOR: and Okafor's aide\n")
+    process = start_command(arguments, has_terminal: true)
+    press(process, "", "Case: 1 of 1, line 1 of letter.txt.")
+    press(process, "s", "Detail: capital O, K, A, F, O, R")
+    expect screen_of(process).contains("Sentence: to Dr. [Okafor]")
+    expect screen_of(process).contains("Found: Okafor, possible name, 3 times.")
+    press(process, "k", "Decision: passed over.")
+    press(process, "w", "Nothing more was found.")
+  })
+}

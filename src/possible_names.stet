@@ -1,6 +1,7 @@
 // Finds the capitalized words that may name someone who isn't in the list.
 import unicode
-import ./cases { Document }
+import ./cases { Case, Document }
+import ./coverage { Coverage }
 import ./names
 import ./roster
 import ./span { Span }
@@ -145,4 +146,59 @@ pub fn capitalized_words(documents: [Document]) -> List<Capitalized> {
   }
 
   found
+}
+
+// Words that make one possible name. It's `is_known` if each is in a name's case.
+data Run { document: Size, span: Span, word_count: Size, is_known: Bool }
+
+fn runs_of(capitalized: [Capitalized], documents: [Document], found: [Case]) -> List<Run> {
+  var in_names = Coverage.new(documents), in_identifiers = Coverage.new(documents)
+  for case in found {
+    if case.is_name() { in_names.add(case) } else { in_identifiers.add(case) }
+  }
+
+  var runs = List<Run>(), may_go_on = false
+  for word in capitalized {
+    Capitalized { document, span, goes_on } = word
+    if in_identifiers.has_all(document, span) {
+      may_go_on = false
+      continue
+    }
+
+    if not (goes_on and may_go_on) {
+      runs.push(Run { document, span, word_count: 0, is_known: true })
+    }
+
+    // The hyphen of "Alvarez-Lee" is in no case if those are two people.
+    is_known = words.split(documents[document].text[span.start..span.end])
+      .all(piece => in_names.has_all(document, piece.span.moved_by(span.start)))
+    edit run = runs[runs.size - 1]
+    run.span.end = span.end
+    run.word_count += 1
+    run.is_known = run.is_known and is_known
+    may_go_on = true
+  }
+
+  runs
+}
+
+// Returns a case for each wording, given the cases that the first search found.
+pub fn cases_for(capitalized: [Capitalized], documents: [Document], found: [Case]) -> List<Case> {
+  claim every case in result { case.is_possible_name() }
+
+  if capitalized.is_empty() { return [] }
+  var by_wording = Map<Text, (Run, Int)>()
+  for run in runs_of(capitalized, documents, found) {
+    if run.is_known { continue }
+    wording = without_capitals(documents[run.document].text[run.span.start..run.span.end])
+    by_wording.get_or_insert(wording, (run, 0)).1 += 1
+  }
+
+  by_wording.values().sorted_by(((run, _)) => run.word_count == 1).map(((run, count)) => Case {
+    document: run.document,
+    span: run.span,
+    phrase: documents[run.document].text[run.span.start..run.span.end],
+    description: "possible name, {count.with_noun("time", "times")}",
+    choices: [],
+  })
 }

@@ -65,7 +65,7 @@ pub fn Queue.decide(edit self, at: Size, decision: Decision) {
 }
 
 fn are_alike(first: Case, second: Case) -> Bool {
-  not first.is_ambiguous() and first.choices == second.choices and first.phrase == second.phrase
+  first.choices.size == 1 and first.choices == second.choices and first.phrase == second.phrase
 }
 
 // Returns how many cases `decide_alike` would settle.

@@ -108,10 +108,11 @@ fn search_copy(
 }
 
 // Keeping an email address doesn't excuse a name inside it, so names and identifiers count apart.
+// Passing over a possible name excuses nothing.
 spec fn keeps(case: Case, decision: Decision, document: Size, is_name: Bool, at: Int) -> Bool {
   case.document == document
     and decision == :kept
-    and (case.choices[0] is :person(_)) == is_name
+    and if is_name { case.is_name() } else { case.is_identifier() }
     and case.span.start <= at < case.span.end
 }
 
@@ -130,7 +131,7 @@ fn kept_bytes(decided: Queue, document: Size, is_name: Bool, size: Size) -> List
   for position, case in decided.cases.value {
     if case.document == document
         and decided.decisions[position] == :kept
-        and (case.choices[0] is :person(_)) == is_name {
+        and (if is_name { case.is_name() } else { case.is_identifier() }) {
       kept[case.span.start..case.span.end].fill(true)
     }
   }

@@ -2,6 +2,7 @@
 // screen.
 import ./cases { Case, Document, Finder }
 import ./excerpt
+import ./possible_names
 import ./queue { Decision, Queue }
 import ./recheck
 import ./redaction
@@ -72,7 +73,9 @@ pub fn Review.new(list: Roster, take documents: List<Document>) -> Review {
   claim every decision in result.queue.decisions { decision == :undecided }
 
   var finder = Finder.new(list)
-  found = Queue.new(finder.cases_in(documents))
+  capitalized = if list.finds_names { possible_names.capitalized_words(documents) } else { [] }
+  listed = finder.cases_in(documents)
+  found = Queue.new(possible_names.cases_for(capitalized, documents, listed) + listed)
   status = "{found.size().with_noun("case", "cases")} in {documents.size.with_noun("file", "files")}. Question mark lists the keys."
   Review { documents: Frozen.of(documents), finder: Frozen.of(finder), queue: found, status }
 }
@@ -100,7 +103,7 @@ fn Review.decide(edit self, decision: Decision) {
   // allow(slow-guard): it only looks through one case's choices.
   @queue.decide(@current, decision)
   @last_decided = @current
-  @status = "{wording.decision(decision)}."
+  @status = "{wording.decision(@queue.case(@current), decision)}."
   alike = @queue.alike_count(@current)
   if alike > 0 { @status.add(" A does the same for {alike} more.") }
   @go_to_undecided()
@@ -112,6 +115,7 @@ fn Review.ask_who(edit self, case: Case) {
 }
 
 fn Review.hide(edit self, case: Case) {
+  if case.is_possible_name() { return }
   if case.is_ambiguous() { @ask_who(case) } else { @decide(:hidden(case.choices[0])) }
 }
 
@@ -138,12 +142,14 @@ fn Review.decide_alike(edit self) {
 
   count = @queue.alike_count(model)
   case = @queue.case(model)
-  if case.is_ambiguous() {
+  if case.is_possible_name() {
+    @status = "A doesn't work on a possible name. Each is asked about only once."
+  } else if case.is_ambiguous() {
     @status = "{case.phrase} is shared, so each one needs its own decision."
   } else if count == 0 {
     @status = "No other {case.phrase} is undecided."
   } else {
-    @status = "{wording.decision(@queue.decisions[model])}: {count} more."
+    @status = "{wording.decision(case, @queue.decisions[model])}: {count} more."
     @queue.decide_alike(model)
     @go_to_undecided()
   }
@@ -255,12 +261,10 @@ fn Review.with_case(edit self, act: fn(edit Review, Case)) {
 }
 
 spec fn is_shared(case: Case, list: Roster) -> Bool {
-  case.choices[0] is :person(_)
-    and words.letters_of(case.phrase) returns _
-    and any second in 0..list.people.size {
-      list.people[second].is_called(words.letters_of(case.phrase))
-        and any first in 0..second { list.people[first].is_called(words.letters_of(case.phrase)) }
-    }
+  case.is_name() and words.letters_of(case.phrase) returns _ and any second in 0..list.people.size {
+    list.people[second].is_called(words.letters_of(case.phrase))
+      and any first in 0..second { list.people[first].is_called(words.letters_of(case.phrase)) }
+  }
 }
 
 pub fn Review.perform(edit self, command: Command) {

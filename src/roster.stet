@@ -1,7 +1,7 @@
 // The user's list: the people to look for, and the kinds of identifiers.
 //
 //     person: Maria Elena Alvarez; Mari; Maria Ortiz
-//     find: email, phone
+//     find: names, email, phone
 import unicode
 import ./words
 
@@ -25,11 +25,11 @@ pub data Name { text: Text, parts: List<Part> } where parts.size > 0
 pub data Person { names: List<Name> } where names.size > 0
 
 // A person is known everywhere by their position in `people`.
-pub data Roster { people: List<Person> = [], kinds: List<Kind> = [] }
+pub data Roster { people: List<Person> = [], kinds: List<Kind> = [], finds_names: Bool = false }
 
 pub table Problem | message: LogLine {
   unknown_line    | "begin each line with person: or find:"
-  unknown_kind    | "the kinds are email, phone, ssn, date, address and account"
+  unknown_kind    | "the kinds are names, email, phone, ssn, date, address and account"
   no_name         | "a name is missing, or is too short to look for"
   comma_in_name   | "write the first name first, and put a semicolon between one person's names"
   digit_in_name   | "a name can't have digits in it"
@@ -144,7 +144,10 @@ fn Roster.add_line(edit self, line: Str) {
   match heading.trim().lower_ascii() {
     "person" => @people.push(parse_person(rest))
     "find" => for word in rest.split(',') {
-      @kinds.push_unique(Kind.from_name(word.trim().lower_ascii()) else fail Problem.unknown_kind)
+      match word.trim().lower_ascii() {
+        "names" => @finds_names = true
+        kind => @kinds.push_unique(Kind.from_name(kind) else fail Problem.unknown_kind)
+      }
     }
     else => fail Problem.unknown_line
   }

@@ -29,9 +29,10 @@ pub fn who(list: Roster, label: Label) -> Text {
   }
 }
 
-pub fn decision(made: Decision) -> Text {
+pub fn decision(case: Case, made: Decision) -> Text {
   match made {
     :undecided => "Undecided"
+    :kept if case.is_possible_name() => "Passed over"
     :kept => "Kept"
     :hidden(label) => "Hidden as {label.name()}"
   }
@@ -52,12 +53,13 @@ pub fn choices(list: Roster, case: Case, first: Size) -> Text {
 
 // `occurrence` is which of the same phrases in the sentence this is, and how many there are.
 pub fn finding(list: Roster, case: Case, text: Str, occurrence: (Size, Size)) -> Text {
+  if case.is_possible_name() { return "{case.phrase}, {case.description}." }
   var said = copy case.phrase
   if occurrence.1 > 1 { said.add(", occurrence {occurrence.0} of {occurrence.1}") }
   said.add(", {case.description}")
   if case.is_ambiguous() {
     said.add(", shared by {case.choices.size} people")
-  } else if case.choices[0] is :person(_) {
+  } else if case.is_name() {
     said.add(" of {who(list, case.choices[0])}")
   }
 
@@ -71,8 +73,10 @@ pub fn finding(list: Roster, case: Case, text: Str, occurrence: (Size, Size)) ->
 
 pub fn state(list: Roster, case: Case, made: Decision, first_choice: Size) -> Text {
   match made {
+    :undecided if case.is_possible_name() => "needed. K passes it over."
     :undecided if case.is_ambiguous() => "needed. {choices(list, case, first_choice)}, K to keep."
     :undecided => "needed. H hides it as {case.choices[0].name()}, K keeps it."
+    :kept if case.is_possible_name() => "passed over."
     :kept => "kept."
     :hidden(label) if label is :person(_) => "hidden as {label.name()}, {who(list, label)}."
     :hidden(label) => "hidden as {label.name()}."
@@ -117,8 +121,9 @@ pub proof fn no_copy_replaces_another(first: Size, second: Size) {
 }
 
 pub fn summary(documents: [Document], decided: Queue) -> Text {
-  kept = decided.decisions.count(made => made == :kept)
-  var said = "{decided.size() - kept} hidden, and {kept} kept by your choice."
+  hidden = decided.decisions.count(made => made is :hidden(_))
+  kept = decided.cases.value.count(case => not case.is_possible_name()) - hidden
+  var said = "{hidden} hidden, and {kept} kept by your choice."
   for at, document in documents {
     said.add("\n{copy_name(at)} is the copy of {document.name}.")
   }

@@ -1,0 +1,17 @@
+// Marks which bytes of the documents lie in some set of cases.
+import ./cases { Case, Document }
+import ./span { Span }
+
+pub type Coverage { marks: List<List<Bool>> }
+
+pub fn Coverage.new(documents: [Document]) -> Coverage {
+  Coverage { marks: documents.map(document => List.filled(document.text.size, false)) }
+}
+
+pub fn Coverage.add(edit self, case: Case) {
+  @marks[case.document][case.span.start..case.span.end].fill(true)
+}
+
+pub fn Coverage.has_all(self, document: Size, span: Span) -> Bool {
+  not @marks[document][span.start..span.end].has(false)
+}
