@@ -33,6 +33,7 @@ pub table Problem | message: LogLine {
   no_name         | "a name is missing, or is too short to look for"
   comma_in_name   | "write the first name first, and put a semicolon between one person's names"
   digit_in_name   | "a name can't have digits in it"
+  name_taken      | "someone already has that whole name"
 }
 
 pub data InvalidLine { line_number: Size, problem: Problem }
@@ -162,4 +163,37 @@ pub fn parse(text: Str) -> Roster {
   }
 
   roster
+}
+
+fn Name.keys(self) -> List<Text> { @parts.map(part => part.key) }
+
+// Returns whether this is all of someone's name, whatever its capitals, accents or title.
+fn Roster.has_name(self, name: Name) -> Bool {
+  keys = name.keys()
+  @people.any(person => person.names.any(listed => listed.keys() == keys))
+}
+
+// Whether everyone in `earlier` is still in the same place, with every name that they had.
+pub spec fn Roster.extends(self, earlier: Roster) -> Bool {
+  earlier.people.size <= @people.size and every at in 0..earlier.people.size {
+    earlier.people[at].names.is_prefix_of(@people[at].names)
+  }
+}
+
+// Returns the list with these names for the person at `position`, who is new if that's the list's
+// end. `text` is what would follow "person:" in the list's file.
+pub fn Roster.with_names(self, position: Size, text: Str) -> Roster {
+  require position <= @people.size
+  claim if succeeds { result.extends(self) and position < result.people.size }
+
+  added = parse_person(text)
+  if added.names.any(name => @has_name(name)) { fail Problem.name_taken }
+  var longer = copy self
+  if position < @people.size {
+    longer.people[position].names.extend(added.names)
+  } else {
+    longer.people.push(added)
+  }
+
+  longer
 }

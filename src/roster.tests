@@ -46,3 +46,17 @@ test "a list is read the same whatever ends its lines" {
   expect parse(list.replace("\n", ending)) == parse(list)
   expect parse("{list}Jo".replace("\n", ending)) fails InvalidLine { line_number: 6, .. }
 }
+
+const couple = "person: Anna Alvarez\nperson: Tom Alvarez; Tommy"
+
+test "adding names gives what the longer list would" {
+  list = parse("find: names, phone\n{couple}")
+  expect list.with_names(2, "Dr. Tom; T. Diaz")
+    == parse("find: names, phone\n{couple}\nperson: Dr. Tom; T. Diaz")
+  expect list.with_names(1, "Hon Tom Lee") == parse("find: names, phone\n{couple}; Hon Tom Lee")
+}
+
+test "a whole name that someone has isn't added again" {
+  taken = each("tom alvarez", "Dr. TOM  Álvarez", "Tommy", "Jo Lee; Anna Alvarez")
+  expect parse(couple).with_names(each(0, 1, 2), taken) fails :name_taken
+}
