@@ -24,6 +24,9 @@ pub data Finding { span: Span, description: Text, choices: Choices }
 // hidden.
 pub data Case { document: Size, span: Span, phrase: Text, description: Text, choices: List<Label> }
 
+// What a decision answers.
+pub data Question { document: Size, span: Span, choices: List<Label> }
+
 // Lines count from 1.
 pub fn Document.line_at(self, at: Size) -> Int {
   above = @text[..at]
@@ -61,6 +64,10 @@ pub fn Document.first_stand_in(self) -> Span? {
   }
 
   none
+}
+
+pub fn Case.question(self) -> Question {
+  Question { document: @document, span: @span, choices: @choices }
 }
 
 pub fn Case.is_ambiguous(self) -> Bool { @choices.size > 1 }
@@ -110,6 +117,13 @@ pub fn Finder.new(list: Roster) -> Finder {
   claim identical(result.list, list)
 
   Finder { list, index: names.Index.new(list) }
+}
+
+// Returns a finder for another list, which gives each identifier the number that it has here.
+pub fn Finder.with_list(self, list: Roster) -> Finder {
+  claim identical(result.list, list) and result.keeps_numbers_of(self)
+
+  Finder { list, index: names.Index.new(list), numbers: copy @numbers }
 }
 
 fn Finder.label_for(edit self, identifier: Identifier) -> Label {

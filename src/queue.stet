@@ -1,5 +1,5 @@
 // The cases and what the user has decided about each. Only this module can change a decision.
-import ./cases { Case, Label }
+import ./cases { Case, Label, Question }
 import ./redaction { Redaction }
 
 pub type Decision = undecided | kept | hidden(Label)
@@ -30,6 +30,35 @@ pub fn Queue.new(take found: List<Case>) -> Queue {
   claim every decision in result.decisions { decision == :undecided }
 
   decisions = List.filled(found.size, Decision.undecided)
+  Queue { cases: Frozen.of(found), decisions }
+}
+
+// Whether this decision was made about a case with the same place and the same choices.
+pub spec fn Queue.has_answered(self, case: Case, decision: Decision) -> Bool {
+  decision != :undecided and any at in 0..@decisions.size {
+    @cases.value[at].question() == case.question() and @decisions[at] == decision
+  }
+}
+
+// Returns a queue of these cases, with the decisions that stand from this one and nothing to undo.
+pub fn Queue.carried_to(self, take found: List<Case>) -> Queue {
+  claim result.cases.value == old found
+
+  // It decides nothing for the user, and asks nothing that has been answered.
+  claim every at in 0..result.decisions.size {
+    if result.decisions[at] == :undecided {
+      every decision in @decisions { not @has_answered(result.cases.value[at], decision) }
+    } else {
+      @has_answered(result.cases.value[at], result.decisions[at])
+    }
+  }
+
+  var answers = Map<Question, Decision>()
+  for at, case in @cases.value {
+    if @decisions[at] != :undecided { answers[case.question()] = @decisions[at] }
+  }
+
+  decisions = found.map(case => answers.get(case.question()) else Decision.undecided)
   Queue { cases: Frozen.of(found), decisions }
 }
 

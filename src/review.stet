@@ -1,8 +1,8 @@
 // The review in progress, and what each command does to it. This module knows nothing of the
 // screen.
-import ./cases { Case, Document, Finder }
+import ./cases { Case, Document, Finder, Label }
 import ./excerpt
-import ./possible_names
+import ./possible_names { Capitalized }
 import ./queue { Decision, Queue }
 import ./recheck
 import ./redaction
@@ -36,6 +36,10 @@ pub type Command =
 // with nothing new found.
 pub type Copies = not_written | unfinished | finished
 
+// What U goes back to when it takes back an addition.
+type Stage { list: Roster, queue: Queue, current: Size }
+  claim every case in @queue.cases.value { case.leaves_nobody_out(@list) }
+
 // `status` is the short reply to the last command, and `detail` is a longer one, or empty.
 pub type Review {
   pub readonly documents: Frozen<List<Document>>,
@@ -47,26 +51,51 @@ pub type Review {
   pub readonly detail: Text = "",
   pub readonly has_quit: Bool = false,
   pub readonly copies: Copies = :not_written,
+  capitalized: Frozen<List<Capitalized>>,
+  stages: List<Frozen<Stage>> = [],  // one from just before each addition
   last_command: Command = :unknown,
   repeats: Size = 0,  // how many times in a row the last command had come before
   last_decided: Size? = none,
 }
   claim every case in @queue.cases.value { case.leaves_nobody_out(@finder.list) }
   claim @copies != :finished or not @queue.decisions.has(:undecided)
+  claim every stage in @stages { @finder.list.extends(stage.list) }
+  claim every later in 0..@stages.size {
+    every earlier in 0..later { @stages[later].list.extends(@stages[earlier].list) }
+  }
 
-  // Only a search makes the copies ready, and they stay so only while no decision changes.
+  // Only a search makes the copies ready, and they stay so only while the decisions and the list
+  // don't change.
   claim every method except [search_copies, with_case] {
     if @copies == :finished {
-      (old self).copies == :finished and identical(@queue, (old self).queue)
+      (old self).copies == :finished
+        and identical(@queue, (old self).queue)
+        and identical(@finder.list, (old self).finder.list)
     }
   }
 
-  // The originals and the list never change, so a person's label means them throughout.
+  // The originals never change. The list is only added to, or has an addition taken back, so a
+  // person's label means them for as long as they're in it.
   claim every method except [with_case] {
-    identical(@documents, (old self).documents) and identical(@finder.list, (old self).finder.list)
+    identical(@documents, (old self).documents)
+      and identical(@first_list(), (old self).first_list())
+      and (@finder.list.extends((old self).finder.list)
+        or (old self).finder.list.extends(@finder.list))
   }
 
   claim every method except [with_case] { @finder.value.keeps_numbers_of((old self).finder.value) }
+
+// Returns the cases that the finder's list gives from the start.
+fn first_cases(
+  edit finder: Finder,
+  documents: [Document],
+  capitalized: [Capitalized],
+) -> List<Case> {
+  claim every case in result { case.leaves_nobody_out(finder.list) }
+
+  found = finder.cases_in(documents)
+  possible_names.cases_for(capitalized, documents, found) + found
+}
 
 pub fn Review.new(list: Roster, take documents: List<Document>) -> Review {
   claim identical(result.finder.list, list) and not result.is_ready()
@@ -74,10 +103,20 @@ pub fn Review.new(list: Roster, take documents: List<Document>) -> Review {
 
   var finder = Finder.new(list)
   capitalized = if list.finds_names { possible_names.capitalized_words(documents) } else { [] }
-  listed = finder.cases_in(documents)
-  found = Queue.new(possible_names.cases_for(capitalized, documents, listed) + listed)
+  found = Queue.new(first_cases(edit finder, documents, capitalized))
   status = "{found.size().with_noun("case", "cases")} in {documents.size.with_noun("file", "files")}. Question mark lists the keys."
-  Review { documents: Frozen.of(documents), finder: Frozen.of(finder), queue: found, status }
+  Review {
+    documents: Frozen.of(documents),
+    finder: Frozen.of(finder),
+    queue: found,
+    status,
+    capitalized: Frozen.of(capitalized),
+  }
+}
+
+// Returns the list as its file has it.
+fn Review.first_list(self) -> read Roster {
+  if @stages.is_empty() { @finder.list } else { @stages[0].list }
 }
 
 pub fn Review.case(self) -> read Case? { @queue.cases.value.get(@current) }
@@ -114,8 +153,27 @@ fn Review.ask_who(edit self, case: Case) {
   @detail = "{wording.choices(@finder.list, case, @first_choice)}."
 }
 
+// Gives these names to the person at `position`, who is new if that's the list's end.
+fn Review.add_names(edit self, position: Size, text: Str) {
+  list = @finder.list.with_names(position, text) catch problem {
+    @status = "Not added."
+    @detail = "{problem.message}."
+    return
+  }
+
+  var finder = @finder.value.with_list(list)
+  carried = @queue.carried_to(first_cases(edit finder, @documents.value, @capitalized.value))
+  @outdate_copies()
+  @stages.push(Frozen.of(Stage { list: @finder.list, queue: @queue, current: @current }))
+  (@finder, @queue) = (Frozen.of(finder), carried)
+  @last_decided = none
+  @status = "Added {list.people[position].display_name()} as {Label.person(position).name()}. {@queue.undecided_count()} undecided."
+  @go_to(0)
+  @go_to_undecided()
+}
+
 fn Review.hide(edit self, case: Case) {
-  if case.is_possible_name() { return }
+  if case.is_possible_name() { return @add_names(@finder.list.people.size, case.phrase) }
   if case.is_ambiguous() { @ask_who(case) } else { @decide(:hidden(case.choices[0])) }
 }
 
@@ -155,7 +213,17 @@ fn Review.decide_alike(edit self) {
   }
 }
 
+fn Review.undo_addition(edit self) {
+  @outdate_copies()
+  stage = @stages.pop() else panic("nothing was added")
+  (@finder, @queue) = (Frozen.of(@finder.value.with_list(stage.list)), stage.queue)
+  @last_decided = none
+  @status = "Undone. The addition is taken back. {@queue.undecided_count()} undecided."
+  @go_to(stage.current)
+}
+
 fn Review.undo(edit self) {
+  if not @queue.can_undo() and not @stages.is_empty() { return @undo_addition() }
   if @queue.can_undo() { @outdate_copies() }
   position = @queue.undo() else {
     @status = "There is nothing to undo."

@@ -4,6 +4,7 @@
 // hearing, in the order to hear it. Each row begins with its own name, and nothing has a style.
 import extra/term_ui as ui
 import extra/tui { Frame, Key, Style }
+import ./cases { Question }
 import ./review { Review, Command }
 import ./excerpt
 import ./wording
@@ -73,6 +74,9 @@ fn Screen.detail(self) -> Text {
 
 fn Screen.reply(self) -> (Text, Text) { (@review.status, @detail()) }
 
+// After an addition, another case may have the same position.
+fn Screen.place(self) -> (Size, Question?) { (@review.current, @review.case()?.question()) }
+
 fn cut_to(row: Str, columns: Size) -> Text {
   if tui.display_width(row) <= columns { return row }
   room = max(columns - tui.display_width(cut_notice), 0)
@@ -133,7 +137,7 @@ fn press(edit screen: Screen, key: Key, write_copies: fn(edit Review)) {
     return
   }
 
-  case_before = screen.review.current
+  case_before = screen.place()
   reply_before = screen.reply()
   screen.page = 0
   screen.reads_in_full = key is :char('r' | 'R')
@@ -145,7 +149,7 @@ fn press(edit screen: Screen, key: Key, write_copies: fn(edit Review)) {
 
   // What isn't written isn't spoken. So a new case is sent in full, even the rows that it has in
   // common with the last one, and so is a reply that's the same as before.
-  if screen.review.current != case_before or screen.reply() == reply_before { ui.repaint() }
+  if screen.place() != case_before or screen.reply() == reply_before { ui.repaint() }
   if screen.review.has_quit { ui.quit() }
 }
 

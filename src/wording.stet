@@ -10,11 +10,12 @@ pub const choices_at_once = 9
 
 pub const help = """
   H hides the phrase, and K keeps it.
+  On a possible name, H adds a new person, and K passes it over.
   C gives more context, and more again each time.
   S spells the phrase, and a second S spells it as Alfa, Bravo.
   1 to 9 hide it as one of the people offered. 0 offers more, if there are any.
   A repeats your last decision for the same wording, but never for a shared name.
-  U undoes the last decision.
+  U undoes the last decision or addition.
   N or Right goes to the next case, and P or Left to the previous one.
   L lists the people, and the ways that each is named.
   R reads the whole case again. Space turns the page of a long answer.
@@ -73,7 +74,8 @@ pub fn finding(list: Roster, case: Case, text: Str, occurrence: (Size, Size)) ->
 
 pub fn state(list: Roster, case: Case, made: Decision, first_choice: Size) -> Text {
   match made {
-    :undecided if case.is_possible_name() => "needed. K passes it over."
+    :undecided if case.is_possible_name() =>
+      "needed. H adds it as {Label.person(list.people.size).name()}, K passes it over."
     :undecided if case.is_ambiguous() => "needed. {choices(list, case, first_choice)}, K to keep."
     :undecided => "needed. H hides it as {case.choices[0].name()}, K keeps it."
     :kept if case.is_possible_name() => "passed over."

@@ -1,0 +1,81 @@
+// Whole reviews in which people and names are added.
+import ./fixtures { finding_names, make_and_search, review_of }
+import ./review { Command, Review }
+
+// Returns the status after the last command.
+fn Review.after(edit self, commands: [Command]) -> Text {
+  for command in commands { @perform(command) }
+  @status
+}
+
+// Returns each undecided case's phrase, and how many choices it has.
+fn Review.undecided(self) -> List<Text> {
+  var asked = List<Text>()
+  for at, case in @queue.cases.value {
+    if @queue.decisions[at] == :undecided { asked.push("{case.phrase} {case.choices.size}") }
+  }
+
+  asked
+}
+
+fn Review.ready_copy(edit self) -> Text {
+  written = make_and_search(edit self)
+  expect @is_ready()
+  written[0]
+}
+
+test "H adds a possible name as the next person" {
+  text = "Anna Alvarez met Linda Chavez. Later, Chavez's son saw Dr. Patel.\n"
+  var state = review_of([text], finding_names)
+  expect state.after([:hide]) == "Added Linda Chavez as Person 3. 5 undecided."
+  expect state.undecided() == ["Later 0", "Patel 0", "Anna Alvarez 1", "Linda Chavez 1", "Chavez 1"]
+  expect state.after([:keep, :hide]) == "Added Patel as Person 4. 4 undecided."
+  expect state.case()?.phrase == "Anna Alvarez"
+  _ = state.after([:hide, :hide, :hide, :hide])
+  expect state.ready_copy()
+    == "[Person 1] met [Person 3]. Later, [Person 3]'s son saw Dr. [Person 4].\n"
+}
+
+const relatives = "Alvarez rang 555-010-0199. Tom Alvarez told Rosa Alvarez, and Alvarez left.\n"
+
+test "a decision stands unless its case has another place or other choices" {
+  var state = review_of([relatives], finding_names)
+  _ = state.after([:next, :choose(1), :hide, :hide, :keep, :keep])
+  expect state.undecided() == ["Rosa Alvarez 0"]
+  expect state.after([:hide]) == "Added Rosa Alvarez as Person 3. 3 undecided."
+  expect state.undecided() == ["Alvarez 3", "Rosa Alvarez 1", "Alvarez 3"]
+  _ = state.after([:choose(1), :hide, :choose(2)])
+  expect state.ready_copy()
+    == "[Person 2] rang [Phone 1]. [Person 2] told [Person 3], and [Person 3] left.\n"
+}
+
+test "U takes back an addition in one step, between the decisions before and after it" {
+  var state = review_of([relatives], finding_names)
+  _ = state.after([:next, :choose(1), :hide, :hide, :keep, :keep])
+  earlier = copy state
+  _ = state.after([:hide, :keep])
+  expect state.after([:undo]) == "Undone. 3 undecided."
+  expect state.after([:undo]) == "Undone. The addition is taken back. 1 undecided."
+  expect state.queue.decisions == earlier.queue.decisions and state.current == 0
+  expect state.finder.list == earlier.finder.list
+  expect state.after([:undo]) == "Undone. 2 undecided."
+}
+
+test "the copies aren't ready after an addition or its undoing, and are searched for the new name" {
+  var state = review_of(["Chavez met the chavezes"], finding_names)
+  _ = state.after([:keep])
+  _ = state.ready_copy()
+  _ = state.after([:hide])
+  expect not state.is_ready()
+  _ = state.after([:hide])
+  _ = make_and_search(edit state)
+  expect state.undecided() == ["chavezes 1"]
+  _ = state.after([:undo, :undo])
+  expect not state.is_ready() and state.ready_copy() == "Chavez met the chavezes"
+}
+
+test "a possible name that the list would refuse isn't added" {
+  var state = review_of(["so Prof-Dr"], finding_names)
+  _ = state.after([:hide])
+  expect state.detail.contains("a name is missing") and state.finder.list.people.size == 2
+}
