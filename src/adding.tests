@@ -79,3 +79,65 @@ test "a possible name that the list would refuse isn't added" {
   _ = state.after([:hide])
   expect state.detail.contains("a name is missing") and state.finder.list.people.size == 2
 }
+
+test "what I hid is asked about again if an addition would uncover it" {
+  var state = review_of(["she lives at 12 Lois Lane now\n"], finding_names)
+  _ = state.after([:hide, :add_person("Lois Lane")])
+  if each(false, true) { _ = state.after([:add_person("Jo Kim")]) }
+  expect state.undecided() == ["Lois Lane 1", "12 Lois Lane 1"]
+  _ = state.after([:hide, :hide])
+  expect state.after([:add_person("Bo Li")]).contains(" 0 undecided.")
+  expect state.ready_copy() == "she lives at [Address 1][Person 3] now\n"
+}
+
+test "an address that's only a person now isn't asked about unless it was hidden" {
+  var state = review_of(["at 12 Lois Lane or 3 Elm Street"], finding_names)
+  _ = state.after([each(Command.keep, :next), :add_person("Lois Lane")])
+  expect state.undecided() == ["Lois Lane 1", "3 Elm Street 1"]
+  _ = state.after([:hide, :hide])
+  expect state.ready_copy() == "at 12 [Person 3] or [Address 2]"
+}
+
+test "a hidden name that falls into pieces is asked about piece by piece" {
+  var state = review_of(["Tom Rosa Alvarez"], finding_names)
+  _ = state.after([:choose(1), :add_person("Rosa Diaz")])
+  expect state.undecided() == ["Tom 1", "Rosa 1", "Alvarez 2"]
+}
+
+// The search of the copies raises the misspelling and the regrouped number.
+fn after_second_search(decision: Command) -> Review {
+  var state = review_of(
+    ["so Alvares rang 555-010-0199 as 55 50 10 01 99"],
+    "person: Tom Alvarez\nfind: phone",
+  )
+  _ = state.after([:hide])
+  _ = make_and_search(edit state)
+  _ = state.after([decision, :hide])
+  state
+}
+
+test "a decision from the search of the copies stands if the addition doesn't affect it" {
+  var state = after_second_search(each(Command.hide, :keep))
+  written = state.ready_copy()
+  _ = state.after([:add_person("Linda Chavez")])
+  expect state.undecided().is_empty() and state.ready_copy() == written
+}
+
+test "a name from the search of the copies is asked again if it could mean who was added" {
+  var hidden = after_second_search(:hide), kept = after_second_search(:keep)
+  addition = Command.add_person(each("Rosa Alvarez", "Jo Alvare", "Jo Alvaris"))
+  _ = hidden.after([addition])
+  _ = kept.after([addition])
+  _ = make_and_search(edit kept)
+  for state in [hidden, kept] {
+    expect state.undecided().size == 1 and state.queue.case(state.current).choices.has(:person(1))
+  }
+}
+
+test "a case from the search of the copies gives way to a new one in its place" {
+  var state = after_second_search(:hide)
+  _ = state.after([:add_person("Jo Alvares")])
+  expect state.undecided() == ["Alvares 1"]
+  _ = state.after([:hide])
+  expect state.ready_copy() == "so [Person 2] rang [Phone 1] as [Phone 1]"
+}

@@ -22,7 +22,15 @@ pub data Finding { span: Span, description: Text, choices: Choices }
 
 // `phrase` is the text at `span`, on one line. A possible name has no choices, so it can't be
 // hidden.
-pub data Case { document: Size, span: Span, phrase: Text, description: Text, choices: List<Label> }
+pub data Case {
+  document: Size,
+  span: Span,
+  phrase: Text,
+  description: Text,
+  choices: List<Label>,
+  is_extra: Bool = false,    // the first search doesn't give it
+  was_hidden: Bool = false,  // some of it was hidden until an addition undid that
+}
 
 // What a decision answers.
 pub data Question { document: Size, span: Span, choices: List<Label> }

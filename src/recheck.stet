@@ -217,7 +217,7 @@ pub fn missed_cases(
     findings = search_copy(edit finder, edit loose, document.text, redactions, copies[number])
     found = unexcused(findings, decided, number, document.text.size)
     for finding in found.sorted_by(finding => finding.span.start) {
-      missed.push(finder.case_for(number, document.text, finding))
+      missed.push(Case { ..finder.case_for(number, document.text, finding), is_extra: true })
     }
   }
 

@@ -1,5 +1,6 @@
 // The review in progress, and what each command does to it. This module knows nothing of the
 // screen.
+import ./carryover
 import ./cases { Case, Document, Finder, Label }
 import ./excerpt
 import ./possible_names { Capitalized }
@@ -20,6 +21,7 @@ pub type Command =
   | choose(Choice)
   | more_choices
   | decide_alike
+  | add_person(Text)
   | undo
   | next
   | previous
@@ -162,7 +164,8 @@ fn Review.add_names(edit self, position: Size, text: Str) {
   }
 
   var finder = @finder.value.with_list(list)
-  carried = @queue.carried_to(first_cases(edit finder, @documents.value, @capitalized.value))
+  found = first_cases(edit finder, @documents.value, @capitalized.value)
+  carried = carryover.next_queue(finder, @documents.value, @queue, found)
   @outdate_copies()
   @stages.push(Frozen.of(Stage { list: @finder.list, queue: @queue, current: @current }))
   (@finder, @queue) = (Frozen.of(finder), carried)
@@ -370,6 +373,7 @@ pub fn Review.perform(edit self, command: Command) {
     :choose(choice) => @with_case((edit review, case) => review.choose(case, choice))
     :more_choices => @with_case((edit review, case) => review.offer_more_choices(case))
     :decide_alike => @decide_alike()
+    :add_person(text) => @add_names(@finder.list.people.size, text)
     :undo => @undo()
     :next => @with_case((edit review, _) => review.move_by(1))
     :previous => @with_case((edit review, _) => review.move_by(-1))

@@ -69,6 +69,8 @@ pub fn finding(list: Roster, case: Case, text: Str, occurrence: (Size, Size)) ->
     said.add(", line break")
   }
 
+  if case.is_extra and case.was_hidden { said.add(", hidden before") }
+
   "{said}."
 }
 
