@@ -141,3 +141,26 @@ test "a case from the search of the copies gives way to a new one in its place" 
   _ = state.after([:hide])
   expect state.ready_copy() == "so [Person 2] rang [Phone 1] as [Phone 1]"
 }
+
+test "O adds a possible name as another name for someone" {
+  var state = review_of(["Tommy rang. Tom Alvarez agreed.\n"], finding_names)
+  expect state.undecided() == ["Tommy 0", "Tom Alvarez 1"]
+  expect state.after([:choose(1)]) == "There is no choice 2."
+  expect state.after([:offer_people]) == "Who is also called Tommy?"
+  expect state.detail == "Press 1 for Anna Alvarez, 2 for Tom Alvarez. Any other key cancels."
+  expect state.after([:choose(2)]) == "There is no choice 3."
+  expect state.after([:choose(1)]) == "Added Tommy to Tom Alvarez, Person 2. 2 undecided."
+  expect state.after([:offer_people]) == "O only works on a possible name."
+  _ = state.after([:hide, :hide, :list_people])
+  expect state.detail.contains("Person 2 is Tom Alvarez: Tommy, 1 time; Tom Alvarez, 1 time.")
+  expect state.ready_copy() == "[Person 2] rang. [Person 2] agreed.\n"
+}
+
+test "O offers everyone, nine at a time" {
+  var state = review_of(["Tommy"], "person: Jo Lee\n".repeat(11) + "find: names")
+  _ = state.after([:offer_people, :more_choices, :cancel, :offer_people, :more_choices])
+  expect state.detail.starts_with("Press 1 for Jo Lee as Person 10, 2 for Jo Lee as Person 11, 0")
+  expect state.after([:choose(1)]) == "Added Tommy to Jo Lee, Person 11. 1 undecided."
+  var alone = review_of(["Tommy"], "find: names")
+  expect alone.after([:offer_people]).starts_with("No people are listed.")
+}

@@ -21,7 +21,9 @@ pub type Command =
   | choose(Choice)
   | more_choices
   | decide_alike
+  | offer_people
   | add_person(Text)
+  | cancel
   | undo
   | next
   | previous
@@ -49,6 +51,7 @@ pub type Review {
   pub readonly queue: Queue,
   pub readonly current: Size = 0,
   pub readonly first_choice: Size = 0,
+  pub readonly is_offering_people: Bool = false,  // after O, until a choice or another key
   pub readonly status: Text,
   pub readonly detail: Text = "",
   pub readonly has_quit: Bool = false,
@@ -152,7 +155,7 @@ fn Review.decide(edit self, decision: Decision) {
 
 fn Review.ask_who(edit self, case: Case) {
   @status = "Not hidden yet. Who is meant?"
-  @detail = "{wording.choices(@finder.list, case, @first_choice)}."
+  @detail = "{wording.choices(@finder.list, case.choices, @first_choice)}."
 }
 
 // Gives these names to the person at `position`, who is new if that's the list's end.
@@ -166,13 +169,44 @@ fn Review.add_names(edit self, position: Size, text: Str) {
   var finder = @finder.value.with_list(list)
   found = first_cases(edit finder, @documents.value, @capitalized.value)
   carried = carryover.next_queue(finder, @documents.value, @queue, found)
+  @status =
+    "{wording.addition(@finder.list, list, position)} {carried.undecided_count()} undecided."
   @outdate_copies()
   @stages.push(Frozen.of(Stage { list: @finder.list, queue: @queue, current: @current }))
   (@finder, @queue) = (Frozen.of(finder), carried)
   @last_decided = none
-  @status = "Added {list.people[position].display_name()} as {Label.person(position).name()}. {@queue.undecided_count()} undecided."
   @go_to(0)
   @go_to_undecided()
+}
+
+fn Review.ask_whose_name(edit self, case: Case) {
+  everyone = List.filled_by(@finder.list.people.size, position => Label.person(position))
+  @is_offering_people = true
+  @status = "Who is also called {case.phrase}?"
+  @detail = "{wording.choices(@finder.list, everyone, @first_choice)}. Any other key cancels."
+}
+
+fn Review.offer_people(edit self, case: Case) {
+  if not case.is_possible_name() {
+    @status = "O only works on a possible name."
+  } else if @finder.list.people.is_empty() {
+    @status = "No people are listed. H adds a new person."
+  } else {
+    @first_choice = 0
+    @ask_whose_name(case)
+  }
+}
+
+fn Review.choose_person(edit self, case: Case, choice: Size) {
+  position = @first_choice + choice
+  if position < @finder.list.people.size { return @add_names(position, case.phrase) }
+  @ask_whose_name(case)
+  @status = "There is no choice {choice + 1}."
+}
+
+fn Review.offer_more_people(edit self, case: Case) {
+  @turn_choices(@finder.list.people.size)
+  @ask_whose_name(case)
 }
 
 fn Review.hide(edit self, case: Case) {
@@ -189,9 +223,18 @@ fn Review.choose(edit self, case: Case, choice: Size) {
   @decide(:hidden(label))
 }
 
-fn Review.offer_more_choices(edit self, case: Case) {
+fn Review.turn_choices(edit self, count: Size) {
   next = @first_choice + wording.choices_at_once
-  @first_choice = if next < case.choices.size { next } else { 0 }
+  @first_choice = if next < count { next } else { 0 }
+}
+
+fn Review.offer_more_choices(edit self, case: Case) {
+  if case.is_possible_name() {
+    @status = "There are no choices. O offers everyone."
+    return
+  }
+
+  @turn_choices(case.choices.size)
   @ask_who(case)
 }
 
@@ -367,12 +410,18 @@ pub fn Review.perform(edit self, command: Command) {
 
   @detail.clear()
   @repeats = if command == @last_command { @repeats + 1 } else { 0 }
+  is_answer = replace(edit @is_offering_people, false) and @case()?.is_possible_name() == true
   match command {
+    :choose(choice) if is_answer =>
+      @with_case((edit review, case) => review.choose_person(case, choice))
+    :more_choices if is_answer => @with_case((edit review, case) => review.offer_more_people(case))
     :hide => @with_case((edit review, case) => review.hide(case))
     :keep => @with_case((edit review, _) => review.decide(:kept))
     :choose(choice) => @with_case((edit review, case) => review.choose(case, choice))
     :more_choices => @with_case((edit review, case) => review.offer_more_choices(case))
     :decide_alike => @decide_alike()
+    :offer_people => @with_case((edit review, case) => review.offer_people(case))
+    :cancel => @status = "Canceled. Nothing was added."
     :add_person(text) => @add_names(@finder.list.people.size, text)
     :undo => @undo()
     :next => @with_case((edit review, _) => review.move_by(1))

@@ -25,6 +25,7 @@ fn command_for(key: Key) -> Command {
       'k' => :keep
       '1'..='9' => :choose(Int(char) - Int('1'))
       '0' => :more_choices
+      'o' => :offer_people
       'a' => :decide_alike
       'u' => :undo
       'n' => :next
@@ -132,7 +133,8 @@ fn draw(screen: Screen, edit frame: Frame) {
 }
 
 fn press(edit screen: Screen, key: Key, write_copies: fn(edit Review)) {
-  if key is :char(' ') {
+  cancels = screen.review.is_offering_people and key is not :char('0'..='9')
+  if key is :char(' ') and not cancels {
     screen.page += 1
     return
   }
@@ -140,9 +142,9 @@ fn press(edit screen: Screen, key: Key, write_copies: fn(edit Review)) {
   case_before = screen.place()
   reply_before = screen.reply()
   screen.page = 0
-  screen.reads_in_full = key is :char('r' | 'R')
+  screen.reads_in_full = key is :char('r' | 'R') and not cancels
   if not screen.reads_in_full {
-    command = command_for(key)
+    command = if cancels { Command.cancel } else { command_for(key) }
     screen.review.perform(command)
     if command == :write and screen.review.may_write() { write_copies(edit screen.review) }
   }

@@ -1,17 +1,27 @@
-import ./fixtures { review_of }
+import ./fixtures { family, finding_names, review_of }
 
 const letter = "Dear Sir,\n\nIt rained. We met M.\nAlvarez's son. Alvarez thanked Alvarez.\n"
 
-fn frame_after(keys: Str, text: Str = letter, size: (Int, Int) = (80, 24)) -> Frame {
-  var screen = Screen { review: review_of([text]) }, session = ui.Session.new(size)
+fn frame_after(
+  keys: Str,
+  text: Str = letter,
+  size: (Int, Int) = (80, 24),
+  list: Str = family,
+) -> Frame {
+  var screen = Screen { review: review_of([text], list) }, session = ui.Session.new(size)
   session.send_keys(keys)
   session.render((edit provider) => with ui.View = edit provider {
     show(edit screen, (edit _) => {})
   })
 }
 
-fn rows_after(keys: Str, text: Str = letter, size: (Int, Int) = (80, 24)) -> List<Text> {
-  frame_after(keys, text, size)
+fn rows_after(
+  keys: Str,
+  text: Str = letter,
+  size: (Int, Int) = (80, 24),
+  list: Str = family,
+) -> List<Text> {
+  frame_after(keys, text, size, list)
     .text()
     .replace("\u{a0}", " ")
     .trim_end()
@@ -91,4 +101,19 @@ test "each part of an identifier that runs onto the next page says so" {
   expect rows_after("", text)[3] == "Found: (555), phone number, page break."
   expect rows_after("n", text)[3] == "Found: 010-0199, phone number, page break."
   expect rows_after("nn", text)[3] == "Found: 555-010-0199, phone number."
+}
+
+test "after O, any key but a digit cancels, and does nothing else" {
+  other = each("h", "k", "n", "o", "q", "r", "u", "w", " ", "\r", "\x1b[C")
+  expect rows_after("o{other}", "Tommy rang Tom.", list: finding_names) == [
+    "Status: Canceled. Nothing was added.",
+    "Case: 1 of 2, line 1 of 1.txt.",
+    "Sentence: [Tommy] rang Tom.",
+    "Found: Tommy, possible name, 1 time.",
+    "Decision: needed. H adds it as Person 3, O as another name, K passes it over.",
+  ]
+
+  expect rows_after("o{other}2", "Tommy", list: finding_names)[0] == "Status: There is no choice 2."
+  expect rows_after("O02", "Tommy", list: finding_names)[0]
+    .starts_with("Status: Added Tommy to Tom")
 }

@@ -10,7 +10,7 @@ pub const choices_at_once = 9
 
 pub const help = """
   H hides the phrase, and K keeps it.
-  On a possible name, H adds a new person, and K passes it over.
+  On a possible name, H adds a new person, O another name for someone, and K passes it over.
   C gives more context, and more again each time.
   S spells the phrase, and a second S spells it as Alfa, Bravo.
   1 to 9 hide it as one of the people offered. 0 offers more, if there are any.
@@ -40,15 +40,15 @@ pub fn decision(case: Case, made: Decision) -> Text {
 }
 
 // Two people with the same name are told apart by their labels.
-pub fn choices(list: Roster, case: Case, first: Size) -> Text {
+pub fn choices(list: Roster, labels: [Label], first: Size) -> Text {
   var offers = List<Text>()
-  for at, label in case.choices[first..].first_items(choices_at_once) {
+  for at, label in labels[first..].first_items(choices_at_once) {
     name = who(list, label)
-    has_namesake = case.choices.count(other => who(list, other) == name) > 1
+    has_namesake = labels.count(other => who(list, other) == name) > 1
     offers.push("{at + 1} for {name}" + if has_namesake { " as {label.name()}" } else { "" })
   }
 
-  if case.choices.size > choices_at_once { offers.push("0 for more") }
+  if labels.size > choices_at_once { offers.push("0 for more") }
   "Press {offers.join(", ")}"
 }
 
@@ -76,15 +76,22 @@ pub fn finding(list: Roster, case: Case, text: Str, occurrence: (Size, Size)) ->
 
 pub fn state(list: Roster, case: Case, made: Decision, first_choice: Size) -> Text {
   match made {
-    :undecided if case.is_possible_name() =>
-      "needed. H adds it as {Label.person(list.people.size).name()}, K passes it over."
-    :undecided if case.is_ambiguous() => "needed. {choices(list, case, first_choice)}, K to keep."
+    :undecided if case.is_possible_name() => "needed. H adds it as {Label.person(list.people.size).name()}, O as another name, K passes it over."
+    :undecided if case.is_ambiguous() =>
+      "needed. {choices(list, case.choices, first_choice)}, K to keep."
     :undecided => "needed. H hides it as {case.choices[0].name()}, K keeps it."
     :kept if case.is_possible_name() => "passed over."
     :kept => "kept."
     :hidden(label) if label is :person(_) => "hidden as {label.name()}, {who(list, label)}."
     :hidden(label) => "hidden as {label.name()}."
   }
+}
+
+// `earlier` is the list without the addition.
+pub fn addition(earlier: Roster, list: Roster, position: Size) -> Text {
+  label = Label.person(position)
+  known = earlier.people.get(position) else return "Added {who(list, label)} as {label.name()}."
+  "Added {list.people[position].names[known.names.size].text} to {who(list, label)}, {label.name()}."
 }
 
 // Gives a line for each person, with every wording that stands for them and how often it does.
