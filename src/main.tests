@@ -221,3 +221,46 @@ test "a list may ask for possible names alone, and each fills the usual rows" wi
     press(process, "w", "Nothing more was found.")
   })
 }
+
+fn start_on(list: Str, text: Str) -> HostProcess {
+  write_file("list.txt", list)
+  write_file("letter.txt", text)
+  process = start_command("--list list.txt --out out letter.txt", has_terminal: true)
+  press(process, "", "Question mark lists the keys.")
+  process
+}
+
+test "a typed person is refused as in the list, or canceled, or added" with scenarios {
+  with_files(() => {
+    process =
+      start_on("person: Anna Alvarez\nperson: Tom Alvarez\n", " 1   I saw Zoe\n 2   Quinn there.\n")
+    press(process, "", "Case: none.")
+    press(process, "tChavez, Linda\r", "Detail: write the first name first, and put a semicolon")
+    press(process, "tAgent 7\r", "Detail: a name can't have digits in it.")
+    press(process, "ttom alvarez\r", "Detail: someone already has that whole name.")
+    press(process, "t\r", "Detail: a name is missing")
+    press(process, "tZed", "Add: Zed")
+    press(process, "\x1b", "Status: Canceled. Nothing was added.")
+    press(process, "tZoë Quinnn\x7f\r", "Status: Added Zoë Quinn as Person 3. 1 undecided.")
+    press(process, "", "Found: Zoe 2 Quinn, full name of Zoë Quinn, line break.")
+  })
+}
+
+test "a typed relative reopens a surname, and one U settles it again" with scenarios {
+  with_files(() => {
+    process = start_on("person: Tom Alvarez", "Alvarez spoke. Alvarez left with Rosa.\n")
+    press(process, "haw", "Nothing more was found.")
+    press(process, "tRosa Alvarez\r", "Added Rosa Alvarez as Person 2. 3 undecided.")
+    press(process, "", "Press 1 for Tom Alvarez, 2 for Rosa Alvarez, K to keep.")
+    press(process, "n", "Case: 2 of 3")
+    press(process, "", "Press 1 for Tom Alvarez, 2 for Rosa Alvarez, K to keep.")
+    press(process, "w", "Not written. 3 cases need a decision.")
+    press(process, "ul", "Detail: Person 1 is Tom Alvarez: Alvarez, 2 times.")
+    expect screen_of(process).contains(" of 2,") and not screen_of(process).contains("Person 2")
+    press(process, "q", "The copies aren't ready.")
+    press(process, "w", "Nothing more was found.")
+    expect_exit(process, "q", 0, "are ready")
+    expect not process.terminal_output().contains("person:")
+    expect read_file("out/document-1.txt") == "[Person 1] spoke. [Person 1] left with Rosa.\n"
+  })
+}

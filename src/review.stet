@@ -22,6 +22,7 @@ pub type Command =
   | more_choices
   | decide_alike
   | offer_people
+  | type_person
   | add_person(Text)
   | cancel
   | undo
@@ -422,6 +423,7 @@ pub fn Review.perform(edit self, command: Command) {
     :decide_alike => @decide_alike()
     :offer_people => @with_case((edit review, case) => review.offer_people(case))
     :cancel => @status = "Canceled. Nothing was added."
+    :type_person => @status = "Type the person's names. Enter adds, and Escape cancels."
     :add_person(text) => @add_names(@finder.list.people.size, text)
     :undo => @undo()
     :next => @with_case((edit review, _) => review.move_by(1))

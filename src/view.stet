@@ -2,6 +2,7 @@
 //
 // A screen reader speaks what's written to the terminal, so the screen holds only what's worth
 // hearing, in the order to hear it. Each row begins with its own name, and nothing has a style.
+import unicode
 import extra/term_ui as ui
 import extra/tui { Frame, Key, Style }
 import ./cases { Question }
@@ -10,9 +11,11 @@ import ./excerpt
 import ./wording
 
 // `page` counts presses of Space. While `reads_in_full`, the detail is the rows above it, uncut.
-pub data Screen { review: Review, page: Size = 0, reads_in_full: Bool = false }
+// `typed` is what's in the Add row, while that's open.
+pub data Screen { review: Review, page: Size = 0, reads_in_full: Bool = false, typed: Text? = none }
 
 const sentence_heading = "Sentence: "
+const add_heading = "Add: "
 const sentence_row = 2
 const detail_row = 5
 const cut_notice = "… R reads all."
@@ -26,6 +29,7 @@ fn command_for(key: Key) -> Command {
       '1'..='9' => :choose(Int(char) - Int('1'))
       '0' => :more_choices
       'o' => :offer_people
+      't' => :type_person
       'a' => :decide_alike
       'u' => :undo
       'n' => :next
@@ -109,6 +113,13 @@ fn draw(screen: Screen, edit frame: Frame) {
     frame.put(0, row, spoken_whole(cut_to(text, frame.columns)), Style {})
   }
 
+  if screen.typed is some(typed) {
+    row = add_heading + unicode.truncate_start(typed, frame.columns - add_heading.size - 1)
+    frame.put(0, detail_row, spoken_whole(row), Style {})
+    frame.cursor = (tui.display_width(row), detail_row)
+    return
+  }
+
   detail = screen.detail()
   for row, text in detail_rows(
     detail,
@@ -132,7 +143,27 @@ fn draw(screen: Screen, edit frame: Frame) {
   )
 }
 
+// Returns the command that closes the Add row, if this key does.
+fn type_key(edit typed: Text, key: Key) -> Command? {
+  match key {
+    :enter => return :add_person(typed)
+    :escape => return :cancel
+    :backspace => typed.truncate(unicode.grapheme_start(typed, typed.size - 1))
+    :char(char) => typed.push_char(char)
+    else => {}
+  }
+
+  none
+}
+
 fn press(edit screen: Screen, key: Key, write_copies: fn(edit Review)) {
+  if edit screen.typed is some(typed) {
+    command = type_key(edit typed, key) else return
+    screen.typed = none
+    screen.review.perform(command)
+    return ui.repaint()
+  }
+
   cancels = screen.review.is_offering_people and key is not :char('0'..='9')
   if key is :char(' ') and not cancels {
     screen.page += 1
@@ -146,6 +177,7 @@ fn press(edit screen: Screen, key: Key, write_copies: fn(edit Review)) {
   if not screen.reads_in_full {
     command = if cancels { Command.cancel } else { command_for(key) }
     screen.review.perform(command)
+    if command == :type_person { screen.typed = "" }
     if command == :write and screen.review.may_write() { write_copies(edit screen.review) }
   }
 
@@ -157,8 +189,19 @@ fn press(edit screen: Screen, key: Key, write_copies: fn(edit Review)) {
 
 pub fn show(edit screen: Screen, write_copies: fn(edit Review)) {
   ui.intercept_keys(event => {
-    :key(key, :plain | :shift) = event else return false
-    press(edit screen, key, write_copies)
+    match event {
+      :key(key, :plain | :shift) => press(edit screen, key, write_copies)
+
+      // Some terminals send this for Backspace.
+      :key(:char('h'), :ctrl) if screen.typed is not none =>
+        press(edit screen, :backspace, write_copies)
+      :paste(text) => {
+        edit typed = screen.typed else return false
+        typed.add(unicode.split_where(text, char => char.is_unsafe_to_print()).join(" "))
+      }
+      else => return false
+    }
+
     true
   })
 

@@ -67,11 +67,11 @@ test "a long answer has pages" {
 
 test "after any keys, every row has its name and nothing has a style" (presses: List<u8>) {
   keys = presses.first_items(40).map(press => {
-    at = press % 18
-    "hk120aunp?qr cslwx"[at..at + 1]
+    at = press % 21
+    "hk120aunp?qr cslwxot\r"[at..at + 1]
   })
 
-  frame = frame_after(keys.join(""))
+  frame = frame_after(keys.join(""), list: each(family, finding_names))
   expect frame.runs().all(row => row.all(run => run.style == Style {}))
   rows = frame.text().lines()
   for at, name in ["Status", "Case", "Sentence", "Found", "Decision"] {
@@ -80,7 +80,7 @@ test "after any keys, every row has its name and nothing has a style" (presses: 
 }
 
 test "any size of terminal can be drawn on" (columns: u8, rows: u8) {
-  _ = frame_after(each("", "? ", "r"), size: (columns, rows))
+  _ = frame_after(each("", "? ", "r", "tZoë"), size: (columns, rows))
 }
 
 test "C widens the context, and S spells the phrase in two ways" {
@@ -116,4 +116,21 @@ test "after O, any key but a digit cancels, and does nothing else" {
   expect rows_after("o{other}2", "Tommy", list: finding_names)[0] == "Status: There is no choice 2."
   expect rows_after("O02", "Tommy", list: finding_names)[0]
     .starts_with("Status: Added Tommy to Tom")
+}
+
+test "while the Add row is open, no letter, digit or space is a command" {
+  rows = rows_after("thk 1Qyuw?r\x1b[C")
+  expect rows[1..detail_row] == rows_after("")[1..] and rows[detail_row..] == ["Add: hk 1Qyuw?r"]
+  expect frame_after("tJo ").cursor == (8, detail_row)
+}
+
+test "Backspace rubs out a letter with its accent, and a paste is typed" {
+  rub = each("\x7f", "\x08")
+  expect rows_after("t{rub}Zoe\u{308}{rub}")[detail_row] == "Add: Zo"
+  expect rows_after("tJo \x1b[200~Li\rKim\x1b[201~")[detail_row] == "Add: Jo Li Kim"
+}
+
+test "the end of a long line stays in the Add row" {
+  expect rows_after("tMaria Elena Alvarez Ortiz", size: (20, 24))[detail_row]
+    == "Add: …Alvarez Ortiz"
 }

@@ -15,6 +15,7 @@ pub const help = """
   S spells the phrase, and a second S spells it as Alfa, Bravo.
   1 to 9 hide it as one of the people offered. 0 offers more, if there are any.
   A repeats your last decision for the same wording, but never for a shared name.
+  T adds a person whom you type, with a semicolon before each other name.
   U undoes the last decision or addition.
   N or Right goes to the next case, and P or Left to the previous one.
   L lists the people, and the ways that each is named.
