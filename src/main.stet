@@ -61,6 +61,9 @@ fn say_goodbye(state: Review, folder: cli.File) {
   } else {
     io.print_error("Don't share the copies in {folder.text()}. They aren't finished.")
   }
+
+  lines = state.lines_for_list()
+  if not lines.is_empty() { io.print_error("For your list:\n{lines.join("\n")}") }
 }
 
 fn exit_code(ending: ui.Ending, state: Review) -> u8 {

@@ -222,6 +222,13 @@ test "a list may ask for possible names alone, and each fills the usual rows" wi
   })
 }
 
+fn printed_lines(process: HostProcess) -> List<Text> {
+  process.terminal_output()
+    .lines()
+    .filter(line => line.starts_with("person:"))
+    .map(line => Text(line))
+}
+
 fn start_on(list: Str, text: Str) -> HostProcess {
   write_file("list.txt", list)
   write_file("letter.txt", text)
@@ -243,6 +250,8 @@ test "a typed person is refused as in the list, or canceled, or added" with scen
     press(process, "\x1b", "Status: Canceled. Nothing was added.")
     press(process, "tZoë Quinnn\x7f\r", "Status: Added Zoë Quinn as Person 3. 1 undecided.")
     press(process, "", "Found: Zoe 2 Quinn, full name of Zoë Quinn, line break.")
+    expect_exit(process, each("\x03", "tZed\x03"), 130, "person: Zoë Quinn")
+    expect printed_lines(process) == ["person: Zoë Quinn"]
   })
 }
 
@@ -262,5 +271,30 @@ test "a typed relative reopens a surname, and one U settles it again" with scena
     expect_exit(process, "q", 0, "are ready")
     expect not process.terminal_output().contains("person:")
     expect read_file("out/document-1.txt") == "[Person 1] spoke. [Person 1] left with Rosa.\n"
+  })
+}
+
+test "Q prints who was added, and only the copy is written" with scenarios {
+  with_files(() => {
+    text = "Anna Alvarez met Linda Chavez. Later, Chavez's son saw Dr. Patel.\n"
+    process = start_on(fixtures.finding_names, text)
+    press(process, "hkhhhhhw", "4 hidden, and 0 kept by your choice.")
+    expect_exit(process, "q", 0, "are ready")
+    expect printed_lines(process) == ["person: Linda Chavez", "person: Patel"]
+    expect read_file("out/document-1.txt")
+      == "[Person 1] met [Person 3]. Later, [Person 3]'s son saw Dr. [Person 4].\n"
+    expect read_file("list.txt") == fixtures.finding_names
+    main_host().edit_disk(disk => {
+      expect disk.files.keys().filter(path => path.utf8_lossy().contains("out/")).size == 1
+    })
+  })
+}
+
+test "Q prints all the names of someone who has a new one" with scenarios {
+  with_files(() => {
+    process = start_on(fixtures.finding_names, "Tommy rang. Tom Alvarez agreed.\n")
+    press(process, "o2hhw", "Nothing more was found.")
+    expect_exit(process, "q", 0, "are ready")
+    expect printed_lines(process) == ["person: Tom Alvarez; Tommy"]
   })
 }

@@ -125,6 +125,8 @@ fn Review.first_list(self) -> read Roster {
   if @stages.is_empty() { @finder.list } else { @stages[0].list }
 }
 
+pub fn Review.lines_for_list(self) -> List<Text> { @finder.list.lines_changed_since(@first_list()) }
+
 pub fn Review.case(self) -> read Case? { @queue.cases.value.get(@current) }
 
 pub fn Review.document(self, case: Case) -> read Document { @documents.value[case.document] }

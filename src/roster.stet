@@ -197,3 +197,20 @@ pub fn Roster.with_names(self, position: Size, text: Str) -> Roster {
 
   longer
 }
+
+// A name that begins with Hon is here twice, with the same text.
+fn Person.line(self) -> Text {
+  var written = @names.map(name => name.text)
+  written.dedup()
+  "person: {written.join("; ")}"
+}
+
+// Returns the line of everyone who is new or has another name, in the list's order.
+pub fn Roster.lines_changed_since(self, earlier: Roster) -> List<Text> {
+  var lines = List<Text>()
+  for at, person in @people {
+    if earlier.people.get(at) != person { lines.push(person.line()) }
+  }
+
+  lines
+}

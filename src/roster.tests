@@ -60,3 +60,12 @@ test "a whole name that someone has isn't added again" {
   taken = each("tom alvarez", "Dr. TOM  Álvarez", "Tommy", "Jo Lee; Anna Alvarez")
   expect parse(couple).with_names(each(0, 1, 2), taken) fails :name_taken
 }
+
+test "the lines of those who changed are in the list's order, and give the same people again" {
+  list = parse(couple)
+  longer =
+    list.with_names(2, " Hon Ruth  Lee;Dr. Li, Jr.").with_names(1, "Tomás").with_names(2, "Ru")
+  lines = longer.lines_changed_since(list)
+  expect lines == ["person: Tom Alvarez; Tommy; Tomás", "person: Hon Ruth Lee; Dr. Li, Jr.; Ru"]
+  expect parse("person: Anna Alvarez\n" + lines.join("\n")) == longer
+}
