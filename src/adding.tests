@@ -1,5 +1,7 @@
 // Whole reviews in which people and names are added.
+import ./cases { Case, Label, Question }
 import ./fixtures { finding_names, make_and_search, review_of }
+import ./queue { Decision }
 import ./review { Command, Review }
 
 // Returns the status after the last command.
@@ -163,4 +165,138 @@ test "O offers everyone, nine at a time" {
   expect state.after([:choose(1)]) == "Added Tommy to Jo Lee, Person 11. 1 undecided."
   var alone = review_of(["Tommy"], "find: names")
   expect alone.after([:offer_people]).starts_with("No people are listed.")
+}
+
+const phrases: List<Text> = [
+  "Tom", "Alvarez", "Rosa", "Alvares", "alvarezes", "T.", "DR.", "Lois Lane", "12 Lois Lane", "12",
+  "Elm Street", "Diaz", "555-010-0199", "55 50 10 01 99", "and",
+]
+
+const gaps: List<Text> = [" ", " ", " ", ", ", "; ", "\n 2  "]
+
+const newcomers: List<Text> = [
+  "Rosa Alvarez", "Lois Lane", "Rosa Diaz", "Tom Diaz; Tommy", "Jo Alvares", "David Ross",
+  "Zed Kim",
+]
+
+type Step = first | last | keep | previous | undo | write | another_name | typed(u8)
+type Steps = List<Step> where it.size <= 30
+
+fn Review.take_step(edit self, step: Step) {
+  match step {
+    :first => @perform(if @case()?.is_ambiguous() == true { :choose(0) } else { :hide })
+    :last => @perform(:choose(1))
+    :keep => @perform(:keep)
+    :previous => @perform(:previous)
+    :undo => @perform(:undo)
+    :another_name => _ = @after([:offer_people, :choose(1)])
+    :typed(pick) => @perform(:add_person(newcomers[pick % newcomers.size]))
+    :write => {
+      while not @may_write() {
+        @perform(
+          if @queue.decisions[@current] != :undecided {
+            :write
+          } else if @queue.case(@current).is_possible_name() {
+            :keep
+          } else {
+            :choose(0)
+          }
+        )
+      }
+
+      _ = make_and_search(edit self)
+    }
+  }
+}
+
+// Plays the steps on a drawn text, and passes `check` the review before and after each addition.
+fn at_each_addition(picks: [u8], steps: [Step], check: fn(Review, Review)) {
+  text = picks.first_items(16).map(pick => phrases[pick % phrases.size] + gaps[pick / 43]).join("")
+  var state = review_of([text], finding_names)
+  for step in [Step.write, :write] + steps {
+    before = copy state
+    state.take_step(step)
+    if state.finder.list != before.finder.list and step != :undo { check(before, state) }
+  }
+}
+
+fn Review.answers(self) -> List<(Question, Decision)> {
+  List.filled_by(@queue.size(), at => (@queue.case(at).question(), @queue.decisions[at]))
+}
+
+// An identifier's number may differ from the one that it would have had from the start.
+fn outline(case: Case) -> (Size, Text, Text, List<Label>) {
+  (case.span.start, case.phrase, case.description, if case.is_name() { case.choices } else { [] })
+}
+
+test "after any addition, the cases are the longer list's, with just the decisions that stand" (
+  picks: List<u8>,
+  steps: Steps,
+) {
+  at_each_addition(picks, steps, (before, after) => {
+    fresh = Review.new(after.finder.list, after.documents.value).queue.cases.value
+    expect after.queue.cases.value[..fresh.size].map(outline) == fresh.map(outline)
+    earlier = before.answers()
+    for at, (question, made) in after.answers() {
+      was = earlier.first_where(answer => answer.0 == question)?.1 else :undecided
+      expect made == was or (at >= fresh.size and made == :undecided)
+    }
+
+    expect not after.is_ready()
+    expect after.current == (after.queue.decisions.find(:undecided) else 0)
+  })
+}
+
+test "adding someone who is never named changes nothing" (picks: List<u8>, steps: Steps) {
+  at_each_addition(picks, steps, (_, after) => {
+    var later = copy after
+    expect later.after([:add_person("Xavier Quist")]).starts_with("Added")
+    expect later.answers() == after.answers()
+  })
+}
+
+test "U restores all that any addition changed" (picks: List<u8>, steps: Steps) {
+  at_each_addition(picks, steps, (before, after) => {
+    var undone = copy after
+    undone.perform(:undo)
+    expect undone.answers() == before.answers() and undone.finder.list == before.finder.list
+    expect undone.lines_for_list() == before.lines_for_list()
+  })
+}
+
+test "if I hide all that I'm asked about, what I hid before two additions is still hidden" (
+  picks: List<u8>,
+  steps: Steps,
+  second: u8,
+) {
+  at_each_addition(picks, steps, (before, after) => {
+    var later = copy after
+    later.take_step(:typed(second))
+    later.take_step(:write)
+    text = later.documents.value[0].text
+    hidden = later.answers().filter(answer => answer.1 is :hidden(_))
+    for (question, made) in before.answers() {
+      for at in question.span.start..question.span.end {
+        if made is :hidden(_) and (text[at].is_letter() or text[at].is_digit()) {
+          expect hidden.any(answer => answer.0.span.start <= at < answer.0.span.end)
+        }
+      }
+    }
+  })
+}
+
+test "once an Alvarez is added, no decision stands on that name alone, or on one like it" (
+  picks: List<u8>,
+  steps: Steps,
+) {
+  at_each_addition(picks, steps, (_, after) => {
+    var later = copy after
+    later.take_step(:write)
+    later.perform(:add_person("Xavier Alvarez"))
+    for at, case in later.queue.cases.value {
+      if case.is_name() and case.phrase is "Alvarez" | "alvarezes" {
+        expect later.queue.decisions[at] == :undecided
+      }
+    }
+  })
 }
