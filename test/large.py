@@ -99,3 +99,31 @@ press_all(session, [
 for number, text in enumerate(files.values(), 1):
     written = Path(f"pages/document-{number}.txt").read_text()
     assert written == re.sub("123-45-|6789", "[SSN 1]", text), number
+
+# 10 MB with possible names, in which people are added once 50,000 cases are decided.
+Path("names.txt").write_text(Path("list.txt").read_text() + "find: names\n")
+text = "".join(lines).replace(" trial trial ", " trial, said Linda Chavez, ").replace("or or", "or Lin,")
+files = {
+    "transcript.txt": text,
+    "shouted.txt": "SHE SAID " * 100_000,
+    "initials.txt": "Lin, " + "Q. " * 100_000,
+    "hyphens.txt": "a-" * 100_000,
+}
+for name, text in files.items():
+    Path(name).write_text(text)
+
+session = Session("--list", "names.txt", "--out", "added", *files)
+press_all(session, [
+    ("", "Found: Linda Chavez, possible name"),
+    ("nnha", "Hidden as Person 1: 49999 more."),
+    ("h", "Added Linda Chavez as Person 101."),
+    ("o" + "0" * 11 + "2", "Added Lin to Linda Chavez, Person 101."),
+    ("tZed Quist\r", "Added Zed Quist as Person 102."),
+    ("u", "The addition is taken back."),
+    ("haha", "All decided."),
+    ("w", "Nothing more was found."),
+])
+for number, text in enumerate(files.values(), 1):
+    written = Path(f"added/document-{number}.txt").read_text()
+    text = text.replace("Maria Alvarez", "[Person 1]")
+    assert written == re.sub("Linda Chavez|Lin", "[Person 101]", text), number
