@@ -57,13 +57,26 @@ fn unaffected_extras(
 }
 
 // The user has hidden it, or has yet to answer for a part of it that was hidden.
-pub fn is_secret(case: Case, decision: Decision) -> Bool {
+fn is_secret(case: Case, decision: Decision) -> Bool {
   not case.is_possible_name()
     and (decision is :hidden(_) or (decision == :undecided and case.was_hidden))
 }
 
 // The space or the comma between two cases gives nothing away.
-pub fn is_telling(byte: u8) -> Bool { byte.is_letter() or byte.is_digit() or byte >= 0x80 }
+fn is_telling(byte: u8) -> Bool { byte.is_letter() or byte.is_digit() or byte >= 0x80 }
+
+fn secret_bytes(decided: Queue, documents: [Document]) -> Coverage {
+  claim every document: Size, at: Int {
+    if result.is_marked(document, at) { is_guarded(decided, document, at) }
+  }
+
+  var secrets = Coverage.new(documents)
+  for position, case in decided.cases.value {
+    if is_secret(case, decided.decisions[position]) { secrets.add(case) }
+  }
+
+  secrets
+}
 
 // Marks the cases that overlap a secret, so that a second addition can't drop one unanswered.
 fn with_secrets_marked(
@@ -71,16 +84,18 @@ fn with_secrets_marked(
   documents: [Document],
   earlier: Queue,
 ) -> List<Case> {
-  var secrets = Coverage.new(documents)
-  for at, case in earlier.cases.value {
-    if is_secret(case, earlier.decisions[at]) { secrets.add(case) }
-  }
-
+  secrets = secret_bytes(earlier, documents)
   for edit case in found { case.was_hidden = secrets.touches(case) }
   found
 }
 
 fn is_covered(case: Case, text: [u8], covered: Coverage) -> Bool {
+  claim if result {
+    every at in case.span.start..case.span.end {
+      if gives_something_away(text, at) { covered.is_marked(case.document, at) }
+    }
+  }
+
   for at in case.span.start..case.span.end {
     if is_telling(text[at]) and not covered.has(case.document, at) { return false }
   }
@@ -90,19 +105,94 @@ fn is_covered(case: Case, text: [u8], covered: Coverage) -> Bool {
 
 // Returns the old secrets of which something would now reach a copy unasked.
 fn uncovered(documents: [Document], earlier: Queue, later: Queue) -> List<Case> {
-  var covered = Coverage.new(documents), lost = List<Case>()
-  for at, case in later.cases.value {
-    if is_secret(case, later.decisions[at]) { covered.add(case) }
+  claim every document in 0..documents.size {
+    every at: Int {
+      if is_guarded(earlier, document, at) and gives_something_away(documents[document].text, at) {
+        is_guarded(later, document, at) or any case in result { case.holds(document, at) }
+      }
+    }
   }
 
-  for at, case in earlier.cases.value {
-    if is_secret(case, earlier.decisions[at])
+  covered = secret_bytes(later, documents)
+  var lost = List<Case>()
+  for position, case in earlier.cases.value {
+    invariant every done in 0..position, document in 0..documents.size, at: Int {
+      if guards(earlier.cases.value[done], earlier.decisions[done], document, at)
+          and gives_something_away(documents[document].text, at) {
+        covered.is_marked(document, at) or lost.has(earlier.cases.value[done])
+      }
+    }
+
+    if is_secret(case, earlier.decisions[position])
         and not is_covered(case, documents[case.document].text, covered) {
       lost.push(case)
     }
   }
 
   lost
+}
+
+fn ask_again(
+  edit later: Queue,
+  finder: Finder,
+  edit loose: Lookalikes,
+  documents: [Document],
+  lost: [Case],
+) {
+  claim (old later).cases.value.is_prefix_of(later.cases.value)
+  claim every at in 0..later.decisions.size {
+    if at < (old later).decisions.size {
+      later.decisions[at] == (old later).decisions[at]
+    } else {
+      later.decisions[at] == :undecided and later.cases.value[at].leaves_nobody_out(finder.list)
+    }
+  }
+
+  claim every document: Size, at: Int {
+    if is_guarded(old later, document, at) or any case in lost { case.holds(document, at) } {
+      is_guarded(later, document, at)
+    }
+  }
+
+  later.add(lost.map(case => Case {
+    ..brought_up_to_date(finder, edit loose, documents[case.document].text, case),
+    was_hidden: true,
+  }))
+}
+
+// Whether this byte is in a case that's hidden, or that's waiting to be asked again.
+spec fn is_guarded(decided: Queue, document: Size, at: Int) -> Bool {
+  any position in 0..decided.decisions.size {
+    guards(decided.cases.value[position], decided.decisions[position], document, at)
+  }
+}
+
+spec fn guards(case: Case, decision: Decision, document: Size, at: Int) -> Bool {
+  case.holds(document, at) and match decision {
+    :hidden(_) => true
+    :undecided => case.was_hidden and case.choices.size > 0
+    :kept => false
+  }
+}
+
+spec fn gives_something_away(text: [u8], at: Int) -> Bool {
+  text.get(at) is some('a'..='z' | 'A'..='Z' | '0'..='9' | 0x80..=0xff)
+}
+
+// Whether an addition decided nothing for the user, and uncovered nothing without asking.
+pub spec fn follows(later: Queue, earlier: Queue, documents: [Document]) -> Bool {
+  (every at in 0..later.decisions.size {
+    later.decisions[at] == :undecided
+      or earlier.has_answered(later.cases.value[at], later.decisions[at])
+  })
+    and every document in 0..documents.size {
+      every at: Int {
+        if is_guarded(earlier, document, at)
+            and gives_something_away(documents[document].text, at) {
+          is_guarded(later, document, at)
+        }
+      }
+    }
 }
 
 // `found` has the cases that the finder's list gives from the start.
@@ -112,15 +202,21 @@ pub fn next_queue(
   earlier: Queue,
   take found: List<Case>,
 ) -> Queue {
+  proved require every case in found { case.leaves_nobody_out(finder.list) }
+  claim every case in result.cases.value { case.leaves_nobody_out(finder.list) }
+  claim follows(result, earlier, documents)
+
+  // The queue begins with those cases, and none is undecided if it had been answered.
+  claim (old found).size <= result.decisions.size and every at, case in old found {
+    result.cases.value[at].question() == case.question()
+      and if result.decisions[at] == :undecided {
+        every decision in earlier.decisions { not earlier.has_answered(case, decision) }
+      }
+  }
+
   var loose = Lookalikes.new(finder.list)
   extras = unaffected_extras(finder, edit loose, documents, earlier.cases.value, found)
   var later = earlier.carried_to(with_secrets_marked(found + extras, documents, earlier))
-  var again = List<Case>()
-  for case in uncovered(documents, earlier, later) {
-    now = brought_up_to_date(finder, edit loose, documents[case.document].text, case)
-    again.push(Case { ..now, was_hidden: true })
-  }
-
-  later.add(again)
+  ask_again(edit later, finder, edit loose, documents, uncovered(documents, earlier, later))
   later
 }

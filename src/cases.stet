@@ -78,6 +78,10 @@ pub fn Case.question(self) -> Question {
   Question { document: @document, span: @span, choices: @choices }
 }
 
+pub spec fn Case.holds(self, document: Size, at: Int) -> Bool {
+  @document == document and @span.start <= at < @span.end
+}
+
 pub fn Case.is_ambiguous(self) -> Bool { @choices.size > 1 }
 
 pub fn Case.is_possible_name(self) -> Bool { @choices.is_empty() }

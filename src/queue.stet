@@ -55,6 +55,16 @@ pub fn Queue.carried_to(self, take found: List<Case>) -> Queue {
 
   var answers = Map<Question, Decision>()
   for at, case in @cases.value {
+    invariant every question, answer in answers {
+      answer != :undecided and any done in 0..at {
+        @cases.value[done].question() == question and @decisions[done] == answer
+      }
+    }
+
+    invariant every done in 0..at {
+      @decisions[done] == :undecided or answers.has(@cases.value[done].question())
+    }
+
     if @decisions[at] != :undecided { answers[case.question()] = @decisions[at] }
   }
 

@@ -385,22 +385,34 @@ spec fn is_shared(case: Case, list: Roster) -> Bool {
 }
 
 pub fn Review.perform(edit self, command: Command) {
-  claim @queue.cases == (old self).queue.cases
+  // The cases change only with an addition, or when one is taken back.
+  claim if @stages.size == (old self).stages.size {
+    @queue.cases == (old self).queue.cases and identical(@finder.list, (old self).finder.list)
+  }
 
-  // Apart from undo, only keeping it or choosing a person, with that very case on the screen,
-  // changes the decision about a name that could mean several people.
-  claim every at in 0..@queue.decisions.size {
-    if @queue.cases.value[at].choices.size > 1
-        and @queue.decisions[at] != (old self).queue.decisions[at] {
-      command is :undo or (command is :keep | :choose(_) and at == (old self).current)
+  claim if @stages.size < (old self).stages.size { command is :undo }
+  claim if @stages.size > (old self).stages.size {
+    carryover.follows(@queue, (old self).queue, @documents.value)
+  }
+
+  // Otherwise, apart from undo, only keeping it or choosing a person, with that very case on the
+  // screen, changes the decision about a name that could mean several people.
+  claim if @stages.size == (old self).stages.size {
+    every at in 0..@queue.decisions.size {
+      if @queue.cases.value[at].choices.size > 1
+          and @queue.decisions[at] != (old self).queue.decisions[at] {
+        command is :undo or (command is :keep | :choose(_) and at == (old self).current)
+      }
     }
   }
 
   // So the same goes for any name that two people in the list are called, whoever is on offer.
-  claim every at in 0..@queue.decisions.size {
-    if is_shared(@queue.cases.value[at], @finder.list)
-        and @queue.decisions[at] != (old self).queue.decisions[at] {
-      command is :undo or (command is :keep | :choose(_) and at == (old self).current)
+  claim if @stages.size == (old self).stages.size {
+    every at in 0..@queue.decisions.size {
+      if is_shared(@queue.cases.value[at], @finder.list)
+          and @queue.decisions[at] != (old self).queue.decisions[at] {
+        command is :undo or (command is :keep | :choose(_) and at == (old self).current)
+      }
     }
   }
 
