@@ -134,3 +134,9 @@ test "the end of a long line stays in the Add row" {
   expect rows_after("tMaria Elena Alvarez Ortiz", size: (20, 24))[detail_row]
     == "Add: …Alvarez Ortiz"
 }
+
+test "a case that's only there because it was hidden says so" {
+  rows = rows_after("htLois Lane\rn", "at 12 Lois Lane now", list: finding_names)
+  expect rows[3] == "Found: 12 Lois Lane, street address, hidden before."
+  expect rows[4] == "Decision: needed. H hides it as Address 1, K keeps it."
+}
