@@ -14,7 +14,7 @@ list looks like this, with the first name first, and a person's other names afte
 
     person: Maria Elena Alvarez; Mari
     person: Tom Alvarez
-    find: email, phone, ssn, date, address, account
+    find: names, email, phone, ssn, date, address, account
 
 A title such as Dr is left out of a listed name. Hon is a title only when it has a period after it, and
 is otherwise a name. In a file, "Hon." before a shared surname doesn't settle it. If someone is called
@@ -35,6 +35,8 @@ Each case fills the same five rows, and longer answers follow in a row named Det
 - C gives more context, and more again each time.
 - S spells the phrase. A second S spells it as Alfa, Bravo.
 - A repeats your last decision for the same wording, but never for a shared name.
+- On a possible name, H adds a new person, O adds another name for someone, and K passes it over.
+- T adds a person whom you type.
 - U undoes. N or Right goes to the next case, and P or Left to the previous one.
 - L lists the people, and the ways that each is named.
 - R reads the whole case again, uncut. Space turns the page of a long answer.
@@ -50,13 +52,32 @@ file, the line and the first label, and nothing is written. Start from the origi
 Email, SSN, Date, Phone, Address or Account, a space and a number, in square brackets. One that has been
 changed, as in "[person 1]", or broken across lines, isn't noticed.
 
+## Adding a person
+
+At any time, T opens a row named Add. Type what would follow `person:` in the list. Backspace rubs out,
+Enter adds and Escape cancels. What the list would refuse is refused, and so is a whole name that
+someone already has. After you add a person or a name, by T, H or O:
+
+- The cases are those that the longer list would have given from the start, and both searches use it.
+  A new person has the next number, and no label changes.
+- A decision stands if its case has the same place and the same choices. Every other case is undecided,
+  and you're taken to the first. One from the search of the copies may wait for the next W.
+- Nothing that you hid is uncovered unless you're asked about it. If you hid "12 Lois Lane" and then add
+  Lois Lane, you're asked about the name, and again about the address, which says "hidden before".
+- The copies aren't ready until the next W.
+- U takes the addition back in one step, and restores the decisions that it undid.
+
+Your list's file is never changed. When you leave, by Q or Ctrl-C, the `person:` line of everyone added
+or changed is printed, in the order of their numbers. Put each in your list, at the end or in place of
+that person's old line, and a later run gives the same labels.
+
 ## What it finds
 
 The first search finds full names, their parts, initials, possessives and names broken across lines,
 whatever their case or accents. The search of the copies also finds a name that's inside a longer
 word or a kept identifier, misspelled by one letter, or spelled out, and the digits of a hidden
-number in another grouping. Neither finds a name that isn't listed, or a description such as "her
-brother".
+number in another grouping. Neither finds a name that isn't listed, which is what possible names are
+for, or a description such as "her brother".
 
 If other digits and the start of an identifier look like one, as "101 1984" does in "Room 101
 1984-03-03", you're asked about both. Keep the false one, and hide the other.
@@ -69,6 +90,44 @@ These aren't found, so listen for them yourself:
 - A street with no word such as Street or Road at its end, as with Broadway.
 - An address that ends in the words "The Court", in any case, since that's the judge. A real "4 The
   Court" is found only with an apartment after it.
+
+### Possible names
+
+With `find: names`, you're first asked about capitalized words that may be people you didn't list:
+
+    Found: Linda Chavez, possible name, 3 times.
+    Decision: needed. H adds it as Person 3, O as another name, K passes it over.
+
+- A word is letters, with any hyphen or apostrophe between them, less a possessive's ending. It counts
+  if it begins with a capital, has two letters or more, and isn't a title, inside an identifier, or
+  "I'm" and its like.
+- If your files also have it in lower case between two spaces, it doesn't count where it's all in
+  capitals or opens a sentence, unless it follows a title or an initial. A speaker's mark is neither. A
+  word opens a sentence if it's a file's first, or if ".", "?", "!" or ":" has come since the last word.
+- Counting words one space apart, with any initials between them, make one possible name. It isn't
+  asked about if every word is already in a name's case.
+- Each wording is asked once for all the files, whatever its capitals, at its first place. Those of
+  several words come first.
+
+After O, press 1 to 9 for the person, or 0 for more people. Any other key cancels. K decides no other
+case, and doesn't limit the search of the copies. A doesn't work on a possible name, and W waits for it.
+
+These names are missed, so listen for them, and add them by T:
+
+- A name in lower case, such as "bell hooks", or in a script with no capitals, such as Chinese.
+- One whose word begins in lower case, such as "al-Hassan" or "d'Angelo".
+- A name that's also an ordinary word in your files, if it only ever opens a sentence or is in capitals,
+  as in "Mark left." or "BAKER:".
+- Initials alone, as in "L.C.", and a name that's spelled like a title, such as Miss.
+- A name that's only inside an identifier, even one that you keep, such as "Linda@example.com", or the
+  false address "12  Linda Lane said".
+- One that's taken for a listed person's middle name, as Rosa is in "Tom Rosa Alvarez".
+
+And these aren't asked about whole. H would add just that wording, so type the name instead:
+
+- A line break, two spaces or a particle such as "de" parts a name in two. Of "Cha-" with "vez" on the
+  next line, only Cha is asked about.
+- A capitalized word beside a name goes with it, as in "Officer Linda Chavez".
 
 ### Accounts in groups, and post office boxes
 
@@ -167,7 +226,7 @@ These hold for any list, files and commands. They say nothing about a step that 
 
 - A copy is its original with exactly the hidden phrases left out, and with the labels that you chose
   in their places. It would be the same whatever those phrases had said.
-- No copy is saved while any case is undecided.
+- No copy is saved while any case is undecided, even a possible name.
 
 **Who is meant**
 
@@ -175,7 +234,8 @@ These hold for any list, files and commands. They say nothing about a step that 
   offered, whichever search found it. Reading the list, and reducing a phrase to its letters, are
   only tested. A name inside an identifier that you hide goes with it, and isn't asked about.
 - If that's two people or more, or the case offers several for any other reason, its decision changes
-  only when you keep it or choose a person while it's the current case, or when you undo.
+  only when you keep it or choose a person while it's the current case, or when you undo. An
+  addition can also make it undecided.
 - At each place, the first search's match has everyone whose name fits all of it. If only a surname
   fits, it has everyone who is called that. How far a name fits the text, which capitals are
   initials, and turning the match into a case are only tested. So is who a longer word or a
@@ -185,17 +245,29 @@ These hold for any list, files and commands. They say nothing about a step that 
 
 - No two people or identifiers are given labels that read the same. Refusing a file with a label from
   an earlier run is only tested.
-- A person's label depends only on their place in the list, which never changes during a run.
-- An identifier's number never changes as more are found, and no other of its kind has it. Telling
-  that two phrases are the same identifier is only tested.
+- A person's label depends only on their place in the list, which never changes during a run. The list
+  is only added to, and only U takes an addition back.
+- An identifier's number never changes as more are found or people are added, and no other of its kind
+  has it. Telling that two phrases are the same identifier is only tested.
 - A case is only hidden under one of the labels offered for it, and a number picks the one in that
   place. Reading the key, and announcing the right name for each number, are only tested.
+
+**Adding**
+
+- An addition decides nothing. Each decision after it is one that you had made about a case with the
+  same place and the same choices. So none stands on a name that now offers someone else, or that spells
+  a part of a name of someone who wasn't on offer. Who else a name could mean is only tested.
+- Each letter or digit that you had hidden is still hidden after it, or is in a case that waits for your
+  decision. That stays so through any more additions.
+- Of the cases that the first search then gives, none is undecided if you had decided one with the same
+  place and choices. That those from the search of the copies keep theirs is only tested.
 
 **Ready to share**
 
 - The copies become ready only when W has just saved every one from your latest decisions, and the
-  search of them has raised nothing. They stay ready only while no decision changes. What the screen
-  says about that is only tested, and a later change to the folder by something else isn't noticed.
+  search of them has raised nothing. They stay ready only while the decisions and the list don't
+  change. What the screen says about that is only tested, and a later change to the folder by something
+  else isn't noticed.
 - That search is given all the text of each copy, apart from the labels and speakers' marks. Each
   piece is the original's text at the place where its cases are raised.
 - It raises nothing only if all that it found lies in cases that you kept. What it finds in a piece
@@ -203,12 +275,14 @@ These hold for any list, files and commands. They say nothing about a step that 
 
 ## What's only tested
 
-Besides the parts named above: finding names and identifiers, line numbers, pages' headings and
-speakers' marks, refusing a file that has a label, that A and U do all that they should, and the
-screen. Drawn tests break sample names and identifiers at each place under any line numbers, break the
-identifiers by headings too, list a surname in many ways, and write with a failing disk. The
-tests check what's written to the terminal, but no real screen reader has been tried. A 10 MB
-transcript with 100 listed people takes 1 to 4 seconds to open, and as long to write.
+Besides the parts named above: finding names, possible names and identifiers, line numbers, pages'
+headings and speakers' marks, refusing a file that has a label, that A and U do all that they should,
+the lines that are printed for your list, and the screen. Drawn tests break sample names and identifiers
+at each place under any line numbers, break the identifiers by headings too, list a surname in many
+ways, add people between other steps, and write with a failing disk. The tests check what's written to
+the terminal, but no real screen reader has been tried. A 10 MB transcript with 100 listed people takes
+1 to 4 seconds to open, and as long to write or to add a person. With 50,000 cases, each addition keeps
+about 11 MB for U.
 
 ## What's checked on every run
 
