@@ -1,14 +1,17 @@
 # Notes
 
 ## Open questions
-- Should a line break join a possible name, as it does a listed one? For now only one space does, so
-  "Linda" and a "Chavez" on the next line are two possible names, and H on both makes two people.
-- If I pass over "Linda Chavez" and then add Chavez, should "Linda Chavez" be asked again? For now it
-  isn't. Its Chavez becomes a case, and the Linda stays in the copy.
+- Are digits that begin a line a line number, if the identifier above is whole both with them and
+  without, as in "06 12 34" and then "56 78"? For now they're hidden, by rule 1, unless the identifier's
+  first line has a number too, or they're set off as a margin is. So a real line number can be lost
+  after an unnumbered line, and the 56 stays if the line above happens to begin with "12 people".
+- If an addition parts a hidden name at a line number, as Rosa Diaz does "Tom Rosa" with "Alvarez" on
+  the next line, should the old case still be asked again? For now it is, since the review isn't to
+  change, though the number between its pieces is no longer hidden.
 
 ## Rules that must always hold
 1. No character of a phrase that I hid survives at that place in the copy, and nothing else in the
-   file changes.
+   file changes. The line breaks and margins that it runs across aren't part of it.
 2. A surname that two listed people share is never hidden or kept until I decide that very case.
 3. Each person has one label in all the files, and no two people have the same one in a copy.
 4. No copy is written while a case is undecided, and I'm never told that the copies are ready unless
@@ -23,6 +26,8 @@
 10. After I add someone, no earlier decision stands on a name that could now mean them.
 11. Adding never changes a label, loses an unaffected decision, or silently uncovers what I hid.
 12. The list's file is never changed, and no `person:` line is written in the copies' folder.
+13. A copy has as many lines as its original.
+14. Whatever I didn't hide is on the same line as in the original.
 
 ## Other rules
 - People are numbered by their order in the list, so the same list gives the same labels in a later
@@ -30,8 +35,12 @@
   run, kept ones included, so an addition that ends an address's case leaves a gap in the numbers.
 - Digits just before a phone number may be taken as part of it, as in "02134 555-010-0199". It then
   gets a label of its own.
-- A label replaces the whole phrase, with any line break, quote marks or transcript line number
-  inside it. A title and a possessive's ending stay, as in "Mr. [Person 1]'s".
+- A label replaces a phrase's part on each line, with any hyphen at the break. The line break, the white
+  space before it, any blank lines and the next line's margin stay. So do a title and a possessive's
+  ending, as in "Mr. [Person 1]'s".
+- Digits that an identifier needs are no margin, even if they look like a line number, so the 3 of
+  "March" and then "3 1984" is hidden.
+- Inside a name, one or two digits that begin a line also stay after a tab or ">", or alone on the line.
 - A first or listed middle name, or a real initial, settles a shared surname, as in "M. Alvarez". A
   title never does, and nor does a particle or a suffix alone, as in "de la Cruz" or "Cruz, Esq.".
   A particle has to be in lower case in the list, and is otherwise a middle name.
@@ -65,6 +74,10 @@
 - For possible names, "I'm and its like" are I'm, I'd, I'll and I've. "Don't" is a word like any other.
   An initial is one capital, though A and I need a period. A word follows a title or an initial if
   there's only a period, white space, a line number or an email's quote marks between them.
+- Only one space joins a possible name, so "Linda" and a "Chavez" on the next line are two, and H on
+  both makes two people.
+- If I pass over "Linda Chavez" and then add Chavez, "Linda Chavez" isn't asked again. Its Chavez becomes
+  a case, and the Linda stays in the copy.
 - A possible name's count is of the places where that whole wording would be asked about, so the
   Chavez of "Linda Chavez" doesn't count toward Chavez.
 - A possible name counts as a case in the Case row and among the undecided, but not among those kept.
@@ -72,8 +85,9 @@
 - A refusal closes the Add row. Two whole names are the same whatever their capitals, accents or titles.
 - A decision on a case from the search of the copies stands after an addition, unless someone else
   could now be meant, or a new case overlaps it.
-- If an addition leaves a letter or a digit that I hid in no case, its old case is asked again, whole,
-  after the others. If I hide both that and a new case inside it, the copy has both labels.
+- If an addition leaves a letter or a digit that I hid in no case, or only in a case's margin, its old
+  case is asked again, whole, after the others. If I hide both that and a new case inside it, the copy
+  has both labels.
 - Copies in which the search found more stay in the folder, called not ready, until W replaces them.
 - Any decision, addition or undo after W means that the copies aren't ready until the next W, even
   if it puts back what was written.
