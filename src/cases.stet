@@ -18,7 +18,12 @@ pub type Label = person(Size) | identifier(Kind, Size)
 // A case with several choices could mean any of those people.
 pub type Choices = List<Label> where it.size > 0
 
-pub data Finding { span: Span, description: Text, choices: Choices }
+pub data Finding {
+  span: Span,
+  description: Text,
+  choices: Choices,
+  owns_all_digits: Bool = false,  // even those inside it that look like a line number
+}
 
 // `phrase` is the text at `span`, on one line. A possible name has no choices, so it can't be
 // hidden.
@@ -28,8 +33,9 @@ pub data Case {
   phrase: Text,
   description: Text,
   choices: List<Label>,
-  is_extra: Bool = false,    // the first search doesn't give it
-  was_hidden: Bool = false,  // some of it was hidden until an addition undid that
+  line_numbers: List<Span> = [],  // those that it runs across, each from the start of its line
+  is_extra: Bool = false,         // the first search doesn't give it
+  was_hidden: Bool = false,       // some of it was hidden until an addition undid that
 }
 
 // What a decision answers.
@@ -251,11 +257,21 @@ pub fn Finder.find(edit self, passage: Passage, parts: [Identifier] = []) -> Lis
   var findings = @names_between(passage, unbroken)
   findings.retain(name => is_in_part[name.span.start..name.span.end].has(false))
   for (identifier, description) in offered.sorted_by(((found, _)) => found.span.start) {
-    findings.push(Finding { span: identifier.span, description, choices: [@label_for(identifier)] })
+    findings.push(Finding {
+      span: identifier.span,
+      description,
+      choices: [@label_for(identifier)],
+      owns_all_digits: identifier.owns_all_digits,
+    })
   }
 
   findings.sort_by(finding => finding.span.start)
   findings
+}
+
+fn Finding.line_numbers(self, text: Str) -> List<Span> {
+  if @owns_all_digits { return [] }
+  transcript.line_numbers_inside(text, @span, is_name: @choices[0] is :person(_))
 }
 
 // Every case is made here, so that whichever search found a name, and whoever that took it for,
@@ -273,7 +289,14 @@ pub fn Finder.case_for(self, document: Size, text: Str, finding: Finding) -> Cas
     }
   }
 
-  Case { document, span: finding.span, phrase, description: finding.description, choices }
+  Case {
+    document,
+    span: finding.span,
+    phrase,
+    description: finding.description,
+    choices,
+    line_numbers: finding.line_numbers(text),
+  }
 }
 
 pub fn Finder.cases_in(edit self, documents: [Document]) -> List<Case> {

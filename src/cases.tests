@@ -66,3 +66,30 @@ test "a post office box isn't taken for a person called Box" {
   expect summary(["P.O. Box 12"], "person: Pat Oren Box\nfind: address")
     == ["0 P.O. Box 12 [Address 1]"]
 }
+
+// Returns the line numbers that each case runs across.
+fn line_numbers(text: Str) -> List<List<Text>> {
+  var finder = Finder.new(roster.parse("{list}, ssn, date, address, account"))
+  finder.cases_in([Document { name: "", text }]).map(case => {
+    case.line_numbers.map(span => Text(text[span.start..span.end]))
+  })
+}
+
+test "a case knows the line numbers that were skipped to find it" {
+  expect line_numbers(" 6  Tom\n 7  Alvarez, 123-45-\n\n 8  6789") == [[" 7"], [" 8"]]
+  expect line_numbers(" 8  at 4410\n 9  Maple\n10  Avenue\n11  now") == [[" 9", "10"]]
+  expect line_numbers(" 8  at P.O.\n 9  Box 12") == [[" 9"]]
+  expect line_numbers("12 Elm Street") == [[]]
+}
+
+test "digits that an identifier needs aren't its line numbers" {
+  phrase =
+    each("555-010-01\n99", "March\n3 1984", "1234 5678\n90", "P.O. Box\n12", "06 12\n> 34 56")
+  expect line_numbers("it is {phrase} (yes)") == [[]]
+}
+
+test "a name runs across a line number wherever that stands in the margin" {
+  margin = each("\t7", "> 7", ">>12", "\u{a0}7")
+  expect line_numbers("Tom\n{margin}\tAlvarez") == [[margin]]
+  expect line_numbers("Tom Alva-\n 7\n 8  rez") == [[" 7", " 8"]]
+}

@@ -8,7 +8,12 @@ import ./transcript { Passage }
 import ./words
 
 // Two identifiers of one kind are the same if they have the same `key`.
-pub data Identifier { span: Span, kind: Kind, key: Text }
+pub data Identifier {
+  span: Span,
+  kind: Kind,
+  key: Text,
+  owns_all_digits: Bool = false,  // even those inside it that look like a line number
+}
 
 // In a shape, 9 is a digit and a dash is a separator.
 const ssn_shapes: List<Text> = ["999-99-9999", "999999999"]
@@ -542,9 +547,14 @@ fn scan(text: Str, start: Size, match_at: fn(Size) -> Identifier?) -> List<Ident
   found
 }
 
+fn owning_all_digits(take found: List<Identifier>) -> List<Identifier> {
+  for edit identifier in found { identifier.owns_all_digits = true }
+  found
+}
+
 // Reads all digits as ordinary text.
 fn find_as_written(text: Str, kinds: [Kind]) -> List<Identifier> {
-  scan(text, 0, at => identifier_at(text[at..], at, kinds))
+  owning_all_digits(scan(text, 0, at => identifier_at(text[at..], at, kinds)))
 }
 
 fn is_only_margin(passage: Passage, start: Size, end: Size) -> Bool {
@@ -752,7 +762,7 @@ fn with_open_ended(passage: Passage, kinds: [Kind], found: [Identifier]) -> List
     other => other.kind != :account or not passage.is_in_line_number(other.span.end - 1)
   )
   skipping = find_open_ended(passage, passage.unnumbered, kinds, firm)
-  var others = found + find_open_ended(passage, passage.text, kinds, found)
+  var others = found + owning_all_digits(find_open_ended(passage, passage.text, kinds, found))
   others.retain(other => {
     not overlapping(skipping, other.span)
       .any(added => added.span.start <= other.span.start and replaces(passage, added, other))

@@ -215,7 +215,9 @@ fn Lookalikes.numbers_in(self, passage: Passage, text: Str) -> List<Finding> {
 }
 
 pub fn Lookalikes.find_numbers(self, passage: Passage) -> List<Finding> {
-  @numbers_in(passage, passage.unnumbered) + @numbers_in(passage, passage.text)
+  as_written = @numbers_in(passage, passage.text)
+  @numbers_in(passage, passage.unnumbered)
+    + as_written.map(finding => Finding { ..finding, owns_all_digits: true })
 }
 
 // The findings may overlap, and then the earlier one is the better.

@@ -63,6 +63,35 @@ fn line_number_in(text: Str, line: Span) -> Span? {
   if is_number { Span { start, end } } else { none }
 }
 
+// No name has digits, so inside one a number may also follow a tab or quote marks, or stand alone.
+fn line_number_in_name(text: Str, line: Span) -> Span? {
+  var start = text_start(text, line)
+  while text[..line.end].decode_char(start) is some((char, size))
+      and (char.is_space() or char == '>') {
+    start += size
+  }
+
+  end = text[..line.end].bytes.skip(start, digits)
+  is_number = 1 <= end - start <= words.max_line_number_digits
+    and text.decode_char(end) is some((next, _))
+    and next.is_space()
+  if is_number { Span { start, end } } else { none }
+}
+
+// Returns what may be line numbers on a phrase's later lines, each from the start of its line.
+pub fn line_numbers_inside(text: Str, phrase: Span, is_name: Bool) -> List<Span> {
+  inside = text[phrase.start..phrase.end]
+  var numbers = List<Span>()
+  each_line(inside, line => {
+    found = if is_name { line_number_in_name(inside, line) } else { line_number_in(inside, line) }
+    if line.start > 0 and found is some(number) {
+      numbers.push(Span { start: line.start, end: number.end }.moved_by(phrase.start))
+    }
+  })
+
+  numbers
+}
+
 pub fn Transcript.new(text: Str) -> Transcript {
   var bytes = copy text.bytes, numbered_lines = List<Span>(), margin_start = 0
   var headings = List<Span>(), page_end: Size? = none, lines_between = 0
