@@ -93,3 +93,26 @@ test "a name runs across a line number wherever that stands in the margin" {
   expect line_numbers("Tom\n{margin}\tAlvarez") == [[margin]]
   expect line_numbers("Tom Alva-\n 7\n 8  rez") == [[" 7", " 8"]]
 }
+
+// Each is also whole without the digits that begin its second line.
+const doubtful: List<Text> = [
+  "06 12 34\n56 78",
+  "06  12  34\n56  78",
+  "+44\n20 7946 0958",
+  "AB-123456-\n7 and",
+  "1234 5678\n90 12",
+  "100 West\n42 Street",
+  "1984\n12 Elm Street",
+  "P.O. Box\n12 345",
+]
+
+test "digits that could be an identifier's own are a line number only below a numbered line" {
+  phrase = doubtful[each(0..doubtful.size)]
+  expect line_numbers(each("it is ", "", "1 Yes\nit is ") + phrase) == [[]]
+  expect line_numbers(" 6 it is {phrase}").map(numbers => numbers.size) == [1]
+}
+
+test "below a line with no number, digits are one if they're set off or can't be the identifier's" {
+  phrase = each("4410 Maple\n10   Avenue", "020 7946\n10\t0958", "123-45-\n10 6789")
+  expect line_numbers("it is {phrase}") == [["10"]]
+}

@@ -771,13 +771,43 @@ fn with_open_ended(passage: Passage, kinds: [Kind], found: [Identifier]) -> List
   outermost(others + skipping)
 }
 
+// Returns whether the digits that end at `end` have more white space after them than is between
+// the phrase's groups or words.
+fn is_set_off(passage: Passage, phrase: Span, end: Size) -> Bool {
+  spacing = passage.text[end..run_end(passage.text, end, is_blank)]
+  first_line_end = run_end(passage.text, phrase.start, char => not words.is_line_break(char))
+  spacing != " " and not passage.unnumbered[phrase.start..first_line_end].trim().contains(spacing)
+}
+
+// Returns whether digits that were skipped could be the identifier's own. Outside a transcript,
+// "06 12 34" and "56 78" are whole without the 56, which mustn't stay in the copy for that.
+fn may_own_skipped_digits(passage: Passage, identifier: Identifier) -> Bool {
+  span = identifier.span
+  if passage.is_on_numbered_line(span.start, span) { return false }
+  phrase = passage.text[span.start..span.end]
+  numbers = transcript.line_numbers_inside(passage.text, span, is_name: false)
+  if numbers.is_empty() { return false }
+  kinds = [identifier.kind]
+  as_written = find_as_written(phrase, kinds)
+    + find_open_ended(passage.part(span.start, span.end), phrase, kinds, [])
+  is_read = offered_bytes(as_written, phrase.size)
+  numbers.any(number => {
+    is_read[number.end - 1 - span.start] and not is_set_off(passage, span, number.end)
+  })
+}
+
 // Returns the identifiers in order. Two overlap only where each reaches beyond the other.
 pub fn find(passage: Passage, kinds: [Kind]) -> List<Identifier> {
   in_order = Kind.all.filter(kind => kinds.has(kind))
   found = find_both_ways(passage, in_order)
-  with_open_ended(
+  var all = with_open_ended(
     passage,
     kinds,
     outermost(found + cut_off_by(found, passage.unnumbered, in_order)),
   )
+  for edit identifier in all {
+    if may_own_skipped_digits(passage, identifier) { identifier.owns_all_digits = true }
+  }
+
+  all
 }
