@@ -6,6 +6,12 @@ pub const family = "person: Maria Alvarez; Mari\nperson: Tom Alvarez\nfind: emai
 
 pub const finding_names = "person: Anna Alvarez\nperson: Tom Alvarez\nfind: names, phone, address"
 
+pub const every_kind = """
+  person: Anna Alvarez
+  person: Tom Alvarez
+  find: email, phone, ssn, date, address, account
+  """
+
 // The files are called 1.txt, 2.txt and so on.
 pub fn review_of(texts: [Str], list: Str = family) -> Review {
   documents = List.filled_by(texts.size, at => Document { name: "{at + 1}.txt", text: texts[at] })
@@ -21,5 +27,19 @@ pub fn make_and_search(edit state: Review) -> List<Text> {
   })
 
   state.search_copies(written)
+  written
+}
+
+// Hides everything, presses 2 when asked who is meant, and writes until the copy is ready.
+pub fn ready_copy(text: Str) -> Text {
+  var state = review_of([text], every_kind), written = ""
+  while not state.is_ready() {
+    while not state.may_write() {
+      state.perform(if state.queue.case(state.current).is_ambiguous() { :choose(1) } else { :hide })
+    }
+
+    written = make_and_search(edit state)[0]
+  }
+
   written
 }

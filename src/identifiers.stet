@@ -790,7 +790,10 @@ fn may_own_skipped_digits(passage: Passage, identifier: Identifier) -> Bool {
   kinds = [identifier.kind]
   as_written = find_as_written(phrase, kinds)
     + find_open_ended(passage.part(span.start, span.end), phrase, kinds, [])
-  is_read = offered_bytes(as_written, phrase.size)
+
+  // Without its 45, "123" and "45 6789" are another kind of number.
+  as_any_kind = find_as_written(phrase, Kind.all).filter(other => other.span.size() == phrase.size)
+  is_read = offered_bytes(as_written + as_any_kind, phrase.size)
   numbers.any(number => {
     is_read[number.end - 1 - span.start] and not is_set_off(passage, span, number.end)
   })

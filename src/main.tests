@@ -298,3 +298,15 @@ test "Q prints all the names of someone who has a new one" with scenarios {
     expect printed_lines(process) == ["person: Tom Alvarez; Tommy"]
   })
 }
+
+test "a phrase with a label on two lines counts once among those hidden" with scenarios {
+  with_files(() => {
+    text = " 9   It is 123-45-\n10   6789. Call (555)\n11   010-0199 or 555-010-0199.\n"
+    process = start_on(fixtures.every_kind, text)
+    press(process, "", "Case: 1 of 3")
+    press(process, "hhhw", "3 hidden, and 0 kept by your choice.")
+    expect_exit(process, "q", 0, "are ready")
+    expect read_file("out/document-1.txt")
+      == " 9   It is [SSN 1]\n10   [SSN 1]. Call [Phone 1]\n11   [Phone 1] or [Phone 1].\n"
+  })
+}

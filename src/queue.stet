@@ -1,5 +1,6 @@
 // The cases and what the user has decided about each. Only this module can change a decision.
 import ./cases { Case, Label, Question }
+import ./layout
 import ./redaction { Redaction }
 
 pub type Decision = undecided | kept | hidden(Label)
@@ -165,8 +166,8 @@ spec fn stands_for(item: Redaction, case: Case, decision: Decision) -> Bool {
   item.span == case.span and decision is :hidden(label) and item.label == label.stand_in()
 }
 
-// Returns what to hide in one document, or none while any case is undecided.
-pub fn Queue.redactions(self, document: Size) -> List<Redaction>? {
+// Returns what to hide in one document's text, or none while any case is undecided.
+pub fn Queue.redactions(self, document: Size, text: [u8]) -> List<Redaction>? {
   claim (result is none) == @decisions.has(:undecided)
 
   // A byte is hidden exactly when it's in a case that the user hid.
@@ -203,7 +204,9 @@ pub fn Queue.redactions(self, document: Size) -> List<Redaction>? {
   var list = List<Redaction>()
   for position, case in @cases.value {
     if case.document == document and @decisions[position] is :hidden(label) {
-      list.push(Redaction { span: case.span, label: label.stand_in() })
+      for span in layout.parts_of(text, case.span, case.line_numbers) {
+        list.push(Redaction { span, label: label.stand_in() })
+      }
     }
   }
 
@@ -212,5 +215,5 @@ pub fn Queue.redactions(self, document: Size) -> List<Redaction>? {
 
 // Whether every case is decided, and `contents` is what that makes of this document's text.
 pub spec fn Queue.is_copy(self, contents: [u8], document: Size, text: [u8]) -> Bool {
-  @redactions(document) is some(list) and contents == redaction.copy_of(text, list, text.size)
+  @redactions(document, text) is some(list) and contents == redaction.copy_of(text, list, text.size)
 }

@@ -36,11 +36,13 @@ test "undo takes back one step at a time" {
 }
 
 test "there are no redactions until every case in every file is decided" {
-  var queue = queue_for(["Maria; Tom", "Alvarez"])
+  (first, second) = ("Maria; Tom", "Alvarez")
+  var queue = queue_for([first, second])
   queue.decide(0, maria)
   queue.decide(1, :kept)
-  expect queue.redactions(0) is none
+  expect queue.redactions(0, first) is none
   queue.decide(2, :hidden(:person(1)))
-  expect queue.redactions(0) == [Redaction { span: queue.case(0).span, label: "[Person 1]" }]
-  expect queue.redactions(1) == [Redaction { span: queue.case(2).span, label: "[Person 2]" }]
+  expect queue.redactions(0, first) == [Redaction { span: queue.case(0).span, label: "[Person 1]" }]
+  expect queue.redactions(1, second)
+    == [Redaction { span: queue.case(2).span, label: "[Person 2]" }]
 }

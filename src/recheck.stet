@@ -87,8 +87,8 @@ fn search_copy(
 
   claim finder.keeps_numbers_of(old finder)
 
-  // The marks are the original's, since a label that replaces a line break can leave one in the
-  // middle of a line.
+  // The marks are the original's, since a label that replaces a line's number leaves one no longer
+  // first on its line.
   marks = transcript.speaker_marks(original)
   source = Transcript.new(written)
   stretches = redaction.stretches(original, redactions, marks)
@@ -213,7 +213,7 @@ pub fn missed_cases(
   for number, document in documents {
     invariant finder.keeps_numbers_of(old finder)
 
-    redactions = decided.redactions(number) else panic("a case is undecided")
+    redactions = decided.redactions(number, document.text) else panic("a case is undecided")
     findings = search_copy(edit finder, edit loose, document.text, redactions, copies[number])
     found = unexcused(findings, decided, number, document.text.size)
     for finding in found.sorted_by(finding => finding.span.start) {

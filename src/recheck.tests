@@ -49,7 +49,7 @@ test "what's missed after two hidden cases that overlap is hidden in the right p
   _ = copy_after(edit state, :hide)
   expect undecided_phrases(state) == ["Alvarezes"]
   expect copy_after(edit state, :hide)
-    == " 1 Q. room [Phone 1][Account 1]?\n 3 A. The [Person 1], yes."
+    == " 1 Q. room [Phone 1]\n\n 2 [Phone 1][Account 1]?\n 3 A. The [Person 1], yes."
 }
 
 test "what's kept in one file excuses nothing at the same place in another" {

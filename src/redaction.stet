@@ -147,7 +147,7 @@ fn with_marks(marks: [Bool], spans: [Span]) -> List<Bool> {
 }
 
 // Returns each longest run of places that aren't marked, in order.
-fn unmarked_runs(marks: [Bool]) -> List<Span> {
+pub fn unmarked_runs(marks: [Bool]) -> List<Span> {
   claim every run in result {
     run.end == marks.size or (run.end < marks.size and marks[run.end])
   }

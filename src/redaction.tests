@@ -7,7 +7,7 @@ test "a text with nothing hidden is copied exactly" (text: Text) {
   expect redacted(text, []) == text
 }
 
-test "a label replaces the whole phrase, with any line break in it" {
+test "a label replaces all of its span, whatever is in it" {
   expect redacted("Ask Ann\r\nLee.\r\n", [(4, 12, "[A]")]) == "Ask [A].\r\n"
   expect redacted("Ann", [(0, 3, "[A]")]) == "[A]"
 }

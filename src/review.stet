@@ -321,7 +321,8 @@ pub fn Review.copy_of(self, document: Size) -> List<u8>? {
     @queue.is_copy(contents, document, @documents.value[document].text)
   }
 
-  redaction.redact(@documents.value[document].text, try @queue.redactions(document))
+  text = @documents.value[document].text
+  redaction.redact(text, try @queue.redactions(document, text))
 }
 
 pub fn Review.begin_writing(edit self) { @copies = :unfinished }

@@ -1,50 +1,31 @@
 // Whole reviews of depositions, from the first search to the copy that's called ready.
-import ./fixtures { make_and_search, review_of }
-
-const list = """
-  person: Anna Alvarez
-  person: Tom Alvarez
-  find: email, phone, ssn, date, address, account
-  """
-
-// Hides everything, presses 2 when asked who is meant, and writes until the copy is ready.
-fn ready_copy(text: Str) -> Text {
-  var state = review_of([text], list), written = ""
-  while not state.is_ready() {
-    while not state.may_write() {
-      state.perform(if state.queue.case(state.current).is_ambiguous() { :choose(1) } else { :hide })
-    }
-
-    written = make_and_search(edit state)[0]
-  }
-
-  written
-}
+import ./fixtures { every_kind, make_and_search, ready_copy, review_of }
 
 test "a Social Security number on two numbered lines" {
   expect ready_copy(" 9   A.  It is 123-45-\n10   6789, yes, 123-45-6789.\n")
-    == " 9   A.  It is [SSN 1], yes, [SSN 1].\n"
+    == " 9   A.  It is [SSN 1]\n10   [SSN 1], yes, [SSN 1].\n"
 }
 
 test "dates on two numbered lines" {
   expect ready_copy(" 4   A.  I was born March 3,\n 5   1984, and he on 9 June\n 6   1990.\n")
-    == " 4   A.  I was born [Date 1], and he on [Date 2].\n"
+    == " 4   A.  I was born [Date 1]\n 5   [Date 1], and he on [Date 2]\n 6   [Date 2].\n"
 }
 
 test "a card and an email address on double-spaced numbered lines" {
   expect ready_copy(
     " 7   A.  The card is 4111 1111\n\n 8   1111 1111, and I use kjones@\n\n 9   example.com.\n"
-  ) == " 7   A.  The card is [Account 1], and I use [Email 1].\n"
+  )
+    == " 7   A.  The card is [Account 1]\n\n 8   [Account 1], and I use [Email 1]\n\n 9   [Email 1].\n"
 }
 
 test "a phone number on two numbered lines" {
   expect ready_copy(" 7   A.  Call (555)\n 8   010-0199. That is\n 9   555-010-0199.\n")
-    == " 7   A.  Call [Phone 1]. That is\n 9   [Phone 1].\n"
+    == " 7   A.  Call [Phone 1]\n 8   [Phone 1]. That is\n 9   [Phone 1].\n"
 }
 
 test "an address on two numbered lines" {
   expect ready_copy("2 A. At 4410 Maple Avenue,\n3 Apt. 4B, since May.\n")
-    == "2 A. At [Address 1], since May.\n"
+    == "2 A. At [Address 1]\n3 [Address 1], since May.\n"
 }
 
 test "digits that an identifier needs aren't a line number" {
@@ -114,6 +95,11 @@ fn ways_to_break(sample: Str, margin: Str) -> List<Text> {
   })
 }
 
+// Returns what one of `ways_to_break` becomes when it's hidden.
+fn labeled(broken: Str, margin: Str, label: Str) -> Text {
+  if broken.contains(margin) { "[{label}]{margin}[{label}]" } else { "[{label}]" }
+}
+
 test "wherever a numbered line breaks an identifier, it has its one-line label" (
   before: Margin,
   inside: Margin,
@@ -126,13 +112,13 @@ test "wherever a numbered line breaks an identifier, it has its one-line label" 
       start = "{before.text()}{lead}"
       end = "{tail}{after.text()}yes; "
       expect ready_copy("{start}{broken}{end}{sample.replace("|", "")}")
-        == "{start}[{label} 1]{end}[{label} 1]"
+        == "{start}{labeled(broken, inside.text(), "{label} 1")}{end}[{label} 1]"
     }
   }
 }
 
 test "a name that's spelled out on two numbered lines" {
-  expect ready_copy(" 2   It is A-L-V-\n 3   A-R-E-Z.") == " 2   It is [Person 2]."
+  expect ready_copy(" 2   It is A-L-V-\n 3   A-R-E-Z.") == " 2   It is [Person 2]\n 3   [Person 2]."
 }
 
 // The last six are left to the search of the copies.
@@ -159,7 +145,8 @@ test "wherever a numbered line breaks a name, it has its one-line label" (
   for (label, sample) in name_samples {
     for broken in ways_to_break(sample, inside.text()) {
       (start, end) = ("{before.text()}it is ", "; yes{after.text()}yes")
-      expect ready_copy("{start}{broken}{end}") == "{start}[{label}]{end}"
+      expect ready_copy("{start}{broken}{end}")
+        == "{start}{labeled(broken, inside.text(), label)}{end}"
     }
   }
 }
@@ -167,8 +154,10 @@ test "wherever a numbered line breaks a name, it has its one-line label" (
 test "a name that a numbered line hyphenates is hidden whole, even if it's misspelled" (
   margin: Margin,
 ) {
-  expect ready_copy(" 1  it is Anna Alva-{margin.text()}rez, yes") == " 1  it is [Person 1], yes"
-  expect ready_copy(" 1  it is Alva-{margin.text()}res, yes") == " 1  it is [Person 2], yes"
+  expect ready_copy(" 1  it is Anna Alva-{margin.text()}rez, yes")
+    == " 1  it is [Person 1]{margin.text()}[Person 1], yes"
+  expect ready_copy(" 1  it is Alva-{margin.text()}res, yes")
+    == " 1  it is [Person 2]{margin.text()}[Person 2], yes"
 }
 
 test "a name doesn't run across digits that follow a line number, or a blank line with none" {
@@ -181,18 +170,18 @@ test "the search of the copies finds a hidden number regrouped on two numbered l
 ) {
   for broken in ways_to_break("1|2, |34 |56, |7-|8 |9", margin.text()) {
     expect ready_copy(" 1  it is 123-45-6789, or {broken}, yes")
-      == " 1  it is [SSN 1], or [SSN 1], yes"
+      == " 1  it is [SSN 1], or {labeled(broken, margin.text(), "SSN 1")}, yes"
   }
 }
 
 test "a number that was hidden with a line number inside is looked for without it" {
   expect ready_copy(" 9  it is 123-45-\n10  6789, or 12 34 56 78 9")
-    == " 9  it is [SSN 1], or [SSN 1]"
+    == " 9  it is [SSN 1]\n10  [SSN 1], or [SSN 1]"
 }
 
 test "the A. that marks an answer doesn't settle a shared surname" {
   text = " 1   Q.  Who drove?\n 2   A.  Alvarez.\n 3   Q.  Who paid?\n 4   A.  Alvarez, not A. Alvarez.\n"
-  var state = review_of([text], list)
+  var state = review_of([text], every_kind)
   expect state.queue.cases.value.map(case => case.choices)
     == [[:person(0), :person(1)], [:person(0), :person(1)], [:person(0)]]
   state.perform(:choose(1))
@@ -243,7 +232,7 @@ test "a speaker's mark is in no case, and a surname after one could be anyone's"
   }
 
   // Both searches are tried, on copies with some of the cases kept.
-  var state = review_of([text], list + "\nperson: Quinn Alvarez")
+  var state = review_of([text], every_kind + "\nperson: Quinn Alvarez")
   while not state.is_ready() {
     while not state.may_write() {
       is_kept = state.current > 0 and turns[state.current % turns.size].is_kept
@@ -276,10 +265,10 @@ test "a speaker's mark stands first on its line, in a file that has both marks" 
 }
 
 test "a mark is still one when the line number before it was hidden" {
-  var state = review_of(["Q. Is it 123-45-\n10 A. Alvarez"], list)
+  var state = review_of(["Q. Is it 123-45-\n10 A. Alvarez"], every_kind)
   state.perform(:hide)
   state.perform(:keep)
-  state.search_copies(["Q. Is it [Phone 1] A. Alvarez"])
+  expect make_and_search(edit state) == ["Q. Is it [Phone 1]\n[Phone 1] A. Alvarez"]
   expect state.is_ready()
 }
 
@@ -329,7 +318,7 @@ test "looking for identifiers doesn't change the label of a person who is named 
 
 test "a Social Security number that runs onto the next page" {
   text = "25   A.  It is 123-45-\n\n          Page 13\n\n 1   6789, yes, 123-45-6789.\n"
-  expect review_of([text], list).queue.size() == 3
+  expect review_of([text], every_kind).queue.size() == 3
   expect ready_copy(text)
     == "25   A.  It is [SSN 1]\n\n          Page 13\n\n 1   [SSN 1], yes, [SSN 1].\n"
 }
@@ -384,7 +373,7 @@ test "wherever a heading breaks an identifier, each part is a case with its one-
   for broken in ways_to_break(sample, "|")[1..] {
     (head, some(tail)) = broken.cut('|') else panic("it's broken")
     text = "{start}{head}{page_break.text()}{tail}"
-    cases = review_of(["{text}\n 2  as I said."], list).queue.cases.value
+    cases = review_of(["{text}\n 2  as I said."], every_kind).queue.cases.value
     parts = cases[1..].filter(case => case.choices == cases[0].choices)
     expect parts.map(part => (part.span.start, part.span.end))
       == [(start.size, start.size + head.size), (text.size - tail.size, text.size)]
@@ -400,8 +389,8 @@ test "skipping a heading loses nothing that's found without doing so" (
   for broken in ways_to_break(all[pick % all.size].1, "|")[1..] {
     // Before a line 2, the same lines aren't a heading.
     text = "24  Q. Yours?\n25  A. It is {broken}, yes"
-    offered = review_of([text.replace("|", page_break.text())], list).queue.cases.value
-    for plain in review_of([text.replace("|", page_break.text(2))], list).queue.cases.value {
+    offered = review_of([text.replace("|", page_break.text())], every_kind).queue.cases.value
+    for plain in review_of([text.replace("|", page_break.text(2))], every_kind).queue.cases.value {
       expect offered.any(case => case.span.holds(plain.span))
     }
   }
@@ -432,7 +421,8 @@ test "an identifier may run over three pages, and stops at the next line's numbe
 }
 
 test "another reading at a page's edge is offered too, unless it's inside a part" {
-  state = review_of(["25 at 42\n\nPage\n 1 Elm Street,\nPage\n 1 or 555-010-\nPage\n 1 0199"], list)
+  state =
+    review_of(["25 at 42\n\nPage\n 1 Elm Street,\nPage\n 1 or 555-010-\nPage\n 1 0199"], every_kind)
   expect state.queue.cases.value.map(case => case.phrase)
     == ["42", "1 Elm Street", "Elm Street", "555-010-", "555-010- Page", "0199"]
   expect ready_copy("25 at (555)\nPage\n 1 010-0199 or 555-0100")
@@ -458,14 +448,14 @@ test "the search of the copies finds a hidden number regrouped on two pages" (
 
 test "IBANs and an account in groups" {
   text = "Pay GB29 NWBK 6016 1331 9268 19 or DE89 3704 0044 0532 0130 00, from No. 1234 5678 9012, that is, 123456789012, in 2019 2020, by card 4111 1111 1111 1111 12/27.\n"
-  expect review_of([text], list).queue.size() == 5
+  expect review_of([text], every_kind).queue.size() == 5
   expect ready_copy(text)
     == "Pay [Account 1] or [Account 2], from No. [Account 3], that is, [Account 3], in 2019 2020, by card [Account 4] 12/27.\n"
 }
 
 test "post office boxes" {
   expect ready_copy("Write to P.O. Box 1234, PO BOX 1234 or Post Office\nBox 77, and see Box 12.\n")
-    == "Write to [Address 1], [Address 1] or [Address 2], and see Box 12.\n"
+    == "Write to [Address 1], [Address 1] or [Address 2]\n[Address 2], and see Box 12.\n"
 }
 
 test "wherever a line breaks an account in groups, it has the label that it has with no spaces" (
@@ -474,14 +464,14 @@ test "wherever a line breaks an account in groups, it has the label that it has 
 ) {
   for broken in ways_to_break(grouped_sample, inside.text()) {
     expect ready_copy(" 7  it is {broken}{after.text()}or 12345678901234")
-      == " 7  it is [Account 1]{after.text()}or [Account 1]"
+      == " 7  it is {labeled(broken, inside.text(), "Account 1")}{after.text()}or [Account 1]"
   }
 }
 
 test "the judge isn't a street" {
   text =
     " 4   THE COURT:  Where?\n 5   THE WITNESS:  At\n 6   12 Elm Court.\n 7   The Court knows it.\n"
-  expect review_of([text], list).queue.size() == 1
+  expect review_of([text], every_kind).queue.size() == 1
   expect ready_copy(text)
     == " 4   THE COURT:  Where?\n 5   THE WITNESS:  At\n 6   [Address 1].\n 7   The Court knows it.\n"
 }

@@ -75,7 +75,7 @@ press_all(session, [
 ])
 for number, text in enumerate(files.values(), 1):
     written = Path(f"depositions/document-{number}.txt").read_text()
-    assert written == re.sub(r"123-45-\s+\d+\s+6789", "[SSN 1]", text), number
+    assert written == re.sub(r"123-45-(\s+\d+\s+)6789", r"[SSN 1]\1[SSN 1]", text), number
 
 # 10 MB of pages with headings, each of which breaks a number, with speakers' marks and without.
 body = "".join(f"{n:2}   {'QA'[n % 2]}.  {said}.\n" for n in range(2, 25))

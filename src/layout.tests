@@ -1,0 +1,74 @@
+// Whole reviews in which a hidden phrase runs over several lines.
+import ./fixtures { every_kind, make_and_search, ready_copy, review_of }
+
+test "a name on two lines is one case, whose label stands on both" {
+  text = " 6   A.  I saw Anna\n 7   Alvarez's car.\n 8   Q.  Where?\n"
+  var state = review_of([text], every_kind)
+  expect state.queue.size() == 1
+  state.perform(:hide)
+  expect make_and_search(edit state)
+    == [" 6   A.  I saw [Person 1]\n 7   [Person 1]'s car.\n 8   Q.  Where?\n"]
+  expect state.is_ready()
+  state.perform(:undo)
+  state.perform(:keep)
+  expect make_and_search(edit state) == [text] and state.is_ready()
+}
+
+test "the white space before a break, and the blank lines after it, stay" {
+  text = "12   at 4410 North  \r\n\r\n13   Maple\r\n\r\n14   Avenue, Springfield\r\n"
+  expect review_of([text], every_kind).queue.size() == 1
+  expect ready_copy(text)
+    == "12   at [Address 1]  \r\n\r\n13   [Address 1]\r\n\r\n14   [Address 1], Springfield\r\n"
+}
+
+test "quote marks and an indent stay, and a hyphen goes with its part" {
+  text = "> Ask Tom\n> Alvarez.\nI asked Anna Alva-\n  rez instead.\n"
+  expect review_of([text], every_kind).queue.size() == 2
+  expect ready_copy(text)
+    == "> Ask [Person 2]\n> [Person 2].\nI asked [Person 1]\n  [Person 1] instead.\n"
+}
+
+test "what the search of the copies raises keeps its lines too" {
+  var state = review_of([" 1   It is A-L-V-A-\n 2   R-E-Z, sir.\n"], every_kind)
+  expect state.queue.size() == 0
+  _ = make_and_search(edit state)
+  expect state.queue.size() == 1
+  state.perform(:choose(1))
+  expect make_and_search(edit state) == [" 1   It is [Person 2]\n 2   [Person 2], sir.\n"]
+  expect state.is_ready()
+}
+
+test "every kind of line break and margin stays" {
+  gap = each("", " \t", "\u{a0}")
+    + each("\n", "\r", "\r\n", "\u{b}", "\u{c}", "\u{85}", "\u{2028}", "\u{2029}")
+    + each("", "\t", "\u{3000}", " > >>", " 7  > ", "\u{feff}7 ")
+  expect ready_copy("Anná{gap}Álvarez, 123-45-{gap}6789")
+    == "[Person 1]{gap}[Person 1], [SSN 1]{gap}[SSN 1]"
+}
+
+test "a line that has only a margin gets no label" {
+  gap = each("\n 7  \n 8  ", "\n 7\n 8  ", "\n>\n> ", "\n> 7\t")
+  expect ready_copy(" 6  Tom Alva-{gap}rez") == " 6  [Person 2]{gap}[Person 2]"
+}
+
+test "an identifier's own digits are hidden, though they begin a line" {
+  (label, phrase) = each(
+    ("Date", "March\n  3 1984"),
+    ("Phone", "555-010-01\n  99"),
+    ("Phone", "06 12 34\n  56 78"),
+    ("Phone", "123\n  45 6789"),  // Without its 45, the search reads this as a phone number.
+    ("Address", "P.O. Box\n  12"),
+  )
+  expect ready_copy("it is {phrase} (yes)") == "it is [{label} 1]\n  [{label} 1] (yes)"
+}
+
+test "a page's share of an identifier keeps its lines" {
+  var state = review_of(["24  at 4410\n25  North\n   - 2 -\n 1  Maple\n 2  Avenue."], every_kind)
+  while not state.may_write() {
+    is_false_reading = state.case()?.phrase == "1 Maple 2 Avenue"
+    state.perform(if is_false_reading { :keep } else { :hide })
+  }
+
+  expect make_and_search(edit state)
+    == ["24  at [Address 1]\n25  [Address 1]\n   - 2 -\n 1  [Address 1]\n 2  [Address 1]."]
+}
