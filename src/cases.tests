@@ -99,6 +99,7 @@ const doubtful: List<Text> = [
   "06 12 34\n56 78",
   "06  12  34\n56  78",
   "+44\n20 7946 0958",
+  "+44\n20  7946  0958",
   "123\n45 6789",
   "AB-123456-\n7 and",
   "1234 5678\n90 12",

@@ -775,8 +775,8 @@ fn with_open_ended(passage: Passage, kinds: [Kind], found: [Identifier]) -> List
 // the phrase's groups or words.
 fn is_set_off(passage: Passage, phrase: Span, end: Size) -> Bool {
   spacing = passage.text[end..run_end(passage.text, end, is_blank)]
-  first_line_end = run_end(passage.text, phrase.start, char => not words.is_line_break(char))
-  spacing != " " and not passage.unnumbered[phrase.start..first_line_end].trim().contains(spacing)
+  lines = unicode.split_where(passage.unnumbered[phrase.start..phrase.end], words.is_line_break)
+  spacing != " " and not lines.any(line => line.trim().contains(spacing))
 }
 
 // Returns whether digits that were skipped could be the identifier's own. Outside a transcript,
