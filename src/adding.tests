@@ -92,6 +92,15 @@ test "what I hid is asked about again if an addition would uncover it" {
   expect state.ready_copy() == "she lives at [Address 1][Person 3] now\n"
 }
 
+test "digits that I hid are asked about again if an addition makes a line number of them" {
+  var state = review_of(["ask Mary\n12 Lois Lane"], "find: address")
+  _ = state.after([:hide, :add_person("Mary Lois Lane")])
+  if each(false, true) { _ = state.after([:add_person("Jo Kim")]) }
+  expect state.undecided() == ["Mary 12 Lois Lane 1", "12 Lois Lane 1"]
+  _ = state.after([:hide, :hide])
+  expect state.ready_copy() == "ask [Person 1]\n[Address 1][Person 1]"
+}
+
 test "an address that's only a person now isn't asked about unless it was hidden" {
   var state = review_of(["at 12 Lois Lane or 3 Elm Street"], finding_names)
   _ = state.after([each(Command.keep, :next), :add_person("Lois Lane")])
@@ -104,6 +113,12 @@ test "a hidden name that falls into pieces is asked about piece by piece" {
   var state = review_of(["Tom Rosa Alvarez"], finding_names)
   _ = state.after([:choose(1), :add_person("Rosa Diaz")])
   expect state.undecided() == ["Tom 1", "Rosa 1", "Alvarez 2"]
+}
+
+test "a hidden name that falls into pieces at a line number is also asked about whole" {
+  var state = review_of(["Tom\n 2  Rosa Alvarez"], finding_names)
+  _ = state.after([:choose(1), :add_person("Rosa Diaz")])
+  expect state.undecided() == ["Tom 1", "Rosa 1", "Alvarez 2", "Tom 2 Rosa Alvarez 3"]
 }
 
 // The search of the copies raises the misspelling and the regrouped number.
@@ -264,6 +279,22 @@ test "U restores all that any addition changed" (picks: List<u8>, steps: Steps) 
   })
 }
 
+// Returns where the letters and digits are that the only copy would leave out.
+fn Review.hidden_places(self) -> Set<Size> {
+  text = @documents.value[0].text
+  var places = Set<Size>()
+  for position, case in @queue.cases.value {
+    if @queue.decisions[position] is not :hidden(_) { continue }
+    for part in case.parts(text) {
+      for at in part.start..part.end {
+        if text[at].is_letter() or text[at].is_digit() { _ = places.add(at) }
+      }
+    }
+  }
+
+  places
+}
+
 test "if I hide all that I'm asked about, what I hid before two additions is still hidden" (
   picks: List<u8>,
   steps: Steps,
@@ -273,6 +304,7 @@ test "if I hide all that I'm asked about, what I hid before two additions is sti
     var later = copy after
     later.take_step(:typed(second))
     later.take_step(:write)
+    expect later.hidden_places().has_all(before.hidden_places())
     text = later.documents.value[0].text
     hidden = later.answers().filter(answer => answer.1 is :hidden(_))
     for (question, made) in before.answers() {

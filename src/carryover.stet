@@ -4,6 +4,7 @@ import ./coverage { Coverage }
 import ./lookalikes { Lookalikes }
 import ./queue { Decision, Queue }
 import ./transcript { Transcript }
+import ./span { Span }
 
 // Returns an old case that the first search no longer gives, with anyone else whom either search
 // would now take its phrase for.
@@ -82,6 +83,17 @@ fn secret_bytes(decided: Queue, documents: [Document]) -> Coverage {
   secrets
 }
 
+// Leaves out the line breaks and margins, which stay in a copy.
+fn secret_parts(decided: Queue, documents: [Document]) -> Coverage {
+  var secrets = Coverage.new(documents)
+  for position, case in decided.cases.value {
+    if not is_secret(case, decided.decisions[position]) { continue }
+    for part in case.parts(documents[case.document].text) { secrets.add_span(case.document, part) }
+  }
+
+  secrets
+}
+
 // Marks the cases that overlap a secret, so that a second addition can't drop one unanswered.
 fn with_secrets_marked(
   take found: List<Case>,
@@ -93,21 +105,21 @@ fn with_secrets_marked(
   found
 }
 
-fn is_covered(case: Case, text: [u8], covered: Coverage) -> Bool {
+fn is_covered(document: Size, span: Span, text: [u8], covered: Coverage) -> Bool {
   claim if result {
-    every at in case.span.start..case.span.end {
-      if gives_something_away(text, at) { covered.is_marked(case.document, at) }
+    every at in span.start..span.end {
+      if gives_something_away(text, at) { covered.is_marked(document, at) }
     }
   }
 
-  for at in case.span.start..case.span.end {
-    if is_telling(text[at]) and not covered.has(case.document, at) { return false }
+  for at in span.start..span.end {
+    if is_telling(text[at]) and not covered.has(document, at) { return false }
   }
 
   true
 }
 
-// Returns the old secrets of which something would now reach a copy unasked.
+// Returns the old secrets of which something is now in no case, or would reach a copy in a margin.
 fn uncovered(documents: [Document], earlier: Queue, later: Queue) -> List<Case> {
   claim every document in 0..documents.size {
     every at: Int {
@@ -117,7 +129,8 @@ fn uncovered(documents: [Document], earlier: Queue, later: Queue) -> List<Case> 
     }
   }
 
-  covered = secret_bytes(later, documents)
+  in_cases = secret_bytes(later, documents)
+  covered = secret_parts(later, documents)
   var lost = List<Case>()
   for position, case in earlier.cases.value {
     invariant every done in 0..position, document in 0..documents.size, at: Int {
@@ -127,8 +140,10 @@ fn uncovered(documents: [Document], earlier: Queue, later: Queue) -> List<Case> 
       }
     }
 
-    if is_secret(case, earlier.decisions[position])
-        and not is_covered(case, documents[case.document].text, covered) {
+    if not is_secret(case, earlier.decisions[position]) { continue }
+    text = documents[case.document].text
+    if not is_covered(case.document, case.span, text, in_cases)
+        or not case.parts(text).all(part => is_covered(case.document, part, text, covered)) {
       lost.push(case)
     }
   }

@@ -1,5 +1,6 @@
 // Turns what's found in the documents into cases, each with the labels that it could be given.
 import ./identifiers { Identifier }
+import ./layout
 import ./names
 import ./roster { Kind, Roster }
 import ./span { Span }
@@ -87,6 +88,9 @@ pub fn Case.question(self) -> Question {
 pub spec fn Case.holds(self, document: Size, at: Int) -> Bool {
   @document == document and @span.start <= at < @span.end
 }
+
+// Returns what its label would replace in its document's text.
+pub fn Case.parts(self, text: [u8]) -> List<Span> { layout.parts_of(text, @span, @line_numbers) }
 
 pub fn Case.is_ambiguous(self) -> Bool { @choices.size > 1 }
 

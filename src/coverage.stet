@@ -14,13 +14,16 @@ pub fn Coverage.new(documents: [Document]) -> Coverage {
   Coverage { marks: documents.map(document => List.filled(document.text.size, false)) }
 }
 
-pub fn Coverage.add(edit self, case: Case) {
-  claim every document: Size, at: Int {
-    @is_marked(document, at) == ((old self).is_marked(document, at) or case.holds(document, at))
+pub fn Coverage.add_span(edit self, document: Size, span: Span) {
+  claim every other: Size, at: Int {
+    @is_marked(other, at)
+      == ((old self).is_marked(other, at) or (other == document and span.start <= at < span.end))
   }
 
-  @marks[case.document][case.span.start..case.span.end].fill(true)
+  @marks[document][span.start..span.end].fill(true)
 }
+
+pub fn Coverage.add(edit self, case: Case) { @add_span(case.document, case.span) }
 
 pub fn Coverage.has(self, document: Size, at: Size) -> Bool {
   claim result == @is_marked(document, at)

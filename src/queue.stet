@@ -1,6 +1,5 @@
 // The cases and what the user has decided about each. Only this module can change a decision.
 import ./cases { Case, Label, Question }
-import ./layout
 import ./redaction { Redaction }
 
 pub type Decision = undecided | kept | hidden(Label)
@@ -204,9 +203,7 @@ pub fn Queue.redactions(self, document: Size, text: [u8]) -> List<Redaction>? {
   var list = List<Redaction>()
   for position, case in @cases.value {
     if case.document == document and @decisions[position] is :hidden(label) {
-      for span in layout.parts_of(text, case.span, case.line_numbers) {
-        list.push(Redaction { span, label: label.stand_in() })
-      }
+      for span in case.parts(text) { list.push(Redaction { span, label: label.stand_in() }) }
     }
   }
 
