@@ -72,3 +72,122 @@ test "a page's share of an identifier keeps its lines" {
   expect make_and_search(edit state)
     == ["24  at [Address 1]\n25  [Address 1]\n   - 2 -\n 1  [Address 1]\n 2  [Address 1]."]
 }
+
+const pieces: List<Text> = [
+  "Anna", "Tom", "Alvarez", "Alva", "rez", "A-L-V", "A-R-E-Z", "123-45", "6789", "(555)",
+  "010-0199", "4111 1111", "4410", "Maple", "Avenue", "March", "3", "1984", "jo@", "b.org", "Q.",
+  "A.", "é",
+]
+
+const gaps: List<Text> = [
+  " ",
+  "; ",
+  "\n",
+  "-\n",
+  " \r\n",
+  "\n> ",
+  "\n 1  ",
+  "-\n\n12 ",
+  "\n 7 \n08\t",
+  "\n\u{c}page\n 1 ",
+]
+
+fn without_labels(line: Str) -> Text {
+  line.split('[').map(piece => piece.cut(']').1 else piece).join("")
+}
+
+fn is_subsequence(wanted: [u8], bytes: [u8]) -> Bool {
+  var found = 0
+  for byte in bytes {
+    if wanted.get(found) == byte { found += 1 }
+  }
+
+  found == wanted.size
+}
+
+fn letters_in(bytes: [u8]) -> List<u8> { bytes.filter(byte => byte.is_letter()) }
+
+test "whatever I hide or keep, each line of the copy has the rest of that line of the original" (
+  picks: List<(u8, u8)>,
+  keeps: u16,
+) {
+  text = picks.first_items(40)
+    .map(((piece, gap)) => pieces[piece % pieces.size] + gaps[gap % gaps.size])
+    .join("")
+  var state = review_of([text], every_kind), written = ""
+  while not state.is_ready() {
+    while not state.may_write() {
+      state.perform(if (keeps >> (state.current % 16)) % 2 == 1 { :keep } else { :choose(0) })
+    }
+
+    written = make_and_search(edit state)[0]
+  }
+
+  var is_hidden = List.filled(text.size, false)
+  for at, case in state.queue.cases.value {
+    if state.queue.decisions[at] != :kept { is_hidden[case.span.start..case.span.end].fill(true) }
+  }
+
+  copied_lines = written.split('\n').list()
+  expect copied_lines.size == text.count("\n") + 1
+  var start = 0
+  for number, line in text.split('\n').list() {
+    var rest = List<u8>()
+    for at, byte in line.bytes {
+      if not is_hidden[start + at] or byte == '\r' { rest.push(byte) }
+    }
+
+    left = without_labels(copied_lines[number])
+    expect is_subsequence(rest, left) and is_subsequence(left, line)
+    expect letters_in(left) == letters_in(rest)
+    start += line.size + 1
+  }
+}
+
+// Each is said in a page of testimony, with a line break allowed at any space or bar.
+const said: List<Text> = [
+  "Anna Alvarez",
+  "Tom V. Alvarez",
+  "A-|L-|V-|A-|R-|E-|Z",
+  "123-|45-|6789",
+  "078 05 1120",
+  "(555) 010-|0199",
+  "+44 20 7946 0958",
+  "06 12 34 56 78",
+  "March 3, 1984",
+  "3rd day of May, 2019",
+  "4410 North Maple Avenue, Apt. 4B",
+  "P.O. Box 12",
+  "4111 1111 1111 1111",
+  "GB29 NWBK 6016 1331 9268 19",
+  "k_|jones@|example.com",
+]
+
+test "however a page is wrapped, every line keeps its number and none has another digit" (
+  picks: List<u8>,
+  breaks: u64,
+  is_wide: Bool,
+) {
+  spacing = if is_wide { "   " } else { " " }
+  var text = " 1{spacing}", wanted = " 1{spacing}", number = 1, places = 0
+  for pick in picks.first_items(12) {
+    text.add("so it is ")
+    wanted.add("so it is ")
+    for char in said[pick % said.size].chars {
+      if char is ' ' | '|' { places += 1 }
+      if char is ' ' | '|' and (breaks >> (places % 64)) % 2 == 0 {
+        number += 1
+        margin = "\n{"{number}".pad_start(2)}{spacing}"
+        text.add(margin)
+        wanted.add(margin)
+      } else if char != '|' {
+        text.push_char(char)
+      }
+    }
+
+    text.add("; ")
+    wanted.add("; ")
+  }
+
+  expect without_labels(ready_copy(text)) == wanted
+}
