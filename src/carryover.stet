@@ -10,6 +10,7 @@ import ./span { Span }
 // would now take its phrase for.
 fn brought_up_to_date(finder: Finder, edit loose: Lookalikes, text: Str, case: Case) -> Case {
   claim result.document == case.document and result.span == case.span
+  claim result.line_numbers == case.line_numbers
   claim result.leaves_nobody_out(finder.list) and not result.is_possible_name()
 
   var choices = copy case.choices
@@ -71,10 +72,6 @@ fn is_secret(case: Case, decision: Decision) -> Bool {
 fn is_telling(byte: u8) -> Bool { byte.is_letter() or byte.is_digit() or byte >= 0x80 }
 
 fn secret_bytes(decided: Queue, documents: [Document]) -> Coverage {
-  claim every document: Size, at: Int {
-    if result.is_marked(document, at) { is_guarded(decided, document, at) }
-  }
-
   var secrets = Coverage.new(documents)
   for position, case in decided.cases.value {
     if is_secret(case, decided.decisions[position]) { secrets.add(case) }
@@ -85,6 +82,10 @@ fn secret_bytes(decided: Queue, documents: [Document]) -> Coverage {
 
 // Leaves out the line breaks and margins, which stay in a copy.
 fn secret_parts(decided: Queue, documents: [Document]) -> Coverage {
+  claim every document: Size, at: Int {
+    if result.is_marked(document, at) { is_guarded(decided, documents, document, at) }
+  }
+
   var secrets = Coverage.new(documents)
   for position, case in decided.cases.value {
     if not is_secret(case, decided.decisions[position]) { continue }
@@ -123,8 +124,10 @@ fn is_covered(document: Size, span: Span, text: [u8], covered: Coverage) -> Bool
 fn uncovered(documents: [Document], earlier: Queue, later: Queue) -> List<Case> {
   claim every document in 0..documents.size {
     every at: Int {
-      if is_guarded(earlier, document, at) and gives_something_away(documents[document].text, at) {
-        is_guarded(later, document, at) or any case in result { case.holds(document, at) }
+      if is_guarded(earlier, documents, document, at)
+          and gives_something_away(documents[document].text, at) {
+        is_guarded(later, documents, document, at)
+          or any case in result { would_hide(case, documents, document, at) }
       }
     }
   }
@@ -134,7 +137,7 @@ fn uncovered(documents: [Document], earlier: Queue, later: Queue) -> List<Case> 
   var lost = List<Case>()
   for position, case in earlier.cases.value {
     invariant every done in 0..position, document in 0..documents.size, at: Int {
-      if guards(earlier.cases.value[done], earlier.decisions[done], document, at)
+      if guards(earlier.cases.value[done], earlier.decisions[done], documents, document, at)
           and gives_something_away(documents[document].text, at) {
         covered.is_marked(document, at) or lost.has(earlier.cases.value[done])
       }
@@ -168,8 +171,9 @@ fn ask_again(
   }
 
   claim every document: Size, at: Int {
-    if is_guarded(old later, document, at) or any case in lost { case.holds(document, at) } {
-      is_guarded(later, document, at)
+    if is_guarded(old later, documents, document, at)
+        or any case in lost { would_hide(case, documents, document, at) } {
+      is_guarded(later, documents, document, at)
     }
   }
 
@@ -179,15 +183,27 @@ fn ask_again(
   }))
 }
 
-// Whether this byte is in a case that's hidden, or that's waiting to be asked again.
-spec fn is_guarded(decided: Queue, document: Size, at: Int) -> Bool {
+spec fn would_hide(case: Case, documents: [Document], document: Size, at: Int) -> Bool {
+  case.document == document
+    and document < documents.size
+    and case.replaces(documents[document].text, at)
+}
+
+// Whether this byte is in a part of a case that's hidden, or that's waiting to be asked again.
+spec fn is_guarded(decided: Queue, documents: [Document], document: Size, at: Int) -> Bool {
   any position in 0..decided.decisions.size {
-    guards(decided.cases.value[position], decided.decisions[position], document, at)
+    guards(decided.cases.value[position], decided.decisions[position], documents, document, at)
   }
 }
 
-spec fn guards(case: Case, decision: Decision, document: Size, at: Int) -> Bool {
-  case.holds(document, at) and match decision {
+spec fn guards(
+  case: Case,
+  decision: Decision,
+  documents: [Document],
+  document: Size,
+  at: Int,
+) -> Bool {
+  would_hide(case, documents, document, at) and match decision {
     :hidden(_) => true
     :undecided => case.was_hidden and case.choices.size > 0
     :kept => false
@@ -206,9 +222,9 @@ pub spec fn follows(later: Queue, earlier: Queue, documents: [Document]) -> Bool
   })
     and every document in 0..documents.size {
       every at: Int {
-        if is_guarded(earlier, document, at)
+        if is_guarded(earlier, documents, document, at)
             and gives_something_away(documents[document].text, at) {
-          is_guarded(later, document, at)
+          is_guarded(later, documents, document, at)
         }
       }
     }

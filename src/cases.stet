@@ -85,8 +85,9 @@ pub fn Case.question(self) -> Question {
   Question { document: @document, span: @span, choices: @choices }
 }
 
-pub spec fn Case.holds(self, document: Size, at: Int) -> Bool {
-  @document == document and @span.start <= at < @span.end
+// Whether its label would replace this byte of its document's text.
+pub spec fn Case.replaces(self, text: [u8], at: Int) -> Bool {
+  layout.is_in_part(text, @span, @line_numbers, at)
 }
 
 // Returns what its label would replace in its document's text.

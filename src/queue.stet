@@ -157,23 +157,41 @@ pub fn Queue.undo(edit self) -> Size? {
   none
 }
 
-spec fn hides(case: Case, decision: Decision, document: Size, at: Int) -> Bool {
-  case.document == document and decision is :hidden(_) and case.span.start <= at < case.span.end
+spec fn hides(case: Case, decision: Decision, document: Size, text: [u8], at: Int) -> Bool {
+  case.document == document and decision is :hidden(_) and case.replaces(text, at)
 }
 
-spec fn stands_for(item: Redaction, case: Case, decision: Decision) -> Bool {
-  item.span == case.span and decision is :hidden(label) and item.label == label.stand_in()
+spec fn begins_part(case: Case, text: [u8], at: Int) -> Bool {
+  case.replaces(text, at) and not case.replaces(text, at - 1)
+}
+
+spec fn stands_for(item: Redaction, case: Case, decision: Decision, text: [u8]) -> Bool {
+  begins_part(case, text, item.span.start)
+    and decision is :hidden(label)
+    and item.label == label.stand_in()
+}
+
+fn redactions_for(case: Case, label: Label, text: [u8]) -> List<Redaction> {
+  claim every at: Int { redaction.is_hidden(result, at) == case.replaces(text, at) }
+  claim every item in result { stands_for(item, case, :hidden(label), text) }
+  claim every at: Int {
+    if begins_part(case, text, at) {
+      any item in result { item.span.start == at }
+    }
+  }
+
+  case.parts(text).map(span => Redaction { span, label: label.stand_in() })
 }
 
 // Returns what to hide in one document's text, or none while any case is undecided.
 pub fn Queue.redactions(self, document: Size, text: [u8]) -> List<Redaction>? {
   claim (result is none) == @decisions.has(:undecided)
 
-  // A byte is hidden exactly when it's in a case that the user hid.
+  // A byte is hidden exactly when it's in a case that the user hid, and not in its margins.
   claim if result is some(list) {
     every at: Int {
       redaction.is_hidden(list, at) == any position in 0..@decisions.size {
-        hides(@cases.value[position], @decisions[position], document, at)
+        hides(@cases.value[position], @decisions[position], document, text, at)
       }
     }
   }
@@ -183,17 +201,20 @@ pub fn Queue.redactions(self, document: Size, text: [u8]) -> List<Redaction>? {
     every item in list {
       any position in 0..@decisions.size {
         @cases.value[position].document == document
-          and stands_for(item, @cases.value[position], @decisions[position])
+          and stands_for(item, @cases.value[position], @decisions[position], text)
       }
     }
   }
 
-  // And no hidden case goes without its label.
+  // And no part of a hidden case goes without its label.
   claim if result is some(list) {
-    every position in 0..@decisions.size {
-      if @cases.value[position].document == document and @decisions[position] is :hidden(_) {
+    every position in 0..@decisions.size, at: Int {
+      if @cases.value[position].document == document
+          and @decisions[position] is :hidden(_)
+          and begins_part(@cases.value[position], text, at) {
         any item in list {
-          stands_for(item, @cases.value[position], @decisions[position])
+          item.span.start == at
+            and stands_for(item, @cases.value[position], @decisions[position], text)
         }
       }
     }
@@ -203,7 +224,7 @@ pub fn Queue.redactions(self, document: Size, text: [u8]) -> List<Redaction>? {
   var list = List<Redaction>()
   for position, case in @cases.value {
     if case.document == document and @decisions[position] is :hidden(label) {
-      for span in case.parts(text) { list.push(Redaction { span, label: label.stand_in() }) }
+      list.append(redactions_for(case, label, text))
     }
   }
 

@@ -81,10 +81,31 @@ pub proof fn hidden_bytes_leave_no_trace(
   }
 }
 
+proof fn labels_lack(redactions: [Redaction], byte: u8, at: Int) {
+  require every redaction in redactions { not redaction.label.bytes.has(byte) }
+  claim labels_at(redactions, at).count(other => other == byte) == 0
+
+  if redactions.size > 0 { labels_lack(redactions[..redactions.size - 1], byte, at) }
+}
+
+// Up to any place, the copy has as many as the text of a byte that's never hidden and in no label.
+pub proof fn count_is_kept(text: [u8], redactions: [Redaction], byte: u8, size: Int) {
+  require 0 <= size <= text.size
+  require every redaction in redactions { not redaction.label.bytes.has(byte) }
+  require every at in 0..text.size { text[at] != byte or not is_hidden(redactions, at) }
+  claim copy_of(text, redactions, size).count(other => other == byte)
+    == text[..size].count(other => other == byte)
+
+  if size > 0 {
+    count_is_kept(text, redactions, byte, size - 1)
+    labels_lack(redactions, byte, size - 1)
+  }
+}
+
 // A part of an original that's still in the copy, and where it starts there.
 pub data Stretch { span: Span, copy_start: Size }
 
-spec fn is_in_any(spans: [Span], at: Int) -> Bool {
+pub spec fn is_in_any(spans: [Span], at: Int) -> Bool {
   any span in spans { span.start <= at < span.end }
 }
 
@@ -152,6 +173,7 @@ pub fn unmarked_runs(marks: [Bool]) -> List<Span> {
     run.end == marks.size or (run.end < marks.size and marks[run.end])
   }
 
+  claim every run in result { run.start == 0 or marks[run.start - 1] }
   claim every run in result {
     every at in run.start..run.end { not marks[at] }
   }
