@@ -24,8 +24,14 @@ fn is_indent(text: [u8], at: Size) -> Bool {
   is_space(text, at) or char_holding(text, at) is some('>' | '\u{feff}')
 }
 
+spec fn has_line_break(text: [u8], phrase: Span) -> Bool {
+  any at in phrase.start..phrase.end { is_line_break(text, at) }
+}
+
 // Whether this byte is in a line break, or in the blank lines or the margin after one.
 spec fn is_in_margin(text: [u8], phrase: Span, line_numbers: [Span], at: Int) -> Bool {
+  claim if result and at < phrase.end { has_line_break(text, phrase) }
+
   if at < phrase.start or at >= text.size { return false }
   is_number = text[at].is_digit() and redaction.is_in_any(line_numbers, at)
   is_line_break(text, at)
@@ -34,6 +40,7 @@ spec fn is_in_margin(text: [u8], phrase: Span, line_numbers: [Span], at: Int) ->
 
 // Whether this byte is in a line break, or in the white space before one.
 spec fn is_at_line_end(text: [u8], phrase: Span, at: Int) -> Bool {
+  claim if result { has_line_break(text, phrase) }
   decreases phrase.end - at
 
   if at < phrase.start or at >= phrase.end { return false }
@@ -101,4 +108,22 @@ pub fn parts_of(text: [u8], phrase: Span, line_numbers: [Span]) -> List<Span> {
 
   redaction.unmarked_runs(staying_bytes(text, phrase, line_numbers))
     .map(run => run.moved_by(phrase.start))
+}
+
+pub proof fn line_breaks_stay(text: [u8], phrase: Span, line_numbers: [Span], at: Size) {
+  require text.get(at) is some('\n' | '\r' | '\u{c}')
+  claim not is_in_part(text, phrase, line_numbers, at)
+}
+
+// Of the visible ASCII characters, only a quote mark or a line number's digit can stay.
+pub proof fn nothing_said_stays(text: [u8], phrase: Span, line_numbers: [Span], at: Size) {
+  require phrase.start <= at < phrase.end <= text.size and text[at] is '!'..='~'
+  claim is_in_part(text, phrase, line_numbers, at)
+    or text[at] == '>'
+    or (text[at] is '0'..='9' and redaction.is_in_any(line_numbers, at))
+}
+
+pub proof fn one_line_is_one_part(text: [u8], phrase: Span, line_numbers: [Span]) {
+  require not has_line_break(text, phrase)
+  claim every at in phrase.start..phrase.end { is_in_part(text, phrase, line_numbers, at) }
 }

@@ -235,3 +235,17 @@ pub fn Queue.redactions(self, document: Size, text: [u8]) -> List<Redaction>? {
 pub spec fn Queue.is_copy(self, contents: [u8], document: Size, text: [u8]) -> Bool {
   @redactions(document, text) is some(list) and contents == redaction.copy_of(text, list, text.size)
 }
+
+// What any start of the text becomes has as many line and page breaks as it had. So a copy has its
+// original's lines, and each byte that isn't hidden is on the same one.
+pub proof fn lines_are_kept(decided: Queue, document: Size, text: [u8], ending: u8, size: Size) {
+  require ending is '\n' | '\r' | '\u{c}' and size <= text.size
+  claim if decided.redactions(document, text) is some(list) {
+    redaction.copy_of(text, list, size).count(byte => byte == ending)
+      == text[..size].count(byte => byte == ending)
+  }
+
+  if decided.redactions(document, text) is some(list) {
+    redaction.count_is_kept(text, list, ending, size)
+  }
+}
