@@ -77,6 +77,24 @@ for number, text in enumerate(files.values(), 1):
     written = Path(f"depositions/document-{number}.txt").read_text()
     assert written == re.sub(r"123-45-(\s+\d+\s+)6789", r"[SSN 1]\1[SSN 1]", text), number
 
+# 10 MB in which a name is broken at every line, and one name that runs across 200,000 numbered lines.
+files = {
+    "quoted.txt": "Maria\r\n" + f"> Alvarez, {said}, Maria\r\n" * 130_000 + "> Alvarez",
+    "one-name.txt": "Maria Alva-\n" + "1 \n" * 200_000 + "2 rez",
+}
+for name, text in files.items():
+    Path(name).write_bytes(text.encode())
+
+session = Session("--list", "list.txt", "--out", "broken", *files)
+press_all(session, [
+    ("", "130,002 cases"),
+    ("hah", "All decided."),
+    ("w", "Nothing more was found."),
+])
+for number, text in enumerate(files.values(), 1):
+    written = Path(f"broken/document-{number}.txt").read_bytes().decode()
+    assert written == re.sub("Maria Alva-|Maria|Alvarez|rez", "[Person 1]", text), number
+
 # 10 MB of pages with headings, each of which breaks a number, with speakers' marks and without.
 body = "".join(f"{n:2}   {'QA'[n % 2]}.  {said}.\n" for n in range(2, 25))
 page = f"{body}25   It is 123-45-\n\f{'Page 13':>70}\n\n 1   6789, {said}.\n"
