@@ -35,11 +35,7 @@
   run, kept ones included, so an addition that ends an address's case leaves a gap in the numbers.
 - Digits just before a phone number may be taken as part of it, as in "02134 555-010-0199". It then
   gets a label of its own.
-- A label replaces a phrase's part on each line, with any hyphen at the break. The line break, the white
-  space before it, any blank lines and the next line's margin stay. So do a title and a possessive's
-  ending, as in "Mr. [Person 1]'s".
-- Digits that an identifier needs are no margin, even if they look like a line number, so the 3 of
-  "March" and then "3 1984" is hidden.
+- A title and a possessive's ending stay beside a label, as in "Mr. [Person 1]'s".
 - Inside a name, one or two digits that begin a line also stay after a tab or ">", or alone on the line.
 - A first or listed middle name, or a real initial, settles a shared surname, as in "M. Alvarez". A
   title never does, and nor does a particle or a suffix alone, as in "de la Cruz" or "Cruz, Esq.".

@@ -52,6 +52,23 @@ file, the line and the first label, and nothing is written. Start from the origi
 Email, SSN, Date, Phone, Address or Account, a space and a number, in square brackets. One that has been
 changed, as in "[person 1]", or broken across lines, isn't noticed.
 
+## The lines stay as they were
+
+A copy can be cited by its original's pages and lines. A phrase that runs over several lines is one
+case, and if you hide it, its label stands on each line that held a part of it:
+
+     6   A.  I saw [Person 1]
+     7   [Person 1]'s car.
+
+Each line break stays, with the white space before it and any blank lines after it. So does the next
+line's margin: its indent, its line number or an email's ">" marks. A hyphen or a comma at the break
+goes with its part.
+
+Digits that begin a line are hidden if they're part of the identifier, as the 3 is in "March" and then
+"3 1984". So keep a false case that's made with a line number, or that line loses its number. If the
+identifier is whole both with the digits and without, as in "06 12 34" and then "56 78", they stay only
+if its first line has a number too, or they're set off by a tab or by spaces wider than its own.
+
 ## Adding a person
 
 At any time, T opens a row named Add. Type what would follow `person:` in the list. Backspace rubs out,
@@ -156,8 +173,8 @@ Where the rules stop:
 One or two digits that stand first on a line, after any spaces and before a space or tab, may be a
 line number. A name or identifier that's whole when they're skipped is found that way, in both
 searches, with the kind and label that it has on one line. Blank lines just before the number don't
-end it. A line number inside it is replaced with it, and one before it stays. Otherwise the digits
-are ordinary text, so "12 Elm Street" at the start of a line is an address.
+end it. A line number stays in the copy, whether it's inside the phrase or before it. Otherwise the
+digits are ordinary text, so "12 Elm Street" at the start of a line is an address.
 
 Skipping never loses an identifier:
 
@@ -172,7 +189,8 @@ Where the rule stops:
 - Three digits, "12.", a number alone on its line, or one after a tab or ">" isn't a line number.
 - An identifier that's spread over more than 512 bytes, apart from any heading, isn't found.
 - A line has to break where it could with no numbers. An email address isn't followed once it looks
-  complete, or a number that begins with + or 0 once it has ten digits.
+  complete, or a number that begins with + or 0 once it has ten digits. An email address that breaks
+  twice after its @ isn't found.
 - Digits that only look like a line number stay, such as the 1 of "1 555-010-0199" at a line's start.
   So do any words between them and a house number, such as the "12 Route" of "12 Route 9 Access Road".
 - If you look for addresses, a line number and words such as "Then Lane" or "This Court" are offered
@@ -224,8 +242,14 @@ These hold for any list, files and commands. They say nothing about a step that 
 
 **The copies**
 
-- A copy is its original with exactly the hidden phrases left out, and with the labels that you chose
-  in their places. It would be the same whatever those phrases had said.
+- A copy is its original with exactly the hidden phrases' parts left out, and with the label that you
+  chose in each part's place. It shows where their lines broke, but would be the same whatever those
+  parts had said. A phrase on one line is left out whole.
+- Of a hidden phrase's ASCII letters, digits and punctuation, only a margin's ">" marks and the digits
+  taken for its line number can stay. Which digits are a line number is only tested, and so is telling
+  other alphabets' letters from white space.
+- A copy has as many line feeds, carriage returns and form feeds as its original, and as many before
+  anything that you didn't hide, so that stays on its line. Rarer line breaks are only tested.
 - No copy is saved while any case is undecided, even a possible name.
 
 **Who is meant**
@@ -258,7 +282,7 @@ These hold for any list, files and commands. They say nothing about a step that 
   same place and the same choices. So none stands on a name that now offers someone else, or that spells
   a part of a name of someone who wasn't on offer. Who else a name could mean is only tested.
 - Each letter or digit that you had hidden is still hidden after it, or is in a case that waits for your
-  decision. That stays so through any more additions.
+  decision, and not just in its margin. That stays so through any more additions.
 - Of the cases that the first search then gives, none is undecided if you had decided one with the same
   place and choices. That those from the search of the copies keep theirs is only tested.
 
@@ -277,12 +301,12 @@ These hold for any list, files and commands. They say nothing about a step that 
 
 Besides the parts named above: finding names, possible names and identifiers, line numbers, pages'
 headings and speakers' marks, refusing a file that has a label, that A and U do all that they should,
-the lines that are printed for your list, and the screen. Drawn tests break sample names and identifiers
-at each place under any line numbers, break the identifiers by headings too, list a surname in many
-ways, add people between other steps, and write with a failing disk. The tests check what's written to
-the terminal, but no real screen reader has been tried. A 10 MB transcript with 100 listed people takes
-1 to 4 seconds to open, and as long to write or to add a person. With 50,000 cases, each addition keeps
-about 11 MB for U.
+the lines that are printed for your list, and the screen. Drawn tests break sample names and
+identifiers at each place under any line numbers, break the identifiers by headings too, compare
+copies with their originals line by line, list a surname in many ways, add people between other steps,
+and write with a failing disk. The tests check what's written to the terminal, but no real screen
+reader has been tried. A 10 MB transcript with 100 listed people takes 1 to 4 seconds to open, and as
+long to write or to add a person. With 50,000 cases, each addition keeps about 11 MB for U.
 
 ## What's checked on every run
 
