@@ -1,0 +1,83 @@
+# Reviews
+
+## 2027-01-07, of 76dd0b4
+
+I ran the built program on a pseudo-terminal, with about 100 texts made by hand, 2,500 with names and
+identifiers wrapped at random (plain, quoted, numbered and paged), and 1,000 sessions of random keys. I
+also tried 3,000 files at once, files of up to 9 MB in awkward shapes, control characters, a changed
+original, a removed folder, and a link in the folder. Nothing panicked or was slow, no original changed,
+and the random sessions' copies kept all their lines.
+
+Below, `\n` is a line break. Unless it says otherwise, the list has `person: Anna Alvarez`,
+`person: Tom Alvarez` and `find: email, phone, ssn, date, address, account`, and every case is hidden.
+Each run ended with "Copies written and searched. Nothing more was found."
+
+### Bugs, worst first
+
+**1. Ordinary street addresses are never offered, and stay in a copy that's called ready.**
+
+- Input: each of these lines.
+
+      She lives at 100 Ponce de Leon Avenue.
+      He lives at 1200 Dr. Martin Luther King Jr. Drive.
+      I live at 12 Gen. Lee Road.
+      We live at 12 elm street.
+
+- Right: an address case for each. Each has a house number and ends in a word such as Street, so none is
+  among the misses that README.md tells her to listen for.
+- Seen: no cases, and the copy is the original. "12 Isle of Wight Road", "12 Lewis and Clark Trail" and
+  "4410 Maple Pkwy" are missed too.
+
+**2. A number that wraps before one or two digits is taken for a different number.** Two numbers get one
+label, one number gets two, and the search of the copies misses its digits.
+
+- Input: three files, `Her number is +44\n20 7946 0958.\n`, `His number is +44\n29 7946 0958.\n` and
+  `Her number is +44 20 7946 0958.\n`.
+- Right: hers is Phone 1 both times, and his is Phone 2. The labels are to be consistent, and README.md
+  says that no two identifiers share one. Each case is announced whole, and all its digits are hidden.
+- Seen: her wrapped number and his are both [Phone 1], and hers on one line is [Phone 2]. So the copies
+  say that the two share a phone. `100 West\n57 Street` and `100 West\n34 Street`, in a file each, also
+  get one label.
+- Input, with only `find: phone`: `Her number is +44\n20 7946 0958.\nThe log has 442079460958.\n`.
+- Right: W raises 442079460958 as the digits of a hidden number, as it does if the first is on one line.
+- Seen: W raises nothing, and the whole number stays in the copy.
+
+**3. In a list with the surnames first, a shared surname is settled as the wrong person.**
+
+- Input: `Alvarez, Anna\nAlvarez, Tom\n`, as in a list of witnesses. Numbered lines do the same.
+- Right: both people are offered for the second Alvarez. SPEC.md says that a shared surname always needs a
+  decision, and NOTES.md that everyone who has it is offered when the surname is first.
+- Seen: the second case is "Anna Alvarez, full name of Anna Alvarez, line break", and 2 says "There is no
+  choice 2". H gives `[Person 1], [Person 1]\n[Person 1], [Person 2]\n`, with Anna's label on Tom's
+  surname. K leaves `Anna\nAlvarez` in the copy. No keys give the right copy.
+
+**4. Hiding a real address takes the next line's number out of a transcript.**
+
+- Input: ` 6   A.  At 12 Elm Street, Apartment\n 7   Number 4.\n 8   Q.  When?\n`. `Apt.` and then
+  `No. 4`, or `Suite` and then `Two`, do the same.
+- Right: the 7 stays. The ticket keeps line numbers, and README.md says that digits which could end the
+  identifier above aren't part of it if that line has a number too.
+- Seen: the only case is "12 Elm Street, Apartment 7". H makes the second line
+  ` [Address 1]   Number 4.`. After K, W doesn't offer "12 Elm Street", and the address stays.
+
+### Known gaps that could hurt, for the owner to decide
+
+README.md or NOTES.md names each of these, or the rule behind it. I saw each, with no warning from the
+program.
+
+- **Other kinds of line number.** The margins `·7· · ·`, `7.`, `0012:03`, `101` and a number after a tab
+  aren't known. `·7· · ·It is 123-45-\n·8· · ·6789.\n` has no case, so the whole SSN stays.
+  `\t6\tIt is 555-010-\n\t7\t0199.\n` loses the 7 and keeps the 0199. Should it warn of such a file?
+- **Hidden digits can stay.** `10 March 2020 I rang +44 20\n79 46 09 58 today\n` keeps the 79, though the
+  case was announced with it. Any wrapped prose can have a line that begins with a date. This is NOTES.md's
+  first open question.
+- **Keeping a false case keeps a real identifier inside it.** `07  1234 5678 9012 it is\n` is offered only
+  as a phone number. README.md says to keep a false case that's made with a line number, and then the
+  account stays. Keeping the "account" `SSN-123-45-6789` likewise leaves an SSN that's hidden elsewhere.
+- **A surname hyphenated across a heading stays.** `25  I saw Anna Alva-\n\f   Page 13\n 1  rez there.\n`
+  hides only Anna.
+- **An email address that wraps at a period is hidden in part.** `john.\nsmith@example.com` keeps
+  "john.", and `jsmith@law.state.\nny.us` keeps "ny.us". README.md names only the second.
+- **Words side by side are taken for one name.** In "I told Tom Alvarez was lying" and "I got an A.
+  Alvarez left", only one Alvarez is offered, and no key offers the other.
+- **Some numbers and dates aren't found,** such as "acct 1234 567 890", "XXX-XX-6789" and "4 March 84".
