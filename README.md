@@ -238,64 +238,69 @@ Where the rule stops:
 
 ## What's proved
 
-These hold for any list, files and commands. They say nothing about a step that ends in a panic.
+These hold for any list, files and keys, but not for a step that ends in an internal error (a panic).
+They're about what's done with a case once it's found. That every private detail is found isn't proved,
+and REVIEWS.md lists known bugs and misses.
 
 **The copies**
 
-- A copy is its original with exactly the hidden phrases' parts left out, and with the label that you
-  chose in each part's place. It shows where their lines broke, but would be the same whatever those
-  parts had said. A phrase on one line is left out whole.
-- Of a hidden phrase's ASCII letters, digits and punctuation, only a margin's ">" marks and the digits
-  taken for its line number can stay. Which digits are a line number is only tested, and so is telling
-  other alphabets' letters from white space.
-- A copy has as many line feeds, carriage returns and form feeds as its original, and as many before
-  anything that you didn't hide, so that stays on its line. Rarer line breaks are only tested.
+- A copy is its original, except that the label you chose replaces each hidden phrase, on every line
+  that held a part of it. Apart from the labels, the line breaks and the margins, it would be the same
+  whatever those phrases had said.
+- A hidden phrase on one line is left out whole. Of one on several lines, no ASCII letter, digit or
+  punctuation stays, except a margin's ">" marks and digits that are taken for a line number. Other
+  alphabets are only tested there.
+- A copy has as many lines and pages as its original, and whatever you didn't hide stays on its line.
+  That's proved for line feeds, carriage returns and form feeds. Rarer line breaks are only tested.
 - No copy is saved while any case is undecided, even a possible name.
+
+Telling which digits are a line number is only tested, and can go wrong both ways. Two digits of a
+hidden number can stay at the start of a line, and a line can lose its number.
 
 **Who is meant**
 
-- If a name's case spells a first name, middle name or surname in the list, everyone who has it is
-  offered, whichever search found it. Reading the list, and reducing a phrase to its letters, are
-  only tested. A name inside an identifier that you hide goes with it, and isn't asked about.
-- If that's two people or more, or the case offers several for any other reason, its decision changes
-  only when you keep it or choose a person while it's the current case, or when you undo. An
-  addition can also make it undecided.
-- At each place, the first search's match has everyone whose name fits all of it. If only a surname
-  fits, it has everyone who is called that. How far a name fits the text, which capitals are
-  initials, and turning the match into a case are only tested. So is who a longer word or a
-  misspelling could mean.
+- If a name's case is just one word of a listed name, such as "Alvarez", everyone who has that word as a
+  first name, middle name or surname is offered, in either search.
+- If a case offers several people, its decision changes only when you keep it or choose a person while
+  it's the current case, or when you undo. An addition can also make it undecided.
+- When the first search matches a longer phrase, the match has everyone whose name fits all of it. If
+  only a surname fits, it has everyone who is called that.
+
+Reading the list, telling where a name begins and ends, and turning a match into a case are only tested.
+So is who a longer word or a misspelling could mean. A shared surname that's wrongly joined to a first
+name or an initial before it is offered as that person alone. A name inside an identifier that you hide
+goes with it, and isn't asked about.
 
 **Labels**
 
-- No two people or identifiers are given labels that read the same. Refusing a file with a label from
-  an earlier run is only tested.
-- A person's label depends only on their place in the list, which never changes during a run. The list
-  is only added to, and only U takes an addition back.
-- An identifier's number never changes as more are found or people are added, and no other of its kind
-  has it. Telling that two phrases are the same identifier is only tested.
-- A case is only hidden under one of the labels offered for it, and a number picks the one in that
-  place. Reading the key, and announcing the right name for each number, are only tested.
+- No two listed people have the same label. A person's label depends only on their place in the list,
+  which never changes during a run. The list is only added to, and only U takes an addition back.
+- Identifiers that the program takes to be different have different labels, and those don't change as
+  more are found or people are added. Telling whether two are the same is only tested, and can go wrong
+  where a line breaks inside one. Two numbers can then share a label, or one can have two.
+- A case is only hidden under one of the labels offered for it, and choosing a number picks the label
+  with that number. Reading the key, and announcing the right name for each number, are only tested.
 
 **Adding**
 
-- An addition decides nothing. Each decision after it is one that you had made about a case with the
-  same place and the same choices. So none stands on a name that now offers someone else, or that spells
-  a part of a name of someone who wasn't on offer. Who else a name could mean is only tested.
-- Each letter or digit that you had hidden is still hidden after it, or is in a case that waits for your
-  decision, and not just in its margin. That stays so through any more additions.
-- Of the cases that the first search then gives, none is undecided if you had decided one with the same
-  place and choices. That those from the search of the copies keep theirs is only tested.
+- An addition decides nothing for you. A decision stands only if its case has the same place and offers
+  the same people as before.
+- Each letter or digit that you had hidden is still hidden, or waits for your decision in a case that
+  would hide it. That stays so through any more additions.
+- A case from the first search keeps its decision if it has the same place and offers the same people.
+  For cases from the search of the copies, that's only tested.
 
 **Ready to share**
 
 - The copies become ready only when W has just saved every one from your latest decisions, and the
   search of them has raised nothing. They stay ready only while the decisions and the list don't
-  change. What the screen says about that is only tested, and a later change to the folder by something
-  else isn't noticed.
-- That search is given all the text of each copy, apart from the labels and speakers' marks. Each
-  piece is the original's text at the place where its cases are raised.
-- It raises nothing only if all that it found lies in cases that you kept. What it finds in a piece
-  is only tested, and so is following a hidden number across a page's heading.
+  change. A later change to the folder by something else isn't noticed.
+- That search is given all the text of each copy, apart from the labels and what's taken for a speaker's
+  mark.
+- It raises nothing only if all that it found lies in cases that you kept. So if you keep an identifier,
+  you aren't asked about another identifier inside it.
+
+What that search finds in the text is only tested, so ready doesn't mean that nothing private is left.
 
 ## What's only tested
 
