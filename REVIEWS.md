@@ -81,3 +81,83 @@ program.
 - **Words side by side are taken for one name.** In "I told Tom Alvarez was lying" and "I got an A.
   Alvarez left", only one Alvarez is offered, and no key offers the other.
 - **Some numbers and dates aren't found,** such as "acct 1234 567 890", "XXX-XX-6789" and "4 March 84".
+
+## 2027-01-08, of ad7ec02
+
+The code is the same as in the review above, so I looked elsewhere, again in the built program. I tried
+all 676 pairs of initials, lists in which one name resembles another, spelled-out names, other alphabets,
+and a first search that takes a piece of what the second would find. I also tried 800 texts of odd Unicode
+with random decisions and additions, editing in the Add row, changing a decision after W, tiny terminals,
+signals, two runs on one folder, odd paths, and 2 to 7 MB of base64, tables, Chinese and white space.
+Nothing panicked, and the 800 copies kept their lines. The only slow step took a list that nobody would
+have: W needed 55 seconds for 2,000 people and 300,000 random words.
+
+Below, `\n` is a line break, and every case is hidden. Unless a list is given, it's the one in the review
+above. Each run ended with "Copies written and searched. Nothing more was found."
+
+### Bugs, worst first
+
+**1. The initials A.M., P.M. and U.S. are never offered, even when they're a listed person's.**
+
+- Input: `The minor, A.M., told police.\n`, with `person: Anna Miller`.
+- Right: a case for "A.M.", as there is for 673 of the 676 pairs. SPEC.md says that initials are found,
+  and neither README.md nor NOTES.md names an exception. Court papers often name a child only this way.
+- Seen: no case in either search, nor with `find: names`, and the copy is the original.
+- Input: `J.A.M. and P.M.K. left.\n`, with `person: John Adam Miller` and `person: Paul Mark King`.
+- Right: `[Person 1] and [Person 2] left.\n`.
+- Seen: the only case is "J.A.", and the copy is `[Person 1]M. and P.M.K. left.\n`.
+
+**2. Hiding a piece of a spelled-out name, or of a regrouped number, leaves the rest in the copy unasked.**
+
+- Input: `It is spelled S-M-I-T-H.\n`, with `person: Sarah Marie Smith`.
+- Right: all five letters are offered, by one search or the other. README.md says that the search of the
+  copies finds a name that's spelled out, and witnesses are often asked to spell theirs.
+- Seen: the only case is "S-M, initials of Sarah Marie Smith". After H, W raises nothing, and the copy is
+  `It is spelled [Person 1]-I-T-H.\n`. The whole is raised only if she presses K on a piece of the very
+  name that she wants hidden, and nothing tells her so.
+- With `person: Christine Hart`, `C-H-R-I-S-T-I-N-E` becomes `[Person 1]-R-I-S-T-I-N-E`. With
+  `person: Anna Alvarez` and `person: Linda Vance`, `A-L-V-A-R-E-Z` becomes `A-[Person 2]-A-R-E-Z`, under
+  Linda's label.
+- Input: `Account 12345678901234 is printed as 12345 678901234.\n`, with `find: account`.
+- Right: all the digits are offered both times, as Account 1. README.md says that the search of the copies
+  finds a hidden number in another grouping, as it does for `12345 67890 1234`.
+- Seen: `Account [Account 1] is printed as 12345 [Account 2].\n`.
+
+**3. A misspelled surname is offered only as someone else, if it happens to hold that person's name.**
+
+- Input: `Mr. Johnsen came.\n`, with `person: John Baker`, `person: Anna Johnson` and
+  `person: Tom Johnson`.
+- Right: both Johnsons are offered, as they are when John Baker isn't listed. README.md says that a name
+  misspelled by one letter is found, and SPEC.md that a shared surname always needs a decision.
+- Seen: W raises "Johnsen, word holding the name of John Baker", and 2 says "There is no choice 2". H puts
+  Baker's label on a Johnson, and K leaves the name in the copy. Likewise "Martines" is offered only as a
+  listed Martin Lee, and not as a listed Rosa Martinez.
+- With only John Baker listed, hide Johnsen, and then add Anna Johnson by T. It isn't asked again, though
+  rule 10 of NOTES.md says that no decision stands on a name that could now mean her.
+
+**4. Two more ordinary addresses stay, in whole or in part.** Try these with bug 1 of the review above.
+
+- Input: `She lives at 4410 N.W. Maple Avenue.\n`, and `12 Elm Street, Apt. No. 4\n`.
+- Right: one case for each, with the apartment, as NOTES.md defines an address. "4410 NW Maple Avenue"
+  and "4410 N. Maple Avenue" are found, and README.md lists neither input among the misses.
+- Seen: the first has no case. The second becomes `[Address 1], Apt. No. 4\n`.
+
+### Gaps that could hurt, for the owner to decide
+
+I saw each of these, with no warning from the program. README.md's lists of misses don't have them.
+
+- **Double spacing with no line numbers.** `March 3,\n\n1984`, `4410 Maple\n\nAvenue`,
+  `+44 20\n\n7946 0958` and `jsmith@\n\nexample.com` have no case, though `123-45-\n\n6789` has one. A test
+  shows that it's deliberate for dates. But briefs are double-spaced, so should one blank line be crossed?
+- **A saved email or web page passes for plain text.** With `person: José García`, `Jos=C3=A9 Garc=C3=ADa`
+  and `Jos&eacute; Garc&iacute;a` stay, and so does the SSN in `123-45-=\n6789`. Should such a file be
+  refused, as UTF-16 is?
+- **Invisible characters inside a number.** With `find: ssn`, a soft hyphen or a zero-width space in
+  "123-45-6789" leaves it with no case. She can't hear that it's there.
+- **Initials with an unlisted middle name.** "T.J.A." stays for Tom Alvarez, though "Tom J. Alvarez" is
+  found. "M.O'B." stays for Mary O'Brien.
+- **A caption in capitals.** With Tom and Victor Alvarez listed, "SMITH V. ALVAREZ" is offered only as
+  Victor, and becomes "SMITH [Person 2]".
+- **A date as a form prints it.** "12 / 24 / 1984" has no case.
+- **Labels can say whose a hidden address is.** Keep `tom.alvarez@example.com`, hide the two names that W
+  raises in it, and then go back and hide the address. The copy has the email's label and both of theirs.
