@@ -30,16 +30,21 @@ pub fn make_and_search(edit state: Review) -> List<Text> {
   written
 }
 
-// Hides everything, presses 2 when asked who is meant, and writes until the copy is ready.
-pub fn ready_copy(text: Str) -> Text {
-  var state = review_of([text], every_kind), written = ""
+// Hides everything, presses 2 when asked who is meant, and writes until the copies are ready.
+pub fn hide_all(edit state: Review) -> List<Text> {
+  var written = List<Text>()
   while not state.is_ready() {
     while not state.may_write() {
       state.perform(if state.queue.case(state.current).is_ambiguous() { :choose(1) } else { :hide })
     }
 
-    written = make_and_search(edit state)[0]
+    written = make_and_search(edit state)
   }
 
   written
+}
+
+pub fn ready_copy(text: Str, list: Str = every_kind) -> Text {
+  var state = review_of([text], list)
+  hide_all(edit state)[0]
 }
