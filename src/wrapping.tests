@@ -31,3 +31,67 @@ test "digits that begin a line count toward the kind, and may be a date's year" 
   expect ready_copy("12 people gave 123\n45 6789 on 3-Mar-\n84 in town, on 3-Mar-84.\n")
     == "12 people gave [SSN 1]\n[SSN 1] on [Date 1]\n[Date 1] in town, on [Date 1].\n"
 }
+
+// A line may break at each bar.
+const samples: List<(Text, Text)> = [
+  ("Phone", "+44 |20 |7946 |0958"),
+  ("Phone", "+33 |6 |23 |24 6789"),
+  ("Phone", "06 |12 |13 |14 |15"),
+  ("Phone", "020 |7946 |09 |58"),
+  ("Phone", "(555) |010-|01|99"),
+  ("SSN", "123 |45 |6789"),
+  ("Date", "3-|Mar-|84"),
+  ("Date", "March |3 |1984"),
+  ("Date", "3/|4/|84"),
+  ("Address", "100 |West |57 |Street"),
+  ("Address", "123-|45 |Queens |Boulevard"),
+  ("Address", "12 |1/2 |Elm |Street, |Unit |B-|12"),
+  ("Address", "P.O. |Box |12"),
+  ("Account", "AB-|123456-|7"),
+  ("Account", "1234 |5678 |9012 |34"),
+  ("Account", "GB29 |NWBK |6016 |1331 |9268 |19"),
+]
+
+// Puts a line break at each bar whose bit is set, and drops the other bars.
+fn wrapped(sample: Str, breaks: u8) -> List<Text> {
+  var lines: List<Text> = [""]
+  for at, piece in sample.split('|').list() {
+    if at > 0 and (breaks >> (at - 1)) % 2 == 1 { lines.push("") }
+    lines[lines.size - 1].add(piece)
+  }
+
+  lines.map(line => Text(line.trim_end()))
+}
+
+test "however plain text wraps an identifier, all of it is hidden under its one-line label" (
+  breaks: u8,
+  is_crlf: Bool,
+  is_indented: Bool,
+  begins_with_number: Bool,
+) {
+  gap = (if is_crlf { "\r\n" } else { "\n" }) + if is_indented { "  " } else { "" }
+  lead = if begins_with_number { "40 people gave" } else { "they gave" }
+  for (kind, sample) in samples {
+    lines = wrapped(sample, breaks)
+    expect ready_copy("{lead} {lines.join(gap)} and then {sample.replace("|", "")}")
+      == "{lead} {lines.map(_ => "[{kind} 1]").join(gap)} and then [{kind} 1]"
+  }
+}
+
+type NumberedLines = Size where it <= 6
+
+test "if the numbering stops inside an identifier, just the numbers before that stay" (
+  breaks: u8,
+  numbered: NumberedLines,
+) {
+  for (kind, sample) in samples {
+    var text = "70 it is ", wanted = "70 it is "
+    for at, line in wrapped(sample, breaks) {
+      gap = if at == 0 { "" } else if at <= numbered { "\n{70 + at} " } else { "\n" }
+      text.add(gap + line)
+      wanted.add("{gap}[{kind} 1]")
+    }
+
+    expect ready_copy("{text} and then {sample.replace("|", "")}") == "{wanted} and then [{kind} 1]"
+  }
+}
