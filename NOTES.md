@@ -1,13 +1,10 @@
 # Notes
 
 ## Open questions
-- Are digits that begin a line a line number, if the identifier above is whole both with them and
-  without, as in "06 12 34" and then "56 78"? For now they're hidden, by rule 1, unless the identifier's
-  first line has a number too, or they're set off as a margin is. So a real line number can be lost
-  after an unnumbered line, and the 56 stays if the line above happens to begin with "12 people".
-- If an addition parts a hidden name at a line number, as Rosa Diaz does "Tom Rosa" with "Alvarez" on
-  the next line, should the old case still be asked again? For now it is, since the review isn't to
-  change, though the number between its pieces is no longer hidden.
+- What if digits that aren't in sequence end one identifier, and another goes on without them, as in
+  "4111 1111" and then "9 1111 1111"? For now you're asked about both, since either may be the real one.
+- Does the rule on sequence also cover digits before an identifier, as in a line that begins
+  "1 555-010-0199"? For now they stay, as the ticket's case 8 has the 5 of a file's first line do.
 
 ## Rules that must always hold
 1. No character of a phrase that I hid survives at that place in the copy, and nothing else in the
@@ -28,6 +25,8 @@
 12. The list's file is never changed, and no `person:` line is written in the copies' folder.
 13. A copy has as many lines as its original.
 14. Whatever I didn't hide is on the same line as in the original.
+15. Apart from what the rules call a line number, a wrapped identifier is hidden whole, with its
+    one-line label.
 
 ## Other rules
 - People are numbered by their order in the list, so the same list gives the same labels in a later
@@ -35,6 +34,12 @@
   run, kept ones included, so an addition that ends an address's case leaves a gap in the numbers.
 - Digits just before a phone number may be taken as part of it, as in "02134 555-010-0199". It then
   gets a label of its own.
+- A line that begins with an identifier's own digits isn't numbered, as far as that identifier goes. So
+  the 07 is hidden in "06 12 34" and then "07 78".
+- A hyphen at a line's end isn't dropped to make an identifier whole with the digits below it. "123-45-"
+  and then "7 6789" are a Social Security number and a line number, not a phone number.
+- If wrapped digits make a number a kind that you don't look for, as "123" and then "45 6789" do with only
+  `find: phone`, it's still offered as the kind that it is without them, and they're hidden with it.
 - A title and a possessive's ending stay beside a label, as in "Mr. [Person 1]'s".
 - Inside a name, one or two digits that begin a line also stay after a tab or ">", or alone on the line.
 - A first or listed middle name, or a real initial, settles a shared surname, as in "M. Alvarez". A
@@ -65,8 +70,8 @@
 - A phone number is in a North American form, or begins with + or 0. Besides those in groups, an
   account number is any run of letters, digits and hyphens with at least 6 digits. An en dash ends the
   run.
-- On a numbered line, "1234 5678 9012 34" is an account, with the label that it has on one line. The
-  10 of the next line is in no case.
+- On line 9, "1234 5678 9012 34" is an account, with the label that it has on one line. The 10 of the
+  next line is in no case.
 - For possible names, "I'm and its like" are I'm, I'd, I'll and I've. "Don't" is a word like any other.
   An initial is one capital, though A and I need a period. A word follows a title or an initial if
   there's only a period, white space, a line number or an email's quote marks between them.
@@ -83,7 +88,7 @@
   could now be meant, or a new case overlaps it.
 - If an addition leaves a letter or a digit that I hid in no case, or only in a case's margin, its old
   case is asked again, whole, after the others. If I hide both that and a new case inside it, the copy
-  has both labels.
+  has both labels. That also goes for a hidden name that an addition parts at a line number.
 - Copies in which the search found more stay in the folder, called not ready, until W replaces them.
 - Any decision, addition or undo after W means that the copies aren't ready until the next W, even
   if it puts back what was written.

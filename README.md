@@ -64,10 +64,21 @@ Each line break stays, with the white space before it and any blank lines after 
 line's margin: its indent, its line number or an email's ">" marks. A hyphen or a comma at the break
 goes with its part.
 
-Digits that begin a line are hidden if they're part of the identifier, as the 3 is in "March" and then
-"3 1984". So keep a false case that's made with a line number, or that line loses its number. If the
-identifier is whole both with the digits and without, as in "06 12 34" and then "56 78", they stay only
-if its first line has a number too, or they're set off by a tab or by spaces wider than its own.
+Digits that begin a line are hidden if the identifier needs them, as it does the 84 of "3-Mar-" and then
+"84". So keep a false case that's made with a line number, or that line loses its number.
+
+If a wrapped identifier is whole both with the digits and without, as in "+44" and then "20 7946 0958",
+they're a line number only if they're in sequence. That means that the nearest line above that isn't
+blank is numbered, and they're the next number or 1. Spacing doesn't count. Otherwise they're hidden, and
+count toward the kind, the label and the search of the copies.
+
+Where the rule stops:
+
+- Plain text can be in sequence by chance. The 20 stays if the line above begins "19 people".
+- A real line number that's out of sequence is hidden if the identifier is whole with it, and that
+  changes the label.
+- If such digits end one identifier, and another goes on without them, as in "P.O. Box" and then
+  "12 345", you're asked about both. Keep the false one, and hide the other.
 
 ## Adding a person
 
@@ -181,8 +192,8 @@ Skipping never loses an identifier:
 - If the text holds one identifier with the digits skipped and another without, and each reaches
   beyond the other, you're asked about both. If one is inside the other, you get the longer.
 - Digits that could end the identifier above them, as 78 could "06 12 34 56", are part of it unless
-  that line has a number too.
-- On a line with no number, an address doesn't run on into the next one of a list.
+  they're in sequence.
+- In a list of addresses, a house number isn't skipped unless it's in sequence.
 
 Where the rule stops:
 

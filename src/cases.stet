@@ -23,7 +23,7 @@ pub data Finding {
   span: Span,
   description: Text,
   choices: Choices,
-  owns_all_digits: Bool = false,  // even those inside it that look like a line number
+  own_digits: List<Int> = [],  // how far into it each run is that only looks like a line number
 }
 
 // `phrase` is the text at `span`, on one line. A possible name has no choices, so it can't be
@@ -216,7 +216,9 @@ fn Finder.parts_in(self, splices: [Splice]) -> List<Identifier> {
   var parts = List<Identifier>()
   for splice in splices {
     for whole in @identifiers_in(splice.whole()) {
-      for span in splice.parts_of(whole.span) { parts.push(Identifier { ..whole, span }) }
+      for part in splice.parts_of(whole.span, whole.own_digits) {
+        parts.push(Identifier { ..whole, span: part.span, own_digits: part.own_digits })
+      }
     }
   }
 
@@ -233,7 +235,7 @@ fn Finder.names_between(self, passage: Passage, found: [Identifier]) -> List<Fin
       findings.append(@names_in(passage, end, identifier.span.start))
     }
 
-    end = identifier.span.end
+    end = max(end, identifier.span.end)
   }
 
   findings + @names_in(passage, end, passage.text.size)
@@ -266,7 +268,7 @@ pub fn Finder.find(edit self, passage: Passage, parts: [Identifier] = []) -> Lis
       span: identifier.span,
       description,
       choices: [@label_for(identifier)],
-      owns_all_digits: identifier.owns_all_digits,
+      own_digits: identifier.own_digits,
     })
   }
 
@@ -275,8 +277,9 @@ pub fn Finder.find(edit self, passage: Passage, parts: [Identifier] = []) -> Lis
 }
 
 fn Finding.line_numbers(self, text: Str) -> List<Span> {
-  if @owns_all_digits { return [] }
-  transcript.line_numbers_inside(text, @span, is_name: @choices[0] is :person(_))
+  transcript.line_numbers_inside(text, @span, is_name: @choices[0] is :person(_)).filter(
+    number => not @own_digits.any(offset => number.start <= @span.start + offset < number.end)
+  )
 }
 
 // Every case is made here, so that whichever search found a name, and whoever that took it for,

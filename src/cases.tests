@@ -102,19 +102,31 @@ const doubtful: List<Text> = [
   "+44\n20  7946  0958",
   "123\n45 6789",
   "AB-123456-\n7 and",
-  "1234 5678\n90 12",
   "100 West\n42 Street",
   "1984\n12 Elm Street",
-  "P.O. Box\n12 345",
 ]
 
-test "digits that could be an identifier's own are a line number only below a numbered line" {
+test "digits that could be an identifier's own are a line number only if they're in sequence" {
   phrase = doubtful[each(0..doubtful.size)]
-  expect line_numbers(each("it is ", "", "1 Yes\nit is ") + phrase) == [[]]
-  expect line_numbers(" 6 it is {phrase}").map(numbers => numbers.size) == [1]
+  number = phrase.cut('\n').1?.cut(' ').0.to_int() else panic("each has such digits")
+  above = each("", "1 Yes\n", "{number - 1} Yes\n", "{number - 2} ", "{number} ")
+  expect line_numbers(each("{above}it is ", "") + phrase) == [[]]
+  expect line_numbers("{number - 1} it is {phrase}").map(numbers => numbers.size) == [1]
 }
 
-test "below a line with no number, digits are one if they're set off or can't be the identifier's" {
-  phrase = each("4410 Maple\n10   Avenue", "020 7946\n10\t0958", "123-45-\n10 6789")
-  expect line_numbers("it is {phrase}") == [["10"]]
+test "a 1 is in sequence below any numbered line, and spacing doesn't count" {
+  spacing = each(" ", "   ", "\t")
+  expect line_numbers("25 at 4410 Maple\n\n1{spacing}Avenue") == [["1"]]
+  expect line_numbers("at 4410 Maple\n\n1{spacing}Avenue") == [[]]
+  expect line_numbers("it is 020 7946\n10{spacing}0958") == [[]]
+}
+
+test "below a line with no number, digits are one if they can't be the identifier's" {
+  expect line_numbers("it is 123-45-\n10 6789") == [["10"]]
+}
+
+test "if such digits end one identifier, and another goes on without them, both are offered" {
+  phrase = each("1234 5678\n12 34", "P.O. Box\n12 345", "4111 1111\n12 1111 1111")
+  expect line_numbers(each("it is ", "", "1 Yes\nit is ") + phrase) == [[], ["12"]]
+  expect line_numbers("11 it is {phrase}") == [["12"]]
 }

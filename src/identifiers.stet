@@ -4,7 +4,7 @@
 import unicode
 import ./roster { Kind }
 import ./span { Span }
-import ./transcript { Passage }
+import ./transcript { LeadingDigits, Passage }
 import ./words
 
 // Two identifiers of one kind are the same if they have the same `key`.
@@ -12,7 +12,7 @@ pub data Identifier {
   span: Span,
   kind: Kind,
   key: Text,
-  owns_all_digits: Bool = false,  // even those inside it that look like a line number
+  own_digits: List<Int> = [],  // how far into it each run is that only looks like a line number
 }
 
 // In a shape, 9 is a digit and a dash is a separator.
@@ -89,6 +89,12 @@ fn line_break_end(text: Str, start: Size) -> Size? {
   if not words.is_line_break(char) { return none }
   next_line = at + if text[at..].starts_with("\r\n") { 2 } else { size }
   run_end(text, next_line, next => is_blank(next) or next == '>')
+}
+
+// Matches a hyphen, and any line break after it.
+fn wrapped_hyphen_end(text: Str, start: Size) -> Size? {
+  end = try hyphen_end(text, start)
+  line_break_end(text, end) else end
 }
 
 // Matches what may stand between two groups of digits, such as ") " or a dash and a line break.
@@ -217,8 +223,7 @@ fn account_end(text: Str, start: Size) -> Size? {
   if any_shape_end(text, start, card_shapes) is some(end) { return end }
   var end = run_end(text, start, is_alphanumeric)
   if end == start { return none }
-  while hyphen_end(text, end) is some(after) {
-    next = line_break_end(text, after) else after
+  while wrapped_hyphen_end(text, end) is some(next) {
     next_end = run_end(text, next, is_alphanumeric)
     if next_end == next { break }
     end = next_end
@@ -344,7 +349,7 @@ fn date_end(text: Str, start: Size) -> Size? {
   }
 
   at = try month_end(text, try date_gap_end(text, try day_end(text, start), ["day", "of"]))
-  year_end(text, at) else digits_end(text, try hyphen_end(text, at), 2, 2)
+  year_end(text, at) else digits_end(text, try wrapped_hyphen_end(text, at), 2, 2)
 }
 
 // Matches "4B", "C" or "B-12".
@@ -354,7 +359,7 @@ fn door_number_end(text: Str, start: Size) -> Size? {
     piece_end = run_end(text, at, is_alphanumeric)
     if piece_end - at != 1 and digits_of(text[at..piece_end]).is_empty() { return end }
     end = piece_end
-    at = hyphen_end(text, piece_end) else return end
+    at = wrapped_hyphen_end(text, piece_end) else return end
   }
 }
 
@@ -382,13 +387,14 @@ fn direction_end(text: Str, start: Size) -> Size? {
 fn house_number_end(text: Str, start: Size) -> Size? {
   var at = try digits_end(text, start, 1, 6)
   if text.get(at) is some('A'..='Z' | 'a'..='z') { at += 1 }
-  if hyphen_end(text, at) is some(next) {
+  if wrapped_hyphen_end(text, at) is some(next) {
     is_letter = text.get(next) is some('A'..='Z')
     at = if is_letter { next + 1 } else { try digits_end(text, next, 1, 4) }
   }
 
-  half = ["½", " ½", " 1/2"].first_where(written => text[at..].starts_with(written)) else ""
-  at + half.size
+  next = group_gap_end(text, at) else at
+  half = ["½", "1/2"].first_where(written => text[next..].starts_with(written)) else return at
+  next + half.size
 }
 
 // A line number may stand between the two words.
@@ -547,14 +553,104 @@ fn scan(text: Str, start: Size, match_at: fn(Size) -> Identifier?) -> List<Ident
   found
 }
 
-fn owning_all_digits(take found: List<Identifier>) -> List<Identifier> {
-  for edit identifier in found { identifier.owns_all_digits = true }
-  found
+// Records the leading digits in an identifier that was found in `reading`, a text of the passage.
+fn as_read_in(passage: Passage, reading: Str, found: Identifier) -> Identifier {
+  Identifier { ..found, own_digits: passage.own_digits(found.span, reading) }
 }
 
 // Reads all digits as ordinary text.
 fn find_as_written(text: Str, kinds: [Kind]) -> List<Identifier> {
-  owning_all_digits(scan(text, 0, at => identifier_at(text[at..], at, kinds)))
+  scan(text, 0, at => identifier_at(text[at..], at, kinds))
+}
+
+fn Identifier.owns(self, at: Int) -> Bool { @own_digits.has(at - @span.start) }
+
+// Returns whether these digits are a line number even if the identifier is whole with them. A line
+// that begins with its own digits isn't numbered.
+fn Identifier.leaves_out(self, digits: LeadingDigits) -> Bool {
+  digits.follows is some(above) and not @owns(above)
+}
+
+// An email address has no space in it, so it's never whole both ways.
+fn Identifier.is_in_doubt(self, digits: LeadingDigits) -> Bool {
+  @kind != :email and not @owns(digits.span.start) and not @leaves_out(digits)
+}
+
+// Returns the identifier with these digits read as its own, if it's whole that way too.
+fn with_digits(
+  passage: Passage,
+  found: Identifier,
+  digits: Span,
+  match_rest: fn(Str) -> Identifier?,
+) -> Identifier? {
+  start = found.span.start
+  reach = digits.end + passage.text[digits.end..].first_bytes(max_identifier_bytes).size
+  said = passage.said(Span { start, end: reach }, found.own_digits)
+
+  // What lies between its end and the digits is read as it's written, so a blank line still ends
+  // it.
+  head_end = min(found.span.end, digits.start)
+  head = said[..head_end - start]
+  tail = passage.text[head_end..digits.end] + said[digits.end - start..]
+  other = try match_rest(head + tail)
+  if other.span.end < digits.end { return none }
+
+  // "123-45-" and "7 6789" only make a phone number if the last hyphen is dropped.
+  if unicode.trim(head).ends_with("-") {
+    joined = unicode.trim(head) + tail[..other.span.end - head_end]
+    if match_rest(joined)?.span.size() != joined.size { return none }
+  }
+
+  earlier = found.own_digits.filter(offset => offset < other.span.size())
+  Identifier { ..other, own_digits: earlier + [digits.start - start] }
+}
+
+// Returns whether `other`, which has these digits, stops too soon to take the place of `found`.
+// "4111 1111" and a 9 make an account, which is no reason to drop the rest of a card's number.
+fn stops_short(passage: Passage, other: Identifier, found: Identifier, digits: Span) -> Bool {
+  if other.span.end >= found.span.end { return false }
+  dropped = digits_of(passage.unnumbered[other.span.end..found.span.end])
+  other.kind != found.kind or (other.span.end == digits.end and not dropped.is_empty())
+}
+
+// Gives an identifier the leading digits, inside it or just after it, that it's also whole with and
+// that aren't a line number. `match_rest` found it, and is given the text from its start.
+fn with_own_digits(
+  passage: Passage,
+  take found: Identifier,
+  match_rest: fn(Str) -> Identifier?,
+) -> Identifier {
+  reach = min(found.span.start + max_identifier_bytes, passage.text.size)
+  for digits in passage.leading_digits_in(Span { start: found.span.start, end: reach }) {
+    if found.is_in_doubt(digits)
+        and with_digits(passage, found, digits.span, match_rest) is some(other)
+        and not stops_short(passage, other, found, digits.span) {
+      found = other
+    }
+
+    if digits.span.start >= found.span.end { break }
+  }
+
+  found
+}
+
+// Matches across line numbers. `match_rest` is given each reading of the text from `start`.
+fn match_skipping(
+  passage: Passage,
+  start: Size,
+  match_rest: fn(Str) -> Identifier?,
+) -> Identifier? {
+  if match_rest(passage.unnumbered[start..]) is some(found) {
+    return with_own_digits(passage, found, match_rest)
+  }
+
+  // It may need some of the leading digits, though others are line numbers.
+  ahead = passage.unsequenced[start..].first_bytes(max_identifier_bytes)
+  if passage.unnumbered[start..].starts_with(ahead) or passage.text[start..].starts_with(ahead) {
+    return none
+  }
+
+  as_read_in(passage, passage.unsequenced, try match_rest(ahead))
 }
 
 fn is_only_margin(passage: Passage, start: Size, end: Size) -> Bool {
@@ -580,20 +676,18 @@ fn begins_too_early(passage: Passage, outer: Identifier, inner: Identifier) -> B
 fn identifier_at_line_number(passage: Passage, start: Size, kinds: [Kind]) -> Identifier? {
   end = run_end(passage.text, start, char => char.is_digit())
   rest = passage.text[start..end] + passage.unnumbered[end..].first_bytes(max_identifier_bytes)
-  outer = try identifier_at(rest, start, kinds)
+  outer = Identifier { ..try identifier_at(rest, start, kinds), own_digits: [0] }
   later = scan(passage.unnumbered[..outer.span.end], end, at => {
     identifier_at(passage.unnumbered[at..], at, kinds)
   })
 
-  if later.any(inner => begins_too_early(passage, outer, inner)) { none } else { outer }
+  if later.any(inner => begins_too_early(passage, outer, inner)) { return none }
+  with_own_digits(passage, outer, ahead => identifier_at(ahead, start, kinds))
 }
 
-fn find_skipping_line_numbers(passage: Passage, kinds: [Kind]) -> List<Identifier> {
-  scan(passage.text, 0, at => if passage.is_in_line_number(at) {
-    identifier_at_line_number(passage, at, kinds)
-  } else {
-    identifier_at(passage.unnumbered[at..], at, kinds)
-  })
+fn identifier_skipping_at(passage: Passage, start: Size, kinds: [Kind]) -> Identifier? {
+  if passage.is_in_line_number(start) { return identifier_at_line_number(passage, start, kinds) }
+  match_skipping(passage, start, rest => identifier_at(rest, start, kinds))
 }
 
 // Returns whether `skipping` has all that matters of `written`, which read line numbers as text.
@@ -604,7 +698,8 @@ fn replaces(passage: Passage, skipping: Identifier, written: Identifier) -> Bool
   // The 78 after "06 12 34 56" and a line break may well be the number's end, outside a transcript.
   has_end = written.span.end <= span.end
     or (is_only_margin(passage, span.end, written.span.end)
-      and passage.is_on_numbered_line(span.end - 1, span))
+      and passage.leading_digits_in(Span { start: span.end, end: written.span.end })
+        .all(digits => skipping.leaves_out(digits)))
   has_start and has_end
 }
 
@@ -618,15 +713,16 @@ fn overlapping(found: [Identifier], span: Span) -> [Identifier] {
 fn runs_list_together(passage: Passage, skipping: Identifier, as_written: [Identifier]) -> Bool {
   skipping.kind == :address
     and overlapping(as_written, skipping.span).size > 1
-    and not passage.is_on_numbered_line(skipping.span.start, skipping.span)
+    and not passage.leading_digits_in(skipping.span).all(digits => skipping.leaves_out(digits))
 }
 
 // Reads the text with its line numbers skipped, and also as it's written, so that taking digits for
 // a line number never loses an identifier.
 fn find_both_ways(passage: Passage, kinds: [Kind]) -> List<Identifier> {
-  var as_written = find_as_written(passage.text, kinds)
+  var as_written =
+    find_as_written(passage.text, kinds).map(found => as_read_in(passage, passage.text, found))
   if passage.unnumbered == passage.text { return as_written }
-  var skipping = find_skipping_line_numbers(passage, kinds)
+  var skipping = scan(passage.text, 0, at => identifier_skipping_at(passage, at, kinds))
   skipping.retain(found => not runs_list_together(passage, found, as_written))
   as_written.retain(written => {
     not overlapping(skipping, written.span).any(found => replaces(passage, found, written))
@@ -640,14 +736,15 @@ fn find_both_ways(passage: Passage, kinds: [Kind]) -> List<Identifier> {
 }
 
 // Returns the identifiers that begin after white space inside `outer`.
-fn starting_inside(text: Str, outer: Identifier, kinds: [Kind]) -> List<Identifier> {
+fn starting_inside(passage: Passage, outer: Identifier, kinds: [Kind]) -> List<Identifier> {
   var inside = List<Identifier>(), at = outer.span.start
-  within = text[..outer.span.end]
+  within = passage.text[..outer.span.end]
   loop {
     word_end = run_end(within, at, char => not char.is_space())
     at = run_end(within, word_end, char => char.is_space())
     if at == within.size { return inside }
-    inner = identifier_at(text[at..], at, kinds) else continue
+    if passage.is_in_line_number(at) and not outer.owns(at) { continue }
+    inner = identifier_skipping_at(passage, at, kinds) else continue
 
     // The year in "March 3, 2019 District Court" is no house number.
     if not (outer.kind == :date and inner.kind == :address) { inside.push(inner) }
@@ -671,10 +768,11 @@ pub fn adds_something(text: Str, span: Span, is_offered: [Bool]) -> Bool {
 
 // Returns what else has to be offered, because one of `found` took its start and left its end. The
 // "101 1984" of "Room 101 1984-03-03" looks like a phone number.
-fn cut_off_by(found: [Identifier], text: Str, kinds: [Kind]) -> List<Identifier> {
+fn cut_off_by(found: [Identifier], passage: Passage, kinds: [Kind]) -> List<Identifier> {
+  text = passage.unnumbered
   var is_offered = offered_bytes(found, text.size), cut_off = List<Identifier>()
   for outer in found {
-    for inner in starting_inside(text, outer, kinds) {
+    for inner in starting_inside(passage, outer, kinds) {
       if not adds_something(text, inner.span, is_offered) { continue }
       is_offered[inner.span.start..inner.span.end].fill(true)
       cut_off.push(inner)
@@ -696,17 +794,17 @@ fn outermost(take found: List<Identifier>) -> List<Identifier> {
   longest
 }
 
-// Matches an account in groups or a post office box, if a number or a word begins at `start`.
-fn open_ended_at(text: Str, start: Size) -> Identifier? {
-  if text[start] is not '0'..='9' | 'A'..='Z' | 'p' { return none }
-  is_number = text[start].is_digit()
-  if text.get(start - 1) is some(last)
-      and if is_number { last.is_digit() } else { last.is_letter() } {
-    return none
-  }
+// Returns whether a number, or a word that could begin an IBAN or a box, begins at `start`.
+fn may_begin_open_ended(text: Str, start: Size) -> Bool {
+  if text[start] is not '0'..='9' | 'A'..='Z' | 'p' { return false }
+  last = text.get(start - 1) else return true
+  if text[start].is_digit() { not last.is_digit() } else { not last.is_letter() }
+}
 
-  ahead = text[start..].first_bytes(max_identifier_bytes)
-  (kind, size) = if is_number {
+// Matches an account in groups or a post office box at the start of `rest`, which is at `start`.
+fn open_ended_at(rest: Str, start: Size) -> Identifier? {
+  ahead = rest.first_bytes(max_identifier_bytes)
+  (kind, size) = if is_digit_at(ahead, 0) {
     (Kind.account, try digit_groups_end(ahead, 0))
   } else if iban_end(ahead, 0) is some(end) {
     (Kind.account, end)
@@ -725,18 +823,23 @@ fn only_lengthens_card(text: Str, card: Span, later: Span) -> Bool {
     and digits_of(text[card.end..later.end]).size < group_size
 }
 
-// `text` is the passage's, with or without its line numbers. Returns what adds something to
-// `found`.
+// Returns what adds something to `found`.
 fn find_open_ended(
   passage: Passage,
-  text: Str,
   kinds: [Kind],
   found: [Identifier],
+  skips_line_numbers: Bool,
 ) -> List<Identifier> {
+  text = if skips_line_numbers { passage.unnumbered } else { passage.text }
   is_offered = offered_bytes(found, text.size)
   var added = List<Identifier>()
   for at in 0..text.size {
-    candidate = open_ended_at(text, at) else continue
+    if not may_begin_open_ended(text, at) { continue }
+    candidate = if skips_line_numbers {
+      match_skipping(passage, at, rest => open_ended_at(rest, at)) else continue
+    } else {
+      as_read_in(passage, text, open_ended_at(text[at..], at) else continue)
+    }
 
     // It may begin inside another after white space, but not at the 0199 of "555-0199".
     may_begin = not is_offered[at] or (is_offered.get(at - 1) == true and text[at - 1].is_space())
@@ -761,8 +864,8 @@ fn with_open_ended(passage: Passage, kinds: [Kind], found: [Identifier]) -> List
   firm = found.filter(
     other => other.kind != :account or not passage.is_in_line_number(other.span.end - 1)
   )
-  skipping = find_open_ended(passage, passage.unnumbered, kinds, firm)
-  var others = found + owning_all_digits(find_open_ended(passage, passage.text, kinds, found))
+  skipping = find_open_ended(passage, kinds, firm, skips_line_numbers: true)
+  var others = found + find_open_ended(passage, kinds, found, skips_line_numbers: false)
   others.retain(other => {
     not overlapping(skipping, other.span)
       .any(added => added.span.start <= other.span.start and replaces(passage, added, other))
@@ -771,46 +874,50 @@ fn with_open_ended(passage: Passage, kinds: [Kind], found: [Identifier]) -> List
   outermost(others + skipping)
 }
 
-// Returns whether the digits that end at `end` have more white space after them than is between
-// the phrase's groups or words.
-fn is_set_off(passage: Passage, phrase: Span, end: Size) -> Bool {
-  spacing = passage.text[end..run_end(passage.text, end, is_blank)]
-  lines = unicode.split_where(passage.unnumbered[phrase.start..phrase.end], words.is_line_break)
-  spacing != " " and not lines.any(line => line.trim().contains(spacing))
-}
+// Returns whether these digits are in another identifier that's read in the same phrase, even one
+// of a kind that isn't looked for. The phone number "123" and "6789" mustn't leave a 45 between
+// them.
+fn is_in_another(passage: Passage, found: Identifier, digits: Span) -> Bool {
+  Span { start, end } = found.span
+  whole = with_digits(passage, found, digits, rest => identifier_at(rest, start, Kind.all))
+  if whole?.span == found.span { return true }
 
-// Returns whether digits that were skipped could be the identifier's own. Outside a transcript,
-// "06 12 34" and "56 78" are whole without the 56, which mustn't stay in the copy for that.
-fn may_own_skipped_digits(passage: Passage, identifier: Identifier) -> Bool {
-  span = identifier.span
-  if passage.is_on_numbered_line(span.start, span) { return false }
-  phrase = passage.text[span.start..span.end]
-  numbers = transcript.line_numbers_inside(passage.text, span, is_name: false)
-  if numbers.is_empty() { return false }
-  kinds = [identifier.kind]
-  as_written = find_as_written(phrase, kinds)
-    + find_open_ended(passage.part(span.start, span.end), phrase, kinds, [])
-
-  // Without its 45, "123" and "45 6789" are another kind of number.
-  as_any_kind = find_as_written(phrase, Kind.all).filter(other => other.span.size() == phrase.size)
-  is_read = offered_bytes(as_written + as_any_kind, phrase.size)
-  numbers.any(number => {
-    is_read[number.end - 1 - span.start] and not is_set_off(passage, span, number.end)
+  // Of those that begin further on, a phone number or an account would fit nearly any digits. And
+  // "555-010-" with "12 0199" isn't how a Social Security number is written.
+  find_as_written(passage.text[start..end], [:ssn, :address]).any(inner => {
+    span = inner.span.moved_by(start)
+    span.start > start
+      and span.holds(digits)
+      and not passage.text[span.start..digits.start].has('-')
   })
 }
 
-// Returns the identifiers in order. Two overlap only where each reaches beyond the other.
+// Deals with the digits that are still in doubt. If some end a shorter identifier of the same kind,
+// as 12 does "P.O. Box" before a 345, that's returned too.
+fn with_other_readings(passage: Passage, take found: Identifier) -> List<Identifier> {
+  var shorter = List<Identifier>()
+  start = found.span.start
+  for digits in passage.leading_digits_in(found.span) {
+    if not found.is_in_doubt(digits) { continue }
+    reading = with_digits(passage, found, digits.span, rest => {
+      identifier_at(rest, start, [found.kind]) else open_ended_at(rest, start)
+    })
+
+    if is_in_another(passage, found, digits.span) {
+      found.own_digits.push(digits.span.start - start)
+      found.key = key_of(found.kind, passage.said(found.span, found.own_digits))
+    } else if reading is some(other) and other.kind == found.kind {
+      shorter.push(other)
+    }
+  }
+
+  shorter + [found]
+}
+
+// Returns the identifiers in order. Two overlap only where each has something that the other lacks.
 pub fn find(passage: Passage, kinds: [Kind]) -> List<Identifier> {
   in_order = Kind.all.filter(kind => kinds.has(kind))
   found = find_both_ways(passage, in_order)
-  var all = with_open_ended(
-    passage,
-    kinds,
-    outermost(found + cut_off_by(found, passage.unnumbered, in_order)),
-  )
-  for edit identifier in all {
-    if may_own_skipped_digits(passage, identifier) { identifier.owns_all_digits = true }
-  }
-
-  all
+  with_open_ended(passage, kinds, outermost(found + cut_off_by(found, passage, in_order)))
+    .flat_map(identifier => with_other_readings(passage, identifier))
 }

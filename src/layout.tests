@@ -56,7 +56,7 @@ test "an identifier's own digits are hidden, though they begin a line" {
     ("Date", "March\n  3 1984"),
     ("Phone", "555-010-01\n  99"),
     ("Phone", "06 12 34\n  56 78"),
-    ("Phone", "123\n  45 6789"),  // Without its 45, the search reads this as a phone number.
+    ("SSN", "123\n  45 6789"),
     ("Address", "P.O. Box\n  12"),
   )
   expect ready_copy("it is {phrase} (yes)") == "it is [{label} 1]\n  [{label} 1] (yes)"

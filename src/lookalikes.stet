@@ -211,13 +211,18 @@ fn Lookalikes.numbers_in(self, passage: Passage, text: Str) -> List<Finding> {
   }
 
   @check_digits(text, places, edit findings)
+  for edit finding in findings { finding.own_digits = passage.own_digits(finding.span, text) }
   findings
 }
 
+// The best reading skips just the digits that are in sequence.
 pub fn Lookalikes.find_numbers(self, passage: Passage) -> List<Finding> {
-  as_written = @numbers_in(passage, passage.text)
-  @numbers_in(passage, passage.unnumbered)
-    + as_written.map(finding => Finding { ..finding, owns_all_digits: true })
+  var findings = @numbers_in(passage, passage.unsequenced)
+  for text in [passage.unnumbered, passage.text] {
+    if text != passage.unsequenced { findings.append(@numbers_in(passage, text)) }
+  }
+
+  findings
 }
 
 // The findings may overlap, and then the earlier one is the better.

@@ -56,8 +56,13 @@ fn search_page_breaks(loose: Lookalikes, original: Str, stretches: [Stretch]) ->
   var parts = List<Finding>()
   for splice in source.splices(passages) {
     for whole in loose.find_numbers(splice.whole()) {
-      for span in splice.parts_of(whole.span) {
-        parts.push(Finding { ..whole, span, description: cases.at_page_break(whole.description) })
+      for part in splice.parts_of(whole.span, whole.own_digits) {
+        parts.push(Finding {
+          ..whole,
+          span: part.span,
+          own_digits: part.own_digits,
+          description: cases.at_page_break(whole.description),
+        })
       }
     }
   }

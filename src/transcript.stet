@@ -9,14 +9,20 @@ const blanks = ascii_set(" \t")
 // Blank lines don't count.
 const max_heading_lines = 8
 
-// `unnumbered` is the text with spaces over whatever may be a line number, and over the blank lines
-// just before one, so a position is the same in both. Each of `numbered_lines` starts at its
-// number. Each of `headings` runs from the end of a page through the number of the next one's
+// Digits that stand first on a line, and so may be its number. They're in sequence if the nearest
+// line above that isn't blank has such digits too, and they're the next number or 1. `follows` is
+// then where those digits start.
+pub data LeadingDigits { span: Span, follows: Int? }
+
+// `unnumbered` is the text with spaces over all the leading digits, and over the blank lines just
+// before them, so a position is the same in both. `unsequenced` has spaces over only those that are
+// in sequence. Each of `headings` runs from the end of a page through the number of the next one's
 // line 1.
 pub type Transcript {
   text: Str,
   unnumbered: Text,
-  numbered_lines: List<Span>,
+  unsequenced: Text,
+  leading_digits: List<LeadingDigits>,
   headings: List<Span>,
 }
 
@@ -25,19 +31,24 @@ pub type Passage {
   pub readonly start: Size,
   pub readonly text: Str,
   pub readonly unnumbered: Str,
-  numbered_lines: [Span],
+  pub readonly unsequenced: Str,
+  leading_digits: [LeadingDigits],
 }
 
 // Text that runs from page to page, with the headings cut out. Positions count from its own start.
 pub type Splice {
   text: Text = "",
   unnumbered: Text = "",
-  numbered_lines: List<Span> = [],
+  unsequenced: Text = "",
+  leading_digits: List<LeadingDigits> = [],
   pages: List<Page> = [],
 }
 
 // One page's share of a splice, which is `offset` bytes further on in the transcript.
 data Page { span: Span, offset: Size }
+
+// A phrase's share of one page, at its place in the transcript.
+pub data PagePart { span: Span, own_digits: List<Int> }
 
 // Visits each line, with its line break. CR LF counts as two breaks around an empty line.
 fn each_line(text: Str, visit: fn(Span)) {
@@ -92,34 +103,54 @@ pub fn line_numbers_inside(text: Str, phrase: Span, is_name: Bool) -> List<Span>
   numbers
 }
 
+fn LeadingDigits.moved_by(self, bytes: Int) -> LeadingDigits {
+  LeadingDigits { span: @span.moved_by(bytes), follows: @follows.map(start => start + bytes) }
+}
+
+fn value_of(text: Str, number: Span) -> Int {
+  text[number.start..number.end].to_int() else panic("it's one or two digits")
+}
+
 pub fn Transcript.new(text: Str) -> Transcript {
-  var bytes = copy text.bytes, numbered_lines = List<Span>(), margin_start = 0
+  var unnumbered = copy text.bytes, unsequenced = copy text.bytes, margin_start = 0
+  var leading_digits = List<LeadingDigits>(), above: Span? = none
   var headings = List<Span>(), page_end: Size? = none, lines_between = 0
   each_line(text, line => {
     line_number = line_number_in(text, line)
     has_words = not unicode.trim(text[(line_number?.end else line.start)..line.end]).is_empty()
     if line_number is some(number) {
-      if page_end is some(start)
-          and 1 <= lines_between <= max_heading_lines
-          and text[number.start..number.end].to_int() == 1 {
+      value = value_of(text, number)
+      if page_end is some(start) and 1 <= lines_between <= max_heading_lines and value == 1 {
         headings.push(Span { start, end: number.end })
       }
 
-      bytes[margin_start..number.end].fill(' ')
-      numbered_lines.push(Span { start: number.start, end: line.end })
-      (margin_start, lines_between) = (number.end, 0)
+      var follows: Int? = none
+      if above is some(last) and (value == 1 or value == value_of(text, last) + 1) {
+        follows = last.start
+        unsequenced[margin_start..number.end].fill(' ')
+      }
+
+      unnumbered[margin_start..number.end].fill(' ')
+      leading_digits.push(LeadingDigits { span: number, follows })
+      (margin_start, lines_between, above) = (number.end, 0, number)
 
       // An empty last line's break goes with the heading, or it would end an identifier.
       page_end = if has_words { line.end } else { number.end + 1 }
     } else if has_words {
       lines_between += 1
+      above = none
     }
 
     if has_words { margin_start = line.end }
   })
 
-  unnumbered = bytes.into_text() else panic("only whole characters were replaced")
-  Transcript { text, unnumbered, numbered_lines, headings }
+  Transcript {
+    text,
+    unnumbered: unnumbered.into_text() else panic("only whole characters were replaced"),
+    unsequenced: unsequenced.into_text() else panic("only whole characters were replaced"),
+    leading_digits,
+    headings,
+  }
 }
 
 pub fn Transcript.passage(self, start: Size, end: Size) -> Passage {
@@ -127,7 +158,8 @@ pub fn Transcript.passage(self, start: Size, end: Size) -> Passage {
     start,
     text: @text[start..end],
     unnumbered: @unnumbered[start..end],
-    numbered_lines: @numbered_lines[..],
+    unsequenced: @unsequenced[start..end],
+    leading_digits: @leading_digits[..],
   }
 }
 
@@ -138,7 +170,8 @@ pub fn Passage.part(self, start: Size, end: Size) -> Passage {
     start: @start + start,
     text: @text[start..end],
     unnumbered: @unnumbered[start..end],
-    numbered_lines: @numbered_lines,
+    unsequenced: @unsequenced[start..end],
+    leading_digits: @leading_digits,
   }
 }
 
@@ -156,12 +189,36 @@ pub fn Passage.is_in_line_number(self, at: Size) -> Bool {
   @text[at].is_digit() and @unnumbered[at] == ' '
 }
 
-// Returns whether the line that holds `at` has a number, other than the digits that start `phrase`.
-pub fn Passage.is_on_numbered_line(self, at: Size, phrase: Span) -> Bool {
-  next = @numbered_lines.partition_point(line => line.end <= @start + at)
-  @numbered_lines.get(next) is some(line)
-    and line.start <= @start + at
-    and line.start != @start + phrase.start
+// Returns the leading digits in a part of the passage, in order, as far as they lie in it.
+pub fn Passage.leading_digits_in(self, part: Span) -> List<LeadingDigits> {
+  place = part.moved_by(@start)
+  first = @leading_digits.partition_point(other => other.span.end <= place.start)
+  var inside = List<LeadingDigits>()
+  for found in @leading_digits[first..] {
+    span = found.span.within(place) else break
+    inside.push(LeadingDigits { ..found, span }.moved_by(-@start))
+  }
+
+  inside
+}
+
+// Returns how far into a phrase its leading digits are, for those that `reading` doesn't skip. That
+// is one of the passage's three texts.
+pub fn Passage.own_digits(self, phrase: Span, reading: Str) -> List<Int> {
+  @leading_digits_in(phrase)
+    .filter(found => reading[found.span.start] != ' ')
+    .map(found => found.span.start - phrase.start)
+}
+
+// Returns a phrase with spaces over its leading digits, apart from those that are its own.
+pub fn Passage.said(self, phrase: Span, own_digits: [Int]) -> Text {
+  var bytes = copy @unnumbered.bytes[phrase.start..phrase.end]
+  written = @text.bytes[phrase.start..phrase.end]
+  for offset in own_digits {
+    for at in offset..written.skip(offset, digits) { bytes[at] = written[at] }
+  }
+
+  bytes.into_text() else panic("only digits were put back")
 }
 
 // Returns the places of Q. and A. at the starts of lines, in order, if the text has both.
@@ -201,15 +258,14 @@ fn passage_holding(passages: [Passage], at: Size) -> read Passage? {
 fn Splice.add(edit self, page: Passage) {
   offset = page.start - @text.size
   place = Span { start: page.start, end: page.end() }
-  first_line = page.numbered_lines.partition_point(line => line.end <= place.start)
-  for line in page.numbered_lines[first_line..] {
-    on_page = line.within(place) else break
-    @numbered_lines.push(on_page.moved_by(-offset))
+  for found in page.leading_digits_in(place.moved_by(-page.start)) {
+    @leading_digits.push(found.moved_by(@text.size))
   }
 
   @pages.push(Page { span: place.moved_by(-offset), offset })
   @text.add(page.text)
   @unnumbered.add(page.unnumbered)
+  @unsequenced.add(page.unsequenced)
 }
 
 // Joins the text on the two sides of each heading, as far as `passages` reach, which have to be in
@@ -237,7 +293,8 @@ pub fn Splice.whole(self) -> Passage {
     start: 0,
     text: @text[..],
     unnumbered: @unnumbered[..],
-    numbered_lines: @numbered_lines[..],
+    unsequenced: @unsequenced[..],
+    leading_digits: @leading_digits[..],
   }
 }
 
@@ -248,16 +305,17 @@ fn trimmed(text: Str, span: Span) -> Span? {
   Span { start, end: start + rest.size }
 }
 
-// Returns the places in the transcript of a phrase's part on each page, without the white space and
-// line numbers where the pages meet. A phrase that's all on one page has no parts.
-pub fn Splice.parts_of(self, phrase: Span) -> List<Span> {
-  var parts = List<Span>()
+// Returns a phrase's part on each page, without the white space and line numbers where the pages
+// meet. A phrase that's all on one page has no parts.
+pub fn Splice.parts_of(self, phrase: Span, own_digits: [Int]) -> List<PagePart> {
+  var parts = List<PagePart>()
   for page in @pages[@pages.partition_point(other => other.span.end <= phrase.start)..] {
     part = phrase.within(page.span) else break
-    said = trimmed(@unnumbered, part) else continue
-    start = if part.start == phrase.start { part.start } else { said.start }
-    end = if part.end == phrase.end { part.end } else { said.end }
-    parts.push(Span { start, end }.moved_by(page.offset))
+    said = trimmed(@whole().said(phrase, own_digits), part.moved_by(-phrase.start)) else continue
+    parts.push(PagePart {
+      span: said.moved_by(phrase.start + page.offset),
+      own_digits: own_digits.map(offset => offset - said.start),
+    })
   }
 
   if parts.size > 1 { parts } else { [] }

@@ -86,6 +86,15 @@ fn Margin.text(self) -> Text {
     + if @spaces == 0 { "\t" } else { " ".repeat(@spaces) }
 }
 
+// Returns the same margin with a number that puts `next` in sequence.
+fn Margin.above(self, next: Margin) -> Margin {
+  if next.number == 1 { self } else { Margin { ..self, number: next.number - 1 } }
+}
+
+fn Margin.below(self, previous: Margin) -> Margin {
+  Margin { ..self, number: if @number == 1 { 1 } else { previous.number % 99 + 1 } }
+}
+
 // Returns the sample unbroken, and then broken at each of its bars in turn.
 fn ways_to_break(sample: Str, margin: Str) -> List<Text> {
   parts = sample.split('|').list()
@@ -109,10 +118,28 @@ test "wherever a numbered line breaks an identifier, it has its one-line label" 
   (label, sample) = samples[pick % samples.size]
   for broken in ways_to_break(sample, inside.text()) {
     for (lead, tail) in [("", ""), ("it is ", ", yes"), ("", ".")] {
-      start = "{before.text()}{lead}"
-      end = "{tail}{after.text()}yes; "
+      start = "{before.above(inside).text()}{lead}"
+      end = "{tail}{after.below(if broken.has('\n') { inside } else { before.above(inside) }).text()}yes; "
       expect ready_copy("{start}{broken}{end}{sample.replace("|", "")}")
         == "{start}{labeled(broken, inside.text(), "{label} 1")}{end}[{label} 1]"
+    }
+  }
+}
+
+test "a line number that's out of sequence stays, if the identifier isn't whole with it" (
+  before: Margin,
+  inside: Margin,
+) {
+  for (label, sample) in [
+    ("Email 1", "k_|jones|@|example.|com"),
+    ("SSN 1", "123-|45-|6789"),
+    ("Date 1", "March |3, |1984"),
+    ("Phone 1", "(555) 010-|0199"),
+    ("Address 1", "P.|O. |Box 1234"),
+  ] {
+    for broken in ways_to_break(sample, inside.text()) {
+      expect ready_copy("{before.text()}it is {broken}; {sample.replace("|", "")}")
+        == "{before.text()}it is {labeled(broken, inside.text(), label)}; [{label}]"
     }
   }
 }
@@ -168,9 +195,10 @@ test "a name doesn't run across digits that follow a line number, or a blank lin
 test "the search of the copies finds a hidden number regrouped on two numbered lines" (
   margin: Margin,
 ) {
+  start = margin.above(margin).text()
   for broken in ways_to_break("1|2, |34 |56, |7-|8 |9", margin.text()) {
-    expect ready_copy(" 1  it is 123-45-6789, or {broken}, yes")
-      == " 1  it is [SSN 1], or {labeled(broken, margin.text(), "SSN 1")}, yes"
+    expect ready_copy("{start}it is 123-45-6789, or {broken}, yes")
+      == "{start}it is [SSN 1], or {labeled(broken, margin.text(), "SSN 1")}, yes"
   }
 }
 
@@ -462,9 +490,11 @@ test "wherever a line breaks an account in groups, it has the label that it has 
   inside: Margin,
   after: Margin,
 ) {
+  before = inside.above(inside)
   for broken in ways_to_break(grouped_sample, inside.text()) {
-    expect ready_copy(" 7  it is {broken}{after.text()}or 12345678901234")
-      == " 7  it is {labeled(broken, inside.text(), "Account 1")}{after.text()}or [Account 1]"
+    end = after.below(if broken.has('\n') { inside } else { before }).text()
+    expect ready_copy("{before.text()}it is {broken}{end}or 12345678901234")
+      == "{before.text()}it is {labeled(broken, inside.text(), "Account 1")}{end}or [Account 1]"
   }
 }
 

@@ -95,3 +95,28 @@ test "if the numbering stops inside an identifier, just the numbers before that 
     expect ready_copy("{text} and then {sample.replace("|", "")}") == "{wanted} and then [{kind} 1]"
   }
 }
+
+test "digits are hidden even if they make the number a kind that isn't looked for" {
+  expect ready_copy("12 people gave 123\n45 6789, or 12;34;56;789", "find: phone")
+    == "12 people gave [Phone 1]\n[Phone 1], or [Phone 1]"
+}
+
+test "the search of the copies goes by the same rule" {
+  expect ready_copy("77 it is 123-45-7878, or 1;2;3;4;5\n78 78 78")
+    == "77 it is [SSN 1], or [SSN 1]\n78 [SSN 1]"
+  expect ready_copy("12 it is 123-45-7878, or 1;2;3;4;5\n78 78 78")
+    == "12 it is [SSN 1], or [SSN 1]\n[SSN 1] 78"
+  expect ready_copy("12 it is 123-45-7878, or 1;2;3;4;5\n40 78 78")
+    == "12 it is [SSN 1], or [SSN 1]\n40 [SSN 1]"
+  expect ready_copy("12 it is 123-45-7878, or 1;2\n13 3;4;5\n78 78")
+    == "12 it is [SSN 1], or [SSN 1]\n13 [SSN 1]\n[SSN 1]"
+}
+
+test "an identifier's own digits are hidden on both sides of a page's heading" {
+  expect ready_copy("12 rang +44\n20 \nPage\n 1  79\n46 0958, or +442079460958")
+    == "12 rang [Phone 1]\n[Phone 1] \nPage\n 1  [Phone 1]\n[Phone 1], or [Phone 1]"
+}
+
+test "digits are hidden if they belong to an identifier that's inside a false one" {
+  expect ready_copy("Room 101 123\n45 6789") == "Room [Phone 1]\n[Phone 1]"
+}
