@@ -12,3 +12,63 @@ test "each shared surname in a list is its own case, and another wrapped name st
   ]
   expect state.is_ready()
 }
+
+const first_names: List<Text> = ["Anna", "Tom", "Rosa"]
+
+const surnames: List<Text> = [
+  "Alvarez", "ÁLVAREZ", "Li", "O'Brien", "de la Cruz", "Van Dijk", "Garcia-Lopez", "King Jr.",
+]
+
+type Who = Size where it < 3
+type Style = first_name | initial | in_capitals
+type Layout = plain | indented | quoted | numbered | double_spaced
+data Witness { who: Who, style: Style }
+type Witnesses = List<Witness> where 2 <= it.size <= 6
+
+fn Witness.given_name(self) -> Text {
+  name = first_names[@who]
+  match @style {
+    :first_name => name
+    :initial => "{name[..1]}."
+    :in_capitals => name.upper_ascii()
+  }
+}
+
+fn Layout.before_line(self, number: Int) -> Text {
+  match self {
+    :plain => "\n"
+    :indented => " \r\n\t"
+    :quoted => "\n> "
+    :numbered => "\n {number}   "
+    :double_spaced => "\n\n{number} "
+  }
+}
+
+test "whatever I hide or keep, each surname in a list is asked about on its line, as anyone's" (
+  witnesses: Witnesses,
+  layout: Layout,
+  pick: u8,
+  keeps: u16,
+) {
+  surname = surnames[pick % surnames.size]
+  var text = "", starts = List<Size>()
+  for at, witness in witnesses {
+    text.add(layout.before_line(at + 1))
+    starts.push(text.size)
+    text.add("{surname}, {witness.given_name()}")
+  }
+
+  var state = review_of([text], first_names.map(name => "person: {name} {surname}\n").join(""))
+  while not state.is_ready() {
+    while not state.may_write() {
+      state.perform(if (keeps >> (state.current % 16)) % 2 == 1 { :keep } else { :choose(0) })
+    }
+
+    _ = make_and_search(edit state)
+  }
+
+  for start in starts {
+    asked = state.queue.cases.value.filter(case => case.span.start <= start < case.span.end)
+    expect asked.map(case => (case.span.start, case.choices.size)) == [(start, 3)]
+  }
+}
