@@ -27,6 +27,8 @@
 14. Whatever I didn't hide is on the same line as in the original.
 15. Apart from what the rules call a line number, a wrapped identifier is hidden whole, with its
     one-line label.
+16. In a list with the surnames first, each shared surname needs its own decision, with everyone who
+    has it on offer.
 
 ## Other rules
 - People are numbered by their order in the list, so the same list gives the same labels in a later
@@ -54,6 +56,8 @@
   breaks into someone else's with no hyphen, as "Paul" and "a" do Paula. Hiding that hides both pieces.
 - With a middle name that isn't listed, or with the surname first, everyone who has that surname is
   offered, since "Tom V. Alvarez" and "Alvarez, M." may not be one name.
+- At the start of a list's line, any later parts of a name that fit two people count as a shared surname,
+  such as "Garcia Lopez" or "Garcia".
 - A listed "Hon Ruth Lee", with no period, is also looked for as Ruth Lee, so "R.L." is a case.
 - Names are found in lower case too, so a listed Will raises every "will". A keeps them all, and
   leaves "Will" alone.

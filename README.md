@@ -119,6 +119,23 @@ These aren't found, so listen for them yourself:
 - An address that ends in the words "The Court", in any case, since that's the judge. A real "4 The
   Court" is found only with an apartment after it.
 
+### Lists with the surnames first
+
+If a shared surname begins a line, after any margin, and a comma and a capital follow it, neither search
+joins it to a name on the line above. So each Alvarez here asks who is meant:
+
+    Alvarez, Anna
+    Alvarez, Tom
+
+That also parts a real name, such as "Anna" and then "Alvarez, Tom said". Other wrapped names stay whole.
+
+Where the rule stops:
+
+- A surname further along a line is still joined to a first name before it, as in a list with two columns.
+- So is one that isn't shared, or has a word before its comma that isn't in the listed name.
+- An address still takes a surname such as Lane from the next line. If it's a false one, keep it, and the
+  search of the copies asks about the name.
+
 ### Possible names
 
 With `find: names`, you're first asked about capitalized words that may be people you didn't list:

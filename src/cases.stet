@@ -201,7 +201,7 @@ fn Finder.is_person(self, passage: Passage, address: Span, mentions: [names.Ment
 fn Finder.identifiers_in(self, passage: Passage) -> List<Identifier> {
   var found = identifiers.find(passage, @list.kinds)
   if found.any(identifier => identifier.kind == :address) {
-    mentions = @index.find(passage)
+    mentions = @index.find_ignoring_lists(passage)
     found.retain(identifier => {
       identifier.kind != :address or not @is_person(passage, identifier.span, mentions)
     })

@@ -2,6 +2,7 @@
 // misspelled or split up, and a hidden number that's written some other way.
 import ./cases { Finding, Label }
 import ./identifiers
+import ./names
 import ./roster { Roster }
 import ./span { Span }
 import ./transcript { Passage }
@@ -19,6 +20,7 @@ const max_gap_bytes = 4
 data Resemblance { holds: List<Size>, misspells: List<Size> }
 
 pub type Lookalikes {
+  index: Frozen<names.Index>,
   people_by_key: Map<Text, List<Size>> = Map(),
   key_prefixes: Set<List<u8>> = Set(),
   labels_by_digits: Map<Text, Label> = Map(),
@@ -32,7 +34,7 @@ fn Lookalikes.add_key(edit self, key: Str, person: Size) {
 }
 
 pub fn Lookalikes.new(list: Roster) -> Lookalikes {
-  var search = Lookalikes {}
+  var search = Lookalikes { index: Frozen.of(names.Index.new(list)) }
   for person, listed in list.people {
     for name in listed.names {
       for part in name.parts {
@@ -175,12 +177,15 @@ fn Lookalikes.check_broken_word(edit self, passage: Passage, ahead: [Word]) -> F
 
 fn Lookalikes.find_names(edit self, passage: Passage) -> List<Finding> {
   var findings = List<Finding>()
-  all = words.split(passage.text)
-  for at, word in all {
-    if @check_pieces(passage, all[at..]) is some(finding) { findings.push(finding) }
-    if @check_broken_word(passage, all[at..]) is some(finding) { findings.push(finding) }
-    if @check_word(passage.text, word) is some(finding) { findings.push(finding) }
-  }
+  index = copy @index
+  index.value.each_run(
+    passage,
+    run => for at, word in run {
+      if @check_pieces(passage, run[at..]) is some(finding) { findings.push(finding) }
+      if @check_broken_word(passage, run[at..]) is some(finding) { findings.push(finding) }
+      if @check_word(passage.text, word) is some(finding) { findings.push(finding) }
+    },
+  )
 
   findings
 }

@@ -125,7 +125,7 @@ fn Index.is_surname(self, key: Str) -> Bool {
   })
 }
 
-type Search { index: read Index, passage: Passage, words: List<Word> }
+type Search { index: read Index, passage: Passage, words: [Word] }
 
 // One way to read the text at a word, which may run on into later words.
 data Reading { key: Text, next_word: Size }
@@ -624,21 +624,84 @@ fn Search.entries_of_pieces(self, at: Size, found: Match) -> List<Size> {
   entries
 }
 
-// Returns the mentions in order. They don't overlap.
-pub fn Index.find(self, passage: Passage) -> List<Mention> {
-  search = Search { index: self, passage, words: words.split(passage.text) }
+// Returns whether a comma and a capital follow this word. The capital may be past the passage's
+// end, in an identifier or, in a copy, a label.
+fn Search.is_before_given_name(self, at: Size) -> Bool {
+  end = @words[at].span.end
+  rest = @passage.onward[end..].trim_prefix(".")
+  if not rest.starts_with(",") { return false }
+  var next = 0
+  while rest.decode_char(next) is some((char, size)) and not words.is_letter(char) { next += size }
+  words.is_capitalized(rest[next..])
+    and (words.gap_of(rest[..next].trim_suffix("[")) else @gap_before(at + 1)) is not none
+}
+
+// Returns whether a line begins at this word with a shared surname, a comma and a capital.
+fn Search.begins_list_line(self, at: Size) -> Bool {
+  if not @index.part_prefixes.has(@words[at].key.bytes) { return false }
+  before = @passage.text[@words[at - 1].span.end..@words[at].span.start]
+  if not before.char_list().any(words.is_line_break) { return false }
+  var entries = List<Size>()
+  for entry in @entries_at(at) {
+    name = @index.entries[entry].name
+    trail = @follow(name, Trail { next_word: at }, trail => {
+      trail.names_someone() and trail.initials == 0 and @is_before_given_name(trail.next_word - 1)
+    }) else continue
+
+    // The list can't say that the Garcia of "Garcia Lopez" isn't a middle name.
+    if not trail.has_first_name { entries.push(entry) }
+    if trail.is_surname_alone() { entries.append(@index.entries_called(name.surname())) }
+  }
+
+  @index.people_of(entries).size > 1
+}
+
+// Visits the passage's words in runs that no name reaches across. In a list, the "Alvarez, Tom"
+// below "Alvarez, Anna" begins a new one.
+pub fn Index.each_run(self, passage: Passage, visit: fn([Word])) {
+  all = words.split(passage.text)
+  search = Search { index: self, passage, words: all[..] }
+  var start = 0
+  for at in 1..all.size {
+    if not search.begins_list_line(at) { continue }
+    visit(all[start..at])
+    start = at
+  }
+
+  visit(all[start..])
+}
+
+fn Search.mentions(self) -> List<Mention> {
   var mentions = List<Mention>(), at = 0
-  while at < search.words.size {
-    found = search.match_at(at) else {
+  while at < @words.size {
+    found = @match_at(at) else {
       at += 1
       continue
     }
 
-    span = search.span_of(at, found.trail)
-    others = search.entries_without_initials(at, found.trail) + search.entries_of_pieces(at, found)
-    mentions.push(Mention { span, form: found.form, people: @people_of(found.entries + others) })
+    span = @span_of(at, found.trail)
+    others = @entries_without_initials(at, found.trail) + @entries_of_pieces(at, found)
+    mentions.push(Mention {
+      span,
+      form: found.form,
+      people: @index.people_of(found.entries + others),
+    })
+
     at = found.trail.next_word
   }
 
   mentions
+}
+
+// Returns the mentions in order. They don't overlap.
+pub fn Index.find(self, passage: Passage) -> List<Mention> {
+  var mentions = List<Mention>()
+  @each_run(passage, run => mentions.append(Search { index: self, passage, words: run }.mentions()))
+  mentions
+}
+
+// Like `find`, but joins even a line that may be a list's to the one above.
+pub fn Index.find_ignoring_lists(self, passage: Passage) -> List<Mention> {
+  all = words.split(passage.text)
+  Search { index: self, passage, words: all[..] }.mentions()
 }

@@ -26,12 +26,14 @@ pub type Transcript {
   headings: List<Span>,
 }
 
-// A part of a transcript that's searched by itself. Positions in it count from `start`.
+// A part of a transcript that's searched by itself. Positions in it count from `start`. `onward` is
+// its text with all that follows.
 pub type Passage {
   pub readonly start: Size,
   pub readonly text: Str,
   pub readonly unnumbered: Str,
   pub readonly unsequenced: Str,
+  pub readonly onward: Str,
   leading_digits: [LeadingDigits],
 }
 
@@ -159,6 +161,7 @@ pub fn Transcript.passage(self, start: Size, end: Size) -> Passage {
     text: @text[start..end],
     unnumbered: @unnumbered[start..end],
     unsequenced: @unsequenced[start..end],
+    onward: @text[start..],
     leading_digits: @leading_digits[..],
   }
 }
@@ -171,6 +174,7 @@ pub fn Passage.part(self, start: Size, end: Size) -> Passage {
     text: @text[start..end],
     unnumbered: @unnumbered[start..end],
     unsequenced: @unsequenced[start..end],
+    onward: @onward[start..],
     leading_digits: @leading_digits,
   }
 }
@@ -294,6 +298,7 @@ pub fn Splice.whole(self) -> Passage {
     text: @text[..],
     unnumbered: @unnumbered[..],
     unsequenced: @unsequenced[..],
+    onward: @text[..],
     leading_digits: @leading_digits[..],
   }
 }

@@ -1,5 +1,5 @@
 // Whole reviews of lists that have the surnames first.
-import ./fixtures { every_kind, make_and_search, review_of }
+import ./fixtures { every_kind, make_and_search, ready_copy, review_of }
 import ./review { Command }
 
 test "each shared surname in a list is its own case, and another wrapped name stays whole" {
@@ -71,4 +71,26 @@ test "whatever I hide or keep, each surname in a list is asked about on its line
     asked = state.queue.cases.value.filter(case => case.span.start <= start < case.span.end)
     expect asked.map(case => (case.span.start, case.choices.size)) == [(start, 3)]
   }
+}
+
+fn phrases_in(text: Str, list: Str = every_kind) -> List<Text> {
+  review_of([text], list).queue.cases.value.map(case => case.phrase)
+}
+
+test "a comma and a capital part even a real name, but only if its surname is shared" {
+  after = each(", Officer Kim", ",Kim", ",\n\n 8  Kim", ", March 3, 2019")
+  expect phrases_in("Anna\nAlvarez{after}")[..2] == ["Anna", "Alvarez"]
+  for other in [", who", ". Then", ",", ", 12 Elm Street", " Kim, Jo"] {
+    expect phrases_in("Anna\nAlvarez{other}")[0] == "Anna Alvarez"
+  }
+
+  expect phrases_in("Anna\nAlvarez, Kim", "person: Anna Alvarez") == ["Anna Alvarez"]
+  expect phrases_in("Anna\nRose Li, Kim", "person: Anna Rose Li\nperson: Tom Li")
+    == ["Anna Rose Li"]
+}
+
+test "parting a name doesn't make an address of it, and a real address stays whole" {
+  list = "person: Lois Lane\nperson: Sam Lane\nfind: address"
+  expect phrases_in(" 3  Lois\n 4  Lane, Sam said", list) == ["Lois", "Lane", "Sam"]
+  expect ready_copy("at 12 Elm\nLane, Boston", list) == "at [Address 1]\n[Address 1], Boston"
 }
