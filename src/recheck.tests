@@ -207,3 +207,15 @@ test "a listed Hon is a first name, unless a period follows it" {
   asked = review_of(["Ask Hon. Lee.\n"], list).queue.cases.value.filter(case => case.is_ambiguous())
   expect asked.map(case => case.phrase) == ["Lee"] and asked[0].choices == [:person(0), :person(1)]
 }
+
+test "the initials A.M., P.M. and U.S. are offered, even after a number" {
+  var state = review_of(
+    ["The minor, A.M., met P.M.K. and U.S. at 10 A.M. today.\n"],
+    "person: Anna Miller\nperson: Paul Mark King\nperson: Ursula Stone",
+  )
+  expect undecided_phrases(state) == ["A.M.", "P.M.K.", "U.S.", "A.M."]
+  for _ in 0..3 { state.perform(:hide) }
+  expect copy_after(edit state, :keep)
+    == "The minor, [Person 1], met [Person 2] and [Person 3] at 10 A.M. today.\n"
+  expect state.is_ready()
+}
