@@ -265,3 +265,17 @@ test "if a listed Hon with no period was meant as a title, the name is still fou
   expect marked("R.L.; Dr Lee; Hon. Lee; Lee, R.", list).replace("<Hon|first_name|1>", "Hon")
     == "<R.L.|initials|1>; Dr <Lee|surname|1,2>; Hon. <Lee|surname|1,2>; <Lee, R.|surname_first|1,2>"
 }
+
+test "whatever someone's initials are, they're offered whole" {
+  first = Char(each(u8('A')..=u8('Z')))
+  for byte in u8('A')..=u8('Z') {
+    pair: List<Char> = [first, Char(byte)]
+    for letters in [pair, ['J'] + pair, pair + ['K']] {
+      list = "person: {letters.map(letter => "{letter}ndy").join(" ")}"
+      initials = letters.map(letter => "{letter}.").join("")
+      for before in ["", "the minor, ", "at 10 "] {
+        expect marked("{before}{initials} left", list) == "{before}<{initials}|initials|1> left"
+      }
+    }
+  }
+}
