@@ -56,6 +56,8 @@
   breaks into someone else's with no hyphen, as "Paul" and "a" do Paula. Hiding that hides both pieces.
 - With a middle name that isn't listed, or with the surname first, everyone who has that surname is
   offered, since "Tom V. Alvarez" and "Alvarez, M." may not be one name.
+- The second letter of "A.M.", "P.M." or "U.S." may be an unlisted middle initial, as in "A.M. Alvarez" for
+  Anna Alvarez, but not after a number.
 - At the start of a list's line, any later parts of a name that fit two people count as a shared surname,
   such as "Garcia Lopez" or "Garcia".
 - A listed "Hon Ruth Lee", with no period, is also looked for as Ruth Lee, so "R.L." is a case.

@@ -107,6 +107,11 @@ word or a kept identifier, misspelled by one letter, or spelled out, and the dig
 number in another grouping. Neither finds a name that isn't listed, which is what possible names are
 for, or a description such as "her brother".
 
+"A.M.", "P.M." and "U.S." are offered like any other initials where they fit a listed person, even after a
+number. Keep those that are a time or a country, and take care with A, which can't tell them apart. Their
+second letter never begins a name, so "9 A.M. Alvarez" isn't taken for M. Alvarez. In lower case they
+aren't initials.
+
 If other digits and the start of an identifier look like one, as "101 1984" does in "Room 101
 1984-03-03", you're asked about both. Keep the false one, and hide the other.
 

@@ -209,15 +209,20 @@ fn Search.may_be_initials(self, at: Size) -> Bool {
   written = @written(at)
   if not words.is_all_capitals(written) { return false }
   if written is "A" | "I" and not @after(at).starts_with(".") { return false }
-  if @ends_contraction(at) or @is_title_of_name(at) { return false }
+  not (@ends_contraction(at) or @is_title_of_name(at) or @is_before_apostrophe(at))
+}
 
-  // The O of "O'Neil" isn't an initial, and nor is the M of "9 A.M.".
-  if @gap_before(at + 1) is some(gap) and gap.mark == :apostrophe and not gap.has_space {
-    return is_possessive(@after(at))
-  }
+// Returns whether this is like the O of "O'Neil".
+fn Search.is_before_apostrophe(self, at: Size) -> Bool {
+  @gap_before(at + 1) is some(gap)
+    and gap.mark == :apostrophe
+    and not gap.has_space
+    and not is_possessive(@after(at))
+}
 
-  not (at > 0
-    and @passage.text[@words[at - 1].span.start..@words[at].span.end] is "A.M" | "P.M" | "U.S")
+// The M of "9 A.M." is an initial only if the A is one too.
+fn Search.ends_abbreviation(self, at: Size) -> Bool {
+  at > 0 and @passage.text[@words[at - 1].span.start..@words[at].span.end] is "A.M" | "P.M" | "U.S"
 }
 
 fn Search.first_initial(self, at: Size) -> Char? {
@@ -274,6 +279,7 @@ fn Search.step_by_initials(self, name: Name, trail: Trail) -> Trail? {
   claim if result is some(next) { next.next_word > trail.next_word }
 
   if @first_initial(trail.next_word) is none { return none }
+  if trail.last_step == :start and @ends_abbreviation(trail.next_word) { return none }
   letters = @words[trail.next_word].key.char_list()
   var next = Trail { ..trail, next_word: trail.next_word + 1, last_step: :initial }
   for done, letter in letters {
@@ -468,6 +474,9 @@ fn Search.longest_match(self, at: Size) -> Match? {
 fn Search.may_be_middle_name(self, at: Size) -> Bool {
   key = @words[at].key
   written = @written(at)
+
+  // "At 9 A.M. Alvarez left" is no reason to guess that Anna has a middle name.
+  if @ends_abbreviation(at) and @may_end_something(at - 1) { return false }
   if key.char_count() == 1 { return @may_be_initials(at) }
   words.is_capitalized(written)
     and not words.is_all_capitals(written)
@@ -581,8 +590,10 @@ fn Search.may_end_something(self, at: Size) -> Bool {
   if at == 0 { return false }
   if not between.char_list().any(char => char.is_space()) { return true }
   previous = @words[at - 1].key
+  follows_capital =
+    previous.char_count() == 1 and @may_be_initials(at - 1) and not @ends_abbreviation(at - 1)
   @gap_before(at)?.mark is some(:blank | :period)
-    and (lettered_things.has(previous) or (previous.char_count() == 1 and @may_be_initials(at - 1)))
+    and (lettered_things.has(previous) or follows_capital)
 }
 
 // Returns whether a word that was taken for initials may well be something else. Among capitals,

@@ -279,3 +279,10 @@ test "whatever someone's initials are, they're offered whole" {
     }
   }
 }
+
+test "a time's letters don't settle a shared surname, and aren't taken for a middle initial" {
+  list = "person: Anna Maria Lee\nperson: Paul Lee"
+  expect marked("at 9 A.M. Lee", list) == "at 9 <A.M. Lee|initial_and_surname|1,2>"
+  expect marked("at 9 P.M. Lee", list) == "at 9 P.M. <Lee|surname|1,2>"
+  expect marked("by P.M. Lee", list) == "by <P.M. Lee|with_middle_name|1,2>"
+}
