@@ -1,6 +1,7 @@
 // Whole reviews in which a piece of a spelled-out name or a regrouped number looks like something
 // else.
-import ./fixtures { hide_all, make_and_search, review_of }
+import ./cases { Label }
+import ./fixtures { every_kind, hide_all, make_and_search, review_of }
 import ./review { Review }
 
 test "a spelled-out name is one case, though it has someone's initials in it" {
@@ -18,4 +19,80 @@ test "a regrouped number is offered, though a piece of it was hidden as another"
   expect hide_all(edit state) == ["Account [Account 1] is printed as [Account 1][Account 2].\n"]
   expect state.queue.case(2).phrase == "12345 678901234"
   expect state.queue.case(2).choices == [:identifier(:account, 0)]
+}
+
+// Hides the first case, keeps those whose bit is set, and writes until the copy is ready.
+fn finished(text: Str, list: Str, keeps: u8) -> Review {
+  var state = review_of([text], list)
+  while not state.is_ready() {
+    while not state.may_write() {
+      is_kept = state.current > 0 and (keeps >> (state.current % 8)) % 2 == 1
+      state.perform(if is_kept { :keep } else { :choose(0) })
+    }
+
+    _ = make_and_search(edit state)
+  }
+
+  state
+}
+
+// Returns whether this byte is out of the copy, or I was offered this label for it.
+fn Review.has_dealt_with(self, at: Size, label: Label) -> Bool {
+  for position, case in @queue.cases.value {
+    if case.parts(@documents.value[0].text).any(part => part.start <= at < part.end)
+        and (@queue.decisions[position] != :kept or case.choices.has(label)) {
+      return true
+    }
+  }
+
+  false
+}
+
+const joints: List<Text> = ["-", ".", ". ", " ", "", "-\n", ", "]
+
+test "whatever I decide, each letter of a spelled-out name is hidden or offered as that person" (
+  picks: [u8; 9],
+  keeps: u8,
+) {
+  // Her letters hold the others' initials, and their names.
+  list = "person: Christine Hart\nperson: Rita Ives; Chris\nperson: Ian Stone; Tine"
+  var text = "Ask Hart; it is ", letters = List<Size>()
+  for at, letter in "CHRISTINE".char_list() {
+    letters.push(text.size)
+    text.add("{letter}{joints[picks[at] % joints.size]}")
+  }
+
+  state = finished(text, list, keeps)
+  expect letters.all(at => state.has_dealt_with(at, :person(0)))
+}
+
+const digit_gaps: List<Text> = ["", "", "", "", "", " ", "-", ", ", "\n> "]
+
+test "whatever I decide, each digit of a regrouped number is hidden or offered as that number" (
+  picks: [u8; 14],
+  keeps: u8,
+) {
+  var text = "It is 12345678901234, or ", digits = List<Size>()
+  for at, digit in "12345678901234".char_list() {
+    digits.push(text.size)
+    text.add("{digit}{digit_gaps[picks[at] % digit_gaps.size]}")
+  }
+
+  state = finished(text, every_kind, keeps)
+  expect digits.all(at => state.has_dealt_with(at, :identifier(:account, 0)))
+}
+
+test "whoever's initials are in a spelled-out name, it's one case, and its owner's" {
+  name = each("SMITH", "ALVAREZ", "LEE")
+  letters = name.char_list().map(letter => "{letter}")
+  spelled = letters.join(each("-", ".", " ", ". ", " - ", "-\n"))
+  for at in 1..letters.size {
+    list = "person: {letters[0]}ndy {name}\nperson: {letters[at - 1]}ob {letters[at]}ux"
+    for before in ["it is ", "{name}, ", "{letters[0]}ndy "] {
+      state = finished("{before}{spelled}; yes", list, 0)
+      asked = state.queue.cases.value.filter(case => case.span.end > before.size)
+      expect asked.map(case => (case.span.start, case.span.size(), case.choices))
+        == [(before.size, spelled.size, [Label.person(0)])]
+    }
+  }
 }
