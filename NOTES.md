@@ -29,6 +29,7 @@
     one-line label.
 16. In a list with the surnames first, each shared surname needs its own decision, with everyone who
     has it on offer.
+17. Hiding a piece of a spelled-out name or a regrouped number never stops the rest from being offered.
 
 ## Other rules
 - People are numbered by their order in the list, so the same list gives the same labels in a later

@@ -124,6 +124,19 @@ These aren't found, so listen for them yourself:
 - An address that ends in the words "The Court", in any case, since that's the judge. A real "4 The
   Court" is found only with an apartment after it.
 
+### Spelled-out names and regrouped numbers
+
+A piece of a spelled-out name, or of a hidden number in another grouping, may be offered as something
+else, as "678901234" is in "12345 678901234". Whatever you decide about it, if a letter or digit is left, W
+offers the whole as that person or number. If you hide both, the copy has both labels. For just one, go
+back and keep the piece.
+
+Where the rule stops:
+
+- The pieces may be 4 bytes apart, not counting the white space and line number where a line breaks.
+- A number has to have 7 digits or more, and be a phone, account or Social Security number.
+- A name isn't followed across a page's heading, and nothing is across a speaker's mark.
+
 ### Lists with the surnames first
 
 If a shared surname begins a line, after any margin, and a comma and a capital follow it, neither search
@@ -330,8 +343,8 @@ goes with it, and isn't asked about.
   change. A later change to the folder by something else isn't noticed.
 - That search is given all the text of each copy, apart from the labels and what's taken for a speaker's
   mark.
-- It raises nothing only if all that it found lies in cases that you kept. So if you keep an identifier,
-  you aren't asked about another identifier inside it.
+- It raises nothing only if each thing that it found lies in one case that you kept. So if you keep an
+  identifier, you aren't asked about another identifier inside it.
 
 What that search finds in the text is only tested, so ready doesn't mean that nothing private is left.
 

@@ -282,6 +282,10 @@ fn Finding.line_numbers(self, text: Str) -> List<Span> {
   )
 }
 
+pub fn Finding.parts(self, text: Str) -> List<Span> {
+  layout.parts_of(text, @span, @line_numbers(text))
+}
+
 // Every case is made here, so that whichever search found a name, and whoever that took it for,
 // nobody who is called that is left out. "Van Dijk" may be the Vandijk in the list.
 pub fn Finder.case_for(self, document: Size, text: Str, finding: Finding) -> Case {

@@ -3,53 +3,40 @@
 import ./cases { Finding, Label }
 import ./identifiers
 import ./names
+import ./pieces { Spellings, SplitName }
 import ./roster { Roster }
 import ./span { Span }
 import ./transcript { Passage }
 import ./words { Word }
 
-// Shorter names are inside, or one letter away from, too many ordinary words.
-const min_inner_bytes = 4
+// Shorter names are one letter away from too many ordinary words.
 const min_misspelled_letters = 5
 const min_number_digits = 7
-
-// How far apart the pieces of one name or number may be.
-const max_gap_bytes = 4
 
 // Everyone whose name a word holds, and everyone whose name it's one slip away from.
 data Resemblance { holds: List<Size>, misspells: List<Size> }
 
 pub type Lookalikes {
   index: Frozen<names.Index>,
-  people_by_key: Map<Text, List<Size>> = Map(),
-  key_prefixes: Set<List<u8>> = Set(),
+  spellings: Spellings,
   labels_by_digits: Map<Text, Label> = Map(),
   digit_counts: List<Size> = [],
   known_words: Map<Text, Resemblance> = Map(),
 }
 
-fn Lookalikes.add_key(edit self, key: Str, person: Size) {
-  @people_by_key.get_or_insert(key, []).push_unique(person)
-  for size in 1..=key.size { _ = @key_prefixes.add(key.bytes[..size]) }
-}
-
 pub fn Lookalikes.new(list: Roster) -> Lookalikes {
-  var search = Lookalikes { index: Frozen.of(names.Index.new(list)) }
+  var spellings = Spellings.new(list)
   for person, listed in list.people {
     for name in listed.names {
-      for part in name.parts {
-        if part.role == :main { search.add_key(part.key, person) }
-      }
-
       // This finds "jolee", whose parts are too short to look for inside a word.
       surname = name.surname_position()
       if surname > 0 {
-        search.add_key(name.parts[0].key + name.parts[surname].key, person)
+        spellings.add(name.parts[0].key + name.parts[surname].key, person)
       }
     }
   }
 
-  search
+  Lookalikes { index: Frozen.of(names.Index.new(list)), spellings }
 }
 
 // Adds the digits in a hidden identifier's key to what's looked for.
@@ -78,9 +65,9 @@ fn is_one_slip_apart(first: [Char], second: [Char]) -> Bool {
 fn Lookalikes.resemblance(self, word: Str) -> Resemblance {
   var found = Resemblance { holds: [], misspells: [] }
   letters = word.char_list()
-  for key, people in @people_by_key {
+  for key, people in @spellings.people_by_key {
     is_plural = word.strip_prefix(key) is some("s" | "es") and key.size > 2
-    if is_plural or (key.size >= min_inner_bytes and word.contains(key)) {
+    if is_plural or (key.size >= pieces.min_inner_bytes and word.contains(key)) {
       found.holds.extend(people)
     } else if key.char_count() >= min_misspelled_letters
         and is_one_slip_apart(letters, key.char_list()) {
@@ -117,42 +104,9 @@ fn Lookalikes.check_word(edit self, text: Str, word: Word) -> Finding? {
   finding_for(word.span, "near spelling of the name", found.misspells)
 }
 
-// Returns whether two pieces of one name or number could have this gap between them. Where a line
-// breaks, white space and a line number don't count, since a margin may be any width.
-fn is_small_gap(passage: Passage, start: Size, end: Size) -> Bool {
-  if end - start <= max_gap_bytes { return true }
-  var size = 0, has_line_break = false
-  for char in passage.unnumbered[start..end].chars {
-    if not char.is_space() { size += char.utf8_size() }
-    if size > max_gap_bytes { return false }
-    if words.is_line_break(char) { has_line_break = true }
-  }
-
-  has_line_break or passage.unnumbered[start..end] != passage.text[start..end]
-}
-
-// Finds a name in several pieces at the start of `ahead`, such as "Al varez" or "L-E-E".
-fn Lookalikes.check_pieces(self, passage: Passage, ahead: [Word]) -> Finding? {
-  var joined = copy ahead[0].key, longest: Finding? = none
-  for at in 1..ahead.size {
-    if not @key_prefixes.has(joined.bytes)
-        or not is_small_gap(passage, ahead[at - 1].span.end, ahead[at].span.start) {
-      break
-    }
-
-    joined.add(ahead[at].key)
-    is_letter_by_letter = joined.size == at + 1
-    if @people_by_key.get(joined) is some(people)
-        and (joined.size >= min_inner_bytes or is_letter_by_letter) {
-      longest = finding_for(
-        Span { start: ahead[0].span.start, end: ahead[at].span.end },
-        "split-up name",
-        people,
-      )
-    }
-  }
-
-  longest
+fn finding_of_pieces(ahead: [Word], name: SplitName) -> Finding {
+  span = Span { start: ahead[0].span.start, end: ahead[name.piece_count - 1].span.end }
+  finding_for(span, "split-up name", name.people)
 }
 
 // Checks the first two words as one, if a line breaks between them. With no hyphen they're likely
@@ -178,14 +132,31 @@ fn Lookalikes.check_broken_word(edit self, passage: Passage, ahead: [Word]) -> F
 fn Lookalikes.find_names(edit self, passage: Passage) -> List<Finding> {
   var findings = List<Finding>()
   index = copy @index
-  index.value.each_run(
-    passage,
-    run => for at, word in run {
-      if @check_pieces(passage, run[at..]) is some(finding) { findings.push(finding) }
+  index.value.each_run(passage, run => {
+    for at, word in run {
+      if @spellings.split_name(passage, run[at..]) is some(name) {
+        findings.push(finding_of_pieces(run[at..], name))
+      }
+
       if @check_broken_word(passage, run[at..]) is some(finding) { findings.push(finding) }
       if @check_word(passage.text, word) is some(finding) { findings.push(finding) }
-    },
-  )
+    }
+  })
+
+  findings
+}
+
+// Finds just the single words of a name that are in pieces. "Robert's" isn't Roberts.
+pub fn Lookalikes.find_split_names(self, passage: Passage) -> List<Finding> {
+  var findings = List<Finding>()
+  @index.value.each_run(passage, run => {
+    for at in 0..run.size {
+      name = @index.spellings.split_name(passage, run[at..]) else continue
+      if not names.is_possessive(passage.text[run[at].span.end..]) {
+        findings.push(finding_of_pieces(run[at..], name))
+      }
+    }
+  })
 
   findings
 }
@@ -207,7 +178,7 @@ fn Lookalikes.numbers_in(self, passage: Passage, text: Str) -> List<Finding> {
   var findings = List<Finding>(), places = List<Size>()
   for at, byte in text.bytes {
     if not byte.is_digit() { continue }
-    if places.last() is some(last) and not is_small_gap(passage, last + 1, at) {
+    if places.last() is some(last) and not pieces.is_small_gap(passage, last + 1, at) {
       @check_digits(text, places, edit findings)
       places.clear()
     }

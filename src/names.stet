@@ -2,6 +2,7 @@
 //
 // A mention is some of a name's parts, in order, each spelled out or cut to its initial. The
 // longest one at each place wins, and everyone whose name fits all of it is a candidate.
+import ./pieces { Spellings }
 import ./roster { Name, Roster }
 import ./span { Span }
 import ./transcript { Passage }
@@ -37,6 +38,7 @@ data Entry { person: Size, name: Name }
 
 // The list, arranged for searching. The maps hold positions in `entries`.
 pub type Index {
+  pub readonly spellings: Spellings,
   entries: List<Entry> = [],
   by_part: Map<Text, List<Size>> = Map(),
   by_initial: Map<Char, List<Size>> = Map(),
@@ -97,7 +99,7 @@ fn Index.add(edit self, person: Size, name: Name) {
 pub fn Index.new(list: Roster) -> Index {
   claim result.covers(list)
 
-  var index = Index {}
+  var index = Index { spellings: Spellings.new(list) }
   for person, listed in list.people {
     for done, name in listed.names {
       invariant every added in listed.names[..done] {

@@ -1,7 +1,7 @@
 // Whole reviews in which a piece of a spelled-out name or a regrouped number looks like something
 // else.
 import ./cases { Label }
-import ./fixtures { every_kind, hide_all, make_and_search, review_of }
+import ./fixtures { every_kind, hide_all, make_and_search, ready_copy, review_of }
 import ./review { Review }
 
 test "a spelled-out name is one case, though it has someone's initials in it" {
@@ -95,4 +95,20 @@ test "whoever's initials are in a spelled-out name, it's one case, and its owner
         == [(before.size, spelled.size, [Label.person(0)])]
     }
   }
+}
+
+test "the rest of a number is offered across a page's heading" {
+  expect ready_copy("25 It is 12345678901234, or 12345\nPage\n 1 678901234.")
+    == "25 It is [Account 1], or [Account 1]\nPage\n 1 [SSN 1]."
+}
+
+test "what only stands beside a hidden name or number isn't the rest of one" {
+  expect ready_copy("10 It is 4111 1111 1111\n11 1111.") == "10 It is [Account 1]\n11 [Account 1]."
+  expect ready_copy("Robert's car", "person: Robert Lee\nperson: Jo Roberts") == "[Person 1]'s car"
+  expect finished("I met Tom. Alvarez left.", every_kind, 255).queue.size() == 2
+}
+
+test "a number is offered whole, though pieces that I kept cover all of it" {
+  state = finished("It is 12345678901234, or 1\n> 2345678901-234", every_kind, 255)
+  expect state.queue.cases.value.last()?.choices == [:identifier(:account, 0)]
 }

@@ -1,10 +1,11 @@
 // Searches the written copies for anything that was missed.
 import ./cases { Case, Document, Finder, Finding, Label }
+import ./identifiers
 import ./lookalikes { Lookalikes }
 import ./queue { Decision, Queue }
-import ./redaction { Redaction, Stretch }
+import ./redaction { Redaction }
 import ./span { Span }
-import ./transcript { Passage, Transcript }
+import ./transcript { Passage, Splice, Transcript }
 
 spec fn has_moved(findings: [Finding], found: [Finding], bytes: Int) -> Bool {
   every finding in found {
@@ -48,26 +49,63 @@ fn search_passage(
   })
 }
 
-// Returns the parts of hidden numbers that run from one page to the next, which may be in different
-// stretches if the heading has a label. Each stretch reads the same in the original as in the copy.
-fn search_page_breaks(loose: Lookalikes, original: Str, stretches: [Stretch]) -> List<Finding> {
-  source = Transcript.new(original)
-  passages = stretches.map(stretch => source.passage(stretch.span.start, stretch.span.end))
+// What a copy leaves out of its original. Each label's places are in order.
+type Hidden { original: Str, bytes: List<Bool>, places: Map<Text, List<Span>> }
+
+fn Hidden.new(original: Str, redactions: [Redaction]) -> Hidden {
+  var places = Map<Text, List<Span>>()
+  for item in redactions { places.get_or_insert(item.label, []).push(item.span) }
+  for _, edit spans in places { spans.sort_by(span => span.start) }
+  Hidden { original, bytes: redaction.hidden_bytes(original.size, redactions), places }
+}
+
+fn Hidden.touches(self, span: Span) -> Bool { @bytes[span.start..span.end].has(true) }
+
+fn Hidden.has_label_in(self, span: Span, label: Label) -> Bool {
+  places = @places.get(label.stand_in()) else return false
+  places.get(places.partition_point(place => place.end <= span.start)) is some(next)
+    and next.start < span.end
+}
+
+// Returns whether the copy still has a letter or digit of what was found in the original.
+fn Hidden.leaves_some_of(self, finding: Finding) -> Bool {
+  // A number that's hidden as itself may fit again with a digit beside it, such as a line's 11.
+  label = finding.choices[0]
+  if label is :identifier(_, _) and @has_label_in(finding.span, label) { return false }
+  finding.parts(@original).any(part => identifiers.adds_something(@original, part, @bytes))
+}
+
+// Returns the parts of hidden numbers that run from one page to the next.
+fn search_page_breaks(loose: Lookalikes, splices: [Splice]) -> List<Finding> {
   var parts = List<Finding>()
-  for splice in source.splices(passages) {
+  for splice in splices {
     for whole in loose.find_numbers(splice.whole()) {
+      description = cases.at_page_break(whole.description)
       for part in splice.parts_of(whole.span, whole.own_digits) {
-        parts.push(Finding {
-          ..whole,
-          span: part.span,
-          own_digits: part.own_digits,
-          description: cases.at_page_break(whole.description),
-        })
+        parts.push(Finding { ..whole, span: part.span, own_digits: part.own_digits, description })
       }
     }
   }
 
   parts
+}
+
+// Returns the names and numbers in pieces that a heading or a label parts in the copy. They're
+// looked for in the original, where they're still whole.
+fn search_parted(loose: Lookalikes, original: Str, redactions: [Redaction]) -> List<Finding> {
+  hidden = Hidden.new(original, redactions)
+  source = Transcript.new(original)
+  speeches = source.speeches()
+  var findings = search_page_breaks(loose, source.splices(speeches))
+  for speech in speeches {
+    if not hidden.bytes[speech.start..speech.end()].has(true) { continue }
+    for found in loose.find_numbers(speech) + loose.find_split_names(speech) {
+      span = found.span.moved_by(speech.start)
+      if hidden.touches(span) { findings.push(Finding { ..found, span }) }
+    }
+  }
+
+  findings.filter(finding => hidden.leaves_some_of(finding))
 }
 
 fn search_copy(
@@ -98,8 +136,8 @@ fn search_copy(
   source = Transcript.new(written)
   stretches = redaction.stretches(original, redactions, marks)
 
-  // These come first, since a part that waited until the other was hidden wouldn't be found again.
-  var findings = search_page_breaks(loose, original, stretches)
+  // These come first, so that what's left of one isn't offered as something else.
+  var findings = search_parted(loose, original, redactions)
   for done, stretch in stretches {
     invariant every earlier in stretches[..done] {
       any search_passage(_, _, _, _, place) returned _ { place == earlier.span }
@@ -114,40 +152,65 @@ fn search_copy(
 
 // Keeping an email address doesn't excuse a name inside it, so names and identifiers count apart.
 // Passing over a possible name excuses nothing.
-spec fn keeps(case: Case, decision: Decision, document: Size, is_name: Bool, at: Int) -> Bool {
+spec fn keeps(decided: Queue, position: Size, document: Size, is_name: Bool, span: Span) -> Bool {
+  case = decided.cases.value.get(position) else return false
   case.document == document
-    and decision == :kept
-    and if is_name { case.is_name() } else { case.is_identifier() }
-    and case.span.start <= at < case.span.end
+    and decided.decisions[position] == :kept
+    and (if is_name { case.is_name() } else { case.is_identifier() })
+    and case.span.holds(span)
 }
 
-spec fn is_kept(decided: Queue, document: Size, is_name: Bool, at: Int) -> Bool {
-  any position in 0..decided.decisions.size {
-    keeps(decided.cases.value[position], decided.decisions[position], document, is_name, at)
+spec fn is_kept(decided: Queue, document: Size, is_name: Bool, span: Span) -> Bool {
+  any position in 0..decided.decisions.size { keeps(decided, position, document, is_name, span) }
+}
+
+// For each byte of an original, returns how far one case reaches from there that the user chose to
+// keep as a name, or else as an identifier.
+fn kept_reach(decided: Queue, document: Size, is_name: Bool) -> Map<Int, Size> {
+  claim every span: Span {
+    (span.end <= (result.get(span.start) else 0)) == is_kept(decided, document, is_name, span)
   }
-}
 
-// Marks the bytes of an original that the user chose to keep as names, or else as identifiers.
-fn kept_bytes(decided: Queue, document: Size, is_name: Bool, size: Size) -> List<Bool> {
-  claim result.size == size
-  claim every at in 0..size { result[at] == is_kept(decided, document, is_name, at) }
-
-  var kept = List.filled(size, false)
+  var reach = Map<Int, Size>()
   for position, case in decided.cases.value {
+    invariant every span: Span {
+      (span.end <= (reach.get(span.start) else 0))
+        == any done in 0..position { keeps(decided, done, document, is_name, span) }
+    }
+
     if case.document == document
         and decided.decisions[position] == :kept
         and (if is_name { case.is_name() } else { case.is_identifier() }) {
-      kept[case.span.start..case.span.end].fill(true)
+      extend_reach(edit reach, case.span)
     }
   }
 
-  kept
+  reach
 }
 
-spec fn is_excused(finding: Finding, decided: Queue, document: Size) -> Bool {
-  every at in finding.span.start..finding.span.end {
-    is_kept(decided, document, finding.choices[0] is :person(_), at)
+fn extend_reach(edit reach: Map<Int, Size>, kept: Span) {
+  claim every at: Int {
+    (reach.get(at) else 0) == extended(old reach, kept, kept.end, at)
   }
+
+  for next in kept.start..kept.end {
+    invariant every at: Int {
+      (reach.get(at) else 0) == extended(old reach, kept, next, at)
+    }
+
+    reach[next] = max(reach.get(next) else 0, kept.end)
+  }
+}
+
+// The reach from a byte, once those of `kept` up to `done` reach at least to its end.
+spec fn extended(reach: Map<Int, Size>, kept: Span, done: Int, at: Int) -> Size {
+  earlier = reach.get(at) else 0
+  if kept.start <= at < done { max(earlier, kept.end) } else { earlier }
+}
+
+// Keeping each piece of something isn't keeping the whole, which was never offered.
+spec fn is_excused(finding: Finding, decided: Queue, document: Size) -> Bool {
+  is_kept(decided, document, finding.choices[0] is :person(_), finding.span)
 }
 
 // Returns the findings to ask about. Of two that overlap, the later waits for the next search.
@@ -157,8 +220,8 @@ fn unexcused(findings: [Finding], decided: Queue, document: Size, size: Size) ->
     findings.has(finding) and not is_excused(finding, decided, document)
   }
 
-  as_name = kept_bytes(decided, document, true, size)
-  as_identifier = kept_bytes(decided, document, false, size)
+  as_name = kept_reach(decided, document, true)
+  as_identifier = kept_reach(decided, document, false)
   var is_reported = List.filled(size, false), found = List<Finding>()
   for finding in findings {
     invariant if found.is_empty() {
@@ -166,12 +229,13 @@ fn unexcused(findings: [Finding], decided: Queue, document: Size, size: Size) ->
     }
 
     Span { start, end } = finding.span
-    kept = if finding.choices[0] is :person(_) { as_name[..] } else { as_identifier[..] }
-    prove if end <= size {
-      is_excused(finding, decided, document) == every at in start..end { kept[at] }
+    reach = if finding.choices[0] is :person(_) {
+      as_name.get(start)
+    } else {
+      as_identifier.get(start)
     }
 
-    if not kept[start..end].has(false) or is_reported[start..end].has(true) { continue }
+    if end <= (reach else 0) or is_reported[start..end].has(true) { continue }
     is_reported[start..end].fill(true)
     found.push(finding)
   }
