@@ -67,6 +67,8 @@
 - Initials have to be capitals. One initial alone isn't a case.
 - The search of the copies looks inside words for names of 4 letters or more, and for misspellings of
   those with 5 or more. A misspelling has to begin with a capital.
+- Two letters with a period between them may be initials even if they spell a name. So may two or three
+  that run on into other single capitals.
 - The pieces of a spelled-out name or a regrouped number may be 4 bytes apart. Where a line breaks,
   white space and a line number don't count toward that.
 - A date needs a day, a month and a year, and months are in English. Beside a month's name, a year of

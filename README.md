@@ -126,13 +126,18 @@ These aren't found, so listen for them yourself:
 
 ### Spelled-out names and regrouped numbers
 
-A piece of a spelled-out name, or of a hidden number in another grouping, may be offered as something
-else, as "678901234" is in "12345 678901234". Whatever you decide about it, if a letter or digit is left, W
-offers the whole as that person or number. If you hide both, the copy has both labels. For just one, go
+The letters inside a listed name that's spelled out, as in "S-M-I-T-H", aren't anyone's initials. W offers
+the name as one case.
+
+A piece of such a name, or of a hidden number in another grouping, may still be offered as something
+else, as "678901234" is in "12345 678901234". Whatever you decide about it, if a letter or digit is left,
+W offers the whole as that person or number. If you hide both, the copy has both labels. For just one, go
 back and keep the piece.
 
 Where the rule stops:
 
+- Initials that take in all of a name's letters, as "J.A.L." does those of Al, are still offered. So are
+  those that only spell two or three letters by chance, as "T.A., N.N." does Ann.
 - The pieces may be 4 bytes apart, not counting the white space and line number where a line breaks.
 - A number has to have 7 digits or more, and be a phone, account or Social Security number.
 - A name isn't followed across a page's heading, and nothing is across a speaker's mark.

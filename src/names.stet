@@ -684,10 +684,71 @@ pub fn Index.each_run(self, passage: Passage, visit: fn([Word])) {
   visit(all[start..])
 }
 
+fn Search.is_letter(self, at: Size) -> Bool { @words[at].key.char_count() == 1 }
+
+// Returns how many letters a listed name has, if one is spelled out from this word on.
+fn Search.spelled_out_size(self, at: Size) -> Size? {
+  if not (words.is_capitalized(@written(at)) and @is_letter(at)) { return none }
+  size = (try @index.spellings.split_name(@passage, @words[at..])).piece_count
+  if not @words[at..at + size].all(word => word.key.char_count() == 1) { return none }
+
+  // Neither "Tom A., L. Smith" nor "J O'Brien" spells anything.
+  is_initial = size == 2 and @after(at).starts_with(".")
+  if is_initial or @is_before_apostrophe(at + size - 1) { none } else { size }
+}
+
+// Returns whether a short name's letters run on into others that spell nothing, as those of Ann do
+// in "T.A., N.N.". Each of `spelled` says whether that word is in some spelled-out name.
+fn Search.is_chance_spelling(self, start: Size, end: Size, spelled: [Bool]) -> Bool {
+  if end - start >= pieces.min_inner_bytes { return false }
+  phrase = @passage.text[@words[start].span.start..@words[end - 1].span.end]
+  has_space = phrase.char_list().any(char => char.is_space())
+  [(start, start - 1), (end, end)].any(((after_gap, neighbor)) => {
+    @gap_before(after_gap) is some(gap)
+      and gap.mark != :comma
+      and (has_space or not (gap.has_space or gap.has_line_break))
+      and @is_letter(neighbor)
+      and @may_be_initials(neighbor)
+      and not spelled[neighbor]
+  })
+}
+
+// Marks each word that goes on with a spelled-out name, and so all of "L-E-E" but the L.
+fn Search.later_letters(self) -> List<Bool> {
+  var spelled = List.filled(@words.size, false), found = List<(Size, Size)>()
+  for start in 0..@words.size {
+    end = start + (@spelled_out_size(start) else continue)
+    spelled[start..end].fill(true)
+    found.push((start, end))
+  }
+
+  var marks = List.filled(@words.size, false)
+  for (start, end) in found {
+    if not @is_chance_spelling(start, end, spelled) { marks[start + 1..end].fill(true) }
+  }
+
+  marks
+}
+
+// Returns a match that has all of any spelled-out name that it reaches. The others are left whole
+// for the search of the copies.
+fn Search.match_parting_no_name(self, at: Size, later_letters: [Bool]) -> Match? {
+  if later_letters[at] { return none }
+  var found = try @match_at(at)
+  while later_letters.get(found.trail.next_word) == true {
+    end = found.trail.next_word - 1
+    if end == at { return none }
+    found = try Search { ..self, words: @words[..end] }.match_at(at)
+  }
+
+  found
+}
+
 fn Search.mentions(self) -> List<Mention> {
+  later_letters = @later_letters()
   var mentions = List<Mention>(), at = 0
   while at < @words.size {
-    found = @match_at(at) else {
+    found = @match_parting_no_name(at, later_letters) else {
       at += 1
       continue
     }

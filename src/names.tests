@@ -286,3 +286,13 @@ test "a time's letters don't settle a shared surname, and aren't taken for a mid
   expect marked("at 9 P.M. Lee", list) == "at 9 P.M. <Lee|surname|1,2>"
   expect marked("by P.M. Lee", list) == "by <P.M. Lee|with_middle_name|1,2>"
 }
+
+test "initials that spell a short name only by chance are still initials" {
+  list = "person: Tom Alvarez\nperson: Nina North\nperson: Lee O'Brien\nperson: Zed; Al; Ann; Jo"
+  expect marked("T.A., N.N.", list) == "<T.A.|initials|1>, <N.N.|initials|2>"
+  expect marked("Tom A., L. O'Brien", list)
+    == "<Tom A.|name_and_initial|1>, <L. O'Brien|initial_and_surname|3>"
+  expect marked("J O'Brien", list) == "J <O'Brien|surname|3>"
+  spelled = each("A-N-N", "A N N T O M", "A N N I said", "A-N-N's")
+  expect marked(spelled, list) == spelled
+}

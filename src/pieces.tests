@@ -91,8 +91,11 @@ test "whoever's initials are in a spelled-out name, it's one case, and its owner
     for before in ["it is ", "{name}, ", "{letters[0]}ndy "] {
       state = finished("{before}{spelled}; yes", list, 0)
       asked = state.queue.cases.value.filter(case => case.span.end > before.size)
-      expect asked.map(case => (case.span.start, case.span.size(), case.choices))
-        == [(before.size, spelled.size, [Label.person(0)])]
+
+      // Hyphenated at each line's end, it's a word, which makes one name with the first name.
+      start = if spelled.has('\n') and before.ends_with("ndy ") { 0 } else { before.size }
+      expect asked.map(case => (case.span.start, case.span.end, case.choices))
+        == [(start, before.size + spelled.size, [Label.person(0)])]
     }
   }
 }
