@@ -489,3 +489,17 @@ test "a box or an account in groups doesn't leave the end of an identifier that 
     }
   }
 }
+
+test "ordinary streets with small words, periods or a short ending" {
+  address = each(
+    "100 Ponce de Leon Avenue",
+    "12 Isle of Wight Road",
+    "12 Lewis and Clark Trail",
+    "1200 Dr. Martin Luther King Jr. Drive",
+    "12 Gen. Lee Road",
+    "4410 N.W. Maple Avenue",
+    "4410 Maple Pkwy",
+    "12 Elm Street, Apt. No. 4",
+  )
+  expect phrases_in("At {address}.") == [address]
+}

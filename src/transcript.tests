@@ -543,3 +543,10 @@ test "a part at the end of line 1 makes no other identifier with the next line's
   expect ready_copy("25  it is 1234\n\n  Page 13\n\n 1  5678 9012\n 2  as I said")
     == "25  it is [Account 1]\n\n  Page 13\n\n 1  [Account 1]\n 2  as I said"
 }
+
+test "addresses with long names, titles and a numbered apartment" {
+  text = " 5   At 100 Ponce de Leon Avenue, then at 1200 Dr. Martin\n 6   Luther King, Jr. Drive, then at 4410 N.W. Maple Pkwy, Apt.\n 7   No. 4, since May.\n"
+  expect review_of([text], every_kind).queue.size() == 3
+  expect ready_copy(text)
+    == " 5   At [Address 1], then at [Address 2]\n 6   [Address 2], then at [Address 3]\n 7   [Address 3], since May.\n"
+}
