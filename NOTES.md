@@ -5,6 +5,8 @@
   "4111 1111" and then "9 1111 1111"? For now you're asked about both, since either may be the real one.
 - Does the rule on sequence also cover digits before an identifier, as in a line that begins
   "1 555-010-0199"? For now they stay, as the ticket's case 8 has the 5 of a file's first line do.
+- Is "12 Elm Street and Oak Avenue" one street, and is "3 March 2019 the Supreme Court"? The rules on long
+  names would allow both. For now they aren't, so that "12 Elm Street" and the date keep their labels.
 
 ## Rules that must always hold
 1. No character of a phrase that I hid survives at that place in the copy, and nothing else in the

@@ -120,6 +120,7 @@ These aren't found, so listen for them yourself:
 - An account number that has spaces but isn't in groups of four, and the last four digits of a number
   alone.
 - A date that's all in words, has a range of days, or is written "1984 March 3".
+- A street in lower case, such as "12 elm street".
 - A street with no word such as Street or Road at its end, as with Broadway.
 - An address that ends in the words "The Court", in any case, since that's the judge. A real "4 The
   Court" is found only with an apartment after it.
@@ -197,6 +198,31 @@ And these aren't asked about whole. H would add just that wording, so type the n
   next line, only Cha is asked about.
 - A capitalized word beside a name goes with it, as in "Officer Linda Chavez".
 
+### Street addresses
+
+An address is a house number, a street's name, an ending such as Street, Pkwy or Hwy, and any apartment.
+It's one case, across lines too.
+
+- The name has up to six words, each beginning with a capital or a digit.
+- "de", "del", "la", "of", "the" and "and" may stand among them, but not first or last. They count toward
+  the six.
+- Words of one or two letters may have a period, and so may Gen., Rev., N.E., N.W., S.E. and S.W. A comma
+  may come before Jr.
+- "No." or "Number" may come before an apartment's number, as in "Apt. No. 4".
+
+Where the rules stop:
+
+- A street in lower case isn't found, and nor is one with another small word or another abbreviation, such
+  as "12 Capt. Cook Road".
+- Once a street could have ended, "and", "the" or a period ends it. So only "12 Elm Street" is offered of
+  "12 Elm Street and Oak Avenue", and "12 Mount St" of "12 Mount St. Helens Road". It does go on past
+  "of the", Jr., and a Dr. or St. that has only directions, Gen. or Rev. before it.
+- In a name of five or six words, or one with a small word, a number has to follow Route or be the last
+  word. Elsewhere it's taken for another address's house number, or a date's year.
+- With no word such as Apt before it, "No." or "Number" needs its capital and a digit after it, and can't
+  follow a period.
+- "Apt. No. 4" and "Apt. 4", or "N.W." and "NW", get different labels.
+
 ### Accounts in groups, and post office boxes
 
 These are found across line breaks too:
@@ -244,9 +270,9 @@ Where the rule stops:
   twice after its @ isn't found.
 - Digits that only look like a line number stay, such as the 1 of "1 555-010-0199" at a line's start.
   So do any words between them and a house number, such as the "12 Route" of "12 Route 9 Access Road".
-- If you look for addresses, a line number and words such as "Then Lane" or "This Court" are offered
-  as one. Keep it, and the search of the copies asks about any name in it. A listed Lane with a first
-  name, an initial or a title is offered as the person.
+- If you look for addresses, a line number and words such as "Then Lane" or "In the Trial Court" are
+  offered as one. Keep it, and the search of the copies asks about any name in it. A listed Lane with a
+  first name, an initial or a title is offered as the person.
 
 ### Pages' headings
 

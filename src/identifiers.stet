@@ -32,7 +32,7 @@ const months: List<Text> = [
 const street_types: List<Text> = [
   "street", "st", "avenue", "ave", "road", "rd", "boulevard", "blvd", "lane", "ln", "drive", "dr",
   "court", "ct", "place", "pl", "way", "terrace", "circle", "square", "parkway", "highway", "close",
-  "crescent", "trail",
+  "crescent", "trail", "pkwy", "hwy",
 ]
 
 const directions: List<Text> = [
@@ -41,7 +41,14 @@ const directions: List<Text> = [
 ]
 
 const unit_types: List<Text> = ["apartment", "apt", "suite", "ste", "unit", "flat"]
-const max_street_name_words = 4
+const joining_words: List<Text> = ["de", "del", "la", "of", "the", "and"]
+const street_titles: List<Text> = ["gen", "rev"]
+const dotted_directions: List<Text> = ["N.E", "N.W", "S.E", "S.W"]
+const ordinal_endings: List<Text> = ["st", "nd", "rd", "th"]
+const max_street_name_words = 6
+
+// A name of no more words than this, and with no joining word, may have any numbers in it.
+const max_plain_name_words = 4
 
 // ITU-T E.164 allows 15 digits.
 const min_phone_digits = 8
@@ -318,7 +325,7 @@ fn month_end(text: Str, start: Size) -> Size? {
 
 fn day_end(text: Str, start: Size) -> Size? {
   end = try digits_end(text, start, 1, 2)
-  listed_word_end(text, end, ["st", "nd", "rd", "th"]) else end
+  listed_word_end(text, end, ordinal_endings) else end
 }
 
 // Matches what stands between two parts of a date, which may be nothing or have some of `fillers`.
@@ -363,13 +370,23 @@ fn door_number_end(text: Str, start: Size) -> Size? {
   }
 }
 
-// Matches ", Apt. 4B" or " #12" after a street.
+// Matches "No." or "Number", with any blanks or line break after it.
+fn number_word_end(text: Str, start: Size) -> Size? {
+  end = try listed_word_end(text, start, ["no", "number"])
+  box_word_end(text, end, ".") else line_break_end(text, end) else run_end(text, end, is_blank)
+}
+
+// Matches ", Apt. 4B", ", Suite No. 2", ", No. 2" or " #12" after a street.
 fn unit_end(text: Str, start: Size) -> Size? {
   var at = try space_end(text, start)
   if listed_word_end(text, at, unit_types) is some(end) {
     at = try space_end(text, end)
+    at = number_word_end(text, at) else at
   } else if text.get(at) != '#' {
-    return none
+    // With no word such as Apt, "no" may be an answer, or begin the next sentence.
+    if text[start..at].trim() == "." or not words.is_capitalized(text[at..]) { return none }
+    at = try number_word_end(text, at)
+    if not is_digit_at(text, at) { return none }
   }
 
   if text.get(at) == '#' { at += 1 }
@@ -405,16 +422,89 @@ fn ends_in_the_court(phrase: Str) -> Bool {
     and words.gap_of(phrase[first.span.end..second.span.start]) is not none
 }
 
-// Matches a house number, a few capitalized words, and a word such as Street.
-fn address_end(text: Str, start: Size) -> Size? {
-  var at = try house_number_end(text, start), end: Size? = none, has_street_type = false
-  if text.get(at) is some('.' | ',') { return none }
-  for count in 0..=max_street_name_words {
-    word = space_end(text, at) else break
-    at = run_end(text, word, char => is_word_char(char) or words.is_apostrophe(char))
-    if count > 0 and listed_word_end(text, word, street_types) is some(type_end) {
-      has_street_type = true
+fn street_word_end(text: Str, start: Size) -> Size {
+  dotted = dotted_directions.first_where(direction => text[start..].starts_with(direction)) else ""
+  run_end(text, start + dotted.size, char => is_word_char(char) or words.is_apostrophe(char))
+}
 
+fn is_listed(word: Str, listed: [Text]) -> Bool { listed_word_end(word, 0, listed) == word.size }
+
+// "5th" is a word.
+fn is_number(word: Str) -> Bool {
+  end = run_end(word, 0, char => char.is_digit())
+  end > 0 and not is_listed(word[end..], ordinal_endings)
+}
+
+// A number in a long name is likelier to be another identifier's, as in "3 March 2019 the Supreme
+// Court" or "2019 Anna Alvarez of 12 Elm Street".
+fn has_stray_number(name: [Str]) -> Bool {
+  for at, word in name {
+    before = name.get(at - 1) else ""
+    is_the_streets = before.equals_no_case_ascii("route")
+      or (at == name.size - 1
+        and not joining_words.has(before)
+        and not is_listed(before, street_types))
+    if is_number(word) and not is_the_streets { return true }
+  }
+
+  false
+}
+
+// Returns whether these words can be all that's between a house number and a street's ending.
+fn is_street_name(name: [Str]) -> Bool {
+  if joining_words.has(name.last() else return false) { return false }
+  is_plain = name.size <= max_plain_name_words and not name.any(word => joining_words.has(word))
+  is_plain or not has_stray_number(name)
+}
+
+// Returns whether the street could have ended among these words. The Dr of "Rev. Dr. King Drive" or
+// the St of "East St. Louis Avenue" doesn't count.
+fn has_ending(name: [Str]) -> Bool {
+  for at in 1..name.size {
+    is_title = is_listed(name[at], ["dr", "st"]) and name[..at].all(word => {
+      is_listed(word, directions) or is_listed(word, street_titles) or dotted_directions.has(word)
+    })
+
+    is_type = listed_word_end(name[at], 0, street_types) is not none
+    if is_type and not is_title and not joining_words.has(name[at - 1]) { return true }
+  }
+
+  false
+}
+
+// Returns whether a street's name may go on with `word`. `mark` is what came just after its last
+// one.
+fn may_go_on(name: [Str], mark: u8, word: Str) -> Bool {
+  last = name.last() else return mark is not '.' | ',' and not joining_words.has(word)
+
+  // "12 West St" only goes on as a title does.
+  if name.size > 1
+      and is_listed(last, ["dr", "st"])
+      and (mark is '.' | ',' or joining_words.has(word)) {
+    return mark == '.' and words.is_capitalized(word) and not has_ending(name)
+  }
+
+  // These begin something else, as in "12 Elm Street and the Supreme Court".
+  if word == "and" or (word == "the" and not joining_words.has(last)) {
+    if has_ending(name) { return false }
+  }
+
+  if mark is not '.' | ',' or is_listed(word, ["jr"]) or is_listed(last, ["jr"]) { return true }
+
+  // The period of "N. Main" or "Gen. Lee" doesn't end the address.
+  is_short = last.size <= 2 and not joining_words.has(last)
+  (is_short or is_listed(last, street_titles) or dotted_directions.has(last))
+    and not has_ending(name)
+}
+
+// Matches a house number, the street's name, and a word such as Street.
+fn address_end(text: Str, start: Size) -> Size? {
+  var at = try house_number_end(text, start), end: Size? = none, name = List<Str>()
+  while name.size <= max_street_name_words {
+    word_start = space_end(text, at) else break
+    word = text[word_start..street_word_end(text, word_start)]
+    if not may_go_on(name, text[at], word) { break }
+    if listed_word_end(text, word_start, street_types) is some(type_end) and is_street_name(name) {
       // With no apartment after it, the N. of "12 Elm Street, N. Lee" isn't taken for a direction.
       if unit_end(text, direction_end(text, type_end) else type_end) is some(door_end) {
         end = door_end
@@ -423,10 +513,9 @@ fn address_end(text: Str, start: Size) -> Size? {
       }
     }
 
-    if not (words.is_capitalized(text[word..at]) or is_digit_at(text, word)) { break }
-
-    // The period of "N. Main" or "St. James" doesn't end the address.
-    if text.get(at) is some('.' | ',') and (has_street_type or at - word > 2) { break }
+    if not (words.is_capitalized(word) or is_digit_at(word, 0) or joining_words.has(word)) { break }
+    name.push(word)
+    at = word_start + word.size
   }
 
   end

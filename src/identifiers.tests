@@ -503,3 +503,41 @@ test "ordinary streets with small words, periods or a short ending" {
   )
   expect phrases_in("At {address}.") == [address]
 }
+
+test "a street may have a title, an ending or a number inside its name" {
+  address = each(
+    "100 Rev. Dr. Martin Luther King Jr. Drive",
+    "1200 W. Dr. Martin Luther King, Jr., Blvd",
+    "12 East St. Louis Avenue",
+    "12 Isle of St. John Road",
+    "12 Old Court of the Lions Road",
+    "12 Old Route 9 North Service Road",
+    "100 Ponce de Leon 57 Street",
+  )
+  expect phrases_in("At {address}. The Trial Court agreed.") == [address]
+}
+
+test "a street's name has at most six words, and no small word first or last" {
+  text = each(
+    "12 One Two Three Four Five Six Seven Road",
+    "12 Isle of the Sun and the Moon Road",
+    "12 de Leon Avenue",
+    "12 Isle of Road",
+    "12 Isle in Wight Road",
+    "12 Isle. Wight Road",
+    "12 elm street",
+  )
+  expect phrases_in("At {text}.") == []
+}
+
+test "a long street's name doesn't take in what's beside an identifier" {
+  for first in ["12 Old Mill Road", "12 West St", "3 March 2019", "555 010 0199"] {
+    for between in [" and ", " Anna Maria Alvarez ", " of "] {
+      expect phrases_in("At {first}{between}14 Oak Street") == [first, "14 Oak Street"]
+    }
+
+    for after in [" the Supreme Court", " and Lois Lane", " No. I did", ". No. 4 left", ", no 4"] {
+      expect phrases_in("At {first}{after}") == [first]
+    }
+  }
+}
