@@ -711,9 +711,11 @@ fn with_own_digits(
 ) -> Identifier {
   reach = min(found.span.start + max_identifier_bytes, passage.text.size)
   for digits in passage.leading_digits_in(Span { start: found.span.start, end: reach }) {
-    if found.is_in_doubt(digits)
-        and with_digits(passage, found, digits.span, match_rest) is some(other)
-        and not stops_short(passage, other, found, digits.span) {
+    if found.is_in_doubt(digits) {
+      // Going on after a miss would be slow on a page of numbers. `with_other_readings` has the
+      // rest.
+      other = with_digits(passage, found, digits.span, match_rest) else break
+      if stops_short(passage, other, found, digits.span) { break }
       found = other
     }
 

@@ -193,6 +193,7 @@ fn Lookalikes.numbers_in(self, passage: Passage, text: Str) -> List<Finding> {
 
 // The best reading skips just the digits that are in sequence.
 pub fn Lookalikes.find_numbers(self, passage: Passage) -> List<Finding> {
+  if @digit_counts.is_empty() { return [] }
   var findings = @numbers_in(passage, passage.unsequenced)
   for text in [passage.unnumbered, passage.text] {
     if text != passage.unsequenced { findings.append(@numbers_in(passage, text)) }
