@@ -3,19 +3,9 @@
 import itertools
 import random
 import re
-import time
 from pathlib import Path
 
-from session import Session
-
-
-def press_all(session, steps):
-    for keys, expected in steps:
-        start = time.monotonic()
-        session.press(keys, expected)
-        print(f"{time.monotonic() - start:.2f} s until: {expected}")
-    assert session.quit("q") == 0
-
+from session import Session, press_all
 
 rng = random.Random(1)
 syllables = ["ka", "zu", "vo", "ri", "mek", "dal", "pho", "xi"]

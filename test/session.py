@@ -6,6 +6,7 @@ import select
 import struct
 import subprocess
 import termios
+import time
 
 
 class Session:
@@ -39,3 +40,11 @@ class Session:
         while self.read():
             pass
         return self.program.wait()
+
+
+def press_all(session, steps):
+    for keys, expected in steps:
+        start = time.monotonic()
+        session.press(keys, expected)
+        print(f"{time.monotonic() - start:.2f} s until: {expected}")
+    assert session.quit("q") == 0
