@@ -108,7 +108,7 @@ number in another grouping. Neither finds a name that isn't listed, which is wha
 for, or a description such as "her brother".
 
 "A.M.", "P.M." and "U.S." are offered like any other initials where they fit a listed person, even after a
-number. Keep those that are a time or a country, and take care with A, which can't tell them apart. Their
+number. Keep those that are a time or a country, and take care with the key A, which can't tell them apart. Their
 second letter never begins a name, so "9 A.M. Alvarez" isn't taken for M. Alvarez. In lower case they
 aren't initials.
 
@@ -249,8 +249,9 @@ Where the rules stop:
 
 One or two digits that stand first on a line, after any spaces and before a space or tab, may be a
 line number. A name or identifier that's whole when they're skipped is found that way, in both
-searches, with the kind and label that it has on one line. Blank lines just before the number don't
-end it. A line number stays in the copy, whether it's inside the phrase or before it. Otherwise the
+searches, with the kind and label that it has on one line. An identifier that's whole with them too goes
+by the rule on sequence, under "The lines stay as they were". Blank lines just before the number don't
+end a phrase. A line number stays in the copy, whether it's inside the phrase or before it. Otherwise the
 digits are ordinary text, so "12 Elm Street" at the start of a line is an address.
 
 Skipping never loses an identifier:
@@ -382,13 +383,15 @@ What that search finds in the text is only tested, so ready doesn't mean that no
 ## What's only tested
 
 Besides the parts named above: finding names, possible names and identifiers, line numbers, pages'
-headings and speakers' marks, refusing a file that has a label, that A and U do all that they should,
+headings and speakers' marks, lists with the surnames first, offering the rest of a piece,
+refusing a file that has a label, that A and U do all that they should,
 the lines that are printed for your list, and the screen. Drawn tests break sample names and
-identifiers at each place under any line numbers, break the identifiers by headings too, compare
-copies with their originals line by line, list a surname in many ways, add people between other steps,
-and write with a failing disk. The tests check what's written to the terminal, but no real screen
-reader has been tried. A 10 MB transcript with 100 listed people takes 1 to 4 seconds to open, and as
-long to write or to add a person. With 50,000 cases, each addition keeps about 11 MB for U.
+identifiers at each place, with line numbers and without, break the identifiers by headings too, compare
+copies with their originals line by line, list a surname in many ways, make up addresses and lists of
+witnesses, hide or keep pieces of names and numbers, add people between other steps, and write with a
+failing disk. Every pair of initials is tried. The tests check what's written to the terminal, but no real
+screen reader has been tried. A 10 MB transcript with 100 listed people takes 2 to 7 seconds to open, and
+as long to write or to add a person. With 50,000 cases, each addition keeps about 11 MB for U.
 
 ## What's checked on every run
 

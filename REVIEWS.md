@@ -1,5 +1,8 @@
 # Reviews
 
+Of the bugs below, two are still open: bug 3 of the second review, and bug 4 of the first where the next
+line has a word other than "No." or "Number". A street in lower case is now a miss that README.md lists.
+
 ## 2027-01-07, of 76dd0b4
 
 I ran the built program on a pseudo-terminal, with about 100 texts made by hand, 2,500 with names and
