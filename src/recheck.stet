@@ -193,13 +193,7 @@ fn extend_reach(edit reach: Map<Int, Size>, kept: Span) {
     (reach.get(at) else 0) == extended(old reach, kept, kept.end, at)
   }
 
-  for next in kept.start..kept.end {
-    invariant every at: Int {
-      (reach.get(at) else 0) == extended(old reach, kept, next, at)
-    }
-
-    reach[next] = max(reach.get(next) else 0, kept.end)
-  }
+  for next in kept.start..kept.end { reach[next] = max(reach.get(next) else 0, kept.end) }
 }
 
 // The reach from a byte, once those of `kept` up to `done` reach at least to its end.
