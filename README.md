@@ -220,7 +220,7 @@ Where the rules stop:
 - In a name of five or six words, or one with a small word, a number has to follow Route or be the last
   word. Elsewhere it's taken for another address's house number, or a date's year.
 - With no word such as Apt before it, "No." or "Number" needs its capital and a digit after it, and can't
-  follow a period.
+  follow a period. A case's number straight after an address is taken for an apartment's.
 - "Apt. No. 4" and "Apt. 4", or "N.W." and "NW", get different labels.
 
 ### Accounts in groups, and post office boxes
