@@ -1,37 +1,25 @@
 # Notes
 
-## Open questions
-- What if digits that aren't in sequence end one identifier, and another goes on without them, as in
-  "4111 1111" and then "9 1111 1111"? For now you're asked about both, since either may be the real one.
-- Does the rule on sequence also cover digits before an identifier, as in a line that begins
-  "1 555-010-0199"? For now they stay, as the ticket's case 8 has the 5 of a file's first line do.
-- Is "12 Elm Street and Oak Avenue" one street, and is "3 March 2019 the Supreme Court"? The rules on long
-  names would allow both. For now they aren't, so that "12 Elm Street" and the date keep their labels.
-
 ## Rules that must always hold
 1. No character of a phrase that I hid survives at that place in the copy, and nothing else in the
    file changes. The line breaks and margins that it runs across aren't part of it.
-2. A surname that two listed people share is never hidden or kept until I decide that very case.
-3. Each person has one label in all the files, and no two people have the same one in a copy.
-4. No copy is written while a case is undecided, and I'm never told that the copies are ready unless
+2. A copy has as many lines as its original, and whatever I didn't hide is on the same line.
+3. A surname that two listed people share is never hidden or kept until I decide that very case, with
+   everyone who has it on offer. A speaker's mark before it is in no case and doesn't settle it, and nor
+   does the line above in a list with the surnames first.
+4. Each person has one label in all the files, and no two people have the same one in a copy.
+5. No copy is written while a case is undecided, and I'm never told that the copies are ready unless
    they hold my latest decisions and have been searched.
-5. My originals are never changed.
-6. Everything is said in words, and never by color or position alone.
-7. A name or an identifier broken across two numbered lines is offered whole, with the label that it
-   has on one line. An identifier broken by a page's heading is offered on both pages, with that label.
-8. Taking digits for a line number, or lines for a heading, never leaves an identifier unoffered.
-9. A speaker's mark is in no case, and a shared surname after one needs its own decision, with
-   everyone who has it on offer.
-10. After I add someone, no earlier decision stands on a name that could now mean them.
-11. Adding never changes a label, loses an unaffected decision, or silently uncovers what I hid.
-12. The list's file is never changed, and no `person:` line is written in the copies' folder.
-13. A copy has as many lines as its original.
-14. Whatever I didn't hide is on the same line as in the original.
-15. Apart from what the rules call a line number, a wrapped identifier is hidden whole, with its
-    one-line label.
-16. In a list with the surnames first, each shared surname needs its own decision, with everyone who
-    has it on offer.
-17. Hiding a piece of a spelled-out name or a regrouped number never stops the rest from being offered.
+6. My originals and the list's file are never changed, and no `person:` line is written in the copies'
+   folder.
+7. Everything is said in words, and never by color or position alone.
+8. A name or an identifier that's broken across lines is offered whole, with the label that it has on one
+   line, and all of it is hidden but what the rules call a line number. An identifier that's broken by a
+   page's heading is offered on both pages, with that label.
+9. Taking digits for a line number, or lines for a heading, never leaves an identifier unoffered.
+10. After I add someone, no earlier decision stands on a name that could now mean them. Adding never
+    changes a label, loses an unaffected decision, or silently uncovers what I hid.
+11. Hiding a piece of a spelled-out name or a regrouped number never stops the rest from being offered.
 
 ## Other rules
 - People are numbered by their order in the list, so the same list gives the same labels in a later
@@ -39,6 +27,10 @@
   run, kept ones included, so an addition that ends an address's case leaves a gap in the numbers.
 - Digits just before a phone number may be taken as part of it, as in "02134 555-010-0199". It then
   gets a label of its own.
+- The rule on sequence doesn't cover digits before an identifier. They stay, as the 1 does of a line that
+  begins "1 555-010-0199".
+- If digits that aren't in sequence end one identifier, and another goes on without them, as in
+  "4111 1111" and then "9 1111 1111", both are offered.
 - A line that begins with an identifier's own digits isn't numbered, as far as that identifier goes. So
   the 07 is hidden in "06 12 34" and then "07 78".
 - A hyphen at a line's end isn't dropped to make an identifier whole with the digits below it. "123-45-"
@@ -78,11 +70,11 @@
   gets two labels.
 - An address is a house number, a street and any apartment. The town and postal code stay, and so
   does a direction such as NW with no apartment after it.
+- A long street name doesn't run past an ending with "and", or take in a date or a second address. So
+  neither "12 Elm Street and Oak Avenue" nor "3 March 2019 the Supreme Court" is one street.
 - A phone number is in a North American form, or begins with + or 0. Besides those in groups, an
   account number is any run of letters, digits and hyphens with at least 6 digits. An en dash ends the
   run.
-- On line 9, "1234 5678 9012 34" is an account, with the label that it has on one line. The 10 of the
-  next line is in no case.
 - For possible names, "I'm and its like" are I'm, I'd, I'll and I've. "Don't" is a word like any other.
   An initial is one capital, though A and I need a period. A word follows a title or an initial if
   there's only a period, white space, a line number or an email's quote marks between them.
