@@ -159,6 +159,15 @@ test "a case from the search of the copies gives way to a new one in its place" 
   expect state.ready_copy() == "so [Person 2] rang [Phone 1] as [Phone 1]"
 }
 
+test "a possible name that I passed over isn't asked again when a word of it is added" {
+  var state = review_of(["so Linda Chavez came\n"], "find: names")
+  expect state.queue.size() == 1
+  _ = state.after([:keep, :add_person("Chavez")])
+  expect state.undecided() == ["Chavez 1"]
+  _ = state.after([:hide])
+  expect state.ready_copy() == "so Linda [Person 1] came\n"
+}
+
 test "O adds a possible name as another name for someone" {
   var state = review_of(["Tommy rang. Tom Alvarez agreed.\n"], finding_names)
   expect state.undecided() == ["Tommy 0", "Tom Alvarez 1"]

@@ -13,6 +13,16 @@ test "a spelled-out name is one case, though it has someone's initials in it" {
   expect state.queue.size() == 3
 }
 
+test "a spelled-out name waits for the search of the copies, and can be kept" {
+  text = "It is S-M-I-T-H.\n"
+  var state = review_of([text], "person: Sarah Marie Smith")
+  expect state.queue.size() == 0
+  _ = make_and_search(edit state)
+  expect state.queue.size() == 1
+  state.perform(:keep)
+  expect make_and_search(edit state) == [text] and state.is_ready()
+}
+
 test "a regrouped number is offered, though a piece of it was hidden as another" {
   var state =
     review_of(["Account 12345678901234 is printed as 12345 678901234.\n"], "find: account")

@@ -87,3 +87,11 @@ test "a number hides a case as the person who was announced with it" (crowd: Cro
   _ = review.after([:choose(meant % 9), :hide])
   expect fixtures.make_and_search(edit review) == ["[Person {meant + 2}]", "[Person {meant + 2}]"]
 }
+
+test "a name in lower case is a case, and A keeps just those" {
+  var review = review_of(["Will said he will go, and will stay.\n"], "person: Will Baker")
+  expect review.queue.size() == 3
+  _ = review.after([:next, :keep, :decide_alike, :hide])
+  expect fixtures.make_and_search(edit review) == ["[Person 1] said he will go, and will stay.\n"]
+  expect review.is_ready()
+}

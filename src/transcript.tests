@@ -550,3 +550,9 @@ test "addresses with long names, titles and a numbered apartment" {
   expect ready_copy(text)
     == " 5   At [Address 1], then at [Address 2]\n 6   [Address 2], then at [Address 3]\n 7   [Address 3], since May.\n"
 }
+
+test "a date or an apartment that's written in two ways has two labels" {
+  text = "On March 3, 1984, or 3/3/1984, at 12 Elm Street, Apt. 4, or 12 Elm Street, Apt. No. 4.\n"
+  expect review_of([text], every_kind).queue.size() == 4
+  expect ready_copy(text) == "On [Date 1], or [Date 2], at [Address 1], or [Address 2].\n"
+}

@@ -1,5 +1,5 @@
 // Whole reviews in which an identifier wraps just before digits that may be a line number.
-import ./fixtures { every_kind, hide_all, ready_copy, review_of }
+import ./fixtures { every_kind, hide_all, make_and_search, ready_copy, review_of }
 
 test "a wrapped number has its one-line label, and no other number's" {
   var state = review_of(
@@ -119,6 +119,25 @@ test "an identifier's own digits are hidden on both sides of a page's heading" {
 
 test "digits are hidden if they belong to an identifier that's inside a false one" {
   expect ready_copy("Room 101 123\n45 6789") == "Room [Phone 1]\n[Phone 1]"
+}
+
+test "of the two readings of a box's number, I can hide the shorter" {
+  var state = review_of(["Write to P.O. Box\n12 345 times.\n"], every_kind)
+  expect state.queue.size() == 2
+  state.perform(:hide)
+  state.perform(:keep)
+  expect make_and_search(edit state) == ["Write to [Address 1]\n[Address 1] 345 times.\n"]
+  expect state.is_ready()
+}
+
+test "a false address that I keep has a number, and a street ends before and" {
+  start = " 4   Where?\n 5   In the Trial Court, near\n 6   "
+  var state = review_of(["{start}12 Elm Street and Oak Avenue.\n"], every_kind)
+  expect state.queue.size() == 2
+  state.perform(:keep)
+  state.perform(:hide)
+  expect make_and_search(edit state) == ["{start}[Address 2] and Oak Avenue.\n"]
+  expect state.is_ready()
 }
 
 const name_words: List<Text> = [
