@@ -2,6 +2,12 @@
 //
 // Each `…_end` function is given a position, and returns where its match from there ends.
 import unicode
+import ./identifiers/addresses
+import ./identifiers/tokens {
+  char_at, char_before, digits_end, digits_of, group_gap_end, hyphen_end, is_alphanumeric, is_blank,
+  is_digit_at, is_joining_hyphen, is_word_char, line_break_end, listed_word_end, ordinal_endings,
+  run_end, space_end, wrapped_hyphen_end,
+}
 import ./roster { Kind }
 import ./span { Span }
 import ./transcript { LeadingDigits, Passage }
@@ -29,27 +35,6 @@ const months: List<Text> = [
   "november", "december",
 ]
 
-const street_types: List<Text> = [
-  "street", "st", "avenue", "ave", "road", "rd", "boulevard", "blvd", "lane", "ln", "drive", "dr",
-  "court", "ct", "place", "pl", "way", "terrace", "circle", "square", "parkway", "highway", "close",
-  "crescent", "trail", "pkwy", "hwy",
-]
-
-const directions: List<Text> = [
-  "n", "s", "e", "w", "ne", "nw", "se", "sw", "north", "south", "east", "west", "northeast",
-  "northwest", "southeast", "southwest",
-]
-
-const unit_types: List<Text> = ["apartment", "apt", "suite", "ste", "unit", "flat"]
-const joining_words: List<Text> = ["de", "del", "la", "of", "the", "and"]
-const street_titles: List<Text> = ["gen", "rev"]
-const dotted_directions: List<Text> = ["N.E", "N.W", "S.E", "S.W"]
-const ordinal_endings: List<Text> = ["st", "nd", "rd", "th"]
-const max_street_name_words = 6
-
-// A name of no more words than this, and with no joining word, may have any numbers in it.
-const max_plain_name_words = 4
-
 // ITU-T E.164 allows 15 digits.
 const min_phone_digits = 8
 const max_phone_digits = 15
@@ -59,50 +44,6 @@ const group_size = 4
 
 // Twice the longest email address. Without a limit, a long run of hex would take quadratic time.
 const max_identifier_bytes = 512
-
-fn char_at(text: Str, at: Size) -> Char? { text.decode_char(at).map(((char, _)) => char) }
-
-fn char_before(text: Str, at: Size) -> Char? { text[..at].last_bytes(4).char_list().last() }
-
-fn is_alphanumeric(char: Char) -> Bool { char.is_digit() or words.is_letter(char) }
-
-// An en dash doesn't count, since it stands between the two ends of a range.
-fn is_joining_hyphen(char: Char) -> Bool { words.is_hyphen(char) and char != '\u{2013}' }
-
-fn hyphen_end(text: Str, start: Size) -> Size? {
-  (char, size) = try text.decode_char(start)
-  if is_joining_hyphen(char) { start + size } else { none }
-}
-
-// What a street's name and both halves of an email address are made of.
-fn is_word_char(char: Char) -> Bool {
-  is_alphanumeric(char) or is_joining_hyphen(char) or words.is_attached(char)
-}
-
-fn is_digit_at(text: Str, at: Size) -> Bool { text.get(at) is some('0'..='9') }
-
-fn run_end(text: Str, start: Size, belongs: fn(Char) -> Bool) -> Size {
-  var at = start
-  while text.decode_char(at) is some((char, size)) and belongs(char) { at += size }
-  at
-}
-
-fn is_blank(char: Char) -> Bool { char.is_space() and not words.is_line_break(char) }
-
-// Matches one line break, with the blanks around it and any quote marks after it.
-fn line_break_end(text: Str, start: Size) -> Size? {
-  at = run_end(text, start, is_blank)
-  (char, size) = try text.decode_char(at)
-  if not words.is_line_break(char) { return none }
-  next_line = at + if text[at..].starts_with("\r\n") { 2 } else { size }
-  run_end(text, next_line, next => is_blank(next) or next == '>')
-}
-
-// Matches a hyphen, and any line break after it.
-fn wrapped_hyphen_end(text: Str, start: Size) -> Size? {
-  end = try hyphen_end(text, start)
-  line_break_end(text, end) else end
-}
 
 // Matches what may stand between two groups of digits, such as ") " or a dash and a line break.
 fn separator_end(text: Str, start: Size) -> Size? {
@@ -174,13 +115,6 @@ fn phone_end(text: Str, start: Size) -> Size? {
   is_grouped = text[start] == '0' and numeric_date_end(text, start) is none
   grouped = if is_grouped { grouped_phone_end(text, start) } else { none }
   grouped else any_shape_end(text, start, phone_shapes)
-}
-
-// Matches one space or one line break.
-fn group_gap_end(text: Str, start: Size) -> Size? {
-  if line_break_end(text, start) is some(end) { return end }
-  (char, size) = try text.decode_char(start)
-  if is_blank(char) and char != '\t' { start + size } else { none }
 }
 
 // Matches an account's groups of four. The last may be shorter, and has a digit in it.
@@ -285,23 +219,6 @@ fn email_end(text: Str, start: Size) -> Size? {
   domain_end(text, at + 1, line_end)
 }
 
-fn digits_end(text: Str, start: Size, fewest: Size, most: Size) -> Size? {
-  end = run_end(text, start, char => char.is_digit())
-  if fewest <= end - start <= most { end } else { none }
-}
-
-// Matches the space between two words, with a period or a comma before it.
-fn space_end(text: Str, start: Size) -> Size? {
-  at = run_end(text, start, char => char is '.' | ',')
-  end = line_break_end(text, at) else run_end(text, at, is_blank)
-  if end > at { end } else { none }
-}
-
-fn listed_word_end(text: Str, start: Size, listed: [Text]) -> Size? {
-  end = run_end(text, start, words.is_letter)
-  if listed.any(word => word.equals_no_case_ascii(text[start..end])) { end } else { none }
-}
-
 // Matches 3/4/19, 03.04.2019 or 2019-04-03, but not the start of 06.12.34.56.78.
 fn numeric_date_end(text: Str, start: Size) -> Size? {
   first_end = try digits_end(text, start, 1, 4)
@@ -359,202 +276,6 @@ fn date_end(text: Str, start: Size) -> Size? {
   year_end(text, at) else digits_end(text, try wrapped_hyphen_end(text, at), 2, 2)
 }
 
-// Matches "4B", "C" or "B-12".
-fn door_number_end(text: Str, start: Size) -> Size? {
-  var at = start, end: Size? = none
-  loop {
-    piece_end = run_end(text, at, is_alphanumeric)
-    if piece_end - at != 1 and digits_of(text[at..piece_end]).is_empty() { return end }
-    end = piece_end
-    at = wrapped_hyphen_end(text, piece_end) else return end
-  }
-}
-
-// Matches "No." or "Number", with any blanks or line break after it.
-fn number_word_end(text: Str, start: Size) -> Size? {
-  end = try listed_word_end(text, start, ["no", "number"])
-  box_word_end(text, end, ".") else line_break_end(text, end) else run_end(text, end, is_blank)
-}
-
-// Matches ", Apt. 4B", ", Suite No. 2", ", No. 2" or " #12" after a street.
-fn unit_end(text: Str, start: Size) -> Size? {
-  var at = try space_end(text, start)
-  if listed_word_end(text, at, unit_types) is some(end) {
-    at = try space_end(text, end)
-    at = number_word_end(text, at) else at
-  } else if text.get(at) != '#' {
-    // With no word such as Apt, "no" may be an answer, or begin the next sentence.
-    if text[start..at].trim() == "." or not words.is_capitalized(text[at..]) { return none }
-    at = try number_word_end(text, at)
-    if not is_digit_at(text, at) { return none }
-  }
-
-  if text.get(at) == '#' { at += 1 }
-  door_number_end(text, at)
-}
-
-// Matches " NW" or ", N.W." after a street.
-fn direction_end(text: Str, start: Size) -> Size? {
-  at = try space_end(text, start)
-  end = run_end(text, at, char => words.is_letter(char) or char == '.')
-  if directions.has(words.letters_of(text[at..end])) { end } else { none }
-}
-
-// Matches "221B", "123-45" or "12 1/2".
-fn house_number_end(text: Str, start: Size) -> Size? {
-  var at = try digits_end(text, start, 1, 6)
-  if text.get(at) is some('A'..='Z' | 'a'..='z') { at += 1 }
-  if wrapped_hyphen_end(text, at) is some(next) {
-    is_letter = text.get(next) is some('A'..='Z')
-    at = if is_letter { next + 1 } else { try digits_end(text, next, 1, 4) }
-  }
-
-  next = group_gap_end(text, at) else at
-  half = ["½", "1/2"].first_where(written => text[next..].starts_with(written)) else return at
-  next + half.size
-}
-
-// A line number may stand between the two words.
-fn ends_in_the_court(phrase: Str) -> Bool {
-  words.split(phrase) is [.., first, second]
-    and first.key == "the"
-    and second.key == "court"
-    and words.gap_of(phrase[first.span.end..second.span.start]) is not none
-}
-
-fn street_word_end(text: Str, start: Size) -> Size {
-  dotted = dotted_directions.first_where(direction => text[start..].starts_with(direction)) else ""
-  run_end(text, start + dotted.size, char => is_word_char(char) or words.is_apostrophe(char))
-}
-
-fn is_listed(word: Str, listed: [Text]) -> Bool { listed_word_end(word, 0, listed) == word.size }
-
-// "5th" is a word.
-fn is_number(word: Str) -> Bool {
-  end = run_end(word, 0, char => char.is_digit())
-  end > 0 and not is_listed(word[end..], ordinal_endings)
-}
-
-// A number in a long name is likelier to be another identifier's, as in "3 March 2019 the Supreme
-// Court" or "2019 Anna Alvarez of 12 Elm Street".
-fn has_stray_number(name: [Str]) -> Bool {
-  for at, word in name {
-    before = name.get(at - 1) else ""
-    is_the_streets = before.equals_no_case_ascii("route")
-      or (at == name.size - 1
-        and not joining_words.has(before)
-        and not is_listed(before, street_types))
-    if is_number(word) and not is_the_streets { return true }
-  }
-
-  false
-}
-
-// Returns whether these words can be all that's between a house number and a street's ending.
-fn is_street_name(name: [Str]) -> Bool {
-  if joining_words.has(name.last() else return false) { return false }
-  is_plain = name.size <= max_plain_name_words and not name.any(word => joining_words.has(word))
-  is_plain or not has_stray_number(name)
-}
-
-// Returns whether the street could have ended among these words. The Dr of "Rev. Dr. King Drive" or
-// the St of "East St. Louis Avenue" doesn't count.
-fn has_ending(name: [Str]) -> Bool {
-  for at in 1..name.size {
-    is_title = is_listed(name[at], ["dr", "st"]) and name[..at].all(word => {
-      is_listed(word, directions) or is_listed(word, street_titles) or dotted_directions.has(word)
-    })
-
-    is_type = listed_word_end(name[at], 0, street_types) is not none
-    if is_type and not is_title and not joining_words.has(name[at - 1]) { return true }
-  }
-
-  false
-}
-
-// Returns whether a street's name may go on with `word`. `mark` is what came just after its last
-// one.
-fn may_go_on(name: [Str], mark: u8, word: Str) -> Bool {
-  last = name.last() else return mark is not '.' | ',' and not joining_words.has(word)
-
-  // "12 West St" only goes on as a title does.
-  if name.size > 1
-      and is_listed(last, ["dr", "st"])
-      and (mark is '.' | ',' or joining_words.has(word)) {
-    return mark == '.' and words.is_capitalized(word) and not has_ending(name)
-  }
-
-  // These begin something else, as in "12 Elm Street and the Supreme Court".
-  if word == "and" or (word == "the" and not joining_words.has(last)) {
-    if has_ending(name) { return false }
-  }
-
-  if mark is not '.' | ',' or is_listed(word, ["jr"]) or is_listed(last, ["jr"]) { return true }
-
-  // The period of "N. Main" or "Gen. Lee" doesn't end the address.
-  is_short = last.size <= 2 and not joining_words.has(last)
-  (is_short or is_listed(last, street_titles) or dotted_directions.has(last))
-    and not has_ending(name)
-}
-
-// Matches a house number, the street's name, and a word such as Street.
-fn address_end(text: Str, start: Size) -> Size? {
-  var at = try house_number_end(text, start), end: Size? = none, name = List<Str>()
-  while name.size <= max_street_name_words {
-    word_start = space_end(text, at) else break
-    word = text[word_start..street_word_end(text, word_start)]
-    if not may_go_on(name, text[at], word) { break }
-    if listed_word_end(text, word_start, street_types) is some(type_end) and is_street_name(name) {
-      // With no apartment after it, the N. of "12 Elm Street, N. Lee" isn't taken for a direction.
-      if unit_end(text, direction_end(text, type_end) else type_end) is some(door_end) {
-        end = door_end
-      } else if not ends_in_the_court(text[start..type_end]) {
-        end = type_end
-      }
-    }
-
-    if not (words.is_capitalized(word) or is_digit_at(word, 0) or joining_words.has(word)) { break }
-    name.push(word)
-    at = word_start + word.size
-  }
-
-  end
-}
-
-// Matches `word`, in any case, with any blanks or line break after it.
-fn box_word_end(text: Str, start: Size, word: Str) -> Size? {
-  end = start + word.size
-  if not word.equals_no_case_ascii(try text.slice(start, end)) { return none }
-  line_break_end(text, end) else run_end(text, end, is_blank)
-}
-
-fn initial_end(text: Str, start: Size, letter: Str) -> Size? {
-  end = try box_word_end(text, start, letter)
-  box_word_end(text, end, ".") else end
-}
-
-// Matches "P.O. Box 12", "PO Box #12" or "Post Office Box 12-B".
-fn box_end(text: Str, start: Size) -> Size? {
-  office_end = if box_word_end(text, start, "post") is some(end) {
-    box_word_end(text, end, "office")
-  } else {
-    initial_end(text, try initial_end(text, start, "p"), "o")
-  }
-
-  at = try box_word_end(text, try office_end, "box")
-  number = box_word_end(text, at, "#") else at
-  if is_digit_at(text, number) { door_number_end(text, number) } else { none }
-}
-
-pub fn digits_of(text: Str) -> Text {
-  var digits = ""
-  for char in text.chars {
-    if char.is_digit() { digits.push_char(char) }
-  }
-
-  digits
-}
-
 fn with_plain_marks(text: Str) -> Text {
   var plain = ""
   for char in text.chars {
@@ -592,7 +313,7 @@ fn match_end(kind: Kind, text: Str, start: Size) -> Size? {
     :ssn => any_shape_end(text, start, ssn_shapes)
     :account => account_end(text, start)
     :date => date_end(text, start)
-    :address => address_end(text, start)
+    :address => addresses.address_end(text, start)
   }
 }
 
@@ -759,7 +480,7 @@ fn begins_too_early(passage: Passage, outer: Identifier, inner: Identifier) -> B
   outer.kind == :address
     and inner.kind == :address
     and digits_of(passage.unnumbered[start..end]).is_empty()
-    and address_end(passage.text[..end], start) is none
+    and addresses.address_end(passage.text[..end], start) is none
     and date_end(passage.text, start) is none
 }
 
@@ -900,7 +621,7 @@ fn open_ended_at(rest: Str, start: Size) -> Identifier? {
   } else if iban_end(ahead, 0) is some(end) {
     (Kind.account, end)
   } else {
-    (Kind.address, try box_end(ahead, 0))
+    (Kind.address, try addresses.box_end(ahead, 0))
   }
 
   Identifier { span: Span { start, end: start + size }, kind, key: key_of(kind, ahead[..size]) }

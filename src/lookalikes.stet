@@ -1,7 +1,7 @@
 // A looser search than the first, for what that one can't see: a name that's inside a longer word,
 // misspelled or split up, and a hidden number that's written some other way.
 import ./cases { Finding, Label }
-import ./identifiers
+import ./identifiers/tokens
 import ./names
 import ./pieces { Spellings, SplitName }
 import ./roster { Roster }
@@ -42,7 +42,7 @@ pub fn Lookalikes.new(list: Roster) -> Lookalikes {
 // Adds the digits in a hidden identifier's key to what's looked for.
 pub fn Lookalikes.add_number(edit self, key: Str, label: Label) {
   :identifier(kind, _) = label else return
-  digits = identifiers.digits_of(key)
+  digits = tokens.digits_of(key)
   if kind is :email | :date | :address or digits.size < min_number_digits { return }
   @digit_counts.push_unique(digits.size)
   @digit_counts.sort()

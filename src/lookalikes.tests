@@ -1,3 +1,4 @@
+import ./identifiers
 import ./transcript { Transcript }
 
 // Returns the best finding, as its phrase, description and labels.
