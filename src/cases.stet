@@ -1,5 +1,6 @@
 // Turns what's found in the documents into cases, each with the labels that it could be given.
-import ./identifiers { Identifier }
+import ./identifiers
+import ./identifiers/matching { Identifier }
 import ./layout
 import ./names
 import ./roster { Kind, Roster }

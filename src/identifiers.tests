@@ -1,3 +1,5 @@
+import ./identifiers/matching { find_as_written, key_of }
+import ./samples { drawn_fragments }
 import ./transcript { Transcript }
 
 // Writes each identifier as <phrase|kind>.
@@ -114,11 +116,6 @@ test "only the kinds that were asked for are found" {
   expect marked("a@b.org 123-45-6789", [:ssn]) == "a@b.org <123-45-6789|ssn>"
 }
 
-test "one identifier has one key, however it's written" {
-  expect key_of(:phone, each("(555) 010-0199", "+1 555.010.\n0199")) == "5550100199"
-  expect key_of(:email, each("Ann@Example.com", "ann@\n> example.com")) == "ann@example.com"
-}
-
 test "identifiers in any text are in order, never nested, and on character boundaries" (
   a: Text,
   b: Text,
@@ -175,14 +172,8 @@ test "where the two readings disagree, both are offered" {
   expect find(source.whole(), Kind.all).map(found => found.key) == ["5554111", "4111111111111111"]
 }
 
-const fragments: List<Text> = [
-  "3 ", "12 ", "05 ", "555 ", "555-", "0199 ", "1984 ", "4111 1111 ", "123-45-", "3/4/", "March ",
-  "Elm ", "Street ", "Apt. ", "a@", "b.org ", "is ", "the ", "\n", "\n", "\n 7 ", "\n\n12 ",
-  "GB29 ", "PO Box ", "post office box ",
-]
-
 test "skipping line numbers loses nothing that's found without doing so" (picks: List<u8>) {
-  text = picks.map(pick => fragments[pick % fragments.size]).join("")
+  text = drawn_fragments(picks)
   source = Transcript.new(text)
   passage = source.whole()
   offered = find(passage, Kind.all)
@@ -199,16 +190,6 @@ test "skipping line numbers loses nothing that's found without doing so" (picks:
       if is_needed {
         expect offered.any(found => found.span.start <= at < found.span.end)
       }
-    }
-  }
-}
-
-test "no identifier begins at a word that the search passes over" (picks: List<u8>, other: Text) {
-  text = picks.map(pick => fragments[pick % fragments.size]).join("") + other
-  for word in words.split(text) {
-    at = word.span.start
-    if plain_word_end(text, at) is not none {
-      expect identifier_at(text[at..], at, Kind.all) is none
     }
   }
 }
@@ -477,7 +458,7 @@ test "what only looks like an account or a box isn't one" {
 test "a box or an account in groups doesn't leave the end of an identifier that it runs into" (
   picks: List<u8>,
 ) {
-  drawn = picks.map(pick => fragments[pick % fragments.size]).join("")
+  drawn = drawn_fragments(picks)
   for rest in [Text("555-3/4/1984"), "123-45-\n05 ", "\n13\n1 1234", drawn] {
     for (lead, other) in [("PO Box ", "an old "), ("GB29 NWBK ABCD ", "it is not that ")] {
       (text, plain) = (lead + rest, other + rest)

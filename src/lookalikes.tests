@@ -1,11 +1,11 @@
-import ./identifiers
+import ./identifiers/matching
 import ./transcript { Transcript }
 
 // Returns the best finding, as its phrase, description and labels.
 fn best_in(text: Str) -> Text? {
   var search =
     Lookalikes.new(roster.parse("person: Maria Alvarez\nperson: Tom Alvarez\nperson: Jo Lee"))
-  search.add_number(identifiers.key_of(:phone, "+1 (555) 010-0199"), :identifier(:phone, 0))
+  search.add_number(matching.key_of(:phone, "+1 (555) 010-0199"), :identifier(:phone, 0))
   source = Transcript.new(text)
   findings = search.find(source.whole())
   best = try findings.first()
