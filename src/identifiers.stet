@@ -1,12 +1,31 @@
-// Finds email addresses, phone numbers and the other kinds of identifiers.
+// Finds email addresses, phone numbers and the other kinds of identifiers, in four steps:
+//
+// 1. Scan from left to right for the longest match, with line numbers skipped and also without.
+// 2. A scan goes on from the end of each match, so a false one can take the start of a real one.
+//    Look inside each match for what it cut off.
+// 3. An account in groups or a post office box is open-ended: it ends with whatever number comes
+//    next, which may be the start of another identifier. So look for those only now.
+// 4. Settle the digits that still may be a line number or an identifier's own.
+//
+// In identifiers/, shapes.stet and addresses.stet say what each kind looks like, matching.stet
+// tries them on one text, and readings.stet decides about line numbers.
 import unicode
-import ./identifiers/matching { Identifier, open_ended_at, outermost, overlapping }
+import ./identifiers/matching { Identifier, outermost, overlapping }
 import ./identifiers/readings
 import ./identifiers/shapes
 import ./identifiers/tokens { digits_of, is_alphanumeric, run_end }
 import ./roster { Kind }
 import ./span { Span }
 import ./transcript { Passage }
+
+// Returns the identifiers in order. Two overlap only where each has something that the other lacks.
+pub fn find(passage: Passage, kinds: [Kind]) -> List<Identifier> {
+  in_order = Kind.all.filter(kind => kinds.has(kind))
+  var found = readings.find_both_ways(passage, in_order)
+  found = add_cut_off(found, passage, in_order)
+  found = add_open_ended(found, passage, in_order)
+  found.flat_map(identifier => readings.settle_doubtful_digits(passage, identifier))
+}
 
 // Returns the identifiers that begin after white space inside `outer`.
 fn starting_inside(passage: Passage, outer: Identifier, kinds: [Kind]) -> List<Identifier> {
@@ -39,9 +58,9 @@ pub fn adds_something(text: Str, span: Span, is_offered: [Bool]) -> Bool {
     .any(((at, char)) => is_alphanumeric(char) and not is_offered[span.start + at])
 }
 
-// Returns what else has to be offered, because one of `found` took its start and left its end. The
-// "101 1984" of "Room 101 1984-03-03" looks like a phone number.
-fn cut_off_by(found: [Identifier], passage: Passage, kinds: [Kind]) -> List<Identifier> {
+// Adds what one of `found` took the start of, and left the end of. The "101 1984" of
+// "Room 101 1984-03-03" looks like a phone number.
+fn add_cut_off(found: [Identifier], passage: Passage, kinds: [Kind]) -> List<Identifier> {
   text = passage.unnumbered
   var is_offered = offered_bytes(found, text.size), cut_off = List<Identifier>()
   for outer in found {
@@ -52,14 +71,7 @@ fn cut_off_by(found: [Identifier], passage: Passage, kinds: [Kind]) -> List<Iden
     }
   }
 
-  cut_off
-}
-
-// Returns whether a number, or a word that could begin an IBAN or a box, begins at `start`.
-fn may_begin_open_ended(text: Str, start: Size) -> Bool {
-  if text[start] is not '0'..='9' | 'A'..='Z' | 'p' { return false }
-  last = text.get(start - 1) else return true
-  if text[start].is_digit() { not last.is_digit() } else { not last.is_letter() }
+  outermost(found + cut_off)
 }
 
 // Returns whether `later` is only the end of a card's number and a short group, such as the 12 of
@@ -70,62 +82,42 @@ fn only_lengthens_card(text: Str, card: Span, later: Span) -> Bool {
     and digits_of(text[card.end..later.end]).size < shapes.group_size
 }
 
-// Returns what adds something to `found`.
-fn find_open_ended(
-  passage: Passage,
-  kinds: [Kind],
+// Returns the open-ended candidates that add something to `found`.
+fn worth_adding(
+  take candidates: List<Identifier>,
   found: [Identifier],
-  skips_line_numbers: Bool,
+  passage: Passage,
 ) -> List<Identifier> {
-  text = if skips_line_numbers { passage.unnumbered } else { passage.text }
-  is_offered = offered_bytes(found, text.size)
-  var added = List<Identifier>()
-  for at in 0..text.size {
-    if not may_begin_open_ended(text, at) { continue }
-    candidate = if skips_line_numbers {
-      readings.match_skipping(passage, at, rest => open_ended_at(rest, at)) else continue
-    } else {
-      readings.as_read_in(passage, text, open_ended_at(text[at..], at) else continue)
-    }
-
+  if candidates.is_empty() { return [] }
+  is_offered = offered_bytes(found, passage.text.size)
+  candidates.retain(candidate => {
     // It may begin inside another after white space, but not at the 0199 of "555-0199".
-    may_begin = not is_offered[at] or (is_offered.get(at - 1) == true and text[at - 1].is_space())
+    at = candidate.span.start
+    may_begin =
+      not is_offered[at] or (is_offered.get(at - 1) == true and passage.text[at - 1].is_space())
     lengthens_card = overlapping(found, candidate.span)
       .any(other => only_lengthens_card(passage.unnumbered, other.span, candidate.span))
-    if kinds.has(candidate.kind)
-        and may_begin
-        and not lengthens_card
-        and adds_something(passage.unnumbered, candidate.span, is_offered) {
-      added.push(candidate)
-    }
-  }
+    may_begin
+      and not lengthens_card
+      and adds_something(passage.unnumbered, candidate.span, is_offered)
+  })
 
-  outermost(added)
+  outermost(candidates)
 }
 
-// An account in groups or a box ends with whatever number comes next, which may be the start of
-// another identifier. So they're looked for after the others are `found`, and take nothing from
-// those but a line number, such as the 10 that makes a card's number of "1234 5678 9012 34" above
-// it.
-fn with_open_ended(passage: Passage, kinds: [Kind], found: [Identifier]) -> List<Identifier> {
+// Adds the accounts in groups and the boxes. They take nothing from what's `found` but a line
+// number, such as the 10 that makes a card's number of "1234 5678 9012 34" above it.
+fn add_open_ended(found: [Identifier], passage: Passage, kinds: [Kind]) -> List<Identifier> {
   firm = found.filter(
     other => other.kind != :account or not passage.is_in_line_number(other.span.end - 1)
   )
-  skipping = find_open_ended(passage, kinds, firm, skips_line_numbers: true)
-  var others = found + find_open_ended(passage, kinds, found, skips_line_numbers: false)
+  skipping = worth_adding(readings.open_ended_skipping(passage, kinds), firm, passage)
+  var others = found + worth_adding(readings.open_ended_as_written(passage, kinds), found, passage)
   others.retain(other => {
-    not overlapping(skipping, other.span).any(
-      added => added.span.start <= other.span.start and readings.replaces(passage, added, other)
-    )
+    not overlapping(skipping, other.span).any(added => {
+      added.span.start <= other.span.start and readings.replaces(passage, added, other)
+    })
   })
 
   outermost(others + skipping)
-}
-
-// Returns the identifiers in order. Two overlap only where each has something that the other lacks.
-pub fn find(passage: Passage, kinds: [Kind]) -> List<Identifier> {
-  in_order = Kind.all.filter(kind => kinds.has(kind))
-  found = readings.find_both_ways(passage, in_order)
-  with_open_ended(passage, kinds, outermost(found + cut_off_by(found, passage, in_order)))
-    .flat_map(identifier => readings.with_other_readings(passage, identifier))
 }

@@ -134,6 +134,28 @@ pub fn scan(text: Str, start: Size, match_at: fn(Size) -> Identifier?) -> List<I
   found
 }
 
+// Returns whether a number, or a word that could begin an IBAN or a box, begins at `start`.
+fn may_begin_open_ended(text: Str, start: Size) -> Bool {
+  if text[start] is not '0'..='9' | 'A'..='Z' | 'p' { return false }
+  last = text.get(start - 1) else return true
+  if text[start].is_digit() { not last.is_digit() } else { not last.is_letter() }
+}
+
+// Tries `match_at` wherever an account in groups or a box could begin, even inside the last match.
+pub fn scan_open_ended(
+  text: Str,
+  kinds: [Kind],
+  match_at: fn(Size) -> Identifier?,
+) -> List<Identifier> {
+  var found = List<Identifier>()
+  for at in 0..text.size {
+    if not may_begin_open_ended(text, at) { continue }
+    if match_at(at) is some(identifier) and kinds.has(identifier.kind) { found.push(identifier) }
+  }
+
+  found
+}
+
 // Reads all digits as ordinary text.
 pub fn find_as_written(text: Str, kinds: [Kind]) -> List<Identifier> {
   scan(text, 0, at => identifier_at(text[at..], at, kinds))

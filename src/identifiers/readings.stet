@@ -1,5 +1,9 @@
-// Chooses among the readings of digits that begin a line, which may be a line number or part of an
-// identifier.
+// Decides whether the digits that begin a line are a line number, or part of an identifier.
+//
+// `find_both_ways` first matches with all of them skipped. Those that are in sequence stay skipped,
+// and the others are in doubt. `take_in_fitting_digits` gives the identifier each of those that
+// it's also whole with, until one doesn't fit. Once every identifier has been found,
+// `settle_doubtful_digits` deals with the rest. Both try digits by `rematch_with_digits`.
 import unicode
 import ../roster { Kind }
 import ../span { Span }
@@ -10,12 +14,13 @@ import ./shapes
 import ./tokens { digits_of, is_alphanumeric, run_end }
 
 // Records the leading digits in an identifier that was found in `reading`, a text of the passage.
-pub fn as_read_in(passage: Passage, reading: Str, found: Identifier) -> Identifier {
+fn as_read_in(passage: Passage, reading: Str, found: Identifier) -> Identifier {
   Identifier { ..found, own_digits: passage.own_digits(found.span, reading) }
 }
 
-// Returns the identifier with these digits read as its own, if it's whole that way too.
-fn with_digits(
+// Matches again with one more run of digits read as the identifier's own. Returns none unless it's
+// whole that way too.
+fn rematch_with_digits(
   passage: Passage,
   found: Identifier,
   digits: Span,
@@ -53,7 +58,7 @@ fn stops_short(passage: Passage, other: Identifier, found: Identifier, digits: S
 
 // Gives an identifier the leading digits, inside it or just after it, that it's also whole with and
 // that aren't a line number. `match_rest` found it, and is given the text from its start.
-fn with_own_digits(
+fn take_in_fitting_digits(
   passage: Passage,
   take found: Identifier,
   match_rest: fn(Str) -> Identifier?,
@@ -61,9 +66,8 @@ fn with_own_digits(
   reach = min(found.span.start + max_identifier_bytes, passage.text.size)
   for digits in passage.leading_digits_in(Span { start: found.span.start, end: reach }) {
     if found.is_in_doubt(digits) {
-      // Going on after a miss would be slow on a page of numbers. `with_other_readings` has the
-      // rest.
-      other = with_digits(passage, found, digits.span, match_rest) else break
+      // Going on after a miss would be slow on a page of numbers.
+      other = rematch_with_digits(passage, found, digits.span, match_rest) else break
       if stops_short(passage, other, found, digits.span) { break }
       found = other
     }
@@ -75,13 +79,13 @@ fn with_own_digits(
 }
 
 // Matches across line numbers. `match_rest` is given each reading of the text from `start`.
-pub fn match_skipping(
+fn match_skipping(
   passage: Passage,
   start: Size,
   match_rest: fn(Str) -> Identifier?,
 ) -> Identifier? {
   if match_rest(passage.unnumbered[start..]) is some(found) {
-    return with_own_digits(passage, found, match_rest)
+    return take_in_fitting_digits(passage, found, match_rest)
   }
 
   // It may need some of the leading digits, though others are line numbers.
@@ -122,7 +126,7 @@ fn identifier_at_line_number(passage: Passage, start: Size, kinds: [Kind]) -> Id
   })
 
   if later.any(inner => begins_too_early(passage, outer, inner)) { return none }
-  with_own_digits(passage, outer, ahead => identifier_at(ahead, start, kinds))
+  take_in_fitting_digits(passage, outer, ahead => identifier_at(ahead, start, kinds))
 }
 
 pub fn identifier_skipping_at(passage: Passage, start: Size, kinds: [Kind]) -> Identifier? {
@@ -169,12 +173,25 @@ pub fn find_both_ways(passage: Passage, kinds: [Kind]) -> List<Identifier> {
   skipping + as_written
 }
 
+pub fn open_ended_as_written(passage: Passage, kinds: [Kind]) -> List<Identifier> {
+  text = passage.text
+  matching.scan_open_ended(text, kinds, at => {
+    as_read_in(passage, text, try open_ended_at(text[at..], at))
+  })
+}
+
+pub fn open_ended_skipping(passage: Passage, kinds: [Kind]) -> List<Identifier> {
+  matching.scan_open_ended(passage.unnumbered, kinds, at => {
+    match_skipping(passage, at, rest => open_ended_at(rest, at))
+  })
+}
+
 // Returns whether these digits are in another identifier that's read in the same phrase, even one
 // of a kind that isn't looked for. The phone number "123" and "6789" mustn't leave a 45 between
 // them.
-fn is_in_another(passage: Passage, found: Identifier, digits: Span) -> Bool {
+fn another_identifier_needs(passage: Passage, found: Identifier, digits: Span) -> Bool {
   Span { start, end } = found.span
-  whole = with_digits(passage, found, digits, rest => identifier_at(rest, start, Kind.all))
+  whole = rematch_with_digits(passage, found, digits, rest => identifier_at(rest, start, Kind.all))
   if whole?.span == found.span { return true }
 
   // Of those that begin further on, a phone number or an account would fit nearly any digits. And
@@ -187,18 +204,19 @@ fn is_in_another(passage: Passage, found: Identifier, digits: Span) -> Bool {
   })
 }
 
-// Deals with the digits that are still in doubt. If some end a shorter identifier of the same kind,
-// as 12 does "P.O. Box" before a 345, that's returned too.
-pub fn with_other_readings(passage: Passage, take found: Identifier) -> List<Identifier> {
+// Gives an identifier the digits still in doubt that another needs, and leaves the rest as line
+// numbers. If some end a shorter identifier of the same kind, as 12 does "P.O. Box" before a 345,
+// that's returned too.
+pub fn settle_doubtful_digits(passage: Passage, take found: Identifier) -> List<Identifier> {
   var shorter = List<Identifier>()
   start = found.span.start
   for digits in passage.leading_digits_in(found.span) {
     if not found.is_in_doubt(digits) { continue }
-    reading = with_digits(passage, found, digits.span, rest => {
+    reading = rematch_with_digits(passage, found, digits.span, rest => {
       identifier_at(rest, start, [found.kind]) else open_ended_at(rest, start)
     })
 
-    if is_in_another(passage, found, digits.span) {
+    if another_identifier_needs(passage, found, digits.span) {
       found.own_digits.push(digits.span.start - start)
       found.key = matching.key_of(found.kind, passage.said(found.span, found.own_digits))
     } else if reading is some(other) and other.kind == found.kind {
