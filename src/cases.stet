@@ -257,7 +257,7 @@ pub fn Finder.find(edit self, passage: Passage, parts: [Identifier] = []) -> Lis
   unbroken = @identifiers_in(passage)
   for identifier in unbroken {
     if not is_in_part[identifier.span.start]
-        or identifiers.adds_something(passage.unnumbered, identifier.span, is_in_part) {
+        or identifiers.adds_something(passage.unnumbered(), identifier.span, is_in_part) {
       offered.push((identifier, identifier.kind.description))
     }
   }

@@ -35,7 +35,7 @@ fn starting_inside(passage: Passage, outer: Identifier, kinds: [Kind]) -> List<I
     word_end = run_end(within, at, char => not char.is_space())
     at = run_end(within, word_end, char => char.is_space())
     if at == within.size { return inside }
-    if passage.is_in_line_number(at) and not outer.owns(at) { continue }
+    if passage.is_leading_digit(at) and not outer.owns(at) { continue }
     inner = readings.identifier_skipping_at(passage, at, kinds) else continue
 
     // The year in "March 3, 2019 District Court" is no house number.
@@ -61,7 +61,7 @@ pub fn adds_something(text: Str, span: Span, is_offered: [Bool]) -> Bool {
 // Adds what one of `found` took the start of, and left the end of. The "101 1984" of
 // "Room 101 1984-03-03" looks like a phone number.
 fn add_cut_off(found: [Identifier], passage: Passage, kinds: [Kind]) -> List<Identifier> {
-  text = passage.unnumbered
+  text = passage.unnumbered()
   var is_offered = offered_bytes(found, text.size), cut_off = List<Identifier>()
   for outer in found {
     for inner in starting_inside(passage, outer, kinds) {
@@ -96,10 +96,10 @@ fn worth_adding(
     may_begin =
       not is_offered[at] or (is_offered.get(at - 1) == true and passage.text[at - 1].is_space())
     lengthens_card = overlapping(found, candidate.span)
-      .any(other => only_lengthens_card(passage.unnumbered, other.span, candidate.span))
+      .any(other => only_lengthens_card(passage.unnumbered(), other.span, candidate.span))
     may_begin
       and not lengthens_card
-      and adds_something(passage.unnumbered, candidate.span, is_offered)
+      and adds_something(passage.unnumbered(), candidate.span, is_offered)
   })
 
   outermost(candidates)
@@ -109,7 +109,7 @@ fn worth_adding(
 // number, such as the 10 that makes a card's number of "1234 5678 9012 34" above it.
 fn add_open_ended(found: [Identifier], passage: Passage, kinds: [Kind]) -> List<Identifier> {
   firm = found.filter(
-    other => other.kind != :account or not passage.is_in_line_number(other.span.end - 1)
+    other => other.kind != :account or not passage.is_leading_digit(other.span.end - 1)
   )
   skipping = worth_adding(readings.open_ended_skipping(passage, kinds), firm, passage)
   var others = found + worth_adding(readings.open_ended_as_written(passage, kinds), found, passage)

@@ -179,10 +179,10 @@ test "skipping line numbers loses nothing that's found without doing so" (picks:
   offered = find(passage, Kind.all)
   for plain in find_as_written(text, Kind.all) {
     // An address may give up the words between a line number and its real house number.
-    may_lose_words = plain.kind == :address and passage.is_in_line_number(plain.span.start)
+    may_lose_words = plain.kind == :address and passage.is_leading_digit(plain.span.start)
     for at in plain.span.start..plain.span.end {
       is_needed = if text[at].is_digit() {
-        not passage.is_in_line_number(at)
+        not passage.is_leading_digit(at)
       } else {
         text[at].is_letter() and (not may_lose_words or at == plain.span.end - 1)
       }

@@ -6,7 +6,7 @@ import ./names
 import ./pieces { Spellings, SplitName }
 import ./roster { Roster }
 import ./span { Span }
-import ./transcript { Passage }
+import ./transcript { Passage, Reading }
 import ./words { Word }
 
 // Shorter names are one letter away from too many ordinary words.
@@ -173,8 +173,8 @@ fn Lookalikes.check_digits(self, text: Str, places: [Size], edit findings: List<
   }
 }
 
-// `text` is the passage's, with or without its line numbers.
-fn Lookalikes.numbers_in(self, passage: Passage, text: Str) -> List<Finding> {
+fn Lookalikes.numbers_in(self, passage: Passage, reading: Reading) -> List<Finding> {
+  text = passage.read_as(reading)
   var findings = List<Finding>(), places = List<Size>()
   for at, byte in text.bytes {
     if not byte.is_digit() { continue }
@@ -187,16 +187,21 @@ fn Lookalikes.numbers_in(self, passage: Passage, text: Str) -> List<Finding> {
   }
 
   @check_digits(text, places, edit findings)
-  for edit finding in findings { finding.own_digits = passage.own_digits(finding.span, text) }
+  for edit finding in findings {
+    finding.own_digits = passage.own_digits(finding.span, reading)
+  }
+
   findings
 }
 
 // The best reading skips just the digits that are in sequence.
 pub fn Lookalikes.find_numbers(self, passage: Passage) -> List<Finding> {
   if @digit_counts.is_empty() { return [] }
-  var findings = @numbers_in(passage, passage.unsequenced)
-  for text in [passage.unnumbered, passage.text] {
-    if text != passage.unsequenced { findings.append(@numbers_in(passage, text)) }
+  var findings = @numbers_in(passage, :unsequenced)
+  for other in [Reading.unnumbered, :as_written] {
+    if passage.read_as(other) != passage.read_as(:unsequenced) {
+      findings.append(@numbers_in(passage, other))
+    }
   }
 
   findings

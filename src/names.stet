@@ -587,7 +587,7 @@ fn Search.span_of(self, at: Size, trail: Trail) -> Span {
 // "Exhibit A".
 fn Search.may_end_something(self, at: Size) -> Bool {
   start = if at == 0 { 0 } else { @words[at - 1].span.end }
-  between = @passage.unnumbered[start..@words[at].span.start]
+  between = @passage.unnumbered()[start..@words[at].span.start]
   if between.trim_chars(ascii_set(" -")).bytes.last() is some('0'..='9') { return true }
   if at == 0 { return false }
   if not between.char_list().any(char => char.is_space()) { return true }

@@ -41,13 +41,13 @@ pub fn Spellings.new(list: Roster) -> Spellings {
 pub fn is_small_gap(passage: Passage, start: Size, end: Size) -> Bool {
   if end - start <= max_gap_bytes { return true }
   var size = 0, has_line_break = false
-  for char in passage.unnumbered[start..end].chars {
+  for char in passage.unnumbered()[start..end].chars {
     if not char.is_space() { size += char.utf8_size() }
     if size > max_gap_bytes { return false }
     if words.is_line_break(char) { has_line_break = true }
   }
 
-  has_line_break or passage.unnumbered[start..end] != passage.text[start..end]
+  has_line_break or passage.unnumbered()[start..end] != passage.text[start..end]
 }
 
 // Returns the longest name that two or more words spell at the start of `ahead`.

@@ -63,7 +63,7 @@ fn may_count(word: Str, has_period: Bool) -> Bool {
 
 fn follows_title_or_initial(speech: Passage, previous: Span, word: Span) -> Bool {
   before = speech.text[previous.start..previous.end]
-  between = speech.unnumbered[previous.end..word.start]
+  between = speech.unnumbered()[previous.end..word.start]
   has_period = between.starts_with(".")
   between.trim_prefix(".").char_list().all(char => char.is_space() or char == '>')
     and (is_initial(before, has_period)

@@ -1,4 +1,7 @@
 // Tells what a transcript prints in its margin from what was said. Any text can be read this way.
+//
+// *Leading digits* are one or two that stand first on a line. They only may be a *line number*:
+// that is decided for each phrase that runs across them, by the search that finds it.
 import unicode
 import ./span { Span }
 import ./words
@@ -9,42 +12,35 @@ const blanks = ascii_set(" \t")
 // Blank lines don't count.
 const max_heading_lines = 8
 
-// Digits that stand first on a line, and so may be its number. They're in sequence if the nearest
-// line above that isn't blank has such digits too, and they're the next number or 1. `follows` is
-// then where those digits start.
+// They're in sequence if the nearest line above that isn't blank has leading digits too, and
+// they're the next number or 1. `follows` is then where those digits start.
 pub data LeadingDigits { span: Span, follows: Int? }
 
-// `unnumbered` is the text with spaces over all the leading digits, and over the blank lines just
-// before them, so a position is the same in both. `unsequenced` has spaces over only those that are
-// in sequence. Each of `headings` runs from the end of a page through the number of the next one's
-// line 1.
-pub type Transcript {
-  text: Str,
-  unnumbered: Text,
-  unsequenced: Text,
-  leading_digits: List<LeadingDigits>,
-  headings: List<Span>,
+// Which leading digits are skipped: none, those that are in sequence, or all.
+pub type Reading = as_written | unsequenced | unnumbered
+
+// A text's leading digits, and its readings that skip some. Those have spaces over the digits, and
+// over the blank lines just before them, so a position is the same in every reading.
+type Numbering {
+  leading_digits: List<LeadingDigits> = [],
+  unsequenced: Text = "",
+  unnumbered: Text = "",
 }
 
-// A part of a transcript that's searched by itself. Positions in it count from `start`. `onward` is
-// its text with all that follows.
+// Each of `headings` runs from the end of a page through the number of the next one's line 1.
+pub type Transcript { text: Str, numbering: Numbering, headings: List<Span> }
+
+// A part of a transcript or a splice that's searched by itself. Positions in it count from `start`.
+// `onward` is its text with all that follows.
 pub type Passage {
   pub readonly start: Size,
   pub readonly text: Str,
-  pub readonly unnumbered: Str,
-  pub readonly unsequenced: Str,
   pub readonly onward: Str,
-  leading_digits: [LeadingDigits],
+  numbering: read Numbering,
 }
 
 // Text that runs from page to page, with the headings cut out. Positions count from its own start.
-pub type Splice {
-  text: Text = "",
-  unnumbered: Text = "",
-  unsequenced: Text = "",
-  leading_digits: List<LeadingDigits> = [],
-  pages: List<Page> = [],
-}
+pub type Splice { text: Text = "", numbering: Numbering = Numbering {}, pages: List<Page> = [] }
 
 // One page's share of a splice, which is `offset` bytes further on in the transcript.
 data Page { span: Span, offset: Size }
@@ -69,7 +65,7 @@ fn text_start(text: Str, line: Span) -> Size {
   line.end - text[line.start..line.end].trim_prefix("\u{feff}").size
 }
 
-fn line_number_in(text: Str, line: Span) -> Span? {
+fn leading_digits_of(text: Str, line: Span) -> Span? {
   start = text.bytes.skip(text_start(text, line), " ")
   end = text.bytes.skip(start, digits)
   is_number = 1 <= end - start <= words.max_line_number_digits and text.get(end) is some(' ' | '\t')
@@ -96,7 +92,12 @@ pub fn line_numbers_inside(text: Str, phrase: Span, is_name: Bool) -> List<Span>
   inside = text[phrase.start..phrase.end]
   var numbers = List<Span>()
   each_line(inside, line => {
-    found = if is_name { line_number_in_name(inside, line) } else { line_number_in(inside, line) }
+    found = if is_name {
+      line_number_in_name(inside, line)
+    } else {
+      leading_digits_of(inside, line)
+    }
+
     if line.start > 0 and found is some(number) {
       numbers.push(Span { start: line.start, end: number.end }.moved_by(phrase.start))
     }
@@ -118,7 +119,7 @@ pub fn Transcript.new(text: Str) -> Transcript {
   var leading_digits = List<LeadingDigits>(), above: Span? = none
   var headings = List<Span>(), page_end: Size? = none, lines_between = 0
   each_line(text, line => {
-    line_number = line_number_in(text, line)
+    line_number = leading_digits_of(text, line)
     has_words = not unicode.trim(text[(line_number?.end else line.start)..line.end]).is_empty()
     if line_number is some(number) {
       value = value_of(text, number)
@@ -146,38 +147,36 @@ pub fn Transcript.new(text: Str) -> Transcript {
     if has_words { margin_start = line.end }
   })
 
-  Transcript {
-    text,
-    unnumbered: unnumbered.into_text() else panic("only whole characters were replaced"),
-    unsequenced: unsequenced.into_text() else panic("only whole characters were replaced"),
+  numbering = Numbering {
     leading_digits,
-    headings,
+    unsequenced: unsequenced.into_text() else panic("only whole characters were replaced"),
+    unnumbered: unnumbered.into_text() else panic("only whole characters were replaced"),
   }
+
+  Transcript { text, numbering, headings }
 }
 
 pub fn Transcript.passage(self, start: Size, end: Size) -> Passage {
-  Passage {
-    start,
-    text: @text[start..end],
-    unnumbered: @unnumbered[start..end],
-    unsequenced: @unsequenced[start..end],
-    onward: @text[start..],
-    leading_digits: @leading_digits[..],
-  }
+  Passage { start, text: @text[start..end], onward: @text[start..], numbering: @numbering }
 }
 
 pub fn Transcript.whole(self) -> Passage { @passage(0, @text.size) }
 
+pub fn Passage.end(self) -> Size { @start + @text.size }
+
 pub fn Passage.part(self, start: Size, end: Size) -> Passage {
-  Passage {
-    start: @start + start,
-    text: @text[start..end],
-    unnumbered: @unnumbered[start..end],
-    unsequenced: @unsequenced[start..end],
-    onward: @onward[start..],
-    leading_digits: @leading_digits,
+  Passage { ..self, start: @start + start, text: @text[start..end], onward: @onward[start..] }
+}
+
+pub fn Passage.read_as(self, reading: Reading) -> Str {
+  match reading {
+    :as_written => @text
+    :unsequenced => @numbering.unsequenced[@start..@end()]
+    :unnumbered => @unnumbered()
   }
 }
+
+pub fn Passage.unnumbered(self) -> Str { @numbering.unnumbered[@start..@end()] }
 
 // Reads the text between two words. Returns none if one name couldn't run across it, whether or not
 // a line number and the blank lines before it are skipped.
@@ -185,20 +184,21 @@ pub fn Passage.gap(self, start: Size, end: Size) -> words.Gap? {
   if words.gap_of(@text[start..end]) is some(gap) { return gap }
 
   // Digits that follow a line number were said, and mustn't be taken for a second one.
-  skipped = @unnumbered[start..end]
+  skipped = @unnumbered()[start..end]
   if skipped.bytes.any(byte => byte.is_digit()) { none } else { words.gap_of(skipped) }
 }
 
-pub fn Passage.is_in_line_number(self, at: Size) -> Bool {
-  @text[at].is_digit() and @unnumbered[at] == ' '
+pub fn Passage.is_leading_digit(self, at: Size) -> Bool {
+  @text[at].is_digit() and @unnumbered()[at] == ' '
 }
 
 // Returns the leading digits in a part of the passage, in order, as far as they lie in it.
 pub fn Passage.leading_digits_in(self, part: Span) -> List<LeadingDigits> {
   place = part.moved_by(@start)
-  first = @leading_digits.partition_point(other => other.span.end <= place.start)
+  all = @numbering.leading_digits
+  first = all.partition_point(other => other.span.end <= place.start)
   var inside = List<LeadingDigits>()
-  for found in @leading_digits[first..] {
+  for found in all[first..] {
     span = found.span.within(place) else break
     inside.push(LeadingDigits { ..found, span }.moved_by(-@start))
   }
@@ -206,17 +206,17 @@ pub fn Passage.leading_digits_in(self, part: Span) -> List<LeadingDigits> {
   inside
 }
 
-// Returns how far into a phrase its leading digits are, for those that `reading` doesn't skip. That
-// is one of the passage's three texts.
-pub fn Passage.own_digits(self, phrase: Span, reading: Str) -> List<Int> {
+// Returns how far into a phrase its leading digits are, for those that `reading` doesn't skip.
+pub fn Passage.own_digits(self, phrase: Span, reading: Reading) -> List<Int> {
+  text = @read_as(reading)
   @leading_digits_in(phrase)
-    .filter(found => reading[found.span.start] != ' ')
+    .filter(found => text[found.span.start] != ' ')
     .map(found => found.span.start - phrase.start)
 }
 
 // Returns a phrase with spaces over its leading digits, apart from those that are its own.
 pub fn Passage.said(self, phrase: Span, own_digits: [Int]) -> Text {
-  var bytes = copy @unnumbered.bytes[phrase.start..phrase.end]
+  var bytes = copy @unnumbered().bytes[phrase.start..phrase.end]
   written = @text.bytes[phrase.start..phrase.end]
   for offset in own_digits {
     for at in offset..written.skip(offset, digits) { bytes[at] = written[at] }
@@ -229,7 +229,7 @@ pub fn Passage.said(self, phrase: Span, own_digits: [Int]) -> Text {
 pub fn speaker_marks(text: Str) -> List<Span> {
   var marks = List<Span>()
   each_line(text, line => {
-    start = text.bytes.skip(line_number_in(text, line)?.end else text_start(text, line), blanks)
+    start = text.bytes.skip(leading_digits_of(text, line)?.end else text_start(text, line), blanks)
     if text.slice(start, start + 3) is some("Q. " | "Q.\t" | "A. " | "A.\t") {
       marks.push(Span { start, end: start + 2 })
     }
@@ -252,8 +252,6 @@ pub fn Transcript.speeches(self) -> List<Passage> {
   speeches
 }
 
-pub fn Passage.end(self) -> Size { @start + @text.size }
-
 fn passage_holding(passages: [Passage], at: Size) -> read Passage? {
   passage = try passages.get(passages.partition_point(other => other.end() <= at))
   if passage.start <= at { passage } else { none }
@@ -263,13 +261,13 @@ fn Splice.add(edit self, page: Passage) {
   offset = page.start - @text.size
   place = Span { start: page.start, end: page.end() }
   for found in page.leading_digits_in(place.moved_by(-page.start)) {
-    @leading_digits.push(found.moved_by(@text.size))
+    @numbering.leading_digits.push(found.moved_by(@text.size))
   }
 
   @pages.push(Page { span: place.moved_by(-offset), offset })
   @text.add(page.text)
-  @unnumbered.add(page.unnumbered)
-  @unsequenced.add(page.unsequenced)
+  @numbering.unsequenced.add(page.read_as(:unsequenced))
+  @numbering.unnumbered.add(page.unnumbered())
 }
 
 // Joins the text on the two sides of each heading, as far as `passages` reach, which have to be in
@@ -293,14 +291,7 @@ pub fn Transcript.splices(self, passages: [Passage]) -> List<Splice> {
 }
 
 pub fn Splice.whole(self) -> Passage {
-  Passage {
-    start: 0,
-    text: @text[..],
-    unnumbered: @unnumbered[..],
-    unsequenced: @unsequenced[..],
-    onward: @text[..],
-    leading_digits: @leading_digits[..],
-  }
+  Passage { start: 0, text: @text[..], onward: @text[..], numbering: @numbering }
 }
 
 fn trimmed(text: Str, span: Span) -> Span? {

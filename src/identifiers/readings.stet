@@ -7,14 +7,14 @@
 import unicode
 import ../roster { Kind }
 import ../span { Span }
-import ../transcript { Passage }
+import ../transcript { Passage, Reading }
 import ./addresses
 import ./matching { Identifier, identifier_at, max_identifier_bytes, open_ended_at, overlapping }
 import ./shapes
 import ./tokens { digits_of, is_alphanumeric, run_end }
 
-// Records the leading digits in an identifier that was found in `reading`, a text of the passage.
-fn as_read_in(passage: Passage, reading: Str, found: Identifier) -> Identifier {
+// Records the leading digits in an identifier that was found in this reading.
+fn as_read_in(passage: Passage, reading: Reading, found: Identifier) -> Identifier {
   Identifier { ..found, own_digits: passage.own_digits(found.span, reading) }
 }
 
@@ -52,7 +52,7 @@ fn rematch_with_digits(
 // "4111 1111" and a 9 make an account, which is no reason to drop the rest of a card's number.
 fn stops_short(passage: Passage, other: Identifier, found: Identifier, digits: Span) -> Bool {
   if other.span.end >= found.span.end { return false }
-  dropped = digits_of(passage.unnumbered[other.span.end..found.span.end])
+  dropped = digits_of(passage.unnumbered()[other.span.end..found.span.end])
   other.kind != found.kind or (other.span.end == digits.end and not dropped.is_empty())
 }
 
@@ -84,45 +84,45 @@ fn match_skipping(
   start: Size,
   match_rest: fn(Str) -> Identifier?,
 ) -> Identifier? {
-  if match_rest(passage.unnumbered[start..]) is some(found) {
+  if match_rest(passage.unnumbered()[start..]) is some(found) {
     return take_in_fitting_digits(passage, found, match_rest)
   }
 
   // It may need some of the leading digits, though others are line numbers.
-  ahead = passage.unsequenced[start..].first_bytes(max_identifier_bytes)
-  if passage.unnumbered[start..].starts_with(ahead) or passage.text[start..].starts_with(ahead) {
+  ahead = passage.read_as(:unsequenced)[start..].first_bytes(max_identifier_bytes)
+  if passage.unnumbered()[start..].starts_with(ahead) or passage.text[start..].starts_with(ahead) {
     return none
   }
 
-  as_read_in(passage, passage.unsequenced, try match_rest(ahead))
+  as_read_in(passage, :unsequenced, try match_rest(ahead))
 }
 
 fn is_only_margin(passage: Passage, start: Size, end: Size) -> Bool {
-  not passage.unnumbered[start..end].char_list().any(is_alphanumeric)
+  not passage.unnumbered()[start..end].char_list().any(is_alphanumeric)
 }
 
 // Returns whether `outer` begins before `inner` only by mistaking a line number for its own digits.
 fn begins_too_early(passage: Passage, outer: Identifier, inner: Identifier) -> Bool {
   (start, end) = (outer.span.start, inner.span.start)
-  if not passage.is_in_line_number(start) { return false }
+  if not passage.is_leading_digit(start) { return false }
   if is_only_margin(passage, start, end) { return true }
 
   // "2 At 4410 Maple Avenue" looks like one address. In "2 Elm Street 4410 Maple Avenue",
   // "2 May 1984 Maple Avenue" or "2 4th 10 Maple Avenue", what's in between has to be hidden too.
   outer.kind == :address
     and inner.kind == :address
-    and digits_of(passage.unnumbered[start..end]).is_empty()
+    and digits_of(passage.unnumbered()[start..end]).is_empty()
     and addresses.address_end(passage.text[..end], start) is none
     and shapes.date_end(passage.text, start) is none
 }
 
 // Matches what can't do without the digits that stand first on a line, such as "12 Elm Street".
-fn identifier_at_line_number(passage: Passage, start: Size, kinds: [Kind]) -> Identifier? {
+fn identifier_at_leading_digits(passage: Passage, start: Size, kinds: [Kind]) -> Identifier? {
   end = run_end(passage.text, start, char => char.is_digit())
-  rest = passage.text[start..end] + passage.unnumbered[end..].first_bytes(max_identifier_bytes)
+  rest = passage.text[start..end] + passage.unnumbered()[end..].first_bytes(max_identifier_bytes)
   outer = Identifier { ..try identifier_at(rest, start, kinds), own_digits: [0] }
-  later = matching.scan(passage.unnumbered[..outer.span.end], end, at => {
-    identifier_at(passage.unnumbered[at..], at, kinds)
+  later = matching.scan(passage.unnumbered()[..outer.span.end], end, at => {
+    identifier_at(passage.unnumbered()[at..], at, kinds)
   })
 
   if later.any(inner => begins_too_early(passage, outer, inner)) { return none }
@@ -130,7 +130,7 @@ fn identifier_at_line_number(passage: Passage, start: Size, kinds: [Kind]) -> Id
 }
 
 pub fn identifier_skipping_at(passage: Passage, start: Size, kinds: [Kind]) -> Identifier? {
-  if passage.is_in_line_number(start) { return identifier_at_line_number(passage, start, kinds) }
+  if passage.is_leading_digit(start) { return identifier_at_leading_digits(passage, start, kinds) }
   match_skipping(passage, start, rest => identifier_at(rest, start, kinds))
 }
 
@@ -158,8 +158,8 @@ fn runs_list_together(passage: Passage, skipping: Identifier, as_written: [Ident
 // a line number never loses an identifier.
 pub fn find_both_ways(passage: Passage, kinds: [Kind]) -> List<Identifier> {
   var as_written = matching.find_as_written(passage.text, kinds)
-    .map(found => as_read_in(passage, passage.text, found))
-  if passage.unnumbered == passage.text { return as_written }
+    .map(found => as_read_in(passage, :as_written, found))
+  if passage.unnumbered() == passage.text { return as_written }
   var skipping = matching.scan(passage.text, 0, at => identifier_skipping_at(passage, at, kinds))
   skipping.retain(found => not runs_list_together(passage, found, as_written))
   as_written.retain(written => {
@@ -176,12 +176,12 @@ pub fn find_both_ways(passage: Passage, kinds: [Kind]) -> List<Identifier> {
 pub fn open_ended_as_written(passage: Passage, kinds: [Kind]) -> List<Identifier> {
   text = passage.text
   matching.scan_open_ended(text, kinds, at => {
-    as_read_in(passage, text, try open_ended_at(text[at..], at))
+    as_read_in(passage, :as_written, try open_ended_at(text[at..], at))
   })
 }
 
 pub fn open_ended_skipping(passage: Passage, kinds: [Kind]) -> List<Identifier> {
-  matching.scan_open_ended(passage.unnumbered, kinds, at => {
+  matching.scan_open_ended(passage.unnumbered(), kinds, at => {
     match_skipping(passage, at, rest => open_ended_at(rest, at))
   })
 }
