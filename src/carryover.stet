@@ -25,12 +25,14 @@ fn brought_up_to_date(finder: Finder, edit loose: Lookalikes, text: Str, case: C
     }
   }
 
-  finding = Finding { span: case.span, description: case.description, choices }
-  Case {
-    ..finder.case_for(case.document, text, finding),
+  finding = Finding {
+    span: case.span,
     line_numbers: case.line_numbers,
-    is_extra: true,
+    description: case.description,
+    choices,
   }
+
+  Case { ..finder.case_for(case.document, text, finding), is_extra: true }
 }
 
 // Returns the old cases that the first search didn't give, and that the addition doesn't affect.

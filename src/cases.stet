@@ -4,7 +4,7 @@ import ./identifiers/matching { Identifier }
 import ./layout
 import ./names
 import ./roster { Kind, Roster }
-import ./span { Span }
+import ./span { Span, all_moved_by }
 import ./transcript { Passage, Splice, Transcript }
 import ./words
 
@@ -20,12 +20,7 @@ pub type Label = person(Size) | identifier(Kind, Size)
 // A case with several choices could mean any of those people.
 pub type Choices = List<Label> where it.size > 0
 
-pub data Finding {
-  span: Span,
-  description: Text,
-  choices: Choices,
-  own_digits: List<Int> = [],  // how far into it each run is that only looks like a line number
-}
+pub data Finding { span: Span, line_numbers: List<Span>, description: Text, choices: Choices }
 
 // `phrase` is the text at `span`, on one line. A possible name has no choices, so it can't be
 // hidden.
@@ -35,7 +30,7 @@ pub data Case {
   phrase: Text,
   description: Text,
   choices: List<Label>,
-  line_numbers: List<Span> = [],  // those that it runs across, each from the start of its line
+  line_numbers: List<Span> = [],  // the digits in it that stay in the copy
   is_extra: Bool = false,         // the first search doesn't give it
   was_hidden: Bool = false,       // some of it was hidden until an addition undid that
 }
@@ -81,6 +76,21 @@ pub fn Document.first_stand_in(self) -> Span? {
 
   none
 }
+
+pub fn Finding.of_name(text: Str, span: Span, description: Str, people: [Size]) -> Finding {
+  Finding {
+    span,
+    line_numbers: transcript.line_numbers_in_name(text, span),
+    description,
+    choices: people.map(person => Label.person(person)),
+  }
+}
+
+pub fn Finding.moved_by(self, bytes: Int) -> Finding {
+  Finding { ..self, span: @span.moved_by(bytes), line_numbers: all_moved_by(@line_numbers, bytes) }
+}
+
+pub fn Finding.parts(self, text: Str) -> List<Span> { layout.parts_of(text, @span, @line_numbers) }
 
 pub fn Case.question(self) -> Question {
   Question { document: @document, span: @span, choices: @choices }
@@ -167,10 +177,9 @@ pub fn Finder.key_for(self, label: Label) -> Str? {
 }
 
 fn Finder.names_in(self, passage: Passage, start: Size, end: Size) -> List<Finding> {
-  @index.find(passage.part(start, end)).map(mention => Finding {
-    span: mention.span.moved_by(start),
-    description: mention.form.description,
-    choices: mention.people.map(person => Label.person(person)),
+  @index.find(passage.part(start, end)).map(mention => {
+    span = mention.span.moved_by(start)
+    Finding.of_name(passage.text, span, mention.form.description, mention.people)
   })
 }
 
@@ -217,8 +226,8 @@ fn Finder.parts_in(self, splices: [Splice]) -> List<Identifier> {
   var parts = List<Identifier>()
   for splice in splices {
     for whole in @identifiers_in(splice.whole()) {
-      for part in splice.parts_of(whole.span, whole.own_digits) {
-        parts.push(Identifier { ..whole, span: part.span, own_digits: part.own_digits })
+      for part in splice.parts_of(whole.span, whole.line_numbers) {
+        parts.push(Identifier { ..whole, span: part.span, line_numbers: part.line_numbers })
       }
     }
   }
@@ -251,7 +260,8 @@ pub fn Finder.find(edit self, passage: Passage, parts: [Identifier] = []) -> Lis
     if part.span.start >= passage.end() { break }
     span = part.span.moved_by(-passage.start)
     is_in_part[span.start..span.end].fill(true)
-    offered.push((Identifier { ..part, span }, at_page_break(part.kind.description)))
+    line_numbers = all_moved_by(part.line_numbers, -passage.start)
+    offered.push((Identifier { ..part, span, line_numbers }, at_page_break(part.kind.description)))
   }
 
   unbroken = @identifiers_in(passage)
@@ -267,9 +277,9 @@ pub fn Finder.find(edit self, passage: Passage, parts: [Identifier] = []) -> Lis
   for (identifier, description) in offered.sorted_by(((found, _)) => found.span.start) {
     findings.push(Finding {
       span: identifier.span,
+      line_numbers: identifier.line_numbers,
       description,
       choices: [@label_for(identifier)],
-      own_digits: identifier.own_digits,
     })
   }
 
@@ -277,20 +287,11 @@ pub fn Finder.find(edit self, passage: Passage, parts: [Identifier] = []) -> Lis
   findings
 }
 
-fn Finding.line_numbers(self, text: Str) -> List<Span> {
-  transcript.line_numbers_inside(text, @span, is_name: @choices[0] is :person(_)).filter(
-    number => not @own_digits.any(offset => number.start <= @span.start + offset < number.end)
-  )
-}
-
-pub fn Finding.parts(self, text: Str) -> List<Span> {
-  layout.parts_of(text, @span, @line_numbers(text))
-}
-
 // Every case is made here, so that whichever search found a name, and whoever that took it for,
 // nobody who is called that is left out. "Van Dijk" may be the Vandijk in the list.
 pub fn Finder.case_for(self, document: Size, text: Str, finding: Finding) -> Case {
   claim result.document == document and result.span == finding.span
+  claim result.line_numbers == finding.line_numbers
   claim every label in finding.choices { result.choices.has(label) }
   claim result.leaves_nobody_out(@list)
 
@@ -308,7 +309,7 @@ pub fn Finder.case_for(self, document: Size, text: Str, finding: Finding) -> Cas
     phrase,
     description: finding.description,
     choices,
-    line_numbers: finding.line_numbers(text),
+    line_numbers: finding.line_numbers,
   }
 }
 
@@ -322,8 +323,7 @@ pub fn Finder.cases_in(edit self, documents: [Document]) -> List<Case> {
     parts = @parts_in(source.splices(speeches))
     for speech in speeches {
       for finding in @find(speech, parts) {
-        span = finding.span.moved_by(speech.start)
-        cases.push(@case_for(number, document.text, Finding { ..finding, span }))
+        cases.push(@case_for(number, document.text, finding.moved_by(speech.start)))
       }
     }
   }

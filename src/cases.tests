@@ -76,9 +76,9 @@ fn line_numbers(text: Str) -> List<List<Text>> {
 }
 
 test "a case knows the line numbers that were skipped to find it" {
-  expect line_numbers(" 6  Tom\n 7  Alvarez, 123-45-\n\n 8  6789") == [[" 7"], [" 8"]]
-  expect line_numbers(" 8  at 4410\n 9  Maple\n10  Avenue\n11  now") == [[" 9", "10"]]
-  expect line_numbers(" 8  at P.O.\n 9  Box 12") == [[" 9"]]
+  expect line_numbers(" 6  Tom\n 7  Alvarez, 123-45-\n\n 8  6789") == [["7"], ["8"]]
+  expect line_numbers(" 8  at 4410\n 9  Maple\n10  Avenue\n11  now") == [["9", "10"]]
+  expect line_numbers(" 8  at P.O.\n 9  Box 12") == [["9"]]
   expect line_numbers("12 Elm Street") == [[]]
 }
 
@@ -89,9 +89,9 @@ test "digits that an identifier needs aren't its line numbers" {
 }
 
 test "a name runs across a line number wherever that stands in the margin" {
-  margin = each("\t7", "> 7", ">>12", "\u{a0}7")
-  expect line_numbers("Tom\n{margin}\tAlvarez") == [[margin]]
-  expect line_numbers("Tom Alva-\n 7\n 8  rez") == [[" 7", " 8"]]
+  (indent, number) = each(("\t", "7"), ("> ", "7"), (">>", "12"), ("\u{a0}", "7"))
+  expect line_numbers("Tom\n{indent}{number}\tAlvarez") == [[number]]
+  expect line_numbers("Tom Alva-\n 7\n 8  rez") == [["7", "8"]]
 }
 
 // Each is also whole without the digits that begin its second line.

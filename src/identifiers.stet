@@ -112,7 +112,8 @@ fn add_open_ended(found: [Identifier], passage: Passage, kinds: [Kind]) -> List<
     other => other.kind != :account or not passage.is_leading_digit(other.span.end - 1)
   )
   skipping = worth_adding(readings.open_ended_skipping(passage, kinds), firm, passage)
-  var others = found + worth_adding(readings.open_ended_as_written(passage, kinds), found, passage)
+  var others =
+    found + worth_adding(matching.open_ended_as_written(passage.text, kinds), found, passage)
   others.retain(other => {
     not overlapping(skipping, other.span).any(added => {
       added.span.start <= other.span.start and readings.replaces(passage, added, other)

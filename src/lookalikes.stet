@@ -78,10 +78,10 @@ fn Lookalikes.resemblance(self, word: Str) -> Resemblance {
   found
 }
 
-fn finding_for(span: Span, description: Str, people: [Size]) -> Finding {
+fn finding_for(text: Str, span: Span, description: Str, people: [Size]) -> Finding {
   var choices = people.sorted()
   choices.dedup()
-  Finding { span, description, choices: choices.map(person => Label.person(person)) }
+  Finding.of_name(text, span, description, choices)
 }
 
 // Each different word is compared with the list only once.
@@ -97,16 +97,16 @@ fn Lookalikes.remembered(edit self, word: Str) -> Resemblance {
 fn Lookalikes.check_word(edit self, text: Str, word: Word) -> Finding? {
   found = @remembered(word.key)
   if not found.holds.is_empty() {
-    return finding_for(word.span, "word holding the name", found.holds)
+    return finding_for(text, word.span, "word holding the name", found.holds)
   }
 
   if found.misspells.is_empty() or not words.is_capitalized(text[word.span.start..]) { return none }
-  finding_for(word.span, "near spelling of the name", found.misspells)
+  finding_for(text, word.span, "near spelling of the name", found.misspells)
 }
 
-fn finding_of_pieces(ahead: [Word], name: SplitName) -> Finding {
+fn finding_of_pieces(text: Str, ahead: [Word], name: SplitName) -> Finding {
   span = Span { start: ahead[0].span.start, end: ahead[name.piece_count - 1].span.end }
-  finding_for(span, "split-up name", name.people)
+  finding_for(text, span, "split-up name", name.people)
 }
 
 // Checks the first two words as one, if a line breaks between them. With no hyphen they're likely
@@ -135,7 +135,7 @@ fn Lookalikes.find_names(edit self, passage: Passage) -> List<Finding> {
   index.value.each_run(passage, run => {
     for at, word in run {
       if @spellings.split_name(passage, run[at..]) is some(name) {
-        findings.push(finding_of_pieces(run[at..], name))
+        findings.push(finding_of_pieces(passage.text, run[at..], name))
       }
 
       if @check_broken_word(passage, run[at..]) is some(finding) { findings.push(finding) }
@@ -153,7 +153,7 @@ pub fn Lookalikes.find_split_names(self, passage: Passage) -> List<Finding> {
     for at in 0..run.size {
       name = @index.spellings.split_name(passage, run[at..]) else continue
       if not names.is_possessive(passage.text[run[at].span.end..]) {
-        findings.push(finding_of_pieces(run[at..], name))
+        findings.push(finding_of_pieces(passage.text, run[at..], name))
       }
     }
   })
@@ -162,35 +162,41 @@ pub fn Lookalikes.find_split_names(self, passage: Passage) -> List<Finding> {
 }
 
 // `places` has the position of each digit in one run of them.
-fn Lookalikes.check_digits(self, text: Str, places: [Size], edit findings: List<Finding>) {
-  digits = places.map(place => text[place]).into_text() else panic("digits are ASCII")
+fn Lookalikes.check_digits(
+  self,
+  passage: Passage,
+  reading: Reading,
+  places: [Size],
+  edit findings: List<Finding>,
+) {
+  digits = places.map(place => passage.text[place]).into_text() else panic("digits are ASCII")
   for first in 0..digits.size {
     for count in reverse @digit_counts {
       label = @labels_by_digits.get(digits.slice(first, first + count) else continue) else continue
       span = Span { start: places[first], end: places[first + count - 1] + 1 }
-      findings.push(Finding { span, description: "digits of a hidden number", choices: [label] })
+      findings.push(Finding {
+        span,
+        line_numbers: passage.skipped_in(span, reading),
+        description: "digits of a hidden number",
+        choices: [label],
+      })
     }
   }
 }
 
 fn Lookalikes.numbers_in(self, passage: Passage, reading: Reading) -> List<Finding> {
-  text = passage.read_as(reading)
   var findings = List<Finding>(), places = List<Size>()
-  for at, byte in text.bytes {
+  for at, byte in passage.read_as(reading).bytes {
     if not byte.is_digit() { continue }
     if places.last() is some(last) and not pieces.is_small_gap(passage, last + 1, at) {
-      @check_digits(text, places, edit findings)
+      @check_digits(passage, reading, places, edit findings)
       places.clear()
     }
 
     places.push(at)
   }
 
-  @check_digits(text, places, edit findings)
-  for edit finding in findings {
-    finding.own_digits = passage.own_digits(finding.span, reading)
-  }
-
+  @check_digits(passage, reading, places, edit findings)
   findings
 }
 

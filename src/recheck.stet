@@ -43,10 +43,9 @@ fn search_passage(
 
   claim finder.keeps_numbers_of(old finder)
 
-  (finder.find(passage) + finder.find_names(passage) + loose.find(passage)).map(finding => Finding {
-    ..finding,
-    span: finding.span.moved_by(place.start),
-  })
+  (finder.find(passage) + finder.find_names(passage) + loose.find(passage)).map(
+    finding => finding.moved_by(place.start)
+  )
 }
 
 // What a copy leaves out of its original. Each label's places are in order.
@@ -81,8 +80,13 @@ fn search_page_breaks(loose: Lookalikes, splices: [Splice]) -> List<Finding> {
   for splice in splices {
     for whole in loose.find_numbers(splice.whole()) {
       description = cases.at_page_break(whole.description)
-      for part in splice.parts_of(whole.span, whole.own_digits) {
-        parts.push(Finding { ..whole, span: part.span, own_digits: part.own_digits, description })
+      for part in splice.parts_of(whole.span, whole.line_numbers) {
+        parts.push(Finding {
+          ..whole,
+          span: part.span,
+          line_numbers: part.line_numbers,
+          description,
+        })
       }
     }
   }
@@ -100,8 +104,8 @@ fn search_parted(loose: Lookalikes, original: Str, redactions: [Redaction]) -> L
   for speech in speeches {
     if not hidden.bytes[speech.start..speech.end()].has(true) { continue }
     for found in loose.find_numbers(speech) + loose.find_split_names(speech) {
-      span = found.span.moved_by(speech.start)
-      if hidden.touches(span) { findings.push(Finding { ..found, span }) }
+      finding = found.moved_by(speech.start)
+      if hidden.touches(finding.span) { findings.push(finding) }
     }
   }
 

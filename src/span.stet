@@ -13,3 +13,7 @@ pub fn Span.within(self, other: Span) -> Span? {
 pub fn Span.moved_by(self, bytes: Int) -> Span { Span { start: @start + bytes, end: @end + bytes } }
 
 pub fn Span.size(self) -> Size { @end - @start }
+
+pub fn all_moved_by(spans: [Span], bytes: Int) -> List<Span> {
+  spans.map(span => span.moved_by(bytes))
+}

@@ -1,9 +1,11 @@
 // Tells what a transcript prints in its margin from what was said. Any text can be read this way.
 //
 // *Leading digits* are one or two that stand first on a line. They only may be a *line number*:
-// that is decided for each phrase that runs across them, by the search that finds it.
+// that is decided for each phrase that runs across them, by the search that finds it. The answer is
+// the phrase's `line_numbers`, the places of the digits that were skipped, and its case gets them
+// unchanged.
 import unicode
-import ./span { Span }
+import ./span { Span, all_moved_by }
 import ./words
 
 const digits = ascii_set_where(byte => byte is '0'..='9')
@@ -46,7 +48,7 @@ pub type Splice { text: Text = "", numbering: Numbering = Numbering {}, pages: L
 data Page { span: Span, offset: Size }
 
 // A phrase's share of one page, at its place in the transcript.
-pub data PagePart { span: Span, own_digits: List<Int> }
+pub data PagePart { span: Span, line_numbers: List<Span> }
 
 // Visits each line, with its line break. CR LF counts as two breaks around an empty line.
 fn each_line(text: Str, visit: fn(Span)) {
@@ -73,7 +75,7 @@ fn leading_digits_of(text: Str, line: Span) -> Span? {
 }
 
 // No name has digits, so inside one a number may also follow a tab or quote marks, or stand alone.
-fn line_number_in_name(text: Str, line: Span) -> Span? {
+fn margin_digits_of(text: Str, line: Span) -> Span? {
   var start = text_start(text, line)
   while text[..line.end].decode_char(start) is some((char, size))
       and (char.is_space() or char == '>') {
@@ -87,19 +89,13 @@ fn line_number_in_name(text: Str, line: Span) -> Span? {
   if is_number { Span { start, end } } else { none }
 }
 
-// Returns what may be line numbers on a phrase's later lines, each from the start of its line.
-pub fn line_numbers_inside(text: Str, phrase: Span, is_name: Bool) -> List<Span> {
-  inside = text[phrase.start..phrase.end]
+// Returns the line numbers that a name runs across.
+pub fn line_numbers_in_name(text: Str, name: Span) -> List<Span> {
+  inside = text[name.start..name.end]
   var numbers = List<Span>()
   each_line(inside, line => {
-    found = if is_name {
-      line_number_in_name(inside, line)
-    } else {
-      leading_digits_of(inside, line)
-    }
-
-    if line.start > 0 and found is some(number) {
-      numbers.push(Span { start: line.start, end: number.end }.moved_by(phrase.start))
+    if line.start > 0 and margin_digits_of(inside, line) is some(number) {
+      numbers.push(number.moved_by(name.start))
     }
   })
 
@@ -192,6 +188,10 @@ pub fn Passage.is_leading_digit(self, at: Size) -> Bool {
   @text[at].is_digit() and @unnumbered()[at] == ' '
 }
 
+pub fn Passage.begins_leading_digits(self, at: Size) -> Bool {
+  @is_leading_digit(at) and not (at > 0 and @is_leading_digit(at - 1))
+}
+
 // Returns the leading digits in a part of the passage, in order, as far as they lie in it.
 pub fn Passage.leading_digits_in(self, part: Span) -> List<LeadingDigits> {
   place = part.moved_by(@start)
@@ -206,23 +206,24 @@ pub fn Passage.leading_digits_in(self, part: Span) -> List<LeadingDigits> {
   inside
 }
 
-// Returns how far into a phrase its leading digits are, for those that `reading` doesn't skip.
-pub fn Passage.own_digits(self, phrase: Span, reading: Reading) -> List<Int> {
+// Returns the line numbers of a phrase that was found in this reading.
+pub fn Passage.skipped_in(self, phrase: Span, reading: Reading) -> List<Span> {
   text = @read_as(reading)
-  @leading_digits_in(phrase)
-    .filter(found => text[found.span.start] != ' ')
-    .map(found => found.span.start - phrase.start)
+  @leading_digits_in(phrase).map(found => found.span).filter(span => text[span.start] == ' ')
 }
 
-// Returns a phrase with spaces over its leading digits, apart from those that are its own.
-pub fn Passage.said(self, phrase: Span, own_digits: [Int]) -> Text {
+// Returns a phrase with spaces over its line numbers.
+pub fn Passage.said(self, phrase: Span, line_numbers: [Span]) -> Text {
   var bytes = copy @unnumbered().bytes[phrase.start..phrase.end]
-  written = @text.bytes[phrase.start..phrase.end]
-  for offset in own_digits {
-    for at in offset..written.skip(offset, digits) { bytes[at] = written[at] }
+  for found in @leading_digits_in(phrase) {
+    for at in found.span.start..found.span.end { bytes[at - phrase.start] = @text[at] }
   }
 
-  bytes.into_text() else panic("only digits were put back")
+  for number in line_numbers {
+    bytes[number.start - phrase.start..number.end - phrase.start].fill(' ')
+  }
+
+  bytes.into_text() else panic("only digits were changed")
 }
 
 // Returns the places of Q. and A. at the starts of lines, in order, if the text has both.
@@ -303,14 +304,17 @@ fn trimmed(text: Str, span: Span) -> Span? {
 
 // Returns a phrase's part on each page, without the white space and line numbers where the pages
 // meet. A phrase that's all on one page has no parts.
-pub fn Splice.parts_of(self, phrase: Span, own_digits: [Int]) -> List<PagePart> {
+pub fn Splice.parts_of(self, phrase: Span, line_numbers: [Span]) -> List<PagePart> {
+  pages = @pages[@pages.partition_point(other => other.span.end <= phrase.start)..]
+  if phrase.end <= pages[0].span.end { return [] }
+  said = @whole().said(phrase, line_numbers)
   var parts = List<PagePart>()
-  for page in @pages[@pages.partition_point(other => other.span.end <= phrase.start)..] {
-    part = phrase.within(page.span) else break
-    said = trimmed(@whole().said(phrase, own_digits), part.moved_by(-phrase.start)) else continue
+  for page in pages {
+    share = phrase.within(page.span) else break
+    part = trimmed(said, share.moved_by(-phrase.start))?.moved_by(phrase.start) else continue
     parts.push(PagePart {
-      span: said.moved_by(phrase.start + page.offset),
-      own_digits: own_digits.map(offset => offset - said.start),
+      span: part.moved_by(page.offset),
+      line_numbers: all_moved_by(line_numbers.filter(number => part.holds(number)), page.offset),
     })
   }
 

@@ -3,34 +3,20 @@
 import unicode
 import ../roster { Kind }
 import ../span { Span }
-import ../transcript { LeadingDigits }
 import ../words
 import ./addresses
 import ./shapes
 import ./tokens { char_at, digits_of, is_alphanumeric, is_digit_at, run_end }
 
 // Two identifiers of one kind are the same if they have the same `key`.
-pub data Identifier {
-  span: Span,
-  kind: Kind,
-  key: Text,
-  own_digits: List<Int> = [],  // how far into it each run is that only looks like a line number
-}
+pub data Identifier { span: Span, kind: Kind, key: Text, line_numbers: List<Span> = [] }
 
 // Twice the longest email address. Without a limit, a long run of hex would take quadratic time.
 pub const max_identifier_bytes = 512
 
-pub fn Identifier.owns(self, at: Int) -> Bool { @own_digits.has(at - @span.start) }
-
-// Returns whether these digits are a line number even if the identifier is whole with them. A line
-// that begins with its own digits isn't numbered.
-pub fn Identifier.leaves_out(self, digits: LeadingDigits) -> Bool {
-  digits.follows is some(above) and not @owns(above)
-}
-
-// An email address has no space in it, so it's never whole both ways.
-pub fn Identifier.is_in_doubt(self, digits: LeadingDigits) -> Bool {
-  @kind != :email and not @owns(digits.span.start) and not @leaves_out(digits)
+// Returns whether the leading digits that start here are part of it, and not a line number.
+pub fn Identifier.owns(self, at: Int) -> Bool {
+  @span.start <= at < @span.end and not @line_numbers.any(number => number.start == at)
 }
 
 fn with_plain_marks(text: Str) -> Text {
@@ -159,6 +145,11 @@ pub fn scan_open_ended(
 // Reads all digits as ordinary text.
 pub fn find_as_written(text: Str, kinds: [Kind]) -> List<Identifier> {
   scan(text, 0, at => identifier_at(text[at..], at, kinds))
+}
+
+// Finds the accounts in groups and the boxes, with all digits read as ordinary text.
+pub fn open_ended_as_written(text: Str, kinds: [Kind]) -> List<Identifier> {
+  scan_open_ended(text, kinds, at => open_ended_at(text[at..], at))
 }
 
 // `found` has to be in order, with none inside another.

@@ -7,15 +7,30 @@
 import unicode
 import ../roster { Kind }
 import ../span { Span }
-import ../transcript { Passage, Reading }
+import ../transcript { LeadingDigits, Passage, Reading }
 import ./addresses
 import ./matching { Identifier, identifier_at, max_identifier_bytes, open_ended_at, overlapping }
 import ./shapes
 import ./tokens { digits_of, is_alphanumeric, run_end }
 
-// Records the leading digits in an identifier that was found in this reading.
-fn as_read_in(passage: Passage, reading: Reading, found: Identifier) -> Identifier {
-  Identifier { ..found, own_digits: passage.own_digits(found.span, reading) }
+// Returns whether these digits are a line number even if the identifier is whole with them. A line
+// that begins with its own digits isn't numbered. In a splice, the digits above may have been cut
+// out.
+fn leaves_out(passage: Passage, found: Identifier, digits: LeadingDigits) -> Bool {
+  digits.follows is some(above) and not (found.owns(above) and passage.begins_leading_digits(above))
+}
+
+// An email address has no space in it, so it's never whole both ways.
+fn is_in_doubt(passage: Passage, found: Identifier, digits: LeadingDigits) -> Bool {
+  found.kind != :email
+    and not found.owns(digits.span.start)
+    and not leaves_out(passage, found, digits)
+}
+
+// Records the leading digits that were skipped to find an identifier in this reading.
+fn with_line_numbers(passage: Passage, reading: Reading, take found: Identifier) -> Identifier {
+  found.line_numbers = passage.skipped_in(found.span, reading)
+  found
 }
 
 // Matches again with one more run of digits read as the identifier's own. Returns none unless it's
@@ -26,16 +41,16 @@ fn rematch_with_digits(
   digits: Span,
   match_rest: fn(Str) -> Identifier?,
 ) -> Identifier? {
-  start = found.span.start
+  Span { start, end } = found.span
   reach = digits.end + passage.text[digits.end..].first_bytes(max_identifier_bytes).size
-  said = passage.said(Span { start, end: reach }, found.own_digits)
+  said = passage.said(found.span, found.line_numbers) + passage.unnumbered()[end..reach]
 
   // What lies between its end and the digits is read as it's written, so a blank line still ends
   // it.
-  head_end = min(found.span.end, digits.start)
+  head_end = min(end, digits.start)
   head = said[..head_end - start]
   tail = passage.text[head_end..digits.end] + said[digits.end - start..]
-  other = try match_rest(head + tail)
+  var other = try match_rest(head + tail)
   if other.span.end < digits.end { return none }
 
   // "123-45-" and "7 6789" only make a phone number if the last hyphen is dropped.
@@ -44,8 +59,9 @@ fn rematch_with_digits(
     if match_rest(joined)?.span.size() != joined.size { return none }
   }
 
-  earlier = found.own_digits.filter(offset => offset < other.span.size())
-  Identifier { ..other, own_digits: earlier + [digits.start - start] }
+  other.line_numbers = passage.skipped_in(other.span, :unnumbered)
+    .filter(number => number != digits and not found.owns(number.start))
+  other
 }
 
 // Returns whether `other`, which has these digits, stops too soon to take the place of `found`.
@@ -65,7 +81,7 @@ fn take_in_fitting_digits(
 ) -> Identifier {
   reach = min(found.span.start + max_identifier_bytes, passage.text.size)
   for digits in passage.leading_digits_in(Span { start: found.span.start, end: reach }) {
-    if found.is_in_doubt(digits) {
+    if is_in_doubt(passage, found, digits) {
       // Going on after a miss would be slow on a page of numbers.
       other = rematch_with_digits(passage, found, digits.span, match_rest) else break
       if stops_short(passage, other, found, digits.span) { break }
@@ -85,7 +101,11 @@ fn match_skipping(
   match_rest: fn(Str) -> Identifier?,
 ) -> Identifier? {
   if match_rest(passage.unnumbered()[start..]) is some(found) {
-    return take_in_fitting_digits(passage, found, match_rest)
+    return take_in_fitting_digits(
+      passage,
+      with_line_numbers(passage, :unnumbered, found),
+      match_rest,
+    )
   }
 
   // It may need some of the leading digits, though others are line numbers.
@@ -94,7 +114,7 @@ fn match_skipping(
     return none
   }
 
-  as_read_in(passage, :unsequenced, try match_rest(ahead))
+  with_line_numbers(passage, :unsequenced, try match_rest(ahead))
 }
 
 fn is_only_margin(passage: Passage, start: Size, end: Size) -> Bool {
@@ -120,7 +140,8 @@ fn begins_too_early(passage: Passage, outer: Identifier, inner: Identifier) -> B
 fn identifier_at_leading_digits(passage: Passage, start: Size, kinds: [Kind]) -> Identifier? {
   end = run_end(passage.text, start, char => char.is_digit())
   rest = passage.text[start..end] + passage.unnumbered()[end..].first_bytes(max_identifier_bytes)
-  outer = Identifier { ..try identifier_at(rest, start, kinds), own_digits: [0] }
+  var outer = try identifier_at(rest, start, kinds)
+  outer.line_numbers = passage.skipped_in(Span { start: end, end: outer.span.end }, :unnumbered)
   later = matching.scan(passage.unnumbered()[..outer.span.end], end, at => {
     identifier_at(passage.unnumbered()[at..], at, kinds)
   })
@@ -143,7 +164,7 @@ pub fn replaces(passage: Passage, skipping: Identifier, written: Identifier) -> 
   has_end = written.span.end <= span.end
     or (is_only_margin(passage, span.end, written.span.end)
       and passage.leading_digits_in(Span { start: span.end, end: written.span.end })
-        .all(digits => skipping.leaves_out(digits)))
+        .all(digits => leaves_out(passage, skipping, digits)))
   has_start and has_end
 }
 
@@ -151,14 +172,14 @@ pub fn replaces(passage: Passage, skipping: Identifier, written: Identifier) -> 
 fn runs_list_together(passage: Passage, skipping: Identifier, as_written: [Identifier]) -> Bool {
   skipping.kind == :address
     and overlapping(as_written, skipping.span).size > 1
-    and not passage.leading_digits_in(skipping.span).all(digits => skipping.leaves_out(digits))
+    and not passage.leading_digits_in(skipping.span)
+      .all(digits => leaves_out(passage, skipping, digits))
 }
 
 // Reads the text with its line numbers skipped, and also as it's written, so that taking digits for
 // a line number never loses an identifier.
 pub fn find_both_ways(passage: Passage, kinds: [Kind]) -> List<Identifier> {
   var as_written = matching.find_as_written(passage.text, kinds)
-    .map(found => as_read_in(passage, :as_written, found))
   if passage.unnumbered() == passage.text { return as_written }
   var skipping = matching.scan(passage.text, 0, at => identifier_skipping_at(passage, at, kinds))
   skipping.retain(found => not runs_list_together(passage, found, as_written))
@@ -173,13 +194,7 @@ pub fn find_both_ways(passage: Passage, kinds: [Kind]) -> List<Identifier> {
   skipping + as_written
 }
 
-pub fn open_ended_as_written(passage: Passage, kinds: [Kind]) -> List<Identifier> {
-  text = passage.text
-  matching.scan_open_ended(text, kinds, at => {
-    as_read_in(passage, :as_written, try open_ended_at(text[at..], at))
-  })
-}
-
+// Finds the accounts in groups and the boxes, across line numbers.
 pub fn open_ended_skipping(passage: Passage, kinds: [Kind]) -> List<Identifier> {
   matching.scan_open_ended(passage.unnumbered(), kinds, at => {
     match_skipping(passage, at, rest => open_ended_at(rest, at))
@@ -211,14 +226,14 @@ pub fn settle_doubtful_digits(passage: Passage, take found: Identifier) -> List<
   var shorter = List<Identifier>()
   start = found.span.start
   for digits in passage.leading_digits_in(found.span) {
-    if not found.is_in_doubt(digits) { continue }
+    if not is_in_doubt(passage, found, digits) { continue }
     reading = rematch_with_digits(passage, found, digits.span, rest => {
       identifier_at(rest, start, [found.kind]) else open_ended_at(rest, start)
     })
 
     if another_identifier_needs(passage, found, digits.span) {
-      found.own_digits.push(digits.span.start - start)
-      found.key = matching.key_of(found.kind, passage.said(found.span, found.own_digits))
+      found.line_numbers.retain(number => number != digits.span)
+      found.key = matching.key_of(found.kind, passage.said(found.span, found.line_numbers))
     } else if reading is some(other) and other.kind == found.kind {
       shorter.push(other)
     }
