@@ -152,7 +152,7 @@ pub fn Lookalikes.find_split_names(self, passage: Passage) -> List<Finding> {
   @index.value.each_run(passage, run => {
     for at in 0..run.size {
       name = @index.spellings.split_name(passage, run[at..]) else continue
-      if not names.is_possessive(passage.text[run[at].span.end..]) {
+      if not words.is_possessive(passage.text[run[at].span.end..]) {
         findings.push(finding_of_pieces(passage.text, run[at..], name))
       }
     }

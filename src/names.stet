@@ -4,6 +4,7 @@
 // longest one at each place wins, and everyone whose name fits all of it is a candidate.
 import ./pieces { Spellings }
 import ./roster { Name, Roster }
+import ./run { Run }
 import ./span { Span }
 import ./transcript { Passage }
 import ./words { Word }
@@ -20,9 +21,6 @@ pub table Form        | description: Str {
   surname_first       | "surname-first name"
   with_middle_name    | "name with an unlisted middle name"
 }
-
-// What follows the apostrophe in a word such as DIDN'T.
-const contraction_endings: List<Text> = ["d", "ll", "m", "re", "s", "t", "ve"]
 
 // Things that are known by a letter, as in "Exhibit A".
 const lettered_things: List<Text> = [
@@ -127,7 +125,7 @@ fn Index.is_surname(self, key: Str) -> Bool {
   })
 }
 
-type Search { index: read Index, passage: Passage, words: [Word] }
+type Search { index: read Index, run: Run }
 
 // One way to read the text at a word, which may run on into later words.
 data Reading { key: Text, next_word: Size }
@@ -149,86 +147,51 @@ type Step = start | initial | particle | lower_case | capitalized
 // The longest mention that starts at some word.
 data Match { trail: Trail, form: Form, entries: List<Size> }
 
-fn Search.written(self, at: Size) -> Str {
-  @passage.text[@words[at].span.start..@words[at].span.end]
-}
-
-fn Search.after(self, at: Size) -> Str { @passage.text[@words[at].span.end..] }
-
-fn Search.gap_before(self, at: Size) -> words.Gap? {
-  if at == 0 or at >= @words.size { return none }
-  @passage.gap(@words[at - 1].span.end, @words[at].span.start)
-}
-
 // Returns the readings that begin a listed part, longest first.
 fn Search.readings(self, at: Size) -> List<Reading> {
   claim every reading in result { reading.next_word > at }
 
-  var readings = List<Reading>(), key = copy @words[at].key, next_word = at + 1
+  var readings = List<Reading>(), key = copy @run.words[at].key, next_word = at + 1
   while @index.part_prefixes.has(key.bytes) {
     readings.insert(0, Reading { key, next_word })
-    gap = @gap_before(next_word) else break
+    gap = @run.gap_before(next_word) else break
 
     // "Robert's" isn't "Roberts".
-    if not gap.may_be_inside_word() or is_possessive(@after(next_word - 1)) { break }
+    if not gap.may_be_inside_word() or words.is_possessive(@run.after(next_word - 1)) { break }
 
     // Nor is "to", with the M of "M. Lee" on the next line, a "Tom".
     if gap.mark == :blank
         and gap.has_line_break
-        and not words.is_capitalized(@written(at))
-        and words.is_capitalized(@written(next_word)) {
+        and not words.is_capitalized(@run.written(at))
+        and words.is_capitalized(@run.written(next_word)) {
       break
     }
 
-    key.add(@words[next_word].key)
+    key.add(@run.words[next_word].key)
     next_word += 1
   }
 
   readings
 }
 
-// Returns whether the text that follows a name begins with 's.
-pub fn is_possessive(after: Str) -> Bool {
-  (mark, size) = after.decode_char(0) else return false
-  words.is_apostrophe(mark)
-    and after.get(size) is some('s' | 'S')
-    and not (after.decode_char(size + 1) is some((next, _)) and words.is_letter(next))
-}
-
-fn Search.ends_contraction(self, at: Size) -> Bool {
-  @gap_before(at) == words.Gap { mark: :apostrophe } and contraction_endings.has(@words[at].key)
-}
-
 // "MS. SMITH" and "MS SMITH" have a title, but "MS Smith" may have initials.
 fn Search.is_title_of_name(self, at: Size) -> Bool {
-  roster.is_title(@words[at].key)
-    and @gap_before(at + 1) is some(gap)
-    and (gap.mark == :period or (gap.mark == :blank and words.is_all_capitals(@written(at + 1))))
+  roster.is_title(@run.words[at].key)
+    and @run.gap_before(at + 1) is some(gap)
+    and (gap.mark == :period
+      or (gap.mark == :blank and words.is_all_capitals(@run.written(at + 1))))
     and @readings(at + 1).any(reading => @index.by_part.has(reading.key))
 }
 
 fn Search.may_be_initials(self, at: Size) -> Bool {
-  written = @written(at)
+  written = @run.written(at)
   if not words.is_all_capitals(written) { return false }
-  if written is "A" | "I" and not @after(at).starts_with(".") { return false }
-  not (@ends_contraction(at) or @is_title_of_name(at) or @is_before_apostrophe(at))
-}
-
-// Returns whether this is like the O of "O'Neil".
-fn Search.is_before_apostrophe(self, at: Size) -> Bool {
-  @gap_before(at + 1) is some(gap)
-    and gap.mark == :apostrophe
-    and not gap.has_space
-    and not is_possessive(@after(at))
-}
-
-// The M of "9 A.M." is an initial only if the A is one too.
-fn Search.ends_abbreviation(self, at: Size) -> Bool {
-  at > 0 and @passage.text[@words[at - 1].span.start..@words[at].span.end] is "A.M" | "P.M" | "U.S"
+  if written is "A" | "I" and not @run.after(at).starts_with(".") { return false }
+  not (@run.ends_contraction(at) or @is_title_of_name(at) or @run.is_before_apostrophe(at))
 }
 
 fn Search.first_initial(self, at: Size) -> Char? {
-  if @may_be_initials(at) { @words[at].key.char_list().first() } else { none }
+  if @may_be_initials(at) { @run.words[at].key.char_list().first() } else { none }
 }
 
 spec fn Search.is_spelled_at(self, name: Name, at: Size) -> Bool {
@@ -245,7 +208,7 @@ fn Search.step_by_spelling(self, name: Name, trail: Trail) -> Trail? {
   claim if result is not none { @is_spelled_at(name, trail.next_word) }
   claim if result is some(next) { next.next_word > trail.next_word }
 
-  is_capitalized = words.is_capitalized(@written(trail.next_word))
+  is_capitalized = words.is_capitalized(@run.written(trail.next_word))
   for reading in @readings(trail.next_word) {
     skipped =
       name.parts[trail.next_part..].find_where(part => part.key == reading.key) else continue
@@ -281,8 +244,8 @@ fn Search.step_by_initials(self, name: Name, trail: Trail) -> Trail? {
   claim if result is some(next) { next.next_word > trail.next_word }
 
   if @first_initial(trail.next_word) is none { return none }
-  if trail.last_step == :start and @ends_abbreviation(trail.next_word) { return none }
-  letters = @words[trail.next_word].key.char_list()
+  if trail.last_step == :start and @run.ends_abbreviation(trail.next_word) { return none }
+  letters = @run.words[trail.next_word].key.char_list()
   var next = Trail { ..trail, next_word: trail.next_word + 1, last_step: :initial }
   for done, letter in letters {
     invariant if done == 0 {
@@ -312,10 +275,10 @@ fn Search.step(self, name: Name, trail: Trail) -> Trail? {
 }
 
 fn Search.may_go_on(self, name: Name, trail: Trail) -> Bool {
-  gap = @gap_before(trail.next_word) else return false
+  gap = @run.gap_before(trail.next_word) else return false
 
   // In "will Smith come?", nobody is called Will.
-  if trail.last_step == :lower_case and words.is_capitalized(@written(trail.next_word)) {
+  if trail.last_step == :lower_case and words.is_capitalized(@run.written(trail.next_word)) {
     return false
   }
 
@@ -323,7 +286,7 @@ fn Search.may_go_on(self, name: Name, trail: Trail) -> Bool {
     :blank | :hyphen => true
     :period => trail.last_step == :initial
     :comma =>
-      name.parts.any(part => part.role == :suffix and part.key == @words[trail.next_word].key)
+      name.parts.any(part => part.role == :suffix and part.key == @run.words[trail.next_word].key)
     :apostrophe => false
   }
 }
@@ -336,7 +299,8 @@ fn Search.follow(self, name: Name, start: Trail, accept: fn(Trail) -> Bool) -> T
   }
 
   var trail = start, longest: Trail? = none
-  while trail.next_word < @words.size and (trail.last_step == :start or @may_go_on(name, trail)) {
+  while trail.next_word < @run.words.size
+      and (trail.last_step == :start or @may_go_on(name, trail)) {
     invariant trail.next_word >= start.next_word
       and if longest is some(best) { best.next_word > start.next_word }
 
@@ -474,11 +438,11 @@ fn Search.longest_match(self, at: Size) -> Match? {
 }
 
 fn Search.may_be_middle_name(self, at: Size) -> Bool {
-  key = @words[at].key
-  written = @written(at)
+  key = @run.words[at].key
+  written = @run.written(at)
 
   // "At 9 A.M. Alvarez left" is no reason to guess that Anna has a middle name.
-  if @ends_abbreviation(at) and @may_end_something(at - 1) { return false }
+  if @run.ends_abbreviation(at) and @may_end_something(at - 1) { return false }
   if key.char_count() == 1 { return @may_be_initials(at) }
   words.is_capitalized(written)
     and not words.is_all_capitals(written)
@@ -504,7 +468,7 @@ fn Search.match_with_middle_name(self, at: Size) -> Match? {
       continue
     }
 
-    last_step: Step = if @words[middle].key.char_count() == 1 { :initial } else { :capitalized }
+    last_step: Step = if @run.is_letter(middle) { :initial } else { :capitalized }
     skipped = Trail { ..first, next_word: middle + 1, last_step }
     trail = @follow(name, skipped, trail => trail.has_surname) else continue
     entries = @index.by_part.get(name.surname()) else panic("every part is in the index")
@@ -522,8 +486,8 @@ fn Search.match_with_surname_first(self, surname: Match) -> Match? {
   }
 
   at = surname.trail.next_word
-  if surname.form != :surname or @gap_before(at)?.mark != :comma { return none }
-  if @index.is_surname(@words[at].key) { return none }
+  if surname.form != :surname or @run.gap_before(at)?.mark != :comma { return none }
+  if @index.is_surname(@run.words[at].key) { return none }
   is_shared = @index.people_of(surname.entries).size > 1
   for entry in surname.entries {
     name = @index.entries[entry].name
@@ -577,34 +541,36 @@ pub fn Index.people_called(self, key: Str) -> List<Size> {
 // The period after a last initial is part of the mention.
 fn Search.span_of(self, at: Size, trail: Trail) -> Span {
   last = trail.next_word - 1
-  has_period = trail.last_step == :initial
-    and @words[last].key.char_count() == 1
-    and @after(last).starts_with(".")
-  Span { start: @words[at].span.start, end: @words[last].span.end + if has_period { 1 } else { 0 } }
+  has_period =
+    trail.last_step == :initial and @run.is_letter(last) and @run.after(last).starts_with(".")
+  Span {
+    start: @run.words[at].span.start,
+    end: @run.words[last].span.end + if has_period { 1 } else { 0 },
+  }
 }
 
 // Returns whether these capitals may belong to what's before them, as in "4B", "D.C." and
 // "Exhibit A".
 fn Search.may_end_something(self, at: Size) -> Bool {
-  start = if at == 0 { 0 } else { @words[at - 1].span.end }
-  between = @passage.unnumbered()[start..@words[at].span.start]
+  start = if at == 0 { 0 } else { @run.words[at - 1].span.end }
+  between = @run.passage.unnumbered()[start..@run.words[at].span.start]
   if between.trim_chars(ascii_set(" -")).bytes.last() is some('0'..='9') { return true }
   if at == 0 { return false }
   if not between.char_list().any(char => char.is_space()) { return true }
-  previous = @words[at - 1].key
+  previous = @run.words[at - 1].key
   follows_capital =
-    previous.char_count() == 1 and @may_be_initials(at - 1) and not @ends_abbreviation(at - 1)
-  @gap_before(at)?.mark is some(:blank | :period)
+    previous.char_count() == 1 and @may_be_initials(at - 1) and not @run.ends_abbreviation(at - 1)
+  @run.gap_before(at)?.mark is some(:blank | :period)
     and (lettered_things.has(previous) or follows_capital)
 }
 
 // Returns whether a word that was taken for initials may well be something else. Among capitals,
 // the ME of "CALL ME ALVAREZ" is likelier to be a word.
 fn Search.is_doubtful_initial(self, at: Size) -> Bool {
-  key = @words[at].key
+  key = @run.words[at].key
   if key.char_count() > 1 {
     if @index.by_part.has(key) { return false }
-    if roster.is_title(key) or words.is_all_capitals(@written(at + 1)) { return true }
+    if roster.is_title(key) or words.is_all_capitals(@run.written(at + 1)) { return true }
   }
 
   @may_end_something(at)
@@ -626,9 +592,9 @@ fn Search.entries_without_initials(self, at: Size, trail: Trail) -> List<Size> {
 fn Search.entries_of_pieces(self, at: Size, found: Match) -> List<Size> {
   var entries = List<Size>()
   for second in at + 1..found.trail.next_word {
-    gap = @gap_before(second) else continue
+    gap = @run.gap_before(second) else continue
     if not (gap.has_line_break and gap.mark == :blank) { continue }
-    for piece in @words[second - 1..=second] {
+    for piece in @run.words[second - 1..=second] {
       called = @index.entries_called(piece.key)
       if not called.any(entry => found.entries.has(entry)) { entries.append(called) }
     }
@@ -640,19 +606,19 @@ fn Search.entries_of_pieces(self, at: Size, found: Match) -> List<Size> {
 // Returns whether a comma and a capital follow this word. The capital may be past the passage's
 // end, in an identifier or, in a copy, a label.
 fn Search.is_before_given_name(self, at: Size) -> Bool {
-  end = @words[at].span.end
-  rest = @passage.onward[end..].trim_prefix(".")
+  end = @run.words[at].span.end
+  rest = @run.passage.onward[end..].trim_prefix(".")
   if not rest.starts_with(",") { return false }
   var next = 0
   while rest.decode_char(next) is some((char, size)) and not words.is_letter(char) { next += size }
   words.is_capitalized(rest[next..])
-    and (words.gap_of(rest[..next].trim_suffix("[")) else @gap_before(at + 1)) is not none
+    and (words.gap_of(rest[..next].trim_suffix("[")) else @run.gap_before(at + 1)) is not none
 }
 
 // Returns whether a line begins at this word with a shared surname, a comma and a capital.
 fn Search.begins_list_line(self, at: Size) -> Bool {
-  if not @index.part_prefixes.has(@words[at].key.bytes) { return false }
-  before = @passage.text[@words[at - 1].span.end..@words[at].span.start]
+  if not @index.part_prefixes.has(@run.words[at].key.bytes) { return false }
+  before = @run.passage.text[@run.words[at - 1].span.end..@run.words[at].span.start]
   if not before.char_list().any(words.is_line_break) { return false }
   var entries = List<Size>()
   for entry in @entries_at(at) {
@@ -673,7 +639,7 @@ fn Search.begins_list_line(self, at: Size) -> Bool {
 // below "Alvarez, Anna" begins a new one.
 pub fn Index.each_run(self, passage: Passage, visit: fn([Word])) {
   all = words.split(passage.text)
-  search = Search { index: self, passage, words: all[..] }
+  search = Search { index: self, run: Run { passage, words: all[..] } }
   var start = 0
   for at in 1..all.size {
     if not search.begins_list_line(at) { continue }
@@ -684,30 +650,28 @@ pub fn Index.each_run(self, passage: Passage, visit: fn([Word])) {
   visit(all[start..])
 }
 
-fn Search.is_letter(self, at: Size) -> Bool { @words[at].key.char_count() == 1 }
-
 // Returns how many letters a listed name has, if one is spelled out from this word on.
 fn Search.spelled_out_size(self, at: Size) -> Size? {
-  if not (words.is_capitalized(@written(at)) and @is_letter(at)) { return none }
-  size = (try @index.spellings.split_name(@passage, @words[at..])).piece_count
-  if not @words[at..at + size].all(word => word.key.char_count() == 1) { return none }
+  if not (words.is_capitalized(@run.written(at)) and @run.is_letter(at)) { return none }
+  size = (try @index.spellings.split_name(@run.passage, @run.words[at..])).piece_count
+  if not @run.words[at..at + size].all(word => word.key.char_count() == 1) { return none }
 
   // Neither "Tom A., L. Smith" nor "J O'Brien" spells anything.
-  is_initial = size == 2 and @after(at).starts_with(".")
-  if is_initial or @is_before_apostrophe(at + size - 1) { none } else { size }
+  is_initial = size == 2 and @run.after(at).starts_with(".")
+  if is_initial or @run.is_before_apostrophe(at + size - 1) { none } else { size }
 }
 
 // Returns whether a short name's letters run on into others that spell nothing, as those of Ann do
 // in "T.A., N.N.". Each of `spelled` says whether that word is in some spelled-out name.
 fn Search.is_chance_spelling(self, start: Size, end: Size, spelled: [Bool]) -> Bool {
   if end - start >= pieces.min_inner_bytes { return false }
-  phrase = @passage.text[@words[start].span.start..@words[end - 1].span.end]
+  phrase = @run.passage.text[@run.words[start].span.start..@run.words[end - 1].span.end]
   has_space = phrase.char_list().any(char => char.is_space())
   [(start, start - 1), (end, end)].any(((after_gap, neighbor)) => {
-    @gap_before(after_gap) is some(gap)
+    @run.gap_before(after_gap) is some(gap)
       and gap.mark != :comma
       and (has_space or not (gap.has_space or gap.has_line_break))
-      and @is_letter(neighbor)
+      and @run.is_letter(neighbor)
       and @may_be_initials(neighbor)
       and not spelled[neighbor]
   })
@@ -715,14 +679,14 @@ fn Search.is_chance_spelling(self, start: Size, end: Size, spelled: [Bool]) -> B
 
 // Marks each word that goes on with a spelled-out name, and so all of "L-E-E" but the L.
 fn Search.later_letters(self) -> List<Bool> {
-  var spelled = List.filled(@words.size, false), found = List<(Size, Size)>()
-  for start in 0..@words.size {
+  var spelled = List.filled(@run.words.size, false), found = List<(Size, Size)>()
+  for start in 0..@run.words.size {
     end = start + (@spelled_out_size(start) else continue)
     spelled[start..end].fill(true)
     found.push((start, end))
   }
 
-  var marks = List.filled(@words.size, false)
+  var marks = List.filled(@run.words.size, false)
   for (start, end) in found {
     if not @is_chance_spelling(start, end, spelled) { marks[start + 1..end].fill(true) }
   }
@@ -738,7 +702,7 @@ fn Search.match_parting_no_name(self, at: Size, later_letters: [Bool]) -> Match?
   while later_letters.get(found.trail.next_word) == true {
     end = found.trail.next_word - 1
     if end == at { return none }
-    found = try Search { ..self, words: @words[..end] }.match_at(at)
+    found = try Search { ..self, run: Run { ..@run, words: @run.words[..end] } }.match_at(at)
   }
 
   found
@@ -747,7 +711,7 @@ fn Search.match_parting_no_name(self, at: Size, later_letters: [Bool]) -> Match?
 fn Search.mentions(self) -> List<Mention> {
   later_letters = @later_letters()
   var mentions = List<Mention>(), at = 0
-  while at < @words.size {
+  while at < @run.words.size {
     found = @match_parting_no_name(at, later_letters) else {
       at += 1
       continue
@@ -770,12 +734,15 @@ fn Search.mentions(self) -> List<Mention> {
 // Returns the mentions in order. They don't overlap.
 pub fn Index.find(self, passage: Passage) -> List<Mention> {
   var mentions = List<Mention>()
-  @each_run(passage, run => mentions.append(Search { index: self, passage, words: run }.mentions()))
+  @each_run(
+    passage,
+    run => mentions.append(Search { index: self, run: Run { passage, words: run } }.mentions()),
+  )
   mentions
 }
 
 // Like `find`, but joins even a line that may be a list's to the one above.
 pub fn Index.find_ignoring_lists(self, passage: Passage) -> List<Mention> {
   all = words.split(passage.text)
-  Search { index: self, passage, words: all[..] }.mentions()
+  Search { index: self, run: Run { passage, words: all[..] } }.mentions()
 }

@@ -2,7 +2,6 @@
 import unicode
 import ./cases { Case, Document }
 import ./coverage { Coverage }
-import ./names
 import ./roster
 import ./span { Span }
 import ./transcript { Passage, Transcript }
@@ -32,7 +31,7 @@ fn whole_words(text: Str) -> List<Span> {
       not (pieces.get(at + 1) is some(next) and is_joint(text[piece.span.end..next.span.start]))
     if at == 0 or not is_joint(text[end..piece.span.start]) {
       found.push(piece.span)
-    } else if not (is_last and names.is_possessive(text[end..])) {
+    } else if not (is_last and words.is_possessive(text[end..])) {
       found[found.size - 1].end = piece.span.end
     }
 

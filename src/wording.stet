@@ -1,6 +1,5 @@
 // Says in words what a case is, and what can be done with it.
 import ./cases { Case, Document, Label }
-import ./names
 import ./queue { Decision, Queue }
 import ./roster { Roster }
 import ./words
@@ -65,7 +64,7 @@ pub fn finding(list: Roster, case: Case, text: Str, occurrence: (Size, Size)) ->
     said.add(" of {who(list, case.choices[0])}")
   }
 
-  if names.is_possessive(text[case.span.end..]) { said.add(", possessive") }
+  if words.is_possessive(text[case.span.end..]) { said.add(", possessive") }
   if text[case.span.start..case.span.end].char_list().any(words.is_line_break) {
     said.add(", line break")
   }

@@ -126,3 +126,11 @@ pub fn Gap.may_be_inside_word(self) -> Bool {
 
 // Returns the text on one line, with a single space for each run of white space.
 pub fn on_one_line(text: Str) -> Text { unicode.words(text).join(" ") }
+
+// Returns whether the text that follows a name begins with 's.
+pub fn is_possessive(after: Str) -> Bool {
+  (mark, size) = after.decode_char(0) else return false
+  is_apostrophe(mark)
+    and after.get(size) is some('s' | 'S')
+    and not (after.decode_char(size + 1) is some((next, _)) and is_letter(next))
+}
