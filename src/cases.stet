@@ -2,10 +2,13 @@
 import ./identifiers
 import ./identifiers/matching { Identifier }
 import ./layout
+import ./mentions
 import ./names
+import ./pieces { Spellings, SplitName }
 import ./roster { Kind, Roster }
 import ./span { Span, all_moved_by }
 import ./transcript { Passage, Splice, Transcript }
+import ./witness_lists
 import ./words
 
 const letters = ascii_set_where(byte => byte is 'A'..='Z' | 'a'..='z')
@@ -86,6 +89,10 @@ pub fn Finding.of_name(text: Str, span: Span, description: Str, people: [Size]) 
   }
 }
 
+pub fn Finding.of_split_name(text: Str, name: SplitName) -> Finding {
+  Finding.of_name(text, name.span, "split-up name", name.people)
+}
+
 pub fn Finding.moved_by(self, bytes: Int) -> Finding {
   Finding { ..self, span: @span.moved_by(bytes), line_numbers: all_moved_by(@line_numbers, bytes) }
 }
@@ -124,6 +131,7 @@ pub spec fn Case.leaves_nobody_out(self, list: Roster) -> Bool {
 pub type Finder {
   pub readonly list: Roster,
   index: names.Index,
+  spellings: Spellings,
   numbers: Map<Kind, Map<Text, Size>> = Map(),
 }
   claim @index.covers(@list)
@@ -150,14 +158,19 @@ pub spec fn Finder.keeps_numbers_of(self, earlier: Finder) -> Bool {
 pub fn Finder.new(list: Roster) -> Finder {
   claim identical(result.list, list)
 
-  Finder { list, index: names.Index.new(list) }
+  Finder { list, index: names.Index.new(list), spellings: Spellings.new(list) }
 }
 
 // Returns a finder for another list, which gives each identifier the number that it has here.
 pub fn Finder.with_list(self, list: Roster) -> Finder {
   claim identical(result.list, list) and result.keeps_numbers_of(self)
 
-  Finder { list, index: names.Index.new(list), numbers: copy @numbers }
+  Finder {
+    list,
+    index: names.Index.new(list),
+    spellings: Spellings.new(list),
+    numbers: copy @numbers,
+  }
 }
 
 fn Finder.label_for(edit self, identifier: Identifier) -> Label {
@@ -177,7 +190,7 @@ pub fn Finder.key_for(self, label: Label) -> Str? {
 }
 
 fn Finder.names_in(self, passage: Passage, start: Size, end: Size) -> List<Finding> {
-  @index.find(passage.part(start, end)).map(mention => {
+  mentions.find(@index, @spellings, passage.part(start, end)).map(mention => {
     span = mention.span.moved_by(start)
     Finding.of_name(passage.text, span, mention.form.description, mention.people)
   })
@@ -188,17 +201,33 @@ pub fn Finder.find_names(self, passage: Passage) -> List<Finding> {
   @names_in(passage, 0, passage.text.size)
 }
 
+// Finds the names in pieces in an original, so that the rest of one can be offered when a piece was
+// hidden. `Lookalikes` is too loose for that, since what was rightly hidden is still there. It
+// would take "Tom. Alvarez" for one name, and "Robert's" for Roberts.
+pub fn Finder.find_split_names(self, passage: Passage) -> List<Finding> {
+  var findings = List<Finding>()
+  witness_lists.each_run(@index, passage, run => {
+    for at in 0..run.words.size {
+      if @spellings.split_name(run, at) is some(name) and not words.is_possessive(run.after(at)) {
+        findings.push(Finding.of_split_name(passage.text, name))
+      }
+    }
+  })
+
+  findings
+}
+
 // Returns whether an address is only a number and a person, as in "12  BY MS. LANE". The surname
 // alone isn't enough, since Elm Lane is a street.
-fn Finder.is_person(self, passage: Passage, address: Span, mentions: [names.Mention]) -> Bool {
+fn Finder.is_person(self, passage: Passage, address: Span, named: [names.Mention]) -> Bool {
   // A post office box has its number last, and is nobody.
   if not passage.text[address.start].is_digit() { return false }
   [.., previous, street_type] =
     words.split(passage.text[address.start..address.end]) else return false
 
   surname = street_type.span.moved_by(address.start)
-  mention = mentions.get(mentions.partition_point(other => other.span.end <= surname.start))
-    else return false
+  mention =
+    named.get(named.partition_point(other => other.span.end <= surname.start)) else return false
 
   has_given_name = mention.span.start < surname.start
     and mention.form is :full_name | :initial_and_surname | :with_middle_name
@@ -211,9 +240,9 @@ fn Finder.is_person(self, passage: Passage, address: Span, mentions: [names.Ment
 fn Finder.identifiers_in(self, passage: Passage) -> List<Identifier> {
   var found = identifiers.find(passage, @list.kinds)
   if found.any(identifier => identifier.kind == :address) {
-    mentions = @index.find_ignoring_lists(passage)
+    named = mentions.find_ignoring_lists(@index, @spellings, passage)
     found.retain(identifier => {
-      identifier.kind != :address or not @is_person(passage, identifier.span, mentions)
+      identifier.kind != :address or not @is_person(passage, identifier.span, named)
     })
   }
 

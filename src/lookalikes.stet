@@ -3,10 +3,11 @@
 import ./cases { Finding, Label }
 import ./identifiers/tokens
 import ./names
-import ./pieces { Spellings, SplitName }
+import ./pieces { Spellings }
 import ./roster { Roster }
 import ./span { Span }
 import ./transcript { Passage, Reading }
+import ./witness_lists
 import ./words { Word }
 
 // Shorter names are one letter away from too many ordinary words.
@@ -16,6 +17,7 @@ const min_number_digits = 7
 // Everyone whose name a word holds, and everyone whose name it's one slip away from.
 data Resemblance { holds: List<Size>, misspells: List<Size> }
 
+// `index` only tells where a witness list's lines begin.
 pub type Lookalikes {
   index: Frozen<names.Index>,
   spellings: Spellings,
@@ -104,11 +106,6 @@ fn Lookalikes.check_word(edit self, text: Str, word: Word) -> Finding? {
   finding_for(text, word.span, "near spelling of the name", found.misspells)
 }
 
-fn finding_of_pieces(text: Str, ahead: [Word], name: SplitName) -> Finding {
-  span = Span { start: ahead[0].span.start, end: ahead[name.piece_count - 1].span.end }
-  finding_for(text, span, "split-up name", name.people)
-}
-
 // Checks the first two words as one, if a line breaks between them. With no hyphen they're likely
 // to be two words, so then a name has to be spelled exactly, and be in neither alone.
 fn Lookalikes.check_broken_word(edit self, passage: Passage, ahead: [Word]) -> Finding? {
@@ -132,29 +129,14 @@ fn Lookalikes.check_broken_word(edit self, passage: Passage, ahead: [Word]) -> F
 fn Lookalikes.find_names(edit self, passage: Passage) -> List<Finding> {
   var findings = List<Finding>()
   index = copy @index
-  index.value.each_run(passage, run => {
-    for at, word in run {
-      if @spellings.split_name(passage, run[at..]) is some(name) {
-        findings.push(finding_of_pieces(passage.text, run[at..], name))
+  witness_lists.each_run(index.value, passage, run => {
+    for at, word in run.words {
+      if @spellings.split_name(run, at) is some(name) {
+        findings.push(Finding.of_split_name(passage.text, name))
       }
 
-      if @check_broken_word(passage, run[at..]) is some(finding) { findings.push(finding) }
+      if @check_broken_word(passage, run.words[at..]) is some(finding) { findings.push(finding) }
       if @check_word(passage.text, word) is some(finding) { findings.push(finding) }
-    }
-  })
-
-  findings
-}
-
-// Finds just the single words of a name that are in pieces. "Robert's" isn't Roberts.
-pub fn Lookalikes.find_split_names(self, passage: Passage) -> List<Finding> {
-  var findings = List<Finding>()
-  @index.value.each_run(passage, run => {
-    for at in 0..run.size {
-      name = @index.spellings.split_name(passage, run[at..]) else continue
-      if not words.is_possessive(passage.text[run[at].span.end..]) {
-        findings.push(finding_of_pieces(passage.text, run[at..], name))
-      }
     }
   })
 

@@ -1,13 +1,12 @@
-// Finds the places where a listed person is named.
+// Says which listed people are named at one word of a run. mentions.stet asks that of each word.
 //
-// A mention is some of a name's parts, in order, each spelled out or cut to its initial. The
-// longest one at each place wins, and everyone whose name fits all of it is a candidate.
-import ./pieces { Spellings }
+// A match is some of a name's parts, in order, each written in full or cut to its initial. The
+// longest one wins, and everyone whose name fits all of it is a candidate, which is proved. Its
+// mention adds whoever would fit if a doubtful initial or a line break were read another way.
 import ./roster { Name, Roster }
 import ./run { Run }
 import ./span { Span }
-import ./transcript { Passage }
-import ./words { Word }
+import ./words
 
 pub table Form        | description: Str {
   full_name           | "full name"
@@ -36,7 +35,6 @@ data Entry { person: Size, name: Name }
 
 // The list, arranged for searching. The maps hold positions in `entries`.
 pub type Index {
-  pub readonly spellings: Spellings,
   entries: List<Entry> = [],
   by_part: Map<Text, List<Size>> = Map(),
   by_initial: Map<Char, List<Size>> = Map(),
@@ -97,7 +95,7 @@ fn Index.add(edit self, person: Size, name: Name) {
 pub fn Index.new(list: Roster) -> Index {
   claim result.covers(list)
 
-  var index = Index { spellings: Spellings.new(list) }
+  var index = Index {}
   for person, listed in list.people {
     for done, name in listed.names {
       invariant every added in listed.names[..done] {
@@ -125,7 +123,7 @@ fn Index.is_surname(self, key: Str) -> Bool {
   })
 }
 
-type Search { index: read Index, run: Run }
+type Search { index: read Index, run: read Run }
 
 // One way to read the text at a word, which may run on into later words.
 data Reading { key: Text, next_word: Size }
@@ -144,8 +142,10 @@ data Trail {
 
 type Step = start | initial | particle | lower_case | capitalized
 
-// The longest mention that starts at some word.
-data Match { trail: Trail, form: Form, entries: List<Size> }
+// The longest fit that starts at some word.
+pub type Match { trail: Trail, form: Form, entries: List<Size> }
+
+pub fn Match.next_word(self) -> Size { @trail.next_word }
 
 // Returns the readings that begin a listed part, longest first.
 fn Search.readings(self, at: Size) -> List<Reading> {
@@ -603,146 +603,40 @@ fn Search.entries_of_pieces(self, at: Size, found: Match) -> List<Size> {
   entries
 }
 
-// Returns whether a comma and a capital follow this word. The capital may be past the passage's
-// end, in an identifier or, in a copy, a label.
-fn Search.is_before_given_name(self, at: Size) -> Bool {
-  end = @run.words[at].span.end
-  rest = @run.passage.onward[end..].trim_prefix(".")
-  if not rest.starts_with(",") { return false }
-  var next = 0
-  while rest.decode_char(next) is some((char, size)) and not words.is_letter(char) { next += size }
-  words.is_capitalized(rest[next..])
-    and (words.gap_of(rest[..next].trim_suffix("[")) else @run.gap_before(at + 1)) is not none
+pub fn Index.match_at(self, run: Run, at: Size) -> Match? {
+  Search { index: self, run }.match_at(at)
 }
 
-// Returns whether a line begins at this word with a shared surname, a comma and a capital.
-fn Search.begins_list_line(self, at: Size) -> Bool {
-  if not @index.part_prefixes.has(@run.words[at].key.bytes) { return false }
-  before = @run.passage.text[@run.words[at - 1].span.end..@run.words[at].span.start]
-  if not before.char_list().any(words.is_line_break) { return false }
+// `found` is a match at this word.
+pub fn Index.mention_of(self, run: Run, at: Size, found: Match) -> Mention {
+  search = Search { index: self, run }
+  others = search.entries_without_initials(at, found.trail) + search.entries_of_pieces(at, found)
+  Mention {
+    span: search.span_of(at, found.trail),
+    form: found.form,
+    people: @people_of(found.entries + others),
+  }
+}
+
+pub fn Index.may_be_initials(self, run: Run, at: Size) -> Bool {
+  Search { index: self, run }.may_be_initials(at)
+}
+
+// Returns everyone whose surname could run from this word through one that `may_end_at` accepts.
+pub fn Index.people_surnamed(self, run: Run, at: Size, may_end_at: fn(Size) -> Bool) -> List<Size> {
+  if not @part_prefixes.has(run.words[at].key.bytes) { return [] }
+  search = Search { index: self, run }
   var entries = List<Size>()
-  for entry in @entries_at(at) {
-    name = @index.entries[entry].name
-    trail = @follow(name, Trail { next_word: at }, trail => {
-      trail.names_someone() and trail.initials == 0 and @is_before_given_name(trail.next_word - 1)
+  for entry in search.entries_at(at) {
+    name = @entries[entry].name
+    trail = search.follow(name, Trail { next_word: at }, trail => {
+      trail.names_someone() and trail.initials == 0 and may_end_at(trail.next_word - 1)
     }) else continue
 
     // The list can't say that the Garcia of "Garcia Lopez" isn't a middle name.
     if not trail.has_first_name { entries.push(entry) }
-    if trail.is_surname_alone() { entries.append(@index.entries_called(name.surname())) }
+    if trail.is_surname_alone() { entries.append(@entries_called(name.surname())) }
   }
 
-  @index.people_of(entries).size > 1
-}
-
-// Visits the passage's words in runs that no name reaches across. In a list, the "Alvarez, Tom"
-// below "Alvarez, Anna" begins a new one.
-pub fn Index.each_run(self, passage: Passage, visit: fn([Word])) {
-  all = words.split(passage.text)
-  search = Search { index: self, run: Run { passage, words: all[..] } }
-  var start = 0
-  for at in 1..all.size {
-    if not search.begins_list_line(at) { continue }
-    visit(all[start..at])
-    start = at
-  }
-
-  visit(all[start..])
-}
-
-// Returns how many letters a listed name has, if one is spelled out from this word on.
-fn Search.spelled_out_size(self, at: Size) -> Size? {
-  if not (words.is_capitalized(@run.written(at)) and @run.is_letter(at)) { return none }
-  size = (try @index.spellings.split_name(@run.passage, @run.words[at..])).piece_count
-  if not @run.words[at..at + size].all(word => word.key.char_count() == 1) { return none }
-
-  // Neither "Tom A., L. Smith" nor "J O'Brien" spells anything.
-  is_initial = size == 2 and @run.after(at).starts_with(".")
-  if is_initial or @run.is_before_apostrophe(at + size - 1) { none } else { size }
-}
-
-// Returns whether a short name's letters run on into others that spell nothing, as those of Ann do
-// in "T.A., N.N.". Each of `spelled` says whether that word is in some spelled-out name.
-fn Search.is_chance_spelling(self, start: Size, end: Size, spelled: [Bool]) -> Bool {
-  if end - start >= pieces.min_inner_bytes { return false }
-  phrase = @run.passage.text[@run.words[start].span.start..@run.words[end - 1].span.end]
-  has_space = phrase.char_list().any(char => char.is_space())
-  [(start, start - 1), (end, end)].any(((after_gap, neighbor)) => {
-    @run.gap_before(after_gap) is some(gap)
-      and gap.mark != :comma
-      and (has_space or not (gap.has_space or gap.has_line_break))
-      and @run.is_letter(neighbor)
-      and @may_be_initials(neighbor)
-      and not spelled[neighbor]
-  })
-}
-
-// Marks each word that goes on with a spelled-out name, and so all of "L-E-E" but the L.
-fn Search.later_letters(self) -> List<Bool> {
-  var spelled = List.filled(@run.words.size, false), found = List<(Size, Size)>()
-  for start in 0..@run.words.size {
-    end = start + (@spelled_out_size(start) else continue)
-    spelled[start..end].fill(true)
-    found.push((start, end))
-  }
-
-  var marks = List.filled(@run.words.size, false)
-  for (start, end) in found {
-    if not @is_chance_spelling(start, end, spelled) { marks[start + 1..end].fill(true) }
-  }
-
-  marks
-}
-
-// Returns a match that has all of any spelled-out name that it reaches. The others are left whole
-// for the search of the copies.
-fn Search.match_parting_no_name(self, at: Size, later_letters: [Bool]) -> Match? {
-  if later_letters[at] { return none }
-  var found = try @match_at(at)
-  while later_letters.get(found.trail.next_word) == true {
-    end = found.trail.next_word - 1
-    if end == at { return none }
-    found = try Search { ..self, run: Run { ..@run, words: @run.words[..end] } }.match_at(at)
-  }
-
-  found
-}
-
-fn Search.mentions(self) -> List<Mention> {
-  later_letters = @later_letters()
-  var mentions = List<Mention>(), at = 0
-  while at < @run.words.size {
-    found = @match_parting_no_name(at, later_letters) else {
-      at += 1
-      continue
-    }
-
-    span = @span_of(at, found.trail)
-    others = @entries_without_initials(at, found.trail) + @entries_of_pieces(at, found)
-    mentions.push(Mention {
-      span,
-      form: found.form,
-      people: @index.people_of(found.entries + others),
-    })
-
-    at = found.trail.next_word
-  }
-
-  mentions
-}
-
-// Returns the mentions in order. They don't overlap.
-pub fn Index.find(self, passage: Passage) -> List<Mention> {
-  var mentions = List<Mention>()
-  @each_run(
-    passage,
-    run => mentions.append(Search { index: self, run: Run { passage, words: run } }.mentions()),
-  )
-  mentions
-}
-
-// Like `find`, but joins even a line that may be a list's to the one above.
-pub fn Index.find_ignoring_lists(self, passage: Passage) -> List<Mention> {
-  all = words.split(passage.text)
-  Search { index: self, run: Run { passage, words: all[..] } }.mentions()
+  @people_of(entries)
 }

@@ -1,7 +1,9 @@
 // Finds a listed name that's in pieces, such as "L-E-E" or "Al varez".
 import ./roster { Roster }
+import ./run { Run }
+import ./span { Span }
 import ./transcript { Passage }
-import ./words { Word }
+import ./words
 
 // Shorter names are inside too many ordinary words.
 pub const min_inner_bytes = 4
@@ -15,7 +17,7 @@ pub type Spellings {
   key_prefixes: Set<List<u8>> = Set(),
 }
 
-pub data SplitName { piece_count: Size, people: List<Size> }
+pub data SplitName { span: Span, piece_count: Size, people: List<Size> }
 
 pub fn Spellings.add(edit self, key: Str, person: Size) {
   @people_by_key.get_or_insert(key, []).push_unique(person)
@@ -50,13 +52,14 @@ pub fn is_small_gap(passage: Passage, start: Size, end: Size) -> Bool {
   has_line_break or passage.unnumbered()[start..end] != passage.text[start..end]
 }
 
-// Returns the longest name that two or more words spell at the start of `ahead`.
-pub fn Spellings.split_name(self, passage: Passage, ahead: [Word]) -> SplitName? {
+// Returns the longest name that two or more words spell from `first` on.
+pub fn Spellings.split_name(self, run: Run, first: Size) -> SplitName? {
+  ahead = run.words[first..]
   if not @key_prefixes.has(ahead[0].key.bytes) { return none }
   var joined = copy ahead[0].key, longest: SplitName? = none
   for at in 1..ahead.size {
     if not @key_prefixes.has(joined.bytes)
-        or not is_small_gap(passage, ahead[at - 1].span.end, ahead[at].span.start) {
+        or not is_small_gap(run.passage, ahead[at - 1].span.end, ahead[at].span.start) {
       break
     }
 
@@ -64,7 +67,8 @@ pub fn Spellings.split_name(self, passage: Passage, ahead: [Word]) -> SplitName?
     is_letter_by_letter = joined.size == at + 1
     if @people_by_key.get(joined) is some(people)
         and (joined.size >= min_inner_bytes or is_letter_by_letter) {
-      longest = SplitName { piece_count: at + 1, people }
+      span = Span { start: ahead[0].span.start, end: ahead[at].span.end }
+      longest = SplitName { span, piece_count: at + 1, people }
     }
   }
 

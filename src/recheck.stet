@@ -96,14 +96,19 @@ fn search_page_breaks(loose: Lookalikes, splices: [Splice]) -> List<Finding> {
 
 // Returns the names and numbers in pieces that a heading or a label parts in the copy. They're
 // looked for in the original, where they're still whole.
-fn search_parted(loose: Lookalikes, original: Str, redactions: [Redaction]) -> List<Finding> {
+fn search_parted(
+  finder: Finder,
+  loose: Lookalikes,
+  original: Str,
+  redactions: [Redaction],
+) -> List<Finding> {
   hidden = Hidden.new(original, redactions)
   source = Transcript.new(original)
   speeches = source.speeches()
   var findings = search_page_breaks(loose, source.splices(speeches))
   for speech in speeches {
     if not hidden.bytes[speech.start..speech.end()].has(true) { continue }
-    for found in loose.find_numbers(speech) + loose.find_split_names(speech) {
+    for found in loose.find_numbers(speech) + finder.find_split_names(speech) {
       finding = found.moved_by(speech.start)
       if hidden.touches(finding.span) { findings.push(finding) }
     }
@@ -141,7 +146,7 @@ fn search_copy(
   stretches = redaction.stretches(original, redactions, marks)
 
   // These come first, so that what's left of one isn't offered as something else.
-  var findings = search_parted(loose, original, redactions)
+  var findings = search_parted(finder, loose, original, redactions)
   for done, stretch in stretches {
     invariant every earlier in stretches[..done] {
       any search_passage(_, _, _, _, place) returned _ { place == earlier.span }

@@ -65,9 +65,7 @@ pub fn finding(list: Roster, case: Case, text: Str, occurrence: (Size, Size)) ->
   }
 
   if words.is_possessive(text[case.span.end..]) { said.add(", possessive") }
-  if text[case.span.start..case.span.end].char_list().any(words.is_line_break) {
-    said.add(", line break")
-  }
+  if words.has_line_break(text[case.span.start..case.span.end]) { said.add(", line break") }
 
   if case.is_extra and case.was_hidden { said.add(", hidden before") }
 

@@ -18,6 +18,14 @@ pub fn is_line_break(char: Char) -> Bool {
   char is '\n' | '\r' | '\u{b}' | '\u{c}' | '\u{85}' | '\u{2028}' | '\u{2029}'
 }
 
+pub fn has_line_break(text: Str) -> Bool {
+  for char in text.chars {
+    if is_line_break(char) { return true }
+  }
+
+  false
+}
+
 pub fn is_hyphen(char: Char) -> Bool { char is '-' | '\u{2010}'..='\u{2013}' | '\u{2212}' }
 
 // U+02BC is a letter to Unicode, but it's typed as an apostrophe.

@@ -83,9 +83,7 @@ fn grouped_phone_end(text: Str, start: Size) -> Size? {
 
     // Once it's as long as most numbers, the next line or sentence isn't part of it.
     between = text[group_end..at]
-    if digits >= 10 and (between.contains(". ") or between.char_list().any(words.is_line_break)) {
-      break
-    }
+    if digits >= 10 and (between.contains(". ") or words.has_line_break(between)) { break }
   }
 
   end

@@ -1,3 +1,4 @@
+import ./roster
 import ./transcript { Transcript }
 
 const family = """
@@ -9,7 +10,8 @@ const family = """
 
 fn mentions_in(text: Str, list: Str = family) -> List<Mention> {
   source = Transcript.new(text)
-  Index.new(roster.parse(list)).find(source.whole())
+  listed = roster.parse(list)
+  find(Index.new(listed), Spellings.new(listed), source.whole())
 }
 
 // Writes each mention as <phrase|form|people>, where people count from 1.
