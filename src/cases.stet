@@ -2,6 +2,7 @@
 import ./identifiers
 import ./identifiers/matching { Identifier }
 import ./layout
+import ./marks { Marks }
 import ./mentions
 import ./names
 import ./pieces { Spellings, SplitName }
@@ -284,25 +285,25 @@ fn Finder.names_between(self, passage: Passage, found: [Identifier]) -> List<Fin
 // passage, and anything inside one of those is left to its case.
 pub fn Finder.find(edit self, passage: Passage, parts: [Identifier] = []) -> List<Finding> {
   var offered = List<(Identifier, Text)>()
-  var is_in_part = List.filled(passage.text.size, false)
+  var in_parts = Marks.new(passage.text.size)
   for part in parts[parts.partition_point(other => other.span.start < passage.start)..] {
     if part.span.start >= passage.end() { break }
     span = part.span.moved_by(-passage.start)
-    is_in_part[span.start..span.end].fill(true)
+    in_parts.add(span)
     line_numbers = all_moved_by(part.line_numbers, -passage.start)
     offered.push((Identifier { ..part, span, line_numbers }, at_page_break(part.kind.description)))
   }
 
   unbroken = @identifiers_in(passage)
   for identifier in unbroken {
-    if not is_in_part[identifier.span.start]
-        or identifiers.adds_something(passage.unnumbered(), identifier.span, is_in_part) {
+    if not in_parts.has(identifier.span.start)
+        or in_parts.misses_some_of(passage.unnumbered(), identifier.span) {
       offered.push((identifier, identifier.kind.description))
     }
   }
 
   var findings = @names_between(passage, unbroken)
-  findings.retain(name => is_in_part[name.span.start..name.span.end].has(false))
+  findings.retain(name => not in_parts.has_all(name.span))
   for (identifier, description) in offered.sorted_by(((found, _)) => found.span.start) {
     findings.push(Finding {
       span: identifier.span,

@@ -1,17 +1,18 @@
-// Marks which bytes of the documents lie in some set of cases.
+// The marks of every document, for the bytes that lie in some set of cases.
 import ./cases { Case, Document }
+import ./marks { Marks }
 import ./span { Span }
 
-pub type Coverage { marks: List<List<Bool>> }
+pub type Coverage { marks: List<Marks> }
 
 pub spec fn Coverage.is_marked(self, document: Size, at: Int) -> Bool {
-  document < @marks.size and 0 <= at < @marks[document].size and @marks[document][at]
+  document < @marks.size and @marks[document].is_marked(at)
 }
 
 pub fn Coverage.new(documents: [Document]) -> Coverage {
   claim every document: Size, at: Int { not result.is_marked(document, at) }
 
-  Coverage { marks: documents.map(document => List.filled(document.text.size, false)) }
+  Coverage { marks: documents.map(document => Marks.new(document.text.size)) }
 }
 
 pub fn Coverage.add_span(edit self, document: Size, span: Span) {
@@ -20,7 +21,7 @@ pub fn Coverage.add_span(edit self, document: Size, span: Span) {
       == ((old self).is_marked(other, at) or (other == document and span.start <= at < span.end))
   }
 
-  @marks[document][span.start..span.end].fill(true)
+  @marks[document].add(span)
 }
 
 pub fn Coverage.add(edit self, case: Case) { @add_span(case.document, case.span) }
@@ -28,13 +29,9 @@ pub fn Coverage.add(edit self, case: Case) { @add_span(case.document, case.span)
 pub fn Coverage.has(self, document: Size, at: Size) -> Bool {
   claim result == @is_marked(document, at)
 
-  @marks[document][at]
+  @marks[document].has(at)
 }
 
-pub fn Coverage.has_all(self, document: Size, span: Span) -> Bool {
-  not @marks[document][span.start..span.end].has(false)
-}
+pub fn Coverage.has_all(self, document: Size, span: Span) -> Bool { @marks[document].has_all(span) }
 
-pub fn Coverage.touches(self, case: Case) -> Bool {
-  @marks[case.document][case.span.start..case.span.end].has(true)
-}
+pub fn Coverage.touches(self, case: Case) -> Bool { @marks[case.document].has_any(case.span) }

@@ -9,11 +9,11 @@
 //
 // In identifiers/, shapes.stet and addresses.stet say what each kind looks like, matching.stet
 // tries them on one text, and readings.stet decides about line numbers.
-import unicode
 import ./identifiers/matching { Identifier, outermost, overlapping }
 import ./identifiers/readings
 import ./identifiers/shapes
-import ./identifiers/tokens { digits_of, is_alphanumeric, run_end }
+import ./identifiers/tokens { digits_of, run_end }
+import ./marks { Marks }
 import ./roster { Kind }
 import ./span { Span }
 import ./transcript { Passage }
@@ -43,30 +43,18 @@ fn starting_inside(passage: Passage, outer: Identifier, kinds: [Kind]) -> List<I
   }
 }
 
-fn offered_bytes(found: [Identifier], size: Size) -> List<Bool> {
-  var is_offered = List.filled(size, false)
-  for identifier in found {
-    is_offered[identifier.span.start..identifier.span.end].fill(true)
-  }
-
-  is_offered
-}
-
-// Returns whether the phrase has a letter or digit that isn't offered yet.
-pub fn adds_something(text: Str, span: Span, is_offered: [Bool]) -> Bool {
-  unicode.char_indices(text[span.start..span.end])
-    .any(((at, char)) => is_alphanumeric(char) and not is_offered[span.start + at])
+fn marks_of(found: [Identifier], passage: Passage) -> Marks {
+  Marks.of(passage.text.size, found.map(identifier => identifier.span))
 }
 
 // Adds what one of `found` took the start of, and left the end of. The "101 1984" of
 // "Room 101 1984-03-03" looks like a phone number.
 fn add_cut_off(found: [Identifier], passage: Passage, kinds: [Kind]) -> List<Identifier> {
-  text = passage.unnumbered()
-  var is_offered = offered_bytes(found, text.size), cut_off = List<Identifier>()
+  var offered = marks_of(found, passage), cut_off = List<Identifier>()
   for outer in found {
     for inner in starting_inside(passage, outer, kinds) {
-      if not adds_something(text, inner.span, is_offered) { continue }
-      is_offered[inner.span.start..inner.span.end].fill(true)
+      if not offered.misses_some_of(passage.unnumbered(), inner.span) { continue }
+      offered.add(inner.span)
       cut_off.push(inner)
     }
   }
@@ -89,17 +77,17 @@ fn worth_adding(
   passage: Passage,
 ) -> List<Identifier> {
   if candidates.is_empty() { return [] }
-  is_offered = offered_bytes(found, passage.text.size)
+  offered = marks_of(found, passage)
   candidates.retain(candidate => {
     // It may begin inside another after white space, but not at the 0199 of "555-0199".
     at = candidate.span.start
     may_begin =
-      not is_offered[at] or (is_offered.get(at - 1) == true and passage.text[at - 1].is_space())
+      not offered.has(at) or (at > 0 and offered.has(at - 1) and passage.text[at - 1].is_space())
     lengthens_card = overlapping(found, candidate.span)
       .any(other => only_lengthens_card(passage.unnumbered(), other.span, candidate.span))
     may_begin
       and not lengthens_card
-      and adds_something(passage.unnumbered(), candidate.span, is_offered)
+      and offered.misses_some_of(passage.unnumbered(), candidate.span)
   })
 
   outermost(candidates)

@@ -1,3 +1,4 @@
+import unicode
 import ./identifiers/matching { find_as_written, key_of }
 import ./samples { drawn_fragments }
 import ./transcript { Transcript }

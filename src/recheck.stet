@@ -1,7 +1,7 @@
 // Searches the written copies for anything that was missed.
 import ./cases { Case, Document, Finder, Finding, Label }
-import ./identifiers
 import ./lookalikes { Lookalikes }
+import ./marks { Marks }
 import ./queue { Decision, Queue }
 import ./redaction { Redaction }
 import ./span { Span }
@@ -49,16 +49,14 @@ fn search_passage(
 }
 
 // What a copy leaves out of its original. Each label's places are in order.
-type Hidden { original: Str, bytes: List<Bool>, places: Map<Text, List<Span>> }
+type Hidden { original: Str, marks: Marks, places: Map<Text, List<Span>> }
 
 fn Hidden.new(original: Str, redactions: [Redaction]) -> Hidden {
   var places = Map<Text, List<Span>>()
   for item in redactions { places.get_or_insert(item.label, []).push(item.span) }
   for _, edit spans in places { spans.sort_by(span => span.start) }
-  Hidden { original, bytes: redaction.hidden_bytes(original.size, redactions), places }
+  Hidden { original, marks: Marks.of(original.size, redactions.map(item => item.span)), places }
 }
-
-fn Hidden.touches(self, span: Span) -> Bool { @bytes[span.start..span.end].has(true) }
 
 fn Hidden.has_label_in(self, span: Span, label: Label) -> Bool {
   places = @places.get(label.stand_in()) else return false
@@ -71,7 +69,7 @@ fn Hidden.leaves_some_of(self, finding: Finding) -> Bool {
   // A number that's hidden as itself may fit again with a digit beside it, such as a line's 11.
   label = finding.choices[0]
   if label is :identifier(_, _) and @has_label_in(finding.span, label) { return false }
-  finding.parts(@original).any(part => identifiers.adds_something(@original, part, @bytes))
+  finding.parts(@original).any(part => @marks.misses_some_of(@original, part))
 }
 
 // Returns the parts of hidden numbers that run from one page to the next.
@@ -107,10 +105,14 @@ fn search_parted(
   speeches = source.speeches()
   var findings = search_page_breaks(loose, source.splices(speeches))
   for speech in speeches {
-    if not hidden.bytes[speech.start..speech.end()].has(true) { continue }
+    if speech.text.is_empty()
+        or not hidden.marks.has_any(Span { start: speech.start, end: speech.end() }) {
+      continue
+    }
+
     for found in loose.find_numbers(speech) + finder.find_split_names(speech) {
       finding = found.moved_by(speech.start)
-      if hidden.touches(finding.span) { findings.push(finding) }
+      if hidden.marks.has_any(finding.span) { findings.push(finding) }
     }
   }
 
@@ -225,10 +227,10 @@ fn unexcused(findings: [Finding], decided: Queue, document: Size, size: Size) ->
 
   as_name = kept_reach(decided, document, true)
   as_identifier = kept_reach(decided, document, false)
-  var is_reported = List.filled(size, false), found = List<Finding>()
+  var reported = Marks.new(size), found = List<Finding>()
   for finding in findings {
     invariant if found.is_empty() {
-      every at in 0..size { not is_reported[at] }
+      every at: Int { not reported.is_marked(at) }
     }
 
     Span { start, end } = finding.span
@@ -238,8 +240,8 @@ fn unexcused(findings: [Finding], decided: Queue, document: Size, size: Size) ->
       as_identifier.get(start)
     }
 
-    if end <= (reach else 0) or is_reported[start..end].has(true) { continue }
-    is_reported[start..end].fill(true)
+    if end <= (reach else 0) or reported.has_any(finding.span) { continue }
+    reported.add(finding.span)
     found.push(finding)
   }
 

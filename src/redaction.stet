@@ -25,7 +25,7 @@ pub spec fn copy_of(text: [u8], redactions: [Redaction], size: Int) -> [u8] {
   if is_hidden(redactions, at) { labeled } else { labeled + [text[at]] }
 }
 
-pub fn hidden_bytes(size: Size, redactions: [Redaction]) -> List<Bool> {
+fn hidden_bytes(size: Size, redactions: [Redaction]) -> List<Bool> {
   claim result.size == size
   claim every at in 0..size { result[at] == is_hidden(redactions, at) }
 

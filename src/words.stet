@@ -33,6 +33,8 @@ pub fn is_apostrophe(char: Char) -> Bool { char is '\'' | '\u{2019}' | '\u{2018}
 
 pub fn is_letter(char: Char) -> Bool { unicode.is_letter(char) and not is_apostrophe(char) }
 
+pub fn is_alphanumeric(char: Char) -> Bool { char.is_digit() or is_letter(char) }
+
 // Accents, soft hyphens and other invisible characters belong to the letter before them.
 pub fn is_attached(char: Char) -> Bool {
   Int(char) >= 0x80

@@ -1,10 +1,10 @@
 // The grammar of street addresses and post office boxes.
 //
 // A street address is a house number, a street's name, an ending such as Street, and any apartment.
-import ../words
+import ../words { is_alphanumeric }
 import ./tokens {
-  digits_end, digits_of, group_gap_end, is_alphanumeric, is_blank, is_digit_at, is_word_char,
-  line_break_end, listed_word_end, ordinal_endings, run_end, space_end, wrapped_hyphen_end,
+  digits_end, digits_of, group_gap_end, is_blank, is_digit_at, is_word_char, line_break_end,
+  listed_word_end, ordinal_endings, run_end, space_end, wrapped_hyphen_end,
 }
 
 const street_types: List<Text> = [

@@ -3,10 +3,10 @@
 import unicode
 import ../roster { Kind }
 import ../span { Span }
-import ../words
+import ../words { is_alphanumeric }
 import ./addresses
 import ./shapes
-import ./tokens { char_at, digits_of, is_alphanumeric, is_digit_at, run_end }
+import ./tokens { char_at, digits_of, is_digit_at, run_end }
 
 // Two identifiers of one kind are the same if they have the same `key`.
 pub data Identifier { span: Span, kind: Kind, key: Text, line_numbers: List<Span> = [] }

@@ -8,10 +8,11 @@ import unicode
 import ../roster { Kind }
 import ../span { Span }
 import ../transcript { LeadingDigits, Passage, Reading }
+import ../words { is_alphanumeric }
 import ./addresses
 import ./matching { Identifier, identifier_at, max_identifier_bytes, open_ended_at, overlapping }
 import ./shapes
-import ./tokens { digits_of, is_alphanumeric, run_end }
+import ./tokens { digits_of, run_end }
 
 // Returns whether these digits are a line number even if the identifier is whole with them. A line
 // that begins with its own digits isn't numbered. In a splice, the digits above may have been cut

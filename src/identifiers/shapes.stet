@@ -1,10 +1,10 @@
 // The shape of each kind of identifier but an address: Social Security and phone numbers, accounts,
 // email addresses and dates.
-import ../words
+import ../words { is_alphanumeric }
 import ./tokens {
-  char_at, char_before, digits_end, group_gap_end, hyphen_end, is_alphanumeric, is_blank,
-  is_digit_at, is_joining_hyphen, is_word_char, line_break_end, listed_word_end, ordinal_endings,
-  run_end, space_end, wrapped_hyphen_end,
+  char_at, char_before, digits_end, group_gap_end, hyphen_end, is_blank, is_digit_at,
+  is_joining_hyphen, is_word_char, line_break_end, listed_word_end, ordinal_endings, run_end,
+  space_end, wrapped_hyphen_end,
 }
 
 // In a shape, 9 is a digit and a dash is a separator.

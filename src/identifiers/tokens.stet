@@ -3,15 +3,13 @@
 //
 // Throughout this folder, a `…_end` function is given a position, and returns where its match from
 // there ends.
-import ../words
+import ../words { is_alphanumeric }
 
 pub const ordinal_endings: List<Text> = ["st", "nd", "rd", "th"]
 
 pub fn char_at(text: Str, at: Size) -> Char? { text.decode_char(at).map(((char, _)) => char) }
 
 pub fn char_before(text: Str, at: Size) -> Char? { text[..at].last_bytes(4).char_list().last() }
-
-pub fn is_alphanumeric(char: Char) -> Bool { char.is_digit() or words.is_letter(char) }
 
 // An en dash doesn't count, since it stands between the two ends of a range.
 pub fn is_joining_hyphen(char: Char) -> Bool { words.is_hyphen(char) and char != '\u{2013}' }
