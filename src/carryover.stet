@@ -73,25 +73,16 @@ fn is_secret(case: Case, decision: Decision) -> Bool {
 // The space or the comma between two cases gives nothing away.
 fn is_telling(byte: u8) -> Bool { byte.is_letter() or byte.is_digit() or byte >= 0x80 }
 
-fn secret_bytes(decided: Queue, documents: [Document]) -> Coverage {
-  var secrets = Coverage.new(documents)
-  for position, case in decided.cases.value {
-    if is_secret(case, decided.decisions[position]) { secrets.add(case) }
+fn secret_cases(decided: Queue) -> List<read Case> {
+  claim every case in result {
+    any position in 0..decided.decisions.size {
+      decided.cases.value[position] == case and is_secret(case, decided.decisions[position])
+    }
   }
 
-  secrets
-}
-
-// Leaves out the line breaks and margins, which stay in a copy.
-fn secret_parts(decided: Queue, documents: [Document]) -> Coverage {
-  claim every document: Size, at: Int {
-    if result.is_marked(document, at) { is_guarded(decided, documents, document, at) }
-  }
-
-  var secrets = Coverage.new(documents)
+  var secrets = List<read Case>()
   for position, case in decided.cases.value {
-    if not is_secret(case, decided.decisions[position]) { continue }
-    for part in case.parts(documents[case.document].text) { secrets.add_span(case.document, part) }
+    if is_secret(case, decided.decisions[position]) { secrets.push(case) }
   }
 
   secrets
@@ -103,7 +94,7 @@ fn with_secrets_marked(
   documents: [Document],
   earlier: Queue,
 ) -> List<Case> {
-  secrets = secret_bytes(earlier, documents)
+  secrets = Coverage.of_cases(documents, secret_cases(earlier))
   for edit case in found { case.was_hidden = secrets.touches(case) }
   found
 }
@@ -122,7 +113,7 @@ fn is_covered(document: Size, span: Span, text: [u8], covered: Coverage) -> Bool
   true
 }
 
-// Returns the old secrets of which something is now in no case, or would reach a copy in a margin.
+// Returns the old secrets that have to be asked about again.
 fn uncovered(documents: [Document], earlier: Queue, later: Queue) -> List<Case> {
   claim every document in 0..documents.size {
     every at: Int {
@@ -134,23 +125,28 @@ fn uncovered(documents: [Document], earlier: Queue, later: Queue) -> List<Case> 
     }
   }
 
-  in_cases = secret_bytes(later, documents)
-  covered = secret_parts(later, documents)
+  secrets = secret_cases(later)
+  in_parts = Coverage.of_parts(documents, secrets)
+  in_cases = Coverage.of_cases(documents, secrets)
   var lost = List<Case>()
   for position, case in earlier.cases.value {
     invariant every done in 0..position, document in 0..documents.size, at: Int {
       if guards(earlier.cases.value[done], earlier.decisions[done], documents, document, at)
           and gives_something_away(documents[document].text, at) {
-        covered.is_marked(document, at) or lost.has(earlier.cases.value[done])
+        in_parts.is_marked(document, at) or lost.has(earlier.cases.value[done])
       }
     }
 
     if not is_secret(case, earlier.decisions[position]) { continue }
     text = documents[case.document].text
-    if not is_covered(case.document, case.span, text, in_cases)
-        or not case.parts(text).all(part => is_covered(case.document, part, text, covered)) {
-      lost.push(case)
-    }
+
+    // A new case that only runs across its digits, as a line number, would leave them in the copy.
+    is_still_hidden = case.parts(text).all(part => is_covered(case.document, part, text, in_parts))
+
+    // Its own line numbers were never hidden, so they needn't be in a part. But if one is now in no
+    // case at all, the phrase has been parted there, and is asked about whole too.
+    is_still_whole = is_covered(case.document, case.span, text, in_cases)
+    if not (is_still_hidden and is_still_whole) { lost.push(case) }
   }
 
   lost
