@@ -185,7 +185,7 @@ pub fn Passage.gap(self, start: Size, end: Size) -> words.Gap? {
 }
 
 pub fn Passage.is_leading_digit(self, at: Size) -> Bool {
-  @text[at].is_digit() and @unnumbered()[at] == ' '
+  @text[at].is_digit() and @numbering.unnumbered[@start + at] == ' '
 }
 
 pub fn Passage.begins_leading_digits(self, at: Size) -> Bool {
@@ -209,7 +209,8 @@ pub fn Passage.leading_digits_in(self, part: Span) -> List<LeadingDigits> {
 // Returns the line numbers of a phrase that was found in this reading.
 pub fn Passage.skipped_in(self, phrase: Span, reading: Reading) -> List<Span> {
   text = @read_as(reading)
-  @leading_digits_in(phrase).map(found => found.span).filter(span => text[span.start] == ' ')
+  @leading_digits_in(phrase)
+    .filter_map(found => if text[found.span.start] == ' ' { found.span } else { none })
 }
 
 // Returns a phrase with spaces over its line numbers.

@@ -70,6 +70,7 @@ pub fn space_end(text: Str, start: Size) -> Size? {
 
 pub fn listed_word_end(text: Str, start: Size, listed: [Text]) -> Size? {
   end = run_end(text, start, words.is_letter)
+  if end == start { return none }
   if listed.any(word => word.equals_no_case_ascii(text[start..end])) { end } else { none }
 }
 
