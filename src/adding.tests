@@ -1,14 +1,8 @@
 // Whole reviews in which people and names are added.
 import ./cases { Case, Label, Question }
-import ./fixtures { finding_names, make_and_search, review_of }
+import ./fixtures { decide_and_write, finding_names, make_and_search, perform_all, review_of }
 import ./queue { Decision }
 import ./review { Command, Review }
-
-// Returns the status after the last command.
-fn Review.after(edit self, commands: [Command]) -> Text {
-  for command in commands { @perform(command) }
-  @status
-}
 
 // Returns each undecided case's phrase, and how many choices it has.
 fn Review.undecided(self) -> List<Text> {
@@ -20,7 +14,8 @@ fn Review.undecided(self) -> List<Text> {
   asked
 }
 
-fn Review.ready_copy(edit self) -> Text {
+// Presses W once, which has to make the only copy ready.
+fn Review.write_once(edit self) -> Text {
   written = make_and_search(edit self)
   expect @is_ready()
   written[0]
@@ -29,12 +24,12 @@ fn Review.ready_copy(edit self) -> Text {
 test "H adds a possible name as the next person" {
   text = "Anna Alvarez met Linda Chavez. Later, Chavez's son saw Dr. Patel.\n"
   var state = review_of([text], finding_names)
-  expect state.after([:hide]) == "Added Linda Chavez as Person 3. 5 undecided."
+  expect perform_all(edit state, [:hide]) == "Added Linda Chavez as Person 3. 5 undecided."
   expect state.undecided() == ["Later 0", "Patel 0", "Anna Alvarez 1", "Linda Chavez 1", "Chavez 1"]
-  expect state.after([:keep, :hide]) == "Added Patel as Person 4. 4 undecided."
+  expect perform_all(edit state, [:keep, :hide]) == "Added Patel as Person 4. 4 undecided."
   expect state.case()?.phrase == "Anna Alvarez"
-  _ = state.after([:hide, :hide, :hide, :hide])
-  expect state.ready_copy()
+  _ = perform_all(edit state, [:hide, :hide, :hide, :hide])
+  expect state.write_once()
     == "[Person 1] met [Person 3]. Later, [Person 3]'s son saw Dr. [Person 4].\n"
 }
 
@@ -42,82 +37,82 @@ const relatives = "Alvarez rang 555-010-0199. Tom Alvarez told Rosa Alvarez, and
 
 test "a decision stands unless its case has another place or other choices" {
   var state = review_of([relatives], finding_names)
-  _ = state.after([:next, :choose(1), :hide, :hide, :keep, :keep])
+  _ = perform_all(edit state, [:next, :choose(1), :hide, :hide, :keep, :keep])
   expect state.undecided() == ["Rosa Alvarez 0"]
-  expect state.after([:hide]) == "Added Rosa Alvarez as Person 3. 3 undecided."
+  expect perform_all(edit state, [:hide]) == "Added Rosa Alvarez as Person 3. 3 undecided."
   expect state.undecided() == ["Alvarez 3", "Rosa Alvarez 1", "Alvarez 3"]
-  _ = state.after([:choose(1), :hide, :choose(2)])
-  expect state.ready_copy()
+  _ = perform_all(edit state, [:choose(1), :hide, :choose(2)])
+  expect state.write_once()
     == "[Person 2] rang [Phone 1]. [Person 2] told [Person 3], and [Person 3] left.\n"
 }
 
 test "U takes back an addition in one step, between the decisions before and after it" {
   var state = review_of([relatives], finding_names)
-  _ = state.after([:next, :choose(1), :hide, :hide, :keep, :keep])
+  _ = perform_all(edit state, [:next, :choose(1), :hide, :hide, :keep, :keep])
   earlier = copy state
-  _ = state.after([:hide, :keep])
-  expect state.after([:undo]) == "Undone. 3 undecided."
-  expect state.after([:undo]) == "Undone. The addition is taken back. 1 undecided."
+  _ = perform_all(edit state, [:hide, :keep])
+  expect perform_all(edit state, [:undo]) == "Undone. 3 undecided."
+  expect perform_all(edit state, [:undo]) == "Undone. The addition is taken back. 1 undecided."
   expect state.queue.decisions == earlier.queue.decisions and state.current == 0
   expect state.finder.list == earlier.finder.list
-  expect state.after([:undo]) == "Undone. 2 undecided."
+  expect perform_all(edit state, [:undo]) == "Undone. 2 undecided."
 }
 
 test "the copies aren't ready after an addition or its undoing, and are searched for the new name" {
   var state = review_of(["Chavez met the chavezes"], finding_names)
-  _ = state.after([:keep])
-  _ = state.ready_copy()
-  _ = state.after([:hide])
+  _ = perform_all(edit state, [:keep])
+  _ = state.write_once()
+  _ = perform_all(edit state, [:hide])
   expect not state.is_ready()
-  _ = state.after([:hide])
+  _ = perform_all(edit state, [:hide])
   _ = make_and_search(edit state)
   expect state.undecided() == ["chavezes 1"]
-  _ = state.after([:undo, :undo])
-  expect not state.is_ready() and state.ready_copy() == "Chavez met the chavezes"
+  _ = perform_all(edit state, [:undo, :undo])
+  expect not state.is_ready() and state.write_once() == "Chavez met the chavezes"
 }
 
 test "a possible name that the list would refuse isn't added" {
   var state = review_of(["so Prof-Dr"], finding_names)
-  _ = state.after([:hide])
+  _ = perform_all(edit state, [:hide])
   expect state.detail.contains("a name is missing") and state.finder.list.people.size == 2
 }
 
 test "what I hid is asked about again if an addition would uncover it" {
   var state = review_of(["she lives at 12 Lois Lane now\n"], finding_names)
-  _ = state.after([:hide, :add_person("Lois Lane")])
-  if each(false, true) { _ = state.after([:add_person("Jo Kim")]) }
+  _ = perform_all(edit state, [:hide, :add_person("Lois Lane")])
+  if each(false, true) { _ = perform_all(edit state, [:add_person("Jo Kim")]) }
   expect state.undecided() == ["Lois Lane 1", "12 Lois Lane 1"]
-  _ = state.after([:hide, :hide])
-  expect state.after([:add_person("Bo Li")]).contains(" 0 undecided.")
-  expect state.ready_copy() == "she lives at [Address 1][Person 3] now\n"
+  _ = perform_all(edit state, [:hide, :hide])
+  expect perform_all(edit state, [:add_person("Bo Li")]).contains(" 0 undecided.")
+  expect state.write_once() == "she lives at [Address 1][Person 3] now\n"
 }
 
 test "digits that I hid are asked about again if an addition makes a line number of them" {
   var state = review_of(["ask Mary\n12 Lois Lane"], "find: address")
-  _ = state.after([:hide, :add_person("Mary Lois Lane")])
-  if each(false, true) { _ = state.after([:add_person("Jo Kim")]) }
+  _ = perform_all(edit state, [:hide, :add_person("Mary Lois Lane")])
+  if each(false, true) { _ = perform_all(edit state, [:add_person("Jo Kim")]) }
   expect state.undecided() == ["Mary 12 Lois Lane 1", "12 Lois Lane 1"]
-  _ = state.after([:hide, :hide])
-  expect state.ready_copy() == "ask [Person 1]\n[Address 1][Person 1]"
+  _ = perform_all(edit state, [:hide, :hide])
+  expect state.write_once() == "ask [Person 1]\n[Address 1][Person 1]"
 }
 
 test "an address that's only a person now isn't asked about unless it was hidden" {
   var state = review_of(["at 12 Lois Lane or 3 Elm Street"], finding_names)
-  _ = state.after([each(Command.keep, :next), :add_person("Lois Lane")])
+  _ = perform_all(edit state, [each(Command.keep, :next), :add_person("Lois Lane")])
   expect state.undecided() == ["Lois Lane 1", "3 Elm Street 1"]
-  _ = state.after([:hide, :hide])
-  expect state.ready_copy() == "at 12 [Person 3] or [Address 2]"
+  _ = perform_all(edit state, [:hide, :hide])
+  expect state.write_once() == "at 12 [Person 3] or [Address 2]"
 }
 
 test "a hidden name that falls into pieces is asked about piece by piece" {
   var state = review_of(["Tom Rosa Alvarez"], finding_names)
-  _ = state.after([:choose(1), :add_person("Rosa Diaz")])
+  _ = perform_all(edit state, [:choose(1), :add_person("Rosa Diaz")])
   expect state.undecided() == ["Tom 1", "Rosa 1", "Alvarez 2"]
 }
 
 test "a hidden name that falls into pieces at a line number is also asked about whole" {
   var state = review_of(["Tom\n 2  Rosa Alvarez"], finding_names)
-  _ = state.after([:choose(1), :add_person("Rosa Diaz")])
+  _ = perform_all(edit state, [:choose(1), :add_person("Rosa Diaz")])
   expect state.undecided() == ["Tom 1", "Rosa 1", "Alvarez 2", "Tom 2 Rosa Alvarez 3"]
 }
 
@@ -127,24 +122,24 @@ fn after_second_search(decision: Command) -> Review {
     ["so Alvares rang 555-010-0199 as 55 50 10 01 99"],
     "person: Tom Alvarez\nfind: phone",
   )
-  _ = state.after([:hide])
+  _ = perform_all(edit state, [:hide])
   _ = make_and_search(edit state)
-  _ = state.after([decision, :hide])
+  _ = perform_all(edit state, [decision, :hide])
   state
 }
 
 test "a decision from the search of the copies stands if the addition doesn't affect it" {
   var state = after_second_search(each(Command.hide, :keep))
-  written = state.ready_copy()
-  _ = state.after([:add_person("Linda Chavez")])
-  expect state.undecided().is_empty() and state.ready_copy() == written
+  written = state.write_once()
+  _ = perform_all(edit state, [:add_person("Linda Chavez")])
+  expect state.undecided().is_empty() and state.write_once() == written
 }
 
 test "a name from the search of the copies is asked again if it could mean who was added" {
   var hidden = after_second_search(:hide), kept = after_second_search(:keep)
   addition = Command.add_person(each("Rosa Alvarez", "Jo Alvare", "Jo Alvaris"))
-  _ = hidden.after([addition])
-  _ = kept.after([addition])
+  _ = perform_all(edit hidden, [addition])
+  _ = perform_all(edit kept, [addition])
   _ = make_and_search(edit kept)
   for state in [hidden, kept] {
     expect state.undecided().size == 1 and state.queue.case(state.current).choices.has(:person(1))
@@ -153,42 +148,43 @@ test "a name from the search of the copies is asked again if it could mean who w
 
 test "a case from the search of the copies gives way to a new one in its place" {
   var state = after_second_search(:hide)
-  _ = state.after([:add_person("Jo Alvares")])
+  _ = perform_all(edit state, [:add_person("Jo Alvares")])
   expect state.undecided() == ["Alvares 1"]
-  _ = state.after([:hide])
-  expect state.ready_copy() == "so [Person 2] rang [Phone 1] as [Phone 1]"
+  _ = perform_all(edit state, [:hide])
+  expect state.write_once() == "so [Person 2] rang [Phone 1] as [Phone 1]"
 }
 
 test "a possible name that I passed over isn't asked again when a word of it is added" {
   var state = review_of(["so Linda Chavez came\n"], "find: names")
   expect state.queue.size() == 1
-  _ = state.after([:keep, :add_person("Chavez")])
+  _ = perform_all(edit state, [:keep, :add_person("Chavez")])
   expect state.undecided() == ["Chavez 1"]
-  _ = state.after([:hide])
-  expect state.ready_copy() == "so Linda [Person 1] came\n"
+  _ = perform_all(edit state, [:hide])
+  expect state.write_once() == "so Linda [Person 1] came\n"
 }
 
 test "O adds a possible name as another name for someone" {
   var state = review_of(["Tommy rang. Tom Alvarez agreed.\n"], finding_names)
   expect state.undecided() == ["Tommy 0", "Tom Alvarez 1"]
-  expect state.after([:choose(1)]) == "There is no choice 2."
-  expect state.after([:offer_people]) == "Who is also called Tommy?"
+  expect perform_all(edit state, [:choose(1)]) == "There is no choice 2."
+  expect perform_all(edit state, [:offer_people]) == "Who is also called Tommy?"
   expect state.detail == "Press 1 for Anna Alvarez, 2 for Tom Alvarez. Any other key cancels."
-  expect state.after([:choose(2)]) == "There is no choice 3."
-  expect state.after([:choose(1)]) == "Added Tommy to Tom Alvarez, Person 2. 2 undecided."
-  expect state.after([:offer_people]) == "O only works on a possible name."
-  _ = state.after([:hide, :hide, :list_people])
+  expect perform_all(edit state, [:choose(2)]) == "There is no choice 3."
+  expect perform_all(edit state, [:choose(1)])
+    == "Added Tommy to Tom Alvarez, Person 2. 2 undecided."
+  expect perform_all(edit state, [:offer_people]) == "O only works on a possible name."
+  _ = perform_all(edit state, [:hide, :hide, :list_people])
   expect state.detail.contains("Person 2 is Tom Alvarez: Tommy, 1 time; Tom Alvarez, 1 time.")
-  expect state.ready_copy() == "[Person 2] rang. [Person 2] agreed.\n"
+  expect state.write_once() == "[Person 2] rang. [Person 2] agreed.\n"
 }
 
 test "O offers everyone, nine at a time" {
   var state = review_of(["Tommy"], "person: Jo Lee\n".repeat(11) + "find: names")
-  _ = state.after([:offer_people, :more_choices, :cancel, :offer_people, :more_choices])
+  _ = perform_all(edit state, [:offer_people, :more_choices, :cancel, :offer_people, :more_choices])
   expect state.detail.starts_with("Press 1 for Jo Lee as Person 10, 2 for Jo Lee as Person 11, 0")
-  expect state.after([:choose(1)]) == "Added Tommy to Jo Lee, Person 11. 1 undecided."
+  expect perform_all(edit state, [:choose(1)]) == "Added Tommy to Jo Lee, Person 11. 1 undecided."
   var alone = review_of(["Tommy"], "find: names")
-  expect alone.after([:offer_people]).starts_with("No people are listed.")
+  expect perform_all(edit alone, [:offer_people]).starts_with("No people are listed.")
 }
 
 const phrases: List<Text> = [
@@ -206,6 +202,12 @@ const newcomers: List<Text> = [
 type Step = first | last | keep | previous | undo | write | another_name | typed(u8)
 type Steps = List<Step> where it.size <= 30
 
+// W goes to an undecided case. A possible name is passed over.
+fn hide_what_is_left(state: Review) -> Command {
+  if state.queue.decisions[state.current] != :undecided { return :write }
+  if state.queue.case(state.current).is_possible_name() { :keep } else { :choose(0) }
+}
+
 fn Review.take_step(edit self, step: Step) {
   match step {
     :first => @perform(if @case()?.is_ambiguous() == true { :choose(0) } else { :hide })
@@ -213,23 +215,9 @@ fn Review.take_step(edit self, step: Step) {
     :keep => @perform(:keep)
     :previous => @perform(:previous)
     :undo => @perform(:undo)
-    :another_name => _ = @after([:offer_people, :choose(1)])
+    :another_name => _ = perform_all(edit self, [:offer_people, :choose(1)])
     :typed(pick) => @perform(:add_person(newcomers[pick % newcomers.size]))
-    :write => {
-      while not @may_write() {
-        @perform(
-          if @queue.decisions[@current] != :undecided {
-            :write
-          } else if @queue.case(@current).is_possible_name() {
-            :keep
-          } else {
-            :choose(0)
-          }
-        )
-      }
-
-      _ = make_and_search(edit self)
-    }
+    :write => _ = decide_and_write(edit self, hide_what_is_left)
   }
 }
 
@@ -274,7 +262,7 @@ test "after any addition, the cases are the longer list's, with just the decisio
 test "adding someone who is never named changes nothing" (picks: List<u8>, steps: Steps) {
   at_each_addition(picks, steps, (_, after) => {
     var later = copy after
-    expect later.after([:add_person("Xavier Quist")]).starts_with("Added")
+    expect perform_all(edit later, [:add_person("Xavier Quist")]).starts_with("Added")
     expect later.answers() == after.answers()
   })
 }

@@ -1,4 +1,5 @@
-import ./review { Review }
+// Lists, and ways to drive a review, that several tests share.
+import ./review { Command, Review }
 import ./cases { Document }
 import ./roster
 
@@ -18,6 +19,17 @@ pub fn review_of(texts: [Str], list: Str = family) -> Review {
   Review.new(roster.parse(list), documents)
 }
 
+// Returns the phrase of each case that the first search gives.
+pub fn case_phrases(text: Str, list: Str = every_kind) -> List<Text> {
+  review_of([text], list).queue.cases.value.map(case => case.phrase)
+}
+
+// Returns the status after the last command.
+pub fn perform_all(edit state: Review, commands: [Command]) -> Text {
+  for command in commands { state.perform(command) }
+  state.status
+}
+
 // Does what W does, with no disk, and returns the copies.
 pub fn make_and_search(edit state: Review) -> List<Text> {
   require state.may_write()
@@ -30,20 +42,34 @@ pub fn make_and_search(edit state: Review) -> List<Text> {
   written
 }
 
-// Hides everything, presses 2 when asked who is meant, and writes until the copies are ready.
-pub fn hide_all(edit state: Review) -> List<Text> {
+// Answers each undecided case with the command that `decide` gives, and then does what W does.
+pub fn decide_and_write(edit state: Review, decide: fn(Review) -> Command) -> List<Text> {
+  while not state.may_write() { state.perform(decide(state)) }
+  make_and_search(edit state)
+}
+
+// Decides and writes until the copies are ready, and returns them.
+pub fn finish(edit state: Review, decide: fn(Review) -> Command) -> List<Text> {
   var written = List<Text>()
-  while not state.is_ready() {
-    while not state.may_write() {
-      state.perform(if state.queue.case(state.current).is_ambiguous() { :choose(1) } else { :hide })
-    }
-
-    written = make_and_search(edit state)
-  }
-
+  while not state.is_ready() { written = decide_and_write(edit state, decide) }
   written
 }
 
+// Keeps the current case if its bit is set, and otherwise hides it under its first label.
+pub fn keep_or_hide(state: Review, keeps: u16) -> Command {
+  if (keeps >> (state.current % 16)) % 2 == 1 { :keep } else { :choose(0) }
+}
+
+// Finishes by hiding everything, and presses 2 when asked who is meant.
+pub fn hide_all(edit state: Review) -> List<Text> {
+  finish(edit state, now => if now.queue.case(now.current).is_ambiguous() {
+    :choose(1)
+  } else {
+    :hide
+  })
+}
+
+// Returns the copy of one text, once `hide_all` has made it ready.
 pub fn ready_copy(text: Str, list: Str = every_kind) -> Text {
   var state = review_of([text], list)
   hide_all(edit state)[0]

@@ -196,16 +196,16 @@ test "skipping line numbers loses nothing that's found without doing so" (picks:
 }
 
 // Returns the phrases that are offered, which may overlap.
-fn phrases_in(text: Str) -> List<Text> {
+fn identifier_phrases(text: Str) -> List<Text> {
   source = Transcript.new(text)
   find(source.whole(), Kind.all).map(found => Text(text[found.span.start..found.span.end]))
 }
 
 test "an identifier is offered even if the digits before it make another with its start" {
-  expect phrases_in("Boston, MA 02134-1234\n617-555-0199")
+  expect identifier_phrases("Boston, MA 02134-1234\n617-555-0199")
     == ["02134-1234\n617-555", "617-555-0199"]
-  expect phrases_in("Row 123 4111 1111 1111 1111") == ["123 4111", "4111 1111 1111 1111"]
-  expect phrases_in("Room 101 1984-03-03") == ["101 1984", "1984-03-03"]
+  expect identifier_phrases("Row 123 4111 1111 1111 1111") == ["123 4111", "4111 1111 1111 1111"]
+  expect identifier_phrases("Room 101 1984-03-03") == ["101 1984", "1984-03-03"]
 }
 
 const neighbors: List<Text> = [
@@ -251,10 +251,10 @@ test "whatever stands before an identifier, all of it is offered" (before: List<
 }
 
 test "what begins inside an identifier is only offered if it adds something" {
-  expect phrases_in("555 010 0199 555 010 0198") == ["555 010 0199", "555 010 0198"]
-  expect phrases_in("On March 3, 2019 District Court sat") == ["March 3, 2019"]
-  expect phrases_in("On 03/04/2019 10 came") == ["03/04/2019"]
-  expect phrases_in("a5\n555-010-0199a5") == ["5\n555-010-0199", "555-010-0199a5"]
+  expect identifier_phrases("555 010 0199 555 010 0198") == ["555 010 0199", "555 010 0198"]
+  expect identifier_phrases("On March 3, 2019 District Court sat") == ["March 3, 2019"]
+  expect identifier_phrases("On 03/04/2019 10 came") == ["03/04/2019"]
+  expect identifier_phrases("a5\n555-010-0199a5") == ["5\n555-010-0199", "555-010-0199a5"]
 }
 
 test "a word processor's hyphens and apostrophes, and accents that are stored apart" {
@@ -305,7 +305,7 @@ test "an identifier is the same one, however its punctuation and accents are sto
 }
 
 test "an en dash between two identifiers doesn't join them" {
-  expect phrases_in("2019-04-03\u{2013}2019-05-01, at 1234\u{2013}35")
+  expect identifier_phrases("2019-04-03\u{2013}2019-05-01, at 1234\u{2013}35")
     == ["2019-04-03", "2019-05-01"]
 }
 
@@ -316,7 +316,7 @@ test "an email address with a dash after it" {
 test "whatever punctuation follows an identifier, it's found whole" (marks: List<u8>) {
   signs = "-.,;:!?)'\"/_ \n"
   after = marks.first_items(4).map(pick => Text(signs[pick % signs.size..][..1])).join("")
-  for sample in whole_samples { expect phrases_in("so {sample}{after}") == [sample] }
+  for sample in whole_samples { expect identifier_phrases("so {sample}{after}") == [sample] }
 }
 
 test "an address has all of its house number and its apartment" {
@@ -342,13 +342,13 @@ test "an address is found whole, whatever form each of its parts has" (
     + " {streets[street % streets.size]}"
     + compass_points[direction % compass_points.size]
     + units[unit % units.size]
-  expect phrases_in("It is at {address}, in town.") == [address]
+  expect identifier_phrases("It is at {address}, in town.") == [address]
 }
 
 test "an address doesn't take the words after it" {
-  expect phrases_in(each("At 12 Elm Street, N. Lee said", "At 12 Elm Street west of here"))
+  expect identifier_phrases(each("At 12 Elm Street, N. Lee said", "At 12 Elm Street west of here"))
     == ["12 Elm Street"]
-  expect phrases_in("At 12 Elm Street, Apt. 4-and more") == ["12 Elm Street, Apt. 4"]
+  expect identifier_phrases("At 12 Elm Street, Apt. 4-and more") == ["12 Elm Street, Apt. 4"]
 }
 
 test "a date as a witness says it, or as a form prints it" {
@@ -418,7 +418,7 @@ test "a post office box is the same one however it's written" (number: u16, pick
   for way in ["P.O. Box", "P. O. Box", "PO Box", "Post Office Box"] {
     written = spaced("{way} {number}".words().map(word => Text(word)), picks)
     for box in [written, written.upper_ascii(), written.lower_ascii()] {
-      expect phrases_in("to {box}, yes") == [box]
+      expect identifier_phrases("to {box}, yes") == [box]
       expect kinds_and_keys(box) == kinds_and_keys("PO Box #{number}", [:address])
       expect kinds_and_keys(box) != kinds_and_keys("PO Box {number}1")
     }
@@ -434,7 +434,7 @@ test "a phone number stays one, though it has groups of four digits" {
 
 test "a card's number doesn't take the short group after it" {
   card = each("4111 1111 1111 1111", "4111\n1111 1111 1111", "4111 1111\n 8  1111 1111")
-  expect phrases_in(" 7  by {card} {each("12/27", "123")}") == [card]
+  expect identifier_phrases(" 7  by {card} {each("12/27", "123")}") == [card]
 }
 
 test "what only looks like an account or a box isn't one" {
@@ -483,7 +483,7 @@ test "ordinary streets with small words, periods or a short ending" {
     "4410 Maple Pkwy",
     "12 Elm Street, Apt. No. 4",
   )
-  expect phrases_in("At {address}.") == [address]
+  expect identifier_phrases("At {address}.") == [address]
 }
 
 test "a street may have a title, an ending or a number inside its name" {
@@ -496,7 +496,7 @@ test "a street may have a title, an ending or a number inside its name" {
     "12 Old Route 9 North Service Road",
     "100 Ponce de Leon 57 Street",
   )
-  expect phrases_in("At {address}. The Trial Court agreed.") == [address]
+  expect identifier_phrases("At {address}. The Trial Court agreed.") == [address]
 }
 
 test "a street's name has at most six words, and no small word first or last" {
@@ -509,17 +509,17 @@ test "a street's name has at most six words, and no small word first or last" {
     "12 Isle. Wight Road",
     "12 elm street",
   )
-  expect phrases_in("At {text}.") == []
+  expect identifier_phrases("At {text}.") == []
 }
 
 test "a long street's name doesn't take in what's beside an identifier" {
   for first in ["12 Old Mill Road", "12 West St", "3 March 2019", "555 010 0199"] {
     for between in [" and ", " Anna Maria Alvarez ", " of "] {
-      expect phrases_in("At {first}{between}14 Oak Street") == [first, "14 Oak Street"]
+      expect identifier_phrases("At {first}{between}14 Oak Street") == [first, "14 Oak Street"]
     }
 
     for after in [" the Supreme Court", " and Lois Lane", " No. I did", ". No. 4 left", ", no 4"] {
-      expect phrases_in("At {first}{after}") == [first]
+      expect identifier_phrases("At {first}{after}") == [first]
     }
   }
 }

@@ -1,5 +1,7 @@
 // Whole reviews in which a hidden phrase runs over several lines.
-import ./fixtures { every_kind, make_and_search, ready_copy, review_of }
+import ./fixtures {
+  decide_and_write, every_kind, finish, keep_or_hide, make_and_search, ready_copy, review_of,
+}
 
 test "a name on two lines is one case, whose label stands on both" {
   text = " 6   A.  I saw Anna\n 7   Alvarez's car.\n 8   Q.  Where?\n"
@@ -64,12 +66,12 @@ test "an identifier's own digits are hidden, though they begin a line" {
 
 test "a page's share of an identifier keeps its lines" {
   var state = review_of(["24  at 4410\n25  North\n   - 2 -\n 1  Maple\n 2  Avenue."], every_kind)
-  while not state.may_write() {
-    is_false_reading = state.case()?.phrase == "1 Maple 2 Avenue"
-    state.perform(if is_false_reading { :keep } else { :hide })
-  }
+  written = decide_and_write(edit state, now => {
+    is_false_reading = now.case()?.phrase == "1 Maple 2 Avenue"
+    if is_false_reading { :keep } else { :hide }
+  })
 
-  expect make_and_search(edit state)
+  expect written
     == ["24  at [Address 1]\n25  [Address 1]\n   - 2 -\n 1  [Address 1]\n 2  [Address 1]."]
 }
 
@@ -114,15 +116,8 @@ test "whatever I hide or keep, each line of the copy has the rest of that line o
   text = picks.first_items(40)
     .map(((piece, gap)) => pieces[piece % pieces.size] + gaps[gap % gaps.size])
     .join("")
-  var state = review_of([text], every_kind), written = ""
-  while not state.is_ready() {
-    while not state.may_write() {
-      state.perform(if (keeps >> (state.current % 16)) % 2 == 1 { :keep } else { :choose(0) })
-    }
-
-    written = make_and_search(edit state)[0]
-  }
-
+  var state = review_of([text], every_kind)
+  written = finish(edit state, now => keep_or_hide(now, keeps))[0]
   var is_hidden = List.filled(text.size, false)
   for at, case in state.queue.cases.value {
     if state.queue.decisions[at] != :kept { is_hidden[case.span.start..case.span.end].fill(true) }

@@ -1,7 +1,9 @@
 // Whole reviews in which a piece of a spelled-out name or a regrouped number looks like something
 // else.
 import ./cases { Label }
-import ./fixtures { every_kind, hide_all, make_and_search, ready_copy, review_of }
+import ./fixtures {
+  every_kind, finish, hide_all, keep_or_hide, make_and_search, ready_copy, review_of,
+}
 import ./review { Review }
 
 test "a spelled-out name is one case, though it has someone's initials in it" {
@@ -31,17 +33,14 @@ test "a regrouped number is offered, though a piece of it was hidden as another"
   expect state.queue.case(2).choices == [:identifier(:account, 0)]
 }
 
-// Hides the first case, keeps those whose bit is set, and writes until the copy is ready.
-fn finished(text: Str, list: Str, keeps: u8) -> Review {
+// Returns the finished review in which I hid the first case, and kept the others whose bit is set.
+fn finished(text: Str, list: Str, keeps: u16) -> Review {
   var state = review_of([text], list)
-  while not state.is_ready() {
-    while not state.may_write() {
-      is_kept = state.current > 0 and (keeps >> (state.current % 8)) % 2 == 1
-      state.perform(if is_kept { :keep } else { :choose(0) })
-    }
-
-    _ = make_and_search(edit state)
-  }
+  _ = finish(edit state, now => if now.current == 0 {
+    :choose(0)
+  } else {
+    keep_or_hide(now, keeps)
+  })
 
   state
 }
@@ -62,7 +61,7 @@ const joints: List<Text> = ["-", ".", ". ", " ", "", "-\n", ", "]
 
 test "whatever I decide, each letter of a spelled-out name is hidden or offered as that person" (
   picks: [u8; 9],
-  keeps: u8,
+  keeps: u16,
 ) {
   // Her letters hold the others' initials, and their names.
   list = "person: Christine Hart\nperson: Rita Ives; Chris\nperson: Ian Stone; Tine"
@@ -80,7 +79,7 @@ const digit_gaps: List<Text> = ["", "", "", "", "", " ", "-", ", ", "\n> "]
 
 test "whatever I decide, each digit of a regrouped number is hidden or offered as that number" (
   picks: [u8; 14],
-  keeps: u8,
+  keeps: u16,
 ) {
   var text = "It is 12345678901234, or ", digits = List<Size>()
   for at, digit in "12345678901234".char_list() {
@@ -118,10 +117,10 @@ test "the rest of a number is offered across a page's heading" {
 test "what only stands beside a hidden name or number isn't the rest of one" {
   expect ready_copy("10 It is 4111 1111 1111\n11 1111.") == "10 It is [Account 1]\n11 [Account 1]."
   expect ready_copy("Robert's car", "person: Robert Lee\nperson: Jo Roberts") == "[Person 1]'s car"
-  expect finished("I met Tom. Alvarez left.", every_kind, 255).queue.size() == 2
+  expect finished("I met Tom. Alvarez left.", every_kind, 0xffff).queue.size() == 2
 }
 
 test "a number is offered whole, though pieces that I kept cover all of it" {
-  state = finished("It is 12345678901234, or 1\n> 2345678901-234", every_kind, 255)
+  state = finished("It is 12345678901234, or 1\n> 2345678901-234", every_kind, 0xffff)
   expect state.queue.cases.value.last()?.choices == [:identifier(:account, 0)]
 }

@@ -1,5 +1,4 @@
-import ./fixtures { finding_names, make_and_search, review_of }
-import ./review { Command }
+import ./fixtures { finding_names, make_and_search, perform_all, review_of }
 
 fn documents_of(texts: [Str]) -> List<Document> { texts.map(text => Document { name: "", text }) }
 
@@ -132,7 +131,7 @@ test "passing over a possible name decides no other case" {
   state.perform(:decide_alike)
   expect state.status.starts_with("A doesn't work")
   expect state.queue.decisions == [:kept, :undecided, :undecided, :undecided]
-  for command in [Command.keep, :keep, :choose(0)] { state.perform(command) }
+  _ = perform_all(edit state, [:keep, :keep, :choose(0)])
   expect make_and_search(edit state) == ["Rosa [Person 1]; Jo; Bo"]
   expect state.detail.starts_with("1 hidden, and 0 kept")
 }

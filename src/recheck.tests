@@ -1,10 +1,9 @@
-import ./fixtures { make_and_search, review_of }
+import ./fixtures { decide_and_write, finish, keep_or_hide, review_of }
 import ./review { Command, Review }
 
 // Decides every undecided case by one command, and then makes and searches the only copy.
 fn copy_after(edit state: Review, command: Command) -> Text {
-  while not state.may_write() { state.perform(command) }
-  make_and_search(edit state)[0]
+  decide_and_write(edit state, _ => command)[0]
 }
 
 fn undecided_phrases(state: Review) -> List<Text> {
@@ -78,8 +77,8 @@ fn text_from(picks: [u8]) -> Text {
 test "if everything is hidden, no ready copy holds a listed name or a hidden number" (
   picks: List<u8>,
 ) {
-  var state = review_of([text_from(picks) + " 555-010-0199"]), written = ""
-  while not state.is_ready() { written = copy_after(edit state, :choose(0)) }
+  var state = review_of([text_from(picks) + " 555-010-0199"])
+  written = finish(edit state, _ => :choose(0))[0]
   expect not ["Maria", "Alvarez", "Alva\nrez", "Alva-\nrez", "555-010-0199"].any(
     secret => written.contains(secret)
   )
@@ -88,11 +87,7 @@ test "if everything is hidden, no ready copy holds a listed name or a hidden num
 test "whatever is kept or hidden, the searches come to an end" (picks: List<u8>, keeps: u16) {
   var state = review_of([text_from(picks)]), rounds = 0
   while not state.is_ready() {
-    while not state.may_write() {
-      state.perform(if (keeps >> (state.current % 16)) % 2 == 1 { :keep } else { :choose(0) })
-    }
-
-    _ = copy_after(edit state, :keep)
+    _ = decide_and_write(edit state, now => keep_or_hide(now, keeps))
     rounds += 1
     expect rounds <= picks.size + 1
   }
@@ -157,7 +152,7 @@ test "however a surname is listed and written, everyone who has it is offered" (
   surname = relatives[0].surname
   for way in unsettled_ways(surname) {
     var state = review_of(["so {way}; yes"], list)
-    while not state.is_ready() { _ = copy_after(edit state, :keep) }
+    _ = finish(edit state, _ => :keep)
     expect state.queue.cases.value.any(case => {
       List
         .filled_by(relatives.size, at => at)

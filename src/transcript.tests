@@ -1,5 +1,5 @@
 // Whole reviews of depositions, from the first search to the copy that's called ready.
-import ./fixtures { every_kind, make_and_search, ready_copy, review_of }
+import ./fixtures { every_kind, finish, make_and_search, ready_copy, review_of }
 
 test "a Social Security number on two numbered lines" {
   expect ready_copy(" 9   A.  It is 123-45-\n10   6789, yes, 123-45-6789.\n")
@@ -261,14 +261,10 @@ test "a speaker's mark is in no case, and a surname after one could be anyone's"
 
   // Both searches are tried, on copies with some of the cases kept.
   var state = review_of([text], every_kind + "\nperson: Quinn Alvarez")
-  while not state.is_ready() {
-    while not state.may_write() {
-      is_kept = state.current > 0 and turns[state.current % turns.size].is_kept
-      state.perform(if is_kept { :keep } else { :choose(0) })
-    }
-
-    _ = make_and_search(edit state)
-  }
+  _ = finish(edit state, now => {
+    is_kept = now.current > 0 and turns[now.current % turns.size].is_kept
+    if is_kept { :keep } else { :choose(0) }
+  })
 
   cases = state.queue.cases.value
   for mark in marks {

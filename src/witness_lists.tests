@@ -1,12 +1,14 @@
 // Whole reviews of lists that have the surnames first.
-import ./fixtures { every_kind, make_and_search, ready_copy, review_of }
-import ./review { Command }
+import ./fixtures {
+  case_phrases, every_kind, finish, keep_or_hide, make_and_search, perform_all, ready_copy,
+  review_of,
+}
 
 test "each shared surname in a list is its own case, and another wrapped name stays whole" {
   text = " 1   Alvarez, Anna\n 2   Alvarez, Tom\n 3   We saw Anna\n 4   Alvarez, who left.\n"
   var state = review_of([text], every_kind)
   expect state.queue.cases.value.map(case => case.choices.size) == [2, 1, 2, 1, 1]
-  for command in [Command.choose(0), :hide, :choose(1), :hide, :hide] { state.perform(command) }
+  _ = perform_all(edit state, [:choose(0), :hide, :choose(1), :hide, :hide])
   expect make_and_search(edit state) == [
     " 1   [Person 1], [Person 1]\n 2   [Person 2], [Person 2]\n 3   We saw [Person 1]\n 4   [Person 1], who left.\n",
   ]
@@ -59,38 +61,27 @@ test "whatever I hide or keep, each surname in a list is asked about on its line
   }
 
   var state = review_of([text], first_names.map(name => "person: {name} {surname}\n").join(""))
-  while not state.is_ready() {
-    while not state.may_write() {
-      state.perform(if (keeps >> (state.current % 16)) % 2 == 1 { :keep } else { :choose(0) })
-    }
-
-    _ = make_and_search(edit state)
-  }
-
+  _ = finish(edit state, now => keep_or_hide(now, keeps))
   for start in starts {
     asked = state.queue.cases.value.filter(case => case.span.start <= start < case.span.end)
     expect asked.map(case => (case.span.start, case.choices.size)) == [(start, 3)]
   }
 }
 
-fn phrases_in(text: Str, list: Str = every_kind) -> List<Text> {
-  review_of([text], list).queue.cases.value.map(case => case.phrase)
-}
-
 test "a comma and a capital part even a real name, but only if its surname is shared" {
   after = each(", Officer Kim", ",Kim", ",\n\n 8  Kim", ", March 3, 2019")
-  expect phrases_in("Anna\nAlvarez{after}")[..2] == ["Anna", "Alvarez"]
+  expect case_phrases("Anna\nAlvarez{after}")[..2] == ["Anna", "Alvarez"]
   for other in [", who", ". Then", ",", ", 12 Elm Street", " Kim, Jo"] {
-    expect phrases_in("Anna\nAlvarez{other}")[0] == "Anna Alvarez"
+    expect case_phrases("Anna\nAlvarez{other}")[0] == "Anna Alvarez"
   }
 
-  expect phrases_in("Anna\nAlvarez, Kim", "person: Anna Alvarez") == ["Anna Alvarez"]
-  expect phrases_in("Anna\nRose Li, Kim", "person: Anna Rose Li\nperson: Tom Li")
+  expect case_phrases("Anna\nAlvarez, Kim", "person: Anna Alvarez") == ["Anna Alvarez"]
+  expect case_phrases("Anna\nRose Li, Kim", "person: Anna Rose Li\nperson: Tom Li")
     == ["Anna Rose Li"]
 }
 
 test "parting a name doesn't make an address of it, and a real address stays whole" {
   list = "person: Lois Lane\nperson: Sam Lane\nfind: address"
-  expect phrases_in(" 3  Lois\n 4  Lane, Sam said", list) == ["Lois", "Lane", "Sam"]
+  expect case_phrases(" 3  Lois\n 4  Lane, Sam said", list) == ["Lois", "Lane", "Sam"]
   expect ready_copy("at 12 Elm\nLane, Boston", list) == "at [Address 1]\n[Address 1], Boston"
 }
