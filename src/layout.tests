@@ -2,6 +2,7 @@
 import ./fixtures {
   decide_and_write, every_kind, finish, keep_or_hide, make_and_search, ready_copy, review_of,
 }
+import ./samples { firm_samples, wrapped }
 
 test "a name on two lines is one case, whose label stands on both" {
   text = " 6   A.  I saw Anna\n 7   Alvarez's car.\n 8   Q.  Where?\n"
@@ -139,45 +140,26 @@ test "whatever I hide or keep, each line of the copy has the rest of that line o
   }
 }
 
-// Each is said in a page of testimony, with a line break allowed at any space or bar.
-const said: List<Text> = [
-  "Anna Alvarez",
-  "Tom V. Alvarez",
-  "A-|L-|V-|A-|R-|E-|Z",
-  "123-|45-|6789",
-  "078 05 1120",
-  "(555) 010-|0199",
-  "+44 20 7946 0958",
-  "06 12 34 56 78",
-  "March 3, 1984",
-  "3rd day of May, 2019",
-  "4410 North Maple Avenue, Apt. 4B",
-  "P.O. Box 12",
-  "4111 1111 1111 1111",
-  "GB29 NWBK 6016 1331 9268 19",
-  "k_|jones@|example.com",
-]
-
 test "however a page is wrapped, every line keeps its number and none has another digit" (
-  picks: List<u8>,
-  breaks: u64,
+  picks: List<(u8, u16)>,
   is_wide: Bool,
 ) {
+  said: List<Text> = ["Anna |Alvarez", "Tom |V. |Alvarez", "A-|L-|V-|A-|R-|E-|Z"]
+  all = said + firm_samples.map(((_, sample)) => sample)
   spacing = if is_wide { "   " } else { " " }
-  var text = " 1{spacing}", wanted = " 1{spacing}", number = 1, places = 0
-  for pick in picks.first_items(12) {
+  var text = " 1{spacing}", wanted = " 1{spacing}", number = 1
+  for (pick, joins) in picks.first_items(12) {
     text.add("so it is ")
     wanted.add("so it is ")
-    for char in said[pick % said.size].chars {
-      if char is ' ' | '|' { places += 1 }
-      if char is ' ' | '|' and (breaks >> (places % 64)) % 2 == 0 {
+    for at, line in wrapped(all[pick % all.size], ~joins) {
+      if at > 0 {
         number += 1
         margin = "\n{"{number}".pad_start(2)}{spacing}"
         text.add(margin)
         wanted.add(margin)
-      } else if char != '|' {
-        text.push_char(char)
       }
+
+      text.add(line)
     }
 
     text.add("; ")

@@ -1,4 +1,68 @@
-// Texts that several tests draw from.
+// Texts that several tests draw from, and the ways to break them into lines.
+
+// Each has its label's word. Lines may break at any of the bars at once, or else at one caret.
+// No number has another's digits, which a line number could complete for the search of the copies.
+pub const firm_samples: List<(Text, Text)> = [
+  ("Email", "k_|jones^@|example.^com"),
+  ("SSN", "12^3-|45-|67^89"),
+  ("SSN", "123 |45 |6789"),
+  ("SSN", "078 |05 |1120"),
+  ("Date", "March |3, |1984"),
+  ("Date", "March |3 |1984"),
+  ("Date", "9 |June |1990"),
+  ("Date", "3rd |day |of |March, |2019"),
+  ("Date", "3rd |day |of |May, |2019"),
+  ("Date", "3-|Mar-|84"),
+  ("Date", "03/|04/|2019"),
+  ("Date", "3/|4/|84"),
+  ("Phone", "(555) |010-|01|99"),
+  ("Phone", "1 |555 |010 |0199"),
+  ("Phone", "+44 |20 |7946 |0958"),
+  ("Phone", "+33 |6 |23 |24 6789"),
+  ("Phone", "06 |12 |13 |14 |15"),
+  ("Phone", "06 |12 |34 |56 |78"),
+  ("Phone", "020 |7946 |0321"),
+  ("Phone", "020 |7946 |03 |21"),
+  ("Address", "4410 |Maple |Avenue, |Apt. |4B"),
+  ("Address", "4410 |North |Maple |Avenue, |Apt. |4B"),
+  ("Address", "12 |Old |Mill |Road"),
+  ("Address", "100 |West |57 |Street"),
+  ("Address", "123-|45 |Queens |Boulevard"),
+  ("Address", "12 |1/2 |Elm |Street, |Unit |B-|12"),
+  ("Address", "P.|O. |Box |1234"),
+  ("Address", "P.O. |Box |12"),
+  ("Address", "post |office |box |7"),
+  ("Account", "AB-|246801-|7"),
+  ("Account", "4111 |1111 |1111 |1111"),
+  ("Account", "GB29 |NWBK |6016 |13^31 |9268 |19"),
+  ("Account", "BE68 |5390 |0754 |7034"),
+]
+
+// This isn't firm, since after a line number such as 07 it's a phone number.
+pub const grouped_sample = "1234 |56^78 |9012 |34"
+
+pub const identifier_samples = firm_samples + [("Account", grouped_sample)]
+
+pub fn unbroken(sample: Str) -> Text { sample.replace("|", "").replace("^", "") }
+
+// Returns a sample's lines, with a break at each bar whose bit is set.
+pub fn wrapped(sample: Str, breaks: u16) -> List<Text> {
+  var lines: List<Text> = [""]
+  for at, piece in sample.replace("^", "").split('|').list() {
+    if at > 0 and (breaks >> (at - 1)) % 2 == 1 { lines.push("") }
+    lines[lines.size - 1].add(piece)
+  }
+
+  lines.map(line => Text(line.trim_end()))
+}
+
+// Returns the sample unbroken, and then with `margin` at each of its bars and carets in turn.
+pub fn ways_to_break(sample: Str, margin: Str) -> List<Text> {
+  barred = sample.replace("^", "|")
+  List.filled_by(barred.count("|") + 1, at => {
+    wrapped(barred, if at == 0 { 0 } else { 1 << (at - 1) }).join(margin)
+  })
+}
 
 const fragments: List<Text> = [
   "3 ", "12 ", "05 ", "555 ", "555-", "0199 ", "1984 ", "4111 1111 ", "123-45-", "3/4/", "March ",

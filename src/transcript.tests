@@ -1,5 +1,6 @@
 // Whole reviews of depositions, from the first search to the copy that's called ready.
 import ./fixtures { every_kind, finish, make_and_search, ready_copy, review_of }
+import ./samples { firm_samples, grouped_sample, identifier_samples, unbroken, ways_to_break }
 
 test "a Social Security number on two numbered lines" {
   expect ready_copy(" 9   A.  It is 123-45-\n10   6789, yes, 123-45-6789.\n")
@@ -32,32 +33,6 @@ test "digits that an identifier needs aren't a line number" {
   expect ready_copy("Visits:\n3 March 2019\n4 March 2019\nat\n12 Elm Street\n")
     == "Visits:\n[Date 1]\n[Date 2]\nat\n[Address 1]\n"
 }
-
-// A line may break at each bar.
-const samples: List<(Text, Text)> = [
-  ("Email", "k_|jones|@|example.|com"),
-  ("SSN", "12|3-|45-|67|89"),
-  ("SSN", "078 |05 |1120"),
-  ("Date", "March |3, |1984"),
-  ("Date", "9 |June |1990"),
-  ("Date", "3rd |day |of |March, |2019"),
-  ("Date", "03/|04/|2019"),
-  ("Phone", "(555) |010-|01|99"),
-  ("Phone", "1 |555 |010 |0199"),
-  ("Phone", "+44 |20 |7946 |0958"),
-  ("Phone", "020 |7946 |0958"),
-  ("Address", "4410 |Maple |Avenue, |Apt. |4B"),
-  ("Address", "12 |Old |Mill |Road"),
-  ("Account", "4111 |1111 |1111 |1111"),
-  ("Account", "AB-|123456-|7"),
-  ("Account", "GB29 |NWBK |6016 |13|31 |9268 |19"),
-  ("Account", "BE68 |5390 |0754 |7034"),
-  ("Address", "P.|O. |Box |1234"),
-  ("Address", "post |office |box |7"),
-]
-
-// This isn't among the others, since after a line number such as 07 it's a phone number.
-const grouped_sample = "1234 |56|78 |9012 |34"
 
 type Few = Size where it <= 3
 type LineNumber = Size where 1 <= it <= 99
@@ -95,15 +70,6 @@ fn Margin.below(self, previous: Margin) -> Margin {
   Margin { ..self, number: if @number == 1 { 1 } else { previous.number % 99 + 1 } }
 }
 
-// Returns the sample unbroken, and then broken at each of its bars in turn.
-fn ways_to_break(sample: Str, margin: Str) -> List<Text> {
-  parts = sample.split('|').list()
-  List.filled_by(parts.size, at => {
-    if at == 0 { return parts.join("") }
-    "{parts[..at].join("").trim_end()}{margin}{parts[at..].join("")}"
-  })
-}
-
 // Returns what one of `ways_to_break` becomes when it's hidden.
 fn labeled(broken: Str, margin: Str, label: Str) -> Text {
   if broken.contains(margin) { "[{label}]{margin}[{label}]" } else { "[{label}]" }
@@ -115,12 +81,12 @@ test "wherever a numbered line breaks an identifier, it has its one-line label" 
   after: Margin,
   pick: u8,
 ) {
-  (label, sample) = samples[pick % samples.size]
+  (label, sample) = firm_samples[pick % firm_samples.size]
   for broken in ways_to_break(sample, inside.text()) {
     for (lead, tail) in [("", ""), ("it is ", ", yes"), ("", ".")] {
       start = "{before.above(inside).text()}{lead}"
       end = "{tail}{after.below(if broken.has('\n') { inside } else { before.above(inside) }).text()}yes; "
-      expect ready_copy("{start}{broken}{end}{sample.replace("|", "")}")
+      expect ready_copy("{start}{broken}{end}{unbroken(sample)}")
         == "{start}{labeled(broken, inside.text(), "{label} 1")}{end}[{label} 1]"
     }
   }
@@ -138,7 +104,7 @@ test "a line number that's out of sequence stays, if the identifier isn't whole 
     ("Address 1", "P.|O. |Box 1234"),
   ] {
     for broken in ways_to_break(sample, inside.text()) {
-      expect ready_copy("{before.text()}it is {broken}; {sample.replace("|", "")}")
+      expect ready_copy("{before.text()}it is {broken}; {unbroken(sample)}")
         == "{before.text()}it is {labeled(broken, inside.text(), label)}; [{label}]"
     }
   }
@@ -391,9 +357,8 @@ test "wherever a heading breaks an identifier, each part is a case with its one-
   page_break: PageBreak,
   pick: u8,
 ) {
-  all = samples + [("Account", grouped_sample)]
-  (_, sample) = all[pick % all.size]
-  start = "24  Q. Is it {sample.replace("|", "")}?\n25  A. It is "
+  (_, sample) = identifier_samples[pick % identifier_samples.size]
+  start = "24  Q. Is it {unbroken(sample)}?\n25  A. It is "
   for broken in ways_to_break(sample, "|")[1..] {
     (head, some(tail)) = broken.cut('|') else panic("it's broken")
     text = "{start}{head}{page_break.text()}{tail}"
@@ -409,7 +374,7 @@ test "skipping a heading loses nothing that's found without doing so" (
   page_break: PageBreak,
   pick: u8,
 ) {
-  all = samples + name_samples + [("Email", "T. Alvarez|@|example.com")]
+  all = identifier_samples + name_samples + [("Email", "T. Alvarez|@|example.com")]
   for broken in ways_to_break(all[pick % all.size].1, "|")[1..] {
     // Before a line 2, the same lines aren't a heading.
     text = "24  Q. Yours?\n25  A. It is {broken}, yes"

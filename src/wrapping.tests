@@ -1,5 +1,8 @@
 // Whole reviews in which an identifier wraps just before digits that may be a line number.
-import ./fixtures { every_kind, hide_all, make_and_search, ready_copy, review_of }
+import ./fixtures {
+  decide_and_write, every_kind, finish, hide_all, make_and_search, ready_copy, review_of,
+}
+import ./samples { identifier_samples, unbroken, wrapped }
 
 test "a wrapped number has its one-line label, and no other number's" {
   var state = review_of(
@@ -32,37 +35,6 @@ test "digits that begin a line count toward the kind, and may be a date's year" 
     == "12 people gave [SSN 1]\n[SSN 1] on [Date 1]\n[Date 1] in town, on [Date 1].\n"
 }
 
-// A line may break at each bar.
-const samples: List<(Text, Text)> = [
-  ("Phone", "+44 |20 |7946 |0958"),
-  ("Phone", "+33 |6 |23 |24 6789"),
-  ("Phone", "06 |12 |13 |14 |15"),
-  ("Phone", "020 |7946 |09 |58"),
-  ("Phone", "(555) |010-|01|99"),
-  ("SSN", "123 |45 |6789"),
-  ("Date", "3-|Mar-|84"),
-  ("Date", "March |3 |1984"),
-  ("Date", "3/|4/|84"),
-  ("Address", "100 |West |57 |Street"),
-  ("Address", "123-|45 |Queens |Boulevard"),
-  ("Address", "12 |1/2 |Elm |Street, |Unit |B-|12"),
-  ("Address", "P.O. |Box |12"),
-  ("Account", "AB-|123456-|7"),
-  ("Account", "1234 |5678 |9012 |34"),
-  ("Account", "GB29 |NWBK |6016 |1331 |9268 |19"),
-]
-
-// Puts a line break at each bar whose bit is set, and drops the other bars.
-fn wrapped(sample: Str, breaks: u16) -> List<Text> {
-  var lines: List<Text> = [""]
-  for at, piece in sample.split('|').list() {
-    if at > 0 and (breaks >> (at - 1)) % 2 == 1 { lines.push("") }
-    lines[lines.size - 1].add(piece)
-  }
-
-  lines.map(line => Text(line.trim_end()))
-}
-
 test "however plain text wraps an identifier, all of it is hidden under its one-line label" (
   breaks: u8,
   is_crlf: Bool,
@@ -71,9 +43,9 @@ test "however plain text wraps an identifier, all of it is hidden under its one-
 ) {
   gap = (if is_crlf { "\r\n" } else { "\n" }) + if is_indented { "  " } else { "" }
   lead = if begins_with_number { "40 people gave" } else { "they gave" }
-  for (kind, sample) in samples {
+  for (kind, sample) in identifier_samples {
     lines = wrapped(sample, breaks)
-    expect ready_copy("{lead} {lines.join(gap)} and then {sample.replace("|", "")}")
+    expect ready_copy("{lead} {lines.join(gap)} and then {unbroken(sample)}")
       == "{lead} {lines.map(_ => "[{kind} 1]").join(gap)} and then [{kind} 1]"
   }
 }
@@ -84,7 +56,7 @@ test "if the numbering stops inside an identifier, just the numbers before that 
   breaks: u8,
   numbered: NumberedLines,
 ) {
-  for (kind, sample) in samples {
+  for (kind, sample) in identifier_samples {
     var text = "70 it is ", wanted = "70 it is "
     for at, line in wrapped(sample, breaks) {
       gap = if at == 0 { "" } else if at <= numbered { "\n{70 + at} " } else { "\n" }
@@ -92,7 +64,7 @@ test "if the numbering stops inside an identifier, just the numbers before that 
       wanted.add("{gap}[{kind} 1]")
     }
 
-    expect ready_copy("{text} and then {sample.replace("|", "")}") == "{wanted} and then [{kind} 1]"
+    expect ready_copy("{text} and then {unbroken(sample)}") == "{wanted} and then [{kind} 1]"
   }
 }
 
@@ -110,6 +82,13 @@ test "the search of the copies goes by the same rule" {
     == "12 it is [SSN 1], or [SSN 1]\n40 [SSN 1]"
   expect ready_copy("12 it is 123-45-7878, or 1;2\n13 3;4;5\n78 78")
     == "12 it is [SSN 1], or [SSN 1]\n13 [SSN 1]\n[SSN 1]"
+}
+
+test "a line number may complete another hidden number's digits, and stays if I keep that case" {
+  var state = review_of([" 9 it is 020 7946 0958, or +44\n10 20 7946 0958"], every_kind)
+  _ = decide_and_write(edit state, _ => :hide)
+  expect state.case()?.phrase == "0 20 7946 0958"
+  expect finish(edit state, _ => :keep) == [" 9 it is [Phone 1], or [Phone 2]\n10 [Phone 2]"]
 }
 
 test "an identifier's own digits are hidden on both sides of a page's heading" {
