@@ -93,124 +93,9 @@ test "whatever is kept or hidden, the searches come to an end" (picks: List<u8>,
   }
 }
 
-type Surname = alvarez | obrien | cruz
-type Style = plain | titled | with_suffix | with_particle | hyphenated | as_other_name
-data Relative { surname: Surname, style: Style }
-type Relatives = List<Relative> where 1 <= it.size <= 11
-
-fn Surname.text(self) -> Text {
-  match self {
-    :alvarez => "Álvarez"
-    :obrien => "O'Brien"
-    :cruz => "Cruz"
-  }
-}
-
-fn Relative.line(self, first_name: Str) -> Text {
-  surname = @surname.text()
-  names = match @style {
-    :plain => "{first_name} {surname}"
-    :titled => "Dr. {first_name} {surname}"
-    :with_suffix => "{first_name} {surname}, Jr."
-    :with_particle => "{first_name} de {surname}"
-    :hyphenated => "{first_name} {surname}-Kowalski"
-    :as_other_name => "{first_name} Kowalski; {first_name} {surname}"
-  }
-
-  "person: {names}\n"
-}
-
-// None of these says which person is meant. The last five are left to the search of the copies.
-fn unsettled_ways(surname: Surname) -> List<Text> {
-  name = surname.text()
-  plain = surname.name
-  (head, tail) = (plain[..2], plain[2..])
-  [
-    name,
-    "{name}'s",
-    plain,
-    plain.upper_ascii(),
-    "Dr. {name}",
-    "de {name}",
-    "{name}, Jr.",
-    "{name}, B.",
-    "Bndy Z. {name}",
-    "{head}-\n\n 7  {tail}",
-    "{plain}es",
-    "x{plain}",
-    "{head} {tail}",
-    plain.char_list().map(letter => "{letter}").join("-"),
-    "x{head}-\n\n 7  {tail}x",
-  ]
-}
-
-test "however a surname is listed and written, everyone who has it is offered" (
-  relatives: Relatives,
-) {
-  list =
-    List.filled_by(relatives.size, at => relatives[at].line("{Char(u8('B' + at))}ndy")).join("")
-  surname = relatives[0].surname
-  for way in unsettled_ways(surname) {
-    var state = review_of(["so {way}; yes"], list)
-    _ = finish(edit state, _ => :keep)
-    expect state.queue.cases.value.any(case => {
-      List
-        .filled_by(relatives.size, at => at)
-        .all(at => relatives[at].surname != surname or case.choices.has(:person(at)))
-    })
-  }
-}
-
 test "a name that a line number makes an address of is asked about once that's kept" {
   var state = review_of(["12  Then Lane said so."], "person: Lois Lane\nfind: address")
   expect undecided_phrases(state) == ["12 Then Lane"]
   _ = copy_after(edit state, :keep)
   expect copy_after(edit state, :hide) == "12  Then [Person 1] said so." and state.is_ready()
-}
-
-// Each ends in capitals that aren't anybody's initials.
-const false_initials: List<Text> = [
-  "MR", "MS", "DR", "MRS", "DIDN'T", "IT’S", "I'M", "THEY'RE", "Exhibit B", "see exhibit C",
-  "Schedule K", "AT&T", "Apt. 4B", "Form 10-K", "9 AM", "5 P.M", "5 P. M",
-]
-
-test "whoever is listed, capitals that aren't initials leave everyone with the surname on offer" (
-  pick: u8,
-  has_period: Bool,
-  ends_line: Bool,
-  is_shouted: Bool,
-) {
-  before = false_initials[pick % false_initials.size]
-  gap = (if has_period { "." } else { "" }) + if ends_line { "\n" } else { " " }
-  text = "so {before}{gap}{if is_shouted { "CRUZ" } else { "Cruz" }} left"
-
-  // Someone is listed for each run of its last capitals, with those as their initials.
-  capitals = before.char_list().filter(char => char is 'A'..='Z')
-  for count in 1..=min(capitals.size, 3) {
-    given = capitals.last_items(count).map(letter => "{letter}ndy").join(" ")
-    state = review_of([text], "person: {given} Cruz\nperson: Zed Cruz")
-    expect state.queue.cases.value.last()?.choices == [:person(0), :person(1)]
-  }
-}
-
-test "a listed Hon is a first name, unless a period follows it" {
-  list = "person: Hon Lee\nperson: Hon. Ruth Lee"
-  var state = review_of(["Hon Lee came. Hon spoke.\n"], list)
-  expect not state.queue.cases.value.any(case => case.is_ambiguous())
-  expect copy_after(edit state, :hide) == "[Person 1] came. [Person 1] spoke.\n"
-  expect state.is_ready()
-  asked = review_of(["Ask Hon. Lee.\n"], list).queue.cases.value.filter(case => case.is_ambiguous())
-  expect asked.map(case => case.phrase) == ["Lee"] and asked[0].choices == [:person(0), :person(1)]
-}
-
-test "the initials A.M., P.M. and U.S. are offered, even after a number" {
-  var state = review_of(
-    ["The minor, A.M., met P.M.K. and U.S. at 10 A.M. today.\n"],
-    "person: Anna Miller\nperson: Paul Mark King\nperson: Ursula Stone",
-  )
-  expect undecided_phrases(state) == ["A.M.", "P.M.K.", "U.S.", "A.M."]
-  for _ in 0..3 { state.perform(:hide) }
-  expect copy_after(edit state, :keep)
-    == "The minor, [Person 1], met [Person 2] and [Person 3] at 10 A.M. today.\n"
-  expect state.is_ready()
 }

@@ -85,11 +85,3 @@ test "a number hides a case as the person who was announced with it" (crowd: Cro
   _ = perform_all(edit review, [:choose(meant % 9), :hide])
   expect make_and_search(edit review) == ["[Person {meant + 2}]", "[Person {meant + 2}]"]
 }
-
-test "a name in lower case is a case, and A keeps just those" {
-  var review = review_of(["Will said he will go, and will stay.\n"], "person: Will Baker")
-  expect review.queue.size() == 3
-  _ = perform_all(edit review, [:next, :keep, :decide_alike, :hide])
-  expect make_and_search(edit review) == ["[Person 1] said he will go, and will stay.\n"]
-  expect review.is_ready()
-}

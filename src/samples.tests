@@ -43,6 +43,22 @@ pub const grouped_sample = "1234 |56^78 |9012 |34"
 
 pub const identifier_samples = firm_samples + [("Account", grouped_sample)]
 
+// The last six are left to the search of the copies.
+pub const name_samples: List<(Text, Text)> = [
+  ("Person 1", "An|na |Al|varez"),
+  ("Person 1", "A. |Alvarez"),
+  ("Person 2", "Tom |V. |Alvarez"),
+  ("Person 2", "Alvarez, |T."),
+  ("Person 2", "T.|A."),
+  ("Person 2", "A|l|v|a|r|e|z"),
+  ("Person 1", "A-|N-|N-|A"),
+  ("Person 2", "A |L |V |A |R |E |Z"),
+  ("Person 2", "A, |L, |V, |A, |R, |E, |Z"),
+  ("Person 2", "A -- |L -- |V -- |A -- |R -- |E -- |Z"),
+  ("Person 2", "Al |va |rez"),
+  ("Person 2", "mal|var|ezes"),
+]
+
 pub fn unbroken(sample: Str) -> Text { sample.replace("|", "").replace("^", "") }
 
 // Returns a sample's lines, with a break at each bar whose bit is set.
@@ -62,6 +78,42 @@ pub fn ways_to_break(sample: Str, margin: Str) -> List<Text> {
   List.filled_by(barred.count("|") + 1, at => {
     wrapped(barred, if at == 0 { 0 } else { 1 << (at - 1) }).join(margin)
   })
+}
+
+pub type Few = Size where it <= 3
+pub type LineNumber = Size where 1 <= it <= 99
+pub type Ending = lf | crlf | padded
+
+// All that stands between the words of one numbered line and those of the next.
+pub data Margin {
+  ending: Ending,
+  blank_lines: Few,
+  indent: Few,
+  number: LineNumber,
+  has_zero: Bool,
+  spaces: Few,  // with none, there's a tab
+}
+
+pub fn Margin.text(self) -> Text {
+  ending = match @ending {
+    :lf => "\n"
+    :crlf => "\r\n"
+    :padded => "  \n"
+  }
+
+  ending.repeat(@blank_lines + 1)
+    + " ".repeat(@indent)
+    + @number.zero_pad(if @has_zero { 2 } else { 1 })
+    + if @spaces == 0 { "\t" } else { " ".repeat(@spaces) }
+}
+
+// Returns the same margin with a number that puts `next` in sequence.
+pub fn Margin.above(self, next: Margin) -> Margin {
+  if next.number == 1 { self } else { Margin { ..self, number: next.number - 1 } }
+}
+
+pub fn Margin.below(self, previous: Margin) -> Margin {
+  Margin { ..self, number: if @number == 1 { 1 } else { previous.number % 99 + 1 } }
 }
 
 const fragments: List<Text> = [
