@@ -116,6 +116,15 @@ pub fn Margin.below(self, previous: Margin) -> Margin {
   Margin { ..self, number: if @number == 1 { 1 } else { previous.number % 99 + 1 } }
 }
 
+const gaps: List<Text> = [" ", " ", "\u{a0}", "\n", " \r\n> "]
+
+// Joins the pieces, each by a space or a line break.
+pub fn spaced(pieces: [Text], picks: [u8; 9]) -> Text {
+  var text = copy pieces[0]
+  for at, piece in pieces[1..] { text.add(gaps[picks[at] % gaps.size] + piece) }
+  text
+}
+
 const fragments: List<Text> = [
   "3 ", "12 ", "05 ", "555 ", "555-", "0199 ", "1984 ", "4111 1111 ", "123-45-", "3/4/", "March ",
   "Elm ", "Street ", "Apt. ", "a@", "b.org ", "is ", "the ", "\n", "\n", "\n 7 ", "\n\n12 ",

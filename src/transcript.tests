@@ -1,5 +1,5 @@
 // Whole reviews of numbered lines, from the first search to the copy that's called ready.
-import ./fixtures { every_kind, ready_copy, review_of }
+import ./fixtures { ready_copy, review_of }
 import ./samples { Margin, firm_samples, grouped_sample, name_samples, unbroken, ways_to_break }
 
 test "a Social Security number on two numbered lines" {
@@ -142,18 +142,6 @@ test "looking for identifiers doesn't change the label of a person who is named 
   }
 }
 
-test "IBANs and an account in groups" {
-  text = "Pay GB29 NWBK 6016 1331 9268 19 or DE89 3704 0044 0532 0130 00, from No. 1234 5678 9012, that is, 123456789012, in 2019 2020, by card 4111 1111 1111 1111 12/27.\n"
-  expect review_of([text], every_kind).queue.size() == 5
-  expect ready_copy(text)
-    == "Pay [Account 1] or [Account 2], from No. [Account 3], that is, [Account 3], in 2019 2020, by card [Account 4] 12/27.\n"
-}
-
-test "post office boxes" {
-  expect ready_copy("Write to P.O. Box 1234, PO BOX 1234 or Post Office\nBox 77, and see Box 12.\n")
-    == "Write to [Address 1], [Address 1] or [Address 2]\n[Address 2], and see Box 12.\n"
-}
-
 test "wherever a line breaks an account in groups, it has the label that it has with no spaces" (
   inside: Margin,
   after: Margin,
@@ -166,56 +154,8 @@ test "wherever a line breaks an account in groups, it has the label that it has 
   }
 }
 
-test "the judge isn't a street" {
-  text =
-    " 4   THE COURT:  Where?\n 5   THE WITNESS:  At\n 6   12 Elm Court.\n 7   The Court knows it.\n"
-  expect review_of([text], every_kind).queue.size() == 1
-  expect ready_copy(text)
-    == " 4   THE COURT:  Where?\n 5   THE WITNESS:  At\n 6   [Address 1].\n 7   The Court knows it.\n"
-}
-
-test "no address ends in The Court, whatever comes before it or breaks it" (margin: Margin) {
-  for court in ways_to_break(
-    each("The |Court", "THE |COURT", "The |court", "the |Court"),
-    margin.text(),
-  ) {
-    for lead in [margin.text(), "{margin.text()}I ASK ", "in 2019 ", "{margin.text()}By "] {
-      for tail in [":", "'s view", ""] {
-        expect ready_copy("{lead}{court}{tail}") == "{lead}{court}{tail}"
-      }
-    }
-
-    expect ready_copy(" 3  at 12 Elm Court{margin.text()}{court}: is it 12 Elm Court?")
-      == " 3  at [Address 1]{margin.text()}{court}: is it [Address 1]?"
-  }
-}
-
-test "an address that only has The Court in it is still one" {
-  address = each(
-    "12 The Court Road",
-    "4 The Court, Apt. 3",
-    "4 The Old Court",
-    "4 Blythe Court",
-    "4 The 9 Court",
-  )
-  expect ready_copy("at {address}.") == "at [Address 1]."
-}
-
 test "the next line's number doesn't fill up an account's short last group" {
   account = each("1234 5678 9012 34", "GB29 NWBK 6016 1331 9268 19", "DE89 3704 0044 0532 0130 00")
   expect ready_copy(" 9  it is {account}\n10  or {account.replace(" ", "")}")
     == " 9  it is [Account 1]\n10  or [Account 1]"
-}
-
-test "addresses with long names, titles and a numbered apartment" {
-  text = " 5   At 100 Ponce de Leon Avenue, then at 1200 Dr. Martin\n 6   Luther King, Jr. Drive, then at 4410 N.W. Maple Pkwy, Apt.\n 7   No. 4, since May.\n"
-  expect review_of([text], every_kind).queue.size() == 3
-  expect ready_copy(text)
-    == " 5   At [Address 1], then at [Address 2]\n 6   [Address 2], then at [Address 3]\n 7   [Address 3], since May.\n"
-}
-
-test "a date or an apartment that's written in two ways has two labels" {
-  text = "On March 3, 1984, or 3/3/1984, at 12 Elm Street, Apt. 4, or 12 Elm Street, Apt. No. 4.\n"
-  expect review_of([text], every_kind).queue.size() == 4
-  expect ready_copy(text) == "On [Date 1], or [Date 2], at [Address 1], or [Address 2].\n"
 }

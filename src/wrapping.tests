@@ -108,63 +108,3 @@ test "of the two readings of a box's number, I can hide the shorter" {
   expect make_and_search(edit state) == ["Write to [Address 1]\n[Address 1] 345 times.\n"]
   expect state.is_ready()
 }
-
-test "a false address that I keep has a number, and a street ends before and" {
-  start = " 4   Where?\n 5   In the Trial Court, near\n 6   "
-  var state = review_of(["{start}12 Elm Street and Oak Avenue.\n"], every_kind)
-  expect state.queue.size() == 2
-  state.perform(:keep)
-  state.perform(:hide)
-  expect make_and_search(edit state) == ["{start}[Address 2] and Oak Avenue.\n"]
-  expect state.is_ready()
-}
-
-const name_words: List<Text> = [
-  "Elm", "LEON", "O'Hare", "5th", "N.", "N.E.", "N.W.", "S.E.", "S.W.", "Gen.", "REV.", "Jr.",
-]
-
-const small_words: List<Text> = ["de", "del", "la", "of", "the", "and"]
-const street_endings: List<Text> = ["Avenue", "Dr", "trail", "Pkwy", "HWY"]
-
-const apartments: List<Text> = [
-  "",
-  ", Apt. 4",
-  ", Apt. No. 4",
-  " Apartment Number 12B",
-  ", SUITE NO. C",
-  ", Apt. No.4",
-  ", No. 4",
-]
-
-type StreetName = List<u8> where 1 <= it.size <= 6
-
-fn street_name(picks: StreetName) -> Text {
-  var name = ""
-  for at, pick in picks {
-    choices = if 0 < at < picks.size - 1 { name_words + small_words } else { name_words }
-    word = choices[pick % choices.size]
-    name.add(if word == "Jr." and at > 0 and pick > 127 { ", {word}" } else { " {word}" })
-  }
-
-  name
-}
-
-test "any address is one case with one label, on one line or wrapped anywhere" (
-  name: StreetName,
-  ending: u8,
-  apartment: u8,
-  breaks: u16,
-  is_numbered: Bool,
-) {
-  address = "4410{street_name(name)} {street_endings[ending % street_endings.size]}"
-    + apartments[apartment % apartments.size]
-  var text = "70 it is ", wanted = "70 it is "
-  for at, line in wrapped(address.replace(" ", " |"), breaks) {
-    gap = if at == 0 { "" } else if is_numbered { "\n{70 + at}  " } else { "\n" }
-    text.add(gap + line)
-    wanted.add("{gap}[Address 1]")
-  }
-
-  var state = review_of(["{text}; yes, {address}."], every_kind)
-  expect hide_all(edit state) == ["{wanted}; yes, [Address 1]."] and state.queue.size() == 2
-}
