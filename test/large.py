@@ -3,9 +3,8 @@
 import itertools
 import random
 import re
-from pathlib import Path
 
-from session import Session, press_all
+from session import review
 
 rng = random.Random(1)
 syllables = ["ka", "zu", "vo", "ri", "mek", "dal", "pho", "xi"]
@@ -13,7 +12,7 @@ invented = ["".join(parts).title() for parts in itertools.product(syllables, rep
 rng.shuffle(invented)
 people = [f"{invented[n]} {invented[100 + n]}" for n in range(99)]
 listed = "".join(f"person: {name}\n" for name in ["Maria Alvarez", *people])
-Path("list.txt").write_text(listed + "find: email, phone, ssn, date, address, account\n")
+listed += "find: email, phone, ssn, date, address, account\n"
 
 filler = "the witness said that she had seen it on 12 or 13 occasions before trial".split()
 lines = []
@@ -28,21 +27,14 @@ files = {
     "spaces.txt": " " * 500_000 + "Maria Alvarez" + " " * 500_000,
     "empty.txt": "",
 }
-for name, text in files.items():
-    Path(name).write_text(text)
-
-session = Session("--list", "list.txt", "--out", "out", *files)
-press_all(session, [
+steps = [
     ("", "50,001 cases"),
     ("h", "A does the same for 50000 more."),
     ("n" * 100 + "h", "Case: 103 of"),
     ("a", "All decided."),
     ("w", "Nothing more was found."),
-])
-
-for number, text in enumerate(files.values(), 1):
-    written = Path(f"out/document-{number}.txt").read_text()
-    assert written == text.replace("Maria Alvarez", "[Person 1]"), number
+]
+review("out", listed, files, steps, lambda text: text.replace("Maria Alvarez", "[Person 1]"))
 
 # A double-spaced deposition of 10 MB. Its 5 wordings of one number differ by the line number inside.
 turns = ["Q.  {}?", "A.  {}.", "Q.  And {}?", "A.  {} as 123-45-", "6789, {}."]
@@ -54,36 +46,30 @@ files = {
     "blank-lines.txt": "\n" * 500_000 + "1 x",
     "marks.txt": "Q. \nA. \n" * 100_000,
 }
-for name, text in files.items():
-    Path(name).write_text(text)
-
-session = Session("--list", "list.txt", "--out", "depositions", *files)
-press_all(session, [
+steps = [
     ("", "32,500 cases"),
     ("ha" * 5, "All decided."),
     ("w", "Nothing more was found."),
-])
-for number, text in enumerate(files.values(), 1):
-    written = Path(f"depositions/document-{number}.txt").read_text()
-    assert written == re.sub(r"123-45-(\s+\d+\s+)6789", r"[SSN 1]\1[SSN 1]", text), number
+]
+review(
+    "depositions", listed, files, steps,
+    lambda text: re.sub(r"123-45-(\s+\d+\s+)6789", r"[SSN 1]\1[SSN 1]", text),
+)
 
 # 10 MB in which a name is broken at every line, and one name that runs across 200,000 numbered lines.
 files = {
     "quoted.txt": "Maria\r\n" + f"> Alvarez, {said}, Maria\r\n" * 130_000 + "> Alvarez",
     "one-name.txt": "Maria Alva-\n" + "1 \n" * 200_000 + "2 rez",
 }
-for name, text in files.items():
-    Path(name).write_bytes(text.encode())
-
-session = Session("--list", "list.txt", "--out", "broken", *files)
-press_all(session, [
+steps = [
     ("", "130,002 cases"),
     ("hah", "All decided."),
     ("w", "Nothing more was found."),
-])
-for number, text in enumerate(files.values(), 1):
-    written = Path(f"broken/document-{number}.txt").read_bytes().decode()
-    assert written == re.sub("Maria Alva-|Maria|Alvarez|rez", "[Person 1]", text), number
+]
+review(
+    "broken", listed, files, steps,
+    lambda text: re.sub("Maria Alva-|Maria|Alvarez|rez", "[Person 1]", text),
+)
 
 # 10 MB of pages with headings, each of which breaks a number, with speakers' marks and without.
 body = "".join(f"{n:2}   {'QA'[n % 2]}.  {said}.\n" for n in range(2, 25))
@@ -95,21 +81,14 @@ files = {
     "groups.txt": "AB12 " + "THEN " * 100_000,
     "brackets.txt": "[Person " * 100_000,
 }
-for name, text in files.items():
-    Path(name).write_text(text)
-
-session = Session("--list", "list.txt", "--out", "pages", *files)
-press_all(session, [
+steps = [
     ("", "12,000 cases"),
     ("haha", "All decided."),
     ("w", "Nothing more was found."),
-])
-for number, text in enumerate(files.values(), 1):
-    written = Path(f"pages/document-{number}.txt").read_text()
-    assert written == re.sub("123-45-|6789", "[SSN 1]", text), number
+]
+review("pages", listed, files, steps, lambda text: re.sub("123-45-|6789", "[SSN 1]", text))
 
 # 10 MB with possible names, in which people are added once 50,000 cases are decided.
-Path("names.txt").write_text(Path("list.txt").read_text() + "find: names\n")
 text = "".join(lines).replace(" trial trial ", " trial, said Linda Chavez, ").replace("or or", "or Lin,")
 files = {
     "transcript.txt": text,
@@ -117,11 +96,7 @@ files = {
     "initials.txt": "Lin, " + "Q. " * 100_000,
     "hyphens.txt": "a-" * 100_000,
 }
-for name, text in files.items():
-    Path(name).write_text(text)
-
-session = Session("--list", "names.txt", "--out", "added", *files)
-press_all(session, [
+steps = [
     ("", "Found: Linda Chavez, possible name"),
     ("nnha", "Hidden as Person 1: 49999 more."),
     ("h", "Added Linda Chavez as Person 101."),
@@ -130,8 +105,8 @@ press_all(session, [
     ("u", "The addition is taken back."),
     ("haha", "All decided."),
     ("w", "Nothing more was found."),
-])
-for number, text in enumerate(files.values(), 1):
-    written = Path(f"added/document-{number}.txt").read_text()
-    text = text.replace("Maria Alvarez", "[Person 1]")
-    assert written == re.sub("Linda Chavez|Lin", "[Person 101]", text), number
+]
+review(
+    "added", listed + "find: names\n", files, steps,
+    lambda text: re.sub("Linda Chavez|Lin", "[Person 101]", text.replace("Maria Alvarez", "[Person 1]")),
+)

@@ -7,6 +7,7 @@ import struct
 import subprocess
 import termios
 import time
+from pathlib import Path
 
 
 class Session:
@@ -42,9 +43,20 @@ class Session:
         return self.program.wait()
 
 
-def press_all(session, steps):
+def review(out, listed, files, steps, copy_of):
+    """Reviews the files, and checks that each one's copy is what `copy_of` makes of its text.
+
+    Each step is the keys to type, and what the program then has to say.
+    """
+    for name, text in {"list.txt": listed, **files}.items():
+        Path(name).write_bytes(text.encode())
+
+    session = Session("--list", "list.txt", "--out", out, *files)
     for keys, expected in steps:
         start = time.monotonic()
         session.press(keys, expected)
         print(f"{time.monotonic() - start:.2f} s until: {expected}")
     assert session.quit("q") == 0
+
+    for number, (name, text) in enumerate(files.items(), 1):
+        assert Path(f"{out}/document-{number}.txt").read_bytes().decode() == copy_of(text), name
