@@ -191,7 +191,7 @@ fn Search.may_be_initials(self, at: Size) -> Bool {
 }
 
 fn Search.first_initial(self, at: Size) -> Char? {
-  if @may_be_initials(at) { first_char(@run.words[at].key) } else { none }
+  if @may_be_initials(at) { @run.words[at].key.char_list().first() } else { none }
 }
 
 spec fn Search.is_spelled_at(self, name: Name, at: Size) -> Bool {

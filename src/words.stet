@@ -18,13 +18,7 @@ pub fn is_line_break(char: Char) -> Bool {
   char is '\n' | '\r' | '\u{b}' | '\u{c}' | '\u{85}' | '\u{2028}' | '\u{2029}'
 }
 
-pub fn has_line_break(text: Str) -> Bool {
-  for char in text.chars {
-    if is_line_break(char) { return true }
-  }
-
-  false
-}
+pub fn has_line_break(text: Str) -> Bool { text.chars.any(is_line_break) }
 
 pub fn is_hyphen(char: Char) -> Bool { char is '-' | '\u{2010}'..='\u{2013}' | '\u{2212}' }
 
@@ -61,7 +55,7 @@ pub fn is_capitalized(word: Str) -> Bool {
 }
 
 pub fn is_all_capitals(word: Str) -> Bool {
-  is_capitalized(word) and not word.char_list().any(char => unicode.is_lower(char))
+  is_capitalized(word) and not word.chars.any(char => unicode.is_lower(char))
 }
 
 // A word is a run of letters, so "maria_alvarez2" and "O'Brien" each have two.
