@@ -28,13 +28,14 @@ class Session:
             return b""  # On Linux, this is how a read says that the program has ended.
 
     def press(self, keys, expected):
-        """Types the keys, and waits for the program to write the text."""
+        """Types the keys, and waits for the program to write each line of the text."""
         os.write(self.keyboard, keys.encode())
         output = b""
-        while expected not in output.decode(errors="replace").replace("\xa0", " "):
-            more = self.read()
-            assert more, (expected, output)
-            output += more
+        for line in expected.splitlines():
+            while line not in output.decode(errors="replace").replace("\xa0", " "):
+                more = self.read()
+                assert more, (line, output)
+                output += more
 
     def quit(self, keys):
         os.write(self.keyboard, keys.encode())
