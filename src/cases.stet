@@ -81,12 +81,15 @@ pub fn Document.first_stand_in(self) -> Span? {
   none
 }
 
+// The people are offered once each, in the list's order.
 pub fn Finding.of_name(text: Str, span: Span, description: Str, people: [Size]) -> Finding {
+  var in_order = people.sorted()
+  in_order.dedup()
   Finding {
     span,
     line_numbers: transcript.line_numbers_in_name(text, span),
     description,
-    choices: people.map(person => Label.person(person)),
+    choices: in_order.map(person => Label.person(person)),
   }
 }
 

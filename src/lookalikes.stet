@@ -80,12 +80,6 @@ fn Lookalikes.resemblance(self, word: Str) -> Resemblance {
   found
 }
 
-fn finding_for(text: Str, span: Span, description: Str, people: [Size]) -> Finding {
-  var choices = people.sorted()
-  choices.dedup()
-  Finding.of_name(text, span, description, choices)
-}
-
 // Each different word is compared with the list only once.
 fn Lookalikes.remembered(edit self, word: Str) -> Resemblance {
   if not @known_words.has(word) {
@@ -99,11 +93,11 @@ fn Lookalikes.remembered(edit self, word: Str) -> Resemblance {
 fn Lookalikes.check_word(edit self, text: Str, word: Word) -> Finding? {
   found = @remembered(word.key)
   if not found.holds.is_empty() {
-    return finding_for(text, word.span, "word holding the name", found.holds)
+    return Finding.of_name(text, word.span, "word holding the name", found.holds)
   }
 
   if found.misspells.is_empty() or not words.is_capitalized(text[word.span.start..]) { return none }
-  finding_for(text, word.span, "near spelling of the name", found.misspells)
+  Finding.of_name(text, word.span, "near spelling of the name", found.misspells)
 }
 
 // Checks the first two words as one, if a line breaks between them. With no hyphen they're likely

@@ -58,3 +58,10 @@ test "a word that's near two people's names could be either's, and again when it
   expect search.find(source.whole()).map(finding => finding.choices)
     == [[:person(0), :person(2)], [:person(0), :person(2)]]
 }
+
+test "the people whom a name in pieces could mean are offered in the list's order" {
+  var search = Lookalikes.new(roster.parse("person: Jo Ann\nperson: Joann Kim"))
+  source = Transcript.new("J-O-A-N-N")
+  expect search.find(source.whole()).filter(finding => finding.span.size() == 9)[0].choices
+    == [:person(0), :person(1)]
+}
